@@ -1,0 +1,42 @@
+// renumber ARTICLE OUTPUT
+//
+// Writes the corrected article to OUTPUT, and prints what its authors should look at.
+import cli
+import io
+import system
+import ./etree { Etree }
+
+// Renumbers the references, figures and equations of a JATS article by first mention.
+data Options {
+  article: cli.File,  // the article to read, which is never changed
+  output: cli.File,   // where to write the corrected article
+}
+
+Options is cli.Cli { article as "ARTICLE", output as "OUTPUT" }
+
+type SameFile {}
+
+fn run(options: Options) {
+  if io.is_same_file(options.article.path(), options.output.path()) { fail SameFile {} }
+
+  parsed = Etree.parse(io.read(options.article.path()))
+  source = parsed.pieces.map(piece => piece.source).join("")
+  io.save(options.output.path(), Etree.encode(source, parsed.encoding))
+}
+
+fn complain(exit_code: u8, message: Str) -> u8 {
+  io.report(exit_code, "renumber: {system.unquoted_line(message)}")
+}
+
+fn main() -> u8 {
+  options = cli.read<Options>("renumber") catch e { return cli.report(e) }
+  run(options) catch e {
+    return match e {
+      etree.Unreadable(file) => complain(1, "{options.article}: {file.reason}")
+      SameFile(_) => complain(2, "the output would replace the article, so give it another name")
+      io.Error(error) => complain(2, "{error}")
+    }
+  }
+
+  0
+}

@@ -1,0 +1,8 @@
+#!/bin/sh
+# Runs the built program, $PROGRAM, with the real Python, in an empty folder.
+set -eu
+
+# An article in Latin-1 keeps its encoding. In octal, 351 is an accented e.
+printf '<?xml version="1.0" encoding="ISO-8859-1"?>\r\n<article><p>B\351ton</p></article>' > latin.xml
+"$PROGRAM" latin.xml out.xml
+cmp latin.xml out.xml
