@@ -1,0 +1,37 @@
+// Gives out the new numbers.
+
+// Numbers things in the order that they first appear in a list. A caller lists what's mentioned,
+// and then everything, so that what's never mentioned comes last.
+pub fn by_first_appearance(things: [Int]) -> Map<Int, Int> {
+  // Just the listed things get a number.
+  claim every thing in things { result.has(thing) }
+  claim every thing, _ in result { things.has(thing) }
+
+  // The numbers run from one without gaps, and no two things share one.
+  claim result.values() == range_list(1, result.size + 1)
+
+  // A thing that hasn't appeared yet gets a higher number than one that has.
+  claim every at in 0..things.size {
+    every thing in things {
+      if not things[..at + 1].has(thing) { result[things[at]] < result[thing] }
+    }
+  }
+
+  var numbers = Map<Int, Int>()
+  for done, thing in things {
+    invariant every other: Int { numbers.has(other) == things[..done].has(other) }
+    invariant every _, number in numbers { number <= numbers.size }
+    invariant every at in 0..done {
+      every other, number in numbers {
+        if not things[..at + 1].has(other) { numbers[things[at]] < number }
+      }
+    }
+
+    if not numbers.has(thing) { numbers[thing] = numbers.size + 1 }
+  }
+
+  numbers
+}
+
+expect by_first_appearance([7, 3, 7, 9, 3, 0]) == Map.of_pairs([(7, 1), (3, 2), (9, 3), (0, 4)])
+expect by_first_appearance([]).is_empty()
