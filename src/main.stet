@@ -4,6 +4,7 @@
 import cli
 import io
 import system
+import ./document
 import ./etree { Etree }
 
 // Renumbers the references, figures and equations of a JATS article by first mention.
@@ -19,9 +20,8 @@ type SameFile {}
 fn run(options: Options) {
   if io.is_same_file(options.article.path(), options.output.path()) { fail SameFile {} }
 
-  parsed = Etree.parse(io.read(options.article.path()))
-  source = parsed.pieces.map(piece => piece.source).join("")
-  io.save(options.output.path(), Etree.encode(source, parsed.encoding))
+  article = document.read(io.read(options.article.path()))
+  io.save(options.output.path(), Etree.encode(article.source, article.encoding))
 }
 
 fn complain(exit_code: u8, message: Str) -> u8 {
