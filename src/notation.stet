@@ -1,0 +1,189 @@
+// How numbers are printed in running text, as in "Figs. 2a and 3" or "[4]–[7]". Nothing here knows
+// what a number refers to.
+import ./document { Document, Word }
+
+pub table Kind | ref_type: Str  | before_number: Str | after_number: Str {
+  reference    | "bibr"         | ""                 | ""
+  figure       | "fig"          | "Figure "          | ""
+  equation     | "disp-formula" | "("                | ")"
+}
+
+// A number in the text, with its panels, as in 3, 3a or 3(a–c). Positions count words.
+pub data Numeral {
+  at: Size,
+  end: Size,
+  value: Int?,   // none for a placeholder, such as ? or XX
+  letter: Text,  // the first panel's, or empty
+}
+
+// What comes just before a number, as in "Eqs. (".
+pub data Lead { start: Size, caption: Kind?, is_plural: Bool, bracket: Text }
+
+pub type Connector = comma | conjunction | dash | long_dash | to | through
+
+// What's between two numbers of a list. In "[4] – [7]", `start..end` is the dash and its spaces.
+pub data Joint {
+  connector: Connector,
+  start: Size,
+  sign: Size,  // the connector itself
+  end: Size,
+  has_brackets: Bool,
+  next: Numeral,
+}
+
+table caption_named(word: Str) -> Kind? {
+  "ref" or "refs" or "reference" or "references" => :reference
+  "fig" or "figs" or "figure" or "figures" or "figura" or "figuras" => :figure
+  "abb" or "abbildung" => :figure
+  "eq" or "eqs" or "eqn" or "eqns" or "equation" or "equations" => :equation
+  "formula" or "formulas" or "formulae" or "expression" or "expressions" => :equation
+  else                 => none
+}
+
+table connector_named(word: Str) -> Connector? {
+  "," or ";"           => :comma
+  "and" or "or" or "&" => :conjunction
+  "-" or "‐" or "‑" or "‒" or "–" or "−" or "~" or "∼" => :dash
+  "—"                  => :long_dash
+  "to"                 => :to
+  "through" or "thru"  => :through
+  else                 => none
+}
+
+fn caption_of(word: Word) -> Kind? { caption_named(word.text.lower_ascii()) }
+
+pub fn is_opener(word: Word) -> Bool { word.text == "[" or word.text == "(" }
+pub fn is_closer(word: Word) -> Bool { word.text == "]" or word.text == ")" }
+
+fn is_panel(word: Word) -> Bool {
+  (word.kind == :letters and word.text.size == 1) or word.text == "′"
+}
+
+// The first word from `at` on that isn't a space.
+pub fn skip_spaces(words: [Word], at: Size) -> Size {
+  var next = at
+  while words[next].kind == :space { next += 1 }
+  next
+}
+
+// The last word before `at` that isn't a space.
+pub fn previous_word(words: [Word], at: Size) -> Size {
+  var previous: Size = at - 1
+  while words[previous].kind == :space { previous -= 1 }
+  previous
+}
+
+pub fn numeral_at(words: [Word], at: Size) -> Numeral? {
+  word = words[at]
+  is_placeholder = word.kind == :question_marks or word.text == "X" or word.text == "XX"
+  if word.kind != :digits and not is_placeholder { return none }
+
+  // The 2 of "2.3" is only part of a number, and so is one that markup has cut in two.
+  more = if words[at + 1].text == "." { words[at + 2] } else { words[at + 1] }
+  if more.kind == :digits and more.xref == word.xref and more.is_raised == word.is_raised {
+    return none
+  }
+
+  value: Int? = if is_placeholder { none } else { try word.text.to_int() }
+  end = end_of_panels(words, at)
+  letter = words[at + 1..end].first_where(each => is_panel(each))?.text else ""
+  Numeral { at, end, value, letter }
+}
+
+// Steps over the "a–c" of "3a–c", or the "(a, b)" of "3(a, b)".
+fn end_of_panels(words: [Word], number: Size) -> Size {
+  var end: Size = number + 1, next: Size = number + 1, is_open = false
+  while words[next].is_raised == words[number].is_raised {
+    word = words[next]
+    if word.text == "(" and is_panel(words[next + 1]) {
+      is_open = true
+    } else if word.text == ")" and is_open {
+      is_open = false
+      end = next + 1
+    } else if is_panel(word) {
+      if not is_open { end = next + 1 }
+    } else {
+      joins_panels = connector_named(word.text) is some(:dash | :comma | :conjunction)
+      if not (joins_panels and next > number + 1) and not (is_open and word.kind == :space) {
+        break
+      }
+    }
+
+    next += 1
+  }
+
+  end
+}
+
+pub fn lead_of(words: [Word], number: Size) -> Lead {
+  var lead = Lead { start: number, caption: none, is_plural: false, bracket: "" }
+  var at = previous_word(words, number)
+  if is_opener(words[at]) {
+    lead.start = at
+    lead.bracket = words[at].text
+    at = previous_word(words, at)
+  }
+
+  if words[at].text == "." { at -= 1 }
+  if caption_of(words[at]) is some(kind) {
+    caption = words[at].text.lower_ascii()
+    lead.start = at
+    lead.caption = kind
+    lead.is_plural = caption.ends_with("s") or caption == "formulae"
+  }
+
+  lead
+}
+
+// Finds the next number of a list. It may repeat the caption or the brackets, but if a bracket
+// closes and none opens, the list has ended.
+pub fn joint_after(words: [Word], numeral: Numeral, kind: Kind) -> Joint? {
+  var start = numeral.end
+  has_brackets = is_closer(words[skip_spaces(words, start)])
+  if has_brackets { start = skip_spaces(words, start) + 1 }
+
+  sign = skip_spaces(words, start)
+  var connector = try connector_named(words[sign].text)
+  var end = skip_spaces(words, sign + 1)
+
+  // Some connectors have two parts, as "--" and ", and" do.
+  second = connector_named(words[end].text)
+  if (connector, second) is (:dash, some(:dash)) | (:comma, some(:conjunction)) {
+    connector = try second
+    end = skip_spaces(words, end + 1)
+  }
+
+  var at = end
+  if caption_of(words[at]) == kind {
+    at = skip_spaces(words, if words[at + 1].text == "." { at + 2 } else { at + 1 })
+  }
+
+  if is_opener(words[at]) != has_brackets { return none }
+  if has_brackets { at = skip_spaces(words, at + 1) }
+  Joint { connector, start, sign, end, has_brackets, next: try numeral_at(words, at) }
+}
+
+// Finds the first number that a link prints for its target. The 2 of "Eurocode 2" isn't one, nor
+// is the year in "Lee (2019)", unless it's among the numbers that the targets are known to have.
+pub fn first_in_link(article: Document, xref: Size, kind: Kind, known: [Int]) -> Numeral? {
+  link = article.elements[xref]
+  var follows_name = false
+  for at in link.first_word..link.end_word {
+    word = article.words[at]
+    if numeral_at(article.words, at) is some(numeral) {
+      lead = lead_of(article.words, at)
+      is_marked = lead.caption == kind or match kind {
+        :reference => lead.bracket == "[" or word.is_raised
+        :figure => false
+        :equation => lead.bracket == "("
+      }
+
+      is_year = numeral.value is some(n) and 1500 <= n <= 2100 and not known.has(n)
+      if (is_marked or not follows_name) and not is_year { return numeral }
+    }
+
+    if word.kind is :letters | :digits { follows_name = true }
+  }
+
+  none
+}
