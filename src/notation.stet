@@ -90,6 +90,8 @@ pub fn numeral_at(words: [Word], at: Size) -> Numeral? {
   Numeral { at, end, value, letter }
 }
 
+pub fn is_year(numeral: Numeral) -> Bool { numeral.value is some(n) and 1500 <= n <= 2100 }
+
 // Steps over the "a–c" of "3a–c", or the "(a, b)" of "3(a, b)".
 fn end_of_panels(words: [Word], number: Size) -> Size {
   var end: Size = number + 1, next: Size = number + 1, is_open = false
@@ -178,8 +180,8 @@ pub fn first_in_link(article: Document, xref: Size, kind: Kind, known: [Int]) ->
         :equation => lead.bracket == "("
       }
 
-      is_year = numeral.value is some(n) and 1500 <= n <= 2100 and not known.has(n)
-      if (is_marked or not follows_name) and not is_year { return numeral }
+      is_known = numeral.value is some(n) and known.has(n)
+      if (is_marked or not follows_name) and (is_known or not is_year(numeral)) { return numeral }
     }
 
     if word.kind is :letters | :digits { follows_name = true }

@@ -1,0 +1,232 @@
+// Finds the references, figures and equations that have numbers, or need them.
+import ./document { Document }
+import ./notation { Kind, Numeral }
+import ./report { Note }
+
+pub type Label =
+  | printed(Numeral)
+  | blank(Size)  // a label element with nothing in it
+  | missing
+
+pub data Item {
+  kind: Kind,
+  element: Size,
+  label: Label,
+  old_number: Int?,  // none if it's new to the article
+  letter: Text,      // the a of 3a, or empty
+  parent: Size?,     // the numbered group that it's in
+
+  // Items that share a number, such as (3a) and (3b), all name the same one of them here.
+  unit: Size,
+}
+
+pub data Catalog {
+  items: List<Item> = [],
+  item_at: Map<Size, Size> = Map(),  // by element
+  elements_by_id: Map<Text, List<Size>> = Map(),
+}
+
+table kind_named(element: Str) -> Kind? {
+  "ref"                                  => :reference
+  "fig" or "fig-group"                   => :figure
+  "disp-formula" or "disp-formula-group" => :equation
+  else                                   => none
+}
+
+// These have numbers of their own.
+const other_articles: List<Text> = ["sub-article", "response"]
+
+// The label is none if it's of another series, such as "Figure A1" or "Scheme 2".
+data Candidate { kind: Kind, element: Size, label: Label? }
+
+pub fn find(article: Document, edit notes: List<Note>) -> Catalog {
+  var catalog = Catalog {}, candidates = List<Candidate>()
+  for index, element in article.elements {
+    if element.attribute("id") is some(id) {
+      catalog.elements_by_id.get_or_insert(id, []).push(index)
+    }
+
+    if kind_named(element.name) is some(kind) and not article.is_within(index, other_articles) {
+      candidates.push(Candidate { kind, element: index, label: label_of(article, index, kind) })
+    }
+  }
+
+  for kind in Kind.all {
+    catalog.add_kind(article, candidates.filter(each => each.kind == kind), edit notes)
+  }
+
+  catalog
+}
+
+fn label_element(article: Document, element: Size) -> Size? {
+  article.children(element).first_where(child => article.elements[child].name == "label")
+}
+
+fn label_of(article: Document, element: Size, kind: Kind) -> Label? {
+  label = label_element(article, element) else {
+    return if typed_label(article, element, kind) is some(typed) {
+      :printed(typed)
+    } else {
+      :missing
+    }
+  }
+
+  if article.text_of(label).is_empty() { return :blank(label) }
+  numeral = try opening_numeral(article, label, kind)
+  rest = article.text_between(numeral.end, article.elements[label].end_word)
+  if rest.chars.all(c => c is ' ' | '.' | ':' | ')' | ']' | '|' | '-' | '–' | '—') {
+    :printed(numeral)
+  } else {
+    none
+  }
+}
+
+// The number that an element begins with, perhaps after a caption and a bracket.
+fn opening_numeral(article: Document, element: Size, kind: Kind) -> Numeral? {
+  start = article.elements[element].first_word
+  for at in start..article.elements[element].end_word {
+    numeral = notation.numeral_at(article.words, at) else continue
+    lead = notation.lead_of(article.words, at)
+    is_first = article.text_between(start, lead.start).is_empty()
+    return if is_first and (lead.caption else kind) == kind { numeral } else { none }
+  }
+
+  none
+}
+
+// With no label, the number may be at the start of the text, as in "[4] Lee" or "Figure 4. Setup".
+fn typed_label(article: Document, element: Size, kind: Kind) -> Numeral? {
+  if kind == :equation or article.elements[element].name == "fig-group" { return none }
+  numeral = try opening_numeral(article, element, kind)
+  next = article.words[numeral.end]
+  is_label = if kind == :figure {
+    notation.lead_of(article.words, numeral.at).caption == kind
+  } else {
+    next.text is "." | "]" | ")" or article.elements[next.element].name == "label"
+  }
+
+  if is_label and not notation.is_year(numeral) { numeral } else { none }
+}
+
+pub fn ids_in(list: Str) -> List<Text> { list.words().map(id => copy id) }
+
+// The elements that some link prints a number for.
+fn Catalog.linked_by_number(self, article: Document, kind: Kind) -> Set<Size> {
+  var linked = Set<Size>()
+  for index, element in article.elements {
+    if element.name != "xref" or notation.first_in_link(article, index, kind, []) is none {
+      continue
+    }
+
+    for id in ids_in(element.attribute("rid") else "") {
+      if @elements_by_id.get(id) is some(targets) { linked.extend(targets) }
+    }
+  }
+
+  linked
+}
+
+fn Catalog.add_kind(edit self, article: Document, candidates: [Candidate], edit notes: List<Note>) {
+  kind = (candidates.first() else return).kind
+  linked = @linked_by_number(article, kind)
+  labeled = candidates.filter(each => each.label is some(:printed(_)))
+  labeled_parents = Set.of(labeled.filter_map(each => article.elements[each.element].parent))
+
+  // If the numbers are left to a style sheet, they're the items' positions.
+  is_by_position = labeled.is_empty() and candidates.any(each => linked.has(each.element))
+  var position = 0, families = Map<Int, List<Size>>()
+  for Candidate { element, label: found, .. } in candidates {
+    holder = article.elements[element].parent else panic("only <article> has no parent")
+    is_in_group = kind_named(article.elements[holder].name) == kind
+    parent = if is_in_group { @item_at.get(holder) } else { none }
+    label = found else {
+      if parent is none {
+        notes.push(Note {
+          topic: :doubtful,
+          line: article.line_of(article.elements[element].open_tag),
+          text: "the label \"{label_text(article, element)}\" isn't a plain {kind.name} number",
+        })
+      }
+
+      continue
+    }
+
+    var item = Item {
+      kind,
+      element,
+      label,
+      old_number: none,
+      letter: "",
+      parent,
+      unit: @items.size,
+    }
+
+    if label is :printed(numeral) {
+      item.old_number = numeral.value
+      item.letter = numeral.letter
+    } else {
+      is_group = article.elements[element].name.ends_with("-group")
+      is_expected = linked.has(element)
+        or (is_by_position and not is_group)
+        or (kind == :reference and labeled_parents.has(holder))
+      if not is_expected or parent is not none or labeled_parents.has(element) { continue }
+      position += 1
+      if is_by_position { item.old_number = position }
+    }
+
+    if kind != :reference and item.old_number is some(number) {
+      item.unit = @join_family(edit families.get_or_insert(number, []), item.letter)
+    }
+
+    @item_at[element] = @items.size
+    @items.push(item)
+  }
+}
+
+// Adds the next item to those that had its number, and returns its unit. If its letter is taken,
+// two authors have used one number, so it begins a new family.
+fn Catalog.join_family(self, edit family: List<Size>, letter: Str) -> Size {
+  if family.any(member => @items[member].letter == letter) { family.clear() }
+  family.push(@items.size)
+  family[0]
+}
+
+fn label_text(article: Document, element: Size) -> Text {
+  article.text_of(
+    label_element(article, element) else panic("only a label can be of another series")
+  )
+}
+
+// The item that an element stands for: itself, the one that it's in, as a panel is, or the first of
+// a group whose numbers are on its parts.
+pub fn Catalog.item_for(self, article: Document, element: Size, ref_type: Str?) -> Size? {
+  if @item_at.get(element) is some(item) { return item }
+  if article.elements[element].name is "fig-group" | "disp-formula-group" {
+    parts = article.children(element).filter_map(child => @item_at.get(child))
+    if parts.first() is some(part) { return part }
+  }
+
+  // A note or a table inside a figure has its own numbers, so the link has to say what it means.
+  var next = article.elements[element].parent
+  while next is some(outer) {
+    if @item_at.get(outer) is some(item) {
+      kind = @items[item].kind
+      is_meant = ref_type == kind.ref_type or (kind == :reference and ref_type is none)
+      return if is_meant { item } else { none }
+    }
+
+    next = article.elements[outer].parent
+  }
+
+  none
+}
+
+// Names an item as the original article does.
+pub fn Item.name(self) -> Text {
+  number = @old_number else return "unnumbered {@kind.name}"
+  "{@kind.name} {number}{@letter}"
+}
+
+pub fn Item.note(self, article: Document, topic: report.Topic, text: Str) -> Note {
+  Note { topic, line: article.line_of(article.elements[@element].open_tag), text }
+}

@@ -1,0 +1,36 @@
+// What the authors are told. Lines are those of the original article.
+import printf
+
+pub table Topic | heading: Str {
+  problem       | "Nothing was written, because"
+  renumbered    | "Renumbered"
+  merged        | "Merged"
+  uncited       | "Uncited"
+  unlinked      | "Numbers that link to nothing"
+  doubtful      | "Left as it was, so check by hand"
+}
+
+pub data Note { topic: Topic, line: Int, text: Text }
+
+pub fn format(notes: [Note]) -> Text {
+  var output = ""
+  for topic in Topic.all {
+    section = notes.filter(note => note.topic == topic).sorted_by(note => note.line)
+    if not section.is_empty() { output.add("{topic.heading}:\n") }
+    for note in section {
+      output.add("  line {note.line}: {printf.replace_control_chars(note.text)}\n")
+    }
+  }
+
+  output
+}
+
+test "notes are grouped by topic, in the article's order, and are safe to print" {
+  notes = [
+    Note { topic: :uncited, line: 9, text: "b\u{9b}" },
+    Note { topic: :uncited, line: 2, text: "a" },
+    Note { topic: :merged, line: 5, text: "c" },
+  ]
+
+  expect format(notes) == "Merged:\n  line 5: c\nUncited:\n  line 2: a\n  line 9: b\u{fffd}\n"
+}
