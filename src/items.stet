@@ -1,7 +1,7 @@
 // Finds the references, figures and equations that have numbers, or need them.
 import ./document { Document }
 import ./notation { Kind, Numeral }
-import ./report { Note }
+import ./report { Note, Unclear }
 
 pub type Label =
   | printed(Numeral)
@@ -141,11 +141,8 @@ fn Catalog.add_kind(edit self, article: Document, candidates: [Candidate], edit 
     parent = if is_in_group { @item_at.get(holder) } else { none }
     label = found else {
       if parent is none {
-        notes.push(Note {
-          topic: :doubtful,
-          line: article.line_of(article.elements[element].open_tag),
-          text: "the label \"{label_text(article, element)}\" isn't a plain {kind.name} number",
-        })
+        text = "the label \"{label_text(article, element)}\" isn't a plain {kind.name} number"
+        notes.push(report.note(article, :doubtful, article.elements[element].open_tag, text))
       }
 
       continue
@@ -221,6 +218,24 @@ pub fn Catalog.item_for(self, article: Document, element: Size, ref_type: Str?) 
   none
 }
 
+// The item that a reader of the original article would take a printed number to mean.
+pub fn Catalog.item_labeled(self, kind: Kind, numeral: Numeral) -> Size {
+  number = numeral.value else fail Unclear { reason: "has a placeholder that links to nothing" }
+  var found = List<Size>()
+  for index, item in @items {
+    if item.kind == kind and item.old_number == number { found.push(index) }
+  }
+
+  exact = found.filter(index => @items[index].letter == numeral.letter)
+  if not exact.is_empty() { found = exact }
+  first = found.first() else fail Unclear { reason: "needs {kind.name} {number}, and there's none" }
+  if found.any(other => @items[other].unit != @items[first].unit) {
+    fail Unclear { reason: "needs {kind.name} {number}, and more than one has that label" }
+  }
+
+  first
+}
+
 // Names an item as the original article does.
 pub fn Item.name(self) -> Text {
   number = @old_number else return "unnumbered {@kind.name}"
@@ -228,5 +243,5 @@ pub fn Item.name(self) -> Text {
 }
 
 pub fn Item.note(self, article: Document, topic: report.Topic, text: Str) -> Note {
-  Note { topic, line: article.line_of(article.elements[@element].open_tag), text }
+  report.note(article, topic, article.elements[@element].open_tag, text)
 }

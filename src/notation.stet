@@ -31,6 +31,8 @@ pub data Joint {
   next: Numeral,
 }
 
+pub fn Joint.may_be_range(self) -> Bool { @connector is not :comma | :conjunction }
+
 table caption_named(word: Str) -> Kind? {
   "ref" or "refs" or "reference" or "references" => :reference
   "fig" or "figs" or "figure" or "figures" or "figura" or "figuras" => :figure

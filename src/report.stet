@@ -1,5 +1,7 @@
 // What the authors are told. Lines are those of the original article.
 import printf
+import ./document { Document }
+import ./splice { Span }
 
 pub table Topic | heading: Str {
   problem       | "Nothing was written, because"
@@ -12,13 +14,20 @@ pub table Topic | heading: Str {
 
 pub data Note { topic: Topic, line: Int, text: Text }
 
+// A reason why the article can't be renumbered without guessing which works it cites.
+pub data Unclear { reason: Text }
+
+pub fn note(article: Document, topic: Topic, place: Span, text: Str) -> Note {
+  Note { topic, line: article.line_of(place), text }
+}
+
 pub fn format(notes: [Note]) -> Text {
   var output = ""
   for topic in Topic.all {
-    section = notes.filter(note => note.topic == topic).sorted_by(note => note.line)
+    section = notes.filter(each => each.topic == topic).sorted_by(each => each.line)
     if not section.is_empty() { output.add("{topic.heading}:\n") }
-    for note in section {
-      output.add("  line {note.line}: {printf.replace_control_chars(note.text)}\n")
+    for Note { line, text, .. } in section {
+      output.add("  line {line}: {printf.replace_control_chars(text)}\n")
     }
   }
 

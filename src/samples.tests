@@ -1,0 +1,57 @@
+// Builds articles for the tests.
+import ./document { Document }
+
+// Writes out each `@ids:text@` as a link. An id begins with r, f or e, for its kind.
+pub fn with_links(text: Str) -> Text {
+  var output = ""
+  for at, part in text.split('@').list() {
+    (ids, rest) = part.cut(':')
+    if at % 2 == 1 and rest is some(printed) {
+      ref_type = match ids[0] {
+        'f' => "fig"
+        'e' => "disp-formula"
+        else => "bibr"
+      }
+
+      output.add("<xref ref-type=\"{ref_type}\" rid=\"{ids}\">{printed}</xref>")
+    } else {
+      output.add(part)
+    }
+  }
+
+  output
+}
+
+// Entries r1, r2 and so on, with these labels.
+pub fn references(labels: Str) -> Text {
+  var output = "<ref-list>"
+  for at, label in labels.split(' ').list() {
+    output.add("<ref id=\"r{at + 1}\"><label>{label}</label>Work {at + 1}</ref>")
+  }
+
+  output + "</ref-list>"
+}
+
+pub fn figures(labels: Str) -> Text {
+  var output = ""
+  for at, label in labels.split(' ').list() {
+    output.add("<fig id=\"f{at + 1}\"><label>Figure {label}</label></fig>")
+  }
+
+  output
+}
+
+pub fn equations(labels: Str) -> Text {
+  var output = ""
+  for at, label in labels.split(' ').list() {
+    output.add("<disp-formula id=\"e{at + 1}\"><label>({label})</label></disp-formula>")
+  }
+
+  output
+}
+
+pub fn source(paragraph: Str, rest: Str) -> Text {
+  with_links("<article><p>{paragraph}</p>{rest}</article>")
+}
+
+pub fn article(paragraph: Str, rest: Str) -> Document { document.read(source(paragraph, rest)) }
