@@ -174,7 +174,7 @@ pub fn first_in_link(article: Document, xref: Size, kind: Kind, known: [Int]) ->
   var follows_name = false
   for at in link.first_word..link.end_word {
     word = article.words[at]
-    if numeral_at(article.words, at) is some(numeral) {
+    if word.xref == xref and numeral_at(article.words, at) is some(numeral) {
       lead = lead_of(article.words, at)
       is_marked = lead.caption == kind or match kind {
         :reference => lead.bracket == "[" or word.is_raised

@@ -1,0 +1,219 @@
+// Gathers linked numbers into citations, such as [1, 3–5], and expands their ranges.
+import ./document { Document }
+import ./items { Catalog }
+import ./links { Links, Mention }
+import ./notation { Joint, Kind, Lead, Numeral }
+import ./ranges
+import ./report { Note, Unclear }
+import ./splice { Span }
+
+pub data Citation {
+  kind: Kind,
+  span: Span,
+  xref: Size,               // its first link
+  mentions: List<Mention>,  // empty for a link that prints no number
+  items: List<Size>,        // all that it refers to, in the order printed
+
+  // Some publishers put an empty link in a range for each work that it hides, or link the dash.
+  fillers: List<Size> = [],
+}
+
+data Reader { article: read Document, catalog: read Catalog, links: read Links }
+
+// Returns the citations in the article's order.
+pub fn read(
+  article: Document,
+  catalog: Catalog,
+  found: Links,
+  edit notes: List<Note>,
+) -> List<Citation> {
+  reader = Reader { article, catalog, links: found }
+  var citations = List<Citation>(), done = Set<Size>()
+  for xref, link in found.to_items {
+    if done.has(xref) { continue }
+    if link.mentions.is_empty() {
+      targets = link.targets.map(target => target.item)
+      (kind, span) = (catalog.items[targets[0]].kind, article.elements[xref].span())
+      citations.push(Citation { kind, span, xref, mentions: [], items: targets })
+      continue
+    }
+
+    citation = reader.citation_from(xref, link.mentions[0], edit done, edit notes) catch unclear {
+      text = "the citation at \"{article.text_of(xref)}\" {unclear.reason}"
+      notes.push(report.note(article, :problem, article.elements[xref].open_tag, text))
+      continue
+    }
+
+    citations.push(citation)
+  }
+
+  citations
+}
+
+// Reads the citation whose first linked number is `first`, and adds its links to `done`.
+fn Reader.citation_from(
+  self,
+  xref: Size,
+  first: Mention,
+  edit done: Set<Size>,
+  edit notes: List<Note>,
+) -> Citation {
+  words = @article.words
+  kind = @catalog.items[first.item].kind
+  var mentions: List<Mention> = [first], xrefs: List<Size> = [xref], fillers = List<Size>()
+  if @typed_start(first.numeral, kind) is some(start) {
+    mentions[0] = Mention { numeral: start, item: @typed_item(start, kind) }
+  }
+
+  lead = notation.lead_of(words, mentions[0].numeral.at)
+  while notation.joint_after(words, mentions[mentions.size - 1].numeral, kind) is some(joint) {
+    previous = mentions[mentions.size - 1]
+    var next = @next_mention(previous, joint, lead) else break
+    if words[next.numeral.at].xref is some(link) {
+      xrefs.push_unique(link)
+      done.add(link)
+    }
+
+    if @is_range(previous, next, lead) {
+      fillers.extend(@fillers_between(previous.numeral, next.numeral))
+      if next.middle is none { next.middle = @expand(previous, next, edit notes) }
+    } else if joint.may_be_range() and not @is_within_one(previous, next) {
+      notes.push(@note(:doubtful, previous, next, "was read as two items, and not as a range"))
+    }
+
+    mentions.push(next)
+  }
+
+  done.extend(fillers)
+  cited = mentions.flat_map(mention => (mention.middle else []) + [mention.item])
+  @check_targets(xrefs + fillers, cited)
+  span =
+    words[mentions[0].numeral.at].span.through(words[mentions[mentions.size - 1].numeral.at].span)
+  Citation { kind, span, xref, mentions, items: cited, fillers }
+}
+
+// No link may lose a target.
+fn Reader.check_targets(self, xrefs: [Size], cited: [Size]) {
+  units = Set.of(cited.map(item => @catalog.items[item].unit))
+  for xref in xrefs {
+    for target in @links.to_items[xref].targets {
+      item = @catalog.items[target.item]
+      if not units.has(item.unit) {
+        fail Unclear { reason: "links to {item.name()}, which its numbers don't include" }
+      }
+    }
+  }
+}
+
+// Returns none if the number after the joint isn't part of the citation.
+fn Reader.next_mention(self, previous: Mention, joint: Joint, lead: Lead) -> Mention? {
+  kind = @catalog.items[previous.item].kind
+  if @article.words[joint.next.at].xref is some(xref) and not @links.broken.has(xref) {
+    link = try @links.to_items.get(xref)
+    mention = try link.mentions.first_where(each => each.numeral == joint.next)
+    return if @catalog.items[mention.item].kind == kind {
+      Mention { ..mention, joint }
+    } else {
+      none
+    }
+  }
+
+  if not @joins_typed_end(previous.numeral, joint, lead) { return none }
+  Mention { numeral: joint.next, item: @typed_item(joint.next, kind), joint }
+}
+
+// Finds the start of a range whose first link is at its end, as in [3–<xref>5</xref>].
+fn Reader.typed_start(self, end: Numeral, kind: Kind) -> Numeral? {
+  words = @article.words
+  var at: Size = end.at - 1
+  while words[at].kind is not :digits | :boundary { at -= 1 }
+  if words[at].xref is some(xref) and not @links.broken.has(xref) { return none }
+
+  start = try notation.numeral_at(words, at)
+  joint = try notation.joint_after(words, start, kind)
+  is_range = joint.next == end and @joins_typed_end(start, joint, notation.lead_of(words, at))
+  if is_range { start } else { none }
+}
+
+fn Reader.typed_item(self, numeral: Numeral, kind: Kind) -> Size {
+  if @article.words[numeral.at].xref is not none {
+    fail Unclear { reason: "is a range with a broken link at one end" }
+  }
+
+  @catalog.item_labeled(kind, numeral)
+}
+
+// A number with no link may be prose, as in "Fig. 2 – 3 beams failed", so it takes more to believe
+// that it ends a range.
+fn Reader.joins_typed_end(self, start: Numeral, joint: Joint, lead: Lead) -> Bool {
+  (first, last) = (@article.words[start.at], @article.words[joint.next.at])
+  if not joint.may_be_range() or first.is_raised != last.is_raised { return false }
+  if @is_enclosed(start, joint, lead) { return true }
+  match joint.connector {
+    :dash => joint.has_brackets
+      or @article.words[joint.start..joint.end].all(word => word.kind != :space)
+      or first.xref is not none and last.xref is not none
+    :to | :through => lead.is_plural
+    :long_dash | :comma | :conjunction => false
+  }
+}
+
+// Whether two numbers share a pair of square brackets, or a superscript.
+fn Reader.is_enclosed(self, start: Numeral, joint: Joint, lead: Lead) -> Bool {
+  (lead.bracket == "[" and not joint.has_brackets)
+    or @article.words[start.at..joint.next.at + 1].all(word => word.is_raised)
+}
+
+// "Figs. 2 to 4" is a range, but "compare Fig. 2 to Fig. 4" isn't.
+fn Reader.is_range(self, first: Mention, last: Mention, lead: Lead) -> Bool {
+  joint = last.joint else return false
+  if @is_within_one(first, last) { return false }
+  match joint.connector {
+    :dash | :through => true
+    :to | :long_dash => lead.is_plural
+      or @is_enclosed(first.numeral, joint, lead)
+      or @article.words[first.numeral.at].xref == @article.words[last.numeral.at].xref
+    :comma | :conjunction => false
+  }
+}
+
+// "Eqs. (3a)–(3c)" stays as it is, since those keep their letters and share one new number.
+fn Reader.is_within_one(self, first: Mention, last: Mention) -> Bool {
+  (start, end) = (@catalog.items[first.item], @catalog.items[last.item])
+  first.numeral.value == last.numeral.value
+    and (first.item == last.item or (start.kind != :reference and start.unit == end.unit))
+}
+
+fn Reader.expand(self, first: Mention, last: Mention, edit notes: List<Note>) -> List<Size> {
+  middle = ranges.middle(@catalog, first, last) catch unclear {
+    fail Unclear { reason: "has the range {@printed(first, last)}, which {unclear.reason}" }
+  }
+
+  if middle.gaps > 0 {
+    gaps = middle.gaps.with_noun("number", "numbers")
+    notes.push(@note(:unlinked, first, last, "hid {gaps} that no label has, now left out"))
+  }
+
+  middle.items
+}
+
+fn Reader.fillers_between(self, first: Numeral, last: Numeral) -> List<Size> {
+  (start, end) = (@article.words[first.at].span.end, @article.words[last.at].span.start)
+  var fillers = List<Size>()
+  var index = @article.elements.partition_point(element => element.open_tag.start < start)
+  while @article.elements.get(index) is some(element) and element.close_tag.end <= end {
+    if @links.to_items.has(index) { fillers.push(index) }
+    index += 1
+  }
+
+  fillers
+}
+
+fn Reader.printed(self, first: Mention, last: Mention) -> Text {
+  "\"{@article.text_between(first.numeral.at, last.numeral.end)}\""
+}
+
+fn Reader.note(self, topic: report.Topic, first: Mention, last: Mention, text: Str) -> Note {
+  place = @article.words[first.numeral.at].span
+  report.note(@article, topic, place, "{@printed(first, last)} {text}")
+}

@@ -1,0 +1,82 @@
+import ./samples
+
+// Lists the ids that each citation refers to, and then the notes.
+fn cited(paragraph: Str, rest: Str = "") -> List<Text> {
+  five = "1 2 3 4 5"
+  plain = samples.references(five) + samples.figures(five) + samples.equations(five)
+  article = samples.article(paragraph, if rest.is_empty() { plain } else { rest })
+  var notes = List<Note>()
+  catalog = items.find(article, edit notes)
+  ids = catalog.items.map(item => article.elements[item.element].attributes["id"])
+  found = read(article, catalog, links.read(article, catalog, edit notes), edit notes)
+  found.map(citation => citation.items.map(item => ids[item]).join(" "))
+    + notes.map(note => "{note.topic.name}: {note.text}")
+}
+
+fn problem(paragraph: Str, rest: Str = "") -> Text {
+  cited(paragraph, rest).first_where(line => line.starts_with("problem")) else "none"
+}
+
+test "a range of references is expanded, however it's marked up" {
+  range: Text = each(
+    "[@r2:2@–@r5:5@]",
+    "@r2:[2]@-@r5:[5]@",
+    "[@r2:2@] – [@r5:5@]",
+    "[@r2:2@ to @r5:5@]",
+    "@r2:<sup>2</sup>@<sup>&#8211;</sup>@r5:<sup>5</sup>@",
+    "@r2:2–5@",
+    "@r2 r5:2–5@",
+    "@r2 r3 r4 r5:[2–5]@",
+    "[@r2:2@–5]",
+    "[2–@r5:5@]",
+    "@r2:2@@r3:@@r4:@–@r5:5@",
+    "@r2:2@@r3 r4:–@@r5:5@",
+    "@r2 r3 r4:2@–@r5:5@",
+    "[@r2:2@, 3–@r5:5@]",
+  )
+
+  expect cited(range).join(" ") == "r2 r3 r4 r5"
+}
+
+test "so is one of figures or equations" {
+  expect cited(
+    each("Figs. @f1:1@–@f3:3@", "@f1:Figures 1@ to 3", "@f1:Fig. 1@ through @f3:Fig. 3@")
+  ) == ["f1 f2 f3"]
+  expect cited("Eqs. (@e1:1@)–(@e3:3@) and (@e5:5@)") == ["e1 e2 e3 e5"]
+}
+
+test "prose isn't taken for a range" {
+  expect cited(each("@f2:Fig. 2@ – 4 beams failed", "@f2:Fig. 2@ to 4 places")) == ["f2"]
+  expect cited("<sup>@r2:2@</sup>–4 mm") == ["r2"]
+  expect cited("(@f2:Fig. 2@) – @f4:Fig. 4@ shows") == ["f2", "f4"]
+  expect cited("compare @f2:Fig. 2@ to @f4:Fig. 4@")
+    == ["f2 f4", `doubtful: "2 to Fig. 4" was read as two items, and not as a range`]
+}
+
+test "the middle goes by the labels, and not by the list's order" {
+  expect cited("@r3:1@–@r1:3@", samples.references("3 9 1 2a 2")) == ["r3 r5 r4 r1"]
+  expect cited("@r1:1@–@r3:900000000000@", samples.references("1 3 900000000000")) == [
+    "r1 r2 r3",
+    `unlinked: "1–900000000000" hid 899,999,999,997 numbers that no label has, now left out`,
+  ]
+}
+
+test "lettered parts are in a range just as a reader would count them" {
+  parts = samples.equations("1a 1b 1c 2a 2b 3")
+  expect cited("@e1:(1a)@–@e3:(1c)@", parts) == ["e1 e3"]
+  expect cited("@e2:(1b)@–@e6:(3)@", parts) == ["e2 e3 e4 e5 e6"]
+  expect cited("@e1:(1)@–@e6:(3)@", parts) == ["e1 e4 e5 e6"]
+}
+
+test "a range whose works can't be known is a problem" {
+  expect problem("@r4:4@–@r2:2@")
+    == `problem: the citation at "4" has the range "4–2", which runs backward`
+  expect problem("@r2:2@–@r5:4@").ends_with("links to reference 5, but prints another number")
+  expect problem("@r2:2@–@r2:4@").ends_with("links to reference 2, but prints another number")
+  expect problem(each("@r2:2@–@r9:4@", "@r9:2@ – @r4:4@")).ends_with("a broken link at one end")
+  expect problem("[@r2:2@–9]").ends_with("needs reference 9, and there's none")
+  expect problem("@f2:2b@–@f4:4@").ends_with("ends at a part of figure 2")
+  expect problem("@r1:1@@r5:@–@r3:3@").ends_with("reference 5, which its numbers don't include")
+  expect problem("@r1:1@–@r4:3@", samples.references("1 2 2 3")).ends_with("has that label")
+  expect problem("@r1:1@–@r3:3@", samples.references("1 ? 3")).ends_with("an unnumbered reference")
+}

@@ -1,0 +1,95 @@
+// Finds what a range such as [2–5] hides, by the labels of the original article.
+import ./items { Catalog, Item }
+import ./links { Mention }
+import ./notation { Kind }
+import ./report { Unclear }
+
+// Labels are ordered by number and then by letter, so 3a comes between 3 and 4.
+data Place { number: Int, letter: Text }
+
+fn Place.is_before(self, other: Place) -> Bool {
+  @number < other.number or (@number == other.number and @letter < other.letter)
+}
+
+fn old_place(item: Item) -> Place? { Place { number: try item.old_number, letter: item.letter } }
+
+// Returns the items whose labels are between two others, wherever they stand in the article.
+fn between(all: [Item], kind: Kind, low: Place, high: Place) -> List<Size> {
+  // No item in the middle is lost.
+  claim every index, item in all {
+    if item.kind == kind and item.old_number is some(number) and low.number < number < high.number {
+      result.has(index)
+    }
+  }
+
+  // Nothing comes in from outside the range.
+  claim every index in result {
+    index < all.size
+      and all[index].kind == kind
+      and all[index].old_number is some(number)
+      and low.number <= number <= high.number
+  }
+
+  var found = List<Size>()
+  for index, item in all {
+    if item.kind == kind and old_place(item) is some(place) {
+      if low.is_before(place) and place.is_before(high) { found.push(index) }
+    }
+  }
+
+  found
+}
+
+// `gaps` counts the numbers in the range that no item has.
+pub data Middle { items: List<Size>, gaps: Int }
+
+pub fn middle(catalog: Catalog, first: Mention, last: Mention) -> Middle {
+  (start, end) = (catalog.items[first.item], catalog.items[last.item])
+  (low, high) = (checked_place(start, first), checked_place(end, last))
+  if not low.is_before(high) { fail Unclear { reason: "runs backward" } }
+
+  var hidden = between(catalog.items, start.kind, low, high)
+  hidden.sort_by(index => (catalog.items[index].old_number else 0, catalog.items[index].letter[..]))
+  for at in 1..hidden.size {
+    (before, item) = (catalog.items[hidden[at - 1]], catalog.items[hidden[at]])
+    if old_place(before) == old_place(item) and before.unit != item.unit {
+      fail Unclear { reason: "includes {item.name()}, and more than one has that label" }
+    }
+  }
+
+  inside = hidden.filter_map(index => catalog.items[index].old_number)
+  filled = Set.of(inside.filter(number => low.number < number < high.number)).size
+  gaps = max(high.number - low.number - 1, 0) - filled
+  neighbors = catalog.items[min(first.item, last.item)..max(first.item, last.item)]
+  if gaps > 0 and neighbors.any(item => item.old_number is none) {
+    fail Unclear { reason: "has a gap, which may be an unnumbered {start.kind.name}" }
+  }
+
+  ends = [first, last]
+  hidden.retain(index => not is_implied(catalog, index, ends))
+  Middle { items: hidden, gaps }
+}
+
+// The middle of a range is only known from its printed ends, so they have to be up to date.
+fn checked_place(item: Item, mention: Mention) -> Place {
+  place = old_place(item) else fail Unclear { reason: "has an {item.name()} at one end" }
+  if mention.numeral.value != place.number {
+    fail Unclear { reason: "has an end that links to {item.name()}, but prints another number" }
+  }
+
+  if item.letter.is_empty() and not mention.numeral.letter.is_empty() {
+    fail Unclear { reason: "ends at a part of {item.name()}" }
+  }
+
+  place
+}
+
+// In "Eqs. (2)–(5)", the (2) already covers (2b), and a group's (3) covers its (3a).
+fn is_implied(catalog: Catalog, index: Size, ends: [Mention]) -> Bool {
+  item = catalog.items[index]
+  if item.kind == :reference { return false }
+  match ends.first_where(end => catalog.items[end.item].unit == item.unit) {
+    some(end) => end.numeral.letter.is_empty() or item.letter.is_empty()
+    none => item.parent is some(group) and catalog.items[group].unit == item.unit
+  }
+}
