@@ -201,8 +201,8 @@ fn Reader.fillers_between(self, first: Numeral, last: Numeral) -> List<Size> {
   (start, end) = (@article.words[first.at].span.end, @article.words[last.at].span.start)
   var fillers = List<Size>()
   var index = @article.elements.partition_point(element => element.open_tag.start < start)
-  while @article.elements.get(index) is some(element) and element.close_tag.end <= end {
-    if @links.to_items.has(index) { fillers.push(index) }
+  while @article.elements.get(index) is some(element) and element.open_tag.start < end {
+    if @links.to_items.has(index) and element.close_tag.end <= end { fillers.push(index) }
     index += 1
   }
 

@@ -1,4 +1,5 @@
 // Finds the references, figures and equations that have numbers, or need them.
+import unicode
 import ./document { Document }
 import ./notation { Kind, Numeral }
 import ./report { Note, Unclear }
@@ -241,6 +242,20 @@ pub fn Item.name(self) -> Text {
   number = @old_number else return "unnumbered {@kind.name}"
   "{@kind.name} {number}{@letter}"
 }
+
+pub fn Item.new_name(self, number: Int) -> Text {
+  "{@kind.name} {number}{if @kind == :reference { "" } else { @letter }}"
+}
+
+// The start of an item's text, after a colon, for a person to know it by.
+pub fn Item.summary(self, article: Document) -> Text {
+  element = article.elements[@element]
+  start = if @label is :printed(numeral) { numeral.end } else { element.first_word }
+  text = article.text_between(start, element.end_word).trim_start_chars(label_punctuation)
+  if text.is_empty() or @kind == :equation { "" } else { ": {unicode.truncate(text, 70)}" }
+}
+
+const label_punctuation = ascii_set(" .:)]|")
 
 pub fn Item.note(self, article: Document, topic: report.Topic, text: Str) -> Note {
   report.note(article, topic, article.elements[@element].open_tag, text)

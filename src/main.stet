@@ -4,8 +4,9 @@
 import cli
 import io
 import system
-import ./document
-import ./etree { Etree }
+import ./etree
+import ./renumber
+import ./report
 
 // Renumbers the references, figures and equations of a JATS article by first mention.
 data Options {
@@ -20,8 +21,9 @@ type SameFile {}
 fn run(options: Options) {
   if io.is_same_file(options.article.path(), options.output.path()) { fail SameFile {} }
 
-  article = document.read(io.read(options.article.path()))
-  io.save(options.output.path(), Etree.encode(article.source, article.encoding))
+  corrected = renumber.correct(io.read(options.article.path()))
+  io.save(options.output.path(), corrected.file)
+  io.write_stdout(report.format(corrected.notes))
 }
 
 fn complain(exit_code: u8, message: Str) -> u8 {
@@ -33,6 +35,10 @@ fn main() -> u8 {
   run(options) catch e {
     return match e {
       etree.Unreadable(file) => complain(1, "{options.article}: {file.reason}")
+      renumber.Refused(refused) => {
+        io.print_error(report.format(refused.problems).trim_end())
+        1
+      }
       SameFile(_) => complain(2, "the output would replace the article, so give it another name")
       io.Error(error) => complain(2, "{error}")
     }

@@ -1,5 +1,6 @@
 // These tests run the real main on a simulated machine.
 import server/scenarios { CommandResult, check_all_or_nothing, read_file, run_command, write_file }
+import ./samples
 
 const article = "<article><p>Steel &amp; timber</p></article>\n"
 
@@ -11,6 +12,41 @@ test "an article with nothing to correct is written as it is" with scenarios {
   with_tool(() => {
     expect run_command("in out") == CommandResult {}
     expect read_file("out") == article
+  })
+}
+
+test "the corrected article is written, and the report is printed" with scenarios {
+  with_tool(() => {
+    write_file("in", samples.source("See @f2:Fig. 2@.", "\n" + samples.figures("1 2")))
+    expect run_command("in out") == CommandResult {
+      stdout: """
+        Renumbered:
+          line 2: figure 1 is now figure 2
+          line 2: figure 2 is now figure 1
+        Uncited:
+          line 2: figure 2
+
+        """,
+    }
+
+    expect read_file("out") == samples.source("See @f2:Fig. 1@.", "\n" + samples.figures("2 1"))
+  })
+}
+
+test "every unclear citation is listed, and nothing is written" with scenarios {
+  with_tool(() => {
+    write_file("in", samples.source("@f2:2@–@f1:1@ then\n@f1:1–3@", samples.figures("1 2")))
+    expect run_command("in out") == CommandResult {
+      exit_code: 1,
+      stderr: """
+        Nothing was written, because:
+          line 1: the citation at "2" has the range "2–1", which runs backward
+          line 2: the link "1–3" needs figure 3, and there's none
+
+        """,
+    }
+
+    expect read_file("out") == "earlier"
   })
 }
 

@@ -1,0 +1,83 @@
+// Corrects an article, from the bytes that are read to the bytes that are written.
+import ./citations { Citation }
+import ./document { Document }
+import ./etree { Etree }
+import ./items { Catalog }
+import ./links
+import ./notation { Kind }
+import ./numbering
+import ./report { Note }
+import ./rewrite
+import ./splice { Span }
+
+pub data Corrected { file: List<u8>, notes: List<Note> }
+
+// The article can't be corrected without guessing.
+pub data Refused { problems: List<Note> }
+
+pub fn correct(file: [u8]) -> Corrected {
+  article = document.read(file)
+  var notes = List<Note>()
+  catalog = items.find(article, edit notes)
+  found = links.read(article, catalog, edit notes)
+  cited = citations.read(article, catalog, found, edit notes)
+  problems = notes.filter(note => note.topic == :problem)
+  if not problems.is_empty() { fail Refused { problems } }
+
+  mentioned = mentioned_units(article, catalog, cited)
+  numbers = new_numbers(catalog, mentioned)
+  notes.extend(describe(article, catalog, numbers, Set.of(mentioned)))
+
+  edits = rewrite.edits(article, catalog, found, cited, numbers)
+  source = splice.apply(article.source, Span { start: 0, end: article.source.size }, edits)
+  Corrected { file: Etree.encode(source, article.encoding), notes }
+}
+
+// A caption that names its own figure doesn't cite it. Nor do the bibliography's links count, since
+// their order depends on the numbers.
+fn mentioned_units(article: Document, catalog: Catalog, cited: [Citation]) -> List<Int> {
+  var units = List<Int>()
+  for citation in cited {
+    if article.is_within(citation.xref, ["ref"]) { continue }
+    for index in citation.items {
+      item = catalog.items[index]
+      is_own = item.element <= citation.xref < article.elements[item.element].end
+      if not is_own { units.push(item.unit) }
+    }
+  }
+
+  units
+}
+
+// Returns each item's new number.
+fn new_numbers(catalog: Catalog, mentioned: [Int]) -> List<Int> {
+  all = mentioned + catalog.items.map(item => Int(item.unit))
+  by_kind = Kind.all.map(kind => {
+    numbering.by_first_appearance(all.filter(unit => catalog.items[unit].kind == kind))
+  })
+
+  catalog.items.map(item => by_kind[Int(item.kind)][item.unit])
+}
+
+fn describe(
+  article: Document,
+  catalog: Catalog,
+  numbers: [Int],
+  mentioned: Set<Int>,
+) -> List<Note> {
+  var notes = List<Note>()
+  for index, item in catalog.items {
+    name = item.name()
+    new_name = item.new_name(numbers[index])
+    if name != new_name {
+      notes.push(item.note(article, :renumbered, "{name} is now {new_name}"))
+    }
+
+    if index == item.unit and not mentioned.has(index) {
+      text = "{item.kind.name} {numbers[index]}{item.summary(article)}"
+      notes.push(item.note(article, :uncited, text))
+    }
+  }
+
+  notes
+}

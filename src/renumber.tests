@@ -1,0 +1,58 @@
+import ./samples
+
+fn output(paragraph: Str, rest: Str) -> Text {
+  correct(samples.source(paragraph, rest)).file.into_text() else panic("it's UTF-8")
+}
+
+// Checks the paragraph of an article that has five of everything.
+fn becomes(before: Str, after: Str) {
+  five = "1 2 3 4 5"
+  text = output(before, samples.references(five) + samples.figures(five) + samples.equations(five))
+  expect text.cut_text("</p>").0 == "<article><p>{samples.with_links(after)}"
+}
+
+fn notes(paragraph: Str, rest: Str, topic: report.Topic) -> List<Text> {
+  all = correct(samples.source(paragraph, rest)).notes
+  all.filter(note => note.topic == topic).map(note => note.text)
+}
+
+test "each kind is numbered by first mention, and only the number changes" {
+  becomes(
+    "@r4:[4]@ @f3:Fig.&#160;3b@, @e2:Eq. (2)@ &amp; @r2:Lee [2, p. 4]@ <!-- 4 --> @r4:4@",
+    "@r4:[1]@ @f3:Fig.&#160;1b@, @e2:Eq. (1)@ &amp; @r2:Lee [2, p. 4]@ <!-- 4 --> @r4:1@",
+  )
+  becomes("@r5:Lee (2019)@ @r3:[?]@", "@r5:Lee (2019)@ @r3:[2]@")
+}
+
+test "a range is written out in the style of its ends" {
+  becomes("[@r3:3@–@r5:5@]", "[@r3:1@, @r4:2@, @r5:3@]")
+  becomes("[@r3:3@] – [@r5:5@]", "[@r3:1@], [@r4:2@], [@r5:3@]")
+  becomes("@r3:[3–5]@", "@r3 r4 r5:[1, 2, 3]@")
+  becomes("[@r1:1@,@r3:3@--5]", "[@r1:1@,@r3:2@,@r4:3@,@r5:4@]")
+  becomes("[3–@r4:4@]", "[@r3:1@, @r4:2@]")
+  becomes("<sup>@r3:3@@r4:–@@r5:5@</sup>", "<sup>@r3:1@,@r4:2@,@r5:3@</sup>")
+  becomes(
+    "<sup>@r3:3@</sup>–<sup>@r5:5@</sup>",
+    "<sup>@r3:1@</sup><sup>,@r4:2@,</sup><sup>@r5:3@</sup>",
+  )
+  becomes("@f5:5@; then Figs. @f3:3@ to @f5:5@", "@f5:1@; then Figs. @f3:2@, @f4:3@, @f5:1@")
+  becomes("@e2:Eq. (2)@ through @e4:Eq. (4)@", "@e2:Eq. (1)@, Eq. (@e3:2@), @e4:Eq. (3)@")
+}
+
+test "lettered equations keep their letters, and share a number" {
+  expect output("@e2:(2a)@–@e4:(3)@ @e2 e3:(2)@", samples.equations("1 2a 2b 3"))
+    == samples.source("@e2:(1a)@, (@e3:1b@), @e4:(2)@ @e2 e3:(1)@", samples.equations("3 1a 1b 2"))
+}
+
+test "an item is given the label or the id that it lacks" {
+  before = `<fig id="f1"><label>Fig. 1.</label></fig><fig><label>2</label></fig><fig id="f3"><label>3</label></fig><fig id="f4"/>`
+  after = `<fig id="f1"><label>Fig. 2.</label></fig><fig id="figure-2"><label>3</label></fig><fig id="f3"><label>4</label></fig><fig id="f4"><label>Fig. 1.</label></fig>`
+  expect output("@f4:Fig. X@ has @f1:1@–@f3:3@", before)
+    == samples.source("@f4:Fig. 1@ has @f1:2@, @figure-2:3@, @f3:4@", after)
+}
+
+test "an item is uncited if only it or the bibliography mentions it" {
+  rest = `<fig id="f1"><label>1</label><p>@f1:Fig. 1@ here</p></fig>`
+    + samples.references("1 2 3 4").replace("Work 1", "As @r4:4@")
+  expect notes("@r1:1@–@r3:3@", rest, :uncited) == ["reference 4: Work 4", "figure 1: Fig. 1 here"]
+}
