@@ -18,6 +18,25 @@ pub data Citation {
   fillers: List<Size> = [],
 }
 
+// The order of the works in [7, 2] means nothing, but it may in "[7], [2]", in "[7, 2, p. 5]", and
+// in "Figs. 7 and 2, respectively".
+pub fn Citation.can_be_sorted(self, article: Document, catalog: Catalog) -> Bool {
+  last = @mentions.last() else return false
+  is_plain_list = @mentions.all(mention => {
+    has_part =
+      not mention.numeral.letter.is_empty() and catalog.items[mention.item].letter.is_empty()
+    is_listed = mention.joint is none
+      or mention.middle is not none
+      or (mention.joint is some(joint) and joint.connector == :comma and not joint.has_brackets)
+    is_listed and not has_part
+  })
+
+  after = article.words[notation.skip_spaces(article.words, last.numeral.end)]
+  is_closed =
+    notation.is_closer(after) or (article.words[last.numeral.at].is_raised and not after.is_raised)
+  @kind == :reference and is_plain_list and is_closed
+}
+
 data Reader { article: read Document, catalog: read Catalog, links: read Links }
 
 // Returns the citations in the article's order.

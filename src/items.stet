@@ -34,8 +34,8 @@ table kind_named(element: Str) -> Kind? {
   else                                   => none
 }
 
-// These have numbers of their own.
-const other_articles: List<Text> = ["sub-article", "response"]
+// What's inside these is numbered separately, if at all.
+const other_works: List<Text> = ["sub-article", "response", "ref"]
 
 // The label is none if it's of another series, such as "Figure A1" or "Scheme 2".
 data Candidate { kind: Kind, element: Size, label: Label? }
@@ -47,7 +47,9 @@ pub fn find(article: Document, edit notes: List<Note>) -> Catalog {
       catalog.elements_by_id.get_or_insert(id, []).push(index)
     }
 
-    if kind_named(element.name) is some(kind) and not article.is_within(index, other_articles) {
+    if kind_named(element.name) is some(kind)
+        and element.parent is some(parent)
+        and not article.is_within(parent, other_works) {
       candidates.push(Candidate { kind, element: index, label: label_of(article, index, kind) })
     }
   }

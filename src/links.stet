@@ -92,6 +92,12 @@ fn read_link(article: Document, catalog: Catalog, xref: Size, ids: [Text]) -> Li
     printed.push(Mention { numeral: joint.next, item: first_target.item, joint })
   }
 
+  // The entries of "12a,b" may get numbers that are far apart.
+  is_lettered = targets.any(target => not catalog.items[target.item].letter.is_empty())
+  if kind == :reference and is_lettered and printed.any(mention => mention.numeral.panels > 1) {
+    fail Unclear { reason: "joins lettered entries, so give each its own link" }
+  }
+
   var own = List<Size>()
   for target in targets { own.push_unique(target.item) }
   Link {

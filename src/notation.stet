@@ -14,6 +14,7 @@ pub data Numeral {
   end: Size,
   value: Int?,   // none for a placeholder, such as ? or XX
   letter: Text,  // the first panel's, or empty
+  panels: Size,
 }
 
 // What comes just before a number, as in "Eqs. (".
@@ -88,8 +89,8 @@ pub fn numeral_at(words: [Word], at: Size) -> Numeral? {
 
   value: Int? = if is_placeholder { none } else { try word.text.to_int() }
   end = end_of_panels(words, at)
-  letter = words[at + 1..end].first_where(each => is_panel(each))?.text else ""
-  Numeral { at, end, value, letter }
+  panels = words[at + 1..end].filter(each => is_panel(each))
+  Numeral { at, end, value, letter: panels.first()?.text else "", panels: panels.size }
 }
 
 pub fn is_year(numeral: Numeral) -> Bool { numeral.value is some(n) and 1500 <= n <= 2100 }

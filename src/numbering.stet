@@ -33,5 +33,24 @@ pub fn by_first_appearance(things: [Int]) -> Map<Int, Int> {
   numbers
 }
 
+// Sorts a citation's items by their new numbers, and keeps one item for each number.
+pub fn in_rising_order(items: [Size], numbers: [Int]) -> List<Size> {
+  require every item in items { item < numbers.size }
+
+  // The citation prints the same numbers as before.
+  claim every kept in result { items.has(kept) }
+  claim every item in items {
+    any kept in result { numbers[kept] == numbers[item] }
+  }
+
+  var distinct = List<Size>()
+  for item in items {
+    if not distinct.any(kept => numbers[kept] == numbers[item]) { distinct.push(item) }
+  }
+
+  distinct.sorted_by(item => numbers[item])
+}
+
+expect in_rising_order([0, 1, 2, 1], [5, 3, 5]) == [1, 0]
 expect by_first_appearance([7, 3, 7, 9, 3, 0]) == Map.of_pairs([(7, 1), (3, 2), (9, 3), (0, 4)])
 expect by_first_appearance([]).is_empty()

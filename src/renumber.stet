@@ -1,4 +1,5 @@
 // Corrects an article, from the bytes that are read to the bytes that are written.
+import ./bibliography
 import ./citations { Citation }
 import ./document { Document }
 import ./etree { Etree }
@@ -20,7 +21,7 @@ pub fn correct(file: [u8]) -> Corrected {
   var notes = List<Note>()
   catalog = items.find(article, edit notes)
   found = links.read(article, catalog, edit notes)
-  cited = citations.read(article, catalog, found, edit notes)
+  var cited = citations.read(article, catalog, found, edit notes)
   problems = notes.filter(note => note.topic == :problem)
   if not problems.is_empty() { fail Refused { problems } }
 
@@ -28,7 +29,14 @@ pub fn correct(file: [u8]) -> Corrected {
   numbers = new_numbers(catalog, mentioned)
   notes.extend(describe(article, catalog, numbers, Set.of(mentioned)))
 
-  edits = rewrite.edits(article, catalog, found, cited, numbers)
+  for edit citation in cited {
+    if citation.can_be_sorted(article, catalog) {
+      citation.items = numbering.in_rising_order(citation.items, numbers)
+    }
+  }
+
+  in_place = rewrite.edits(article, catalog, found, cited, numbers)
+  edits = bibliography.reorder(article, catalog, numbers, in_place)
   source = splice.apply(article.source, Span { start: 0, end: article.source.size }, edits)
   Corrected { file: Etree.encode(source, article.encoding), notes }
 }

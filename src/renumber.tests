@@ -56,3 +56,32 @@ test "an item is uncited if only it or the bibliography mentions it" {
     + samples.references("1 2 3 4").replace("Work 1", "As @r4:4@")
   expect notes("@r1:1@–@r3:3@", rest, :uncited) == ["reference 4: Work 4", "figure 1: Fig. 1 here"]
 }
+
+test "references in one bracket are sorted, and none is printed twice" {
+  becomes("@r5:5@ and so [@r2:2@, @r4:4@–@r5:5@]", "@r5:1@ and so [@r5:1@, @r2:2@, @r4:3@]")
+  becomes("[@r2:2@–@r4:4@, @r3:3@]", "[@r2:1@, @r3:2@, @r4:3@]")
+  becomes("<sup>@r2 r3:2,3@,@r2:2@</sup>", "<sup>@r2 r3:1,2@</sup>")
+}
+
+test "an order that may mean something is kept" {
+  becomes("@r5:5@ in [@r2:2@], [@r5:5@] found", "@r5:1@ in [@r2:2@], [@r5:1@] found")
+  becomes("@r5:5@ in [@r2:2@, @r5:5@, p. 9]", "@r5:1@ in [@r2:2@, @r5:1@, p. 9]")
+  becomes("@r5:5@ in [@r2:2b@, @r5:5@]", "@r5:1@ in [@r2:2b@, @r5:1@]")
+}
+
+test "each reference list is put in its new order, and 12a gets a number to itself" {
+  before = """
+    <ref-list><title>Works</title>
+      <ref id="r1"><label>[12]</label>A, as in @r3:13@</ref> <!-- new -->
+      <ref id="r2"><label>[12a]</label>B</ref>
+    </ref-list><ref-list><ref id="r3"><label>[13]</label>C</ref></ref-list>
+    """
+  after = """
+    <ref-list><title>Works</title>
+      <ref id="r2"><label>[2]</label>B</ref> <!-- new -->
+      <ref id="r1"><label>[3]</label>A, as in @r3:1@</ref>
+    </ref-list><ref-list><ref id="r3"><label>[1]</label>C</ref></ref-list>
+    """
+  expect output("@r3:[13]@ @r2:[12a]@", before) == samples.source("@r3:[1]@ @r2:[2]@", after)
+  expect output("@r2:[12a,b]@", before) fails Refused { .. }
+}

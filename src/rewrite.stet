@@ -70,13 +70,21 @@ fn Writer.write_number(edit self, numeral: Numeral, old_item: Size, new_item: Si
   }
 }
 
-// Deals the citation's items out to its printed numbers, and to the dashes between them.
+// Deals the citation's items out to its printed numbers, and to the dashes between them. If it
+// named a work twice, there are more places than items, and the last ones go.
 fn Writer.write_citation(edit self, citation: Citation) {
   for filler in citation.fillers { @changes.unwrap(filler) }
   var shown = Map<Size, List<Size>>(), next = 0
   for at, mention in citation.mentions {
+    word = @article.words[mention.numeral.at]
+    if next == citation.items.size {
+      @changes.delete_words(citation.mentions[at - 1].numeral.end, mention.numeral.end)
+      if word.xref is some(xref) and not shown.has(xref) { @changes.unwrap(xref) }
+      continue
+    }
+
     if mention.middle is some(middle) {
-      hidden = citation.items[next..next + middle.size]
+      hidden = citation.items[next..citation.items.size - 1].first_items(middle.size)
       @write_middle(citation, citation.mentions[at - 1], mention, hidden, edit shown)
       next += hidden.size
     }
@@ -84,7 +92,6 @@ fn Writer.write_citation(edit self, citation: Citation) {
     item = citation.items[next]
     next += 1
     @write_number(mention.numeral, mention.item, item)
-    word = @article.words[mention.numeral.at]
     if word.xref is some(xref) {
       shown.get_or_insert(xref, []).push(item)
     } else {
