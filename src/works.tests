@@ -1,0 +1,18 @@
+fn ids(doi: Str, pmid: Str) -> Identifiers {
+  var all: Identifiers = Map.of_pairs([("doi", copy doi), ("pmid", copy pmid)])
+  all.retain((_, value) => not value.is_empty())
+  all
+}
+
+test "identifiers differ if they disagree, or have nothing in common" {
+  expect differ(ids("a", ""), ids("b", "")) and differ(ids("a", "1"), ids("a", "2"))
+  expect differ(ids("a", ""), ids("", "1"))
+  expect not differ(ids("a", "1"), ids("", "1")) and not differ(ids("a", ""), ids("", ""))
+}
+
+test "an entry with no identifier can't join two that differ" {
+  var works = Works([ids("a", ""), ids("", ""), ids("b", "")])
+  expect works.merge([0, 1])
+  expect not works.merge([1, 2])
+  expect works.work_of == [0, 0, 2]
+}
