@@ -53,7 +53,9 @@ pub fn Works.merge(edit self, entries: [Size]) -> Bool {
   var members = List<Size>()
   for entry, work in @work_of {
     invariant every member in members { member < entry }
-    invariant every seen in 0..entry { if joining.has(@work_of[seen]) { members.has(seen) } }
+    invariant every seen in 0..entry {
+      if joining.has(@work_of[seen]) { members.has(seen) }
+    }
 
     if joining.has(work) { members.push(entry) }
   }

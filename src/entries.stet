@@ -1,0 +1,151 @@
+// Reads what a bibliography entry says about its work.
+import unicode
+import ./document { Document, Element }
+import ./items { Item }
+import ./works { Identifiers }
+
+// The texts are simplified, so that case and punctuation don't matter. A missing one is empty.
+pub data Entry {
+  identifiers: Identifiers,
+  wording: Text,  // all but the label and the identifiers
+  addresses: Text,
+  title: Text,
+  chapter: Text,
+  author: Text,  // the first one's surname
+  year: Text,
+  volume: Text,
+  first_page: Text,
+  is_compound: Bool,  // whether it lists several works
+}
+
+const citation_names: List<Text> = [
+  "element-citation", "mixed-citation", "nlm-citation", "citation",
+]
+
+pub fn read(article: Document, item: Item) -> Entry {
+  entry = article.elements[item.element]
+  var found = List<(Text, Text)>(), addresses = List<Text>(), fields = Map<Text, Text>()
+  var wording = ""
+  var read_to = if item.label is :printed(numeral) { numeral.end } else { entry.first_word }
+  for index in item.element + 1..entry.end {
+    element = article.elements[index]
+    text = article.text_of(index)
+    if identifier_in(element, text) is some(identifier) {
+      found.push(identifier)
+      if read_to <= element.first_word {
+        wording.add(article.text_between(read_to, element.first_word) + " ")
+        read_to = element.end_word
+      }
+    } else if element.attribute("href") is some(address) {
+      addresses.push(address)
+    }
+
+    if not fields.has(element.name) { fields[element.name] = simplify(text) }
+  }
+
+  wording.add(article.text_between(read_to, entry.end_word))
+  wording = without_typed_identifiers(wording, edit found)
+  chapter = fields.get("chapter-title") else fields.get("part-title") else ""
+  parts = article.children(item.element).map(child => article.elements[child].name)
+  Entry {
+    identifiers: by_scheme(found),
+    wording: simplify(wording),
+    addresses: addresses.join(" "),
+    title: fields.get("article-title") else chapter,
+    chapter,
+    author: fields.get("surname") else "",
+    year: fields.get("year") else "",
+    volume: fields.get("volume") else "",
+    first_page: fields.get("fpage") else fields.get("elocation-id") else "",
+    is_compound: parts.count(name => citation_names.has(name) or name == "note") > 1,
+  }
+}
+
+// Returns a scheme and a value.
+fn identifier_in(element: Element, text: Str) -> (Text, Text)? {
+  address = element.attribute("href") else text
+  is_link = element.name is "ext-link" | "uri"
+  scheme: Text = match element.name {
+    "pub-id" | "object-id" => (element.attribute("pub-id-type") else "other").lower_ascii()
+    "isbn" => "isbn"
+    else => if is_link {
+      (element.attribute("ext-link-type") else "").lower_ascii()
+    } else {
+      return none
+    }
+  }
+
+  value = if is_link or text.is_empty() { address } else { text }
+  if (is_link or scheme is "doi" | "other") and doi_in(value) is some(doi) { return ("doi", doi) }
+  if value.is_empty() or (is_link and scheme is not "doi" | "pmid" | "pmcid" | "arxiv") {
+    return none
+  }
+
+  (
+    scheme,
+    if scheme == "isbn" { value.replace("-", "").replace(" ", "") } else { value.lower_ascii() },
+  )
+}
+
+// Finds a DOI at the end of a text, as in "doi:10.1061/A1." or "https://doi.org/10.1061%2Fa1".
+fn doi_in(text: Str) -> Text? {
+  decoded = (text.percent_decode() else text).lower_ascii()
+  var rest = decoded[..]
+  loop {
+    rest = try rest.cut_text("10.").1
+    (registrant, suffix) = rest.cut('/')
+    if suffix is not none
+        and not registrant.is_empty()
+        and registrant.bytes.all(b => b.is_digit() or b == '.') {
+      return "10.{rest.trim_end_chars(sentence_punctuation)}"
+    }
+  }
+}
+
+const sentence_punctuation = ascii_set(".,;)] ")
+
+const typed_schemes: List<Text> = ["pmid", "pmcid", "arxiv", "isbn"]
+
+// Moves identifiers that aren't tagged, such as "PMID: 123", from the text to `found`.
+fn without_typed_identifiers(text: Str, edit found: List<(Text, Text)>) -> Text {
+  var kept = List<Text>(), pending = ""
+  for next in text.words() {
+    word = pending + next
+    pending = ""
+    (prefix, value) = word.cut(':')
+    scheme = simplify(prefix)
+    if doi_in(word) is some(doi) {
+      if is_cut_short(doi) { pending = word } else { found.push(("doi", doi)) }
+    } else if not typed_schemes.has(scheme) {
+      if scheme != "doi" { kept.push(word) }
+    } else if value is some(number) and not number.is_empty() {
+      found.push(
+        (scheme, number.trim_end_chars(sentence_punctuation).replace("-", "").lower_ascii())
+      )
+    } else {
+      pending = "{scheme}:"
+    }
+  }
+
+  if doi_in(pending) is some(doi) { found.push(("doi", doi)) }
+  kept.join(" ")
+}
+
+// A DOI that was pasted from a PDF may have a space in it, and many DOIs begin alike.
+fn is_cut_short(doi: Str) -> Bool {
+  suffix = doi.cut('/').1 else panic("a DOI has a slash")
+  doi.ends_with("-") or doi.ends_with(":") or not suffix.bytes.any(b => b.is_digit())
+}
+
+// Several values in one scheme count as one, so they only match all together.
+fn by_scheme(found: [(Text, Text)]) -> Identifiers {
+  var values = Map<Text, List<Text>>()
+  for (scheme, value) in found.sorted() { values.get_or_insert(scheme, []).push_unique(value) }
+  Map.of_pairs(values.map((scheme, all) => (scheme, all.join(" "))))
+}
+
+fn simplify(text: Str) -> Text {
+  folded = unicode.lower(unicode.nfkc(text))
+  words = unicode.split_where(folded, c => not unicode.is_letter(c) and not c.is_digit())
+  words.filter(word => not word.is_empty()).join(" ")
+}
