@@ -1,7 +1,7 @@
-// Puts each reference list in the order of its new numbers.
+// Puts each reference list in the order of its new numbers, without the duplicates.
 import ./document { Document }
 import ./items { Catalog }
-import ./splice { Edit }
+import ./splice { Edit, Span }
 
 // Takes edits in the source's order. Those inside an entry move with it, and all that's between
 // the entries, such as a heading, stays where it is.
@@ -15,8 +15,12 @@ pub fn reorder(article: Document, catalog: Catalog, numbers: [Int], edits: [Edit
     outside.extend(edits[next..first])
     next = end
 
-    texts[index] = splice.apply(article.source, span, edits[first..end])
-    lists.get_or_insert(article.elements[item.element].parent, []).push(index)
+    if catalog.kept(index) == index {
+      texts[index] = splice.apply(article.source, span, edits[first..end])
+      lists.get_or_insert(article.elements[item.element].parent, []).push(index)
+    } else {
+      outside.push(splice.delete(with_indent(article, item.element)))
+    }
   }
 
   outside.extend(edits[next..])
@@ -28,4 +32,15 @@ pub fn reorder(article: Document, catalog: Catalog, numbers: [Int], edits: [Edit
   }
 
   outside
+}
+
+// An element and the spaces before it, so that removing it leaves no blank line.
+fn with_indent(article: Document, element: Size) -> Span {
+  span = article.elements[element].span()
+  before = article.words[article.elements[element].first_word - 1]
+  if before.kind == :space and before.span.end == span.start {
+    before.span.through(span)
+  } else {
+    span
+  }
 }

@@ -17,7 +17,7 @@ pub data Item {
   letter: Text,      // the a of 3a, or empty
   parent: Size?,     // the numbered group that it's in
 
-  // Items that share a number, such as (3a) and (3b), all name the same one of them here.
+  // Items that share a number, such as (3a) and (3b) or duplicate entries, name the same one here.
   unit: Size,
 }
 
@@ -237,6 +237,11 @@ pub fn Catalog.item_labeled(self, kind: Kind, numeral: Numeral) -> Size {
   }
 
   first
+}
+
+// The item that takes this one's place: itself, unless it's an entry that was merged into another.
+pub fn Catalog.kept(self, index: Size) -> Size {
+  if @items[index].kind == :reference { @items[index].unit } else { index }
 }
 
 // Names an item as the original article does.

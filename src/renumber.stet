@@ -2,6 +2,7 @@
 import ./bibliography
 import ./citations { Citation }
 import ./document { Document }
+import ./duplicates
 import ./etree { Etree }
 import ./items { Catalog }
 import ./links
@@ -19,7 +20,8 @@ pub data Refused { problems: List<Note> }
 pub fn correct(file: [u8]) -> Corrected {
   article = document.read(file)
   var notes = List<Note>()
-  catalog = items.find(article, edit notes)
+  var catalog = items.find(article, edit notes)
+  duplicates.merge(article, edit catalog, edit notes)
   found = links.read(article, catalog, edit notes)
   var cited = citations.read(article, catalog, found, edit notes)
   problems = notes.filter(note => note.topic == :problem)
@@ -77,7 +79,11 @@ fn describe(
   for index, item in catalog.items {
     name = item.name()
     new_name = item.new_name(numbers[index])
-    if name != new_name {
+    if catalog.kept(index) != index {
+      kept = catalog.items[item.unit].name()
+      text = "{name} was the same work as {kept}, and is now {new_name}{item.summary(article)}"
+      notes.push(item.note(article, :merged, text))
+    } else if name != new_name {
       notes.push(item.note(article, :renumbered, "{name} is now {new_name}"))
     }
 

@@ -85,3 +85,26 @@ test "each reference list is put in its new order, and 12a gets a number to itse
   expect output("@r3:[13]@ @r2:[12a]@", before) == samples.source("@r3:[1]@ @r2:[2]@", after)
   expect output("@r2:[12a,b]@", before) fails Refused { .. }
 }
+
+test "a duplicate goes, and all that cited it cite the entry that's kept" {
+  before = """
+    <ref-list>
+      <ref id="r1"><label>1</label>Kim 1998</ref>
+      <ref id="r2"><label>2</label><citation id="rc">Lee 2019</citation></ref>
+      <ref id="r3"><label>3</label>Ng 2004</ref>
+      <ref id="r4"><label>4</label>Lee 2019, doi:10.1/a1</ref>
+    </ref-list>
+    """
+  after = """
+    <ref-list>
+      <ref id="r1"><label>1</label>Kim 1998</ref>
+      <ref id="r4"><label>2</label>Lee 2019, doi:10.1/a1</ref>
+      <ref id="r3"><label>3</label>Ng 2004</ref>
+    </ref-list>
+    """
+  expect output(`[@r1:1@–@r3:3@] [@r2:2@, @r4:4@] @rc:Lee@ <named-content rid="r2"/>`, before)
+    == samples.source(`[@r1:1@, @r4:2@, @r3:3@] [@r4:2@] @r4:Lee@ <named-content rid="r4"/>`, after)
+  expect notes("@r2:2@", before, :merged)
+    == ["reference 2 was the same work as reference 4, and is now reference 1: Lee 2019"]
+  expect notes("@r2:2@", before, :uncited) == ["reference 2: Kim 1998", "reference 3: Ng 2004"]
+}

@@ -35,6 +35,12 @@ pub fn edits(
     if not citation.mentions.is_empty() { writer.write_citation(citation) }
   }
 
+  fillers = Set.of(cited.flat_map(citation => citation.fillers))
+  for element in 0..article.elements.size {
+    prints_numbers = found.to_items.get(element) is some(link) and not link.mentions.is_empty()
+    if not prints_numbers and not fillers.has(element) { writer.follow_merges(element) }
+  }
+
   writer.changes.edits()
 }
 
@@ -150,7 +156,8 @@ fn Writer.new_link(edit self, item: Size, number: Str) -> Text {
 fn Writer.retarget(edit self, xref: Size, shown: [Size]) {
   targets = @links.to_items.get(xref)?.targets else []
   var ids = List<Text>()
-  for item in shown {
+  for printed in shown {
+    item = @catalog.kept(printed)
     same = targets.filter(target => target.item == item)
     if same.is_empty() { ids.push_unique(@id_of(item)) }
     for target in same { ids.push_unique(target.id) }
@@ -165,8 +172,28 @@ fn Writer.retarget(edit self, xref: Size, shown: [Size]) {
   }
 }
 
+// Anything that points into an entry that's removed now points at the one that's kept.
+fn Writer.follow_merges(edit self, element: Size) {
+  old_ids = items.ids_in(@article.elements[element].attribute("rid") else return)
+  var ids = List<Text>(), is_changed = false
+  for id in old_ids {
+    target = @catalog.elements_by_id.get(id)?.first()
+    if target is some(named)
+        and @catalog.item_for(@article, named, Kind.reference.ref_type) is some(item)
+        and @catalog.kept(item) != item {
+      ids.push_unique(@id_of(item))
+      is_changed = true
+    } else {
+      ids.push_unique(id)
+    }
+  }
+
+  if is_changed { @changes.set_attribute(element, "rid", ids.join(" ")) }
+}
+
 // An item that only a range cited may have no id that a link could name, so this gives it one.
-fn Writer.id_of(edit self, index: Size) -> Text {
+fn Writer.id_of(edit self, cited: Size) -> Text {
+  index = @catalog.kept(cited)
   item = @catalog.items[index]
   if @article.elements[item.element].attribute("id") is some(id)
       and @catalog.elements_by_id[id].size == 1

@@ -1,0 +1,124 @@
+// Decides which bibliography entries are the same work.
+import ./document { Document }
+import ./entries { Entry }
+import ./items { Catalog }
+import ./report { Note }
+import ./works { Works }
+
+// An ISBN or an ISSN isn't among these, since the chapters of a book share one.
+const work_schemes: List<Text> = ["doi", "pmid", "pmcid", "arxiv"]
+
+// Gives each duplicate the unit of the entry that's kept for its work. That's the one with the most
+// identifiers, or else the first.
+pub fn merge(article: Document, edit catalog: Catalog, edit notes: List<Note>) {
+  // References come first in the catalog, so an entry's index is its item's.
+  references = catalog.items.filter(item => item.kind == :reference)
+  all = references.map(item => entries.read(article, item))
+  work_of = group(all)
+
+  var kept = Map<Size, Size>()
+  for index, entry in all {
+    edit best = kept.get_or_insert(work_of[index], index)
+    if entry.identifiers.size > all[best].identifiers.size { best = index }
+  }
+
+  for index in 0..all.size { catalog.items[index].unit = kept[work_of[index]] }
+  for (first, other) in look_alikes(all, work_of) {
+    why = if works.differ(all[first].identifiers, all[other].identifiers) {
+      "identifiers"
+    } else {
+      "details"
+    }
+
+    text =
+      "{references[other].name()} looks like {references[first].name()}, but their {why} differ"
+    notes.push(references[other].note(article, :doubtful, text))
+  }
+}
+
+// Returns a number for each entry's work.
+fn group(all: [Entry]) -> List<Size> {
+  var merged = Works(all.map(entry => entry.identifiers))
+  for sharing in sharing_keys(all, identifier_keys) + sharing_keys(all, description_keys) {
+    if is_one_subject(all, sharing) and merged.merge(sharing) { continue }
+
+    // They can't all be one work, and an entry that could be either of two stays apart from both.
+    for _, alike in sharing.group_by(
+      index => all[index].identifiers.entry_list().map(each => (each.key, each.value))
+    ) {
+      if is_one_subject(all, alike) { _ = merged.merge(alike) }
+    }
+  }
+
+  merged.work_of
+}
+
+// Lists the entries that have each key, if there are several.
+fn sharing_keys(all: [Entry], keys: fn(Entry) -> List<Text>) -> List<List<Size>> {
+  var holders = Map<Text, List<Size>>()
+  for index, entry in all {
+    for key in keys(entry) { holders.get_or_insert(key, []).push(index) }
+  }
+
+  holders.values().filter(sharing => sharing.size > 1)
+}
+
+fn identifier_keys(entry: Entry) -> List<Text> {
+  if entry.is_compound { return [] }
+  work_schemes.filter_map(scheme => "{scheme}|{try entry.identifiers.get(scheme)}|{entry.chapter}")
+}
+
+fn description_keys(entry: Entry) -> List<Text> {
+  var keys = List<Text>()
+
+  // "Ibid." and "Personal communication" can mean another work each time.
+  words = entry.wording.words().list()
+  has_year = words.any(word => word.size == 4 and word.to_int() is not none)
+  is_relative = words.any(word => word is "ibid" | "ibidem" | "idem" | "cit")
+  if (has_year or not entry.title.is_empty()) and not is_relative {
+    keys.push("wording|{entry.wording}|{entry.addresses}")
+  }
+
+  fields = [entry.title, entry.author, entry.year, entry.volume, entry.first_page]
+  if not entry.is_compound and fields.all(field => not field.is_empty()) {
+    keys.push("fields|{fields.join("|")}|{entry.addresses}")
+  }
+
+  keys
+}
+
+// An identifier may have been pasted into the wrong entry, so the words must be alike too.
+fn is_one_subject(all: [Entry], sharing: [Size]) -> Bool {
+  sharing.all(a => sharing.all(b => {
+    if all[a].title.is_empty() or all[b].title.is_empty() {
+      share_half(all[a].wording, all[b].wording)
+    } else {
+      share_half(all[a].title, all[b].title)
+    }
+  }))
+}
+
+fn share_half(a: Str, b: Str) -> Bool {
+  (first, second) = (Set.of(a.words().list()), Set.of(b.words().list()))
+  2 * first.count(word => second.has(word)) >= min(first.size, second.size)
+}
+
+// Pairs of entries that weren't merged, though a person might want to merge them.
+fn look_alikes(all: [Entry], work_of: [Size]) -> Set<(Size, Size)> {
+  var pairs = Set<(Size, Size)>()
+  for sharing in sharing_keys(all, entry => {
+    titled: List<Text> = if entry.title.is_empty() {
+      []
+    } else {
+      ["title|{entry.title}|{entry.year}"]
+    }
+
+    identifier_keys(entry) + description_keys(entry) + titled
+  }) {
+    for other in sharing {
+      if work_of[other] != work_of[sharing[0]] { pairs.add((sharing[0], other)) }
+    }
+  }
+
+  pairs
+}

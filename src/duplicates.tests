@@ -1,0 +1,51 @@
+// Returns the position of the entry that's kept for each, and then the notes.
+fn merged(bodies: [Text]) -> Text {
+  var list = ""
+  for at, body in bodies { list.add("<ref><label>{at + 1}</label>{body}</ref>") }
+  article = document.read("<article>{list}</article>")
+  var notes = List<Note>()
+  var catalog = items.find(article, edit notes)
+  merge(article, edit catalog, edit notes)
+  (catalog.items.map(item => "{item.unit + 1}") + notes.map(note => note.text)).join(" ")
+}
+
+const lee = "Lee, J. Shear in deep beams. 2019. "
+
+fn tagged(source: Str, page: Int) -> Text {
+  "<surname>Lee</surname><article-title>Shear</article-title><source>{source}</source>"
+    + "<year>2019</year><volume>4</volume><fpage>{page}</fpage>"
+}
+
+test "entries are merged by identifier, by wording or by their tagged details" {
+  expect merged(["{lee}10.1/a1", "J. Lee (2019) Shear in beams, doi:10.1/A1", "10.1/a1"]) == "1 1 1"
+  expect merged([lee, "Kim 2019", "LEE J: Shear in deep beams (2019)"]) == "1 2 1"
+  expect merged([tagged("Eng. Struct.", 7), tagged("Engineering Structures", 7)]) == "1 1"
+}
+
+test "the entry with the most identifiers is kept" {
+  expect merged([lee, "{lee}10.1/a1", "{lee}10.1/a1 PMID: 5"]) == "3 3 3"
+}
+
+test "different identifiers keep entries apart, even if a third matches both" {
+  apart = "reference 2 looks like reference 1, but their identifiers differ"
+  expect merged(["{lee}10.1/a1", "{lee}10.1/a2"]) == "1 2 {apart}"
+  expect merged(["{lee}10.1/a1 PMID: 5", "{lee}10.1/a1 PMID: 6"]) == "1 2 {apart}"
+  expect merged(["{lee}10.1/a1", "{lee}PMID: 5"]) == "1 2 {apart}"
+  expect merged(["{lee}10.1/a1", "{lee}10.1/a2", lee, "{lee}10.1/a1"])
+    .starts_with("1 2 3 1 {apart}")
+}
+
+test "works that only seem alike stay apart" {
+  differing = "1 2 reference 2 looks like reference 1, but their details differ"
+  expect merged([tagged("A", 7), tagged("A", 8)]) == differing
+  expect merged(["{lee}10.1/a1", "Kim, Timber joints, 1998. 10.1/a1"]) == differing
+  expect merged(["{lee}<isbn>1</isbn> p. 5", "{lee}<isbn>1</isbn> p. 9"]) == "1 2"
+  expect merged([
+    "<chapter-title>Steel beams</chapter-title>10.1/a1",
+    "<chapter-title>Steel ties</chapter-title>10.1/a1",
+  ]) == "1 2"
+  expect merged(["{lee}10.1/a1", "<citation>{lee}10.1/a1</citation><citation>Kim</citation>"])
+    == "1 2"
+  same: Text = each("Ibid., 2019.", "Personal communication.", "")
+  expect merged([same, same]) == "1 2"
+}
