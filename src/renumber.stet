@@ -11,6 +11,7 @@ import ./numbering
 import ./report { Note }
 import ./rewrite
 import ./splice { Span }
+import ./typed
 
 pub data Corrected { file: List<u8>, notes: List<Note> }
 
@@ -30,6 +31,7 @@ pub fn correct(file: [u8]) -> Corrected {
   mentioned = mentioned_units(article, catalog, cited)
   numbers = new_numbers(catalog, mentioned)
   notes.extend(describe(article, catalog, numbers, Set.of(mentioned)))
+  notes.extend(typed.find(article, catalog, cited, numbers))
 
   for edit citation in cited {
     if citation.can_be_sorted(article, catalog) {
