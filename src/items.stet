@@ -134,9 +134,11 @@ fn Catalog.add_kind(edit self, article: Document, candidates: [Candidate], edit 
   linked = @linked_by_number(article, kind)
   labeled = candidates.filter(each => each.label is some(:printed(_)))
   labeled_parents = Set.of(labeled.filter_map(each => article.elements[each.element].parent))
+  cited = candidates.filter(each => linked.has(each.element))
+  cited_parents = Set.of(cited.filter_map(each => article.elements[each.element].parent))
 
   // If the numbers are left to a style sheet, they're the items' positions.
-  is_by_position = labeled.is_empty() and candidates.any(each => linked.has(each.element))
+  is_by_position = labeled.is_empty() and not cited.is_empty()
   var position = 0, families = Map<Int, List<Size>>()
   for Candidate { element, label: found, .. } in candidates {
     holder = article.elements[element].parent else panic("only <article> has no parent")
@@ -168,7 +170,7 @@ fn Catalog.add_kind(edit self, article: Document, candidates: [Candidate], edit 
       is_group = article.elements[element].name.ends_with("-group")
       is_expected = linked.has(element)
         or (is_by_position and not is_group)
-        or (kind == :reference and labeled_parents.has(holder))
+        or (kind == :reference and (labeled_parents.has(holder) or cited_parents.has(holder)))
       if not is_expected or parent is not none or labeled_parents.has(element) { continue }
       position += 1
       if is_by_position { item.old_number = position }

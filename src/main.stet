@@ -4,6 +4,7 @@
 import cli
 import io
 import system
+import ./audit
 import ./etree
 import ./renumber
 import ./report
@@ -39,6 +40,8 @@ fn main() -> u8 {
         io.print_error(report.format(refused.problems).trim_end())
         1
       }
+      audit.Flaw(flaw) =>
+        complain(1, "nothing was written, since the correction would {flaw.effect}")
       SameFile(_) => complain(2, "the output would replace the article, so give it another name")
       io.Error(error) => complain(2, "{error}")
     }

@@ -1,0 +1,130 @@
+// Reads the corrected article afresh, and compares it with the original before it may be saved.
+// This catches markup so unusual that the edits don't mean what they should.
+import ./document
+import ./items
+import ./reading { Reading }
+import ./report { Note }
+
+// `effect` completes "the correction would …".
+pub data Flaw { effect: Text }
+
+pub fn check(original: Reading, file: [u8]) {
+  var notes = List<Note>()
+  article = document.read(file) catch e { fail Flaw { effect: "break the XML: {e.reason}" } }
+  catalog = items.find(article, edit notes)
+  corrected = reading.of(article, catalog, edit notes)
+  if notes.first_where(note => note.topic == :problem) is some(problem) {
+    fail Flaw { effect: "leave an article in which {problem.text}" }
+  }
+
+  check_numbers(corrected)
+  (before, after) = (outline(original, original), outline(corrected, original))
+  if before.prose != after.prose or before.items != after.items {
+    fail Flaw { effect: "change the prose or the entries" }
+  }
+
+  for at, (line, works) in before.citations {
+    if after.citations.get(at)?.1 != works {
+      fail Flaw { effect: "change what's cited at line {line}" }
+    }
+  }
+
+  if after.citations.size != before.citations.size { fail Flaw { effect: "add a citation" } }
+}
+
+// Each label has the number that first mention gives it, and each citation prints those.
+fn check_numbers(corrected: Reading) {
+  for index, item in corrected.catalog.items {
+    if item.old_number != corrected.numbers[index] {
+      fail Flaw { effect: "leave {item.name()} out of order" }
+    }
+  }
+
+  for citation in corrected.citations {
+    for mention in citation.mentions {
+      if mention.numeral.value != corrected.numbers[mention.item] {
+        fail Flaw {
+          effect: "print a wrong number for {corrected.catalog.items[mention.item].name()}",
+        }
+      }
+    }
+  }
+}
+
+// All that renumbering mustn't change. An item is known by its id and its words.
+data Outline {
+  prose: Text,
+  items: List<Text>,
+  citations: List<(Int, Set<Text>)>,  // each one's line and works, outside the bibliography
+}
+
+fn outline(subject: Reading, original: Reading) -> Outline {
+  Reading { article, catalog, .. } = subject
+  var is_prose = prose_words(subject)
+  identities = catalog.items.map(item => {
+    element = article.elements[item.element]
+    id = element.attribute("id") else ""
+    is_original_id = original.catalog.elements_by_id.get(id)?.size == 1
+    words = prose_between(subject, is_prose, element.first_word, element.end_word)
+    "{item.kind.name}|{if is_original_id { id } else { "" }}|{words}"
+  })
+
+  // The entries may move, so they're compared one by one.
+  var kept = List<Text>()
+  for index, item in catalog.items {
+    if catalog.kept(index) == index { kept.push(identities[index]) }
+    if item.kind == :reference {
+      entry = article.elements[item.element]
+      for at in entry.first_word..entry.end_word { is_prose[at] = false }
+    }
+  }
+
+  cited = subject.citations.filter(citation => not article.is_within(citation.xref, ["ref"]))
+  Outline {
+    prose: prose_between(subject, is_prose, 0, article.words.size),
+    items: kept.sorted(),
+    citations: cited.map(citation => {
+      works = Set.of(citation.items.map(item => identities[catalog.items[item].unit]))
+      (article.line_of(citation.span), works)
+    }),
+  }
+}
+
+// Marks the words that aren't a label, a citation's numbers, or the spaces between entries.
+fn prose_words(subject: Reading) -> List<Bool> {
+  Reading { article, catalog, .. } = subject
+  var is_prose = article.words.map(word => word.kind != :boundary)
+  var stretches = List<(Size, Size)>()
+  for item in catalog.items {
+    if item.label is :printed(numeral) { stretches.push((numeral.at, numeral.end)) }
+    for child in article.children(item.element) {
+      label = article.elements[child]
+      if label.name == "label" { stretches.push((label.first_word, label.end_word)) }
+    }
+
+    before = article.elements[item.element].first_word - 1
+    if item.kind == :reference and article.words[before].kind == :space { is_prose[before] = false }
+  }
+
+  for citation in subject.citations {
+    last = citation.mentions.last() else continue
+    stretches.push((citation.mentions[0].numeral.at, last.numeral.end))
+  }
+
+  for (start, end) in stretches {
+    for at in start..end { is_prose[at] = false }
+  }
+
+  is_prose
+}
+
+fn prose_between(subject: Reading, is_prose: [Bool], start: Size, end: Size) -> Text {
+  var text = ""
+  for at in start..end {
+    if is_prose[at] {
+      text.add(subject.article.words[at].span.of(subject.article.source))
+    }
+  }
+
+  text
+}
