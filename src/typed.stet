@@ -100,5 +100,6 @@ fn hint(article: Document, catalog: Catalog, numbers: [Int], kind: Kind, numeral
   }
 
   item = catalog.items[index]
-  "{item.name()} is now {item.new_name(numbers[index])}"
+  (name, new_name) = (item.name(), item.new_name(numbers[index]))
+  if name == new_name { "{name} keeps its number" } else { "{name} is now {new_name}" }
 }

@@ -6,3 +6,11 @@ set -eu
 printf '<?xml version="1.0" encoding="ISO-8859-1"?>\r\n<article><p>B\351ton</p></article>' > latin.xml
 "$PROGRAM" latin.xml out.xml
 cmp latin.xml out.xml
+
+# The example in README.md. A second run finds nothing more to change.
+example=$(dirname "$0")/../example
+"$PROGRAM" "$example/paper.xml" once.xml > report
+diff "$example/corrected.xml" once.xml
+diff "$example/report.txt" report
+"$PROGRAM" once.xml twice.xml > report
+cmp once.xml twice.xml
