@@ -66,6 +66,11 @@ pub fn read(
     citations.push(citation)
   }
 
+  // A citation that has been refused would be reported again here.
+  if not notes.any(note => note.topic == :problem) {
+    reader.refuse_unread_ranges(citations, edit notes)
+  }
+
   citations
 }
 
@@ -109,6 +114,39 @@ fn Reader.citation_from(
   span =
     words[mentions[0].numeral.at].span.through(words[mentions[mentions.size - 1].numeral.at].span)
   Citation { kind, span, xref, mentions, items: cited, fillers }
+}
+
+// A dash between two links is a range even if their numbers can't be read, as when the links are
+// empty. Renumbering its ends would change its middle.
+fn Reader.refuse_unread_ranges(self, citations: [Citation], edit notes: List<Note>) {
+  var citation_of = Map<Size, Size>()
+  for index, citation in citations {
+    xrefs = citation.mentions.filter_map(mention => @article.words[mention.numeral.at].xref)
+    for xref in xrefs + citation.fillers + [citation.xref] { citation_of[xref] = index }
+  }
+
+  var previous: Size? = none
+  for xref, element in @article.elements {
+    if element.name != "xref" { continue }
+    first = replace(edit previous, xref) else continue
+    before = @article.elements[first]
+    if citation_of.get(first) == citation_of.get(xref)
+        or before.end_word > element.first_word
+        or before.attribute("ref-type") != element.attribute("ref-type")
+        or @units_of(first) == @units_of(xref) {
+      continue
+    }
+
+    if notation.is_lone_dash(@article.words[before.end_word..element.first_word]) {
+      text = "two links make a range, but they don't both print a plain number"
+      notes.push(report.note(@article, :problem, before.open_tag, text))
+    }
+  }
+}
+
+fn Reader.units_of(self, xref: Size) -> List<Size> {
+  link = @links.to_items.get(xref) else return []
+  link.targets.map(target => @catalog.items[target.item].unit)
 }
 
 // No link may lose a target.

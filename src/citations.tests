@@ -80,3 +80,11 @@ test "a range whose works can't be known is a problem" {
   expect problem("@r1:1@–@r4:3@", samples.references("1 2 2 3")).ends_with("has that label")
   expect problem("@r1:1@–@r3:3@", samples.references("1 ? 3")).ends_with("an unnumbered reference")
 }
+
+test "so is a range whose ends can't be read" {
+  other_series = samples.figures("1 2 A1")
+  range: Text = each("@f1:@–@f2:@", "[@f1:1@] - [@f2:@]", "@f1:1@–@f3:A1@")
+  expect problem(range, other_series).ends_with("they don't both print a plain number")
+  expect problem(each("@f1:1a@–@f1:c@", "@f1:@, @f2:@", "@f3:A1@–@f3:A1@"), other_series) == "none"
+  expect problem(`<xref rid="r1">@r2:2@</xref>`).ends_with("is inside another link")
+}

@@ -79,6 +79,10 @@ fn read_link(article: Document, catalog: Catalog, xref: Size, ids: [Text]) -> Li
 
   silent = Link { targets, mentions: [] }
   first_target = targets.first() else return silent
+  if article.elements[xref].parent is some(parent) and article.is_within(parent, ["xref"]) {
+    fail Unclear { reason: "is inside another link" }
+  }
+
   kind = catalog.items[first_target.item].kind
   known = targets.filter_map(target => catalog.items[target.item].old_number)
   first = notation.first_in_link(article, xref, kind, known) else return silent

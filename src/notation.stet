@@ -47,7 +47,8 @@ table connector_named(word: Str) -> Connector? {
   "," or ";"           => :comma
   "and" or "or" or "&" => :conjunction
   "-" or "‐" or "‑" or "‒" or "–" or "−" or "~" or "∼" => :dash
-  "—"                  => :long_dash
+  "－" or "～" or "…"  => :dash
+  "—" or "―"           => :long_dash
   "to"                 => :to
   "through" or "thru"  => :through
   else                 => none
@@ -166,6 +167,16 @@ pub fn joint_after(words: [Word], numeral: Numeral, kind: Kind) -> Joint? {
   if is_opener(words[at]) != has_brackets { return none }
   if has_brackets { at = skip_spaces(words, at + 1) }
   Joint { connector, start, sign, end, has_brackets, next: try numeral_at(words, at) }
+}
+
+// Whether these words are just a dash, perhaps between brackets, as in "]–[".
+pub fn is_lone_dash(words: [Word]) -> Bool {
+  match words.filter(word => word.kind != :space)[..] {
+    [sign] => connector_named(sign.text) == :dash
+    [closer, sign, opener] =>
+      is_closer(closer) and connector_named(sign.text) == :dash and is_opener(opener)
+    else => false
+  }
 }
 
 // Finds the first number that a link prints for its target. The 2 of "Eurocode 2" isn't one, nor

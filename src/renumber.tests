@@ -108,3 +108,7 @@ test "a duplicate goes, and all that cited it cite the entry that's kept" {
     == ["reference 2 was the same work as reference 4, and is now reference 1: Lee 2019"]
   expect notes("@r2:2@", before, :uncited) == ["reference 2: Kim 1998", "reference 3: Ng 2004"]
 }
+
+test "a link that can't be put where it's needed stops the run" {
+  expect output("[@r1:1@–<![CDATA[3]]>]", samples.references("1 2 3")) fails audit.Flaw { .. }
+}
