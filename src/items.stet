@@ -77,7 +77,8 @@ fn label_of(article: Document, element: Size, kind: Kind) -> Label? {
   if article.text_of(label).is_empty() { return :blank(label) }
   numeral = try opening_numeral(article, label, kind)
   rest = article.text_between(numeral.end, article.elements[label].end_word)
-  if rest.chars.all(c => c is ' ' | '.' | ':' | ')' | ']' | '|' | '-' | '–' | '—') {
+  is_title = rest.starts_with(". ") or rest.starts_with(": ")
+  if is_title or rest.chars.all(c => c is ' ' | '.' | ':' | ')' | ']' | '|' | '-' | '–' | '—') {
     :printed(numeral)
   } else {
     none
@@ -139,6 +140,11 @@ fn Catalog.add_kind(edit self, article: Document, candidates: [Candidate], edit 
 
   // If the numbers are left to a style sheet, they're the items' positions.
   is_by_position = labeled.is_empty() and not cited.is_empty()
+  if kind == :reference and labeled.is_empty() and cited.is_empty() {
+    place = article.elements[candidates[0].element].open_tag
+    notes.push(report.note(article, :doubtful, place, "the references have no numbers"))
+  }
+
   var position = 0, families = Map<Int, List<Size>>()
   for Candidate { element, label: found, .. } in candidates {
     holder = article.elements[element].parent else panic("only <article> has no parent")

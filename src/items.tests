@@ -5,18 +5,20 @@ fn found(body: Str) -> List<Text> {
   catalog.items.map(item => "{item.name()} in {item.unit}") + notes.map(note => note.text)
 }
 
+const unnumbered: List<Text> = ["the references have no numbers"]
+
 fn figures(labels: [Text]) -> Text {
   labels.map(label => "<fig><label>{label}</label></fig>").join("")
 }
 
 test "a label may be written in many ways" {
-  label: Text = each("4", "Figure 4.", "<bold>FIG.&#160;4</bold> |", "(4)")
+  label: Text = each("4", "Figure 4.", "<bold>FIG.&#160;4</bold> |", "(4)", "Figure 4: Rig 2")
   expect found(figures([label])) == ["figure 4 in 0"]
   expect found("<fig><caption><p>Figure 4. Setup</p></caption></fig>") == ["figure 4 in 0"]
   expect found("<ref><mixed-citation>[4] Lee</mixed-citation></ref>") == ["reference 4 in 0"]
   expect found("<ref><mixed-citation><label>4</label>Lee</mixed-citation></ref>")
     == ["reference 4 in 0"]
-  expect found("<ref><mixed-citation>3M Company, 2019.</mixed-citation></ref>").is_empty()
+  expect found("<ref><mixed-citation>3M Company, 2019.</mixed-citation></ref>") == unnumbered
 }
 
 test "another series is left alone, and reported" {
@@ -44,7 +46,7 @@ test "an item with no label needs a number if it's cited by one, or is in a numb
 test "a list with no labels is numbered by position, unless it's cited by name" {
   list = `<ref/><ref id="b"/>`
   expect found(`<xref rid="b">2</xref>` + list) == ["reference 1 in 0", "reference 2 in 1"]
-  expect found(`<xref rid="b">Lee (2019)</xref>` + list).is_empty()
+  expect found(`<xref rid="b">Lee (2019)</xref>` + list) == unnumbered
 }
 
 test "a panel stands for its figure, but a note in the figure doesn't" {
