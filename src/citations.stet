@@ -166,17 +166,23 @@ fn Reader.check_targets(self, xrefs: [Size], cited: [Size]) {
 fn Reader.next_mention(self, previous: Mention, joint: Joint, lead: Lead) -> Mention? {
   kind = @catalog.items[previous.item].kind
   if @article.words[joint.next.at].xref is some(xref) and not @links.broken.has(xref) {
-    link = try @links.to_items.get(xref)
-    mention = try link.mentions.first_where(each => each.numeral == joint.next)
-    return if @catalog.items[mention.item].kind == kind {
-      Mention { ..mention, joint }
-    } else {
-      none
-    }
+    return Mention { ..try @linked_mention(joint.next, kind), joint }
   }
 
-  if not @joins_typed_end(previous.numeral, joint, lead) { return none }
+  // A typed number belongs if it ends a range, or begins one as in [<xref>1</xref>,
+  // 3–<xref>5</xref>].
+  begins_range = notation.joint_after(@article.words, joint.next, kind) is some(after)
+    and @linked_mention(after.next, kind) is not none
+    and @joins_typed_end(joint.next, after, lead)
+  if not begins_range and not @joins_typed_end(previous.numeral, joint, lead) { return none }
   Mention { numeral: joint.next, item: @typed_item(joint.next, kind), joint }
+}
+
+fn Reader.linked_mention(self, numeral: Numeral, kind: Kind) -> Mention? {
+  link = try @links.to_items.get(try @article.words[numeral.at].xref)
+  link.mentions.first_where(
+    each => each.numeral == numeral and @catalog.items[each.item].kind == kind
+  )
 }
 
 // Finds the start of a range whose first link is at its end, as in [3–<xref>5</xref>].
