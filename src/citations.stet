@@ -22,18 +22,18 @@ pub data Citation {
 // in "Figs. 7 and 2, respectively".
 pub fn Citation.can_be_sorted(self, article: Document, catalog: Catalog) -> Bool {
   last = @mentions.last() else return false
+  is_raised = article.words[last.numeral.at].is_raised
   is_plain_list = @mentions.all(mention => {
     has_part =
       not mention.numeral.letter.is_empty() and catalog.items[mention.item].letter.is_empty()
     is_listed = mention.joint is none
       or mention.middle is not none
       or (mention.joint is some(joint) and joint.connector == :comma and not joint.has_brackets)
-    is_listed and not has_part
+    is_listed and not has_part and article.words[mention.numeral.at].is_raised == is_raised
   })
 
   after = article.words[notation.skip_spaces(article.words, last.numeral.end)]
-  is_closed =
-    notation.is_closer(after) or (article.words[last.numeral.at].is_raised and not after.is_raised)
+  is_closed = notation.is_closer(after) or (is_raised and not after.is_raised)
   @kind == :reference and is_plain_list and is_closed
 }
 
@@ -66,6 +66,8 @@ pub fn read(
     citations.push(citation)
   }
 
+  citations.sort_by(citation => citation.span.start)
+
   // A citation that has been refused would be reported again here.
   if not notes.any(note => note.topic == :problem) {
     reader.refuse_unread_ranges(citations, edit notes)
@@ -85,7 +87,7 @@ fn Reader.citation_from(
   words = @article.words
   kind = @catalog.items[first.item].kind
   var mentions: List<Mention> = [first], xrefs: List<Size> = [xref], fillers = List<Size>()
-  if @typed_start(first.numeral, kind) is some(start) {
+  while @typed_start(mentions[0].numeral, kind) is some(start) {
     mentions[0] = Mention { numeral: start, item: @typed_item(start, kind) }
   }
 
@@ -119,30 +121,60 @@ fn Reader.citation_from(
 // A dash between two links is a range even if their numbers can't be read, as when the links are
 // empty. Renumbering its ends would change its middle.
 fn Reader.refuse_unread_ranges(self, citations: [Citation], edit notes: List<Note>) {
-  var citation_of = Map<Size, Size>()
+  var citation_of = Map<Size, Size>(), ends = List<End>()
   for index, citation in citations {
-    xrefs = citation.mentions.filter_map(mention => @article.words[mention.numeral.at].xref)
-    for xref in xrefs + citation.fillers + [citation.xref] { citation_of[xref] = index }
+    for xref in citation.fillers + [citation.xref] { citation_of[xref] = index }
+    for Mention { numeral, .. } in citation.mentions {
+      if @article.words[numeral.at].xref is some(xref) {
+        citation_of[xref] = index
+      } else {
+        ends.push(End { start: numeral.at, end: numeral.end, xref: none, citation: index })
+      }
+    }
   }
 
-  var previous: Size? = none
   for xref, element in @article.elements {
     if element.name != "xref" { continue }
-    first = replace(edit previous, xref) else continue
-    before = @article.elements[first]
-    if citation_of.get(first) == citation_of.get(xref)
-        or before.end_word > element.first_word
-        or before.attribute("ref-type") != element.attribute("ref-type")
-        or @units_of(first) == @units_of(xref) {
-      continue
+    citation = citation_of.get(xref)
+    ends.push(End { start: element.first_word, end: element.end_word, xref, citation })
+  }
+
+  ends.sort_by(each => (each.start, each.end))
+  for at in 1..ends.size {
+    (first, second) = (ends[at - 1], ends[at])
+    if first.xref is none and second.xref is none and first.start == second.start {
+      text = "one typed number is in two ranges"
+      notes.push(report.note(@article, :problem, @article.words[first.start].span, text))
     }
 
-    if notation.is_lone_dash(@article.words[before.end_word..element.first_word]) {
+    if first.citation != second.citation
+        and first.end < second.start
+        and notation.is_lone_dash(@article.words[first.end..second.start])
+        and not @are_no_range(first, second) {
       text = "two links make a range, but they don't both print a plain number"
-      notes.push(report.note(@article, :problem, before.open_tag, text))
+      notes.push(report.note(@article, :problem, @article.words[first.end].span, text))
     }
   }
 }
+
+// A link, or a typed number that's to become one. Positions count words.
+data End { start: Size, end: Size, xref: Size?, citation: Size? }
+
+fn Reader.are_no_range(self, first: End, second: End) -> Bool {
+  (some(one), some(other)) = (first.xref, second.xref) else return false
+  @article.elements[one].attribute("ref-type") != @article.elements[other].attribute("ref-type")
+    or @is_last_panel(one, other)
+}
+
+// Whether the second link is the "c" of "Fig. 3a–c".
+fn Reader.is_last_panel(self, first: Size, second: Size) -> Bool {
+  letter = @article.text_of(second).trim_chars(parentheses)
+  letter.size == 1
+    and letter[0].is_letter()
+    and @units_of(second).all(unit => @units_of(first).has(unit))
+}
+
+const parentheses = ascii_set("()")
 
 fn Reader.units_of(self, xref: Size) -> List<Size> {
   link = @links.to_items.get(xref) else return []
@@ -171,11 +203,20 @@ fn Reader.next_mention(self, previous: Mention, joint: Joint, lead: Lead) -> Men
 
   // A typed number belongs if it ends a range, or begins one as in [<xref>1</xref>,
   // 3–<xref>5</xref>].
-  begins_range = notation.joint_after(@article.words, joint.next, kind) is some(after)
-    and @linked_mention(after.next, kind) is not none
-    and @joins_typed_end(joint.next, after, lead)
+  begins_range = @leads_to_link(joint.next, kind, lead)
   if not begins_range and not @joins_typed_end(previous.numeral, joint, lead) { return none }
   Mention { numeral: joint.next, item: @typed_item(joint.next, kind), joint }
+}
+
+fn Reader.leads_to_link(self, typed: Numeral, kind: Kind, lead: Lead) -> Bool {
+  var numeral = typed
+  while notation.joint_after(@article.words, numeral, kind) is some(joint)
+      and @joins_typed_end(numeral, joint, lead) {
+    if @linked_mention(joint.next, kind) is not none { return true }
+    numeral = joint.next
+  }
+
+  false
 }
 
 fn Reader.linked_mention(self, numeral: Numeral, kind: Kind) -> Mention? {

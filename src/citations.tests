@@ -29,6 +29,7 @@ test "a range of references is expanded, however it's marked up" {
     "@r2 r3 r4 r5:[2–5]@",
     "[@r2:2@–5]",
     "[2–@r5:5@]",
+    "[2–3–@r5:5@]",
     "@r2:2@@r3:@@r4:@–@r5:5@",
     "@r2:2@@r3 r4:–@@r5:5@",
     "@r2 r3 r4:2@–@r5:5@",
@@ -83,8 +84,11 @@ test "a range whose works can't be known is a problem" {
 
 test "so is a range whose ends can't be read" {
   other_series = samples.figures("1 2 A1")
-  range: Text = each("@f1:@–@f2:@", "[@f1:1@] - [@f2:@]", "@f1:1@–@f3:A1@")
+  range: Text =
+    each("@f1:@–@f2:@", "[@f1:1@] - [@f2:@]", "@f1:1@–@f3:A1@", "@f1:@–@f1:1–2@", "@f1:@–1–@f2:2@")
   expect problem(range, other_series).ends_with("they don't both print a plain number")
   expect problem(each("@f1:1a@–@f1:c@", "@f1:@, @f2:@", "@f3:A1@–@f3:A1@"), other_series) == "none"
+  expect problem("@r1:1@–2–@f3:3@") == "problem: one typed number is in two ranges"
+  expect problem("@r1:1@–2a–@r1:@", samples.references("1 2a")).ends_with("a plain number")
   expect problem(`<xref rid="r1">@r2:2@</xref>`).ends_with("is inside another link")
 }

@@ -67,6 +67,7 @@ test "references in one bracket are sorted, and none is printed twice" {
 test "an order that may mean something is kept" {
   becomes("@r5:5@ in [@r2:2@], [@r5:5@] found", "@r5:1@ in [@r2:2@], [@r5:1@] found")
   becomes("@r5:5@ in [@r2:2@, @r5:5@, p. 9]", "@r5:1@ in [@r2:2@, @r5:1@, p. 9]")
+  becomes("@r5:5@, <sup>@r5:5@</sup>b", "@r5:1@, <sup>@r5:1@</sup>b")
   becomes("@r5:5@ in [@r2:2b@, @r5:5@]", "@r5:1@ in [@r2:2b@, @r5:1@]")
 }
 
@@ -112,4 +113,9 @@ test "a duplicate goes, and all that cited it cite the entry that's kept" {
 
 test "a link that can't be put where it's needed stops the run" {
   expect output("[@r1:1@–<![CDATA[3]]>]", samples.references("1 2 3")) fails audit.Flaw { .. }
+}
+
+test "a typed start that becomes a link doesn't change the order of mention" {
+  becomes("(3)@r5:@–(@r3:3@) @r5:5@", "(@r3:1@)@r5:@–(@r3:1@) @r5:2@")
+  becomes("[@r1:1@, 2 to 3–@r4:4@]", "[@r1:1@, @r2:2@, @r3:3@, @r4:4@]")
 }
