@@ -49,14 +49,7 @@ pub fn read(
   reader = Reader { article, catalog, links: found }
   var citations = List<Citation>(), done = Set<Size>()
   for xref, link in found.to_items {
-    if done.has(xref) { continue }
-    if link.mentions.is_empty() {
-      targets = link.targets.map(target => target.item)
-      (kind, span) = (catalog.items[targets[0]].kind, article.elements[xref].span())
-      citations.push(Citation { kind, span, xref, mentions: [], items: targets })
-      continue
-    }
-
+    if done.has(xref) or link.mentions.is_empty() { continue }
     citation = reader.citation_from(xref, link.mentions[0], edit done, edit notes) catch unclear {
       text = "the citation at \"{article.text_of(xref)}\" {unclear.reason}"
       notes.push(report.note(article, :problem, article.elements[xref].open_tag, text))
@@ -64,6 +57,14 @@ pub fn read(
     }
 
     citations.push(citation)
+  }
+
+  // A link that prints no number is a citation by itself, unless it only fills a range.
+  for xref, link in found.to_items {
+    if done.has(xref) or not link.mentions.is_empty() { continue }
+    targets = link.targets.map(target => target.item)
+    (kind, span) = (catalog.items[targets[0]].kind, article.elements[xref].span())
+    citations.push(Citation { kind, span, xref, mentions: [], items: targets })
   }
 
   citations.sort_by(citation => citation.span.start)
@@ -201,8 +202,7 @@ fn Reader.next_mention(self, previous: Mention, joint: Joint, lead: Lead) -> Men
     return Mention { ..try @linked_mention(joint.next, kind), joint }
   }
 
-  // A typed number belongs if it ends a range, or begins one as in [<xref>1</xref>,
-  // 3–<xref>5</xref>].
+  // A typed number belongs if it ends a range, or begins one that ends in a link.
   begins_range = @leads_to_link(joint.next, kind, lead)
   if not begins_range and not @joins_typed_end(previous.numeral, joint, lead) { return none }
   Mention { numeral: joint.next, item: @typed_item(joint.next, kind), joint }

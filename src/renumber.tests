@@ -30,6 +30,7 @@ test "a range is written out in the style of its ends" {
   becomes("@r3:[3–5]@", "@r3 r4 r5:[1, 2, 3]@")
   becomes("[@r1:1@,@r3:3@--5]", "[@r1:1@,@r3:2@,@r4:3@,@r5:4@]")
   becomes("[@r1:1@, 3–@r5:5@]", "[@r1:1@, @r3:2@, @r4:3@, @r5:4@]")
+  becomes("[3@r4:@–@r5:5@]", "[@r3:1@, @r4:2@, @r5:3@]")
   becomes("[3–@r4:4@]", "[@r3:1@, @r4:2@]")
   becomes("<sup>@r3:3@@r4:–@@r5:5@</sup>", "<sup>@r3:1@,@r4:2@,@r5:3@</sup>")
   becomes(
