@@ -12,3 +12,33 @@
 4. My prose stays unchanged, and so does the markup around it.
 5. I'm told of every item that I don't cite, and of typed numbers that look like references but link to nothing.
 6. My original file is never changed, and I never get half an article.
+
+## Other rules
+### Numbering
+- A mention is an `<xref>`, in the file's order. One in the bibliography, or in the item's own caption, is corrected but doesn't count.
+- Uncited items are kept, and get the last numbers in the file's order.
+- Each reference list is sorted by its new numbers. Figures and equations stay where they are, and no id is renamed.
+- Figures or equations labeled 3a and 3b keep their letters and share a number. A reference labeled 12a gets a number to itself.
+- A label of another series, such as "Figure A1", "(2.3)" or "Scheme 1", is left alone and reported. Tables, and the items in a sub-article, are left alone.
+- An item with no label gets one if a link prints a number for it, or if it's in a numbered reference list. If no item of its kind has a label, the old numbers are the positions. A list that has no labels and is cited only by name is left alone, duplicates and all.
+- `?`, `X` and `XX` in a label or a link stand for a number that's yet to be given.
+
+### Citations
+- If a link's number disagrees with its target, the target is believed. Names and years in a link are left alone.
+- A range's middle goes by the old labels, unless its link lists a target for every number. A number in it that no item has is dropped and reported.
+- A dash or "through" makes a range. "To" and a long dash do only after a plural such as "Figs.", or inside one link, superscript or pair of square brackets. Otherwise they're reported.
+- One end of a range may be typed with no link, and is given one. An item that needs an id for its new link is given that too.
+- The run is refused if a range runs backward, includes a label that two works share, or has a gap where an unnumbered item stands. So it is if an end is a broken link, a panel of a figure, or a link that doesn't print its target's label, or if a link names an id that's used twice.
+- References that fill one bracket or superscript are sorted, and a repeat is dropped. Other lists keep their order, since "respectively" may depend on it.
+- A link to a missing id is left as it is, and reported.
+- The typed numbers that are reported are those after a word such as "Fig.", "Eq." or "Ref.", in square brackets, in a list with links, or in a superscript after a word or punctuation.
+
+### Duplicates
+- Entries are one work if they share a DOI, a PubMed or PMC id or an arXiv id, and half the words of their titles, or of their text if one has no title. An ISBN isn't enough.
+- So are entries with the same wording and a year or a title, and those with the same title, first author, year, volume and first page. "Ibid." never is.
+- An entry with no identifier that matches two whose identifiers differ is merged with neither. Entries that look alike and stay apart are reported.
+- The entry with the most identifiers is kept, or else the first.
+
+### Files
+- The output can't be the input file. Any other file of that name is replaced.
+- The DTD isn't read. An entity that holds markup, or stands for another file, is refused.
