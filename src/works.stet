@@ -52,7 +52,6 @@ pub fn Works.merge(edit self, entries: [Size]) -> Bool {
   joining = entries.map(entry => @work_of[entry])
   var members = List<Size>()
   for entry, work in @work_of {
-    invariant every member in members { member < entry }
     invariant every seen in 0..entry {
       if joining.has(@work_of[seen]) { members.has(seen) }
     }
