@@ -6,7 +6,7 @@
 - **Are a DOI and a PubMed id "different identifiers"?** If two entries each have identifiers, and share none, they're kept apart.
 
 ## Rules that must always hold
-1. Every citation refers to the same works afterward, including those in the middle of a range. If I can't be told for sure which works those are, nothing is written.
+1. Every citation refers to the same works afterward, including those in the middle of a range. If those can't be known for sure, nothing is written.
 2. My references, figures and equations are each numbered from one without gaps, in the order that I first mention them.
 3. Entries with different publication identifiers are never merged, even by way of a third entry.
 4. My prose stays unchanged, and so does the markup around it.

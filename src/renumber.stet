@@ -18,7 +18,7 @@ pub data Corrected { file: List<u8>, notes: List<Note> }
 pub data Refused { problems: List<Note> }
 
 pub fn correct(file: [u8]) -> Corrected {
-  claim if succeeds { audit.check returned _ }
+  claim if succeeds { audit.check(_, result.file) returned _ }
 
   var notes = List<Note>()
   article = document.read(file)
