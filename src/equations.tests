@@ -143,3 +143,122 @@ test "showing a figure doesn't mention it" {
 
     """
 }
+
+type Small = Int where 0 <= it <= 7
+
+// The ways to display the next number.
+type Layout = plain | lettered | labeled_group | bare_group | in_footnote
+
+fn Layout.xml(self, number: Int) -> Text {
+  (id, label) = ("e{number}", "{number}")
+  parts = display("{id}a", "{label}a") + display("{id}b", "{label}b")
+  group = "disp-formula-group"
+  match self {
+    :plain => display(id, label)
+    :lettered => display(id, "{label}a") + display("{id}b", "{label}b")
+    :labeled_group => "<{group} id=\"{id}\"><label>({label})</label>{parts}</{group}>"
+    :bare_group => "<{group} id=\"{id}\">{parts}</{group}>"
+    :in_footnote => "<fn><p>Since {display(id, label)}</p></fn>"
+  }
+}
+
+// A link that comes just before a display. It begins `back` numbers before that one, so it points
+// past none, and it's a range if `length` isn't 0.
+data Link { back: Small, length: Small }
+
+test "equations in order keep their numbers, if no link points ahead past another" (
+  steps: List<(Link?, Layout)>,
+) {
+  var lines = List<Text>()
+  for index, (link, layout) in steps {
+    number = index + 1
+    if link is some(Link { back, length }) {
+      low = max(number - back, 1)
+      high = min(low + length, steps.size)
+      end = if high > low { "–(@e{high}:{high}@)" } else { "" }
+      lines.push("<p>See (@e{low}:{low}@){end}.</p>")
+    }
+
+    lines.push(layout.xml(number))
+  }
+
+  before = article_of(lines)
+  after = renumber.correct(before).file.into_text() else panic("it's UTF-8")
+  expect labels_in(after) == labels_in(before)
+}
+
+fn labels_in(article: Str) -> List<Text> {
+  article.split_text("<label>").list()[1..].map(rest => copy rest.cut('<').0)
+}
+
+// A line of an article. Displays that have the same old number are lettered a, b and so on. A
+// citation picks its ends from the displays, in the order of their old labels.
+type Line = shown(Small) | cited(Small, Small) | unlabeled | other_series
+type Lines = List<Line> where it.size <= 26  // There are no more letters.
+
+data Shown { old_number: Int, letter: Text, line: Int }
+
+fn displays_in(lines: [Line]) -> List<Shown> {
+  var all = List<Shown>()
+  for at, line in lines {
+    :shown(number) = line else continue
+    earlier = lines[..at].count(each => each == line)
+    is_alone = lines.count(each => each == line) == 1
+    letter: Text = if is_alone { "" } else { "{Char(u8(97 + earlier))}" }
+    all.push(Shown { old_number: number + 1, letter, line: at })
+  }
+
+  all.sorted_by(each => each.old_number)
+}
+
+// The equations that a line displays or cites.
+fn mentioned_by(lines: [Line], at: Int) -> List<Shown> {
+  all = displays_in(lines)
+  if lines[at] is :cited(start, length) and not all.is_empty() {
+    return copy all[start % all.size..].first_items(length + 1)
+  }
+
+  all.filter(each => each.line == at)
+}
+
+// Writes the lines with their old numbers, or with the new ones and their ranges written out.
+fn written(lines: [Line], new_numbers: Map<Int, Int>?) -> List<Text> {
+  var output = List<Text>()
+  for at, line in lines {
+    mentioned = mentioned_by(lines, at)
+    labels = mentioned.map(each => {
+      number = if new_numbers is some(numbers) { numbers[each.old_number] } else { each.old_number }
+      ("e{each.line}", "{number}{each.letter}")
+    })
+
+    links = labels.map(((id, label)) => "(@{id}:{label}@)")
+    has_one_number = mentioned.all(each => each.old_number == mentioned[0].old_number)
+    is_range = links.size > 1 and (new_numbers is none or has_one_number)
+    output.push(match line {
+      :shown(_) => display(labels[0].0, labels[0].1)
+      :cited(_, _) if is_range => "<p>See {links[0]}–{links[links.size - 1]}.</p>"
+      :cited(_, _) => "<p>See {links.join(", ")}.</p>"
+      :unlabeled => "<disp-formula><tex-math>y</tex-math></disp-formula>"
+      :other_series => display("a{at}", "A1")
+    })
+  }
+
+  output
+}
+
+test "equations match a plain model, which reads down the page" (lines: Lines) {
+  var numbers = Map<Int, Int>(), linked = Set<Int>()
+  for at, line in lines {
+    for Shown { old_number, .. } in mentioned_by(lines, at) {
+      if not numbers.has(old_number) { numbers[old_number] = numbers.size + 1 }
+      if line is :cited(_, _) { linked.add(old_number) }
+    }
+  }
+
+  corrected = renumber.correct(article_of(written(lines, none)))
+  expect corrected.file.utf8() == article_of(written(lines, numbers))[..]
+
+  uncited = numbers.keys().filter(old_number => not linked.has(old_number))
+  expect Set.of(corrected.notes.filter(note => note.topic == :uncited).map(note => note.text))
+    == Set.of(uncited.map(old_number => "equation {numbers[old_number]}"))
+}

@@ -110,6 +110,7 @@ table Sign    | text: Str {
   prose       | ". Beams "
   comment     | "<!-- -->"
   paragraph   | "</p><p>"
+  display     | "<disp-formula><label>(4)</label></disp-formula>"
 }
 
 const labels: List<Text> = ["1", "2", "2a", "2b", "3", "5", "6", "6"]

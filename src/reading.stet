@@ -1,7 +1,7 @@
 // An article as it's understood: its items, what cites them, and the numbers that they should have.
 import ./citations { Citation }
 import ./document { Document }
-import ./items { Catalog }
+import ./items { Catalog, Item }
 import ./links { Links }
 import ./notation { Kind }
 import ./numbering
@@ -17,11 +17,47 @@ pub data Reading {
 }
 
 pub fn of(take article: Document, take catalog: Catalog, edit notes: List<Note>) -> Reading {
+  // An equation gets a lower number than any that's only displayed or cited further down the file.
+  claim every index, item in result.catalog.items {
+    every later_index, later in result.catalog.items {
+      if item.kind == :equation
+          and later.kind == :equation
+          and is_shown_after(result.article, result.catalog, later.unit, item)
+          and is_cited_after(result, later.unit, item) {
+        result.numbers[index] < result.numbers[later_index]
+      }
+    }
+  }
+
   found = links.read(article, catalog, edit notes)
   cited = citations.read(article, catalog, found, edit notes)
   mentioned = mentioned_units(article, catalog, cited)
   numbers = new_numbers(catalog, mentioned)
   Reading { article, catalog, links: found, citations: cited, mentioned, numbers }
+}
+
+spec fn start_of(article: Document, item: Item) -> Int {
+  article.elements.get(item.element)?.open_tag.start else 0
+}
+
+// Whether all of a unit's displays begin after an item does.
+spec fn is_shown_after(article: Document, catalog: Catalog, unit: Int, item: Item) -> Bool {
+  every part in catalog.items {
+    if part.unit == unit { start_of(article, item) < start_of(article, part) }
+  }
+}
+
+// Whether all of a unit's citations do.
+spec fn is_cited_after(subject: Reading, unit: Int, item: Item) -> Bool {
+  every citation in subject.citations {
+    if cites(subject.catalog, citation, unit) {
+      start_of(subject.article, item) < citation.span.start
+    }
+  }
+}
+
+spec fn cites(catalog: Catalog, citation: Citation, unit: Int) -> Bool {
+  any index in citation.items { catalog.items.get(index)?.unit == unit }
 }
 
 // A caption that names its own figure doesn't cite it. Nor do the bibliography's links count, since
