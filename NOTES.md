@@ -1,30 +1,30 @@
 # Notes
 
 ## Open questions
-- **Is showing an equation a mention of it?** SPEC.md treats references, figures and equations alike, so only a link counts. Equations that nothing links to are numbered last, and so displayed equations may not be in rising order. Many journals would want them in the order that they're shown.
-- **Should a range be closed up again?** SPEC.md only says that ranges are expanded, so `[1–3]` is written as `[1, 2, 3]` even if its numbers are still consecutive.
-- **Are a DOI and a PubMed id "different identifiers"?** If two entries each have identifiers, and share none, they're kept apart.
+None.
 
 ## Rules that must always hold
 1. Every citation refers to the same works afterward, including those in the middle of a range. If those can't be known for sure, nothing is written.
-2. My references, figures and equations are each numbered from one without gaps, in the order that I first mention them.
+2. My references, figures and equations are each numbered from one without gaps, in the order that I first mention them. Displaying an equation mentions it.
 3. Entries with different publication identifiers are never merged, even by way of a third entry.
 4. My prose stays unchanged, and so does the markup around it.
 5. I'm told of every item that I don't cite, and of typed numbers that look like references but link to nothing.
 6. My original file is never changed, and I never get half an article.
+7. If my equations are displayed as (1), (2), (3) and so on, and no link points ahead past another equation, none changes its number.
 
 ## Other rules
 ### Numbering
-- A mention is an `<xref>`, in the file's order. One in the bibliography, or in the item's own caption, is corrected but doesn't count.
-- Uncited items are kept, and get the last numbers in the file's order.
+- A mention is an `<xref>`, the middle of a range, or an equation's display, in the file's order. Showing a figure isn't one, since figures float. A link in the bibliography, or in the item's own caption, is corrected but doesn't count.
+- Uncited items are kept. References and figures get the last numbers, in the file's order. An equation that nothing links to is numbered where it's displayed, and is listed as uncited under its new number.
 - Each reference list is sorted by its new numbers. Figures and equations stay where they are, and no id is renamed.
-- Figures or equations labeled 3a and 3b keep their letters and share a number. A reference labeled 12a gets a number to itself.
+- Figures or equations labeled 3a and 3b keep their letters and share a number, and are first mentioned when any of them is. A reference labeled 12a gets a number to itself.
 - A label of another series, such as "Figure A1", "(2.3)" or "Scheme 1", is left alone and reported. Tables, and the items in a sub-article, are left alone.
-- An item with no label gets one if a link prints a number for it, or if it's in a numbered reference list. If no item of its kind has a label, the old numbers are the positions. A list that has no labels and is cited only by name is left alone, duplicates and all.
+- An item with no label gets one if a link prints a number for it, or if it's in a numbered reference list, but not just for being displayed. If no item of its kind has a label, the old numbers are the positions. A list that has no labels and is cited only by name is left alone, duplicates and all.
 - `?`, `X` and `XX` in a label or a link stand for a number that's yet to be given.
 
 ### Citations
 - If a link's number disagrees with its target, the target is believed. Names and years in a link are left alone.
+- A range is written out in full, so `[1–3]` becomes `[1, 2, 3]` even if its numbers are still consecutive.
 - A range's middle goes by the old labels, unless its link lists a target for every number. A number in it that no item has is dropped and reported.
 - A dash or "through" makes a range. "To" and a long dash do only after a plural such as "Figs.", or inside one link, superscript or pair of square brackets. Otherwise they're reported.
 - One end of a range may be typed with no link, and is given one. An item that needs an id for its new link is given that too.
@@ -36,6 +36,7 @@
 ### Duplicates
 - Entries are one work if they share a DOI, a PubMed or PMC id or an arXiv id, and half the words of their titles, or of their text if one has no title. An ISBN isn't enough.
 - So are entries with the same wording and a year or a title, and those with the same title, first author, year, volume and first page. "Ibid." never is.
+- Entries that each have identifiers, and share none, stay apart, even if one has only a DOI and the other only a PubMed id.
 - An entry with no identifier that matches two whose identifiers differ is merged with neither. Entries that look alike and stay apart are reported.
 - The entry with the most identifiers is kept, or else the first.
 

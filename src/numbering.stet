@@ -1,8 +1,7 @@
 // Gives out the new numbers.
 
-// Numbers things in the order that they first appear in a list. A caller lists what's mentioned,
-// and then everything, so that what's never mentioned comes last.
-pub fn by_first_appearance(things: [Int]) -> Map<Int, Int> {
+// Numbers things in the order that they first appear in a list.
+fn by_first_appearance(things: [Int]) -> Map<Int, Int> {
   // Just the listed things get a number.
   claim every thing in things { result.has(thing) }
   claim every thing, _ in result { things.has(thing) }
@@ -31,6 +30,27 @@ pub fn by_first_appearance(things: [Int]) -> Map<Int, Int> {
   }
 
   numbers
+}
+
+// `at` is a position in the source.
+pub data Appearance { thing: Int, at: Size }
+
+pub spec fn is_only_after(all: [Appearance], thing: Int, at: Int) -> Bool {
+  every each in all {
+    if each.thing == thing { at < each.at }
+  }
+}
+
+// Numbers things by where they first appear. Those at one place, as in a range, keep their order.
+pub fn by_earliest(all: [Appearance]) -> Map<Int, Int> {
+  claim result.values() == range_list(1, result.size + 1)
+  claim every one in all {
+    every later in all {
+      if is_only_after(all, later.thing, one.at) { result[one.thing] < result[later.thing] }
+    }
+  }
+
+  by_first_appearance(all.sorted_by(each => each.at).map(each => each.thing))
 }
 
 // Sorts a citation's items by their new numbers, and keeps one item for each number.

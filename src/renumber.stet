@@ -49,7 +49,7 @@ fn corrected_source(original: Reading) -> Text {
 
 fn describe(original: Reading) -> List<Note> {
   Reading { article, catalog, numbers, .. } = original
-  mentioned = Set.of(original.mentioned)
+  linked = Set.of(original.linked.map(link => link.thing))
   var notes = typed.find(article, catalog, original.citations, numbers)
   for index, item in catalog.items {
     name = item.name()
@@ -62,7 +62,7 @@ fn describe(original: Reading) -> List<Note> {
       notes.push(item.note(article, :renumbered, "{name} is now {new_name}"))
     }
 
-    if index == item.unit and not mentioned.has(index) {
+    if index == item.unit and not linked.has(index) {
       text = "{item.kind.name} {numbers[index]}{item.summary(article)}"
       notes.push(item.note(article, :uncited, text))
     }
