@@ -8,7 +8,7 @@ import sys
 import xml.etree.ElementTree as ElementTree
 
 WORKS = int(sys.argv[1]) if len(sys.argv) > 1 else 3000
-FIGURES = WORKS // 10
+FIGURES = EQUATIONS = WORKS // 10
 PROSE = "The stirrups of each beam yielded before the strut crushed, at 412.5 kN. " * 6
 choices = random.Random(1)
 
@@ -33,6 +33,12 @@ with open("in.xml", "w", encoding="utf-8") as file:
     file.write(f"<article><body>{''.join(paragraphs)}")
     for label in range(1, FIGURES + 1):
         file.write(f'<fig id="F{label}"><label>Figure {label}</label></fig>\n')
+    # The equations are in order already, and only every third is linked.
+    for label in range(1, EQUATIONS + 1):
+        file.write(f'<sec><disp-formula id="E{label}"><label>({label})</label></disp-formula>')
+        if label % 3 == 0:
+            file.write(f'<p><xref ref-type="disp-formula" rid="E{label}">Eq. ({label})</xref></p>')
+        file.write("</sec>\n")
     file.write("</body><ref-list>")
     for label, work in enumerate(entries, 1):
         doi = f'<pub-id pub-id-type="doi">10.5555/w{work}</pub-id>'
@@ -44,9 +50,13 @@ subprocess.run([os.environ["PROGRAM"], "in.xml", "out.xml"], check=True, stdout=
 article = ElementTree.parse("out.xml").getroot()
 by_id = {element.get("id"): element for element in article.iter()}
 assert [ref.findtext("label") for ref in article.iter("ref")] == [str(n + 1) for n in range(WORKS)]
+equations = [equation.findtext("label") for equation in article.iter("disp-formula")]
+assert equations == [f"({n + 1})" for n in range(EQUATIONS)]
+equation_links = [xref.text for xref in article.iterfind("body/sec/p/xref")]
+assert equation_links == [f"Eq. ({n})" for n in range(3, EQUATIONS + 1, 3)]
 
 highest = {"bibr": 0, "fig": 0}
-for paragraph, (works, figure) in zip(article.iter("p"), cited, strict=True):
+for paragraph, (works, figure) in zip(article.iterfind("body/p"), cited, strict=True):
     assert paragraph.text == PROSE + "["
     *references, last = paragraph
     assert {int(by_id[x.get("rid")].findtext("pub-id").split("w")[1]) for x in references} == works
