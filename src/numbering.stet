@@ -63,8 +63,15 @@ pub fn in_rising_order(items: [Size], numbers: [Int]) -> List<Size> {
     any kept in result { numbers[kept] == numbers[item] }
   }
 
+  // They rise, so none is printed twice.
+  claim every at in 1..result.size { numbers[result[at - 1]] < numbers[result[at]] }
+
   var distinct = List<Size>()
   for item in items {
+    invariant every a in 0..distinct.size {
+      every b in 0..a { numbers[distinct[a]] != numbers[distinct[b]] }
+    }
+
     if not distinct.any(kept => numbers[kept] == numbers[item]) { distinct.push(item) }
   }
 
