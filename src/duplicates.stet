@@ -1,28 +1,43 @@
 // Decides which bibliography entries are the same work.
 import ./document { Document }
 import ./entries { Entry }
-import ./items { Catalog }
+import ./items { Catalog, Item }
 import ./report { Note }
 import ./works { Works }
 
 // An ISBN or an ISSN isn't among these, since the chapters of a book share one.
 const work_schemes: List<Text> = ["doi", "pmid", "pmcid", "arxiv"]
 
-// Gives each duplicate the unit of the entry that's kept for its work. That's the one with the most
-// identifiers, or else the first.
+// Gives each duplicate the unit of the entry that's kept for its work.
 pub fn merge(article: Document, edit catalog: Catalog, edit notes: List<Note>) {
-  // References come first in the catalog, so an entry's index is its item's.
-  references = catalog.items.filter(item => item.kind == :reference)
-  all = references.map(item => entries.read(article, item))
-  work_of = group(all)
-
-  var kept = Map<Size, Size>()
-  for index, entry in all {
-    edit best = kept.get_or_insert(work_of[index], index)
-    if entry.identifiers.size > all[best].identifiers.size { best = index }
+  // Entries with different identifiers never end up as one.
+  claim every a, one in old catalog.items {
+    every b, other in old catalog.items {
+      if a != b
+          and one.kind == :reference
+          and catalog.items[a].unit == catalog.items[b].unit
+          and entries.read(article, one) returns first
+          and entries.read(article, other) returns second {
+        works.could_be_one(first.identifiers, second.identifiers)
+      }
+    }
   }
 
-  for index in 0..all.size { catalog.items[index].unit = kept[work_of[index]] }
+  // Nothing changes but the entries' units.
+  claim catalog.items.size == (old catalog.items).size
+  claim every index, item in old catalog.items {
+    catalog.items[index]
+      == if item.kind == :reference {
+        Item { ..item, unit: catalog.items[index].unit }
+      } else {
+        item
+      }
+  }
+
+  references = copy catalog.items[..catalog.items.count(item => item.kind == :reference)]
+  all = references.map(item => entries.read(article, item))
+  work_of = group(all)
+  catalog.merge_entries(kept_entries(all, work_of))
   for (first, other) in look_alikes(all, work_of) {
     why = if works.differ(all[first].identifiers, all[other].identifiers) {
       "identifiers"
@@ -36,10 +51,42 @@ pub fn merge(article: Document, edit catalog: Catalog, edit notes: List<Note>) {
   }
 }
 
+// Returns the entry that's kept for each one's work: the one with the most identifiers, or else the
+// first.
+fn kept_entries(all: [Entry], work_of: [Size]) -> List<Size> {
+  require work_of.size == all.size
+  claim result.size == all.size
+  claim every index, entry in result {
+    entry < all.size and work_of[entry] == work_of[index] and result[entry] == entry
+  }
+
+  var kept = Map<Size, Size>()
+  for index, entry in all {
+    invariant every work, best in kept { best < all.size and work_of[best] == work }
+
+    edit best = kept.get_or_insert(work_of[index], index)
+    if entry.identifiers.size > all[best].identifiers.size { best = index }
+  }
+
+  work_of.map(work => kept[work])
+}
+
 // Returns a number for each entry's work.
 fn group(all: [Entry]) -> List<Size> {
+  claim result.size == all.size
+  claim every a in 0..all.size {
+    every b in 0..all.size {
+      if a != b and result[a] == result[b] {
+        works.could_be_one(all[a].identifiers, all[b].identifiers)
+      }
+    }
+  }
+
   var merged = Works(all.map(entry => entry.identifiers))
+  spec identifiers = merged.identifiers
   for sharing in sharing_keys(all, identifier_keys) + sharing_keys(all, description_keys) {
+    invariant identical(merged.identifiers, identifiers)
+
     if is_one_subject(all, sharing) and merged.merge(sharing) { continue }
 
     // They can't all be one work, and an entry that could be either of two stays apart from both.

@@ -21,11 +21,29 @@ pub data Item {
   unit: Size,
 }
 
-pub data Catalog {
-  items: List<Item> = [],
+pub type Catalog {
+  pub readonly items: List<Item> = [],
+  pub readonly elements_by_id: Map<Text, List<Size>> = Map(),
   item_at: Map<Size, Size> = Map(),  // by element
-  elements_by_id: Map<Text, List<Size>> = Map(),
 }
+  // A unit is an item of the same kind, which stands for itself.
+  claim every item in @items {
+    item.unit < @items.size
+      and @items[item.unit].unit == item.unit
+      and @items[item.unit].kind == item.kind
+  }
+
+  // Figures and equations only share a number if they already did.
+  claim every item in @items {
+    if item.kind != :reference { @items.get(item.unit)?.old_number == item.old_number }
+  }
+
+  // A group comes before its parts.
+  claim every index, item in @items {
+    if item.parent is some(group) { group < index }
+  }
+
+  claim every _, index in @item_at { index < @items.size }
 
 table kind_named(element: Str) -> Kind? {
   "ref"                                  => :reference
@@ -147,6 +165,15 @@ fn Catalog.add_kind(edit self, article: Document, candidates: [Candidate], edit 
 
   var position = 0, families = Map<Int, List<Size>>()
   for Candidate { element, label: found, .. } in candidates {
+    invariant every number, family in families {
+      if family.first() is some(first) {
+        first < @items.size
+          and @items[first].unit == first
+          and @items[first].kind == kind
+          and @items[first].old_number == number
+      }
+    }
+
     holder = article.elements[element].parent else panic("only <article> has no parent")
     is_in_group = kind_named(article.elements[holder].name) == kind
     parent = if is_in_group { @item_at.get(holder) } else { none }
@@ -245,6 +272,28 @@ pub fn Catalog.item_labeled(self, kind: Kind, numeral: Numeral) -> Size {
   }
 
   first
+}
+
+// Takes, for each entry, the one that's kept in its place.
+pub fn Catalog.merge_entries(edit self, kept: [Size]) {
+  // References come first, so an entry's index is its item's.
+  require kept.size <= @items.size
+  require every index, item in @items { (item.kind == :reference) == (index < kept.size) }
+  proved require every entry in kept { entry < kept.size and kept[entry] == entry }
+  claim @items.size == (old @items).size
+  claim every index, item in old @items {
+    @items[index] == Item { ..item, unit: kept.get(index) else item.unit }
+  }
+
+  spec before = @items
+  for done, entry in kept {
+    invariant @items.size == before.size
+    invariant every index, item in before {
+      @items[index] == if index < done { Item { ..item, unit: kept[index] } } else { item }
+    }
+
+    @items[done].unit = entry
+  }
 }
 
 // The item that takes this one's place: itself, unless it's an entry that was merged into another.

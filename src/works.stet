@@ -12,7 +12,7 @@ pub fn differ(a: Identifiers, b: Identifiers) -> Bool {
     or not a.any((scheme, _) => b.has(scheme))
 }
 
-spec fn could_be_one(a: Identifiers, b: Identifiers) -> Bool {
+pub spec fn could_be_one(a: Identifiers, b: Identifiers) -> Bool {
   a.is_empty()
     or b.is_empty()
     or ((every scheme, value in a {
