@@ -1,4 +1,6 @@
 // Finds what a range such as [2–5] hides, by the labels of the original article.
+part proofs/ranges
+
 import ./items { Catalog, Item }
 import ./links { Mention }
 import ./notation { Kind }
@@ -30,6 +32,12 @@ fn between(all: [Item], kind: Kind, low: Place, high: Place) -> List<Size> {
       and low.number <= number <= high.number
   }
 
+  // The letters decide the rest.
+  claim every index in result { is_placed_between(all[index], low, high) }
+  claim every index, item in all {
+    if item.kind == kind and is_placed_between(item, low, high) { result.has(index) }
+  }
+
   var found = List<Size>()
   for index, item in all {
     if item.kind == kind and old_place(item) is some(place) {
@@ -40,15 +48,59 @@ fn between(all: [Item], kind: Kind, low: Place, high: Place) -> List<Size> {
   found
 }
 
+spec fn is_placed_between(item: Item, low: Place, high: Place) -> Bool {
+  old_place(item) is some(place) and low.is_before(place) and place.is_before(high)
+}
+
 // `gaps` counts the numbers in the range that no item has.
 pub data Middle { items: List<Size>, gaps: Int }
 
 pub fn middle(catalog: Catalog, first: Mention, last: Mention) -> Middle {
+  // A range stands for each reference, figure and equation whose old number is between the printed
+  // ones. Only a part of a numbered group may be left to that group.
+  claim if succeeds {
+    every index, item in catalog.items {
+      if is_inside(catalog, item, first, last) {
+        (result.items.has(index) or is_part_of_group(catalog, item))
+          and any kept in result.items { catalog.items[kept].unit == item.unit }
+      }
+    }
+  }
+
+  // The entries 2a and 2b are separate works, so those beside an end count too.
+  claim if succeeds and catalog.items[first.item].kind == :reference {
+    every index, item in catalog.items {
+      if item.kind == :reference {
+        result.items.has(index)
+          == (is_labeled_before(catalog.items[first.item], item)
+            and is_labeled_before(item, catalog.items[last.item]))
+      }
+    }
+  }
+
+  // Nothing comes in from outside the range, and the middle is in the order of its old numbers.
+  claim if succeeds {
+    every index in result.items {
+      index < catalog.items.size
+        and catalog.items[index].kind == catalog.items[first.item].kind
+        and is_labeled_before(catalog.items[first.item], catalog.items[index])
+        and is_labeled_before(catalog.items[index], catalog.items[last.item])
+    }
+  }
+
+  claim if succeeds {
+    every at in 1..result.items.size {
+      (catalog.items[result.items[at - 1]].old_number else 0)
+        <= (catalog.items[result.items[at]].old_number else 0)
+    }
+  }
+
   (start, end) = (catalog.items[first.item], catalog.items[last.item])
   (low, high) = (checked_place(start, first), checked_place(end, last))
   if not low.is_before(high) { fail Unclear { reason: "runs backward" } }
 
   var hidden = between(catalog.items, start.kind, low, high)
+  spec found = hidden
   hidden.sort_by(index => (catalog.items[index].old_number else 0, catalog.items[index].letter[..]))
   for at in 1..hidden.size {
     (before, item) = (catalog.items[hidden[at - 1]], catalog.items[hidden[at]])
@@ -67,7 +119,40 @@ pub fn middle(catalog: Catalog, first: Mention, last: Mention) -> Middle {
 
   ends = [first, last]
   hidden.retain(index => not is_implied(catalog, index, ends))
+  prove every index in hidden { found.has(index) }
+  prove every index, item in catalog.items {
+    if is_inside(catalog, item, first, last) {
+      hidden.has(index) or is_part_of_group(catalog, item)
+    }
+  }
+
+  prove every index, item in catalog.items {
+    if is_inside(catalog, item, first, last) {
+      any kept in hidden { catalog.items[kept].unit == item.unit }
+    }
+  } by {
+    outermost_is_kept(catalog, first, last, hidden, index)
+  }
+
   Middle { items: hidden, gaps }
+}
+
+spec fn is_inside(catalog: Catalog, item: Item, first: Mention, last: Mention) -> Bool {
+  catalog.items.get(first.item)?.kind == item.kind
+    and (first.numeral.value, item.old_number, last.numeral.value)
+      is (some(low), some(number), some(high))
+    and low < number < high
+}
+
+spec fn is_part_of_group(catalog: Catalog, item: Item) -> Bool {
+  item.kind != :reference
+    and item.parent is some(group)
+    and catalog.items.get(group)?.unit == item.unit
+}
+
+spec fn is_labeled_before(one: Item, other: Item) -> Bool {
+  (one.old_number, other.old_number) is (some(a), some(b))
+    and (a < b or (a == b and one.letter < other.letter))
 }
 
 // The middle of a range is only known from its printed ends, so they have to be up to date.
