@@ -1,5 +1,25 @@
 // Gives out the new numbers.
 
+pub spec fn runs_from_one(numbers: Map<Int, Int>) -> Bool {
+  numbers.values() == range_list(1, numbers.size + 1)
+}
+
+pub proof fn has_each_once(numbers: Map<Int, Int>) {
+  require runs_from_one(numbers)
+  claim every _, number in numbers {
+    number == 1 or (number > 1 and any _, before in numbers { before == number - 1 })
+  }
+
+  claim every one, a in numbers {
+    every other, b in numbers {
+      if a == b { one == other }
+    }
+  }
+
+  prove every at in 0..numbers.size { numbers.entry_list()[at].value == at + 1 }
+  prove every at in 1..numbers.size { numbers.entry_list()[at - 1].value == at }
+}
+
 // Numbers things in the order that they first appear in a list.
 fn by_first_appearance(things: [Int]) -> Map<Int, Int> {
   // Just the listed things get a number.
@@ -7,7 +27,7 @@ fn by_first_appearance(things: [Int]) -> Map<Int, Int> {
   claim every thing, _ in result { things.has(thing) }
 
   // The numbers run from one without gaps, and no two things share one.
-  claim result.values() == range_list(1, result.size + 1)
+  claim runs_from_one(result)
 
   // A thing that hasn't appeared yet gets a higher number than one that has.
   claim every at in 0..things.size {
@@ -43,7 +63,12 @@ pub spec fn is_only_after(all: [Appearance], thing: Int, at: Int) -> Bool {
 
 // Numbers things by where they first appear. Those at one place, as in a range, keep their order.
 pub fn by_earliest(all: [Appearance]) -> Map<Int, Int> {
-  claim result.values() == range_list(1, result.size + 1)
+  claim every one in all { result.has(one.thing) }
+  claim every thing, _ in result {
+    any one in all { one.thing == thing }
+  }
+
+  claim runs_from_one(result)
   claim every one in all {
     every later in all {
       if is_only_after(all, later.thing, one.at) { result[one.thing] < result[later.thing] }
