@@ -46,6 +46,8 @@ pub fn read(
   found: Links,
   edit notes: List<Note>,
 ) -> List<Citation> {
+  claim every at in 1..result.size { result[at - 1].span.start <= result[at].span.start }
+
   reader = Reader { article, catalog, links: found }
   var citations = List<Citation>(), done = Set<Size>()
   for xref, link in found.to_items {

@@ -35,6 +35,9 @@ pub type Document {
   pub readonly words: List<Word> = [],  // The first and the last are boundaries.
   line_starts: List<Size> = [0],
 }
+  claim every index, element in @elements {
+    if element.parent is some(parent) { parent < index }
+  }
 
 const inline_names: List<Text> = [
   "xref", "sup", "sub", "bold", "italic", "roman", "sc", "underline", "monospace", "sans-serif",
@@ -48,6 +51,8 @@ pub fn read(file: [u8]) -> Document {
   parsed = Etree.parse(file)
   var document = Document { source: "", encoding: parsed.encoding }, contexts = List<Context>()
   for piece in parsed.pieces {
+    invariant every context in contexts { context.element < document.elements.size }
+
     span = document.add_source(piece.source)
     match piece.role {
       :open(tag) => contexts.push(document.open(tag, span, contexts.last()))
@@ -74,6 +79,8 @@ fn Document.add_source(edit self, source: Str) -> Span {
 }
 
 fn Document.open(edit self, tag: Tag, span: Span, around: Context?) -> Context {
+  proved require if around is some(outer) { outer.element < @elements.size }
+
   if around is none and tag.name != "article" {
     fail etree.Unreadable { reason: "it isn't a JATS article, since it begins with <{tag.name}>" }
   }
@@ -194,11 +201,24 @@ pub fn Document.children(self, element: Size) -> List<Size> {
 
 // Whether an element has one of these names, or is inside one that has.
 pub fn Document.is_within(self, element: Size, names: [Text]) -> Bool {
+  claim result == lies_within(self, element, names)
+
   var next: Size? = element
   while next is some(index) {
+    invariant lies_within(self, element, names)
+      == (next is some(outer) and lies_within(self, outer, names))
+
     if names.has(@elements[index].name) { return true }
     next = @elements[index].parent
   }
 
   false
+}
+
+pub spec fn lies_within(article: Document, index: Int, names: [Text]) -> Bool {
+  decreases index
+
+  element = article.elements.get(index) else return false
+  names.has(element.name)
+    or (element.parent is some(parent) and parent < index and lies_within(article, parent, names))
 }

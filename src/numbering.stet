@@ -21,7 +21,7 @@ pub proof fn has_each_once(numbers: Map<Int, Int>) {
 }
 
 // Numbers things in the order that they first appear in a list.
-fn by_first_appearance(things: [Int]) -> Map<Int, Int> {
+pub fn by_first_appearance(things: [Int]) -> Map<Int, Int> {
   // Just the listed things get a number.
   claim every thing in things { result.has(thing) }
   claim every thing, _ in result { things.has(thing) }
@@ -33,6 +33,12 @@ fn by_first_appearance(things: [Int]) -> Map<Int, Int> {
   claim every at in 0..things.size {
     every thing in things {
       if not things[..at + 1].has(thing) { result[things[at]] < result[thing] }
+    }
+  }
+
+  claim every one in things {
+    every later in things {
+      if comes_first(things, one, later) { result[one] < result[later] }
     }
   }
 
@@ -50,6 +56,19 @@ fn by_first_appearance(things: [Int]) -> Map<Int, Int> {
   }
 
   numbers
+}
+
+pub spec fn comes_first(things: [Int], one: Int, later: Int) -> Bool {
+  any at, thing in things {
+    thing == one and every before in 0..at + 1 { things[before] != later }
+  }
+}
+
+// Whether one thing is in the list before the other is, if that is at all.
+pub spec fn is_listed_first(all: [Appearance], one: Int, later: Int) -> Bool {
+  any at, each in all {
+    each.thing == one and every before in 0..at + 1 { all[before].thing != later }
+  }
 }
 
 // `at` is a position in the source.

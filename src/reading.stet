@@ -23,12 +23,27 @@ pub fn of(take article: Document, take catalog: Catalog, edit notes: List<Note>)
   claim has_no_gaps(result.catalog, result.numbers)
   claim is_one_number_each(result.catalog, result.numbers)
 
+  // The mentions are all that the citations refer to, in the article's order.
+  claim every at in 1..result.citations.size {
+    result.citations[at - 1].span.start <= result.citations[at].span.start
+  }
+
+  claim result.linked
+    == result.citations.flat_map(citation => mentions_in(article, catalog, citation))
+  claim follows_first_mention(result.catalog, result.linked, result.numbers)
+  claim follows_links_ahead(result.article, result.catalog, result.linked, result.numbers)
+
   // An equation gets a lower number than any that's neither displayed nor cited until after it.
   claim every index, item in result.catalog.items {
     every later_index, later in result.catalog.items {
       if item.kind == :equation
           and later.kind == :equation
-          and is_shown_after(result.article, result.catalog, later.unit, item)
+          and is_shown_after(
+            result.article,
+            result.catalog,
+            later.unit,
+            start_of(result.article, item),
+          )
           and is_cited_after(result, later.unit, item) {
         result.numbers[index] < result.numbers[later_index]
       }
@@ -75,6 +90,56 @@ pub spec fn is_one_number_each(catalog: Catalog, numbers: [Int]) -> Bool {
   }
 }
 
+// A reference or a figure gets a lower number than any of its kind that hasn't been mentioned yet,
+// or never is.
+pub spec fn follows_first_mention(catalog: Catalog, linked: [Appearance], numbers: [Int]) -> Bool {
+  numbers.size == catalog.items.size and every a, one in catalog.items {
+    every b, later in catalog.items {
+      if one.kind != :equation
+          and later.kind == one.kind
+          and numbering.is_listed_first(linked, one.unit, later.unit) {
+        numbers[a] < numbers[b]
+      }
+    }
+  }
+}
+
+// A cited equation gets a lower number than any that's neither displayed nor cited until later.
+pub spec fn follows_links_ahead(
+  article: Document,
+  catalog: Catalog,
+  linked: [Appearance],
+  numbers: [Int],
+) -> Bool {
+  numbers.size == catalog.items.size and every link in linked {
+    every index, later in catalog.items {
+      if catalog.items.get(link.thing)?.kind == :equation
+          and later.kind == :equation
+          and is_shown_after(article, catalog, later.unit, link.at)
+          and numbering.is_only_after(linked, later.unit, link.at) {
+        numbers[link.thing] < numbers[index]
+      }
+    }
+  }
+}
+
+// What a citation mentions: nothing if it's in the bibliography, and no item that it's inside.
+spec fn mentions_in(article: Document, catalog: Catalog, citation: Citation) -> [Appearance] {
+  if document.lies_within(article, citation.xref, ["ref"]) { return [] }
+  citation.items.flat_map(index => mention_of(article, catalog, citation, index))
+}
+
+spec fn mention_of(
+  article: Document,
+  catalog: Catalog,
+  citation: Citation,
+  index: Int,
+) -> [Appearance] {
+  item = catalog.items.get(index) else return []
+  if item.element <= citation.xref < (article.elements.get(item.element)?.end else 0) { return [] }
+  [Appearance { thing: item.unit, at: citation.span.start }]
+}
+
 spec fn are_units(catalog: Catalog, linked: [Appearance]) -> Bool {
   every link in linked { catalog.items.get(link.thing)?.unit == link.thing }
 }
@@ -83,24 +148,25 @@ spec fn are_units(catalog: Catalog, linked: [Appearance]) -> Bool {
 spec fn has_units_of(catalog: Catalog, kind: Kind, by_unit: Map<Int, Int>) -> Bool {
   (every item in catalog.items {
     if item.kind == kind { by_unit.has(item.unit) }
-  })
-    and every unit, _ in by_unit {
-      catalog.items.get(unit) is some(item) and item.kind == kind and item.unit == unit
-    }
+  }) and every unit, _ in by_unit { is_unit_of(catalog, kind, unit) }
+}
+
+spec fn is_unit_of(catalog: Catalog, kind: Kind, unit: Int) -> Bool {
+  catalog.items.get(unit) is some(item) and item.kind == kind and item.unit == unit
 }
 
 spec fn start_of(article: Document, item: Item) -> Int {
   article.elements.get(item.element)?.open_tag.start else 0
 }
 
-// Whether all of a unit's displays begin after an item does.
-spec fn is_shown_after(article: Document, catalog: Catalog, unit: Int, item: Item) -> Bool {
+// Whether all of a unit's displays begin after a place.
+spec fn is_shown_after(article: Document, catalog: Catalog, unit: Int, at: Int) -> Bool {
   every part in catalog.items {
-    if part.unit == unit { start_of(article, item) < start_of(article, part) }
+    if part.unit == unit { at < start_of(article, part) }
   }
 }
 
-// Whether all of a unit's citations do.
+// Whether all of a unit's citations begin after an item does.
 spec fn is_cited_after(subject: Reading, unit: Int, item: Item) -> Bool {
   every citation in subject.citations {
     if cites(subject.catalog, citation, unit) {
@@ -116,6 +182,7 @@ spec fn cites(catalog: Catalog, citation: Citation, unit: Int) -> Bool {
 // A caption that names its own figure doesn't cite it. Nor do the bibliography's links count, since
 // their order depends on the numbers.
 fn linked_units(article: Document, catalog: Catalog, cited: [Citation]) -> List<Appearance> {
+  claim result == cited.flat_map(citation => mentions_in(article, catalog, citation))
   claim are_units(catalog, result)
   claim every link in result {
     any citation in cited {
@@ -124,9 +191,16 @@ fn linked_units(article: Document, catalog: Catalog, cited: [Citation]) -> List<
   }
 
   var units = List<Appearance>()
-  for citation in cited {
+  for done, citation in cited {
+    invariant units == cited[..done].flat_map(each => mentions_in(article, catalog, each))
+
     if article.is_within(citation.xref, ["ref"]) { continue }
-    for index in citation.items {
+    spec before = units
+    for at, index in citation.items {
+      invariant units
+        == before
+          + citation.items[..at].flat_map(each => mention_of(article, catalog, citation, each))
+
       item = catalog.items[index]
       is_own = item.element <= citation.xref < article.elements[item.element].end
       if not is_own {
@@ -143,20 +217,22 @@ fn new_numbers(article: Document, catalog: Catalog, linked: [Appearance]) -> Lis
   proved require are_units(catalog, linked)
   claim has_no_gaps(catalog, result)
   claim is_one_number_each(catalog, result)
+  claim follows_first_mention(catalog, linked, result)
+  claim follows_links_ahead(article, catalog, linked, result)
   claim every index, item in catalog.items {
     every later_index, later in catalog.items {
       if item.kind == :equation
           and later.kind == :equation
-          and is_shown_after(article, catalog, later.unit, item)
+          and is_shown_after(article, catalog, later.unit, start_of(article, item))
           and numbering.is_only_after(linked, later.unit, start_of(article, item)) {
         result[index] < result[later_index]
       }
     }
   }
 
-  references = numbers_of_kind(article, catalog, linked, :reference)
-  figures = numbers_of_kind(article, catalog, linked, :figure)
-  equations = numbers_of_kind(article, catalog, linked, :equation)
+  references = numbers_by_links(catalog, linked, :reference)
+  figures = numbers_by_links(catalog, linked, :figure)
+  equations = equation_numbers(article, catalog, linked)
   numbers = catalog.items.map(item => match item.kind {
     :reference => references[item.unit]
     :figure => figures[item.unit]
@@ -169,61 +245,108 @@ fn new_numbers(article: Document, catalog: Catalog, linked: [Appearance]) -> Lis
   numbers
 }
 
-// Returns the new numbers by unit. Displaying an equation mentions it. A figure floats and an entry
-// is only listed, so those that nothing cites come last.
-fn numbers_of_kind(
-  article: Document,
-  catalog: Catalog,
-  linked: [Appearance],
-  kind: Kind,
-) -> Map<Int, Int> {
+// Returns the new numbers of references or figures, by unit. A figure floats and an entry is only
+// listed, so those that nothing cites come last.
+fn numbers_by_links(catalog: Catalog, linked: [Appearance], kind: Kind) -> Map<Int, Int> {
   proved require are_units(catalog, linked)
-  claim has_units_of(catalog, kind, result)
-  claim numbering.runs_from_one(result)
+  claim has_units_of(catalog, kind, result) and numbering.runs_from_one(result)
+  claim every one, _ in result {
+    every later, _ in result {
+      if numbering.is_listed_first(linked, one, later) { result[one] < result[later] }
+    }
+  }
+
+  var units = List<Int>()
+  for done, link in linked {
+    invariant every unit in units { is_unit_of(catalog, kind, unit) }
+    invariant every unit: Int {
+      units.has(unit)
+        == (is_unit_of(catalog, kind, unit) and any each in linked[..done] { each.thing == unit })
+    }
+
+    invariant every one in units {
+      every later in units {
+        if numbering.is_listed_first(linked, one, later) {
+          numbering.comes_first(units, one, later)
+        }
+      }
+    }
+
+    if catalog.items[link.thing].kind == kind { units.push(link.thing) }
+  }
+
+  spec cited = units
+  for index, item in catalog.items {
+    invariant cited.is_prefix_of(units)
+    invariant every unit in units { is_unit_of(catalog, kind, unit) }
+    invariant every unit in 0..index {
+      if is_unit_of(catalog, kind, unit) { units.has(unit) }
+    }
+
+    if item.kind == kind and item.unit == index { units.push(index) }
+  }
+
+  prove every one in units {
+    every later in units {
+      if numbering.is_listed_first(linked, one, later) { numbering.comes_first(units, one, later) }
+    }
+  } by {
+    prove cited.has(one)
+    cases cited.has(later)
+  }
+
+  numbering.by_first_appearance(units)
+}
+
+// Returns the equations' new numbers, by unit. Displaying an equation mentions it.
+fn equation_numbers(article: Document, catalog: Catalog, linked: [Appearance]) -> Map<Int, Int> {
+  proved require are_units(catalog, linked)
+  claim has_units_of(catalog, :equation, result) and numbering.runs_from_one(result)
   claim every item in catalog.items {
     every later in catalog.items {
-      if kind == :equation
-          and item.kind == kind
-          and later.kind == kind
-          and is_shown_after(article, catalog, later.unit, item)
+      if item.kind == :equation
+          and later.kind == :equation
+          and is_shown_after(article, catalog, later.unit, start_of(article, item))
           and numbering.is_only_after(linked, later.unit, start_of(article, item)) {
         result[item.unit] < result[later.unit]
       }
     }
   }
 
-  var all = linked.filter(link => catalog.items[link.thing].kind == kind)
-  for index, item in catalog.items {
-    invariant every each in all {
-      catalog.items.get(each.thing) is some(unit) and unit.kind == kind and unit.unit == each.thing
-    }
-
-    invariant every at, unit in catalog.items[..index] {
-      if unit.kind == kind and unit.unit == at {
-        any each in all { each.thing == at }
+  claim every link in linked {
+    every later in catalog.items {
+      if is_unit_of(catalog, :equation, link.thing)
+          and later.kind == :equation
+          and is_shown_after(article, catalog, later.unit, link.at)
+          and numbering.is_only_after(linked, later.unit, link.at) {
+        result[link.thing] < result[later.unit]
       }
+    }
+  }
+
+  var all = linked.filter(link => catalog.items[link.thing].kind == :equation)
+  for index, item in catalog.items {
+    invariant every each in all { is_unit_of(catalog, :equation, each.thing) }
+    invariant every link in linked {
+      if is_unit_of(catalog, :equation, link.thing) { all.has(link) }
     }
 
     invariant every shown in catalog.items[..index] {
-      if kind == :equation and shown.kind == kind {
+      if shown.kind == :equation {
         all.has(Appearance { thing: shown.unit, at: start_of(article, shown) })
       }
     }
 
-    if item.kind != kind { continue }
-    if kind == :equation {
+    if item.kind == :equation {
       all.push(Appearance { thing: item.unit, at: article.elements[item.element].open_tag.start })
-    } else if item.unit == index {
-      all.push(Appearance { thing: index, at: article.source.size })
     }
   }
 
-  prove every item in catalog.items {
+  prove every at: Size {
     every later in catalog.items {
-      if kind == :equation
-          and is_shown_after(article, catalog, later.unit, item)
-          and numbering.is_only_after(linked, later.unit, start_of(article, item)) {
-        numbering.is_only_after(all, later.unit, start_of(article, item))
+      if is_shown_after(article, catalog, later.unit, at)
+          and numbering.is_only_after(linked, later.unit, at) {
+        numbering.is_only_after(all, later.unit, at)
       }
     }
   }
