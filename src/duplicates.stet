@@ -10,18 +10,7 @@ const work_schemes: List<Text> = ["doi", "pmid", "pmcid", "arxiv"]
 
 // Gives each duplicate the unit of the entry that's kept for its work.
 pub fn merge(article: Document, edit catalog: Catalog, edit notes: List<Note>) {
-  // Entries with different identifiers never end up as one.
-  claim every a, one in old catalog.items {
-    every b, other in old catalog.items {
-      if a != b
-          and one.kind == :reference
-          and catalog.items[a].unit == catalog.items[b].unit
-          and entries.read(article, one) returns first
-          and entries.read(article, other) returns second {
-        works.could_be_one(first.identifiers, second.identifiers)
-      }
-    }
-  }
+  claim are_kept_apart(article, catalog)
 
   // Nothing changes but the entries' units.
   claim catalog.items.size == (old catalog.items).size
@@ -35,7 +24,7 @@ pub fn merge(article: Document, edit catalog: Catalog, edit notes: List<Note>) {
   }
 
   references = copy catalog.items[..catalog.items.count(item => item.kind == :reference)]
-  all = references.map(item => entries.read(article, item))
+  all = references.map(item => entries.read(article, item.element, item.label))
   work_of = group(all)
   catalog.merge_entries(kept_entries(all, work_of))
   for (first, other) in look_alikes(all, work_of) {
@@ -48,6 +37,21 @@ pub fn merge(article: Document, edit catalog: Catalog, edit notes: List<Note>) {
     text =
       "{references[other].name()} looks like {references[first].name()}, but their {why} differ"
     notes.push(references[other].note(article, :doubtful, text))
+  }
+}
+
+// Entries with different identifiers never end up as one.
+pub spec fn are_kept_apart(article: Document, catalog: Catalog) -> Bool {
+  every a, one in catalog.items {
+    every b, other in catalog.items {
+      if a != b
+          and one.kind == :reference
+          and one.unit == other.unit
+          and entries.read(article, one.element, one.label) returns first
+          and entries.read(article, other.element, other.label) returns second {
+        works.could_be_one(first.identifiers, second.identifiers)
+      }
+    }
   }
 }
 

@@ -1,7 +1,7 @@
 // Reads what a bibliography entry says about its work.
 import unicode
 import ./document { Document, Element }
-import ./items { Item }
+import ./items { Label }
 import ./works { Identifiers }
 
 // The texts are simplified, so that case and punctuation don't matter. A missing one is empty.
@@ -22,12 +22,12 @@ const citation_names: List<Text> = [
   "element-citation", "mixed-citation", "nlm-citation", "citation",
 ]
 
-pub fn read(article: Document, item: Item) -> Entry {
-  entry = article.elements[item.element]
+pub fn read(article: Document, ref: Size, label: Label) -> Entry {
+  entry = article.elements[ref]
   var found = List<(Text, Text)>(), addresses = List<Text>(), fields = Map<Text, Text>()
   var wording = ""
-  var read_to = if item.label is :printed(numeral) { numeral.end } else { entry.first_word }
-  for index in item.element + 1..entry.end {
+  var read_to = if label is :printed(numeral) { numeral.end } else { entry.first_word }
+  for index in ref + 1..entry.end {
     element = article.elements[index]
     text = article.text_of(index)
     if identifier_in(element, text) is some(identifier) {
@@ -46,7 +46,7 @@ pub fn read(article: Document, item: Item) -> Entry {
   wording.add(article.text_between(read_to, entry.end_word))
   wording = without_typed_identifiers(wording, edit found)
   chapter = fields.get("chapter-title") else fields.get("part-title") else ""
-  parts = article.children(item.element).map(child => article.elements[child].name)
+  parts = article.children(ref).map(child => article.elements[child].name)
   Entry {
     identifiers: by_scheme(found),
     wording: simplify(wording),

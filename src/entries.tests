@@ -3,7 +3,8 @@ import ./report
 fn entry(body: Str) -> Entry {
   article = document.read("<article xmlns:xlink=\"x\"><ref><label>1.</label>{body}</ref></article>")
   var notes = List<report.Note>()
-  read(article, items.find(article, edit notes).items[0])
+  item = items.find(article, edit notes).items[0]
+  read(article, item.element, item.label)
 }
 
 fn identifiers(body: Str) -> Text {

@@ -19,6 +19,20 @@ Options is cli.Cli { article as "ARTICLE", output as "OUTPUT" }
 
 type SameFile {}
 
+// The only thing that's ever written is a whole article, just as `correct` returned it.
+claim never uses files except [io.is_same_file, io.read, io.save]
+
+claim before io.save(_, saved) {
+  any io.read(_) returned file {
+    any renumber.correct(given) returned corrected { given == file and saved == corrected.file }
+  }
+}
+
+// It's never written over the original.
+claim before io.save(output, _) {
+  any io.read(article) returned _ { io.is_same_file(article, output) returned false }
+}
+
 fn run(options: Options) {
   if io.is_same_file(options.article.path(), options.output.path()) { fail SameFile {} }
 

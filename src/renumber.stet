@@ -1,7 +1,7 @@
 // Corrects an article, from the bytes that are read to the bytes that are written.
 import ./audit
 import ./bibliography
-import ./document
+import ./document { Document }
 import ./duplicates
 import ./etree { Etree }
 import ./items
@@ -18,19 +18,46 @@ pub data Corrected { file: List<u8>, notes: List<Note> }
 pub data Refused { problems: List<Note> }
 
 pub fn correct(file: [u8]) -> Corrected {
-  claim if succeeds { audit.check(_, result.file) returned _ }
+  // What's returned has passed the audit, against the reading of this very file.
+  claim if succeeds {
+    any audit.check(original, audited) returned _ {
+      audited == result.file and any document.read(source) returned article {
+        source == file and identical(original, understand(article).original)
+      }
+    }
+  }
 
-  var notes = List<Note>()
-  article = document.read(file)
-  var catalog = items.find(article, edit notes)
-  duplicates.merge(article, edit catalog, edit notes)
-  original = reading.of(article, catalog, edit notes)
+  // A problem is never passed over.
+  claim if succeeds {
+    any understand(_) returned understood {
+      every note in understood.notes { note.topic != :problem }
+    }
+  }
+
+  Understood { original, notes } = understand(document.read(file))
   problems = notes.filter(note => note.topic == :problem)
   if not problems.is_empty() { fail Refused { problems } }
 
   corrected = Etree.encode(corrected_source(original), original.article.encoding)
   audit.check(original, corrected)
   Corrected { file: corrected, notes: notes + describe(original) }
+}
+
+data Understood { original: Reading, notes: List<Note> }
+
+fn understand(take article: Document) -> Understood {
+  claim identical(result.original.article, article)
+  claim duplicates.are_kept_apart(article, result.original.catalog)
+  claim reading.has_no_gaps(result.original.catalog, result.original.numbers)
+  claim reading.follows_first_mention(
+    result.original.catalog, result.original.linked, result.original.numbers,
+  )
+
+  var notes = List<Note>()
+  var catalog = items.find(article, edit notes)
+  duplicates.merge(article, edit catalog, edit notes)
+  original = reading.of(article, catalog, edit notes)
+  Understood { original, notes }
 }
 
 fn corrected_source(original: Reading) -> Text {
