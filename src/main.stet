@@ -34,6 +34,13 @@ claim before io.save(output, _) {
 }
 
 fn run(options: Options) {
+  // A run that succeeds has saved the article, and printed all of its notes.
+  claim if succeeds {
+    io.save returned _ and any renumber.correct(_) returned corrected {
+      any io.write_stdout(printed) returned _ { printed == report.format(corrected.notes).bytes }
+    }
+  }
+
   if io.is_same_file(options.article.path(), options.output.path()) { fail SameFile {} }
 
   corrected = renumber.correct(io.read(options.article.path()))

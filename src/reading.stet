@@ -67,6 +67,21 @@ pub fn of(take article: Document, take catalog: Catalog, edit notes: List<Note>)
   Reading { article, catalog, links: found, citations: cited, linked, numbers }
 }
 
+// Returns the units that nothing cites.
+pub fn Reading.uncited(self) -> List<Size> {
+  claim every index, item in @catalog.items {
+    result.has(index) == (item.unit == index and every link in @linked { link.thing != index })
+  }
+
+  cited = Set.of(@linked.map(link => link.thing))
+  var units = List<Size>()
+  for index, item in @catalog.items {
+    if item.unit == index and not cited.has(index) { units.push(index) }
+  }
+
+  units
+}
+
 // Each kind's numbers run from one without gaps.
 pub spec fn has_no_gaps(catalog: Catalog, numbers: [Int]) -> Bool {
   numbers.size == catalog.items.size

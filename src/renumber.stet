@@ -34,13 +34,18 @@ pub fn correct(file: [u8]) -> Corrected {
     }
   }
 
+  // The notes end with one for each item that nothing cites.
+  claim if succeeds {
+    any audit.check(original, _) returned _ { result.notes.ends_with(uncited_notes(original)) }
+  }
+
   Understood { original, notes } = understand(document.read(file))
   problems = notes.filter(note => note.topic == :problem)
   if not problems.is_empty() { fail Refused { problems } }
 
   corrected = Etree.encode(corrected_source(original), original.article.encoding)
   audit.check(original, corrected)
-  Corrected { file: corrected, notes: notes + describe(original) }
+  Corrected { file: corrected, notes: notes + describe(original) + uncited_notes(original) }
 }
 
 data Understood { original: Reading, notes: List<Note> }
@@ -76,7 +81,6 @@ fn corrected_source(original: Reading) -> Text {
 
 fn describe(original: Reading) -> List<Note> {
   Reading { article, catalog, numbers, .. } = original
-  linked = Set.of(original.linked.map(link => link.thing))
   var notes = typed.find(article, catalog, original.citations, numbers)
   for index, item in catalog.items {
     name = item.name()
@@ -88,12 +92,17 @@ fn describe(original: Reading) -> List<Note> {
     } else if name != new_name {
       notes.push(item.note(article, :renumbered, "{name} is now {new_name}"))
     }
-
-    if index == item.unit and not linked.has(index) {
-      text = "{item.kind.name} {numbers[index]}{item.summary(article)}"
-      notes.push(item.note(article, :uncited, text))
-    }
   }
 
   notes
+}
+
+fn uncited_notes(original: Reading) -> List<Note> {
+  claim result.size == original.uncited().size and every note in result { note.topic == :uncited }
+
+  original.uncited().map(index => {
+    item = original.catalog.items[index]
+    text = "{item.kind.name} {original.numbers[index]}{item.summary(original.article)}"
+    item.note(original.article, :uncited, text)
+  })
 }
