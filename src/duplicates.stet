@@ -116,7 +116,10 @@ fn sharing_keys(all: [Entry], keys: fn(Entry) -> List<Text>) -> List<List<Size>>
 
 fn identifier_keys(entry: Entry) -> List<Text> {
   if entry.is_compound { return [] }
-  work_schemes.filter_map(scheme => "{scheme}|{try entry.identifiers.get(scheme)}|{entry.chapter}")
+  work_schemes.filter_map(scheme => {
+    value = try entry.identifiers.get(scheme)
+    if entries.is_well_formed(scheme, value) { "{scheme}|{value}|{entry.chapter}" } else { none }
+  })
 }
 
 fn description_keys(entry: Entry) -> List<Text> {

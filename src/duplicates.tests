@@ -49,3 +49,34 @@ test "works that only seem alike stay apart" {
   same: Text = each("Ibid., 2019.", "Personal communication.", "")
   expect merged([same, same]) == "1 2"
 }
+
+// Two papers of a series share most of their words, so only their identifiers tell them apart.
+test "what only looks like an identifier doesn't merge two papers" {
+  same: Text = each(
+    "arXiv preprint, 2019.",
+    "<source>arXiv</source><year>2019</year>",
+    "PMID: pending",
+    `<pub-id pub-id-type="doi">N/A</pub-id>`,
+    `<pub-id pub-id-type="doi">10.xxxx/xxxxx</pub-id>`,
+    `<pub-id pub-id-type="pmid">none</pub-id>`,
+  )
+
+  expect merged(["Lee J. Deep beams I. {same}", "Lee J. Deep beams II. {same}"]) == "1 2"
+}
+
+test "an identifier is read to its end, though a space has got into it" {
+  start: Text = each(
+    "arXiv preprint 2101.0",
+    "arXiv preprint arXiv:2101.0",
+    "PMID : 12",
+    "PMCID: PMC 12",
+    "10.1061/(ASCE)ST.1943-541X. 000123",
+    "10.1061/(ASCE)ST.1943-541X .000123",
+    "10.1061/(ASCE)0733-9445 (2004)130:11(169",
+    "https://doi.org/10.1016/j.engstruct.2019.<break/>10",
+  )
+
+  expect merged(["{lee}{start}1", "{lee}{start}2"])
+    == "1 2 reference 2 looks like reference 1, but their identifiers differ"
+  expect merged(["{lee}{start}1", "J. Lee, Shear in beams, {start}1"]) == "1 1"
+}

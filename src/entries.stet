@@ -106,29 +106,55 @@ const sentence_punctuation = ascii_set(".,;)] ")
 
 const typed_schemes: List<Text> = ["pmid", "pmcid", "arxiv", "isbn"]
 
+// Whether a value could name a work. Many entries may share one such as "N/A", or the year in
+// "arXiv 2019".
+pub fn is_well_formed(scheme: Str, value: Str) -> Bool {
+  has_digit = value.bytes.any(b => b.is_digit())
+  match scheme {
+    "doi" => doi_in(value) is not none
+    "arxiv" => has_digit
+      and (value.count(".") == 1 or (value.has('/') and value.bytes.any(b => b.is_letter())))
+    else => has_digit
+  }
+}
+
 // Moves identifiers that aren't tagged, such as "PMID: 123", from the text to `found`.
 fn without_typed_identifiers(text: Str, edit found: List<(Text, Text)>) -> Text {
+  words = text.words().list()
   var kept = List<Text>(), pending = ""
-  for next in text.words() {
+  for at, next in words {
     word = pending + next
     pending = ""
-    (prefix, value) = word.cut(':')
-    scheme = simplify(prefix)
+    scheme = simplify(word.cut(':').0)
+    value = (word.cut_last(':').1 else "").trim_end_chars(sentence_punctuation)
     if doi_in(word) is some(doi) {
-      if is_cut_short(doi) { pending = word } else { found.push(("doi", doi)) }
+      goes_on = words.get(at + 1) is some(after) and may_continue_doi(word, after)
+      if is_cut_short(doi) or goes_on { pending = word } else { found.push(("doi", doi)) }
     } else if not typed_schemes.has(scheme) {
       if scheme != "doi" { kept.push(word) }
-    } else if value is some(number) and not number.is_empty() {
-      found.push(
-        (scheme, number.trim_end_chars(sentence_punctuation).replace("-", "").lower_ascii())
-      )
-    } else {
+    } else if is_well_formed(scheme, value) {
+      found.push((scheme, value.replace("-", "").lower_ascii()))
+    } else if simplify(value) is "" | "preprint" | "arxiv" | "pmc" {
       pending = "{scheme}:"
+    } else {
+      kept.push(word)
     }
   }
 
   if doi_in(pending) is some(doi) { found.push(("doi", doi)) }
   kept.join(" ")
+}
+
+// A number after a DOI is taken for more of it, unless it's a year. If that's wrong, a duplicate is
+// missed, but if a DOI's end is missed, all of a journal's papers may seem to be one.
+fn may_continue_doi(doi: Str, next: Str) -> Bool {
+  digits = simplify(next)
+  is_year = digits.size == 4 and digits.to_int() is some(year) and 1500 <= year <= 2100
+  digits.get(0) is some('0'..='9')
+    and not is_year
+    and doi_in(next) is none
+    and not doi.ends_with(",")
+    and not doi.ends_with(";")
 }
 
 // A DOI that was pasted from a PDF may have a space in it, and many DOIs begin alike.

@@ -30,9 +30,15 @@ test "a typed DOI isn't cut at a colon, or where a line was broken" {
   expect identifiers("10.1016/j. engstruct.2019.7 Accessed") == "doi=10.1016/j.engstruct.2019.7"
 }
 
+test "a year, or what comes after a comma, isn't more of a DOI" {
+  after: Text = each(". 2019.", " (2019)", ", 12 pages", "; 4:1", ". In press")
+  expect identifiers("doi:10.1/a1{after}") == "doi=10.1/a1"
+}
+
 test "other identifiers are found too" {
   expect identifiers(`<pub-id pub-id-type="pmid">12</pub-id> PMID: 12.`) == "pmid=12"
   expect identifiers("<isbn>0-12-3</isbn> arXiv:2101.01.") == "arxiv=2101.01, isbn=0123"
+  expect identifiers("arXiv preprint arXiv:cond-mat/0102536") == "arxiv=condmat/0102536"
   expect identifiers("10.1/b1 10.1/a1") == "doi=10.1/a1 10.1/b1"
   expect identifiers(`<pub-id pub-id-type="doi"/><uri xlink:href="http://a.example"/>`) == ""
 }
