@@ -7,6 +7,7 @@ import ./items { Catalog, Item }
 import ./links { Links }
 import ./notation { Kind }
 import ./numbering { Appearance }
+import ./overlooked
 import ./report { Note }
 
 pub data Reading {
@@ -52,6 +53,12 @@ pub fn of(take article: Document, take catalog: Catalog, edit notes: List<Note>)
 
   found = links.read(article, catalog, edit notes)
   cited = citations.read(article, catalog, found, edit notes)
+
+  // A citation that has been refused would be reported again here.
+  if not notes.any(note => note.topic == :problem) {
+    notes.append(overlooked.find(article, catalog, found, cited))
+  }
+
   linked = linked_units(article, catalog, cited)
   numbers = new_numbers(article, catalog, linked)
   prove every item in catalog.items {

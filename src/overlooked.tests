@@ -1,0 +1,80 @@
+import ./renumber
+import ./samples
+
+fn outcome(paragraph: Str) -> Text {
+  five = "1 2 3 4 5"
+  rest = samples.references(five) + samples.figures(five) + samples.equations(five)
+  corrected = renumber.correct(
+    samples.source(paragraph, rest + `<table-wrap id="t"/>`)
+  ) catch renumber.Refused(refused) {
+    return "refused: {refused.problems[0].text}"
+  }
+
+  doubt = corrected.notes.first_where(note => note.topic == :doubtful) else return "written"
+  "reported: {doubt.text}"
+}
+
+test "a range that can't be read is refused, so that its middle isn't lost" {
+  range: Text = each(
+    "Eq. (@e2:2@)–Eq. @e5:5@",
+    "Eqs. @e2:2@–(@e5:5@)",
+    "Eqs. (@e2:2@)–5",
+    "Eqs. 2–(@e5:5@)",
+    "（@e2:2@）–（@e5:5@）",
+    "(Fig. @f2:2@) – (Fig. @f5:5@)",
+    "Figs. @f2:2@ THROUGH @f5:5@",
+    "Figs. @f2:2@ through to @f5:5@",
+    "[@r2:2@]–[Ref. @r5:5@]",
+    "[@r2:2@---@r5:5@]",
+    "[@r2:2@---@r9:5@]",
+    "@r2:[2---5]@",
+    "[@r2:2@...@r5:5@]",
+    "[@r2:2@, …, @r5:5@]",
+    "[@r2:2@〜@r5:5@]",
+    "[@r2:2@&#xad;–@r5:5@]",
+    "<sup>@r2:2@</sup>⁻<sup>@r5:5@</sup>",
+    "[@r2:2@–<break/>@r5:5@]",
+    `[@r2:2@<inline-formula><tex-math>$\sim$</tex-math></inline-formula>@r5:5@]`,
+    "[@r2:@--@r5:@]",
+  )
+
+  expect outcome(range).contains("looks like a range")
+}
+
+test "the refusal says what to repair" {
+  expect outcome("Eqs. (@e2:2@)–5")
+    == `refused: "2)–5" looks like a range, so join its ends with one dash, and bracket them alike`
+}
+
+test "two links that may be a range are reported" {
+  doubt: Text = each(
+    "(@f2:Fig. 2@) – @f4:Fig. 4@ shows",
+    "Figs. @f2:2@ up to @f5:5@",
+    "Eqs. (@e2:2@) to @e5:5@",
+    "[@r2:2@]—Ref. @r5:5@ found",
+  )
+
+  expect outcome(doubt).ends_with("was read as two items, and not as a range")
+}
+
+test "prose near a link is left in peace" {
+  prose: Text = each(
+    "[@r2:2@]. – [@r5:5@] found",
+    "[@r2:2@], –, [@r5:5@]",
+    "@f2:Fig. 2@ (–) @f5:Fig. 5@",
+    "[@r2:2@] – refined in [@r5:5@]",
+    "[@r2:2@]–@f5:Fig. 5@",
+    "<td>[@r2:2@]</td><td>–</td><td>[@r5:5@]</td>",
+    "ACI 318-[@r2:2@]",
+    "[@r2:2@] – 4 beams",
+    "<sup>@r2:2@</sup>–4 mm",
+    "@r2:[2, pp. 3–5]@",
+    "@r2:EN 1992-1-1@",
+    "Figs. @f2:2@–5.3 beams",
+    "Figs. @f2:2a@–(@f2:2c@)",
+    `<xref ref-type="table" rid="t">Table 2</xref>–(@f5:Fig. 5@)`,
+    "from @r2:Lee (2019)@ to @r5:Kim (2020)@",
+  )
+
+  expect outcome(prose) == "written"
+}
