@@ -32,7 +32,7 @@ None.
 - It's refused too if something else looks like a range, as "Eqs. (2)–5", "[2---5]" and "[2, …, 5]" do. Two links with less to join them, as in "(Fig. 2) – Fig. 4" or "Figs. 2 up to 5", are read as two items and reported.
 - References that fill one bracket or superscript are sorted, and a repeat is dropped. Other lists keep their order, since "respectively" may depend on it.
 - A link to a missing id is left as it is, and reported.
-- The typed numbers that are reported are those after a word such as "Fig.", "Eq." or "Ref.", in square brackets, in a list with links, or in a superscript after a word or punctuation.
+- The typed numbers that are reported are those after a word such as "Fig.", "Eq." or "Ref.", in square brackets, in a list with links, or in a superscript after a word or punctuation. A second such number inside a link, as in "Fig. 2 vs. Fig. 5", counts as typed.
 
 ### Duplicates
 - Entries are one work if they share a DOI, a PubMed or PMC id or an arXiv id, and half the words of their titles, or of their text if one has no title. An ISBN isn't enough.

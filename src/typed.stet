@@ -15,9 +15,12 @@ const not_prose: List<Text> = [
 data Series { kind: Kind, start: Size, numerals: List<Numeral> }
 
 pub fn find(article: Document, catalog: Catalog, cited: [Citation], numbers: [Int]) -> List<Note> {
-  var known = Map<Size, Kind>()
+  var known = Map<Size, Kind>(), renumbered_links = Set<Size>()
   for citation in cited {
-    for mention in citation.mentions { known[mention.numeral.at] = citation.kind }
+    for mention in citation.mentions {
+      known[mention.numeral.at] = citation.kind
+      if article.words[mention.numeral.at].xref is some(xref) { renumbered_links.add(xref) }
+    }
   }
 
   for item in catalog.items {
@@ -31,7 +34,9 @@ pub fn find(article: Document, catalog: Catalog, cited: [Citation], numbers: [In
     read_to = series.numerals[series.numerals.size - 1].end
     unlinked = series.numerals.filter(numeral => {
       word = article.words[numeral.at]
-      word.xref is none
+
+      // A link may hold a number that it has no target for, as in "Fig. 2 vs. Fig. 5".
+      (word.xref is none or (word.xref is some(xref) and renumbered_links.has(xref)))
         and not known.has(numeral.at)
         and not article.is_within(word.element, not_prose)
     })

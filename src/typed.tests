@@ -23,6 +23,11 @@ test "so is one in a list with links" {
   expect reported("@f1:Figs. 1@, 2") == [`"Figs. 1, 2": figure 2 is now figure 1`]
 }
 
+test "so is one that's inside a link to something else" {
+  expect reported("@f1:Fig. 1 vs. Fig. 2@") == [`"Fig. 2": figure 2 is now figure 1`]
+  expect reported("@r1:[1][2]@") == [`"[2]": reference 2 is now reference 1`]
+}
+
 test "other numbers aren't" {
   prose: Text = each(
     "in [0, 1]",
@@ -35,6 +40,7 @@ test "other numbers aren't" {
     "<tex-math>x[1]</tex-math>",
     "in @f1:Fig. 1@, 2 beams",
     "[@r1:1@–2]",
+    "@r1:[1, p. 2]@",
     "<sup>@r1:1@</sup>, 2 beams",
   )
 
