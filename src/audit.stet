@@ -1,7 +1,8 @@
 // Reads the corrected article afresh, and compares it with the original before it may be saved.
 // This catches markup so unusual that the edits don't mean what they should.
-import ./document
+import ./document { Document }
 import ./items
+import ./notation { Kind }
 import ./reading { Reading }
 import ./report { Note }
 
@@ -9,6 +10,11 @@ import ./report { Note }
 pub data Flaw { effect: Text }
 
 pub fn check(original: Reading, file: [u8]) {
+  // None of the checks is skipped.
+  claim if succeeds {
+    check_numbers returned _ and check_order returned _ and check_merges returned _
+  }
+
   var notes = List<Note>()
   article = document.read(file) catch e { fail Flaw { effect: "break the XML: {e.reason}" } }
   catalog = items.find(article, edit notes)
@@ -18,6 +24,8 @@ pub fn check(original: Reading, file: [u8]) {
   }
 
   check_numbers(corrected)
+  check_order(corrected)
+  check_merges(original)
   (before, after) = (outline(original, original), outline(corrected, original))
   if before.prose != after.prose or before.items != after.items {
     fail Flaw { effect: "change the prose or the entries" }
@@ -49,6 +57,74 @@ fn check_numbers(corrected: Reading) {
       }
     }
   }
+}
+
+// Reads down the page as a copy editor would: no number may be more than one above all before it.
+// This goes by the printed labels alone, so a slip in giving out the numbers can't hide from it.
+fn check_order(corrected: Reading) {
+  Reading { article, catalog, .. } = corrected
+  var places = List<(Size, Size)>()
+  for citation in corrected.citations {
+    if article.is_within(citation.xref, ["ref"]) { continue }
+    for index in citation.items {
+      own = article.elements[catalog.items[index].element].span()
+      if not own.start <= citation.span.start < own.end {
+        places.push((citation.span.start, index))
+      }
+    }
+  }
+
+  for index, item in catalog.items {
+    if item.kind == :equation {
+      places.push((article.elements[item.element].open_tag.start, index))
+    }
+  }
+
+  // What's never mentioned has to carry on from the rest.
+  mentioned = places.sorted_by(place => place.0).map(place => catalog.items[place.1])
+  var highest = Map<Kind, Int>()
+  for item in mentioned + catalog.items.sorted_by(item => item.old_number else 0) {
+    edit so_far = highest.get_or_insert(item.kind, 0)
+    number = item.old_number else 0
+    if not 1 <= number <= so_far + 1 { fail Flaw { effect: "put {item.name()} before its turn" } }
+    so_far = max(so_far, number)
+  }
+}
+
+// Compares the merged entries' <pub-id> tags, without the code that read them for the merge.
+fn check_merges(original: Reading) {
+  Reading { article, catalog, .. } = original
+  references = catalog.items.filter(item => item.kind == :reference)
+  for _, merged in references.group_by(item => item.unit) {
+    if merged.size == 1 { continue }
+    tags = merged.map(item => tagged_identifiers(article, item.element))
+    for at, later in tags {
+      for earlier_at, earlier in tags[..at] {
+        if later.any(
+          (scheme, ends) => earlier.get(scheme) is some(others) and not ends.has_any(others)
+        ) {
+          names = "{merged[earlier_at].name()} and {merged[at].name()}"
+          fail Flaw { effect: "merge {names}, whose identifiers differ" }
+        }
+      }
+    }
+  }
+}
+
+// By scheme, the letters and digits after each identifier's last slash, since a DOI may be a URL.
+fn tagged_identifiers(article: Document, entry: Size) -> Map<Text, Set<List<u8>>> {
+  var found = Map<Text, Set<List<u8>>>()
+  for index in entry..article.elements[entry].end {
+    element = article.elements[index]
+    scheme = (element.attribute("pub-id-type") else continue).lower_ascii()
+    text = article.text_of(index)
+    if element.name != "pub-id" or scheme == "other" or text.is_empty() { continue }
+    decoded = (text.percent_decode() else text).lower_ascii()
+    end = decoded.cut_last('/').1 else decoded
+    found.get_or_insert(scheme, Set()).add(end.bytes.filter(b => b.is_digit() or b.is_letter()))
+  }
+
+  found
 }
 
 // All that renumbering mustn't change. An item is known by its id and its words.
