@@ -3,21 +3,21 @@ import ./renumber
 import ./samples
 
 type Small = Int where 0 <= it <= 7
-type Author = lee | kim | ng
-type Doi = missing | first | second
-data Entry { author: Author, doi: Doi }
+pub type Author = lee | kim | ng
+pub type Doi = missing | first | second
+pub data Entry { author: Author, doi: Doi }
 
 // A citation of the old numbers from `start` on, which is a range if `length` isn't 0.
 data Cite { start: Small, length: Small }
 
-fn entry_xml(entries: [Entry], index: Int, label: Int) -> Text {
+pub fn entry_xml(entries: [Entry], index: Int, label: Int) -> Text {
   Entry { author, doi } = entries[index]
   id = if doi == :missing { "" } else { "<pub-id>10.1/{author.name}{Int(doi)}</pub-id>" }
   "\n<ref id=\"r{index}\"><label>{label}</label>{author.name} 2019{id}</ref>"
 }
 
 // One author's entries are one work, unless their DOIs disagree. Then each DOI is its own work.
-fn kept_entry(entries: [Entry], index: Int) -> Int {
+pub fn kept_entry(entries: [Entry], index: Int) -> Int {
   author = entries[index].author
   first = entries.find(Entry { author, doi: :first })
   second = entries.find(Entry { author, doi: :second })
