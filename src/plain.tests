@@ -6,7 +6,11 @@ pub data Link { ids: List<Text>, numbers: List<Text> }
 pub fn links_in(article: Str) -> List<Link> {
   article.split_text("<xref ").list()[1..].map(rest => {
     ids = inside(rest, "rid=\"", "\"").words().map(id => copy id)
+
+    // The link that's given to a typed 4a ends before its letter.
+    letter = inside(rest, "</xref>", "<").first_bytes(1)
     printed = inside(rest, ">", "</xref>").replace("&#x2013;", " ")
+      + if letter is "a" | "b" { letter } else { "" }
     var spaced = ""
     for b in printed.bytes {
       spaced.push_char(if b.is_digit() or b.is_letter() { Char(b) } else { ' ' })

@@ -8,11 +8,14 @@ import ./samples
 type Small = Int where 0 <= it <= 7
 
 // What's around a citation, and around each of its numbers.
-table Dress | before: Str | open: Str | close: Str | comma: Str | after: Str | is_sorted: Bool {
-  square    | "["         | ""        | ""         | ", "       | "]"        | true
-  raised    | "<sup>"     | ""        | ""         | ","        | "</sup>"   | true
-  separate  | "Refs. "    | "["       | "]"        | ", "       | ""         | true
-  worded    | "Refs. "    | ""        | ""         | ", "       | " too"     | false
+table Dress | before: Str    | open: Str | close: Str | comma: Str | after: Str | is_sorted: Bool {
+  square    | "["            | ""        | ""         | ", "       | "]"        | true
+  raised    | "<sup>"        | ""        | ""         | ","        | "</sup>"   | true
+  separate  | "Refs. "       | "["       | "]"        | ", "       | ""         | true
+  worded    | "Refs. "       | ""        | ""         | ", "       | " too"     | false
+  figs      | "Figs.&#160;"  | ""        | ""         | ", "       | " too"     | false
+  aside     | "(FIGURES "    | ""        | ""         | ", "       | ")"        | false
+  bold      | "<bold>Figs. " | ""        | ""         | ", "       | "</bold>"  | false
 }
 
 table Sign | text: Str {
@@ -75,9 +78,11 @@ fn Cite.source(self, dress: Dress, picked: [Thing]) -> Text {
 // The new numbers, and what the links have to be, as (printed label, id) in the file's order.
 data Model { order: List<Int> = [], links: List<(Text, Text)> = [] }
 
-fn Model.label(self, thing: Thing) -> Text {
-  "{(@order.find(thing.unit) else panic("each unit has its number by now")) + 1}{thing.letter}"
+fn Model.number(self, unit: Int) -> Int {
+  1 + (@order.find(unit) else panic("each unit has its number by now"))
 }
+
+fn Model.label(self, thing: Thing) -> Text { "{@number(thing.unit)}{thing.letter}" }
 
 fn Model.mention(edit self, things: [Thing]) {
   for thing in things { @order.push_unique(thing.unit) }
@@ -87,7 +92,7 @@ fn Model.mention(edit self, things: [Thing]) {
 fn Model.write(edit self, dress: Dress, picked: [Thing], between: Str) -> Text {
   var printed = copy picked
   if dress.is_sorted {
-    printed.sort_by(thing => @order.find(thing.unit) else 0)
+    printed.sort_by(thing => @number(thing.unit))
     printed.dedup_by(thing => thing.unit)
   }
 
@@ -175,4 +180,80 @@ test "a range that runs backward is refused, in any style" (cite: Cite, entry: E
   expect renumber.correct(
     samples.source(paragraph, reference_list(entries, things))
   ) fails renumber.Refused { .. }
+}
+
+const figure_dresses: List<Dress> = [:figs, :aside, :bold]
+
+// A figure may skip a number, as if the one before it had been deleted. It floats to just before
+// the paragraph at `place`, and its caption may name it.
+type Shape = single | lettered | grouped
+data Figure { shape: Shape, skips: Bool, place: Small, names_itself: Bool }
+
+fn Figure.things(self, unit: Int, number: Int) -> List<Thing> {
+  letters: List<Text> = if @shape == :lettered { ["a", "b"] } else { [""] }
+  letters.map(letter => {
+    id = "f{unit}{letter}"
+    Thing { id, label: "{number}{letter}", unit, kept_id: id, letter }
+  })
+}
+
+fn Figure.xml(self, unit: Int, number: Int, caption: Str) -> Text {
+  parts =
+    ["a", "b"].map(letter => "<fig id=\"f{unit}{letter}\"><label>Fig. {number}{letter}</label>")
+  whole = "id=\"f{unit}\"><label>Figure {number}.</label><p>{caption}</p>"
+  match @shape {
+    :single => "<fig {whole}</fig>"
+    :lettered => "{parts[0]}<p>{caption}</p></fig>{parts[1]}</fig>"
+    :grouped => "<fig-group {whole}{parts[0]}</fig>{parts[1]}</fig></fig-group>"
+  }
+}
+
+test "figures in any style match a plain model" (
+  first: Figure,
+  others: List<Figure>,
+  cites: List<Cite>,
+) {
+  figures = [first] + others
+  var things = List<Thing>(), old_numbers = List<Int>()
+  for unit, figure in figures {
+    old_numbers.push((old_numbers.last() else 0) + if figure.skips { 2 } else { 1 })
+    things.append(figure.things(unit, old_numbers[unit]))
+  }
+
+  // Only links order the figures. Those that have none follow, in the file's order.
+  var model = Model {}
+  for cite in cites { model.mention(cite.picks(things)) }
+  cited_count = model.order.size
+  places = figures.map(figure => min(figure.place, cites.size))
+  for unit in List.filled_by(figures.size, unit => unit).sorted_by(unit => places[unit]) {
+    model.order.push_unique(unit)
+  }
+
+  var before = "", after = ""
+  for at in 0..=cites.size {
+    for unit, figure in figures {
+      if places[unit] != at { continue }
+      own = figure.things(unit, old_numbers[unit])[0]
+      (old_caption, new_caption): (Text, Text) = if figure.names_itself {
+        ("Figs.&#160;@{own.id}:{own.label}@ too", model.write(:figs, [own], ""))
+      } else {
+        ("Rig", "Rig")
+      }
+
+      before.add(figure.xml(unit, old_numbers[unit], old_caption))
+      after.add(figure.xml(unit, model.number(unit), new_caption))
+    }
+
+    cite = cites.get(at) else continue
+    (dress, picked) = (figure_dresses[cite.dress % 3], cite.picks(things))
+
+    // "3a–3b" hides nothing, and stays as it is.
+    is_within_one = picked.all(thing => thing.unit == picked[0].unit)
+    linking = if is_within_one { Linking.both_ends } else { cite.linking }
+    between = if is_within_one { cite.sign.text } else { dress.comma }
+    before.add("<p>See {Cite { ..cite, linking }.source(dress, picked)}.</p>")
+    after.add("<p>See {model.write(dress, picked, between)}.</p>")
+  }
+
+  model.check(before, after, figures.size - cited_count)
 }
