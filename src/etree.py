@@ -96,7 +96,12 @@ def parse(file: bytes) -> Parsed:
         source = file.decode(encoding)
         if source.encode(encoding) != file:
             raise Unreadable(f"it can't be written back unchanged in {encoding}, so save it as UTF-8")
-        return Parsed(encoding, list(pieces_of(source)))
+        pieces = list(pieces_of(source))
+
+        # The audit reads both articles this way, so it wouldn't miss text that no piece had.
+        if "".join(piece.source for piece in pieces) != source:
+            raise Unreadable("some of its markup can't be copied exactly")
+        return Parsed(encoding, pieces)
     except (ElementTree.ParseError, UnicodeError, LookupError) as error:
         raise Unreadable(f"it isn't well-formed XML: {error}") from error
 

@@ -43,6 +43,29 @@ test "a file goes back into the encoding that it came in" {
   expect Etree.encode(parsed.pieces.map(piece => piece.source).join(""), parsed.encoding) == file
 }
 
+const spellings: List<Text> = [
+  "<b/>",
+  "<b\r\n c = '\">' d=\"'/>\" />",
+  "<b>é</b\n>",
+  "<!-- <b> & -->",
+  "<?p >?>",
+  "<![CDATA[]]>",
+  "<![CDATA[<&]]]>",
+  "&amp;",
+  "&#x1F600;",
+  "&ndash;",
+  "&empty;",
+  "]]",
+  "\r\n\t",
+  " > ;",
+]
+
+test "the pieces of any file join up to it" (picks: List<u8>) {
+  body = picks.map(pick => spellings[Int(pick) % spellings.size]).join("")
+  file = "<!DOCTYPE a SYSTEM 'a.dtd' [<!ENTITY empty ''><?p ] ?>]>\n<a>{body}</a>\n<!---->"
+  expect sources(file).join("") == file
+}
+
 test "what can't be read whole is refused" {
   expect reason("") == "it isn't well-formed XML: no element found: line 1, column 0"
   expect reason("<a><b></a>") == "it isn't well-formed XML: mismatched tag: line 1, column 8"

@@ -1,4 +1,5 @@
 // Compares whole articles with a plain model of the spec, and tries the program on odd markup.
+import ./plain
 import ./renumber
 import ./samples
 
@@ -133,14 +134,128 @@ fn Scrap.text(self) -> Text {
   }
 }
 
-// A paragraph may be refused as unclear. But the edits never fail their audit, and a second run has
-// nothing to change.
-test "odd markup is corrected for good, or refused" (scraps: List<(Scrap, Sign)>, in_entry: Scrap) {
+fn odd_article(scraps: [(Scrap, Sign)], in_entry: Scrap) -> Text {
   all = labels.join(" ")
   entries = samples.references(all).replace("Work 2", "Lee 2019").replace("Work 5", "Lee 2019")
   inner = in_entry.text().replace("</p><p>", "")
   rest = entries.replace("Work 3", "Work {inner}") + samples.figures(all) + samples.equations(all)
-  paragraph = scraps.map(((scrap, sign)) => scrap.text() + sign.text).join("")
-  once = renumber.correct(samples.source(paragraph, rest)) catch renumber.Refused(_) { return }
-  expect renumber.correct(once.file).file.utf8() == once.file.utf8()
+  samples.source(scraps.map(((scrap, sign)) => scrap.text() + sign.text).join(""), rest)
+}
+
+fn body_of(article: Str) -> Text { article.cut_text("<ref-list>").0 }
+
+// The ids that an article's paragraphs link to. The entry r5 is a duplicate of r2.
+fn works_in(article: Str) -> Set<Text> {
+  Set.of(
+    plain.links_in(body_of(article)).flat_map(link => link.ids).map(id => id.replace("r5", "r2"))
+  )
+}
+
+// The paragraphs' tags and comments, but for those that a citation may gain or lose. An equation in
+// a range's middle may be given an id.
+fn markup_of(article: Str) -> List<Text> {
+  tags = body_of(article).split('<').map(rest => copy rest.cut('>').0.cut_text(` id="equation-`).0)
+  tags.filter(tag => not tag.trim_prefix("/").starts_with("xref") and not tag.ends_with("sup"))
+}
+
+// The id's first letter, and the item, if a scrap is one link that prints its target's label.
+fn Scrap.target(self) -> (Text, Small)? {
+  match self {
+    :reference(n) | :bracketed(n) | :raised(n) => ("r", n)
+    :figure(n) | :captioned(n) => ("f", n)
+    :equation(n) => ("e", n)
+    else => none
+  }
+}
+
+// The items that a dash hides, by their labels. Parts 2a and 2b may be left to a 2 at the start.
+fn hidden_by_dashes(scraps: [(Scrap, Sign)]) -> List<Text> {
+  var ids = List<Text>()
+  for at in 1..scraps.size {
+    (scrap, sign) = scraps[at - 1]
+    (some((kind, low)), some((other_kind, high))) =
+      (scrap.target(), scraps[at].0.target()) else continue
+    if sign is not :dash | :entity_dash | :raised_dash or kind != other_kind { continue }
+    for n in low + 1..high {
+      is_inside = labels[low][0] < labels[n][0] < labels[high][0]
+      if is_inside { ids.push("{kind}{n + 1}".replace("r5", "r2")) }
+    }
+  }
+
+  ids
+}
+
+// Checks what has to hold of any article that's written, and returns it.
+fn corrects_soundly(before: Str) -> Text {
+  after = renumber.correct(before).file.into_text() else panic("it's UTF-8")
+  expect works_in(after).has_all(works_in(before))
+  expect markup_of(after) == markup_of(before)
+  expect after.count(". Beams ") == before.count(". Beams ")
+
+  // A link that prints numbers prints those of its targets.
+  for link in plain.links_in(after) {
+    if link.numbers.is_empty() { continue }
+    targets = link.ids.map(id => plain.inside(after, " id=\"{id}\"><label>", "<"))
+    expect Set.of(link.numbers.map(digits_of)) == Set.of(targets.map(digits_of))
+  }
+
+  // A second run has nothing to change.
+  expect renumber.correct(after).file.utf8() == after[..]
+  after
+}
+
+fn digits_of(label: Str) -> List<u8> { label.bytes.filter(b => b.is_digit()) }
+
+// Only a range, or a letter that may belong to an entry's label, can make a paragraph unclear.
+fn Sign.may_be_unclear(self) -> Bool { self is :dash | :entity_dash | :raised_dash | :to | :panel }
+
+fn Scrap.may_be_unclear(self) -> Bool {
+  self is :span(_, _) | :linked_dash(_) or (self is :sign(sign) and sign.may_be_unclear())
+}
+
+// A paragraph may be refused as unclear, but the edits never fail their audit.
+test "odd markup is corrected for good, or refused" (scraps: List<(Scrap, Sign)>, in_entry: Scrap) {
+  after = corrects_soundly(odd_article(scraps, in_entry)) catch renumber.Refused(_) {
+    expect in_entry.may_be_unclear()
+      or scraps.any(((scrap, sign)) => scrap.may_be_unclear() or sign.may_be_unclear())
+    return
+  }
+
+  expect works_in(after).has_all(Set.of(hidden_by_dashes(scraps)))
+}
+
+test "odd markup with no range is never refused, and gains no work" (scraps: List<(Scrap, Sign)>) {
+  clear = scraps.filter(((scrap, sign)) => not scrap.may_be_unclear() and not sign.may_be_unclear())
+  before = odd_article(clear, :reference(0))
+  expect works_in(corrects_soundly(before)) == works_in(before)
+}
+
+// Drawn paragraphs seldom have a whole range that isn't refused for something else.
+test "a dash between any two links keeps what it hides, or is refused" (
+  first: Small,
+  last: Small,
+  first_style: Small,
+  last_style: Small,
+  lead: Sign,
+  tail: Sign,
+) {
+  kind = first_style % 3
+  scraps = [
+    (Scrap.sign(:prose), lead),
+    (link_to(kind, first_style / 3, first), Sign.dash),
+    (link_to(kind, last_style % 3, last), tail),
+  ]
+  after = corrects_soundly(odd_article(scraps, :reference(0))) catch renumber.Refused(_) { return }
+  expect works_in(after).has_all(Set.of(hidden_by_dashes(scraps)))
+}
+
+fn link_to(kind: Int, style: Int, n: Small) -> Scrap {
+  match (kind, style) {
+    (0, 0) => :reference(n)
+    (0, 1) => :bracketed(n)
+    (0, _) => :raised(n)
+    (1, 0) => :figure(n)
+    (1, _) => :captioned(n)
+    else => :equation(n)
+  }
 }
