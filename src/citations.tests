@@ -54,6 +54,14 @@ test "prose isn't taken for a range" {
     == ["f2 f4", `doubtful: "2 to Fig. 4" was read as two items, and not as a range`]
 }
 
+test "a long dash makes a range only after a plural, or inside one link or bracket" {
+  expect cited(each("Figs. @f2:2@—@f4:4@", "@f2:Fig. 2—4@")) == ["f2 f3 f4"]
+  expect cited(each("[@r2:2@—@r4:4@]", "[@r2:2@—4]")) == ["r2 r3 r4"]
+  expect cited("@f2:Fig. 2@—4 beams failed") == ["f2"]
+  expect cited("@f2:Figure 2@—@f4:Figure 4@ shows")
+    == ["f2 f4", `doubtful: "2—Figure 4" was read as two items, and not as a range`]
+}
+
 test "the middle goes by the labels, and not by the list's order" {
   expect cited("@r3:1@–@r1:3@", samples.references("3 9 1 2a 2")) == ["r3 r5 r4 r1"]
   expect cited("@r1:1@–@r3:900000000000@", samples.references("1 3 900000000000")) == [
@@ -79,6 +87,7 @@ test "a range whose works can't be known is a problem" {
   expect problem("@f2:2b@–@f4:4@").ends_with("ends at a part of figure 2")
   expect problem("@r1:1@@r5:@–@r3:3@").ends_with("reference 5, which its numbers don't include")
   expect problem("@r1:1@–@r4:3@", samples.references("1 2 2 3")).ends_with("has that label")
+  expect problem("@r1:1@–@r2:?@", samples.references("1 ?")).ends_with("reference at one end")
   expect problem("@r1:1@–@r3:3@", samples.references("1 ? 3")).ends_with("an unnumbered reference")
 }
 

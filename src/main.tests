@@ -50,6 +50,18 @@ test "every unclear citation is listed, and nothing is written" with scenarios {
   })
 }
 
+test "a correction that fails its audit isn't saved" with scenarios {
+  with_tool(() => {
+    write_file("in", samples.source("[@r1:1@–<![CDATA[3]]>]", samples.references("1 2 3")))
+    expect run_command("in out") == CommandResult {
+      exit_code: 1,
+      stderr: "renumber: nothing was written, since the correction would change the prose or the entries\n",
+    }
+
+    expect read_file("out") == "earlier"
+  })
+}
+
 test "a run that fails says why, and changes no file" with scenarios {
   with_tool(() => {
     write_file("broken", "<article>")

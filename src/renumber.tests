@@ -53,6 +53,26 @@ test "an item is given the label or the id that it lacks" {
     == samples.source("@f4:Fig. 1@ has @f1:2@, @figure-2:3@, @f3:4@", after)
 }
 
+test "an empty label is filled in" {
+  before = `<ref id="r1"><label>1</label>A</ref><ref id="r2"><label/>B</ref>`
+  after = `<ref id="r2"><label>1</label>B</ref><ref id="r1"><label>2</label>A</ref>`
+  expect output("@r2:[?]@", before) == samples.source("@r2:[1]@", after)
+}
+
+test "a new id is given once, and is none that the article has" {
+  before = samples.figures("1 2 3").replace(` id="f2"`, "") + `<p id="figure-2"/>`
+  after = samples.figures("1 2 3").replace("f2", "figure-2x") + `<p id="figure-2"/>`
+  expect output("@f1:1@–@f3:3@. Both @f1:1@–@f3:3@", before)
+    == samples.source("@f1:1@, @figure-2x:2@, @f3:3@. Both @f1:1@, @figure-2x:2@, @f3:3@", after)
+}
+
+test "entries with no labels are numbered by position, merged and listed" {
+  before = `<ref id="r1">Lee 2019</ref><ref id="r2">Kim 1998</ref><ref id="r3">Lee 2019</ref>`
+  after = `<ref id="r1"><label>1</label>Lee 2019</ref><ref id="r2"><label>2</label>Kim 1998</ref>`
+  expect output("@r3:[3]@", before) == samples.source("@r1:[1]@", after)
+  expect notes("@r3:[3]@", before, :uncited) == ["reference 2: Kim 1998"]
+}
+
 test "an item is uncited if only it or the bibliography mentions it" {
   rest = `<fig id="f1"><label>1</label><p>@f1:Fig. 1@ here</p></fig>`
     + samples.references("1 2 3 4").replace("Work 1", "As @r4:4@")

@@ -7,6 +7,13 @@ printf '<?xml version="1.0" encoding="ISO-8859-1"?>\r\n<article><p>B\351ton</p><
 "$PROGRAM" latin.xml out.xml
 cmp latin.xml out.xml
 
+# The original isn't written over by way of a link to it.
+ln -s latin.xml link.xml
+status=0
+"$PROGRAM" latin.xml link.xml 2> error || status=$?
+test "$status" = 2
+grep -q 'would replace the article' error
+
 # The example in README.md. A second run finds nothing more to change.
 example=$(dirname "$0")/../example
 "$PROGRAM" "$example/paper.xml" once.xml > report
