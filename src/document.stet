@@ -51,8 +51,6 @@ pub fn read(file: [u8]) -> Document {
   parsed = Etree.parse(file)
   var document = Document { source: "", encoding: parsed.encoding }, contexts = List<Context>()
   for piece in parsed.pieces {
-    invariant every context in contexts { context.element < document.elements.size }
-
     span = document.add_source(piece.source)
     match piece.role {
       :open(tag) => contexts.push(document.open(tag, span, contexts.last()))

@@ -285,15 +285,7 @@ pub fn Catalog.merge_entries(edit self, kept: [Size]) {
     @items[index] == Item { ..item, unit: kept.get(index) else item.unit }
   }
 
-  spec before = @items
-  for done, entry in kept {
-    invariant @items.size == before.size
-    invariant every index, item in before {
-      @items[index] == if index < done { Item { ..item, unit: kept[index] } } else { item }
-    }
-
-    @items[done].unit = entry
-  }
+  for done, entry in kept { @items[done].unit = entry }
 }
 
 // The item that takes this one's place: itself, unless it's an entry that was merged into another.

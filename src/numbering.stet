@@ -15,9 +15,6 @@ pub proof fn has_each_once(numbers: Map<Int, Int>) {
       if a == b { one == other }
     }
   }
-
-  prove every at in 0..numbers.size { numbers.entry_list()[at].value == at + 1 }
-  prove every at in 1..numbers.size { numbers.entry_list()[at - 1].value == at }
 }
 
 // Numbers things in the order that they first appear in a list.

@@ -214,6 +214,7 @@ fn linked_units(article: Document, catalog: Catalog, cited: [Citation]) -> List<
 
   var units = List<Appearance>()
   for done, citation in cited {
+    // The inner loop adds one citation's mentions to those of the citations before it.
     invariant units == cited[..done].flat_map(each => mentions_in(article, catalog, each))
 
     if article.is_within(citation.xref, ["ref"]) { continue }
@@ -280,7 +281,6 @@ fn numbers_by_links(catalog: Catalog, linked: [Appearance], kind: Kind) -> Map<I
 
   var units = List<Int>()
   for done, link in linked {
-    invariant every unit in units { is_unit_of(catalog, kind, unit) }
     invariant every unit: Int {
       units.has(unit)
         == (is_unit_of(catalog, kind, unit) and any each in linked[..done] { each.thing == unit })
@@ -312,9 +312,6 @@ fn numbers_by_links(catalog: Catalog, linked: [Appearance], kind: Kind) -> Map<I
     every later in units {
       if numbering.is_listed_first(linked, one, later) { numbering.comes_first(units, one, later) }
     }
-  } by {
-    prove cited.has(one)
-    cases cited.has(later)
   }
 
   numbering.by_first_appearance(units)

@@ -46,8 +46,6 @@ pub fn apply(source: Str, part: Span, edits: [Edit]) -> Text {
       output.get(at - part.start + growth_before(edits, at)) == source[at]
     }
   } by {
-    prove is_untouched(ordered, at)
-    prove growth_before(ordered, at) == growth_before(edits, at)
     keeps_untouched(source.bytes, part.start, part.end, ordered, at)
   }
 

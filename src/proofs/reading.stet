@@ -21,5 +21,4 @@ proof fn items_follow_units(catalog: Catalog, kind: Kind, by_unit: Map<Int, Int>
   }
 
   numbering.has_each_once(by_unit)
-  prove every unit, number in by_unit { numbers[unit] == number }
 }
