@@ -56,6 +56,7 @@ test "what only looks like an identifier doesn't merge two papers" {
     "arXiv preprint, 2019.",
     "<source>arXiv</source><year>2019</year>",
     "PMID: pending",
+    "Structures 10.5/6 (2019)",
     `<pub-id pub-id-type="doi">N/A</pub-id>`,
     `<pub-id pub-id-type="doi">10.xxxx/xxxxx</pub-id>`,
     `<pub-id pub-id-type="pmid">none</pub-id>`,
@@ -79,4 +80,11 @@ test "an identifier is read to its end, though a space has got into it" {
   expect merged(["{lee}{start}1", "{lee}{start}2"])
     == "1 2 reference 2 looks like reference 1, but their identifiers differ"
   expect merged(["{lee}{start}1", "J. Lee, Shear in beams, {start}1"]) == "1 1"
+}
+
+test "a link that was copied from another entry doesn't hide the DOI that it shows" {
+  link = `<ext-link href="https://doi.org/10.1/a1">`
+  right = "{lee}{link}10.1/a1</ext-link>"
+  expect merged([right, "{lee}{link}10.1/a2</ext-link>"]).ends_with("their identifiers differ")
+  expect merged([right, "{lee}{link}CrossRef</ext-link>"]) == "1 1"
 }

@@ -32,6 +32,9 @@ pub fn read(article: Document, ref: Size, label: Label) -> Entry {
     text = article.text_of(index)
     if identifier_in(element, text) is some(identifier) {
       found.push(identifier)
+
+      // A link that was copied from another entry may show one DOI and lead to another.
+      if doi_in(text) is some(shown) and identifier.0 == "doi" { found.push(("doi", shown)) }
       if read_to <= element.first_word {
         wording.add(article.text_between(read_to, element.first_word) + " ")
         read_to = element.end_word
@@ -111,11 +114,16 @@ const typed_schemes: List<Text> = ["pmid", "pmcid", "arxiv", "isbn"]
 pub fn is_well_formed(scheme: Str, value: Str) -> Bool {
   has_digit = value.bytes.any(b => b.is_digit())
   match scheme {
-    "doi" => doi_in(value) is not none
+    "doi" => doi_in(value) is not none and not is_volume_and_issue(value)
     "arxiv" => has_digit
       and (value.count(".") == 1 or (value.has('/') and value.bytes.any(b => b.is_letter())))
     else => has_digit
   }
+}
+
+// As in "10.5/6", for a double issue. A real DOI has at least four digits after its "10.".
+fn is_volume_and_issue(doi: Str) -> Bool {
+  doi.cut('/').0.size < "10.1000".size and not doi.bytes.any(b => b.is_letter())
 }
 
 // Moves identifiers that aren't tagged, such as "PMID: 123", from the text to `found`.
