@@ -29,14 +29,23 @@ Typed numbers are never changed unless they end a linked range, so go through th
 [NOTES.md](NOTES.md) has the rules for unusual cases.
 
 ## How sure it is
+The proofs start from the article as it's been read: its items and their labels, its links, and which numbers make a range. That reading is only tested. A proof doesn't say that any article is accepted, so that's only tested too.
+
 **Proved, for every input:**
-- Entries with different identifiers are never grouped as one work, even by way of a third entry. Reading the identifiers from an entry, and deciding which entries to try, are only tested.
-- Given the list of mentions, the new numbers run from one without gaps, in the order of first appearance. Making that list is only tested, apart from the next point.
-- An equation gets a lower number than any that is neither displayed nor cited until after its display. Finding the equations and their citations is only tested, and so is the effect of a link that points ahead.
-- The search for a range's middle finds every item whose old number is between its ends, and none from outside them. Recognizing the range, and its lettered parts such as (3b), is only tested.
-- Sorting a citation, and dropping its repeats, neither loses nor adds a number.
-- A corrected article is never returned until it has passed the check below.
+- Entries with different identifiers are never merged, even by way of a third entry. Reading an entry's identifiers, and deciding which entries to try, are only tested.
+- References, figures and equations are each numbered from one without gaps. Two items share a number just if they were merged, or grouped as (3a) and (3b) are, and only those that had one old number are grouped.
+- A reference or a figure gets a lower number than any that's first cited later, or never. All that a citation refers to counts, except in the bibliography or inside the item itself. The order among uncited items is only tested.
+- An equation gets a lower number than any that is neither displayed nor cited until after its display, or after a citation of it. The order of equations that one citation is first to mention is only tested.
+- When a range's middle goes by the labels, it has every item whose old number is between the printed ends, and none from outside them. Only a part of a numbered group is left out, and then the group stands for it. For references, that covers 2a and 2b beside an end too, but for figures and equations those are only tested. So is a middle that comes from a link's own targets, and putting the middle into its citation.
+- Sorting a citation puts its numbers in rising order, with none lost, added or repeated.
+- Making the edits copies every byte that no edit names, and adds only the edits' own texts. Choosing the edits, and moving the entries, are checked below.
+- Each item that nothing cites gets a note, and a run that succeeds prints its notes. Their wording and layout are only tested.
+- Nothing is saved but a corrected article that has passed the check below, against the reading of the file that was given. It's never saved unless the system has said that the output isn't that file.
 
-**Checked on every run,** by reading the corrected article afresh before it's saved: each citation outside the bibliography refers to the same works, the labels and the linked numbers follow first mention, and the words of the prose and of the entries that are kept are unchanged. The check reads citations with the same code as the correction does, so it can't catch a range that both overlook.
+**Checked on every run,** by reading the corrected article afresh before it's saved:
+- Each citation outside the bibliography refers to the same works, each linked number is its item's label, and the words of the prose and of the entries that are kept are unchanged. This reads citations with the same code as the correction does.
+- Down the page, no item is mentioned before its turn. This goes by the labels, and not by the code that gives out numbers.
+- No two merged entries have `<pub-id>` tags of one type that end differently. This has its own reading of those tags, but none of identifiers that are only typed.
+- Nothing is left that looks like a range. This has its own, looser idea of what joins two numbers, and it looks at the original too. A range in words that it doesn't know, such as "between Figs. 2 and 5", is still taken for two items.
 
-**Only tested:** the Python, the report, the markup around the prose, and that a failed write leaves no half article. Whole outputs are compared with a plain model on generated articles, and a script checks a 2 MB article with 3,300 entries, which takes about a second. One of 21 MB took 20 seconds and 1.6 GB.
+**Only tested:** the Python, finding typed numbers, the works that are cited inside the bibliography, the markup around the prose, and that a failed write leaves no half article. Generated articles are compared with plain models: references and figures in many styles of range, and equations in one. On generated odd markup, no link may lose a work or print a wrong number, the other tags have to stay, and a paragraph with no range or lettered link has to be accepted. A script checks a 2 MB article with 3,300 entries, which takes about a second. One of 22 MB took 27 seconds and 1.7 GB.
