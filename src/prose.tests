@@ -40,3 +40,73 @@ test "a caption that begins by speaking of another figure has no label" {
   article = samples.source("@f2:Fig. 1@", samples.figures("2 1") + caption)
   expect renumber.correct(article).file.utf8() == article[..]
 }
+
+type Target = Int where 1 <= it <= 5
+
+table Kind  | id: Str | caption: Str {
+  reference | "r"     | "Ref."
+  figure    | "f"     | "Fig."
+  equation  | "e"     | "Eq."
+}
+
+// How a name may begin. `#` stands for a digit or an X.
+table Opening | text: Str {
+  initial     | "#. "
+  initials    | "#.-Y. "
+  capital     | "#D "
+  ordinal     | "#nd-"
+  hyphen      | "#-"
+  ratio       | "#:10 "
+  angle       | "#° "
+  area        | "the 50 mm<sup>#</sup> "
+}
+
+table Around | before: Str | after: Str {
+  bare       | "see "      | " too"
+  round      | "("         | ")"
+  square     | "["         | "]"
+}
+
+test "a link that's a name keeps its words, and one that's a number gets the new one" (
+  kind: Kind,
+  target: Target,
+  opening: Opening,
+  digit: Target?,
+  around: Around,
+) {
+  (id, number) = ("{kind.id}{target}", if digit is some(n) { "{n}" } else { "X" })
+  name = "{around.before}@{id}:{opening.text.replace("#", number)}beam@{around.after}"
+  expect corrected("{name}. So @{id}:{kind.caption} {number} left@.")
+    == samples.with_links("{name}. So @{id}:{kind.caption} 1 left@.")
+}
+
+table Noun | text: Str {
+  table_of | "Table "
+  section  | "Section "
+  specimen | "specimen B"
+  standard | "Eurocode "
+}
+
+table Sign | text: Str {
+  dash     | "–"
+  spaced   | " - "
+  to       | " to "
+  through  | " through "
+  comma    | ", "
+}
+
+test "the number of something else stays as it is beside a link, or the run is refused" (
+  noun: Noun,
+  number: Target,
+  sign: Sign,
+  kind: Kind,
+  target: Target,
+) {
+  prose = "{noun.text}{number}{sign.text}@{kind.id}{target}:{kind.caption}"
+  after = corrected("{prose} {target}@") catch renumber.Refused(_) {
+    expect sign == :dash
+    return
+  }
+
+  expect after == samples.with_links("{prose} 1@")
+}
