@@ -20,10 +20,11 @@ None.
 - Figures or equations labeled 3a and 3b keep their letters and share a number, and are first mentioned when any of them is. A reference labeled 12a gets a number to itself.
 - A label of another series, such as "Figure A1", "(2.3)" or "Scheme 1", is left alone and reported. Tables, and the items in a sub-article, are left alone.
 - An item with no label gets one if a link prints a number for it, or if it's in a numbered reference list, but not just for being displayed. If no item of its kind has a label, the old numbers are the positions. A list that has no labels and is cited only by name is left alone, duplicates and all.
+- A caption that begins "Figure 4. Setup" holds its figure's label, unless that's a link or runs on, as in "Figure 4 after the test".
 - `?`, `X` and `XX` in a label or a link stand for a number that's yet to be given.
 
 ### Citations
-- If a link's number disagrees with its target, the target is believed. Names and years in a link are left alone.
+- If a link's number disagrees with its target, the target is believed. Names and years in a link are left alone, even those that begin like a number, as "X. Li" and "4-point rig" do. One that holds its target's old number is reported.
 - A range is written out in full, so `[1–3]` becomes `[1, 2, 3]` even if its numbers are still consecutive.
 - A range's middle goes by the old labels, unless its link lists a target for every number. A number in it that no item has is dropped and reported.
 - A dash or "through" makes a range. "To" and a long dash do only after a plural such as "Figs.", or inside one link, superscript or pair of square brackets. Otherwise they're reported.

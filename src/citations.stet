@@ -237,8 +237,11 @@ fn Reader.typed_start(self, end: Numeral, kind: Kind) -> Numeral? {
 
   start = try notation.numeral_at(words, at)
   joint = try notation.joint_after(words, start, kind)
-  is_range = joint.next == end and @joins_typed_end(start, joint, notation.lead_of(words, at))
-  if is_range { start } else { none }
+  (lead, end_lead) = (notation.lead_of(words, at), notation.lead_of(words, end.at))
+
+  // The 2 of "Table 2–Fig. 4" or of "Eq. (2)–[4]" is the number of something else.
+  if (lead.caption else end_lead.caption) is not none and lead.caption != kind { return none }
+  if joint.next == end and @joins_typed_end(start, joint, lead) { start } else { none }
 }
 
 fn Reader.typed_item(self, numeral: Numeral, kind: Kind) -> Size {

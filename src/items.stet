@@ -122,7 +122,11 @@ fn typed_label(article: Document, element: Size, kind: Kind) -> Numeral? {
   numeral = try opening_numeral(article, element, kind)
   next = article.words[numeral.end]
   is_label = if kind == :figure {
+    // A caption may begin by speaking of another figure, as in "Figure 4 after the test".
+    after = article.words[notation.skip_spaces(article.words, numeral.end)]
     notation.lead_of(article.words, numeral.at).caption == kind
+      and article.words[numeral.at].xref is none
+      and not (after.text.char_count() > 1 and after.text.chars.all(unicode.is_lower))
   } else {
     next.text is "." | "]" | ")" or article.elements[next.element].name == "label"
   }

@@ -1,5 +1,6 @@
 // How numbers are printed in running text, as in "Figs. 2a and 3" or "[4]–[7]". Nothing here knows
 // what a number refers to.
+import unicode
 import ./document { Document, Word }
 
 pub table Kind | ref_type: Str  | before_number: Str | after_number: Str {
@@ -179,8 +180,9 @@ pub fn is_lone_dash(words: [Word]) -> Bool {
   }
 }
 
-// Finds the first number that a link prints for its target. The 2 of "Eurocode 2" isn't one, nor
-// is the year in "Lee (2019)", unless it's among the numbers that the targets are known to have.
+// Finds the first number that a link prints for its target. The 2 of "Eurocode 2" isn't one. Nor
+// are the year in "Lee (2019)" and the 3 of "3M", unless the targets are known to have those
+// numbers.
 pub fn first_in_link(article: Document, xref: Size, kind: Kind, known: [Int]) -> Numeral? {
   link = article.elements[xref]
   var follows_name = false
@@ -189,17 +191,57 @@ pub fn first_in_link(article: Document, xref: Size, kind: Kind, known: [Int]) ->
     if word.xref == xref and numeral_at(article.words, at) is some(numeral) {
       lead = lead_of(article.words, at)
       is_marked = lead.caption == kind or match kind {
-        :reference => lead.bracket == "[" or word.is_raised
+        :reference => lead.bracket == "[" or (word.is_raised and not is_exponent(article.words, at))
         :figure => false
         :equation => lead.bracket == "("
       }
 
       is_known = numeral.value is some(n) and known.has(n)
-      if (is_marked or not follows_name) and (is_known or not is_year(numeral)) { return numeral }
+      is_brand = kind == :reference and not is_known and numeral.letter.chars.any(unicode.is_upper)
+      is_name =
+        is_brand or begins_name(article.words, numeral, kind) or (follows_name and not is_marked)
+      if not is_name and (is_known or not is_year(numeral)) { return numeral }
     }
 
     if word.kind is :letters | :digits { follows_name = true }
   }
 
   none
+}
+
+// Whether a number runs on into the words of its link, as in "4-point test" or "X. Li".
+fn begins_name(words: [Word], numeral: Numeral, kind: Kind) -> Bool {
+  (number, lead) = (words[numeral.at], lead_of(words, numeral.at))
+  if lead.caption == kind or joint_after(words, numeral, kind) is not none { return false }
+
+  // As in "[2 pp. 4–9]".
+  if lead.bracket == "[" and number.kind == :digits and words[numeral.at + 1].kind == :space {
+    return false
+  }
+
+  for word in words[numeral.end..] {
+    is_apart = word.xref != number.xref or word.is_raised != number.is_raised
+    if is_apart or is_opener(word) or is_closer(word) { break }
+    if connector_named(word.text.lower_ascii()) is some(connector) and connector != :dash { break }
+    if word.kind == :letters and not is_panel(word) { return true }
+  }
+
+  false
+}
+
+// Other short words may be names, as in "Li<sup>2</sup>".
+const exponent_bases: List<Text> = [
+  "Pa", "kPa", "MPa", "GPa", "Nm", "kNm", "Hz", "sec", "min", "rad", "sin", "cos", "tan", "log",
+]
+
+// Whether a raised number follows a unit or a variable, as in mm² or wL².
+pub fn is_exponent(words: [Word], number: Size) -> Bool {
+  base = words[previous_word(words, number)]
+  if not base.text.chars.all(c => unicode.is_upper(c) or unicode.is_lower(c)) { return false }
+  match base.text.char_list()[..] {
+    [_] => true
+    [first, second] if not (unicode.is_upper(first) and unicode.is_lower(second)) =>
+      base.text != "al"
+    else => exponent_bases.has(base.text)
+  }
 }

@@ -42,6 +42,12 @@ test "a lead has the caption and the bracket" {
   expect lead_of(words, 7) == Lead { start: 3, caption: :equation, is_plural: true, bracket: "(" }
 }
 
+test "a number stays one with words after it, if a caption, a bracket or a comma sets it apart" {
+  link: Text = each("Ref. 3 above", "[3 pp. 4–9]", "3, Table 2", "3 (left)", "3 and others")
+  expect printed_by(link, :reference) == "3"
+  expect printed_by("{each("Li", "Lee et al", "王")}<sup>3</sup>", :reference) == "3"
+}
+
 test "names and years in a link aren't its number" {
   expect printed_by(each("3", "[3]", "Ref. 3", "ACI 318 [3]", "Lee<sup>3</sup>"), :reference) == "3"
   expect printed_by(each("", "Eurocode 2", "Lee (2019)", "2019", "Li X"), :reference) == "none"
