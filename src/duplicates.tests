@@ -88,3 +88,25 @@ test "a link that was copied from another entry doesn't hide the DOI that it sho
   expect merged([right, "{lee}{link}10.1/a2</ext-link>"]).ends_with("their identifiers differ")
   expect merged([right, "{lee}{link}CrossRef</ext-link>"]) == "1 1"
 }
+
+test "two papers that give the DOI of their proceedings stay apart" {
+  book = "In: Proceedings of the Ninth Conference on Bridges. CRC Press; 2018. doi:10.1201/978131"
+  expect merged(["Lee J. Deep beams. {book}", "Kim S. Timber joints. {book}"])
+    == "1 2 reference 2 looks like reference 1, but their details differ"
+}
+
+test "a column that's on the same page of two issues is two works" {
+  expect merged(["{tagged("A", 64)}<issue>1</issue>", "{tagged("A", 64)}<issue>7</issue>"])
+    == "1 2 reference 2 looks like reference 1, but their details differ"
+}
+
+test "a DOI is read past the end of its link, up to a page like a year, and from a tag's address" {
+  doi: Text = each(
+    "<ext-link>https://doi.org/10.1061/(ASCE)0733-9445</ext-link>(2004)130:11(169#)",
+    "10.1061/(ASCE)0733-9445(2004)130:11 (169#)",
+    `<pub-id pub-id-type="doi" href="https://doi.org/10.5281/zenodo.#">CrossRef</pub-id>`,
+  )
+
+  expect merged([lee + doi.replace("#", "1"), lee + doi.replace("#", "2")])
+    == "1 2 reference 2 looks like reference 1, but their identifiers differ"
+}
