@@ -110,3 +110,67 @@ test "a DOI is read past the end of its link, up to a page like a year, and from
   expect merged([lee + doi.replace("#", "1"), lee + doi.replace("#", "2")])
     == "1 2 reference 2 looks like reference 1, but their identifiers differ"
 }
+
+// Real shapes of DOI. Two papers differ at the `#`.
+table Publisher | doi: Str {
+  old_asce      | "10.1061/(ASCE)0733-9445(2004)130:11(169#)"
+  new_asce      | "10.1061/(ASCE)ST.1943-541X.000169#"
+  asce_book     | "10.1061/9780784413357.ch1#"
+  elsevier      | "10.1016/j.engstruct.2019.10187#"
+  old_elsevier  | "10.1016/S0141-0296(01)00012-#"
+  springer      | "10.1007/s10518-019-0012#-w"
+}
+
+// How a DOI comes to be in two pieces.
+table Cut     | before: Str                  | between: Str {
+  space       | "doi:"                       | " "
+  line_break  | "https://doi.org/"           | "<break/>"
+  link        | "<ext-link>https://doi.org/" | "</ext-link>"
+  spaced_link | "<ext-link>https://doi.org/" | "</ext-link> "
+  tag         | `<pub-id pub-id-type="doi">` | "</pub-id>"
+}
+
+test "wherever two DOIs are cut, their entries are merged just if the whole DOIs agree" (
+  publisher: Publisher,
+  cut: Cut,
+) {
+  for at in 1..publisher.doi.size {
+    entry = "{lee}{cut.before}{publisher.doi[..at]}{cut.between}{publisher.doi[at..]}"
+    (first, second) = (entry.replace("#", "1"), entry.replace("#", "2"))
+    expect merged([first, second]).starts_with("1 2")
+    expect merged([first, first]) == "1 1"
+  }
+}
+
+type Few = Int where 0 <= it <= 1
+data Paper { author: Few, title: Few, page: Few }
+type Style = vancouver | ieee | tagged
+
+// Every paper gives the DOI of the whole volume.
+fn Paper.entry(self, style: Style) -> Text {
+  author = ["Lee", "Kim"][@author]
+  title = ["Shear in deep beams", "Creep in deep beams"][@title]
+  (first, last) = [(10, 17), (301, 308)][@page]
+  book = "Proceedings of the Ninth Conference on Bridges, July 9–13, 2018"
+  details = match style {
+    :vancouver => "{author} J. {title}. In: {book}. p. {first}-{last}."
+    :ieee => "J. {author}, “{title},” in {book}, pp. {first}–{last},"
+    :tagged => "<surname>{author}</surname><article-title>{title}</article-title>"
+      + "<source>{book}</source><fpage>{first}</fpage>"
+  }
+
+  "{details} doi:10.1201/9781315189390"
+}
+
+test "papers of one volume are told apart by author or by page, and one paper is merged" (
+  one: Paper,
+  other: Paper,
+  styles: (Style, Style),
+) {
+  outcome = merged([one.entry(styles.0), other.entry(styles.1)])
+  if one == other {
+    expect outcome == "1 1"
+  } else if one.title != other.title and (one.author, one.page) != (other.author, other.page) {
+    expect outcome == "1 2 reference 2 looks like reference 1, but their details differ"
+  }
+}
