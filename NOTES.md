@@ -38,8 +38,9 @@ None.
 ### Duplicates
 - Entries are one work if they share a DOI, a PubMed or PMC id or an arXiv id, and half the words of their titles, or of their text if one has no title. An ISBN isn't enough.
 - So are entries with the same wording and a year or a title, and those with the same title, first author, year, volume and first page. "Ibid." never is.
+- Neither rule merges entries whose first authors, issues or first pages clash, as with two papers that give the DOI of their proceedings. Only a shared identifier with the same tagged title outweighs that.
 - A stand-in such as "N/A", the year in "arXiv 2019" or the issue in "10.5/6" merges nothing. A link that shows one DOI and leads to another counts as having both.
-- A number just after a typed DOI is read as more of it, unless it's a year or follows a comma or a semicolon. So a DOI that a line break has split is read whole, and now and then a duplicate is missed.
+- A word with a digit just after a DOI is read as more of it, unless it's another identifier, an address, or a year in parentheses or after a full stop, or it follows a comma or a semicolon. So a DOI that a line break or the end of a link has split is read whole, and now and then a duplicate is missed.
 - Entries that each have identifiers, and share none, stay apart, even if one has only a DOI and the other only a PubMed id.
 - An entry with no identifier that matches two whose identifiers differ is merged with neither. Entries that look alike and stay apart are reported.
 - The entry with the most identifiers is kept, or else the first.

@@ -141,15 +141,32 @@ fn description_keys(entry: Entry) -> List<Text> {
   keys
 }
 
-// An identifier may have been pasted into the wrong entry, so the words must be alike too.
+// An identifier may have been pasted into the wrong entry, or be that of a whole volume, so the
+// rest must be alike too.
 fn is_one_subject(all: [Entry], sharing: [Size]) -> Bool {
-  sharing.all(a => sharing.all(b => {
-    if all[a].title.is_empty() or all[b].title.is_empty() {
-      share_half(all[a].wording, all[b].wording)
-    } else {
-      share_half(all[a].title, all[b].title)
-    }
-  }))
+  sharing.all(a => sharing.all(b => are_alike(all[a], all[b])))
+}
+
+fn are_alike(a: Entry, b: Entry) -> Bool {
+  if a.title.is_empty() or b.title.is_empty() {
+    return share_half(a.wording, b.wording) and not details_clash(a, b)
+  }
+
+  // A paper's pages change between its first appearance online and its printing.
+  is_settled = a.title == b.title and not a.identifiers.is_empty() and not b.identifiers.is_empty()
+  is_settled or (share_half(a.title, b.title) and not details_clash(a, b))
+}
+
+fn details_clash(a: Entry, b: Entry) -> Bool {
+  (not a.issue.is_empty() and not b.issue.is_empty() and a.issue != b.issue)
+    or not (a.page_starts.has_all(b.page_starts) or b.page_starts.has_all(a.page_starts))
+    or not (names_author_of(a, b) or names_author_of(b, a))
+}
+
+// An entry begins with its first author's name. A shorter word may be initials.
+fn names_author_of(entry: Entry, other: Entry) -> Bool {
+  name = other.wording.words().first_where(word => word.char_count() >= 3) else return true
+  entry.wording.words().has(name)
 }
 
 fn share_half(a: Str, b: Str) -> Bool {

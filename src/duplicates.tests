@@ -174,3 +174,8 @@ test "papers of one volume are told apart by author or by page, and one paper is
     expect outcome == "1 2 reference 2 looks like reference 1, but their details differ"
   }
 }
+
+test "a paper with one DOI and one title is merged, though its pages changed in print" {
+  doi = `<pub-id pub-id-type="doi">10.1/a1</pub-id>`
+  expect merged([tagged("A", 1) + doi, tagged("A", 345) + doi]) == "1 1"
+}

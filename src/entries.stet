@@ -2,6 +2,7 @@
 import unicode
 import ./document { Document, Element }
 import ./items { Label }
+import ./notation
 import ./works { Identifiers }
 
 // The texts are simplified, so that case and punctuation don't matter. A missing one is empty.
@@ -14,8 +15,10 @@ pub data Entry {
   author: Text,  // the first one's surname
   year: Text,
   volume: Text,
+  issue: Text,
   first_page: Text,
-  is_compound: Bool,  // whether it lists several works
+  page_starts: Set<Int>,  // the first page, and whatever else begins a span such as 10–17
+  is_compound: Bool,      // whether it lists several works
 }
 
 const citation_names: List<Text> = [
@@ -33,11 +36,20 @@ pub fn read(article: Document, ref: Size, label: Label) -> Entry {
     if identifier_in(element, text) is some(identifier) {
       found.push(identifier)
 
-      // A link that was copied from another entry may show one DOI and lead to another.
-      if doi_in(text) is some(shown) and identifier.0 == "doi" { found.push(("doi", shown)) }
+      var end = element.end_word
+      if identifier.0 == "doi" {
+        end = end_of_doi(article, element, text)
+
+        // A link that was copied from another entry may show one DOI and lead to another.
+        shown = text + article.text_between(element.end_word, end)
+        for place in [shown, element.attribute("href") else ""] {
+          if doi_in(place) is some(doi) { found.push(("doi", doi)) }
+        }
+      }
+
       if read_to <= element.first_word {
         wording.add(article.text_between(read_to, element.first_word) + " ")
-        read_to = element.end_word
+        read_to = end
       }
     } else if element.attribute("href") is some(address) {
       addresses.push(address)
@@ -48,6 +60,8 @@ pub fn read(article: Document, ref: Size, label: Label) -> Entry {
 
   wording.add(article.text_between(read_to, entry.end_word))
   wording = without_typed_identifiers(wording, edit found)
+  var page_starts = Set.of(wording.words().filter_map(start_of_span))
+  if fields.get("fpage")?.to_int() is some(page) { page_starts.add(page) }
   chapter = fields.get("chapter-title") else fields.get("part-title") else ""
   parts = article.children(ref).map(child => article.elements[child].name)
   Entry {
@@ -59,7 +73,9 @@ pub fn read(article: Document, ref: Size, label: Label) -> Entry {
     author: fields.get("surname") else "",
     year: fields.get("year") else "",
     volume: fields.get("volume") else "",
+    issue: fields.get("issue") else "",
     first_page: fields.get("fpage") else fields.get("elocation-id") else "",
+    page_starts,
     is_compound: parts.count(name => citation_names.has(name) or name == "note") > 1,
   }
 }
@@ -88,6 +104,30 @@ fn identifier_in(element: Element, text: Str) -> (Text, Text)? {
     scheme,
     if scheme == "isbn" { value.replace("-", "").replace(" ", "") } else { value.lower_ascii() },
   )
+}
+
+// A link that a word processor made may end before its DOI does. Positions count words.
+fn end_of_doi(article: Document, link: Element, text: Str) -> Size {
+  var end = notation.skip_spaces(article.words, link.end_word)
+  while article.words[end].kind is not :space | :boundary { end += 1 }
+  after = article.text_between(link.end_word, end)
+  if doi_in(text + after) is not none and may_continue_doi(text, after) {
+    end
+  } else {
+    link.end_word
+  }
+}
+
+// The 345 of "12(3):345-56". A year is more likely to begin a date.
+fn start_of_span(word: Str) -> Int? {
+  dashed = word.replace("–", "-")
+  (before, some(after)) = dashed.cut('-') else return none
+  start = try unicode.split_suffix_where(before, c => c.is_digit()).1.to_int()
+  if after.get(0) is some('0'..='9') and not is_year("{start}") { start } else { none }
+}
+
+fn is_year(text: Str) -> Bool {
+  text.size == 4 and text.to_int() is some(year) and 1500 <= year <= 2100
 }
 
 // Finds a DOI at the end of a text, as in "doi:10.1061/A1." or "https://doi.org/10.1061%2Fa1".
@@ -153,16 +193,18 @@ fn without_typed_identifiers(text: Str, edit found: List<(Text, Text)>) -> Text 
   kept.join(" ")
 }
 
-// A number after a DOI is taken for more of it, unless it's a year. If that's wrong, a duplicate is
-// missed, but if a DOI's end is missed, all of a journal's papers may seem to be one.
+// A word with a digit is taken for more of the DOI before it, unless it's clearly something else.
+// If that's wrong, a duplicate is missed, but if a DOI's end is missed, all of a journal's papers
+// may seem to be one.
 fn may_continue_doi(doi: Str, next: Str) -> Bool {
-  digits = simplify(next)
-  is_year = digits.size == 4 and digits.to_int() is some(year) and 1500 <= year <= 2100
-  digits.get(0) is some('0'..='9')
-    and not is_year
-    and doi_in(next) is none
-    and not doi.ends_with(",")
-    and not doi.ends_with(";")
+  // As in "130:11 (1691)", which is a volume, an issue and a page.
+  awaits_page = doi.cut_last(':').1?.to_int() is not none
+  is_date =
+    is_year(simplify(next)) and (doi.ends_with(".") or (next.starts_with("(") and not awaits_page))
+  is_another =
+    doi_in(next) is not none or typed_schemes.has(simplify(next.cut(':').0)) or next.contains("//")
+  is_parted = [",", ";"].any(sign => doi.ends_with(sign) or next.starts_with(sign))
+  next.bytes.any(b => b.is_digit()) and not is_date and not is_another and not is_parted
 }
 
 // A DOI that was pasted from a PDF may have a space in it, and many DOIs begin alike.

@@ -47,3 +47,7 @@ test "case, punctuation and markup don't matter, but the breaks between numbers 
   expect entry("<surname>Lée</surname><year>2019</year>").wording == entry("LÉE (2019).").wording
   expect entry("1(23)").wording != entry("12(3)").wording
 }
+
+test "what follows a stand-in for a DOI is still part of the wording" {
+  expect entry(`<pub-id pub-id-type="doi">N/A</pub-id> TR-12`).wording == "tr 12"
+}
