@@ -101,3 +101,17 @@ test "so is a range whose ends can't be read" {
   expect problem("@r1:1@–2a–@r1:@", samples.references("1 2a")).ends_with("a plain number")
   expect problem(`<xref rid="r1">@r2:2@</xref>`).ends_with("is inside another link")
 }
+
+test "a typed end makes a range, even with spaces, if a caption says that it's no prose" {
+  range: Text = each(
+    "Figs. @f2:2@ – 5 show",
+    "Figs. 2 – @f5:5@",
+    "Figs. @f2:2@—5",
+    "@f2:Fig. 2@ – Fig. 5",
+    "@f2:Fig. 2@ through Fig. 5",
+    "Figs. 1, @f2:2@ to @f5:5@",
+  )
+
+  expect cited(range) == ["f2 f3 f4 f5"]
+  expect cited("[1, @r3:3@ – 5]") == ["r3 r4 r5"]
+}

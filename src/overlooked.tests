@@ -78,3 +78,31 @@ test "prose near a link is left in peace" {
 
   expect outcome(prose) == "written"
 }
+
+test "a range with a rarer sign, or with something between its start and its sign, is refused" {
+  range: Text = each(
+    "[@r2:2@÷@r5:5@]",
+    "@r2:[2÷5]@",
+    "[@r2:2@&#150;@r5:5@]",
+    "[@r2:2@..@r5:5@]",
+    "Figs. @f2:2@ (a)–@f5:5@ (a)",
+    "@f2:Figs. 2 (a)–5 (a)@",
+    "Figs. @f2:2@(ii)–@f5:5@(ii)",
+    "Fig. @f2:2@. – Fig. @f5:5@.",
+    "tests (@r2:2@ – 5) show",
+  )
+
+  expect outcome(range).contains("looks like a range")
+}
+
+test "a range in rarer words is reported" {
+  doubt: Text = each(
+    "Figs. @f2:2@-a to @f5:5@-a",
+    "Figs. @f2:2@ up to and including @f5:5@",
+    "[@r2:2@â€“@r5:5@]",
+    "[@r2:2@<inline-graphic/>@r5:5@]",
+    "@f2:Fig. 2@ through 5 show",
+  )
+
+  expect outcome(doubt).ends_with("was read as two items, and not as a range")
+}
