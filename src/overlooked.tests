@@ -1,3 +1,5 @@
+import unicode
+import ./plain
 import ./renumber
 import ./samples
 
@@ -105,4 +107,62 @@ test "a range in rarer words is reported" {
   )
 
   expect outcome(doubt).ends_with("was read as two items, and not as a range")
+}
+
+// Whether a paragraph about figures 2 to 5 still cites 3 and 4, or its author is told.
+fn is_kept_or_told(paragraph: Str) -> Bool {
+  corrected = renumber.correct(
+    samples.source(paragraph, samples.figures("1 2 3 4 5"))
+  ) catch renumber.Refused(_) {
+    return true
+  }
+
+  ids = plain.links_in(corrected.file.utf8_lossy()).flat_map(link => link.ids)
+  (ids.has("f3") and ids.has("f4")) or corrected.notes.any(note => note.topic == :doubtful)
+}
+
+type CodePoint = u32 where 0x21 <= it <= 0x30ff
+
+test "no sign between two links is passed over, unless it makes a list" (code: CodePoint) {
+  sign = Char.of(code) else panic("it's below the surrogates")
+  is_sign = unicode.is_punctuation_or_symbol(sign)
+    and unicode.category(sign) is not :open_punctuation | :close_punctuation
+  if is_sign and not `,;:&/+.$\、，；`.contains("{sign}") {
+    expect is_kept_or_told("Figs. @f2:2@&#{code};@f5:5@")
+  }
+}
+
+table Panel | text: Str {
+  no_panel  | ""
+  glued     | "a"
+  round     | "(a)"
+  spaced    | " (a)"
+  several   | " (a, b)"
+  roman     | "(iii)"
+  stop      | "."
+}
+
+table Sign | text: Str {
+  dash     | "–"
+  spaced   | " - "
+  long     | "—"
+  divide   | " ÷ "
+  to       | " to "
+  up_to    | " up to "
+  through  | " through "
+}
+
+type Linked = both | start | end
+
+test "a range is kept, refused or reported, however its ends are written" (
+  is_plural: Bool,
+  is_in_list: Bool,
+  panel: Panel,
+  sign: Sign,
+  linked: Linked,
+) {
+  lead = (if is_plural { "Figs. " } else { "Fig. " }) + if is_in_list { "1, " } else { "" }
+  start = if linked == :end { "2" } else { "@f2:2@" }
+  end = if linked == :start { "5" } else { "@f5:5@" }
+  expect is_kept_or_told("See {lead}{start}{panel.text}{sign.text}{end}{panel.text} too")
 }
