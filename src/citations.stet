@@ -94,7 +94,7 @@ fn Reader.citation_from(
     mentions[0] = Mention { numeral: start, item: @typed_item(start, kind) }
   }
 
-  lead = notation.lead_of(words, mentions[0].numeral.at)
+  lead = notation.lead_of_list(words, mentions[0].numeral, kind)
   while notation.joint_after(words, mentions[mentions.size - 1].numeral, kind) is some(joint) {
     previous = mentions[mentions.size - 1]
     var next = @next_mention(previous, joint, lead) else break
@@ -231,17 +231,14 @@ fn Reader.linked_mention(self, numeral: Numeral, kind: Kind) -> Mention? {
 // Finds the start of a range whose first link is at its end, as in [3–<xref>5</xref>].
 fn Reader.typed_start(self, end: Numeral, kind: Kind) -> Numeral? {
   words = @article.words
-  var at: Size = end.at - 1
-  while words[at].kind is not :digits | :boundary { at -= 1 }
-  if words[at].xref is some(xref) and not @links.broken.has(xref) { return none }
-
-  start = try notation.numeral_at(words, at)
-  joint = try notation.joint_after(words, start, kind)
-  (lead, end_lead) = (notation.lead_of(words, at), notation.lead_of(words, end.at))
+  (start, joint) = try notation.joint_before(words, end, kind)
+  if words[start.at].xref is some(xref) and not @links.broken.has(xref) { return none }
 
   // The 2 of "Table 2–Fig. 4" or of "Eq. (2)–[4]" is the number of something else.
-  if (lead.caption else end_lead.caption) is not none and lead.caption != kind { return none }
-  if joint.next == end and @joins_typed_end(start, joint, lead) { start } else { none }
+  lead = notation.lead_of_list(words, start, kind)
+  caption = lead.caption else notation.lead_of(words, end.at).caption
+  if caption is not none and lead.caption != kind { return none }
+  if @joins_typed_end(start, joint, lead) { start } else { none }
 }
 
 fn Reader.typed_item(self, numeral: Numeral, kind: Kind) -> Size {
@@ -258,12 +255,21 @@ fn Reader.joins_typed_end(self, start: Numeral, joint: Joint, lead: Lead) -> Boo
   (first, last) = (@article.words[start.at], @article.words[joint.next.at])
   if not joint.may_be_range() or first.is_raised != last.is_raised { return false }
   if @is_enclosed(start, joint, lead) { return true }
+
+  // "Figs. 2" has to have a second number, and the 5 of "Fig. 2 – Fig. 5" has its own caption.
+  needs_more = notation.lead_of(@article.words, start.at).is_plural
+  is_captioned =
+    lead.caption is not none and notation.lead_of(@article.words, joint.next.at).caption is not none
   match joint.connector {
     :dash => joint.has_brackets
+      or needs_more
+      or is_captioned
       or @article.words[joint.start..joint.end].all(word => word.kind != :space)
       or first.xref is not none and last.xref is not none
-    :to | :through => lead.is_plural
-    :long_dash | :comma | :conjunction => false
+    :through => lead.is_plural or is_captioned or joint.has_brackets
+    :to => lead.is_plural
+    :long_dash => needs_more
+    :comma | :conjunction => false
   }
 }
 

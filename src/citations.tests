@@ -113,5 +113,5 @@ test "a typed end makes a range, even with spaces, if a caption says that it's n
   )
 
   expect cited(range) == ["f2 f3 f4 f5"]
-  expect cited("[1, @r3:3@ – 5]") == ["r3 r4 r5"]
+  expect cited(each("[1, @r3:3@ – 5]", "Lee (2019), [@r3:3@ – 5]")) == ["r3 r4 r5"]
 }

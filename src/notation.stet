@@ -142,6 +142,25 @@ pub fn lead_of(words: [Word], number: Size) -> Lead {
   lead
 }
 
+// Finds the number before this one in a list, and what joins them.
+pub fn joint_before(words: [Word], numeral: Numeral, kind: Kind) -> (Numeral, Joint)? {
+  var at: Size = numeral.at - 1
+  while words[at].kind is not :digits | :boundary { at -= 1 }
+  before = try numeral_at(words, at)
+  joint = try joint_after(words, before, kind)
+  if joint.next == numeral { (before, joint) } else { none }
+}
+
+// The lead that a number shares with those before it, as the 3 of "Figs. 1, 3" does.
+pub fn lead_of_list(words: [Word], numeral: Numeral, kind: Kind) -> Lead {
+  var first = numeral
+  loop {
+    lead = lead_of(words, first.at)
+    if lead.caption is not none or lead.bracket == "[" { return lead }
+    first = (joint_before(words, first, kind) else return lead).0
+  }
+}
+
 // Finds the next number of a list. It may repeat the caption or the brackets, but if a bracket
 // closes and none opens, the list has ended.
 pub fn joint_after(words: [Word], numeral: Numeral, kind: Kind) -> Joint? {

@@ -19,7 +19,19 @@ data End {
 }
 
 // What a word may be in a range.
-type Part = gap | closer | opener | caption | comma | dot | dash | ellipsis | weak_sign | prose
+type Part =
+  | gap
+  | closer
+  | opener
+  | caption
+  | panel
+  | comma
+  | conjunction
+  | dot
+  | dash
+  | ellipsis
+  | weak_sign
+  | prose
 
 type Verdict = no_range | maybe_range | range
 
@@ -89,7 +101,8 @@ fn judge(article: Document, catalog: Catalog, first: End, last: End) -> Verdict 
     parts.push(part)
   }
 
-  bridge = bridge_of(parts) else return :no_range
+  past_panels = parts[end_of_panels(parts)..]
+  bridge = bridge_of(past_panels) else return :no_range
   if (first.item, last.item) is (some(_), some(second)) {
     other = catalog.items[second]
     is_within_one = other.unit == item.unit and first.value == last.value
@@ -103,11 +116,39 @@ fn judge(article: Document, catalog: Catalog, first: End, last: End) -> Verdict 
   // A typed number may be prose, so it takes more to believe that it's an end.
   typed = (if first.item is none { first.value } else { last.value }) else return :no_range
   is_level = article.words[first.start].is_raised == article.words[last.start].is_raised
-  if not bridge.is_strong or not bridge.is_tight or not is_level { return :no_range }
-
   others = catalog.items.filter(each => each.kind == item.kind)
   highest = max(others.size, others.filter_map(each => each.old_number).max() else 0)
-  if 1 <= typed <= highest { :range } else { :no_range }
+  if not is_level or not 1 <= typed <= highest { return :no_range }
+
+  // A letter with no brackets may be a name, as in "Fig. 2, B-3 failed".
+  is_sure = bridge.is_strong and (not parts.has(:panel) or parts.has(:closer))
+  if is_sure and bridge.is_tight { return :range }
+
+  // A bracket sets "[2] – 4 beams" apart, but an equation's is part of its number.
+  if past_panels.any(part => part is :closer | :opener | :caption) {
+    return if is_sure and item.kind == :equation { :maybe_range } else { :no_range }
+  }
+
+  // The 5 of "(2 – 5)" has no word to belong to.
+  beyond = if first.item is none {
+    notation.previous_word(article.words, first.start)
+  } else {
+    notation.skip_spaces(article.words, last.end)
+  }
+
+  is_alone = article.words[beyond].text is "(" | ")" | "." | "," | ";"
+  if is_sure and is_alone { :range } else { :maybe_range }
+}
+
+// Steps over what trails the first number, as in "2 (a)", "2-a" and "2.".
+fn end_of_panels(parts: [Part]) -> Size {
+  last = parts.find_last_where(part => part == :panel) else {
+    is_full_stop =
+      parts.first() == :dot and parts.get(1) != :dot and parts.count(part => part == :dot) < 3
+    return if is_full_stop { 1 } else { 0 }
+  }
+
+  if parts[..last].has(:opener) and parts.get(last + 1) == :closer { last + 2 } else { last + 1 }
 }
 
 // A weak sign, such as "to", often means no range. A tight one has no space beside it.
@@ -122,20 +163,31 @@ fn bridge_of(parts: [Part]) -> Bridge? {
   }
 
   sign = parts[start..end].filter(part => part != :gap)
-  is_ellipsis = (sign.has(:ellipsis) or sign.count(part => part == :dot) >= 3)
+  is_tight = not parts[..end].has(:gap)
+  dots = sign.count(part => part == :dot)
+  is_ellipsis = (sign.has(:ellipsis) or dots >= 3 or (dots == 2 and is_tight))
     and sign.all(part => part is :ellipsis | :dot | :comma)
-  if not is_ellipsis and sign.any(part => part is not :dash | :weak_sign) { return none }
-  Bridge { is_strong: is_ellipsis or sign.has(:dash), is_tight: not parts[..end].has(:gap) }
+  if not is_ellipsis and sign.any(part => part is not :dash | :weak_sign | :conjunction) {
+    return none
+  }
+
+  // An "and" belongs only among other words, as in "up to and including".
+  if sign.has(:conjunction) and (sign.has(:dash) or not sign.has(:weak_sign)) { return none }
+  Bridge { is_strong: is_ellipsis or sign.has(:dash), is_tight }
 }
 
 // These can stand in the middle of a sentence.
 const passing_elements: List<Text> = ["inline-formula", "break", "abbrev", "overline", "strike"]
 
+const drawn_signs: List<Text> = ["inline-graphic", "private-char"]
+
 fn part_of(article: Document, word: Word) -> Part {
   match word.kind {
     :space => :gap
+    :boundary if article.is_within(word.element, drawn_signs) => :weak_sign
     :boundary => if article.is_within(word.element, passing_elements) { :gap } else { :prose }
-    :digits | :question_marks => :prose
+    :digits => :prose
+    :question_marks => :weak_sign  // what a change of encoding makes of a dash
     :letters => part_named(word.text.lower_ascii())
     :symbol => part_of_symbol(word.text)
   }
@@ -143,20 +195,26 @@ fn part_of(article: Document, word: Word) -> Part {
 
 fn part_named(word: Str) -> Part {
   match word {
-    "through" | "thru" | "sim" => :dash
+    "through" | "thru" | "sim" | "div" | "ー" => :dash
     "dots" | "ldots" | "cdots" => :ellipsis
-    "to" | "up" | "until" | "till" => :weak_sign
+    "to" | "up" | "until" | "till" | "including" | "bis" | "à" => :weak_sign
+    "and" => :conjunction
+    "ii" | "iii" | "iv" | "vi" | "vii" | "viii" => :panel
+    _ if word.char_count() == 1 => :panel
     else => if caption_starts.any(start => word.starts_with(start)) { :caption } else { :prose }
   }
 }
 
 const caption_starts: List<Text> = ["ref", "fig", "abb", "eq", "formula", "expression"]
 
+// A sign that isn't known to make a list may make a range.
 fn part_of_symbol(symbol: Str) -> Part {
-  [c] = symbol.char_list()[..] else return :prose
+  [c] = symbol.char_list()[..] else return :weak_sign
   match c {
+    ';' | ':' | '&' | '/' | '+' | '、' | '，' | '；' => :prose
     '—' | '―' => :weak_sign
-    '−' | '⁻' | '₋' | '⁃' | '~' | '∼' | '～' => :dash
+    '−' | '⁻' | '₋' | '⁃' | '~' | '∼' | '～' | '÷' | '─' => :dash
+    '\u{96}' => :dash  // Windows-1252's, in a file that's read as Latin-1
     '…' | '⋯' | '‥' => :ellipsis
     '.' => :dot
     ',' => :comma
@@ -166,7 +224,7 @@ fn part_of_symbol(symbol: Str) -> Part {
       :open_punctuation => :opener
       :close_punctuation => :closer
       :format => :gap  // such as a soft hyphen
-      else => :prose
+      else => :weak_sign
     }
   }
 }

@@ -137,6 +137,7 @@ table Panel | text: Str {
   glued     | "a"
   round     | "(a)"
   spaced    | " (a)"
+  loose     | " a"
   several   | " (a, b)"
   roman     | "(iii)"
   stop      | "."
