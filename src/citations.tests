@@ -115,3 +115,9 @@ test "a typed end makes a range, even with spaces, if a caption says that it's n
   expect cited(range) == ["f2 f3 f4 f5"]
   expect cited(each("[1, @r3:3@ – 5]", "Lee (2019), [@r3:3@ – 5]")) == ["r3 r4 r5"]
 }
+
+test "a gap where a figure stands is a problem, even if its label is missing or can't be read" {
+  label: Text = each("", "<label>Fig. 2 Test rig</label>")
+  figures = samples.figures("1 2 3").replace("<label>Figure 2</label>", label)
+  expect problem("Figs. @f1:1@–@f3:3@", figures).contains("has a gap")
+}
