@@ -140,3 +140,43 @@ test "a typed start that becomes a link doesn't change the order of mention" {
   becomes("(3)@r5:@–(@r3:3@) @r5:5@", "(@r3:1@)@r5:@–(@r3:1@) @r5:2@")
   becomes("[@r1:1@, 2 to 3–@r4:4@]", "[@r1:1@, @r2:2@, @r3:3@, @r4:4@]")
 }
+
+table Family | id: Str | element: Str {
+  reference  | "r"     | "ref"
+  figure     | "f"     | "fig"
+  equation   | "e"     | "disp-formula"
+}
+
+// What an author may have made of the label 2.
+table Spelling | label: Str {
+  plain        | "<label>2</label>"
+  missing      | ""
+  blank        | "<label/>"
+  placeholder  | "<label>?</label>"
+  starred      | "<label>2*</label>"
+  bulleted     | "<label>••2</label>"
+  titled       | "<label>2 Test rig</label>"
+  dotted       | "<label>(2.a)</label>"
+  spaced       | "<label>2 (a)</label>"
+  misspelled   | "<label>Fgi. 2</label>"
+}
+
+test "what stands in a range is cited afterward, or the run is refused" (
+  family: Family,
+  spelling: Spelling,
+  is_moved: Bool,
+) {
+  (id, element) = (family.id, family.element)
+  labels: List<Text> = ["<label>1</label>", spelling.label, "<label>3</label>"]
+  var all =
+    List.filled_by(3, at => "<{element} id=\"{id}{at + 1}\">{labels[at]}Work {at}</{element}>")
+
+  // Away from its neighbors, it's only known by a label that begins with its number.
+  if is_moved and spelling is :plain | :starred | :titled | :dotted | :spaced { all.swap(1, 2) }
+  after = output("@{id}1:1@–@{id}3:3@", all.join("")) catch Refused(_) {
+    expect spelling != :plain
+    return
+  }
+
+  expect after.contains("rid=\"{id}2\"")
+}
