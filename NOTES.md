@@ -29,7 +29,7 @@ None.
 - A range's middle goes by the old labels, unless its link lists a target for every number. A number in it that no item has is dropped and reported.
 - A dash or "through" makes a range. "To" and a long dash do only after a plural such as "Figs.", or inside one link, superscript or pair of square brackets. Otherwise they're reported.
 - One end of a range may be typed with no link, and is given one. If it could be prose, as in "Fig. 2 – 4 beams failed", it's left alone and reported. An item that needs an id for its new link is given that too.
-- The run is refused if a range runs backward, includes a label that two works share, or has a gap where an unnumbered item stands. So it is if an end is a broken link, a panel of a figure, or a link that doesn't print its target's label, or if a link names an id that's used twice.
+- The run is refused if a range runs backward, includes a label that two works share, or has a gap that may be an item whose label is missing or isn't plain. An equation that's displayed with no label, or an item of a series such as A1, is never that. So it is if an end is a broken link, a panel of a figure, or a link that doesn't print its target's label, or if a link names an id that's used twice.
 - It's refused too if something else looks like a range, as "Eqs. (2)–5", "[2÷5]", "[2, …, 5]" and "Figs. 2 (a)–5 (a)" do. Two numbers with less to join them, as in "(Fig. 2) – Fig. 4" or "Figs. 2 up to 5", or with any sign that doesn't make a list, are read as two items and reported.
 - References that fill one bracket or superscript are sorted, and a repeat is dropped. Other lists keep their order, since "respectively" may depend on it.
 - A link to a missing id is left as it is, and reported.

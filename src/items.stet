@@ -21,10 +21,14 @@ pub data Item {
   unit: Size,
 }
 
+// What would be an item if it had a plain label. `number` is the one that its label begins with.
+data Stray { kind: Kind, element: Size, number: Int? }
+
 pub type Catalog {
   pub readonly items: List<Item> = [],
   pub readonly elements_by_id: Map<Text, List<Size>> = Map(),
   item_at: Map<Size, Size> = Map(),  // by element
+  strays: List<Stray> = [],
 }
   // A unit is an item of the same kind, which stands for itself.
   claim every item in @items {
@@ -185,6 +189,13 @@ fn Catalog.add_kind(edit self, article: Document, candidates: [Candidate], edit 
       if parent is none {
         text = "the label \"{label_text(article, element)}\" isn't a plain {kind.name} number"
         notes.push(report.note(article, :doubtful, article.elements[element].open_tag, text))
+        if not has_series_letter(label_text(article, element)) {
+          @strays.push(Stray {
+            kind,
+            element,
+            number: opening_numeral(article, element, kind)?.value,
+          })
+        }
       }
 
       continue
@@ -208,7 +219,16 @@ fn Catalog.add_kind(edit self, article: Document, candidates: [Candidate], edit 
       is_expected = linked.has(element)
         or (is_by_position and not is_group)
         or (kind == :reference and (labeled_parents.has(holder) or cited_parents.has(holder)))
-      if not is_expected or parent is not none or labeled_parents.has(element) { continue }
+      if parent is not none or labeled_parents.has(element) { continue }
+      if not is_expected {
+        // Many equations are displayed with no number, and never had one.
+        if kind != :equation or label != :missing {
+          @strays.push(Stray { kind, element, number: none })
+        }
+
+        continue
+      }
+
       position += 1
       if is_by_position { item.old_number = position }
     }
@@ -234,6 +254,12 @@ fn label_text(article: Document, element: Size) -> Text {
   article.text_of(
     label_element(article, element) else panic("only a label can be of another series")
   )
+}
+
+// As in "Figure S2" and "(A.2)".
+fn has_series_letter(label: Str) -> Bool {
+  before = unicode.split_prefix_where(label, c => not c.is_digit()).0
+  unicode.split_where(before, c => not unicode.is_letter(c)).any(word => word.size == 1)
 }
 
 // The item that an element stands for: itself, the one that it's in, as a panel is, or the first of
@@ -276,6 +302,20 @@ pub fn Catalog.item_labeled(self, kind: Kind, numeral: Numeral) -> Size {
   }
 
   first
+}
+
+// Whether something with no plain number may be what a gap between two items stands for.
+pub fn Catalog.may_fill_gap(self, first: Item, last: Item) -> Bool {
+  (start, end) = (min(first.element, last.element), max(first.element, last.element))
+  has_new_item = @items.any(
+    item => item.kind == first.kind and item.old_number is none and start < item.element < end
+  )
+  has_new_item or @strays.any(stray => {
+    is_labeled_between = (first.old_number, stray.number, last.old_number)
+        is (some(low), some(number), some(high))
+      and low < number < high
+    stray.kind == first.kind and (start < stray.element < end or is_labeled_between)
+  })
 }
 
 // Takes, for each entry, the one that's kept in its place.

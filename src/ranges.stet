@@ -112,8 +112,7 @@ pub fn middle(catalog: Catalog, first: Mention, last: Mention) -> Middle {
   inside = hidden.filter_map(index => catalog.items[index].old_number)
   filled = Set.of(inside.filter(number => low.number < number < high.number)).size
   gaps = max(high.number - low.number - 1, 0) - filled
-  neighbors = catalog.items[min(first.item, last.item)..max(first.item, last.item)]
-  if gaps > 0 and neighbors.any(item => item.old_number is none) {
+  if gaps > 0 and catalog.may_fill_gap(start, end) {
     fail Unclear { reason: "has a gap, which may be an unnumbered {start.kind.name}" }
   }
 

@@ -166,6 +166,9 @@ test "what stands in a range is cited afterward, or the run is refused" (
   spelling: Spelling,
   is_moved: Bool,
 ) {
+  // That's an ordinary unnumbered display, which the model in equations.tests covers.
+  if family == :equation and spelling == :missing { return }
+
   (id, element) = (family.id, family.element)
   labels: List<Text> = ["<label>1</label>", spelling.label, "<label>3</label>"]
   var all =
