@@ -183,3 +183,21 @@ test "what stands in a range is cited afterward, or the run is refused" (
 
   expect after.contains("rid=\"{id}2\"")
 }
+
+test "a figure that's continued or translated keeps one number" {
+  again: Text = each(
+    `<fig id="f1"><label>Fig. #</label></fig><fig><label>Fig. #</label><caption><p>(continued)</p></caption></fig>`,
+    `<fig id="f1"><label>Fig. #</label></fig><fig><label>Fig. # (cont.)</label></fig>`,
+    `<fig-group id="f1"><fig><label>Figure #</label></fig><fig xml:lang="pt"><label>Figura #</label></fig></fig-group>`,
+    `<block-alternatives id="f1"><fig><label>Fig. #</label></fig><fig><label>Fig. #</label></fig></block-alternatives>`,
+  )
+
+  other = `<fig id="f2"><label>Fig. #</label></fig>`
+  expect output("@f1:Fig. 2@", other.replace("#", "1") + again.replace("#", "2"))
+    == samples.source("@f1:Fig. 1@", other.replace("#", "2") + again.replace("#", "1"))
+}
+
+test "new lettered equations share a number" {
+  expect output("", samples.equations("?a ?b ? ? Xa Xb"))
+    == samples.source("", samples.equations("1a 1b 2 3 4a 4b"))
+}
