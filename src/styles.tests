@@ -186,7 +186,7 @@ const figure_dresses: List<Dress> = [:figs, :aside, :bold]
 
 // A figure may skip a number, as if the one before it had been deleted. It floats to just before
 // the paragraph at `place`, and its caption may name it.
-type Shape = single | lettered | grouped
+type Shape = single | lettered | grouped | continued | translated
 data Figure { shape: Shape, skips: Bool, place: Small, names_itself: Bool }
 
 fn Figure.things(self, unit: Int, number: Int) -> List<Thing> {
@@ -205,6 +205,8 @@ fn Figure.xml(self, unit: Int, number: Int, caption: Str) -> Text {
     :single => "<fig {whole}</fig>"
     :lettered => "{parts[0]}<p>{caption}</p></fig>{parts[1]}</fig>"
     :grouped => "<fig-group {whole}{parts[0]}</fig>{parts[1]}</fig></fig-group>"
+    :continued => "<fig {whole}</fig><fig><label>Figure {number}.</label><p>Continued.</p></fig>"
+    :translated => "<fig-group><fig {whole}</fig><fig xml:lang=\"pt\"><label>Figura {number}</label></fig></fig-group>"
   }
 }
 
