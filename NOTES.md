@@ -18,6 +18,7 @@ None.
 - Uncited items are kept. References and figures get the last numbers, in the file's order. An equation that nothing links to is numbered where it's displayed, and is listed as uncited under its new number.
 - Each reference list is sorted by its new numbers. Figures and equations stay where they are, and no id is renamed.
 - Figures or equations labeled 3a and 3b keep their letters and share a number, and are first mentioned when any of them is. A reference labeled 12a gets a number to itself.
+- A figure that repeats a number shares its new one if it says "continued", or is another version or language of the same figure. Any other repeat is a separate item.
 - A label of another series, such as "Figure A1", "(2.3)" or "Scheme 1", is left alone and reported. Tables, and the items in a sub-article, are left alone.
 - An item with no label gets one if a link prints a number for it, or if it's in a numbered reference list, but not just for being displayed. If no item of its kind has a label, the old numbers are the positions. A list that has no labels and is cited only by name is left alone, duplicates and all.
 - A caption that begins "Figure 4. Setup" holds its figure's label, unless that's a link or runs on, as in "Figure 4 after the test".

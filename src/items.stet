@@ -15,7 +15,7 @@ pub data Item {
   label: Label,
   old_number: Int?,  // none if it's new to the article
   letter: Text,      // the a of 3a, or empty
-  parent: Size?,     // the numbered group that it's in
+  parent: Size?,     // the numbered group that it's in, or the figure that it shows again
 
   // Items that share a number, such as (3a) and (3b) or duplicate entries, name the same one here.
   unit: Size,
@@ -99,7 +99,7 @@ fn label_of(article: Document, element: Size, kind: Kind) -> Label? {
   if article.text_of(label).is_empty() { return :blank(label) }
   numeral = try opening_numeral(article, label, kind)
   rest = article.text_between(numeral.end, article.elements[label].end_word)
-  is_title = rest.starts_with(". ") or rest.starts_with(": ")
+  is_title = rest.starts_with(". ") or rest.starts_with(": ") or says_continued(rest)
   if is_title or rest.chars.all(c => c is ' ' | '.' | ':' | ')' | ']' | '|' | '-' | '–' | '—') {
     :printed(numeral)
   } else {
@@ -171,7 +171,7 @@ fn Catalog.add_kind(edit self, article: Document, candidates: [Candidate], edit 
     notes.push(report.note(article, :doubtful, place, "the references have no numbers"))
   }
 
-  var position = 0, families = Map<Int, List<Size>>()
+  var position = 0, families = Map<Int?, List<Size>>()
   for Candidate { element, label: found, .. } in candidates {
     invariant every number, family in families {
       if family.first() is some(first) {
@@ -233,8 +233,14 @@ fn Catalog.add_kind(edit self, article: Document, candidates: [Candidate], edit 
       if is_by_position { item.old_number = position }
     }
 
-    if kind != :reference and item.old_number is some(number) {
-      item.unit = @join_family(edit families.get_or_insert(number, []), item.letter)
+    if kind != :reference and (item.old_number is not none or not item.letter.is_empty()) {
+      edit family = families.get_or_insert(item.old_number, [])
+      if family.first() is some(first) and is_shown_again(article, @items[first], item) {
+        item.parent = first
+        item.unit = first
+      } else {
+        item.unit = @join_family(edit family, item.letter)
+      }
     }
 
     @item_at[element] = @items.size
@@ -248,6 +254,32 @@ fn Catalog.join_family(self, edit family: List<Size>, letter: Str) -> Size {
   if family.any(member => @items[member].letter == letter) { family.clear() }
   family.push(@items.size)
   family[0]
+}
+
+// Whether an item that has an earlier one's number is more of it, or is it in another language.
+fn is_shown_again(article: Document, first: Item, item: Item) -> Bool {
+  (earlier, element) = (article.elements[first.element], article.elements[item.element])
+  holder = element.parent else panic("only <article> has no parent")
+  is_version = match article.elements[holder].name {
+    "block-alternatives" => true
+    "fig-group" => earlier.attribute("lang") != element.attribute("lang")
+    else => false
+  }
+
+  :printed(numeral) = item.label else return false
+  (is_version and (earlier.parent == holder or first.element == holder))
+    or says_continued(article.text_between(numeral.end, element.end_word))
+}
+
+// Takes what follows a label's number.
+fn says_continued(text: Str) -> Bool {
+  lower = text.lower_ascii()
+  opening = unicode
+    .split_where(lower, c => not unicode.is_letter(c))
+    .first_where(word => not word.is_empty())
+  opening is some("continued" | "cont" | "contd")
+    or lower.contains("(continued)")
+    or lower.contains("(cont.)")
 }
 
 fn label_text(article: Document, element: Size) -> Text {
@@ -266,7 +298,7 @@ fn has_series_letter(label: Str) -> Bool {
 // a group whose numbers are on its parts.
 pub fn Catalog.item_for(self, article: Document, element: Size, ref_type: Str?) -> Size? {
   if @item_at.get(element) is some(item) { return item }
-  if article.elements[element].name is "fig-group" | "disp-formula-group" {
+  if article.elements[element].name is "fig-group" | "disp-formula-group" | "block-alternatives" {
     parts = article.children(element).filter_map(child => @item_at.get(child))
     if parts.first() is some(part) { return part }
   }

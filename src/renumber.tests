@@ -198,6 +198,6 @@ test "a figure that's continued or translated keeps one number" {
 }
 
 test "new lettered equations share a number" {
-  expect output("", samples.equations("?a ?b ? ? Xa Xb"))
+  expect output("", samples.equations("?a ?b ? ? ?a ?b"))
     == samples.source("", samples.equations("1a 1b 2 3 4a 4b"))
 }
