@@ -201,3 +201,15 @@ test "new lettered equations share a number" {
   expect output("", samples.equations("?a ?b ? ? ?a ?b"))
     == samples.source("", samples.equations("1a 1b 2 3 4a 4b"))
 }
+
+test "a figure isn't cited by the caption of its group, or of its other part" {
+  part = `<fig id="f1"><label>1a</label></fig>`
+  figure: Text = each(
+    "<fig-group><label>1</label><p>@f1:1a@ is on the left</p>{part}</fig-group>",
+    "{part}<fig><label>1b</label><p>As in @f1:Fig. 1a@</p></fig>",
+  )
+
+  rest = figure + `<p>@f2:Fig. 2@</p><fig id="f2"><label>2</label></fig>`
+  expect output("", rest).contains(samples.with_links("@f2:Fig. 1@"))
+  expect notes("", rest, :uncited).size == 1
+}
