@@ -19,6 +19,8 @@ pub data Reading {
   numbers: List<Int>,        // by item
 }
 
+const figure_names: List<Text> = ["fig", "fig-group"]
+
 pub fn of(take article: Document, take catalog: Catalog, edit notes: List<Note>) -> Reading {
   claim identical(result.article, article) and identical(result.catalog, catalog)
   claim has_no_gaps(result.catalog, result.numbers)
@@ -146,6 +148,7 @@ pub spec fn follows_links_ahead(
 }
 
 // What a citation mentions: nothing if it's in the bibliography, and no item that it's inside.
+// A figure's parts count as one.
 spec fn mentions_in(article: Document, catalog: Catalog, citation: Citation) -> [Appearance] {
   if document.lies_within(article, citation.xref, ["ref"]) { return [] }
   citation.items.flat_map(index => mention_of(article, catalog, citation, index))
@@ -158,8 +161,14 @@ spec fn mention_of(
   index: Int,
 ) -> [Appearance] {
   item = catalog.items.get(index) else return []
-  if item.element <= citation.xref < (article.elements.get(item.element)?.end else 0) { return [] }
-  [Appearance { thing: item.unit, at: citation.span.start }]
+  if encloses(article, item, citation.xref) { return [] }
+  is_in_other_part = document.lies_within(article, citation.xref, figure_names)
+    and any part in catalog.items { part.unit == item.unit and encloses(article, part, citation.xref) }
+  if is_in_other_part { [] } else { [Appearance { thing: item.unit, at: citation.span.start }] }
+}
+
+spec fn encloses(article: Document, item: Item, element: Int) -> Bool {
+  item.element <= element < (article.elements.get(item.element)?.end else 0)
 }
 
 spec fn are_units(catalog: Catalog, linked: [Appearance]) -> Bool {

@@ -185,7 +185,7 @@ test "a range that runs backward is refused, in any style" (cite: Cite, entry: E
 const figure_dresses: List<Dress> = [:figs, :aside, :bold]
 
 // A figure may skip a number, as if the one before it had been deleted. It floats to just before
-// the paragraph at `place`, and its caption may name it.
+// the paragraph at `place`, and its caption may name it or its other part.
 type Shape = single | lettered | grouped | continued | translated
 data Figure { shape: Shape, skips: Bool, place: Small, names_itself: Bool }
 
@@ -235,7 +235,8 @@ test "figures in any style match a plain model" (
   for at in 0..=cites.size {
     for unit, figure in figures {
       if places[unit] != at { continue }
-      own = figure.things(unit, old_numbers[unit])[0]
+      parts = figure.things(unit, old_numbers[unit])
+      own = parts[parts.size - 1]
       (old_caption, new_caption): (Text, Text) = if figure.names_itself {
         ("Figs.&#160;@{own.id}:{own.label}@ too", model.write(:figs, [own], ""))
       } else {
