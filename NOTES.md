@@ -14,7 +14,7 @@ None.
 
 ## Other rules
 ### Numbering
-- A mention is an `<xref>`, the middle of a range, or an equation's display, in the file's order. Showing a figure isn't one, since figures float. A link in the bibliography, or in the item's own caption, is corrected but doesn't count.
+- A mention is an `<xref>`, the middle of a range, or an equation's display, in the file's order. Showing a figure isn't one, since figures float. A link in the bibliography, or in the caption of any part of the figure that it names, is corrected but doesn't count.
 - Uncited items are kept. References and figures get the last numbers, in the file's order. An equation that nothing links to is numbered where it's displayed, and is listed as uncited under its new number.
 - Each reference list is sorted by its new numbers. Figures and equations stay where they are, and no id is renamed.
 - Figures or equations labeled 3a and 3b keep their letters and share a number, and are first mentioned when any of them is. A reference labeled 12a gets a number to itself.

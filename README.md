@@ -34,7 +34,7 @@ The proofs start from the article as it's been read: its items and their labels,
 **Proved, for every input:**
 - Entries with different identifiers are never merged, even by way of a third entry. Reading an entry's identifiers, and deciding which entries to try, are only tested.
 - References, figures and equations are each numbered from one without gaps. Two items share a number just if they were merged, or grouped as (3a) and (3b) are, and none are grouped whose old numbers differ. Deciding what to group is only tested.
-- A reference or a figure gets a lower number than any that's first cited later, or never. All that a citation refers to counts, except in the bibliography or inside the item itself. The order among uncited items is only tested.
+- A reference or a figure gets a lower number than any that's first cited later, or never. All that a citation refers to counts, except in the bibliography or inside the item itself, or another part of the same figure. The order among uncited items is only tested.
 - An equation gets a lower number than any that is neither displayed nor cited until after its display, or after a citation of it. The order of equations that one citation is first to mention is only tested.
 - When a range's middle goes by the labels, it has every item whose old number is between the printed ends, and none from outside them. Only a part or a continuation of a figure or an equation is left out, and then the whole stands for it. For references, that covers 2a and 2b beside an end too, but for figures and equations those are only tested. So is a middle that comes from a link's own targets, and putting the middle into its citation.
 - Sorting a citation puts its numbers in rising order, with none lost, added or repeated.

@@ -66,11 +66,21 @@ fn check_order(corrected: Reading) {
   var places = List<(Size, Size)>()
   for citation in corrected.citations {
     if article.is_within(citation.xref, ["ref"]) { continue }
+    is_in_figure = article.is_within(citation.xref, ["fig", "fig-group"])
     for index in citation.items {
-      own = article.elements[catalog.items[index].element].span()
-      if not own.start <= citation.span.start < own.end {
-        places.push((citation.span.start, index))
+      item = catalog.items[index]
+      parts = if is_in_figure {
+        catalog.items.filter(part => (part.kind, part.old_number) == (item.kind, item.old_number))
+      } else {
+        [item]
       }
+
+      is_own = parts.any(part => {
+        own = article.elements[part.element].span()
+        own.start <= citation.span.start < own.end
+      })
+
+      if not is_own { places.push((citation.span.start, index)) }
     }
   }
 

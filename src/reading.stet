@@ -163,7 +163,10 @@ spec fn mention_of(
   item = catalog.items.get(index) else return []
   if encloses(article, item, citation.xref) { return [] }
   is_in_other_part = document.lies_within(article, citation.xref, figure_names)
-    and any part in catalog.items { part.unit == item.unit and encloses(article, part, citation.xref) }
+    and any part in catalog.items {
+      part.unit == item.unit and encloses(article, part, citation.xref)
+    }
+
   if is_in_other_part { [] } else { [Appearance { thing: item.unit, at: citation.span.start }] }
 }
 
@@ -227,6 +230,7 @@ fn linked_units(article: Document, catalog: Catalog, cited: [Citation]) -> List<
     invariant units == cited[..done].flat_map(each => mentions_in(article, catalog, each))
 
     if article.is_within(citation.xref, ["ref"]) { continue }
+    is_in_figure = article.is_within(citation.xref, figure_names)
     spec before = units
     for at, index in citation.items {
       invariant units
@@ -235,6 +239,11 @@ fn linked_units(article: Document, catalog: Catalog, cited: [Citation]) -> List<
 
       item = catalog.items[index]
       is_own = item.element <= citation.xref < article.elements[item.element].end
+        or (is_in_figure and catalog.items.any(part => {
+          part.unit == item.unit
+            and part.element <= citation.xref < article.elements[part.element].end
+        }))
+
       if not is_own {
         units.push(Appearance { thing: item.unit, at: citation.span.start })
       }
