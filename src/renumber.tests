@@ -213,3 +213,8 @@ test "a figure isn't cited by the caption of its group, or of its other part" {
   expect output("", rest).contains(samples.with_links("@f2:Fig. 1@"))
   expect notes("", rest, :uncited).size == 1
 }
+
+test "an Ibid. isn't moved away from the work that it means" {
+  list = samples.references("1 2 3").replace("Work 2", "Ibid., p. 4.")
+  expect output("@r1:[1]@ @r3:[3]@ @r2:[2]@", list) fails Refused { .. }
+}
