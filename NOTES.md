@@ -17,6 +17,7 @@ None.
 - A mention is an `<xref>`, the middle of a range, or an equation's display, in the file's order. Showing a figure isn't one, since figures float. A link in the bibliography, or in the caption of any part of the figure that it names, is corrected but doesn't count.
 - Uncited items are kept. References and figures get the last numbers, in the file's order. An equation that nothing links to is numbered where it's displayed, and is listed as uncited under its new number.
 - Each reference list is sorted by its new numbers. Figures and equations stay where they are, and no id is renamed.
+- The run is refused if an entry that leans on the one before it, as "Ibid.", "Idem" and "———." do, would come to follow another.
 - Figures or equations labeled 3a and 3b keep their letters and share a number, and are first mentioned when any of them is. A reference labeled 12a gets a number to itself.
 - A figure that repeats a number shares its new one if it says "continued", or is another version or language of the same figure. Any other repeat is a separate item.
 - A label of another series, such as "Figure A1", "(2.3)" or "Scheme 1", is left alone and reported. Tables, and the items in a sub-article, are left alone.

@@ -1,6 +1,8 @@
 // Puts each reference list in the order of its new numbers, without the duplicates.
+import unicode
 import ./document { Document }
 import ./items { Catalog }
+import ./report { Note }
 import ./splice { Edit, Span }
 
 // Takes edits in the source's order. Those inside an entry move with it, and all that's between
@@ -43,4 +45,39 @@ fn with_indent(article: Document, element: Size) -> Span {
   } else {
     span
   }
+}
+
+// An entry such as "Ibid." would mean another work if it came to follow another entry.
+pub fn find_stranded(article: Document, catalog: Catalog, numbers: [Int]) -> List<Note> {
+  var lists = Map<Size?, List<Size>>(), notes = List<Note>()
+  for index, item in catalog.items {
+    if item.kind == :reference {
+      lists.get_or_insert(article.elements[item.element].parent, []).push(index)
+    }
+  }
+
+  for _, entries in lists {
+    sorted =
+      entries.filter(entry => catalog.kept(entry) == entry).sorted_by(entry => numbers[entry])
+    for at in 1..entries.size {
+      (before, item) = (entries[at - 1], catalog.items[entries[at]])
+      if not points_back(item.wording(article)) { continue }
+      place = sorted.find(entries[at]) else continue
+      if sorted.get(place - 1) != catalog.kept(before) {
+        text = "{item.name()} would no longer follow {catalog.items[before].name()}, so write it out in full"
+        notes.push(item.note(article, :problem, text + item.summary(article)))
+      }
+    }
+  }
+
+  notes
+}
+
+// An "ibid." that comes after a year or a page means a work in the same entry. A rule stands for
+// the authors of the entry before.
+fn points_back(entry: Str) -> Bool {
+  opening = unicode.split_prefix_where(entry, c => not c.is_digit()).0.lower_ascii()
+  words = unicode.split_where(opening, c => not unicode.is_letter(c))
+  words.any(word => word is "ibid" | "ibidem" | "idem")
+    or ["——", "––", "---", "___", "⸻"].any(rule => entry.starts_with(rule))
 }

@@ -379,11 +379,16 @@ pub fn Item.new_name(self, number: Int) -> Text {
   "{@kind.name} {number}{if @kind == :reference { "" } else { @letter }}"
 }
 
-// The start of an item's text, after a colon, for a person to know it by.
-pub fn Item.summary(self, article: Document) -> Text {
+// What an item says after its number.
+pub fn Item.wording(self, article: Document) -> Text {
   element = article.elements[@element]
   start = if @label is :printed(numeral) { numeral.end } else { element.first_word }
-  text = article.text_between(start, element.end_word).trim_start_chars(label_punctuation)
+  article.text_between(start, element.end_word).trim_start_chars(label_punctuation)
+}
+
+// The start of an item's text, after a colon, for a person to know it by.
+pub fn Item.summary(self, article: Document) -> Text {
+  text = @wording(article)
   if text.is_empty() or @kind == :equation { "" } else { ": {unicode.truncate(text, 70)}" }
 }
 

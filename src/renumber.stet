@@ -62,6 +62,12 @@ fn understand(take article: Document) -> Understood {
   var catalog = items.find(article, edit notes)
   duplicates.merge(article, edit catalog, edit notes)
   original = reading.of(article, catalog, edit notes)
+
+  // The order isn't known if a citation has been refused.
+  if not notes.any(note => note.topic == :problem) {
+    notes.append(bibliography.find_stranded(original.article, original.catalog, original.numbers))
+  }
+
   Understood { original, notes }
 }
 
