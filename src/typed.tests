@@ -46,3 +46,35 @@ test "other numbers aren't" {
 
   expect reported(prose).is_empty()
 }
+
+test "so is a superscript after a short name or a bracket, and a number after a panel" {
+  typed: Text = each(
+    "Lee<sup>2</sup>",
+    "Kim (2019)<sup>2</sup>",
+    "tests<sup>(2)</sup>",
+    "[2 p. 4]",
+    "@r1:[1 2]@",
+  )
+
+  expect reported(typed).join("|").ends_with("reference 2 is now reference 1")
+  expect reported(each("@f1:Figs. 1 (a) and 2 (b)@", "@f1:Figs. 1/2@"))
+    .join("|")
+    .ends_with("figure 2 is now figure 1")
+}
+
+fn notes_on(paragraph: Str, rest: Str) -> List<Text> {
+  notes = renumber.correct(samples.source(paragraph, rest)).notes
+  notes.filter(note => note.topic is :unlinked | :doubtful).map(note => note.text)
+}
+
+test "so is a reference that's typed in an entry, but not the figure of that entry's work" {
+  list = samples.references("1 2").replace("Work 1", "Lee [2019], Fig. 1, as cited in Ref. 2")
+  expect notes_on("@r2:[2]@", list) == [`"Ref. 2": reference 2 is now reference 1`]
+}
+
+test "so is an equation's number that's typed in the equation" {
+  own: Text = each(`<tex-math>x \tag{2}</tex-math>`, "x = y (2)")
+  equation = "<disp-formula id=\"e1\"><label>(2)</label>{own}</disp-formula>"
+  expect notes_on("", equation) == ["equation 2 is now equation 1, but may show its old number too"]
+  expect notes_on("", equation.replace("2", "1")).is_empty()
+}
