@@ -78,3 +78,40 @@ test "so is an equation's number that's typed in the equation" {
   expect notes_on("", equation) == ["equation 2 is now equation 1, but may show its old number too"]
   expect notes_on("", equation.replace("2", "1")).is_empty()
 }
+
+// What a superscript citation may follow.
+table Before | text: Str {
+  word       | "beams"
+  short_word | "the law"
+  name       | "Lee"
+  short_name | "Xu"
+  acronym    | "FRP"
+  others     | "Ng et al"
+  year       | "in 2019"
+  dated      | "Kim (2019)"
+  aside      | "(see the tests)"
+  quoted     | "“ductile”"
+  stop       | "it failed."
+}
+
+table Dress | text: Str {
+  raised    | "<sup>#</sup>"
+  listed    | "<sup>#,9</sup>"
+  round     | "<sup>(#)</sup>"
+  square    | " [#]"
+  paged     | " [#: 45]"
+  worded    | " in Ref. #"
+}
+
+test "a citation that has lost its link is reported, wherever it stands" (
+  before: Before,
+  dress: Dress,
+) {
+  notes = reported("{before.text}{dress.text.replace("#", "1")} and so on")
+  expect notes.size == 1 and notes[0].contains("reference 1 is now reference 2")
+}
+
+test "an exponent never is" {
+  base: Text = each("mm", "25 m", "MPa", "wL", "bd", "sin", "10", "(a + b)", "(1 − 2)", "σ")
+  expect reported("{base}<sup>2</sup>").is_empty()
+}
