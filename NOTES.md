@@ -35,7 +35,8 @@ None.
 - It's refused too if something else looks like a range, as "Eqs. (2)–5", "[2÷5]", "[2, …, 5]" and "Figs. 2 (a)–5 (a)" do. Two numbers with less to join them, as in "(Fig. 2) – Fig. 4" or "Figs. 2 up to 5", or with any sign that doesn't make a list, are read as two items and reported.
 - References that fill one bracket or superscript are sorted, and a repeat is dropped. Other lists keep their order, since "respectively" may depend on it.
 - A link to a missing id is left as it is, and reported.
-- The typed numbers that are reported are those after a word such as "Fig.", "Eq." or "Ref.", in square brackets, in a list with links, or in a superscript after a word or punctuation. A second such number inside a link, as in "Fig. 2 vs. Fig. 5", counts as typed.
+- The typed numbers that are reported are those after a word such as "Fig.", "Eq." or "Ref.", in square brackets, in a list with links, or in a superscript after a word, a year or punctuation, but not after a unit or a variable. A second such number inside a link, as in "Fig. 2 vs. Fig. 5", counts as typed. In the bibliography, only numbers such as "Ref. 2" and "[2]" are reported.
+- A number that an equation prints by itself, as `\tag{2}` does, is left alone, and is reported if the equation's number changes.
 
 ### Duplicates
 - Entries are one work if they share a DOI, a PubMed or PMC id or an arXiv id, and half the words of their titles, or of their text if one has no title. An ISBN isn't enough.

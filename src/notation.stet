@@ -60,7 +60,7 @@ fn caption_of(word: Word) -> Kind? { caption_named(word.text.lower_ascii()) }
 pub fn is_opener(word: Word) -> Bool { word.text == "[" or word.text == "(" }
 pub fn is_closer(word: Word) -> Bool { word.text == "]" or word.text == ")" }
 
-fn is_panel(word: Word) -> Bool {
+pub fn is_panel(word: Word) -> Bool {
   (word.kind == :letters and word.text.size == 1) or word.text == "′"
 }
 

@@ -2,13 +2,13 @@
 // since "Fig. 3" may be another paper's, and "[1, 2]" may be an interval.
 import ./citations { Citation }
 import ./document { Document, Word }
-import ./items { Catalog }
-import ./notation { Kind, Numeral }
+import ./items { Catalog, Item }
+import ./notation { Kind, Lead, Numeral }
 import ./report { Note }
 
 // Numbers in these are seldom citations.
 const not_prose: List<Text> = [
-  "ref", "label", "math", "tex-math", "code", "preformat", "monospace", "contrib-group", "aff",
+  "label", "math", "tex-math", "code", "preformat", "monospace", "contrib-group", "aff",
 ]
 
 // Numbers that are joined into a list, as in "Figs. 2 and 3".
@@ -27,7 +27,7 @@ pub fn find(article: Document, catalog: Catalog, cited: [Citation], numbers: [In
     if item.label is :printed(numeral) { known[numeral.at] = item.kind }
   }
 
-  var notes = List<Note>(), read_to: Size = 0
+  var notes = find_in_equations(article, catalog, numbers), read_to: Size = 0
   for at in 0..article.words.size {
     if at < read_to { continue }
     series = series_at(article.words, at, known.get(at)) else continue
@@ -39,6 +39,8 @@ pub fn find(article: Document, catalog: Catalog, cited: [Citation], numbers: [In
       (word.xref is none or (word.xref is some(xref) and renumbered_links.has(xref)))
         and not known.has(numeral.at)
         and not article.is_within(word.element, not_prose)
+        and (not article.is_within(word.element, ["ref"])
+          or could_be_in_entry(article.words, series))
     })
 
     first = unlinked.first() else continue
@@ -56,6 +58,33 @@ pub fn find(article: Document, catalog: Catalog, cited: [Citation], numbers: [In
   notes
 }
 
+// An entry's figures and superscripts are those of its own work, and its [2019] is a date.
+fn could_be_in_entry(words: [Word], series: Series) -> Bool {
+  first = series.numerals[0]
+  series.kind == :reference and not words[first.at].is_raised and not notation.is_year(first)
+}
+
+// An equation may print its own number, as well as or in place of a label.
+fn find_in_equations(article: Document, catalog: Catalog, numbers: [Int]) -> List<Note> {
+  var notes = List<Note>()
+  for index, item in catalog.items {
+    new_name = item.new_name(numbers[index])
+    if item.kind == :equation and item.name() != new_name and shows_own_number(article, item) {
+      text = "{item.name()} is now {new_name}, but may show its old number too"
+      notes.push(item.note(article, :doubtful, text))
+    }
+  }
+
+  notes
+}
+
+fn shows_own_number(article: Document, equation: Item) -> Bool {
+  text = " {equation.wording(article)}"
+  text.contains(`\tag`)
+    or text.contains(`\eqno`)
+    or (equation.old_number is some(number) and text.contains(" ({number}{equation.letter})"))
+}
+
 fn is_bracketed(words: [Word], series: Series) -> Bool {
   words[series.start..series.numerals[series.numerals.size - 1].at].any(
     word => notation.is_opener(word)
@@ -67,11 +96,20 @@ fn series_at(words: [Word], at: Size, linked: Kind?) -> Series? {
   first = try notation.numeral_at(words, at)
   lead = notation.lead_of(words, at)
   is_guess = linked is none and lead.caption is none
-  if is_guess and lead.bracket != "[" and not is_raised_like_citation(words, at) { return none }
+  if is_guess and lead.bracket != "[" and not is_raised_like_citation(words, at, lead) {
+    return none
+  }
 
   kind = linked else lead.caption else :reference
   var numerals: List<Numeral> = [first]
-  while notation.joint_after(words, numerals[numerals.size - 1], kind) is some(joint) {
+  loop {
+    last = with_spaced_panel(words, numerals[numerals.size - 1])
+    joint = notation.joint_after(words, last, kind) else {
+      if is_guess { break }
+      numerals.push(next_in_link(words, last) else break)
+      continue
+    }
+
     // The 3 of "in Fig. 2, 3 beams" is prose.
     is_prose = joint.connector == :comma
       and kind != :reference
@@ -85,17 +123,40 @@ fn series_at(words: [Word], at: Size, linked: Kind?) -> Series? {
   // Nothing is numbered 0, so that's an interval such as [0, 1]. A word after the last number may
   // be a unit, as in [5 mm].
   after = words[notation.skip_spaces(words, numerals[numerals.size - 1].end)]
-  is_closed = after.text is "]" | "," | ";" or words[at].is_raised
+  is_closed = after.text is "]" | "," | ";" | ":" | "p" | "pp" or words[at].is_raised
   if is_guess and (not is_closed or numerals.any(numeral => numeral.value == 0)) { return none }
   Series { kind, start: lead.start, numerals }
 }
 
+// Takes in the "(a)" of "2 (a)", so that a list can go on after it.
+fn with_spaced_panel(words: [Word], numeral: Numeral) -> Numeral {
+  at = notation.skip_spaces(words, numeral.end)
+  has_panel =
+    words[at].text == "(" and notation.is_panel(words[at + 1]) and words[at + 2].text == ")"
+  if has_panel { Numeral { ..numeral, end: at + 3 } } else { numeral }
+}
+
+// Inside one link, a space or a slash is enough to make a list.
+fn next_in_link(words: [Word], numeral: Numeral) -> Numeral? {
+  var at = notation.skip_spaces(words, numeral.end)
+  if words[at].text is "/" | "+" { at = notation.skip_spaces(words, at + 1) }
+  if words[at].xref != try words[numeral.at].xref { return none }
+  notation.numeral_at(words, at)
+}
+
 // A superscript after a word or a full stop looks like a citation, but the one in mm² doesn't.
-fn is_raised_like_citation(words: [Word], at: Size) -> Bool {
-  before = words[notation.previous_word(words, at)]
-  follows_prose = before.text is "." | "," | ";" | ":"
-    or (before.kind == :letters and before.text.char_count() > 3)
-  words[at].is_raised and not before.is_raised and follows_prose
+// After a bracket, it goes by the last word inside.
+fn is_raised_like_citation(words: [Word], at: Size, lead: Lead) -> Bool {
+  var start = lead.start
+  while not words[start - 1].is_raised and words[start - 1].text == ")" { start -= 1 }
+  before = notation.previous_word(words, start)
+  follows_prose = match words[before].kind {
+    :letters => not notation.is_exponent(words, start)
+    :digits => notation.numeral_at(words, before) is some(numeral) and notation.is_year(numeral)
+    else => words[before].text is "." | "," | ";" | ":" | "?" | "!" | "”" | "\""
+  }
+
+  words[at].is_raised and not words[before].is_raised and follows_prose
 }
 
 // Says what the number would be now, if it was right before.
