@@ -167,3 +167,20 @@ test "a range is kept, refused or reported, however its ends are written" (
   end = if linked == :start { "5" } else { "@f5:5@" }
   expect is_kept_or_told("See {lead}{start}{panel.text}{sign.text}{end}{panel.text} too")
 }
+
+// An editor's tracked change leaves such marks, even in the middle of a number.
+fn outcome_of_twelve(paragraph: Str) -> Text {
+  rest = samples.references("1 2 3 4 5 6 7 8 9 10 11 12")
+  corrected = renumber.correct(samples.source(paragraph, rest)) catch renumber.Refused(_) {
+    return "refused"
+  }
+
+  if corrected.notes.any(note => note.topic == :doubtful) { "reported" } else { "written" }
+}
+
+test "a number that markup has cut in two isn't read as its last digit, or passed over" {
+  expect outcome_of_twelve("[1<?insert?>1–@r12:12@]") == "refused"
+  expect outcome_of_twelve("[@r9:9@–1<?insert?>2]") == "refused"
+  expect outcome_of_twelve("[@r12:<bold>1</bold>2@]") == "reported"
+  expect outcome("@f1:Fig. 1@–1<!-- -->1–@f1:Fig. 1@") == "written"
+}
