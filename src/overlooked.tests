@@ -184,3 +184,26 @@ test "a number that markup has cut in two isn't read as its last digit, or passe
   expect outcome_of_twelve("[@r12:<bold>1</bold>2@]") == "reported"
   expect outcome("@f1:Fig. 1@–1<!-- -->1–@f1:Fig. 1@") == "written"
 }
+
+table Mark    | text: Str {
+  instruction | "<?insert?>"
+  comment     | "<!-- -->"
+  style       | "<italic></italic>"
+}
+
+test "a range with a mark inside one of its numbers is refused or reported" (
+  mark: Mark,
+  linked: Linked,
+  is_start_cut: Bool,
+  sign: Sign,
+) {
+  (low, high): (Text, Text) = if is_start_cut {
+    ("1{mark.text}0", "12")
+  } else {
+    ("10", "1{mark.text}2")
+  }
+
+  start = if linked == :end { low } else { "@r10:{low}@" }
+  end = if linked == :start { high } else { "@r12:{high}@" }
+  expect outcome_of_twelve("[{start}{sign.text}{end}]") != "written"
+}
