@@ -34,6 +34,7 @@ None.
 - The run is refused if a range runs backward, includes a label that two works share, or has a gap that may be an item whose label is missing or isn't plain. An equation that's displayed with no label, or an item of a series such as A1, is never that. So it is if an end is a broken link, a panel of a figure, or a link that doesn't print its target's label, or if a link names an id that's used twice.
 - It's refused too if something else looks like a range, as "Eqs. (2)–5", "[2÷5]", "[2, …, 5]" and "Figs. 2 (a)–5 (a)" do. Two numbers with less to join them, as in "(Fig. 2) – Fig. 4" or "Figs. 2 up to 5", or with any sign that doesn't make a list, are read as two items and reported.
 - References that fill one bracket or superscript are sorted, and a repeat is dropped. Other lists keep their order, since "respectively" may depend on it.
+- A number that a tag or a comment cuts in two is never changed. A range that ends in one is refused or reported, and so is a link that prints its target's number that way.
 - A link to a missing id is left as it is, and reported.
 - The typed numbers that are reported are those after a word such as "Fig.", "Eq." or "Ref.", in square brackets, in a list with links, or in a superscript after a word, a year or punctuation, but not after a unit or a variable. A second such number inside a link, as in "Fig. 2 vs. Fig. 5", counts as typed. In the bibliography, only numbers such as "Ref. 2" and "[2]" are reported.
 - A number that an equation prints by itself, as `\tag{2}` does, is left alone, and is reported if the equation's number changes.

@@ -1,5 +1,6 @@
 // Works out which item each number in a link stands for. Where a link's target and its printed
 // number disagree, the target is believed.
+import unicode
 import ./document { Document }
 import ./items { Catalog }
 import ./notation { Joint, Kind, Numeral }
@@ -57,8 +58,12 @@ fn note(article: Document, topic: report.Topic, xref: Size, text: Str) -> Note {
 
 fn shows_old_number(article: Document, catalog: Catalog, xref: Size, targets: [Target]) -> Bool {
   link = article.elements[xref]
-  article.words[link.first_word..link.end_word].any(word => {
-    word.text.to_int() is some(number)
+
+  // Markup may cut a number into several words, or be all that parts two numbers.
+  text = article.text_of(xref)
+  pieces = article.words[link.first_word..link.end_word].map(word => word.text[..])
+  (pieces + unicode.split_where(text, c => not c.is_digit())).any(piece => {
+    piece.to_int() is some(number)
       and targets.any(target => catalog.items[target.item].old_number == number)
   })
 }

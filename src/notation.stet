@@ -83,16 +83,20 @@ pub fn numeral_at(words: [Word], at: Size) -> Numeral? {
   is_placeholder = word.kind == :question_marks or word.text == "X" or word.text == "XX"
   if word.kind != :digits and not is_placeholder { return none }
 
-  // The 2 of "2.3" is only part of a number, and so is one that markup has cut in two.
-  more = if words[at + 1].text == "." { words[at + 2] } else { words[at + 1] }
-  if more.kind == :digits and more.xref == word.xref and more.is_raised == word.is_raised {
-    return none
-  }
+  // The 2 and the 3 of "2.3" are only parts of a number, and so are those that markup has cut
+  // apart.
+  before = if words[at - 1].text == "." { words[at - 2] } else { words[at - 1] }
+  after = if words[at + 1].text == "." { words[at + 2] } else { words[at + 1] }
+  if is_more_of(word, before) or is_more_of(word, after) { return none }
 
   value: Int? = if is_placeholder { none } else { try word.text.to_int() }
   end = end_of_panels(words, at)
   panels = words[at + 1..end].filter(each => is_panel(each))
   Numeral { at, end, value, letter: panels.first()?.text else "", panels: panels.size }
+}
+
+pub fn is_more_of(number: Word, other: Word) -> Bool {
+  other.kind == :digits and other.xref == number.xref and other.is_raised == number.is_raised
 }
 
 pub fn is_year(numeral: Numeral) -> Bool { numeral.value is some(n) and 1500 <= n <= 2100 }

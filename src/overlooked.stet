@@ -85,11 +85,25 @@ fn ends_in(article: Document, found: Links, cited: [Citation]) -> List<End> {
       continue
     }
 
-    numeral = notation.numeral_at(article.words, at) else continue
-    ends.push(End { start: at, end: numeral.end, value: numeral.value, item: none })
+    if typed_end(article, at) is some(end) { ends.push(end) }
   }
 
   ends.sorted_by(each => (each.start, each.end))
+}
+
+// A number that markup has cut in two can't be rewritten, but it can still end a range.
+fn typed_end(article: Document, start: Size) -> End? {
+  if notation.numeral_at(article.words, start) is some(numeral) {
+    return End { start, end: numeral.end, value: numeral.value, item: none }
+  }
+
+  var end: Size = start + 1
+  while notation.is_more_of(article.words[start], article.words[end]) { end += 1 }
+  if end == start + 1 or notation.is_more_of(article.words[start], article.words[start - 1]) {
+    return none
+  }
+
+  End { start, end, value: article.text_between(start, end).to_int(), item: none }
 }
 
 fn judge(article: Document, catalog: Catalog, first: End, last: End) -> Verdict {
