@@ -218,3 +218,9 @@ test "an Ibid. isn't moved away from the work that it means" {
   list = samples.references("1 2 3").replace("Work 2", "Ibid., p. 4.")
   expect output("@r1:[1]@ @r3:[3]@ @r2:[2]@", list) fails Refused { .. }
 }
+
+test "an empty label that holds a link to a duplicate is filled in" {
+  list = `<ref id="r1"><label>1</label>Lee 2019</ref><ref id="r2"><label>2</label>Lee 2019</ref>`
+    + `<ref id="r3"><label><xref rid="r2"/></label>Kim</ref>`
+  expect output("@r3:[?]@", list).contains(`<label>1<xref rid="r1"/></label>`)
+}
