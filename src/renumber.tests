@@ -224,3 +224,24 @@ test "an empty label that holds a link to a duplicate is filled in" {
     + `<ref id="r3"><label><xref rid="r2"/></label>Kim</ref>`
   expect output("@r3:[?]@", list).contains(`<label>1<xref rid="r1"/></label>`)
 }
+
+table Hollow | before: Str                       | after: Str {
+  closed     | `<label id="l"/>`                 | `<label id="l">#</label>`
+  open       | `<label></label>`                 | `<label>#</label>`
+  anchored   | `<label><target id="t"/></label>` | `<label>#<target id="t"/></label>`
+  remarked   | `<label> <!-- new --></label>`    | `<label># <!-- new --></label>`
+}
+
+test "filling in a label only adds its number" (family: Family, hollow: Hollow) {
+  (id, element) = ("{family.id}1", family.element)
+  number = match family {
+    :reference => "1"
+    :figure => "Figure 1"
+    :equation => "(1)"
+  }
+
+  expect output("@{id}:?@", "<{element} id=\"{id}\">{hollow.before}</{element}>") == samples.source(
+    "@{id}:1@",
+    "<{element} id=\"{id}\">{hollow.after.replace("#", number)}</{element}>",
+  )
+}
