@@ -41,11 +41,11 @@ pub fn Draft.set_attribute(edit self, element: Size, name: Str, value: Str) {
   }
 }
 
-// JATS puts a label before all else in an element, but for its object ids.
-pub fn Draft.add_label(edit self, index: Size, label: Str) {
+// Adds markup at the start of an element, but after its object ids, which JATS puts first.
+pub fn Draft.prepend(edit self, index: Size, markup: Str) {
   element = @article.elements[index]
   if element.close_tag.start == element.close_tag.end {
-    @replace(tag_ending(@article.source, element.open_tag), ">{label}</{element.name}>")
+    @replace(tag_ending(@article.source, element.open_tag), ">{markup}</{element.name}>")
     return
   }
 
@@ -55,7 +55,7 @@ pub fn Draft.add_label(edit self, index: Size, label: Str) {
     at = @article.elements[child].close_tag.end
   }
 
-  @insertions.push(splice.insert(at, label))
+  @insertions.push(splice.insert(at, markup))
 }
 
 // Returns the edits in the source's order.

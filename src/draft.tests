@@ -15,10 +15,10 @@ test "an attribute is set without touching the others" {
 }
 
 test "a label goes where JATS allows it" {
-  expect changed("<fig><object-id/><p/></fig>", draft => draft.add_label(1, "<label/>"))
+  expect changed("<fig><object-id/><p/></fig>", draft => draft.prepend(1, "<label/>"))
     == "<fig><object-id/><label/><p/></fig>"
   expect changed("<fig/>", draft => {
-    draft.add_label(1, "<label/>")
+    draft.prepend(1, "<label/>")
     draft.set_attribute(1, "id", "f")
   }) == `<fig id="f"><label/></fig>`
 }

@@ -48,8 +48,8 @@ fn Writer.write_label(edit self, index: Size) {
   item = @catalog.items[index]
   match item.label {
     :printed(numeral) => @write_number(numeral, index, index)
-    :blank(label) => @changes.replace(@article.elements[label].span(), @new_label(index))
-    :missing => @changes.add_label(item.element, @new_label(index))
+    :blank(label) => @changes.prepend(label, @new_label(index))
+    :missing => @changes.prepend(item.element, "<label>{@new_label(index)}</label>")
   }
 }
 
@@ -64,7 +64,7 @@ fn Writer.new_label(self, index: Size) -> Text {
     after = if next is "." | ":" | ")" | "]" { next } else { "" }
   }
 
-  "<label>{before}{@numbers[index]}{after}</label>"
+  "{before}{@numbers[index]}{after}"
 }
 
 // The entry 12a gets a number to itself, so its letter goes. A figure's or an equation's stays.
