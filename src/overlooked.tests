@@ -127,7 +127,9 @@ test "no sign between two links is passed over, unless it makes a list" (code: C
   sign = Char.of(code) else panic("it's below the surrogates")
   is_sign = unicode.is_punctuation_or_symbol(sign)
     and unicode.category(sign) is not :open_punctuation | :close_punctuation
-  if is_sign and not `,;:&/+.$\、，；`.contains("{sign}") {
+
+  // A prime is part of the number before it, as in (2′).
+  if is_sign and sign != '′' and not `,;:&/+.$\、，；`.contains("{sign}") {
     expect is_kept_or_told("Figs. @f2:2@&#{code};@f5:5@")
   }
 }
