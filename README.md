@@ -18,7 +18,7 @@ That writes [this article](example/corrected.xml), and prints [this report](exam
     Numbers that link to nothing:
       line 14: "[3]": reference 3 keeps its number
 
-Typed numbers are never changed unless they end a linked range, so go through that list by hand.
+Typed numbers are never changed unless they end a linked range, so go through that list by hand, and any under "Left as it was" too.
 
 | Exit code | Meaning |
 |-|-|
@@ -26,26 +26,26 @@ Typed numbers are never changed unless they end a linked range, so go through th
 | 1 | Nothing was written. The file isn't a well-formed article, or the works in some citation can't be known for sure, as when a range runs backward. The message says what to repair. |
 | 2 | The command line is wrong, or reading or writing failed. |
 
-[NOTES.md](NOTES.md) has the rules for unusual cases.
+[NOTES.md](NOTES.md) has the rules for unusual cases, and the open questions.
 
 ## How sure it is
 The proofs start from the article as it's been read: its items and their labels, its links, and which numbers make a range. That reading is only tested. A proof doesn't say that any article is accepted, so that's only tested too.
 
 **Proved, for every input:**
-- Entries with different identifiers are never merged, even by way of a third entry. Reading an entry's identifiers, and deciding which entries to try, are only tested.
+- Entries with different identifiers are never merged, even by way of a third entry. Reading an entry's identifiers, and deciding that two entries are one work, are only tested.
 - References, figures and equations are each numbered from one without gaps. Two items share a number just if they were merged, or grouped as (3a) and (3b) are, and none are grouped whose old numbers differ. Deciding what to group is only tested.
 - A reference or a figure gets a lower number than any that's first cited later, or never. All that a citation refers to counts, except in the bibliography or inside the item itself, or another part of the same figure. The order among uncited items is only tested.
 - An equation gets a lower number than any that is neither displayed nor cited until after its display, or after a citation of it. The order of equations that one citation is first to mention is only tested.
 - When a range's middle goes by the labels, it has every item whose old number is between the printed ends, and none from outside them. Only a part or a continuation of a figure or an equation is left out, and then the whole stands for it. For references, that covers 2a and 2b beside an end too, but for figures and equations those are only tested. So is a middle that comes from a link's own targets, and putting the middle into its citation.
 - Sorting a citation puts its numbers in rising order, with none lost, added or repeated.
 - Making the edits copies every byte that no edit names, and adds only the edits' own texts. Choosing the edits, and moving the entries, are checked below.
-- Each item that nothing cites gets a note, and a run that succeeds prints its notes. Their wording and layout are only tested.
+- There are as many notes of uncited items as there are items that nothing cites, counting (3a) and (3b) as one, and a run that succeeds prints its notes. What a note says, and the layout, are only tested.
 - Nothing is saved but a corrected article that has passed the check below, against the reading of the file that was given. It's never saved unless the system has said that the output isn't that file.
 
 **Checked on every run,** by reading the corrected article afresh before it's saved:
-- Each citation outside the bibliography refers to the same works, each linked number is its item's label, and the words of the prose and of the entries that are kept are unchanged. This reads citations with the same code as the correction does.
+- Each citation outside the bibliography refers to the same works, each linked number is its item's label, and the words of the prose and of the entries that are kept are unchanged. This reads citations with the same code as the correction does, so it can't see prose that both take for a citation's number.
 - Down the page, no item is mentioned before its turn. This goes by the labels, and not by the code that gives out numbers.
 - No two merged entries have `<pub-id>` tags of one type that end differently. This has its own reading of those tags, but none of identifiers that are only typed.
-- Nothing is left that looks like a range. This has its own, looser idea of what joins two numbers, and it looks at the original too. A range in words that it doesn't know, such as "between Figs. 2 and 5", is still taken for two items.
+- Nothing is left that plainly looks like a range. This has its own, looser idea of what joins two numbers, and it looks at the original too. What only may be a range is reported, and loses its middle if it was one. A range in words that it doesn't know, such as "between Figs. 2 and 5", is taken for two items with no report.
 
-**Only tested:** the Python, finding typed numbers, the works that are cited inside the bibliography, the markup around the prose, and that a failed write leaves no half article. Generated articles are compared with plain models: references and figures in many styles of range, and equations in one. On generated odd markup, no link may lose a work or print a wrong number, the other tags have to stay, and a paragraph with no range or lettered link has to be accepted. A script checks a 2 MB article with 3,300 entries, which takes about a second. One of 22 MB took 27 seconds and 1.7 GB.
+**Only tested:** the Python, finding typed numbers, the works that are cited inside the bibliography, that an "Ibid." keeps its meaning, the markup around the prose, and that a failed write leaves no half article. Generated articles are compared with plain models: references and figures in many styles of range, and equations in one. On generated odd markup, no link may lose a work or print a wrong number, the other tags have to stay, and a paragraph with no range or lettered link has to be accepted. A script checks a 2 MB article with 3,300 entries, which takes about a second. One of 22 MB took 27 seconds and 1.7 GB.
