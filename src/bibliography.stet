@@ -64,7 +64,8 @@ pub fn find_stranded(article: Document, catalog: Catalog, numbers: [Int]) -> Lis
       if not points_back(item.wording(article)) { continue }
       place = sorted.find(entries[at]) else continue
       if sorted.get(place - 1) != catalog.kept(before) {
-        text = "{item.name()} would no longer follow {catalog.items[before].name()}, so write it out in full"
+        source = catalog.items[before].name()
+        text = "{item.name()} would no longer follow {source}, so write it out in full"
         notes.push(item.note(article, :problem, text + item.summary(article)))
       }
     }
