@@ -179,3 +179,12 @@ test "a paper with one DOI and one title is merged, though its pages changed in 
   doi = `<pub-id pub-id-type="doi">10.1/a1</pub-id>`
   expect merged([tagged("A", 1) + doi, tagged("A", 345) + doi]) == "1 1"
 }
+
+test "Part I and Part II stay apart, though one DOI was pasted into both" {
+  rest = "Eng Struct 2019. doi:10.1016/j.es.2019.01.002"
+  first = "Lee J. Shear of deep beams. Part I: tests. {rest}"
+  second = "Lee J. Shear of deep beams. Part II: model. {rest}"
+  expect merged([first, second])
+    == "1 2 reference 2 looks like reference 1, but their details differ"
+  expect merged([second, second.replace("II", "2")]) == "1 1"
+}
