@@ -188,3 +188,55 @@ test "Part I and Part II stay apart, though one DOI was pasted into both" {
     == "1 2 reference 2 looks like reference 1, but their details differ"
   expect merged([second, second.replace("II", "2")]) == "1 1"
 }
+
+table Part | arabic: Str | roman: Str {
+  first    | "1"         | "I"
+  second   | "2"         | "II"
+  fourth   | "4"         | "IV"
+  sixth    | "6"         | "VI"
+  eleventh | "11"        | "XI"
+  fortieth | "40"        | "XL"
+}
+
+table Naming | text: Str {
+  sentence   | ". Part #: tests"
+  aside      | " (part #)"
+  shouted    | ", PART\u{a0}#"
+  dashed     | "—Part-#—tests"
+  styled     | ": P<sc>art</sc> <italic>#</italic>"
+}
+
+type Markup = typed | tagged | linked
+data Installment { part: Part?, is_roman: Bool, naming: Naming }
+
+fn Installment.entry(self, markup: Markup) -> Text {
+  var title = "Shear of deep concrete beams"
+  if @part is some(part) {
+    title.add(@naming.text.replace("#", if @is_roman { part.roman } else { part.arabic }))
+  }
+
+  match markup {
+    :typed => "Lee J. {title}. 2019. doi:10.1016/es19"
+    :tagged => "Lee J. <article-title>{title}</article-title> 2019. doi:10.1016/es19"
+    :linked => "Lee J. <ext-link href=\"https://doi.org/10.1016/es19\">{title}</ext-link>. 2019."
+  }
+}
+
+// An entry that names no part joins the others only if they all name the same one.
+test "entries with one DOI are merged just if they name no different parts" (
+  all: List<Installment>,
+  markup: Markup,
+) {
+  is_one_work = Set.of(all.filter_map(each => each.part)).size <= 1
+  var expected = List<Text>(), notes = List<Text>()
+  for at, one in all {
+    kept = all.find_where(each => is_one_work or each.part == one.part) else panic("it's there")
+    expected.push("{kept + 1}")
+    if kept > 0 {
+      notes.push("reference {at + 1} looks like reference 1, but their details differ")
+    }
+  }
+
+  outcome = merged(all.map(each => each.entry(markup)))
+  expect outcome.starts_with(expected.join(" ")) and notes.all(note => outcome.contains(note))
+}
