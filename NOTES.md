@@ -11,7 +11,7 @@
 ## Rules that must always hold
 1. Every citation refers to the same works afterward, including those in the middle of a range. If those can't be known for sure, nothing is written.
 2. My references, figures and equations are each numbered from one without gaps, in the order that I first mention them. Displaying an equation mentions it.
-3. Entries with different publication identifiers are never merged, even by way of a third entry.
+3. Entries with different publication identifiers, or that name different parts, are never merged, even by way of a third entry.
 4. My prose stays unchanged, and so does the markup around it.
 5. I'm told of every item that I don't cite, and of typed numbers that look like references but link to nothing.
 6. My original file is never changed, and I never get half an article.
@@ -51,7 +51,8 @@
 - A stand-in such as "N/A", the year in "arXiv 2019" or the issue in "10.5/6" merges nothing. A link that shows one DOI and leads to another counts as having both.
 - A word with a digit just after a DOI is read as more of it, unless it's another identifier, an address, or a year in parentheses or after a full stop, or it follows a comma or a semicolon. So a DOI that a line break or the end of a link has split is read whole, and now and then a duplicate is missed.
 - Entries that each have identifiers, and share none, stay apart, even if one has only a DOI and the other only a PubMed id.
-- An entry with no identifier that matches two whose identifiers differ is merged with neither. Entries that look alike and stay apart are reported.
+- An entry names a part by "Part" and an Arabic or Roman number, anywhere in its text, and "Part 2" is "Part II". "Part 1-8" and "Part 2a" are parts of their own. Entries that both name parts have to name the same ones, in the same order.
+- An entry with no identifier, or no part, that matches two that differ in those is merged with neither. Entries that look alike and stay apart are reported.
 - The entry with the most identifiers is kept, or else the first.
 
 ### Files

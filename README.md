@@ -32,7 +32,7 @@ Typed numbers are never changed unless they end a linked range, so go through th
 The proofs start from the article as it's been read: its items and their labels, its links, and which numbers make a range. That reading is only tested. A proof doesn't say that any article is accepted, so that's only tested too.
 
 **Proved, for every input:**
-- Entries with different identifiers are never merged, even by way of a third entry. Reading an entry's identifiers, and deciding that two entries are one work, are only tested.
+- Entries with different identifiers, or that name different parts, are never merged, even by way of a third entry. Reading an entry's identifiers and parts, and deciding that two entries are one work, are only tested.
 - References, figures and equations are each numbered from one without gaps. Two items share a number just if they were merged, or grouped as (3a) and (3b) are, and none are grouped whose old numbers differ. Deciding what to group is only tested.
 - A reference or a figure gets a lower number than any that's first cited later, or never. All that a citation refers to counts, except in the bibliography or inside the item itself, or another part of the same figure. The order among uncited items is only tested.
 - An equation gets a lower number than any that is neither displayed nor cited until after its display, or after a citation of it. The order of equations that one citation is first to mention is only tested.

@@ -40,7 +40,7 @@ pub fn merge(article: Document, edit catalog: Catalog, edit notes: List<Note>) {
   }
 }
 
-// Entries with different identifiers never end up as one.
+// Entries with different identifiers, or that name different parts, never end up as one.
 pub spec fn are_kept_apart(article: Document, catalog: Catalog) -> Bool {
   every a, one in catalog.items {
     every b, other in catalog.items {
@@ -49,7 +49,7 @@ pub spec fn are_kept_apart(article: Document, catalog: Catalog) -> Bool {
           and one.unit == other.unit
           and entries.read(article, one.element, one.label) returns first
           and entries.read(article, other.element, other.label) returns second {
-        works.could_be_one(first.identifiers, second.identifiers)
+        works.could_be_one(first.identity(), second.identity())
       }
     }
   }
@@ -81,27 +81,29 @@ fn group(all: [Entry]) -> List<Size> {
   claim every a in 0..all.size {
     every b in 0..all.size {
       if a != b and result[a] == result[b] {
-        works.could_be_one(all[a].identifiers, all[b].identifiers)
+        works.could_be_one(all[a].identity(), all[b].identity())
       }
     }
   }
 
-  var merged = Works(all.map(entry => entry.identifiers))
-  spec identifiers = merged.identifiers
+  var merged = Works(all.map(entry => entry.identity()))
+  spec identities = merged.identities
   for sharing in sharing_keys(all, identifier_keys) + sharing_keys(all, description_keys) {
-    invariant identical(merged.identifiers, identifiers)
+    invariant identical(merged.identities, identities)
 
     if is_one_subject(all, sharing) and merged.merge(sharing) { continue }
 
     // They can't all be one work, and an entry that could be either of two stays apart from both.
-    for _, alike in sharing.group_by(
-      index => all[index].identifiers.entry_list().map(each => (each.key, each.value))
-    ) {
+    for _, alike in sharing.group_by(index => identity_key(all[index])) {
       if is_one_subject(all, alike) { _ = merged.merge(alike) }
     }
   }
 
   merged.work_of
+}
+
+fn identity_key(entry: Entry) -> (List<(Text, Text)>, List<Text>) {
+  (entry.identifiers.entry_list().map(each => (each.key, each.value)), entry.parts)
 }
 
 // Lists the entries that have each key, if there are several.

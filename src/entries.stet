@@ -3,11 +3,13 @@ import unicode
 import ./document { Document, Element }
 import ./items { Label }
 import ./notation
-import ./works { Identifiers }
+import ./parts
+import ./works { Identifiers, Identity }
 
 // The texts are simplified, so that case and punctuation don't matter. A missing one is empty.
 pub data Entry {
   identifiers: Identifiers,
+  parts: List<Text>,
   wording: Text,  // all but the label and the identifiers
   addresses: Text,
   title: Text,
@@ -20,6 +22,8 @@ pub data Entry {
   page_starts: Set<Int>,  // the first page, and whatever else begins a span such as 10–17
   is_compound: Bool,      // whether it lists several works
 }
+
+pub fn Entry.identity(self) -> Identity { Identity { identifiers: @identifiers, parts: @parts } }
 
 const citation_names: List<Text> = [
   "element-citation", "mixed-citation", "nlm-citation", "citation",
@@ -63,9 +67,10 @@ pub fn read(article: Document, ref: Size, label: Label) -> Entry {
   var page_starts = Set.of(wording.words().filter_map(start_of_span))
   if fields.get("fpage")?.to_int() is some(page) { page_starts.add(page) }
   chapter = fields.get("chapter-title") else fields.get("part-title") else ""
-  parts = article.children(ref).map(child => article.elements[child].name)
+  children = article.children(ref).map(child => article.elements[child].name)
   Entry {
     identifiers: by_scheme(found),
+    parts: parts.named_in(article.text_of(ref)),
     wording: simplify(wording),
     addresses: addresses.join(" "),
     title: fields.get("article-title") else chapter,
@@ -76,7 +81,7 @@ pub fn read(article: Document, ref: Size, label: Label) -> Entry {
     issue: fields.get("issue") else "",
     first_page: fields.get("fpage") else fields.get("elocation-id") else "",
     page_starts,
-    is_compound: parts.count(name => citation_names.has(name) or name == "note") > 1,
+    is_compound: children.count(name => citation_names.has(name) or name == "note") > 1,
   }
 }
 

@@ -11,8 +11,16 @@ test "identifiers differ if they disagree, or have nothing in common" {
 }
 
 test "an entry with no identifier can't join two that differ" {
-  var works = Works([ids("a", ""), ids("", ""), ids("b", "")])
+  all = [ids("a", ""), ids("", ""), ids("b", "")]
+  var works = Works(all.map(identifiers => Identity { identifiers, parts: [] }))
   expect works.merge([0, 1])
   expect not works.merge([1, 2])
   expect works.work_of == [0, 0, 2]
+}
+
+test "nor can one that names no part" {
+  all: List<List<Text>> = [["1"], [], ["2"]]
+  var works = Works(all.map(parts => Identity { identifiers: ids("a", ""), parts }))
+  expect works.merge([0, 1])
+  expect not works.merge([1, 2])
 }
