@@ -1,3 +1,6 @@
+import ./renumber
+import ./samples
+
 // Returns the position of the entry that's kept for each, and then the notes.
 fn merged(bodies: [Text]) -> Text {
   var list = ""
@@ -239,4 +242,31 @@ test "entries with one DOI are merged just if they name no different parts" (
 
   outcome = merged(all.map(each => each.entry(markup)))
   expect outcome.starts_with(expected.join(" ")) and notes.all(note => outcome.contains(note))
+}
+
+// Returns the report on an article that has to be written as it is.
+fn report_on_unchanged(paragraph: Str, texts: [Text]) -> Text {
+  article = samples.article_of(["<p>{paragraph}</p>"] + samples.entry_lines(texts))
+  corrected = renumber.correct(article)
+  expect corrected.file.utf8() == article[..]
+  report.format(corrected.notes)
+}
+
+test "two PubMed pages keep their entries apart, as two parts do" {
+  beams = "Eng Struct 2019. doi:10.1016/j.es.2019.01.002"
+  screws = "Kim S. Fatigue of bone screws. J Biomech 2015. doi:10.1016/j.jb.2015.03.004"
+  texts: List<Text> = [
+    "Lee J. Shear of deep beams. Part I: tests. {beams}",
+    "Lee J. Shear of deep beams. Part II: model. {beams}",
+    "{screws} https://pubmed.ncbi.nlm.nih.gov/1234567/",
+    "{screws} https://pubmed.ncbi.nlm.nih.gov/7654321/",
+  ]
+
+  paragraph = "See @r1:[1]@, then @r2:[2]@, then @r3:[3]@, then @r4:[4]@."
+  expect report_on_unchanged(paragraph, texts) == """
+    Left as it was, so check by hand:
+      line 5: reference 2 looks like reference 1, but their details differ
+      line 7: reference 4 looks like reference 3, but their identifiers differ
+
+    """
 }

@@ -1,15 +1,10 @@
 // Displaying an equation mentions it. These tests put displays and links in all sorts of orders.
 import ./renumber
 import ./report
-import ./samples
+import ./samples { article_of }
 
 fn display(id: Str, label: Str) -> Text {
   "<disp-formula id=\"{id}\"><label>({label})</label><tex-math>x</tex-math></disp-formula>"
-}
-
-// The first of these lines is the article's second.
-fn article_of(lines: [Text]) -> Text {
-  samples.with_links("<article><body>\n{lines.join("\n")}\n</body></article>\n")
 }
 
 // Checks the article that's written, and returns the report.

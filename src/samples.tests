@@ -55,3 +55,17 @@ pub fn source(paragraph: Str, rest: Str) -> Text {
 }
 
 pub fn article(paragraph: Str, rest: Str) -> Document { document.read(source(paragraph, rest)) }
+
+// The first of these lines is the article's second.
+pub fn article_of(lines: [Text]) -> Text {
+  with_links("<article><body>\n{lines.join("\n")}\n</body></article>\n")
+}
+
+// A reference list with a line for each entry.
+pub fn entry_lines(texts: [Text]) -> List<Text> {
+  entries = List.filled_by(texts.size, at => {
+    "<ref id=\"r{at + 1}\"><label>{at + 1}</label><mixed-citation>{texts[at]}</mixed-citation></ref>"
+  })
+
+  ["<ref-list>"] + entries + ["</ref-list>"]
+}
