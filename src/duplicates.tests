@@ -270,3 +270,50 @@ test "two PubMed pages keep their entries apart, as two parts do" {
 
     """
 }
+
+// Two works differ at the `#`.
+table Page   | scheme: Str | id: Str            | address: Str {
+  pubmed     | "pmid"      | "123456#"          | "pubmed.ncbi.nlm.nih.gov/123456#/"
+  old_pubmed | "pmid"      | "123456#"          | "www.ncbi.nlm.nih.gov/pubmed/123456#?dopt=A"
+  pmc        | "pmcid"     | "PMC345#"          | "pmc.ncbi.nlm.nih.gov/articles/PMC345#"
+  old_pmc    | "pmcid"     | "345#"             | "www.ncbi.nlm.nih.gov/pmc/articles/PMC345#/pdf/1"
+  arxiv      | "arxiv"     | "2110.0123#"       | "arxiv.org/abs/2110.0123#/"
+  arxiv_pdf  | "arxiv"     | "2101.0123#v2"     | "arXiv.org/pdf/2101.0123#v2.pdf"
+  old_arxiv  | "arxiv"     | "cond-mat/010253#" | "arxiv.org/abs/cond-mat/010253#"
+}
+
+table Giving | text: Str {
+  named      | "SCHEME: ID."
+  tagged     | `<pub-id pub-id-type="SCHEME">ID</pub-id>`
+  typed      | "https://ADDRESS."
+  bare       | "(ADDRESS)"
+  captioned  | "SCHEME: http://ADDRESS"
+  both       | "SCHEME:ID, &lt;https://ADDRESS&gt;"
+  uri        | "<uri>https://ADDRESS</uri>"
+  linked     | `<ext-link href="https://ADDRESS">Online</ext-link>`
+  typed_link | `<ext-link ext-link-type="SCHEME" href="https://ADDRESS">ID</ext-link>`
+  in_tag     | `<pub-id pub-id-type="SCHEME">https://ADDRESS</pub-id>`
+}
+
+fn Page.given(self, giving: Giving, digit: Few) -> Text {
+  text = giving.text.replace("SCHEME", @scheme).replace("ID", @id).replace("ADDRESS", @address)
+  text.replace("#", "{digit}")
+}
+
+test "entries are one work just if their pages are, however each gives its page" (
+  page: Page,
+  one: Giving,
+  other: Giving,
+  digit: Few,
+  has_doi: Bool,
+) {
+  start = lee + if has_doi { "doi:10.1016/es19 " } else { "" }
+  texts = [start + page.given(one, 0), start + page.given(other, digit)]
+  if digit == 0 {
+    notes = renumber.correct(samples.article_of(samples.entry_lines(texts))).notes
+    expect notes.any(note => note.topic == :merged)
+  } else {
+    expect merged(texts).starts_with("1 2")
+    expect not has_doi or merged(texts).ends_with("but their identifiers differ")
+  }
+}
