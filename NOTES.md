@@ -4,9 +4,8 @@
 1. Should a range that's only likely be refused? "From Eq. (2) to Eq. (5)" and "Figs. 2 up to 5" have their ends renumbered, and are reported. "Between Figs. 2 and 5", "[2:5]" and most other languages' words, as in "Figuras 2 a 5", are two items with no report. If a range was meant, its middle is lost. Refusing would also stop "the difference between Figs. 2 and 5".
 2. Should a dash that may be no range be refused? "Eq. (2) − Eq. (5)" and "Fig. 2-4 specimens" are written out as ranges, though one may be a subtraction and the other prose. "Eurocode 2-[4]" and "Table 2–Fig. 4" are refused, though they're prose.
 3. Should a label that isn't plain, such as "Fig. 2 Test rig", "(2.a)" or "2*", stop the run? It's left alone and reported, so another item may get its number.
-4. Should two entries with one DOI and alike words be merged, if no author, issue or page tells them apart? They are, and the report says so, though they may be Part I and Part II with one DOI pasted twice. Links to different PubMed or arXiv pages don't keep them apart. The alternative is to merge only equal titles, and leave more to do by hand.
-5. Should a link whose number disagrees with its target be reported? It's corrected with no note, so "ACI 318" with only the 318 linked becomes "ACI 1".
-6. Should more typed numbers be reported? Those in "substituting (3) into (4)", in "tests³" with a raised character, and at the start of the entry "3 Lee" aren't, and go stale. Reporting the first kind would also list every "step (3)".
+4. Should a link whose number disagrees with its target be reported? It's corrected with no note, so "ACI 318" with only the 318 linked becomes "ACI 1".
+5. Should more typed numbers be reported? Those in "substituting (3) into (4)", in "tests³" with a raised character, and at the start of the entry "3 Lee" aren't, and go stale. Reporting the first kind would also list every "step (3)".
 
 ## Rules that must always hold
 1. Every citation refers to the same works afterward, including those in the middle of a range. If those can't be known for sure, nothing is written.
@@ -48,6 +47,7 @@
 - Entries are one work if they share a DOI, a PubMed or PMC id or an arXiv id, and half the words of their titles, or of their text if one has no title. An ISBN isn't enough.
 - So are entries with the same wording and a year or a title, and those with the same title, first author, year, volume and first page. "Ibid." never is.
 - Neither rule merges entries whose first authors, issues or first pages clash, as with two papers that give the DOI of their proceedings. Only a shared identifier with the same tagged title outweighs that.
+- The address of a PubMed, PMC or arXiv page, typed or linked, counts as that identifier. That of a search doesn't, and nor does one through a library's proxy. "PMC12" is "12", and an arXiv id's version is part of it.
 - A stand-in such as "N/A", the year in "arXiv 2019" or the issue in "10.5/6" merges nothing. A link that shows one DOI and leads to another counts as having both.
 - A word with a digit just after a DOI is read as more of it, unless it's another identifier, an address, or a year in parentheses or after a full stop, or it follows a comma or a semicolon. So a DOI that a line break or the end of a link has split is read whole, and now and then a duplicate is missed.
 - Entries that each have identifiers, and share none, stay apart, even if one has only a DOI and the other only a PubMed id.

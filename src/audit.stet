@@ -1,5 +1,6 @@
 // Reads the corrected article afresh, and compares it with the original before it may be saved.
 // This catches markup so unusual that the edits don't mean what they should.
+import unicode
 import ./document { Document }
 import ./items
 import ./notation { Kind }
@@ -121,7 +122,7 @@ fn check_merges(original: Reading) {
   }
 }
 
-// By scheme, the letters and digits after each identifier's last slash, since a DOI may be a URL.
+// By scheme, the letters and digits that end each identifier, since it may be written as a URL.
 fn tagged_identifiers(article: Document, entry: Size) -> Map<Text, Set<List<u8>>> {
   var found = Map<Text, Set<List<u8>>>()
   for index in entry..article.elements[entry].end {
@@ -130,12 +131,21 @@ fn tagged_identifiers(article: Document, entry: Size) -> Map<Text, Set<List<u8>>
     text = article.text_of(index)
     if element.name != "pub-id" or scheme == "other" or text.is_empty() { continue }
     decoded = (text.percent_decode() else text).lower_ascii()
-    end = decoded.cut_last('/').1 else decoded
+    end = if scheme is "pmid" | "pmcid" | "arxiv" {
+      from_number = unicode.split_prefix_where(decoded, c => not c.is_digit()).1
+      from_number.cut_in(address_signs).0.trim_end_chars(letters_and_stops)
+    } else {
+      decoded.cut_last('/').1 else decoded
+    }
+
     found.get_or_insert(scheme, Set()).add(end.bytes.filter(b => b.is_digit() or b.is_letter()))
   }
 
   found
 }
+
+const address_signs = ascii_set("/?#")
+const letters_and_stops = ascii_set_where(c => c is 'a'..='z' | '.')
 
 // All that renumbering mustn't change. An item is known by its id and its words.
 data Outline {

@@ -60,10 +60,10 @@ test "a wrong order is caught, whatever the numbering says" {
   expect order_verdict("@e2:(1)@", samples.equations("2 1")) == "passed"
 }
 
-// Audits an article in which three entries with these DOIs were merged, rightly or not.
-fn merge_verdict(dois: [Text]) -> Text {
-  entries = dois.map(
-    doi => "<ref id=\"r\"><label>1</label><pub-id pub-id-type=\"doi\">{doi}</pub-id></ref>"
+// Audits an article in which three entries with these identifiers were merged, rightly or not.
+fn merge_verdict(values: [Text], scheme: Str = "doi") -> Text {
+  entries = values.map(
+    value => "<ref id=\"r\"><label>1</label><pub-id pub-id-type=\"{scheme}\">{value}</pub-id></ref>"
   )
   var original = read_unmerged("", entries.join(""))
   original.catalog.merge_entries([0, 0, 0])
@@ -74,4 +74,11 @@ fn merge_verdict(dois: [Text]) -> Text {
 test "a wrong merge is caught, whatever the merging says" {
   expect merge_verdict(["doi:10.1/A1.", "", "https://doi.org/10.1%2Fa1"]) == "passed"
   expect merge_verdict(["", "10.1/a1", "10.1/a2"]).ends_with("whose identifiers differ")
+}
+
+test "so is one of two pages, whose addresses may end alike" {
+  site = "https://pmc.ncbi.nlm.nih.gov/articles"
+  expect merge_verdict(["PMC12", "12", "{site}/PMC12/pdf/"], "pmcid") == "passed"
+  expect merge_verdict(["", "{site}/PMC12/", "{site}/PMC13/"], "pmcid").ends_with("differ")
+  expect merge_verdict(["", "2101.01234v1", "2101.01234v2"], "arxiv").ends_with("differ")
 }

@@ -3,6 +3,7 @@ import unicode
 import ./document { Document, Element }
 import ./items { Label }
 import ./notation
+import ./pages
 import ./parts
 import ./works { Identifiers, Identity }
 
@@ -31,12 +32,14 @@ const citation_names: List<Text> = [
 
 pub fn read(article: Document, ref: Size, label: Label) -> Entry {
   entry = article.elements[ref]
-  var found = List<(Text, Text)>(), addresses = List<Text>(), fields = Map<Text, Text>()
+  whole = article.text_of(ref)
+  var found = pages.named_in(whole), addresses = List<Text>(), fields = Map<Text, Text>()
   var wording = ""
   var read_to = if label is :printed(numeral) { numeral.end } else { entry.first_word }
   for index in ref + 1..entry.end {
     element = article.elements[index]
     text = article.text_of(index)
+    found.append(pages.named_in(element.attribute("href") else ""))
     if identifier_in(element, text) is some(identifier) {
       found.push(identifier)
 
@@ -55,7 +58,7 @@ pub fn read(article: Document, ref: Size, label: Label) -> Entry {
         wording.add(article.text_between(read_to, element.first_word) + " ")
         read_to = end
       }
-    } else if element.attribute("href") is some(address) {
+    } else if element.attribute("href") is some(address) and not is_page(address) {
       addresses.push(address)
     }
 
@@ -70,7 +73,7 @@ pub fn read(article: Document, ref: Size, label: Label) -> Entry {
   children = article.children(ref).map(child => article.elements[child].name)
   Entry {
     identifiers: by_scheme(found),
-    parts: parts.named_in(article.text_of(ref)),
+    parts: parts.named_in(whole),
     wording: simplify(wording),
     addresses: addresses.join(" "),
     title: fields.get("article-title") else chapter,
@@ -100,6 +103,12 @@ fn identifier_in(element: Element, text: Str) -> (Text, Text)? {
   }
 
   value = if is_link or text.is_empty() { address } else { text }
+  if is_page(value) {
+    // A link that says more than its address does may be the title, which the wording needs.
+    is_bare = value.lower_ascii().contains(text.lower_ascii())
+    return if is_bare { pages.named_in(value)[0] } else { none }
+  }
+
   if (is_link or scheme is "doi" | "other") and doi_in(value) is some(doi) { return ("doi", doi) }
   if value.is_empty() or (is_link and scheme is not "doi" | "pmid" | "pmcid" | "arxiv") {
     return none
@@ -109,6 +118,11 @@ fn identifier_in(element: Element, text: Str) -> (Text, Text)? {
     scheme,
     if scheme == "isbn" { value.replace("-", "").replace(" ", "") } else { value.lower_ascii() },
   )
+}
+
+// The end of an arXiv address may look like a DOI, and a real DOI may run into an address.
+fn is_page(text: Str) -> Bool {
+  pages.is_named_in(text) and not pages.is_named_in(doi_in(text) else "")
 }
 
 // A link that a word processor made may end before its DOI does. Positions count words.
@@ -178,6 +192,7 @@ fn without_typed_identifiers(text: Str, edit found: List<(Text, Text)>) -> Text 
   for at, next in words {
     word = pending + next
     pending = ""
+    if is_page(word) { continue }
     scheme = simplify(word.cut(':').0)
     value = (word.cut_last(':').1 else "").trim_end_chars(sentence_punctuation)
     if doi_in(word) is some(doi) {
@@ -206,8 +221,10 @@ fn may_continue_doi(doi: Str, next: Str) -> Bool {
   awaits_page = doi.cut_last(':').1?.to_int() is not none
   is_date =
     is_year(simplify(next)) and (doi.ends_with(".") or (next.starts_with("(") and not awaits_page))
-  is_another =
-    doi_in(next) is not none or typed_schemes.has(simplify(next.cut(':').0)) or next.contains("//")
+  is_another = doi_in(next) is not none
+    or typed_schemes.has(simplify(next.cut(':').0))
+    or next.contains("//")
+    or is_page(next)
   is_parted = [",", ";"].any(sign => doi.ends_with(sign) or next.starts_with(sign))
   next.bytes.any(b => b.is_digit()) and not is_date and not is_another and not is_parted
 }
@@ -221,8 +238,20 @@ fn is_cut_short(doi: Str) -> Bool {
 // Several values in one scheme count as one, so they only match all together.
 fn by_scheme(found: [(Text, Text)]) -> Identifiers {
   var values = Map<Text, List<Text>>()
-  for (scheme, value) in found.sorted() { values.get_or_insert(scheme, []).push_unique(value) }
+  for (scheme, value) in found.map(((scheme, value)) => in_one_spelling(scheme, value)).sorted() {
+    values.get_or_insert(scheme, []).push_unique(value)
+  }
+
   Map.of_pairs(values.map((scheme, all) => (scheme, all.join(" "))))
+}
+
+// An identifier has to match its page's address, whether it's tagged or typed.
+fn in_one_spelling(scheme: Str, value: Str) -> (Text, Text) {
+  match scheme {
+    "pmc" | "pmcid" => ("pmcid", value.trim_prefix("pmc"))
+    "arxiv" => (scheme, value.trim_prefix("arxiv:").replace("-", ""))
+    else => (scheme, value)
+  }
 }
 
 fn simplify(text: Str) -> Text {
