@@ -38,3 +38,66 @@ test "such a label is only reported if its number stays where it was" {
 
     """
 }
+
+table Family | id: Str | element: Str   | caption: Str {
+  reference  | "r"     | "ref"          | "Ref."
+  figure     | "f"     | "fig"          | "Fig."
+  equation   | "e"     | "disp-formula" | "Eq."
+}
+
+// `#` is the number, and `&` the caption.
+table Spelling | label: Str          | is_in_series: Bool {
+  titled       | "& # Test rig"      | true
+  dotted       | "(#.a)"             | true
+  starred      | "#*"                | true
+  bulleted     | "••#"               | true
+  spaced       | "& # (a)"           | true
+  hyphened     | "&-#"               | true
+  footnoted    | "#<sup>1</sup>"     | true
+  cut          | "0<!-- -->#"        | true
+  listed       | "(9, #)"            | true
+  appendix     | "A#"                | false
+  sectioned    | "(#.3)"             | false
+  chaptered    | "& #-3"             | false
+  scheme       | "Scheme #"          | false
+  supplement   | "Supplementary & #" | false
+}
+
+type Place = alone | in_group | in_sub_article
+type Number = Int where 1 <= it <= 4
+
+// The items are cited in the file's order, so their positions are their new numbers.
+test "the run is refused just if an item would newly share a number with a label of its series" (
+  family: Family,
+  old_numbers: List<Number>,
+  spelling: Spelling,
+  shown: Number,
+  place: Place,
+) {
+  (element, count) = (family.element, old_numbers.size)
+  label = spelling.label.replace("#", "{shown}").replace("&", family.caption)
+  odd = "<{element}><label>{label}</label></{element}>"
+  var paragraph = "", rest = "", olds = old_numbers.map(number => Int(number))
+  for at, number in old_numbers {
+    paragraph.add("See @{family.id}{at}:{number}@. ")
+    rest.add("<{element} id=\"{family.id}{at}\"><label>{number}</label></{element}>")
+  }
+
+  if place == :in_group and family != :reference {
+    olds.push(shown % 4 + 1)
+    rest.add("<{element}-group><label>{olds[count]}</label>{odd}</{element}-group>")
+  } else {
+    rest.add(if place == :in_sub_article { "<sub-article>{odd}</sub-article>" } else { odd })
+  }
+
+  numbers: List<Int> = if spelling == :listed { [9, shown] } else { [shown] }
+  counts = spelling.is_in_series and place != :in_sub_article
+  is_taken = counts and numbers.any(number => number <= olds.size and olds[number - 1] != number)
+  corrected = renumber.correct(samples.source(paragraph, rest)) catch renumber.Refused(refused) {
+    expect is_taken and refused.problems[0].text.starts_with("the label \"")
+    return
+  }
+
+  expect not is_taken
+  expect not counts or corrected.notes.any(note => note.text.contains("isn't a plain"))
+}
