@@ -3,9 +3,8 @@
 ## Open questions
 1. Should a range that's only likely be refused? "From Eq. (2) to Eq. (5)" and "Figs. 2 up to 5" have their ends renumbered, and are reported. "Between Figs. 2 and 5", "[2:5]" and most other languages' words, as in "Figuras 2 a 5", are two items with no report. If a range was meant, its middle is lost. Refusing would also stop "the difference between Figs. 2 and 5".
 2. Should a dash that may be no range be refused? "Eq. (2) − Eq. (5)" and "Fig. 2-4 specimens" are written out as ranges, though one may be a subtraction and the other prose. "Eurocode 2-[4]" and "Table 2–Fig. 4" are refused, though they're prose.
-3. Should a label that isn't plain, such as "Fig. 2 Test rig", "(2.a)" or "2*", stop the run? It's left alone and reported, so another item may get its number.
-4. Should a link whose number disagrees with its target be reported? It's corrected with no note, so "ACI 318" with only the 318 linked becomes "ACI 1".
-5. Should more typed numbers be reported? Those in "substituting (3) into (4)", in "tests³" with a raised character, and at the start of the entry "3 Lee" aren't, and go stale. Reporting the first kind would also list every "step (3)".
+3. Should a link whose number disagrees with its target be reported? It's corrected with no note, so "ACI 318" with only the 318 linked becomes "ACI 1".
+4. Should more typed numbers be reported? Those in "substituting (3) into (4)", in "tests³" with a raised character, and at the start of the entry "3 Lee" aren't, and go stale. Reporting the first kind would also list every "step (3)".
 
 ## Rules that must always hold
 1. Every citation refers to the same works afterward, including those in the middle of a range. If those can't be known for sure, nothing is written.
@@ -15,6 +14,7 @@
 5. I'm told of every item that I don't cite, and of typed numbers that look like references but link to nothing.
 6. My original file is never changed, and I never get half an article.
 7. If my equations are displayed as (1), (2), (3) and so on, and no link points ahead past another equation, none changes its number.
+8. No item is given a number that a label left alone in the same series still shows, unless it had that number before.
 
 ## Other rules
 ### Numbering
@@ -24,7 +24,8 @@
 - The run is refused if an entry that leans on the one before it, as "Ibid.", "Idem" and "———." do, would come to follow another.
 - Figures or equations labeled 3a and 3b keep their letters and share a number, and are first mentioned when any of them is. A reference labeled 12a gets a number to itself.
 - A figure that repeats a number shares its new one if it says "continued", or is another version or language of the same figure. Any other repeat is a separate item.
-- A label of another series, such as "Figure A1", "(2.3)" or "Scheme 1", is left alone and reported. Tables, and the items in a sub-article, are left alone.
+- A label of another series, such as "Figure A1", "(2.3)", "Fig. 2-3" or "Scheme 1", is left alone and reported. Any word before the number makes another series, but for its kind's own, such as "Fig.", and "No.". Tables, and the items in a sub-article, are left alone.
+- A label that has a number but isn't plain, such as "Fig. 2 Test rig", "(2.a)" or "2*", is left alone and reported too, even on a part of a group. The run is refused if its number would go to an item of its kind whose own label, or whose duplicate's, didn't have it.
 - An item with no label gets one if a link prints a number for it, or if it's in a numbered reference list, but not just for being displayed. If no item of its kind has a label, the old numbers are the positions. A list that has no labels and is cited only by name is left alone, duplicates and all.
 - A caption that begins "Figure 4. Setup" holds its figure's label, unless that's a link or runs on, as in "Figure 4 after the test".
 - `?`, `X` and `XX` in a label or a link stand for a number that's yet to be given.

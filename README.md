@@ -23,7 +23,7 @@ Typed numbers are never changed unless they end a linked range, so go through th
 | Exit code | Meaning |
 |-|-|
 | 0 | The article was written. |
-| 1 | Nothing was written. The file isn't a well-formed article, or the works in some citation can't be known for sure, as when a range runs backward. The message says what to repair. |
+| 1 | Nothing was written. The file isn't a well-formed article, or the works in some citation can't be known for sure, as when a range runs backward, or an item would get the number in a label such as "Fig. 2 Test rig". The message says what to repair. |
 | 2 | The command line is wrong, or reading or writing failed. |
 
 [NOTES.md](NOTES.md) has the rules for unusual cases, and the open questions.
@@ -34,6 +34,7 @@ The proofs start from the article as it's been read: its items and their labels,
 **Proved, for every input:**
 - Entries with different identifiers, or that name different parts, are never merged, even by way of a third entry. Reading an entry's identifiers and parts, and deciding that two entries are one work, are only tested.
 - References, figures and equations are each numbered from one without gaps. Two items share a number just if they were merged, or grouped as (3a) and (3b) are, and none are grouped whose old numbers differ. Deciding what to group is only tested.
+- No item gets a number that a label which is left alone still shows, unless its own label or its duplicate's had it. Finding those labels, and which numbers of the same series they show, is only tested.
 - A reference or a figure gets a lower number than any that's first cited later, or never. All that a citation refers to counts, except in the bibliography or inside the item itself, or another part of the same figure. The order among uncited items is only tested.
 - An equation gets a lower number than any that is neither displayed nor cited until after its display, or after a citation of it. The order of equations that one citation is first to mention is only tested.
 - When a range's middle goes by the labels, it has every item whose old number is between the printed ends, and none from outside them. Only a part or a continuation of a figure or an equation is left out, and then the whole stands for it. For references, that covers 2a and 2b beside an end too, but for figures and equations those are only tested. So is a middle that comes from a link's own targets, and putting the middle into its citation.

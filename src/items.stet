@@ -24,9 +24,18 @@ pub data Item {
 // What would be an item if it had a plain label. `number` is the one that its label begins with.
 data Stray { kind: Kind, element: Size, number: Int? }
 
+// An element whose label isn't plain, and the numbers of its kind's own series that the label
+// shows.
+pub data OddLabel { kind: Kind, element: Size, numbers: List<Int> }
+
+pub fn OddLabel.complaint(self, article: Document) -> Text {
+  "the label \"{label_text(article, @element)}\" isn't a plain {@kind.name} number"
+}
+
 pub type Catalog {
   pub readonly items: List<Item> = [],
   pub readonly elements_by_id: Map<Text, List<Size>> = Map(),
+  pub readonly odd_labels: List<OddLabel> = [],
   item_at: Map<Size, Size> = Map(),  // by element
   strays: List<Stray> = [],
 }
@@ -186,16 +195,21 @@ fn Catalog.add_kind(edit self, article: Document, candidates: [Candidate], edit 
     is_in_group = kind_named(article.elements[holder].name) == kind
     parent = if is_in_group { @item_at.get(holder) } else { none }
     label = found else {
-      if parent is none {
-        text = "the label \"{label_text(article, element)}\" isn't a plain {kind.name} number"
-        notes.push(report.note(article, :doubtful, article.elements[element].open_tag, text))
-        if not has_series_letter(label_text(article, element)) {
-          @strays.push(Stray {
-            kind,
-            element,
-            number: opening_numeral(article, element, kind)?.value,
-          })
-        }
+      odd = OddLabel { kind, element, numbers: numbers_shown(article, element, kind) }
+
+      // A group's part may be labeled by a letter alone.
+      if parent is none or not odd.numbers.is_empty() {
+        place = article.elements[element].open_tag
+        notes.push(report.note(article, :doubtful, place, odd.complaint(article)))
+        @odd_labels.push(odd)
+      }
+
+      if parent is none and not has_series_letter(label_text(article, element)) {
+        @strays.push(Stray {
+          kind,
+          element,
+          number: opening_numeral(article, element, kind)?.value,
+        })
       }
 
       continue
@@ -282,10 +296,40 @@ fn says_continued(text: Str) -> Bool {
     or lower.contains("(cont.)")
 }
 
+fn odd_label_element(article: Document, element: Size) -> Size {
+  label_element(article, element) else panic("only a label can be of another series")
+}
+
 fn label_text(article: Document, element: Size) -> Text {
-  article.text_of(
-    label_element(article, element) else panic("only a label can be of another series")
-  )
+  article.text_of(odd_label_element(article, element))
+}
+
+// The 2 of "Fig. 2 Test rig", or both of "(2, 3)". "A1", "(2.3)" and "Scheme 1" have none.
+fn numbers_shown(article: Document, element: Size, kind: Kind) -> List<Int> {
+  (words, label) = (article.words, article.elements[odd_label_element(article, element)])
+  at = words[label.first_word..label.end_word].find_where(word => word.kind == :digits)
+    else return []
+  start = label.first_word + at
+  lead = article.text_between(label.first_word, start).lower_ascii()
+  is_own_series = unicode
+    .split_where(lead, c => not unicode.is_letter(c))
+    .all(word => word is "" | "no" or notation.caption_named(word) == kind)
+
+  end = notation.end_of_digits(words, start)
+  is_dash = words[end].text is "-" | "‐" | "‑" | "–"
+  is_by_section = (words[end].text == "."
+      or (is_dash and not notation.lead_of(words, start).is_plural))
+    and words[end + 1].kind == :digits
+  if not is_own_series or is_by_section { return [] }
+
+  var numbers: List<Int> = [article.text_between(start, end).to_int() else return []]
+  var numeral = notation.numeral_at(words, start) else return numbers
+  while notation.joint_after(words, numeral, kind) is some(joint) {
+    numeral = joint.next
+    numbers.push(numeral.value else break)
+  }
+
+  numbers
 }
 
 // As in "Figure S2" and "(A.2)".

@@ -1,5 +1,4 @@
 import ./renumber
-import ./report
 import ./samples { article_of }
 
 test "a figure isn't given the number that a label which isn't plain still shows" {

@@ -35,7 +35,7 @@ pub data Joint {
 
 pub fn Joint.may_be_range(self) -> Bool { @connector is not :comma | :conjunction }
 
-table caption_named(word: Str) -> Kind? {
+pub table caption_named(word: Str) -> Kind? {
   "ref" or "refs" or "reference" or "references" => :reference
   "fig" or "figs" or "figure" or "figures" or "figura" or "figuras" => :figure
   "abb" or "abbildung" => :figure
@@ -97,6 +97,13 @@ pub fn numeral_at(words: [Word], at: Size) -> Numeral? {
 
 pub fn is_more_of(number: Word, other: Word) -> Bool {
   other.kind == :digits and other.xref == number.xref and other.is_raised == number.is_raised
+}
+
+// The end of a number that markup may have cut into several words.
+pub fn end_of_digits(words: [Word], start: Size) -> Size {
+  var end: Size = start + 1
+  while is_more_of(words[start], words[end]) { end += 1 }
+  end
 }
 
 pub fn is_year(numeral: Numeral) -> Bool { numeral.value is some(n) and 1500 <= n <= 2100 }

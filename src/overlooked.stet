@@ -97,8 +97,7 @@ fn typed_end(article: Document, start: Size) -> End? {
     return End { start, end: numeral.end, value: numeral.value, item: none }
   }
 
-  var end: Size = start + 1
-  while notation.is_more_of(article.words[start], article.words[end]) { end += 1 }
+  end = notation.end_of_digits(article.words, start)
   if end == start + 1 or notation.is_more_of(article.words[start], article.words[start - 1]) {
     return none
   }

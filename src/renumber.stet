@@ -5,6 +5,7 @@ import ./document { Document }
 import ./duplicates
 import ./etree { Etree }
 import ./items
+import ./labels
 import ./numbering
 import ./reading { Reading }
 import ./report { Note }
@@ -34,6 +35,13 @@ pub fn correct(file: [u8]) -> Corrected {
     }
   }
 
+  // No item newly shares its number with a label that's left alone.
+  claim if succeeds {
+    any audit.check(original, _) returned _ {
+      labels.have_no_clash(original.catalog, original.numbers)
+    }
+  }
+
   // The notes end with one for each item that nothing cites.
   claim if succeeds {
     any audit.check(original, _) returned _ { result.notes.ends_with(uncited_notes(original)) }
@@ -57,6 +65,8 @@ fn understand(take article: Document) -> Understood {
   claim reading.follows_first_mention(
     result.original.catalog, result.original.linked, result.original.numbers,
   )
+  claim labels.have_no_clash(result.original.catalog, result.original.numbers)
+    or any note in result.notes { note.topic == :problem }
 
   var notes = List<Note>()
   var catalog = items.find(article, edit notes)
@@ -66,6 +76,9 @@ fn understand(take article: Document) -> Understood {
   // The order isn't known if a citation has been refused.
   if not notes.any(note => note.topic == :problem) {
     notes.append(bibliography.find_stranded(original.article, original.catalog, original.numbers))
+    clashes = labels.find_clashes(original.article, original.catalog, original.numbers)
+    notes.extend(clashes)
+    prove clashes.is_empty() or notes[notes.size - 1].topic == :problem
   }
 
   Understood { original, notes }
