@@ -23,3 +23,78 @@ test "a link whose number isn't its target's is listed, unless it's a placeholde
 
     """
 }
+
+// The report's lines under a heading, without their line numbers.
+fn listed(heading: Str, paragraph: Str, rest: Str) -> List<Text> {
+  printed = report.format(renumber.correct(samples.source(paragraph, rest)).notes)
+  section = printed.cut_text("{heading}, so check by hand:\n").1 else return []
+  lines = section.lines()
+  end = lines.find_where(line => not line.starts_with(" ")) else lines.size
+  lines[..end].map(line => copy line.trim_prefix("  line 1: "))
+}
+
+const five = "1 2 3 4 5"
+
+fn five_of_each() -> Text {
+  samples.references(five) + samples.figures(five) + samples.equations(five)
+}
+
+table Family | id: Str | caption: Str {
+  reference  | "r"     | "Ref."
+  figure     | "f"     | "Fig."
+  equation   | "e"     | "Eq."
+}
+
+// `#` is the number that's shown, `%` the target and `&` the caption.
+table Dress | text: Str {
+  bare      | "ACI @%:#@"
+  captioned | "@%:& #@"
+  square    | "[@%:#@]"
+  round     | "@%:(#)@"
+  raised    | "@%:<sup>#</sup>@"
+  panel     | "@%:& #b@"
+}
+
+type Number = Int where 1 <= it <= 5
+data Cite { target: Number, shown: Number?, dress: Dress }
+
+test "just the links whose numbers aren't their targets' are listed, with the new numbers" (
+  family: Family,
+  cites: List<Cite>,
+) {
+  var paragraph = "", order = List<Int>(), expected = List<Text>()
+  for Cite { target, shown, dress } in cites {
+    number = if shown is some(n) { "{n}" } else { "?" }
+    link = dress.text.replace("%", "{family.id}{target}").replace("&", family.caption)
+    paragraph.add("See {link.replace("#", number)} too. ")
+    order.push_unique(target)
+    if shown is not none and shown != target {
+      now = 1 + (order.find(target) else panic("it was just added"))
+      expected.push(
+        "a link showed {number}, but points to {family.name} {target}, and now shows {now}"
+      )
+    }
+  }
+
+  expect listed("Changed", paragraph, five_of_each()) == expected
+}
+
+// A number may be cut by markup, be of another series, or be hidden in a range.
+test "the author is told of a wrong number, even one that can't be read" (family: Family) {
+  link: Text = each(
+    "@%2:0<!-- -->3@",
+    "@%2:[<bold>1</bold>3]@",
+    "@%2:& 3.1@",
+    "@%2:& S3@",
+    "@%2:99999999999999999993@",
+    "@%1 %2:1, 3@",
+    "@%4 %2 %5:3–5@",
+    "@%1 %2 %3 %4:2–5@",
+    "@%1 %4 %3:1–3@",
+  )
+
+  paragraph = link.replace("%", family.id).replace("&", family.caption)
+  told = listed("Changed", paragraph, five_of_each())
+    + listed("Left as it was", paragraph, five_of_each())
+  expect told.any(line => line.contains("link"))
+}
