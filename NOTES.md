@@ -3,8 +3,7 @@
 ## Open questions
 1. Should a range that's only likely be refused? "From Eq. (2) to Eq. (5)" and "Figs. 2 up to 5" have their ends renumbered, and are reported. "Between Figs. 2 and 5", "[2:5]" and most other languages' words, as in "Figuras 2 a 5", are two items with no report. If a range was meant, its middle is lost. Refusing would also stop "the difference between Figs. 2 and 5".
 2. Should a dash that may be no range be refused? "Eq. (2) − Eq. (5)" and "Fig. 2-4 specimens" are written out as ranges, though one may be a subtraction and the other prose. "Eurocode 2-[4]" and "Table 2–Fig. 4" are refused, though they're prose.
-3. Should a link whose number disagrees with its target be reported? It's corrected with no note, so "ACI 318" with only the 318 linked becomes "ACI 1".
-4. Should more typed numbers be reported? Those in "substituting (3) into (4)", in "tests³" with a raised character, and at the start of the entry "3 Lee" aren't, and go stale. Reporting the first kind would also list every "step (3)".
+3. Should more typed numbers be reported? Those in "substituting (3) into (4)", in "tests³" with a raised character, and at the start of the entry "3 Lee" aren't, and go stale. Reporting the first kind would also list every "step (3)".
 
 ## Rules that must always hold
 1. Every citation refers to the same works afterward, including those in the middle of a range. If those can't be known for sure, nothing is written.
@@ -15,6 +14,7 @@
 6. My original file is never changed, and I never get half an article.
 7. If my equations are displayed as (1), (2), (3) and so on, and no link points ahead past another equation, none changes its number.
 8. No item is given a number that a label left alone in the same series still shows, unless it had that number before.
+9. Whenever a link's number disagreed with its target's, I'm told.
 
 ## Other rules
 ### Numbering
@@ -31,7 +31,9 @@
 - `?`, `X` and `XX` in a label or a link stand for a number that's yet to be given.
 
 ### Citations
-- If a link's number disagrees with its target, the target is believed. Names and years in a link are left alone, even those that begin like a number, as "X. Li" and "4-point rig" do. One that holds its target's old number is reported.
+- If a link's number disagrees with its target, the target is believed, and the link is listed under "Changed, so check by hand", once for each such number. A reference's letter counts as part of its number, and a figure's or an equation's doesn't. A placeholder isn't listed, nor is a link whose target had no number.
+- A link whose number can't be read, as in "Fig. S3" or "[3.1]", is left alone, and is reported if its target had a plain one.
+- Names and years in a link are left alone, even those that begin like a number, as "X. Li" and "4-point rig" do. One that holds its target's old number is reported.
 - A range is written out in full, so `[1–3]` becomes `[1, 2, 3]` even if its numbers are still consecutive.
 - A range's middle goes by the old labels, unless its link lists a target for every number. A number in it that no item has is dropped and reported.
 - A dash or "through" makes a range. "To" and a long dash do only after a plural such as "Figs.", or inside one link, superscript or pair of square brackets. Otherwise they're reported.

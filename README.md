@@ -18,7 +18,7 @@ That writes [this article](example/corrected.xml), and prints [this report](exam
     Numbers that link to nothing:
       line 14: "[3]": reference 3 keeps its number
 
-Typed numbers are never changed unless they end a linked range, so go through that list by hand, and any under "Left as it was" too.
+Typed numbers are never changed unless they end a linked range, so go through that list by hand, and any under "Left as it was" too. The last section, "Changed, so check by hand", has the corrections that rest on a guess, such as a link whose number wasn't its target's.
 
 | Exit code | Meaning |
 |-|-|
@@ -40,6 +40,7 @@ The proofs start from the article as it's been read: its items and their labels,
 - When a range's middle goes by the labels, it has every item whose old number is between the printed ends, and none from outside them. Only a part or a continuation of a figure or an equation is left out, and then the whole stands for it. For references, that covers 2a and 2b beside an end too, but for figures and equations those are only tested. So is a middle that comes from a link's own targets, and putting the middle into its citation.
 - Sorting a citation puts its numbers in rising order, with none lost, added or repeated.
 - Making the edits copies every byte that no edit names, and adds only the edits' own texts. Choosing the edits, and moving the entries, are checked below.
+- If a link prints a number that none of its targets had, and that number's target had one, the "Changed" section has a note on that link's line. What the note says is only tested. So is telling of a wrong number that's hidden in a range, is paired with the wrong one of several targets, differs only in its letter, or can't be read.
 - There are as many notes of uncited items as there are items that nothing cites, counting (3a) and (3b) as one, and a run that succeeds prints its notes. What a note says, and the layout, are only tested.
 - Nothing is saved but a corrected article that has passed the check below, against the reading of the file that was given. It's never saved unless the system has said that the output isn't that file.
 

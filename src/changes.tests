@@ -1,5 +1,4 @@
 import ./renumber
-import ./report
 import ./samples { article_of }
 
 test "a link whose number isn't its target's is listed, unless it's a placeholder" {
@@ -97,4 +96,20 @@ test "the author is told of a wrong number, even one that can't be read" (family
   told = listed("Changed", paragraph, five_of_each())
     + listed("Left as it was", paragraph, five_of_each())
   expect told.any(line => line.contains("link"))
+}
+
+test "a number is right if any copy of its work had it, and a reference's letter is part of it" {
+  list =
+    samples.references("1 2 2a 3 ?").replace("Work 1", "Lee 2019").replace("Work 4", "Lee 2019")
+  expect listed("Changed", "@r1 r4:3@; see @r1:1b@ or @r5:7@ by @r3:2a@", list).is_empty()
+  expect listed("Changed", "@r2:2a@ by @r3:2@", list) == [
+    "a link showed 2a, but points to reference 2, and now shows 1",
+    "a link showed 2, but points to reference 2a, and now shows 2",
+  ]
+}
+
+test "a link to a range is listed for a target that its numbers don't include" {
+  expect listed("Changed", "@r1 r5 r3:[1–3]@", five_of_each())
+    == ["a link showed 1–3, but points to reference 5, and now shows 2"]
+  expect listed("Changed", "@r3 r1 r2:[1–3]@", five_of_each()).is_empty()
 }

@@ -43,6 +43,9 @@ pub fn read(article: Document, catalog: Catalog, edit notes: List<Note>) -> Link
     if link.targets.is_empty() { continue }
     if link.mentions.is_empty() and shows_old_number(article, catalog, xref, link.targets) {
       notes.push(note(article, :doubtful, xref, "may hold its target's old number"))
+    } else if link.mentions.is_empty()
+        and shows_unread_number(article, catalog, xref, link.targets) {
+      notes.push(note(article, :doubtful, xref, "may hold a number that isn't its target's"))
     }
 
     links.to_items[xref] = link
@@ -66,6 +69,21 @@ fn shows_old_number(article: Document, catalog: Catalog, xref: Size, targets: [T
     piece.to_int() is some(number)
       and targets.any(target => catalog.items[target.item].old_number == number)
   })
+}
+
+// As in "Fig. S3", "[3.1]" or a number that markup has cut in two, but not in a name or a year.
+fn shows_unread_number(article: Document, catalog: Catalog, xref: Size, targets: [Target]) -> Bool {
+  (link, target) = (article.elements[xref], catalog.items[targets[0].item])
+  words = article.words[link.first_word..link.end_word]
+  at = words.find_where(word => word.kind == :digits) else return false
+  if target.old_number is none { return false }
+  if words[..at].first_where(word => word.kind == :letters) is some(opening) {
+    return notation.caption_named(opening.text.lower_ascii()) == target.kind
+  }
+
+  numeral = notation.numeral_at(article.words, link.first_word + at) else return true
+  notation.is_year(numeral)
+    and catalog.items.any(item => item.kind == target.kind and item.old_number == numeral.value)
 }
 
 fn read_link(article: Document, catalog: Catalog, xref: Size, ids: [Text]) -> Link {

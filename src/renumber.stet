@@ -1,6 +1,7 @@
 // Corrects an article, from the bytes that are read to the bytes that are written.
 import ./audit
 import ./bibliography
+import ./changes
 import ./document { Document }
 import ./duplicates
 import ./etree { Etree }
@@ -42,6 +43,11 @@ pub fn correct(file: [u8]) -> Corrected {
     }
   }
 
+  // The authors are told of each link whose number wasn't its target's.
+  claim if succeeds {
+    any audit.check(original, _) returned _ { changes.lists_wrong_numbers(original, result.notes) }
+  }
+
   // The notes end with one for each item that nothing cites.
   claim if succeeds {
     any audit.check(original, _) returned _ { result.notes.ends_with(uncited_notes(original)) }
@@ -53,7 +59,10 @@ pub fn correct(file: [u8]) -> Corrected {
 
   corrected = Etree.encode(corrected_source(original), original.article.encoding)
   audit.check(original, corrected)
-  Corrected { file: corrected, notes: notes + describe(original) + uncited_notes(original) }
+  Corrected {
+    file: corrected,
+    notes: notes + describe(original) + changes.find(original) + uncited_notes(original),
+  }
 }
 
 data Understood { original: Reading, notes: List<Note> }

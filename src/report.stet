@@ -10,6 +10,7 @@ pub table Topic | heading: Str {
   uncited       | "Uncited"
   unlinked      | "Numbers that link to nothing"
   doubtful      | "Left as it was, so check by hand"
+  changed       | "Changed, so check by hand"
 }
 
 pub data Note { topic: Topic, line: Int, text: Text }
