@@ -113,3 +113,19 @@ test "a link to a range is listed for a target that its numbers don't include" {
     == ["a link showed 1–3, but points to reference 5, and now shows 2"]
   expect listed("Changed", "@r3 r1 r2:[1–3]@", five_of_each()).is_empty()
 }
+
+test "a subtraction or prose that's written out as a range is listed" {
+  var lines = List.filled_by(4, at => samples.equations("{at + 1}").replace("e1", "e{at + 1}"))
+  lines.push("<p>Then @e2:Eq. (2)@ − @e4:Eq. (4)@ gives the shear.</p>")
+  lines.push("<p>Solve Eqs. @e1:(1)@−@e3:(3)@ together.</p>")
+  lines.push("<p>In @f1:Fig. 1@-3 specimens are shown.</p>")
+  corrected = renumber.correct(article_of(lines + [samples.figures("1 2 3")]))
+  expect corrected.file.utf8_lossy()
+    .contains(samples.with_links("@f1:Fig. 1@, @f2:2@, @f3:3@ specimens"))
+  expect report.format(corrected.notes) == """
+    Changed, so check by hand:
+      line 6: equations 2 to 4 were read as a range
+      line 8: figures 1 to 3 were read as a range
+
+    """
+}
