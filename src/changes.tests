@@ -129,3 +129,51 @@ test "a subtraction or prose that's written out as a range is listed" {
 
     """
 }
+
+// What comes before a range. `&` is the caption, and `%` the first item's link.
+table Opening    | text: Str       | is_plural: Bool {
+  singular       | "&. "           | false
+  plural         | "&s. "          | true
+  in_list        | "&s. %, "       | true
+  after_singular | "&. % and &s. " | true
+  after_plural   | "&s. % and &. " | false
+  no_caption     | ""              | false
+}
+
+table Dash | text: Str  | is_minus: Bool {
+  hyphen   | "-"        | false
+  en_dash  | "–"        | false
+  minus    | "−"        | true
+  entity   | "&#x2212;" | true
+  doubled  | "-−"       | true
+}
+
+type Linked = both | start | end | whole
+
+test "a range is listed just if it has no plural, and has a minus sign or a typed end" (
+  family: Family,
+  opening: Opening,
+  dash: Dash,
+  linked: Linked,
+  length: Number,
+) {
+  (id, high) = (family.id, min(2 + length, 5))
+  range = match linked {
+    :both => "@{id}2:2@{dash.text}@{id}{high}:{high}@"
+    :start => "@{id}2:2@{dash.text}{high}"
+    :end => "2{dash.text}@{id}{high}:{high}@"
+    :whole => "@{id}2:2{dash.text}{high}@"
+  }
+
+  lead = opening.text.replace("&", family.caption.trim_suffix(".")).replace("%", "@{id}1:1@")
+  is_guess =
+    family != :reference and not opening.is_plural and (dash.is_minus or linked is :start | :end)
+  expected: List<Text> = if is_guess {
+    ["{family.name}s 2 to {high} were read as a range"]
+  } else {
+    []
+  }
+
+  // The first link gives the range's items other numbers than their old ones.
+  expect listed("Changed", "@{id}5:5@ first. See {lead}{range} too.", five_of_each()) == expected
+}
