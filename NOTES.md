@@ -2,8 +2,7 @@
 
 ## Open questions
 1. Should a range that's only likely be refused? "From Eq. (2) to Eq. (5)" and "Figs. 2 up to 5" have their ends renumbered, and are reported. "Between Figs. 2 and 5", "[2:5]" and most other languages' words, as in "Figuras 2 a 5", are two items with no report. If a range was meant, its middle is lost. Refusing would also stop "the difference between Figs. 2 and 5".
-2. Should a dash that may be no range be refused? "Eq. (2) − Eq. (5)" and "Fig. 2-4 specimens" are written out as ranges, though one may be a subtraction and the other prose. "Eurocode 2-[4]" and "Table 2–Fig. 4" are refused, though they're prose.
-3. Should more typed numbers be reported? Those in "substituting (3) into (4)", in "tests³" with a raised character, and at the start of the entry "3 Lee" aren't, and go stale. Reporting the first kind would also list every "step (3)".
+2. Should more typed numbers be reported? Those in "substituting (3) into (4)", in "tests³" with a raised character, and at the start of the entry "3 Lee" aren't, and go stale. Reporting the first kind would also list every "step (3)".
 
 ## Rules that must always hold
 1. Every citation refers to the same works afterward, including those in the middle of a range. If those can't be known for sure, nothing is written.
@@ -38,6 +37,7 @@
 - A range's middle goes by the old labels, unless its link lists a target for every number. A number in it that no item has is dropped and reported.
 - A dash or "through" makes a range. "To" and a long dash do only after a plural such as "Figs.", or inside one link, superscript or pair of square brackets. Otherwise they're reported.
 - One end of a range may be typed with no link, and is given one. If it could be prose, as in "Fig. 2 – 4 beams failed", it's left alone and reported. An item that needs an id for its new link is given that too.
+- A range of figures or equations is also listed under "Changed" if it has no plural such as "Figs." before it or its list, and has a minus sign or an end outside any link. "Eq. (2) − Eq. (4)" may be a subtraction, and "Fig. 1-3 specimens" prose.
 - The run is refused if a range runs backward, includes a label that two works share, or has a gap that may be an item whose label is missing or isn't plain. An equation that's displayed with no label, or an item of a series such as A1, is never that. So it is if an end is a broken link, a panel of a figure, or a link that doesn't print its target's label, or if a link names an id that's used twice.
 - It's refused too if something else looks like a range, as "Eqs. (2)–5", "[2÷5]", "[2, …, 5]" and "Figs. 2 (a)–5 (a)" do. Two numbers with less to join them, as in "(Fig. 2) – Fig. 4" or "Figs. 2 up to 5", or with any sign that doesn't make a list, are read as two items and reported.
 - References that fill one bracket or superscript are sorted, and a repeat is dropped. Other lists keep their order, since "respectively" may depend on it.

@@ -18,7 +18,7 @@ That writes [this article](example/corrected.xml), and prints [this report](exam
     Numbers that link to nothing:
       line 14: "[3]": reference 3 keeps its number
 
-Typed numbers are never changed unless they end a linked range, so go through that list by hand, and any under "Left as it was" too. The last section, "Changed, so check by hand", has the corrections that rest on a guess, such as a link whose number wasn't its target's.
+Typed numbers are never changed unless they end a linked range, so go through that list by hand, and any under "Left as it was" too. The last section, "Changed, so check by hand", has the corrections that rest on a guess, such as a link whose number wasn't its target's, or "Eq. (2) − Eq. (4)" written out as a range.
 
 | Exit code | Meaning |
 |-|-|
@@ -50,4 +50,4 @@ The proofs start from the article as it's been read: its items and their labels,
 - No two merged entries have `<pub-id>` tags of one type that end differently. This has its own reading of those tags, but none of identifiers that are only typed.
 - Nothing is left that plainly looks like a range. This has its own, looser idea of what joins two numbers, and it looks at the original too. What only may be a range is reported, and loses its middle if it was one. A range in words that it doesn't know, such as "between Figs. 2 and 5", is taken for two items with no report.
 
-**Only tested:** the Python, finding typed numbers, the works that are cited inside the bibliography, that an "Ibid." keeps its meaning, the markup around the prose, and that a failed write leaves no half article. Generated articles are compared with plain models: references and figures in many styles of range, and equations in one. On generated odd markup, no link may lose a work or print a wrong number, the other tags have to stay, and a paragraph with no range or lettered link has to be accepted. A script checks a 2 MB article with 3,300 entries, which takes about a second. One of 22 MB took 27 seconds and 1.7 GB.
+**Only tested:** the Python, finding typed numbers, listing the ranges that may be prose, the works that are cited inside the bibliography, that an "Ibid." keeps its meaning, the markup around the prose, and that a failed write leaves no half article. Generated articles are compared with plain models: references and figures in many styles of range, and equations in one. On generated odd markup, no link may lose a work or print a wrong number, the other tags have to stay, and a paragraph with no range or lettered link has to be accepted. A script checks a 2 MB article with 3,300 entries, which takes about a second. One of 22 MB took 27 seconds and 1.7 GB.

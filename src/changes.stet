@@ -1,7 +1,8 @@
 // Lists the corrections that rest on a guess, so that the authors can check them.
+import ./document { Word }
 import ./items { Catalog, Item }
 import ./links { Mention }
-import ./notation { Numeral }
+import ./notation { Kind, Numeral }
 import ./reading { Reading }
 import ./report { Note }
 
@@ -13,7 +14,11 @@ pub fn find(subject: Reading) -> List<Note> {
     for at, mention in citation.mentions {
       if wrong_number(subject, mention) is some(note) { notes.push(note) }
       if mention.middle is some(middle) {
-        notes.append(misplaced_targets(subject, citation.mentions[at - 1], mention, middle))
+        first = citation.mentions[at - 1]
+        notes.append(misplaced_targets(subject, first, mention, middle))
+        if may_be_no_range(subject.article.words, citation.kind, first, mention) {
+          notes.push(range_note(subject, citation.kind, first, mention))
+        }
       }
     }
   }
@@ -95,4 +100,25 @@ fn link_note(subject: Reading, xref: Size, shown: Str, target: Size) -> Note {
   name = subject.catalog.items[target].name()
   text = "a link showed {shown}, but points to {name}, and now shows {subject.numbers[target]}"
   report.note(subject.article, :changed, subject.article.elements[xref].open_tag, text)
+}
+
+// "Eq. (2) − Eq. (4)" may be a subtraction, and "Fig. 1-3 specimens" may be prose.
+fn may_be_no_range(words: [Word], kind: Kind, first: Mention, last: Mention) -> Bool {
+  joint = last.joint else panic("a range's end is joined to its start")
+  has_minus = words[joint.start..joint.end].any(word => word.text == "−")
+  has_typed_end = words[first.numeral.at].xref is none or words[last.numeral.at].xref is none
+  kind != :reference
+    and (has_minus or has_typed_end)
+    and not notation.lead_of_list(words, first.numeral, kind).is_plural
+}
+
+fn range_note(subject: Reading, kind: Kind, first: Mention, last: Mention) -> Note {
+  (low, high) = (old_label(subject.catalog, first), old_label(subject.catalog, last))
+  text = "{kind.name}s {low} to {high} were read as a range"
+  report.note(subject.article, :changed, subject.article.words[first.numeral.at].span, text)
+}
+
+fn old_label(catalog: Catalog, end: Mention) -> Text {
+  printed = end.numeral.value else panic("a range's ends print numbers")
+  "{catalog.items[end.item].old_number else printed}{end.numeral.letter}"
 }
