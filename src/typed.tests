@@ -115,3 +115,8 @@ test "an exponent never is" {
   base: Text = each("mm", "25 m", "MPa", "wL", "bd", "sin", "10", "(a + b)", "(1 − 2)", "σ")
   expect reported("{base}<sup>2</sup>").is_empty()
 }
+
+test "a bare number in parentheses is reported if that equation's number changes" {
+  expect notes_on("Substituting (1) into (3) gives f(2).", samples.equations("2 1 3"))
+    == [`"(1)": equation 1 is now equation 2`]
+}
