@@ -120,3 +120,57 @@ test "a bare number in parentheses is reported if that equation's number changes
   expect notes_on("Substituting (1) into (3) gives f(2).", samples.equations("2 1 3"))
     == [`"(1)": equation 1 is now equation 2`]
 }
+
+// Where `(#)` may stand.
+table Setting     | text: Str                                | is_prose: Bool {
+  sentence        | "substituting (#) into it"               | true
+  opening         | "(#) gives"                              | true
+  spaced          | "by ( # )"                               | true
+  styled          | "by (<bold>#</bold>)"                    | true
+  cell            | "<td>f</td><td>(#)</td>"                 | true
+  after_sign      | "and/(#)"                                | true
+  function        | "f(#)"                                   | false
+  styled_function | "<italic>f</italic>(#)"                  | false
+  set_function    | "<inline-formula><math><mi>f</mi></math></inline-formula>(#)" | false
+  issue           | "12(#)"                                  | false
+  inline          | "<inline-formula>x (#)</inline-formula>" | false
+  displayed       | "<disp-formula>x (#)</disp-formula>"     | false
+  tex             | "<tex-math>x (#)</tex-math>"             | false
+  entry           | "<ref-list><ref>Struct. J. 12 (#)</ref></ref-list>" | false
+  amount          | "(# mm)"                                 | false
+  acronym         | "(#D)"                                   | false
+  decimal         | "(#.5)"                                  | false
+  other_link      | `<xref ref-type="list">(#)</xref>`       | false
+}
+
+type Number = Int where 1 <= it <= 4
+
+test "just the bare numbers in prose that now mean another equation are reported" (
+  labels: List<Number>,
+  typed: List<(Setting, Number)>,
+) {
+  paragraphs = typed.map(((setting, number)) => setting.text.replace("#", "{number}"))
+  rest = if labels.is_empty() { "" } else { samples.equations(labels.map(n => "{n}").join(" ")) }
+  notes = renumber.correct(samples.source(paragraphs.join("</p><p>"), rest)).notes
+
+  // Nothing links to the equations, so their positions are their new numbers.
+  var changed = Set<Int>()
+  for at, label in labels {
+    if label != at + 1 { changed.add(label) }
+  }
+
+  stale = typed.filter(((setting, number)) => setting.is_prose and changed.has(number))
+  quoted =
+    notes.filter(note => note.topic == :unlinked).map(note => note.text.cut(':').0.replace(" ", ""))
+  expect quoted == stale.map(((_, number)) => "\"({number})\"")
+}
+
+test "a bare number is listed once, whatever list it's in" {
+  (first, second) = ("equation 1 is now equation 2", "equation 2 is now equation 1")
+  expect reported("Eqs. (1) and (2)") == [`"Eqs. (1) and (2)": ` + "{first}; {second}"]
+  expect reported("by (1)–(2)") == [`"(1)": ` + first, `"(2)": ` + second]
+  expect reported("by (1) and (@e2:2@)") == [`"(1)": ` + first]
+  expect reported("by (1)–(@e2:2@)").is_empty()
+  expect notes_on("(2b), (2c) and (2)", samples.equations("2a 2b"))
+    == [`"(2b)": equation 2b is now equation 1b`, `"(2)": equation 2a is now equation 1a`]
+}
