@@ -44,6 +44,7 @@
 - A number that a tag or a comment cuts in two is never changed. A range that ends in one is refused or reported, and so is a link that prints its target's number that way.
 - A link to a missing id is left as it is, and reported.
 - The typed numbers that are reported are those after a word such as "Fig.", "Eq." or "Ref.", in square brackets, in a list with links, or in a superscript after a word, a year or punctuation, but not after a unit or a variable. A second such number inside a link, as in "Fig. 2 vs. Fig. 5", counts as typed. In the bibliography, only numbers such as "Ref. 2" and "[2]" are reported.
+- A bare number in parentheses, as in "substituting (1) into (2)", is reported if an equation had it, and that equation's number changes. With a letter, as in "(2b)", the equation has to have had that too. It isn't reported in the bibliography or in mathematics, or straight after a letter or a digit, as in "f(2)", or with more in its parentheses, as in "(1, 2)".
 - A number that an equation prints by itself, as `\tag{2}` does, is left alone, and is reported if the equation's number changes.
 
 ### Duplicates

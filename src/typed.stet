@@ -11,6 +11,9 @@ const not_prose: List<Text> = [
   "label", "math", "tex-math", "code", "preformat", "monospace", "contrib-group", "aff",
 ]
 
+// A number in parentheses in these is an argument, or a journal's issue.
+const formulas_and_entries: List<Text> = ["inline-formula", "disp-formula", "ref-list", "ref"]
+
 // Numbers that are joined into a list, as in "Figs. 2 and 3".
 data Series { kind: Kind, start: Size, numerals: List<Numeral> }
 
@@ -30,7 +33,9 @@ pub fn find(article: Document, catalog: Catalog, cited: [Citation], numbers: [In
   var notes = find_in_equations(article, catalog, numbers), read_to: Size = 0
   for at in 0..article.words.size {
     if at < read_to { continue }
-    series = series_at(article.words, at, known.get(at)) else continue
+    series = series_at(article.words, at, known.get(at))
+      else stale_bare_number(article, catalog, numbers, at)
+      else continue
     read_to = series.numerals[series.numerals.size - 1].end
     unlinked = series.numerals.filter(numeral => {
       word = article.words[numeral.at]
@@ -126,6 +131,45 @@ fn series_at(words: [Word], at: Size, linked: Kind?) -> Series? {
   is_closed = after.text is "]" | "," | ";" | ":" | "p" | "pp" or words[at].is_raised
   if is_guess and (not is_closed or numerals.any(numeral => numeral.value == 0)) { return none }
   Series { kind, start: lead.start, numerals }
+}
+
+// The (1) of "substituting (1) into (2)" may as well be a step of a list, so it only counts if it
+// would now mean another equation.
+fn stale_bare_number(article: Document, catalog: Catalog, numbers: [Int], at: Size) -> Series? {
+  words = article.words
+  if words[at].kind != :digits or words[at].is_raised { return none }
+  numeral = try notation.numeral_at(words, at)
+  (opener, closer) = (notation.previous_word(words, at), notation.skip_spaces(words, numeral.end))
+  if words[opener].text != "("
+      or words[closer].text != ")"
+      or is_argument(article, opener)
+      or article.is_within(words[at].element, formulas_and_entries) {
+    return none
+  }
+
+  for index, item in catalog.items {
+    had_it = item.kind == :equation
+      and item.old_number == numeral.value
+      and (numeral.letter.is_empty() or numeral.letter == item.letter)
+    if had_it and numbers[index] != numeral.value {
+      return Series {
+        kind: :equation,
+        start: opener,
+        numerals: [Numeral { ..numeral, end: closer }],
+      }
+    }
+  }
+
+  none
+}
+
+// Whether a parenthesis comes straight after a letter or a digit, even one that's set as a formula.
+fn is_argument(article: Document, opener: Size) -> Bool {
+  before = article.words[..opener].last_where(word => {
+    word.kind != :boundary or not article.is_within(word.element, ["inline-formula"])
+  })
+
+  before?.kind is some(:letters | :digits)
 }
 
 // Takes in the "(a)" of "2 (a)", so that a list can go on after it.

@@ -35,7 +35,7 @@ test "other numbers aren't" {
     "[1.5, 2]",
     "30 mm<sup>2</sup>",
     "10<sup>2</sup>",
-    "step (1)",
+    "step (3)",
     "Table 1",
     "<tex-math>x[1]</tex-math>",
     "in @f1:Fig. 1@, 2 beams",
