@@ -174,3 +174,29 @@ test "a bare number is listed once, whatever list it's in" {
   expect notes_on("(2b), (2c) and (2)", samples.equations("2a 2b"))
     == [`"(2b)": equation 2b is now equation 1b`, `"(2)": equation 2a is now equation 1a`]
 }
+
+test "a raised character is reported as a superscript is" {
+  displays = [2, 1, 3].map(n => samples.equations("{n}").replace("e1", "e{n}"))
+  paragraphs: List<Text> = [
+    "<p>We use @e2:Eq. (2)@, then @e1:Eq. (1)@, then @e3:Eq. (3)@, as in @r2:[2]@ and later @r1:[1]@.</p>",
+    "<p>Substituting (1) into (3) gives f(2).</p>",
+    "<p>Earlier tests² used 50 mm² bars.</p>",
+  ]
+
+  list = samples.entry_lines([
+    "Okafor C. Struts and ties. 2004.",
+    "Novak P. Size effect in shear. 2011.",
+  ])
+  expect report.format(renumber.correct(samples.article_of(displays + paragraphs + list)).notes)
+    == """
+      Renumbered:
+        line 2: equation 2 is now equation 1
+        line 3: equation 1 is now equation 2
+        line 9: reference 1 is now reference 2
+        line 10: reference 2 is now reference 1
+      Numbers that link to nothing:
+        line 6: "(1)": equation 1 is now equation 2
+        line 7: "²": reference 2 is now reference 1
+
+      """
+}
