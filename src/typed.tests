@@ -200,3 +200,45 @@ test "a raised character is reported as a superscript is" {
 
       """
 }
+
+// The same superscript, as markup and as characters.
+table Superscript | marked: Str | typed: Str | source: Str {
+  one_digit       | "2"         | "²"        | "²"
+  entity          | "1"         | "¹"        | "&#185;"
+  two_digits      | "10"        | "¹⁰"       | "¹&#x2070;"
+  listed          | "1,2"       | "¹,²"      | "¹,²"
+  raised_comma    | "1,2"       | "¹˒²"      | "¹˒²"
+  range           | "2−4"       | "²⁻⁴"      | "²⁻⁴"
+  round           | "(2)"       | "⁽²⁾"      | "⁽²⁾"
+  negative        | "−2"        | "⁻²"       | "⁻²"
+  zero            | "0"         | "⁰"        | "⁰"
+}
+
+table Base | text: Str {
+  unit     | "50 mm"
+  variable | "wL"
+  power    | "10"
+  sum      | "(a + b)"
+  caption  | "Ref."
+  code     | "<code>beams"
+}
+
+test "raised characters are reported just where a superscript is, and quoted as typed" (
+  before: Before,
+  base: Base?,
+  superscript: Superscript,
+) {
+  start = base?.text else before.text
+  end: Text = if base == :code { "</code>" } else { " and so on" }
+  marked = reported("{start}<sup>{superscript.marked}</sup>{end}")
+  expect reported("{start}{superscript.source}{end}")
+    == marked.map(note => note.replace_first(superscript.marked, superscript.typed))
+}
+
+test "a link that prints its number in raised characters is reported" {
+  list = samples.references("1 2 3")
+  expect notes_on("tests@r2:²@, and @r1:Lee³@ on @r1:50 mm² bars@", list) == [
+    `the link "²" may hold its target's old number`,
+    `the link "Lee³" may hold a number that isn't its target's`,
+  ]
+}
