@@ -2,7 +2,6 @@
 
 ## Open questions
 1. Should a range that's only likely be refused? "From Eq. (2) to Eq. (5)" and "Figs. 2 up to 5" have their ends renumbered, and are reported. "Between Figs. 2 and 5", "[2:5]" and most other languages' words, as in "Figuras 2 a 5", are two items with no report. If a range was meant, its middle is lost. Refusing would also stop "the difference between Figs. 2 and 5".
-2. Should more typed numbers be reported? Those in "substituting (3) into (4)", in "tests³" with a raised character, and at the start of the entry "3 Lee" aren't, and go stale. Reporting the first kind would also list every "step (3)".
 
 ## Rules that must always hold
 1. Every citation refers to the same works afterward, including those in the middle of a range. If those can't be known for sure, nothing is written.
@@ -31,7 +30,7 @@
 
 ### Citations
 - If a link's number disagrees with its target, the target is believed, and the link is listed under "Changed, so check by hand", once for each such number. A reference's letter counts as part of its number, and a figure's or an equation's doesn't. A placeholder isn't listed, nor is a link whose target had no number.
-- A link whose number can't be read, as in "Fig. S3" or "[3.1]", is left alone, and is reported if its target had a plain one.
+- A link whose number can't be read, as in "Fig. S3", "[3.1]" or "Lee³", is left alone, and is reported if its target had a plain one.
 - Names and years in a link are left alone, even those that begin like a number, as "X. Li" and "4-point rig" do. One that holds its target's old number is reported.
 - A range is written out in full, so `[1–3]` becomes `[1, 2, 3]` even if its numbers are still consecutive.
 - A range's middle goes by the old labels, unless its link lists a target for every number. A number in it that no item has is dropped and reported.
@@ -44,6 +43,7 @@
 - A number that a tag or a comment cuts in two is never changed. A range that ends in one is refused or reported, and so is a link that prints its target's number that way.
 - A link to a missing id is left as it is, and reported.
 - The typed numbers that are reported are those after a word such as "Fig.", "Eq." or "Ref.", in square brackets, in a list with links, or in a superscript after a word, a year or punctuation, but not after a unit or a variable. A second such number inside a link, as in "Fig. 2 vs. Fig. 5", counts as typed. In the bibliography, only numbers such as "Ref. 2" and "[2]" are reported.
+- Raised characters, as in "tests²", are reported wherever a superscript would be, and are quoted as typed. They're never changed, even in a link.
 - A bare number in parentheses, as in "substituting (1) into (2)", is reported if an equation had it, and that equation's number changes. With a letter, as in "(2b)", the equation has to have had that too. It isn't reported in the bibliography or in mathematics, or straight after a letter or a digit, as in "f(2)", or with more in its parentheses, as in "(1, 2)".
 - A number that an equation prints by itself, as `\tag{2}` does, is left alone, and is reported if the equation's number changes.
 

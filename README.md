@@ -26,6 +26,8 @@ Typed numbers are never changed unless they end a linked range, so go through th
 | 1 | Nothing was written. The file isn't a well-formed article, or the works in some citation can't be known for sure, as when a range runs backward, or an item would get the number in a label such as "Fig. 2 Test rig". The message says what to repair. |
 | 2 | The command line is wrong, or reading or writing failed. |
 
+It doesn't see everything. A number that begins an entry's own text, as in "3 Lee", isn't reported, and may go stale.
+
 [NOTES.md](NOTES.md) has the rules for unusual cases, and the open questions.
 
 ## How sure it is

@@ -17,7 +17,7 @@ pub data Element {
 
 // A boundary stands at each end of an element that isn't just a style, so nothing that reads words
 // in a row can run from one paragraph or table cell into the next.
-pub type WordKind = digits | letters | question_marks | space | symbol | boundary
+pub type WordKind = digits | raised_digits | letters | question_marks | space | symbol | boundary
 
 pub data Word {
   kind: WordKind,
@@ -120,6 +120,7 @@ fn Document.close(edit self, context: Context, span: Span) {
 fn kind_of(c: Char) -> WordKind {
   match c {
     '0'..='9' => :digits
+    '¹' | '²' | '³' | '⁰' | '⁴'..='⁹' => :raised_digits
     '?' => :question_marks
     ' ' | '\t' | '\r' | '\n' | '\u{a0}' | '\u{2000}'..='\u{200b}' | '\u{202f}' | '\u{2060}' =>
       :space

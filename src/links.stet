@@ -65,18 +65,32 @@ fn shows_old_number(article: Document, catalog: Catalog, xref: Size, targets: [T
   // Markup may cut a number into several words, or be all that parts two numbers.
   text = article.text_of(xref)
   pieces = article.words[link.first_word..link.end_word].map(word => word.text[..])
-  (pieces + unicode.split_where(text, c => not c.is_digit())).any(piece => {
-    piece.to_int() is some(number)
-      and targets.any(target => catalog.items[target.item].old_number == number)
+  plain =
+    (pieces + unicode.split_where(text, c => not c.is_digit())).filter_map(piece => piece.to_int())
+  (plain + raised_numbers(article, xref)).any(number => {
+    targets.any(target => catalog.items[target.item].old_number == number)
   })
+}
+
+// The numbers that a link prints in raised characters, as "Lee³" does.
+fn raised_numbers(article: Document, xref: Size) -> List<Int> {
+  var numbers = List<Int>()
+  for at in article.elements[xref].first_word..article.elements[xref].end_word {
+    if article.words[at].kind == :raised_digits and not notation.is_exponent(article.words, at) {
+      numbers.push(unicode.nfkc(article.words[at].text).to_int() else continue)
+    }
+  }
+
+  numbers
 }
 
 // As in "Fig. S3", "[3.1]" or a number that markup has cut in two, but not in a name or a year.
 fn shows_unread_number(article: Document, catalog: Catalog, xref: Size, targets: [Target]) -> Bool {
   (link, target) = (article.elements[xref], catalog.items[targets[0].item])
   words = article.words[link.first_word..link.end_word]
-  at = words.find_where(word => word.kind == :digits) else return false
   if target.old_number is none { return false }
+  if not raised_numbers(article, xref).is_empty() { return true }
+  at = words.find_where(word => word.kind == :digits) else return false
   if words[..at].first_where(word => word.kind == :letters) is some(opening) {
     return notation.caption_named(opening.text.lower_ascii()) == target.kind
   }

@@ -84,15 +84,19 @@ pub fn numeral_at(words: [Word], at: Size) -> Numeral? {
   if word.kind != :digits and not is_placeholder { return none }
 
   // The 2 and the 3 of "2.3" are only parts of a number, and so are those that markup has cut
-  // apart.
-  before = if words[at - 1].text == "." { words[at - 2] } else { words[at - 1] }
-  after = if words[at + 1].text == "." { words[at + 2] } else { words[at + 1] }
+  // apart. A full stop between two superscripts is no decimal point.
+  before = if is_point(words[at - 1], word) { words[at - 2] } else { words[at - 1] }
+  after = if is_point(words[at + 1], word) { words[at + 2] } else { words[at + 1] }
   if is_more_of(word, before) or is_more_of(word, after) { return none }
 
   value: Int? = if is_placeholder { none } else { try word.text.to_int() }
   end = end_of_panels(words, at)
   panels = words[at + 1..end].filter(each => is_panel(each))
   Numeral { at, end, value, letter: panels.first()?.text else "", panels: panels.size }
+}
+
+fn is_point(word: Word, number: Word) -> Bool {
+  word.text == "." and (word.is_raised or not number.is_raised)
 }
 
 pub fn is_more_of(number: Word, other: Word) -> Bool {

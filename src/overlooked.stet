@@ -202,7 +202,7 @@ fn part_of(article: Document, word: Word) -> Part {
     :digits => :prose
     :question_marks => :weak_sign  // what a change of encoding makes of a dash
     :letters => part_named(word.text.lower_ascii())
-    :symbol => part_of_symbol(word.text)
+    :symbol | :raised_digits => part_of_symbol(word.text)
   }
 }
 

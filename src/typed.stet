@@ -1,5 +1,6 @@
 // Finds numbers that look like references, but were typed with no link. They're only reported,
 // since "Fig. 3" may be another paper's, and "[1, 2]" may be an interval.
+import unicode
 import ./citations { Citation }
 import ./document { Document, Word }
 import ./items { Catalog, Item }
@@ -30,37 +31,54 @@ pub fn find(article: Document, catalog: Catalog, cited: [Citation], numbers: [In
     if item.label is :printed(numeral) { known[numeral.at] = item.kind }
   }
 
+  words = article.words.map(as_if_marked_up)
   var notes = find_in_equations(article, catalog, numbers), read_to: Size = 0
-  for at in 0..article.words.size {
+  for at in 0..words.size {
     if at < read_to { continue }
-    series = series_at(article.words, at, known.get(at))
+    series = series_at(words, at, known.get(at))
       else stale_bare_number(article, catalog, numbers, at)
       else continue
     read_to = series.numerals[series.numerals.size - 1].end
     unlinked = series.numerals.filter(numeral => {
-      word = article.words[numeral.at]
+      word = words[numeral.at]
 
       // A link may hold a number that it has no target for, as in "Fig. 2 vs. Fig. 5".
       (word.xref is none or (word.xref is some(xref) and renumbered_links.has(xref)))
         and not known.has(numeral.at)
         and not article.is_within(word.element, not_prose)
-        and (not article.is_within(word.element, ["ref"])
-          or could_be_in_entry(article.words, series))
+        and (not article.is_within(word.element, ["ref"]) or could_be_in_entry(words, series))
     })
 
     first = unlinked.first() else continue
-    end = if notation.is_closer(article.words[read_to]) and is_bracketed(article.words, series) {
+    end = if notation.is_closer(words[read_to]) and is_bracketed(words, series) {
       read_to + 1
     } else {
       read_to
     }
 
-    hints = unlinked.map(numeral => hint(article, catalog, numbers, series.kind, numeral))
+    hints = unlinked.map(numeral => hint(words, catalog, numbers, series.kind, numeral))
     text = "\"{article.text_between(series.start, end)}\": {hints.join("; ")}"
-    notes.push(report.note(article, :unlinked, article.words[first.at].span, text))
+    notes.push(report.note(article, :unlinked, words[first.at].span, text))
   }
 
   notes
+}
+
+// Makes a raised character, such as the ² of "tests²", what it would be inside a <sup>.
+fn as_if_marked_up(word: Word) -> Word {
+  if word.kind == :raised_digits {
+    return Word { ..word, kind: :digits, text: unicode.nfkc(word.text), is_raised: true }
+  }
+
+  Word { ..word, text: raised_sign(word.text) else return word, is_raised: true }
+}
+
+table raised_sign(character: Str) -> Text? {
+  "⁻"  => "−"
+  "⁽"  => "("
+  "⁾"  => ")"
+  "˒"  => ","
+  else => none
 }
 
 // An entry's figures and superscripts are those of its own work, and its [2019] is a date.
@@ -169,7 +187,7 @@ fn is_argument(article: Document, opener: Size) -> Bool {
     word.kind != :boundary or not article.is_within(word.element, ["inline-formula"])
   })
 
-  before?.kind is some(:letters | :digits)
+  before?.kind is some(:letters | :digits | :raised_digits)
 }
 
 // Takes in the "(a)" of "2 (a)", so that a list can go on after it.
@@ -204,9 +222,9 @@ fn is_raised_like_citation(words: [Word], at: Size, lead: Lead) -> Bool {
 }
 
 // Says what the number would be now, if it was right before.
-fn hint(article: Document, catalog: Catalog, numbers: [Int], kind: Kind, numeral: Numeral) -> Text {
+fn hint(words: [Word], catalog: Catalog, numbers: [Int], kind: Kind, numeral: Numeral) -> Text {
   index = catalog.item_labeled(kind, numeral) catch _ {
-    return "no one {kind.name} was numbered {article.words[numeral.at].text}"
+    return "no one {kind.name} was numbered {words[numeral.at].text}"
   }
 
   item = catalog.items[index]

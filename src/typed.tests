@@ -202,16 +202,16 @@ test "a raised character is reported as a superscript is" {
 }
 
 // The same superscript, as markup and as characters.
-table Superscript | marked: Str | typed: Str | source: Str {
-  one_digit       | "2"         | "²"        | "²"
-  entity          | "1"         | "¹"        | "&#185;"
-  two_digits      | "10"        | "¹⁰"       | "¹&#x2070;"
-  listed          | "1,2"       | "¹,²"      | "¹,²"
-  raised_comma    | "1,2"       | "¹˒²"      | "¹˒²"
-  range           | "2−4"       | "²⁻⁴"      | "²⁻⁴"
-  round           | "(2)"       | "⁽²⁾"      | "⁽²⁾"
-  negative        | "−2"        | "⁻²"       | "⁻²"
-  zero            | "0"         | "⁰"        | "⁰"
+table Superscript | marked: Str      | typed: Str | source: Str {
+  one_digit       | "2"              | "²"        | "²"
+  entity          | "1"              | "¹"        | "&#185;"
+  two_digits      | "10"             | "¹⁰"       | "¹&#x2070;"
+  listed          | "1</sup>,<sup>2" | "¹,²"      | "¹,²"
+  raised_comma    | "1,2"            | "¹˒²"      | "¹˒²"
+  range           | "2−4"            | "²⁻⁴"      | "²⁻⁴"
+  round           | "(2)"            | "⁽²⁾"      | "⁽²⁾"
+  negative        | "−2"             | "⁻²"       | "⁻²"
+  zero            | "0"              | "⁰"        | "⁰"
 }
 
 table Base | text: Str {
@@ -232,7 +232,23 @@ test "raised characters are reported just where a superscript is, and quoted as 
   end: Text = if base == :code { "</code>" } else { " and so on" }
   marked = reported("{start}<sup>{superscript.marked}</sup>{end}")
   expect reported("{start}{superscript.source}{end}")
-    == marked.map(note => note.replace_first(superscript.marked, superscript.typed))
+    == marked.map(note => superscript.requote(note))
+}
+
+// Puts the raised characters in place of the plain ones that a note quotes.
+fn Superscript.requote(self, note: Str) -> Text {
+  (quoted, hints) = note.cut(':')
+  var text: Text = quoted
+  for at, plain in @marked.replace("</sup>", "").replace("<sup>", "").char_list() {
+    text = text.replace("{plain}", "{@typed.char_list()[at]}")
+  }
+
+  "{text}:{hints else panic("a note has a colon")}"
+}
+
+test "an exponent and a full stop don't hide the citation after them" {
+  expect reported("50 mm².<sup>1</sup>") == [`"1": reference 1 is now reference 2`]
+  expect reported("50 mm².¹") == [`"¹": reference 1 is now reference 2`]
 }
 
 test "a link that prints its number in raised characters is reported" {
