@@ -317,3 +317,16 @@ test "entries are one work just if their pages are, however each gives its page"
     expect not has_doi or merged(texts).ends_with("but their identifiers differ")
   }
 }
+
+test "a duplicate whose DOI may run on into a date is reported" {
+  texts: List<Text> = [
+    "Lee J. Shear of beams. Eng Struct 2019. doi:10.1016/j.es.2019.01.002. 12 May 2020",
+    "J. Lee, Shear of beams, Eng. Struct., 2019, doi:10.1016/j.es.2019.01.002.",
+  ]
+
+  expect report_on_unchanged("See @r1:[1]@, then @r2:[2]@.", texts) == """
+    Left as it was, so check by hand:
+      line 5: reference 2 looks like reference 1, but their identifiers differ
+
+    """
+}
