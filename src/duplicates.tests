@@ -330,3 +330,45 @@ test "a duplicate whose DOI may run on into a date is reported" {
 
     """
 }
+
+// What may come after a DOI.
+table Sequel  | text: Str {
+  nothing     | "."
+  date        | ". 12 May 2020"
+  iso_date    | " 2020-05-12"
+  two_numbers | ". 12 05 2020"
+  page_count  | " (14 pages)"
+  year        | ". 2020."
+  words       | ". Accessed 3 June"
+}
+
+table Holder | before: Str                  | after: Str {
+  typed      | "doi:"                       | ""
+  linked     | "<ext-link>https://doi.org/" | "</ext-link>"
+  tagged     | `<pub-id pub-id-type="doi">` | "</pub-id>"
+}
+
+fn Holder.give(self, doi: Str, sequel: Sequel) -> Text { "{@before}{doi}{@after}{sequel.text}" }
+
+test "whatever follows its DOI, a paper that's listed twice is merged or reported" (
+  publisher: Publisher,
+  holders: (Holder, Holder),
+  sequels: (Sequel, Sequel),
+) {
+  doi = publisher.doi.replace("#", "1")
+  first = lee + holders.0.give(doi, sequels.0)
+  second = "J. Lee, Shear in deep beams, Eng. Struct., " + holders.1.give(doi, sequels.1)
+  expect merged([first, second]) is "1 1"
+    | "1 2 reference 2 looks like reference 1, but their identifiers differ"
+}
+
+test "two papers aren't reported just because their DOIs are cut at one place" (
+  publisher: Publisher,
+  cut: Cut,
+) {
+  for at in 1..publisher.doi.cut('#').0.size {
+    doi = "{cut.before}{publisher.doi[..at]}{cut.between}{publisher.doi[at..]}"
+    expect merged([lee + doi.replace("#", "1"), "Kim S. Timber joints. " + doi.replace("#", "2")])
+      == "1 2"
+  }
+}
