@@ -53,7 +53,8 @@
 - Neither rule merges entries whose first authors, issues or first pages clash, as with two papers that give the DOI of their proceedings. Only a shared identifier with the same tagged title outweighs that.
 - The address of a PubMed, PMC or arXiv page, typed or linked, counts as that identifier. That of a search doesn't, and nor does one through a library's proxy. "PMC12" is "12", and an arXiv id's version is part of it.
 - A stand-in such as "N/A", the year in "arXiv 2019" or the issue in "10.5/6" merges nothing. A link that shows one DOI and leads to another counts as having both.
-- A word with a digit just after a DOI is read as more of it, unless it's another identifier, an address, or a year in parentheses or after a full stop, or it follows a comma or a semicolon. So a DOI that a line break or the end of a link has split is read whole, and now and then a duplicate is missed.
+- A word with a digit just after a DOI is read as more of it, unless it's another identifier, an address, or a year in parentheses or after a full stop, or it follows a comma or a semicolon. So a DOI that a line break or the end of a link has split is read whole.
+- If ending a DOI at such a space would make it another entry's, the two stay apart, and are reported. So are two whose DOIs would both have to end early, as before two dates, if they're otherwise alike enough to be merged.
 - Entries that each have identifiers, and share none, stay apart, even if one has only a DOI and the other only a PubMed id.
 - An entry names a part by "Part" and an Arabic or Roman number, anywhere in its text, and "Part 2" is "Part II". "Part 1-8" and "Part 2a" are parts of their own. Entries that both name parts have to name the same ones, in the same order.
 - An entry with no identifier, or no part, that matches two that differ in those is merged with neither. Entries that look alike and stay apart are reported.

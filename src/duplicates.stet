@@ -108,12 +108,16 @@ fn identity_key(entry: Entry) -> (List<(Text, Text)>, List<Text>) {
 
 // Lists the entries that have each key, if there are several.
 fn sharing_keys(all: [Entry], keys: fn(Entry) -> List<Text>) -> List<List<Size>> {
+  holders_by_key(all, keys).values().filter(sharing => sharing.size > 1)
+}
+
+fn holders_by_key(all: [Entry], keys: fn(Entry) -> List<Text>) -> Map<Text, List<Size>> {
   var holders = Map<Text, List<Size>>()
   for index, entry in all {
     for key in keys(entry) { holders.get_or_insert(key, []).push(index) }
   }
 
-  holders.values().filter(sharing => sharing.size > 1)
+  holders
 }
 
 fn identifier_keys(entry: Entry) -> List<Text> {
@@ -193,5 +197,31 @@ fn look_alikes(all: [Entry], work_of: [Size]) -> Set<(Size, Size)> {
     }
   }
 
+  for doi, sharing in holders_by_key(all, possible_dois) {
+    for at, other in sharing {
+      first = sharing[..at].first_where(earlier => {
+        work_of[earlier] == work_of[other] or may_share(doi, all[earlier], all[other])
+      }) else continue
+
+      if work_of[first] != work_of[other] { pairs.add((first, other)) }
+    }
+  }
+
   pairs
+}
+
+fn possible_dois(entry: Entry) -> List<Text> {
+  var dois = copy entry.shorter_dois
+  for doi in (entry.identifiers.get("doi") else "").words() { dois.add(doi) }
+  dois.keys().filter(doi => entries.is_well_formed("doi", doi))
+}
+
+// Whether two entries would both have this DOI, if it hadn't been read past a space. Many DOIs
+// begin alike, so if both would have to end early, the rest of the entries must be alike too.
+fn may_share(doi: Str, a: Entry, b: Entry) -> Bool {
+  match (a.shorter_dois.has(doi), b.shorter_dois.has(doi)) {
+    (false, false) => false
+    (true, true) => are_alike(a, b)
+    else => true
+  }
 }

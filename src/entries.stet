@@ -10,6 +10,7 @@ import ./works { Identifiers, Identity }
 // The texts are simplified, so that case and punctuation don't matter. A missing one is empty.
 pub data Entry {
   identifiers: Identifiers,
+  shorter_dois: Set<Text>,  // what its DOI would be if it ended at a space that it was read past
   parts: List<Text>,
   wording: Text,  // all but the label and the identifiers
   addresses: Text,
@@ -34,7 +35,7 @@ pub fn read(article: Document, ref: Size, label: Label) -> Entry {
   entry = article.elements[ref]
   whole = article.text_of(ref)
   var found = pages.named_in(whole), addresses = List<Text>(), fields = Map<Text, Text>()
-  var wording = ""
+  var wording = "", shorter_dois = Set<Text>()
   var read_to = if label is :printed(numeral) { numeral.end } else { entry.first_word }
   for index in ref + 1..entry.end {
     element = article.elements[index]
@@ -46,6 +47,7 @@ pub fn read(article: Document, ref: Size, label: Label) -> Entry {
       var end = element.end_word
       if identifier.0 == "doi" {
         end = end_of_doi(article, element, text)
+        if end > element.end_word and doi_in(text) is some(doi) { shorter_dois.add(doi) }
 
         // A link that was copied from another entry may show one DOI and lead to another.
         shown = text + article.text_between(element.end_word, end)
@@ -66,13 +68,14 @@ pub fn read(article: Document, ref: Size, label: Label) -> Entry {
   }
 
   wording.add(article.text_between(read_to, entry.end_word))
-  wording = without_typed_identifiers(wording, edit found)
+  wording = without_typed_identifiers(wording, edit found, edit shorter_dois)
   var page_starts = Set.of(wording.words().filter_map(start_of_span))
   if fields.get("fpage")?.to_int() is some(page) { page_starts.add(page) }
   chapter = fields.get("chapter-title") else fields.get("part-title") else ""
   children = article.children(ref).map(child => article.elements[child].name)
   Entry {
     identifiers: by_scheme(found),
+    shorter_dois,
     parts: parts.named_in(whole),
     wording: simplify(wording),
     addresses: addresses.join(" "),
@@ -186,7 +189,11 @@ fn is_volume_and_issue(doi: Str) -> Bool {
 }
 
 // Moves identifiers that aren't tagged, such as "PMID: 123", from the text to `found`.
-fn without_typed_identifiers(text: Str, edit found: List<(Text, Text)>) -> Text {
+fn without_typed_identifiers(
+  text: Str,
+  edit found: List<(Text, Text)>,
+  edit shorter_dois: Set<Text>,
+) -> Text {
   words = text.words().list()
   var kept = List<Text>(), pending = ""
   for at, next in words {
@@ -197,7 +204,12 @@ fn without_typed_identifiers(text: Str, edit found: List<(Text, Text)>) -> Text 
     value = (word.cut_last(':').1 else "").trim_end_chars(sentence_punctuation)
     if doi_in(word) is some(doi) {
       goes_on = words.get(at + 1) is some(after) and may_continue_doi(word, after)
-      if is_cut_short(doi) or goes_on { pending = word } else { found.push(("doi", doi)) }
+      if is_cut_short(doi) or goes_on {
+        pending = word
+        if at + 1 < words.size { shorter_dois.add(doi) }
+      } else {
+        found.push(("doi", doi))
+      }
     } else if not typed_schemes.has(scheme) {
       if scheme != "doi" { kept.push(word) }
     } else if is_well_formed(scheme, value) {
