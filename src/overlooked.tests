@@ -209,3 +209,9 @@ test "a range with a mark inside one of its numbers is refused or reported" (
   end = if linked == :start { high } else { "@r12:{high}@" }
   expect outcome_of_twelve("[{start}{sign.text}{end}]") != "written"
 }
+
+const other_advice = "or, if it's no range, put a space or a word in place of the sign"
+
+test "the refusal of prose that looks like a range says what to do if it's none" {
+  expect outcome("The beams follow Eurocode 2-@r4:[4]@ throughout.").ends_with(other_advice)
+}
