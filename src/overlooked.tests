@@ -215,3 +215,28 @@ const other_advice = "or, if it's no range, put a space or a word in place of th
 test "the refusal of prose that looks like a range says what to do if it's none" {
   expect outcome("The beams follow Eurocode 2-@r4:[4]@ throughout.").ends_with(other_advice)
 }
+
+table Prose | text: Str {
+  standard  | "Eurocode 2#@r4:[4]@"
+  table_of  | "Table 2#@f4:Fig. 4@"
+  section   | "Section 3#@e5:Eq. (5)@"
+  amount    | "@r2:[2]@#4 beams"
+}
+
+table TightSign | text: Str {
+  hyphen        | "-"
+  dash          | "–"
+  minus         | "−"
+  tilde         | "~"
+  dots          | "..."
+  divide        | "÷"
+}
+
+test "prose that's refused as a range comes with advice that gets it written" (
+  prose: Prose,
+  sign: TightSign,
+) {
+  verdict = outcome(prose.text.replace("#", sign.text))
+  expect verdict.starts_with("refused") and verdict.ends_with(other_advice)
+  expect outcome(prose.text.replace("#", each(" ", " in "))) == "written"
+}
