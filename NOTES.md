@@ -38,7 +38,7 @@
 - One end of a range may be typed with no link, and is given one. If it could be prose, as in "Fig. 2 – 4 beams failed", it's left alone and reported. An item that needs an id for its new link is given that too.
 - A range of figures or equations is also listed under "Changed" if it has no plural such as "Figs." before it or its list, and has a minus sign or an end outside any link. "Eq. (2) − Eq. (4)" may be a subtraction, and "Fig. 1-3 specimens" prose.
 - The run is refused if a range runs backward, includes a label that two works share, or has a gap that may be an item whose label is missing or isn't plain. An equation that's displayed with no label, or an item of a series such as A1, is never that. So it is if an end is a broken link, a panel of a figure, or a link that doesn't print its target's label, or if a link names an id that's used twice.
-- It's refused too if something else looks like a range, as "Eqs. (2)–5", "[2÷5]", "[2, …, 5]" and "Figs. 2 (a)–5 (a)" do. Two numbers with less to join them, as in "(Fig. 2) – Fig. 4" or "Figs. 2 up to 5", or with any sign that doesn't make a list, are read as two items and reported.
+- It's refused too if something else looks like a range, as "Eqs. (2)–5", "[2÷5]", "[2, …, 5]" and "Figs. 2 (a)–5 (a)" do, even if it's prose, as "Eurocode 2-[4]" is. The message says how to repair either. Two numbers with less to join them, as in "(Fig. 2) – Fig. 4" or "Figs. 2 up to 5", or with any sign that doesn't make a list, are read as two items and reported.
 - References that fill one bracket or superscript are sorted, and a repeat is dropped. Other lists keep their order, since "respectively" may depend on it.
 - A number that a tag or a comment cuts in two is never changed. A range that ends in one is refused or reported, and so is a link that prints its target's number that way.
 - A link to a missing id is left as it is, and reported.

@@ -35,6 +35,9 @@ type Part =
 
 type Verdict = no_range | maybe_range | range
 
+const refusal: Text = "looks like a range, so join its ends with one dash, and bracket them alike, "
+  + "or, if it's no range, put a space or a word in place of the sign"
+
 pub fn find(article: Document, catalog: Catalog, found: Links, cited: [Citation]) -> List<Note> {
   ends = ends_in(article, found, cited)
   var notes = List<Note>()
@@ -44,8 +47,7 @@ pub fn find(article: Document, catalog: Catalog, found: Links, cited: [Citation]
     (topic, text): (report.Topic, Str) = match judge(article, catalog, first, last) {
       :no_range => continue
       :maybe_range => (:doubtful, "was read as two items, and not as a range")
-      :range =>
-        (:problem, "looks like a range, so join its ends with one dash, and bracket them alike")
+      :range => (:problem, refusal)
     }
 
     printed = article.text_between(first.start, last.end)

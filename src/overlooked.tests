@@ -45,7 +45,8 @@ test "a range that can't be read is refused, so that its middle isn't lost" {
 
 test "the refusal says what to repair" {
   expect outcome("Eqs. (@e2:2@)–5")
-    == `refused: "2)–5" looks like a range, so join its ends with one dash, and bracket them alike`
+    == `refused: "2)–5" looks like a range, so join its ends with one dash, and bracket them alike, `
+      + other_advice
 }
 
 test "two links that may be a range are reported" {
