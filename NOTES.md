@@ -51,7 +51,7 @@
 - Entries are one work if they share a DOI, a PubMed or PMC id or an arXiv id, and half the words of their titles, or of their text if one has no title. An ISBN isn't enough.
 - So are entries with the same wording and a year or a title, and those with the same title, first author, year, volume and first page. "Ibid." never is.
 - Neither rule merges entries whose first authors, issues or first pages clash, as with two papers that give the DOI of their proceedings. Only a shared identifier with the same tagged title outweighs that.
-- The address of a PubMed, PMC or arXiv page, typed or linked, counts as that identifier. That of a search doesn't, and nor does one through a library's proxy. "PMC12" is "12", and an arXiv id's version is part of it.
+- The address of a PubMed, PMC or arXiv page, typed or linked, counts as that identifier. That of a search doesn't, and nor does one through a library's proxy. "PMC12" is "12", and an arXiv id's version is part of it, so two versions stay apart, and are reported.
 - A stand-in such as "N/A", the year in "arXiv 2019" or the issue in "10.5/6" merges nothing. A link that shows one DOI and leads to another counts as having both.
 - A word with a digit just after a DOI is read as more of it, unless it's another identifier, an address, or a year in parentheses or after a full stop, or it follows a comma or a semicolon. So a DOI that a line break or the end of a link has split is read whole.
 - If ending a DOI at such a space would make it another entry's, the two stay apart, and are reported. So are two whose DOIs would both have to end early, as before two dates, if they're otherwise alike enough to be merged.

@@ -190,7 +190,7 @@ fn look_alikes(all: [Entry], work_of: [Size]) -> Set<(Size, Size)> {
       ["title|{entry.title}|{entry.year}"]
     }
 
-    identifier_keys(entry) + description_keys(entry) + titled
+    identifier_keys(entry) + description_keys(entry) + titled + preprint_keys(entry)
   }) {
     for other in sharing {
       if work_of[other] != work_of[sharing[0]] { pairs.add((sharing[0], other)) }
@@ -208,6 +208,16 @@ fn look_alikes(all: [Entry], work_of: [Size]) -> Set<(Size, Size)> {
   }
 
   pairs
+}
+
+// An address often names one version of a preprint, where another entry names none.
+fn preprint_keys(entry: Entry) -> List<Text> {
+  ids = (entry.identifiers.get("arxiv") else "").words().map(id => {
+    (unversioned, version) = id.cut_last('v')
+    if version?.to_int() is none { copy id } else { copy unversioned }
+  })
+
+  Set.of(ids.filter(id => entries.is_well_formed("arxiv", id))).map(id => "preprint|{id}")
 }
 
 fn possible_dois(entry: Entry) -> List<Text> {

@@ -372,3 +372,9 @@ test "two papers aren't reported just because their DOIs are cut at one place" (
       == "1 2"
   }
 }
+
+test "a duplicate that an address's version keeps apart is reported" {
+  first = "{lee}arXiv:2101.01234 https://arxiv.org/pdf/2101.01234v2"
+  expect merged([first, "J. Lee, Shear in beams, arXiv:2101.01234"])
+    == "1 2 reference 2 looks like reference 1, but their identifiers differ"
+}
