@@ -30,7 +30,7 @@
 
 ### Citations
 - If a link's number disagrees with its target, the target is believed, and the link is listed under "Changed, so check by hand", once for each such number. A reference's letter counts as part of its number, and a figure's or an equation's doesn't. A placeholder isn't listed, nor is a link whose target had no number.
-- A link whose number can't be read, as in "Fig. S3", "[3.1]" or "Lee³", is left alone, and is reported if its target had a plain one.
+- A link whose number can't be read, as in "Fig. S3", "[3.1]" or "Lee³", is left alone, and is reported if its target had a plain one. So is a link to a label such as "2*" that prints another number.
 - Names and years in a link are left alone, even those that begin like a number, as "X. Li" and "4-point rig" do. One that holds its target's old number is reported.
 - A range is written out in full, so `[1–3]` becomes `[1, 2, 3]` even if its numbers are still consecutive.
 - A range's middle goes by the old labels, unless its link lists a target for every number. A number in it that no item has is dropped and reported.

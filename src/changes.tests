@@ -177,3 +177,11 @@ test "a range is listed just if it has no plural, and has a minus sign or a type
   // The first link gives the range's items other numbers than their old ones.
   expect listed("Changed", "@{id}5:5@ first. See {lead}{range} too.", five_of_each()) == expected
 }
+
+test "a link is reported if its number isn't that of a label which is left alone" {
+  figure = samples.figures("2*")
+  odd: Text = `the label "Figure 2*" isn't a plain figure number`
+  expect listed("Left as it was", "@f1:Fig. 2@ or @f1:the rig@", figure) == [odd]
+  expect listed("Left as it was", "@f1:Fig. 3@", figure)
+    == [odd, `the link "Fig. 3" may hold a number that isn't its target's`]
+}

@@ -22,6 +22,8 @@ pub data Link { targets: List<Target>, mentions: List<Mention> }
 // Both are by the <xref> element. A link to anything else, such as a table, is in neither.
 pub data Links { to_items: Map<Size, Link> = Map(), broken: Set<Size> = Set() }
 
+const wrong_number = "may hold a number that isn't its target's"
+
 pub fn read(article: Document, catalog: Catalog, edit notes: List<Note>) -> Links {
   var links = Links {}
   for xref, element in article.elements {
@@ -40,12 +42,19 @@ pub fn read(article: Document, catalog: Catalog, edit notes: List<Note>) -> Link
       continue
     }
 
-    if link.targets.is_empty() { continue }
+    if link.targets.is_empty() {
+      if disagrees_with_odd_label(article, catalog, xref, ids) {
+        notes.push(note(article, :doubtful, xref, wrong_number))
+      }
+
+      continue
+    }
+
     if link.mentions.is_empty() and shows_old_number(article, catalog, xref, link.targets) {
       notes.push(note(article, :doubtful, xref, "may hold its target's old number"))
     } else if link.mentions.is_empty()
         and shows_unread_number(article, catalog, xref, link.targets) {
-      notes.push(note(article, :doubtful, xref, "may hold a number that isn't its target's"))
+      notes.push(note(article, :doubtful, xref, wrong_number))
     }
 
     links.to_items[xref] = link
@@ -98,6 +107,16 @@ fn shows_unread_number(article: Document, catalog: Catalog, xref: Size, targets:
   numeral = notation.numeral_at(article.words, link.first_word + at) else return true
   notation.is_year(numeral)
     and catalog.items.any(item => item.kind == target.kind and item.old_number == numeral.value)
+}
+
+// A link to a label such as "Fig. 2 Test rig" is left alone, as the label is.
+fn disagrees_with_odd_label(article: Document, catalog: Catalog, xref: Size, ids: [Text]) -> Bool {
+  elements = ids.flat_map(id => catalog.elements_by_id.get(id) else [])
+  labels = catalog.odd_labels.filter(label => elements.has(label.element))
+  numbers = labels.flat_map(label => label.numbers)
+  if numbers.is_empty() { return false }
+  notation.first_in_link(article, xref, labels[0].kind, numbers)?.value is some(shown)
+    and not numbers.has(shown)
 }
 
 fn read_link(article: Document, catalog: Catalog, xref: Size, ids: [Text]) -> Link {
