@@ -1,7 +1,8 @@
 # Notes
 
 ## Open questions
-1. Should a range that's only likely be refused? "From Eq. (2) to Eq. (5)" and "Figs. 2 up to 5" have their ends renumbered, and are reported. "Between Figs. 2 and 5", "[2:5]" and most other languages' words, as in "Figuras 2 a 5", are two items with no report. If a range was meant, its middle is lost. Refusing would also stop "the difference between Figs. 2 and 5".
+1. Should parts that are named in other ways keep entries apart? "Part A" and "Part B", "Pt. 1" and "Pt. 2", or a bare "I" and "II" don't, so with one DOI and alike words they're merged, and the report says so.
+2. Should "Scheme 1" or "(2.3)" stop a range that has a gap? Its number never stops the run. But if it stands between the ends of such a range, the run is still refused, since it may be the missing item with a mistyped label, and rule 1 comes first.
 
 ## Rules that must always hold
 1. Every citation refers to the same works afterward, including those in the middle of a range. If those can't be known for sure, nothing is written.

@@ -23,10 +23,12 @@ Typed numbers are never changed unless they end a linked range, so go through th
 | Exit code | Meaning |
 |-|-|
 | 0 | The article was written. |
-| 1 | Nothing was written. The file isn't a well-formed article, or the works in some citation can't be known for sure, as when a range runs backward, or an item would get the number in a label such as "Fig. 2 Test rig". The message says what to repair. |
+| 1 | Nothing was written. The file isn't a well-formed article, an item would get the number in a label such as "Fig. 2 Test rig", or the works in some citation can't be known for sure, as when a range runs backward. The message says what to repair. |
 | 2 | The command line is wrong, or reading or writing failed. |
 
-It doesn't see everything. A number that begins an entry's own text, as in "3 Lee", isn't reported, and may go stale.
+## What it doesn't see
+- "Between Figs. 2 and 5", "[2:5]" and most other languages' words, as in "Figuras 2 a 5", make two items, with no report. If a range was meant, its middle is lost.
+- A number that begins an entry's own text, as in "3 Lee", isn't reported, and may go stale.
 
 [NOTES.md](NOTES.md) has the rules for unusual cases, and the open questions.
 
@@ -42,14 +44,14 @@ The proofs start from the article as it's been read: its items and their labels,
 - When a range's middle goes by the labels, it has every item whose old number is between the printed ends, and none from outside them. Only a part or a continuation of a figure or an equation is left out, and then the whole stands for it. For references, that covers 2a and 2b beside an end too, but for figures and equations those are only tested. So is a middle that comes from a link's own targets, and putting the middle into its citation.
 - Sorting a citation puts its numbers in rising order, with none lost, added or repeated.
 - Making the edits copies every byte that no edit names, and adds only the edits' own texts. Choosing the edits, and moving the entries, are checked below.
-- If a link prints a number that none of its targets had, and that number's target had one, the "Changed" section has a note on that link's line. What the note says is only tested. So is telling of a wrong number that's hidden in a range, is paired with the wrong one of several targets, differs only in its letter, or can't be read.
+- If a number in a citation is linked to an item that had another, and no other target of that link had it, the "Changed" section has a note on that link's line. What the note says is only tested. So is telling of a wrong number that's hidden in a range, is paired with the wrong one of several targets, differs only in its letter, or can't be read.
 - There are as many notes of uncited items as there are items that nothing cites, counting (3a) and (3b) as one, and a run that succeeds prints its notes. What a note says, and the layout, are only tested.
 - Nothing is saved but a corrected article that has passed the check below, against the reading of the file that was given. It's never saved unless the system has said that the output isn't that file.
 
 **Checked on every run,** by reading the corrected article afresh before it's saved:
 - Each citation outside the bibliography refers to the same works, each linked number is its item's label, and the words of the prose and of the entries that are kept are unchanged. This reads citations with the same code as the correction does, so it can't see prose that both take for a citation's number.
 - Down the page, no item is mentioned before its turn. This goes by the labels, and not by the code that gives out numbers.
-- No two merged entries have `<pub-id>` tags of one type that end differently. This has its own reading of those tags, but none of identifiers that are only typed.
-- Nothing is left that plainly looks like a range. This has its own, looser idea of what joins two numbers, and it looks at the original too. What only may be a range is reported, and loses its middle if it was one. A range in words that it doesn't know, such as "between Figs. 2 and 5", is taken for two items with no report.
+- No two merged entries have `<pub-id>` tags of one type that end differently, or for PubMed, PMC and arXiv, that have different numbers. This has its own reading of those tags, but none of identifiers that are only typed.
+- Nothing is left that plainly looks like a range. This has its own, looser idea of what joins two numbers, and it looks at the original too. What only may be a range is reported, and loses its middle if it was one.
 
-**Only tested:** the Python, finding typed numbers, listing the ranges that may be prose, the works that are cited inside the bibliography, that an "Ibid." keeps its meaning, the markup around the prose, and that a failed write leaves no half article. Generated articles are compared with plain models: references and figures in many styles of range, and equations in one. On generated odd markup, no link may lose a work or print a wrong number, the other tags have to stay, and a paragraph with no range or lettered link has to be accepted. A script checks a 2 MB article with 3,300 entries, which takes about a second. One of 22 MB took 27 seconds and 1.7 GB.
+**Only tested:** the Python, finding typed numbers, listing look-alike entries and the ranges that may be prose, the works that are cited inside the bibliography, that an "Ibid." keeps its meaning, the markup around the prose, and that a failed write leaves no half article. Generated articles are compared with plain models: references and figures in many styles of range, and equations in one. On generated odd markup, no link may lose a work or print a wrong number, the other tags have to stay, and a paragraph with no range or lettered link has to be accepted. A script checks a 2 MB article with 3,300 entries, which takes about a second. One of 22 MB took 27 seconds and 1.7 GB.
