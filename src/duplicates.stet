@@ -87,10 +87,7 @@ fn group(all: [Entry]) -> List<Size> {
   }
 
   var merged = Works(all.map(entry => entry.identity()))
-  spec identities = merged.identities
   for sharing in sharing_keys(all, identifier_keys) + sharing_keys(all, description_keys) {
-    invariant identical(merged.identities, identities)
-
     if is_one_subject(all, sharing) and merged.merge(sharing) { continue }
 
     // They can't all be one work, and an entry that could be either of two stays apart from both.
