@@ -258,3 +258,36 @@ test "a link that prints its number in raised characters is reported" {
     `the link "Lee³" may hold a number that isn't its target's`,
   ]
 }
+
+const papers: List<Text> = [
+  "Okafor C. Struts and ties. 2004.",
+  "Novak P. Size effect in shear. 2011.",
+  "Haddad R. Deep beam tests. 2015.",
+  "Lee J. Corroded stirrups. 2019.",
+]
+
+// The whole report on an article of these lines, which lists the first few papers.
+fn report_on(lines: List<Text>, entries: Size) -> Text {
+  article = samples.article_of(lines + samples.entry_lines(papers[..entries]))
+  report.format(renumber.correct(article).notes)
+}
+
+test "typed citations in a numbered list are each reported" {
+  ways = "(1) struts [3], (2) finite elements [2], and (3) tests [1]"
+  expect report_on(["<p>Lee @r4:[4]@ gives three ways: {ways}.</p>"], entries: 4) == """
+    Renumbered:
+      line 4: reference 1 is now reference 2
+      line 5: reference 2 is now reference 3
+      line 6: reference 3 is now reference 4
+      line 7: reference 4 is now reference 1
+    Uncited:
+      line 4: reference 2: Okafor C. Struts and ties. 2004.
+      line 5: reference 3: Novak P. Size effect in shear. 2011.
+      line 6: reference 4: Haddad R. Deep beam tests. 2015.
+    Numbers that link to nothing:
+      line 2: "[3]": reference 3 is now reference 4
+      line 2: "[2]": reference 2 is now reference 3
+      line 2: "[1]": reference 1 is now reference 2
+
+    """
+}
