@@ -291,3 +291,63 @@ test "typed citations in a numbered list are each reported" {
 
     """
 }
+
+// What the notes say of each number, whichever line it's on.
+fn hints_in(notes: [Text]) -> List<Text> {
+  notes.flat_map(note => {
+    hints = note.cut_text("\": ").1 else panic("a note begins with a quotation")
+    hints.split_text("; ").map(hint => "{hint}")
+  })
+}
+
+// What's right to say of a 1 or a 2 in these articles.
+fn swapped(kind: Str, number: Int) -> Text { "{kind} {number} is now {kind} {3 - number}" }
+
+type Swapped = Int where 1 <= it <= 2
+
+table Joiner | text: Str {
+  comma      | ", "
+  semicolon  | "; "
+  both       | " and "
+  last       | ", and "
+  either     | " or "
+  ampersand  | " &amp; "
+  space      | " "
+  words      | " as well as "
+  long_dash  | " — "
+}
+
+// Typed numbers in brackets, and how often each cites reference #.
+table Bracketed | text: Str          | cites: Size {
+  single        | "[#]"              | 1
+  spaced        | "[ # ]"            | 1
+  styled        | "[<bold>#</bold>]" | 1
+  pair          | "[#, #]"           | 2
+  range         | "[#]–[#]"          | 2
+  paged         | "[#, p. 4]"        | 1
+  amount        | "[# mm]"           | 0
+  amounts       | "[1, # mm]"        | 0
+  interval      | "[0, #]"           | 0
+  half_open     | "[1, #)"           | 0
+  decimal       | "[#.5]"            | 0
+  marker        | "(3)"              | 0
+  marked_item   | "(3) ties"         | 0
+  year          | "(2019)"           | 0
+}
+
+test "each typed citation in square brackets is reported, whatever brackets are beside it" (
+  row: List<(Bracketed, Swapped, Joiner)>,
+) {
+  var text = "", expected = List<Text>()
+  for (bracketed, number, joiner) in row {
+    text.add(bracketed.text.replace("#", "{number}") + joiner.text)
+    expected.grow_by(bracketed.cites, swapped("reference", number))
+  }
+
+  expect hints_in(reported(text)) == expected
+}
+
+test "so is one in an entry, beside its date" (joiner: Joiner) {
+  list = samples.references("1 2").replace("Work 1", "Lee [2019]{joiner.text}[2]")
+  expect notes_on("@r2:[2]@", list) == [`"[2]": reference 2 is now reference 1`]
+}
