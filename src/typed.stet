@@ -34,7 +34,7 @@ pub fn find(article: Document, catalog: Catalog, cited: [Citation], numbers: [In
   words = article.words.map(as_if_marked_up)
   var notes = find_in_equations(article, catalog, numbers), read_to: Size = 0
   for at in 0..words.size {
-    if at < read_to { continue }
+    if at < read_to or is_date_of_entry(article, at) { continue }
     series = series_at(words, at, known.get(at))
       else stale_bare_number(article, catalog, numbers, at)
       else continue
@@ -81,10 +81,16 @@ table raised_sign(character: Str) -> Text? {
   else => none
 }
 
-// An entry's figures and superscripts are those of its own work, and its [2019] is a date.
+// An entry's [2019] is a date, and begins no list.
+fn is_date_of_entry(article: Document, at: Size) -> Bool {
+  notation.numeral_at(article.words, at) is some(numeral)
+    and notation.is_year(numeral)
+    and article.is_within(article.words[at].element, ["ref"])
+}
+
+// An entry's figures and superscripts are those of its own work.
 fn could_be_in_entry(words: [Word], series: Series) -> Bool {
-  first = series.numerals[0]
-  series.kind == :reference and not words[first.at].is_raised and not notation.is_year(first)
+  series.kind == :reference and not words[series.numerals[0].at].is_raised
 }
 
 // An equation may print its own number, as well as or in place of a label.
@@ -116,39 +122,70 @@ fn is_bracketed(words: [Word], series: Series) -> Bool {
 
 // `linked` is the kind of the citation that the first number is in, if any.
 fn series_at(words: [Word], at: Size, linked: Kind?) -> Series? {
-  first = try notation.numeral_at(words, at)
+  var first = try notation.numeral_at(words, at)
   lead = notation.lead_of(words, at)
   is_guess = linked is none and lead.caption is none
   if is_guess and lead.bracket != "[" and not is_raised_like_citation(words, at, lead) {
     return none
   }
 
+  // Each pair of brackets is judged by itself, so the [5 mm] of "[3], [5 mm]" can't hide the [3].
   kind = linked else lead.caption else :reference
-  var numerals: List<Numeral> = [first]
+  var numerals = List<Numeral>()
   loop {
-    last = with_spaced_panel(words, numerals[numerals.size - 1])
+    group = group_from(words, first, kind, lead.is_plural, is_guess)
+    if is_guess and not could_be_citation(words, group) { break }
+    numerals.extend(group)
+    first = start_of_next_group(words, group, kind) else break
+  }
+
+  if numerals.is_empty() { none } else { Series { kind, start: lead.start, numerals } }
+}
+
+// The numbers of a list as far as its next closing bracket.
+fn group_from(
+  words: [Word],
+  first: Numeral,
+  kind: Kind,
+  is_plural: Bool,
+  is_guess: Bool,
+) -> List<Numeral> {
+  var group: List<Numeral> = [first]
+  loop {
+    last = with_spaced_panel(words, group[group.size - 1])
     joint = notation.joint_after(words, last, kind) else {
       if is_guess { break }
-      numerals.push(next_in_link(words, last) else break)
+      group.push(next_in_link(words, last) else break)
       continue
     }
 
     // The 3 of "in Fig. 2, 3 beams" is prose.
     is_prose = joint.connector == :comma
       and kind != :reference
-      and not lead.is_plural
-      and not joint.has_brackets
+      and not is_plural
       and notation.lead_of(words, joint.next.at).caption is none
-    if is_prose or words[joint.next.at].is_raised != words[at].is_raised { break }
-    numerals.push(joint.next)
+    is_level = words[joint.next.at].is_raised == words[first.at].is_raised
+    if joint.has_brackets or is_prose or not is_level { break }
+    group.push(joint.next)
   }
 
-  // Nothing is numbered 0, so that's an interval such as [0, 1]. A word after the last number may
-  // be a unit, as in [5 mm].
-  after = words[notation.skip_spaces(words, numerals[numerals.size - 1].end)]
-  is_closed = after.text is "]" | "," | ";" | ":" | "p" | "pp" or words[at].is_raised
-  if is_guess and (not is_closed or numerals.any(numeral => numeral.value == 0)) { return none }
-  Series { kind, start: lead.start, numerals }
+  group
+}
+
+// Nothing is numbered 0, so that's an interval such as [0, 1]. A word after the last number may be
+// a unit, as in [5 mm].
+fn could_be_citation(words: [Word], group: [Numeral]) -> Bool {
+  after = notation.skip_spaces(words, with_spaced_panel(words, group[group.size - 1]).end)
+  is_closed =
+    words[after].text is "]" | "," | ";" | ":" | "p" | "pp" or words[group[0].at].is_raised
+  is_closed and group.all(numeral => numeral.value != 0)
+}
+
+// Finds the number with which a list goes on in new brackets, as the 2 of "[1], [2]" does.
+fn start_of_next_group(words: [Word], group: [Numeral], kind: Kind) -> Numeral? {
+  joint = try notation.joint_after(words, with_spaced_panel(words, group[group.size - 1]), kind)
+  is_level = words[joint.next.at].is_raised == words[group[0].at].is_raised
+  if joint.has_brackets and is_level { joint.next } else { none }
 }
 
 // The (1) of "substituting (1) into (2)" may as well be a step of a list, so it only counts if it

@@ -325,6 +325,7 @@ table Bracketed | text: Str          | cites: Size {
   pair          | "[#, #]"           | 2
   range         | "[#]–[#]"          | 2
   paged         | "[#, p. 4]"        | 1
+  with_part     | "[# (a)]"          | 1
   amount        | "[# mm]"           | 0
   amounts       | "[1, # mm]"        | 0
   interval      | "[0, #]"           | 0
