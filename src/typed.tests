@@ -352,3 +352,43 @@ test "so is one in an entry, beside its date" (joiner: Joiner) {
   list = samples.references("1 2").replace("Work 1", "Lee [2019]{joiner.text}[2]")
   expect notes_on("@r2:[2]@", list) == [`"[2]": reference 2 is now reference 1`]
 }
+
+test "a list's markers aren't reported as references or figures" {
+  lines: List<Text> = [
+    "<p>We compare (1) struts [@r2:2@], (2) rigs (@f2:Fig. 2@), and (3) tests (@f1:Fig. 1@) by Okafor [@r1:1@].</p>",
+    `<fig id="f1"><label>Fig. 1</label></fig>`,
+    `<fig id="f2"><label>Fig. 2</label></fig>`,
+  ]
+
+  expect report_on(lines, entries: 2) == """
+    Renumbered:
+      line 3: figure 1 is now figure 2
+      line 4: figure 2 is now figure 1
+      line 6: reference 1 is now reference 2
+      line 7: reference 2 is now reference 1
+
+    """
+}
+
+fn display(number: Int) -> Text {
+  "<disp-formula id=\"e{number}\"><label>({number})</label><tex-math>x</tex-math></disp-formula>"
+}
+
+test "they're bare numbers, which are reported if they would now mean another equation" {
+  lines: List<Text> = [
+    display(2),
+    display(1),
+    "<p>We use @e2:Eq. (2)@, then @e1:Eq. (1)@.</p>",
+    "<p>They cover (1) struts @r1:[1]@ and (2) ties @r2:[2]@; (3) nodes are left out.</p>",
+  ]
+
+  expect report_on(lines, entries: 2) == """
+    Renumbered:
+      line 2: equation 2 is now equation 1
+      line 3: equation 1 is now equation 2
+    Numbers that link to nothing:
+      line 5: "(1)": equation 1 is now equation 2
+      line 5: "(2)": equation 2 is now equation 1
+
+    """
+}
