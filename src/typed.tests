@@ -392,3 +392,77 @@ test "they're bare numbers, which are reported if they would now mean another eq
 
     """
 }
+
+// A mention that no number in parentheses can go on from.
+table Finished | text: Str {
+  typed        | "[1]"
+  typed_list   | "[1], [2]"
+  worded       | "Ref. [1]"
+  worded_in    | "[Ref. 1]"
+  linked       | "@r1:[1]@"
+  linked_in    | "[@r1:1@]"
+  half_linked  | "[1, @r2:2@]"
+  linked_range | "@r1:[1]@–@r2:[2]@"
+  after_round  | "(@r1:1@), @r2:[2]@"
+  figure       | "(Fig. 1)"
+  figure_link  | "(@f1:Fig. 1@)"
+  whole_link   | "@f1:(Fig. 1)@"
+  figures      | "(see Figs. @f1:1@ and 2)"
+  two_captions | "(Fig. 1, Fig. 2)"
+  panel        | "(Fig. 1(a))"
+  spaced_panel | "(Fig. 1 (a))"
+  other_word   | "(Photo @f1:1@)"
+  square       | "[Fig. 1]"
+  in_citation  | "[2, Fig. 1]"
+  equation     | "(Eq. 1)"
+  nested       | "(Eq. (1))"
+  equations    | "(Eqs. @e1:1@–@e2:2@)"
+}
+
+type Marker = Int where 1 <= it <= 3
+
+test "a number in parentheses after a finished mention is a bare number" (
+  finished: Finished,
+  markers: List<(Joiner, Marker)>,
+) {
+  var text: Text = finished.text, expected = reported(finished.text)
+  for (joiner, marker) in markers {
+    text.add("{joiner.text}({marker})")
+    if marker != 3 {
+      expected.push("\"({marker})\": {swapped("equation", marker)}")
+    }
+  }
+
+  expect reported("{text} rigs") == expected
+}
+
+// Lists that go on in new brackets. Each has a typed 2 at its end, and is quoted whole.
+table TrueList | text: Str                | kind: Str {
+  equations    | "Eqs. (1) and (2)"       | "equation"
+  singular     | "Eq. (1), (2)"           | "equation"
+  after_pair   | "Eqs. (1, 1) and (2)"    | "equation"
+  linked       | "@e1:Eqs. (1)@, (2)"     | "equation"
+  no_caption   | "(@e1:1@) and (2)"       | "equation"
+  square       | "Eqs. [1] and [2]"       | "equation"
+  square_link  | "@e1:[1]@, [2]"          | "equation"
+  square_round | "Eqs. [1] and (2)"       | "equation"
+  repeated     | "Eq. (1) and Eq. [2]"    | "equation"
+  figures      | "Figs. (1) and (2)"      | "figure"
+  square_panel | "Figs. [1a], [1] or [2]" | "figure"
+  citations    | "[1], [2]"               | "reference"
+  round        | "(@r1:1@), (2)"          | "reference"
+  round_worded | "Refs. (1) and (2)"      | "reference"
+}
+
+test "a true list is one line, and all of one kind" {
+  list = each(TrueList.all)
+  printed = samples.article(list.text, "").text_of(0)
+  notes = reported("{list.text} models")
+  expect notes.size == 1 and notes[0].starts_with("\"{printed}\": ")
+  expect hints_in(notes).all(hint => hint.starts_with(list.kind))
+  expect hints_in(notes).last() == swapped(list.kind, 2)
+}
+
+test "a list goes on from parentheses whose first link isn't their first number" {
+  expect hints_in(reported("(1, @e2:2@) and (7)")) == ["no one equation was numbered 7"]
+}
