@@ -4,7 +4,7 @@ import unicode
 import ./citations { Citation }
 import ./document { Document, Word }
 import ./items { Catalog, Item }
-import ./notation { Kind, Lead, Numeral }
+import ./notation { Joint, Kind, Lead, Numeral }
 import ./report { Note }
 
 // Numbers in these are seldom citations.
@@ -185,7 +185,20 @@ fn could_be_citation(words: [Word], group: [Numeral]) -> Bool {
 fn start_of_next_group(words: [Word], group: [Numeral], kind: Kind) -> Numeral? {
   joint = try notation.joint_after(words, with_spaced_panel(words, group[group.size - 1]), kind)
   is_level = words[joint.next.at].is_raised == words[group[0].at].is_raised
-  if joint.has_brackets and is_level { joint.next } else { none }
+  if not joint.has_brackets or not is_level { return none }
+  goes_on = notation.lead_of(words, joint.next.at).bracket == "["
+    or goes_on_in_parentheses(words, group, joint, kind)
+  if goes_on { joint.next } else { none }
+}
+
+// The (2) of "Eqs. (1), (2)" is more of the list. That of "[1], (2)" or of "(Fig. 1), (2)" isn't,
+// and may be the marker of the prose's own list.
+fn goes_on_in_parentheses(words: [Word], group: [Numeral], joint: Joint, kind: Kind) -> Bool {
+  if kind == :reference { return words[joint.start - 1].text == ")" }
+
+  // The first link may be in the middle of its brackets, as in "(1, <xref>2</xref>)".
+  notation.lead_of(words, group[0].at).bracket != ""
+    or notation.lead_of_list(words, group[0], kind).bracket != ""
 }
 
 // The (1) of "substituting (1) into (2)" may as well be a step of a list, so it only counts if it
