@@ -466,3 +466,53 @@ test "a true list is one line, and all of one kind" {
 test "a list goes on from parentheses whose first link isn't their first number" {
   expect hints_in(reported("(1, @e2:2@) and (7)")) == ["no one equation was numbered 7"]
 }
+
+const novak_first = "<p>Novak @r2:[2]@ followed Okafor @r1:[1]@.</p>"
+
+test "a typed citation after an equation or a figure is a reference" {
+  lines: List<Text> = [
+    novak_first,
+    display(1),
+    display(2),
+    "<p>The capacity follows from @e1:Eq. (1)@ and [2], and the stress from @e2:Eq. (2)@.</p>",
+    "<p>The rig is the usual one (@f1:Fig. 1@), [1].</p>",
+    "<p>Compare [2, Fig. 1] and [1].</p>",
+    `<fig id="f1"><label>Fig. 1</label></fig>`,
+  ]
+
+  expect report_on(lines, entries: 2) == """
+    Renumbered:
+      line 10: reference 1 is now reference 2
+      line 11: reference 2 is now reference 1
+    Numbers that link to nothing:
+      line 5: "[2]": reference 2 is now reference 1
+      line 6: "[1]": reference 1 is now reference 2
+      line 7: "[2": reference 2 is now reference 1
+      line 7: "Fig. 1": figure 1 keeps its number
+      line 7: "[1]": reference 1 is now reference 2
+
+    """
+}
+
+test "but true lists stay whole" {
+  lines: List<Text> = [
+    novak_first,
+    display(1),
+    display(2),
+    "<p>Take @e1:Eq. (1)@, then @e2:Eq. (2)@.</p>",
+    "<p>Both Eqs. (1) and (2) hold.</p>",
+    "<p>Both papers [1], [2] agree.</p>",
+    "<p>So Eqs. [1] and [2] are safe.</p>",
+  ]
+
+  expect report_on(lines, entries: 2) == """
+    Renumbered:
+      line 10: reference 1 is now reference 2
+      line 11: reference 2 is now reference 1
+    Numbers that link to nothing:
+      line 6: "Eqs. (1) and (2)": equation 1 keeps its number; equation 2 keeps its number
+      line 7: "[1], [2]": reference 1 is now reference 2; reference 2 is now reference 1
+      line 8: "Eqs. [1] and [2]": equation 1 keeps its number; equation 2 keeps its number
+
+    """
+}
