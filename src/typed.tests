@@ -516,3 +516,46 @@ test "but true lists stay whole" {
 
     """
 }
+
+// A figure or an equation whose number has no square brackets to itself.
+table Mentioned | text: Str {
+  equation      | "Eq. (1)"
+  equations     | "Eqs. (1) and (2)"
+  linked        | "@e1:Eq. (1)@"
+  no_caption    | "(@e1:1@)"
+  linked_range  | "Eqs. (@e1:1@)–(@e2:2@)"
+  enclosed      | "(Eq. 1)"
+  shared        | "Eqs. [1, 2]"
+  after_square  | "Eqs. [1], (2)"
+  plain         | "Fig. 1"
+  figure        | "(Fig. 1)"
+  figure_link   | "(@f1:Fig. 1@)"
+  panel         | "(Figs. 1 (a) and 2 (b))"
+  square        | "[Fig. 1]"
+  square_link   | "[Fig. @f1:1@]"
+  in_citation   | "[2, Fig. 1]"
+}
+
+test "square brackets after a figure or an equation hold references, on their own line" (
+  mentioned: Mentioned,
+  joiner: Joiner,
+  bracketed: Bracketed,
+  number: Swapped,
+) {
+  text = bracketed.text.replace("#", "{number}")
+  if not text.starts_with("[") { return }
+  expect hints_in(reported(text)) == List.filled(bracketed.cites, swapped("reference", number))
+  expect reported("{mentioned.text}{joiner.text}{text}")
+    == reported(mentioned.text) + reported(text)
+}
+
+test "so do those after a linked reference, or that are set apart from a word such as \"figure\"" {
+  text: Text = each(
+    "@e1:Eq. [1]@ and @r1:[1]@, [2]",
+    "@e1:Eq. [1]@ and @r1:[1]@, (3) ties [2]",
+    "as in the figure. [2] agrees",
+    "the strut equation<sup>[2]</sup>",
+  )
+
+  expect hints_in(reported(text)) == [swapped("reference", 2)]
+}
