@@ -35,7 +35,7 @@ pub fn find(article: Document, catalog: Catalog, cited: [Citation], numbers: [In
   var notes = find_in_equations(article, catalog, numbers), read_to: Size = 0
   for at in 0..words.size {
     if at < read_to or is_date_of_entry(article, at) { continue }
-    series = series_at(words, at, known.get(at))
+    series = series_at(words, at, known)
       else stale_bare_number(article, catalog, numbers, at)
       else continue
     read_to = series.numerals[series.numerals.size - 1].end
@@ -120,10 +120,11 @@ fn is_bracketed(words: [Word], series: Series) -> Bool {
   )
 }
 
-// `linked` is the kind of the citation that the first number is in, if any.
-fn series_at(words: [Word], at: Size, linked: Kind?) -> Series? {
+// `known` has the kind of each number that's in a citation or a label.
+fn series_at(words: [Word], at: Size, known: Map<Size, Kind>) -> Series? {
   var first = try notation.numeral_at(words, at)
-  lead = notation.lead_of(words, at)
+  linked = known.get(at)
+  lead = lead_of_series(words, at)
   is_guess = linked is none and lead.caption is none
   if is_guess and lead.bracket != "[" and not is_raised_like_citation(words, at, lead) {
     return none
@@ -136,10 +137,24 @@ fn series_at(words: [Word], at: Size, linked: Kind?) -> Series? {
     group = group_from(words, first, kind, lead.is_plural, is_guess)
     if is_guess and not could_be_citation(words, group) { break }
     numerals.extend(group)
-    first = start_of_next_group(words, group, kind) else break
+    first = start_of_next_group(words, group, kind, known) else break
   }
 
   if numerals.is_empty() { none } else { Series { kind, start: lead.start, numerals } }
+}
+
+const abbreviations: List<Text> = ["fig", "figs", "abb", "eq", "eqs", "eqn", "eqns"]
+
+// The [2] of "Eq. [2]" is an equation's number. But it's a citation in "the
+// equation<sup>[2]</sup>", and after a sentence that ends in "equation".
+fn lead_of_series(words: [Word], at: Size) -> Lead {
+  lead = notation.lead_of(words, at)
+  if lead.bracket != "[" or lead.caption is not some(:figure | :equation) { return lead }
+  caption = words[lead.start]
+  ends_sentence =
+    words[lead.start + 1].text == "." and not abbreviations.has(caption.text.lower_ascii())
+  if not ends_sentence and caption.is_raised == words[at].is_raised { return lead }
+  Lead { start: notation.previous_word(words, at), caption: none, is_plural: false, bracket: "[" }
 }
 
 // The numbers of a list as far as its next closing bracket.
@@ -182,13 +197,31 @@ fn could_be_citation(words: [Word], group: [Numeral]) -> Bool {
 }
 
 // Finds the number with which a list goes on in new brackets, as the 2 of "[1], [2]" does.
-fn start_of_next_group(words: [Word], group: [Numeral], kind: Kind) -> Numeral? {
+fn start_of_next_group(
+  words: [Word],
+  group: [Numeral],
+  kind: Kind,
+  known: Map<Size, Kind>,
+) -> Numeral? {
   joint = try notation.joint_after(words, with_spaced_panel(words, group[group.size - 1]), kind)
   is_level = words[joint.next.at].is_raised == words[group[0].at].is_raised
   if not joint.has_brackets or not is_level { return none }
-  goes_on = notation.lead_of(words, joint.next.at).bracket == "["
-    or goes_on_in_parentheses(words, group, joint, kind)
+  next_lead = notation.lead_of(words, joint.next.at)
+  goes_on = if next_lead.bracket == "[" {
+    goes_on_in_square_brackets(words, group, kind, known.get(joint.next.at) else next_lead.caption)
+  } else {
+    goes_on_in_parentheses(words, group, joint, kind)
+  }
+
   if goes_on { joint.next } else { none }
+}
+
+// The [2] of "Eqs. [1] and [2]" is an equation, but that of "Eq. (1) and [2]" is a reference.
+// `stated` is the kind that its own link or caption gives it.
+fn goes_on_in_square_brackets(words: [Word], group: [Numeral], kind: Kind, stated: Kind?) -> Bool {
+  if kind == :reference { return true }
+  if stated is not none { return stated == kind }
+  group.size == 1 and notation.lead_of(words, group[0].at).bracket == "["
 }
 
 // The (2) of "Eqs. (1), (2)" is more of the list. That of "[1], (2)" or of "(Fig. 1), (2)" isn't,
