@@ -559,3 +559,24 @@ test "so do those after a linked reference, or that are set apart from a word su
 
   expect hints_in(reported(text)) == [swapped("reference", 2)]
 }
+
+test "words in the brackets don't hide a typed citation" {
+  lines: List<Text> = [
+    novak_first,
+    "<p>Many agree [e.g., 1, 2].</p>",
+    "<p>Size matters [See also 2].</p>",
+    "<p>So do ties [1 and references therein].</p>",
+    "<p>The gap is small [see 5 mm], as listed [see Table 2].</p>",
+  ]
+
+  expect report_on(lines, entries: 2) == """
+    Renumbered:
+      line 8: reference 1 is now reference 2
+      line 9: reference 2 is now reference 1
+    Numbers that link to nothing:
+      line 3: "[e.g., 1, 2]": reference 1 is now reference 2; reference 2 is now reference 1
+      line 4: "[See also 2]": reference 2 is now reference 1
+      line 5: "[1": reference 1 is now reference 2
+
+    """
+}
