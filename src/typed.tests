@@ -580,3 +580,63 @@ test "words in the brackets don't hide a typed citation" {
 
     """
 }
+
+// What may come before the first number in square brackets.
+table Opening | text: Str                 | hides: Bool {
+  see         | "see "                    | false
+  capital     | "See "                    | false
+  also        | "also "                   | false
+  with_comma  | "see, "                   | false
+  example     | "e.g. "                   | false
+  tight       | "e.g.,"                   | false
+  upper       | "E.G., "                  | false
+  spaced      | "e.&#160;g. "             | false
+  styled      | "<italic>e.g</italic>., " | false
+  compare     | "cf. "                    | false
+  capital_cf  | "Cf.&#160;"               | false
+  of_table    | "Table "                  | true
+  longer      | "seen "                   | true
+  that_is     | "i.e., "                  | true
+  grams       | "g. "                     | true
+}
+
+// The rest of the brackets, and as much of it as is quoted if it's a citation.
+table Ending  | text: Str                   | quoted: Str | cites: Size {
+  single      | "#]"                        | "#]"        | 1
+  pair        | "#, #]"                     | "#, #]"     | 2
+  joined      | "# and #]"                  | "# and #]"  | 2
+  range       | "#–#]"                      | "#–#]"      | 2
+  paged       | "#, p. 4]"                  | "#"         | 1
+  therein     | "# and references therein]" | "#"         | 1
+  all_therein | "#, # and refs. therein]"   | "#, #"      | 2
+  amount      | "# mm]"                     | ""          | 0
+  amounts     | "# and # mm]"               | ""          | 0
+  decimals    | "# and 2.5 mm]"             | ""          | 0
+  interval    | "0, #]"                     | ""          | 0
+}
+
+test "just \"see\", \"also\", \"e.g.\" and \"cf.\" may come before a citation in its brackets" (
+  before: Before,
+  openings: List<Opening>,
+  ending: Ending,
+  number: Swapped,
+) {
+  start = "[{openings.map(opening => opening.text).join("")}"
+  notes = reported("{before.text} {start}{ending.text.replace("#", "{number}")} and so on")
+  if ending.cites == 0 or openings.any(opening => opening.hides) {
+    expect notes.is_empty()
+    return
+  }
+
+  quoted = samples.article(start + ending.quoted.replace("#", "{number}"), "").text_of(0)
+  hints = List.filled(ending.cites, swapped("reference", number))
+  expect notes == ["\"{quoted}\": {hints.join("; ")}"]
+}
+
+test "those words count only in square brackets, and leave a caption its own number" {
+  expect reported(each("(see 2)", "see 2]", "[@r1:1@] see 2, 1", "[see @r1:1@]")).is_empty()
+  expect reported("[see Fig. 2]") == [`"Fig. 2": figure 2 is now figure 1`]
+  expect reported("[see @r1:1@, 2]") == [`"[see 1, 2]": reference 2 is now reference 1`]
+  expect reported("[see 1], (3) ties") == [`"[see 1]": reference 1 is now reference 2`]
+  expect reported("Eq. [see 1]") == [`"[see 1]": reference 1 is now reference 2`]
+}
