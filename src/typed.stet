@@ -143,18 +143,50 @@ fn series_at(words: [Word], at: Size, known: Map<Size, Kind>) -> Series? {
   if numerals.is_empty() { none } else { Series { kind, start: lead.start, numerals } }
 }
 
-const abbreviations: List<Text> = ["fig", "figs", "abb", "eq", "eqs", "eqn", "eqns"]
-
-// The [2] of "Eq. [2]" is an equation's number. But it's a citation in "the
-// equation<sup>[2]</sup>", and after a sentence that ends in "equation".
+// A citation's lead begins at its square bracket, whatever words are beside that.
 fn lead_of_series(words: [Word], at: Size) -> Lead {
   lead = notation.lead_of(words, at)
-  if lead.bracket != "[" or lead.caption is not some(:figure | :equation) { return lead }
+  bracket = if is_caption_apart(words, at, lead) {
+    notation.previous_word(words, at)
+  } else {
+    bracket_before_signals(words, at) else return lead
+  }
+
+  Lead { start: bracket, caption: none, is_plural: false, bracket: "[" }
+}
+
+const abbreviations: List<Text> = ["fig", "figs", "abb", "eq", "eqs", "eqn", "eqns"]
+
+// The [2] of "Eq. [2]" is an equation's number. But it's a citation in "equation<sup>[2]</sup>",
+// and after a sentence that ends in "equation".
+fn is_caption_apart(words: [Word], at: Size, lead: Lead) -> Bool {
+  if lead.bracket != "[" or lead.caption is not some(:figure | :equation) { return false }
   caption = words[lead.start]
   ends_sentence =
     words[lead.start + 1].text == "." and not abbreviations.has(caption.text.lower_ascii())
-  if not ends_sentence and caption.is_raised == words[at].is_raised { return lead }
-  Lead { start: notation.previous_word(words, at), caption: none, is_plural: false, bracket: "[" }
+  ends_sentence or caption.is_raised != words[at].is_raised
+}
+
+// The words that may introduce a citation inside its brackets.
+const signals: List<Text> = ["see", "also", "e.g.", "cf."]
+
+// Finds the bracket of "[see also 2]" or "[e.g., 2]". A signal may be several words, so each is
+// gathered from its end.
+fn bracket_before_signals(words: [Word], number: Size) -> Size? {
+  var at = notation.previous_word(words, number), gathered = "", has_signal = false
+  while words[at].text != "[" {
+    if words[at].text != "," { gathered.insert(0, words[at].text.lower_ascii()) }
+    if not signals.any(signal => signal.ends_with(gathered)) { return none }
+    if signals.has(gathered) {
+      gathered.clear()
+      has_signal = true
+    }
+
+    at = notation.previous_word(words, at)
+  }
+
+  is_level = words[at].is_raised == words[number].is_raised
+  if has_signal and gathered.is_empty() and is_level { at } else { none }
 }
 
 // The numbers of a list as far as its next closing bracket.
@@ -188,12 +220,16 @@ fn group_from(
 }
 
 // Nothing is numbered 0, so that's an interval such as [0, 1]. A word after the last number may be
-// a unit, as in [5 mm].
+// a unit, as in [5 mm]. "And" isn't one, but it may lead to an amount, as in [1 and 2.5 mm].
 fn could_be_citation(words: [Word], group: [Numeral]) -> Bool {
   after = notation.skip_spaces(words, with_spaced_panel(words, group[group.size - 1]).end)
-  is_closed =
-    words[after].text is "]" | "," | ";" | ":" | "p" | "pp" or words[group[0].at].is_raised
-  is_closed and group.all(numeral => numeral.value != 0)
+  is_closed = if words[after].text.equals_no_case_ascii("and") {
+    words[notation.skip_spaces(words, after + 1)].kind != :digits
+  } else {
+    words[after].text is "]" | "," | ";" | ":" | "p" | "pp"
+  }
+
+  (is_closed or words[group[0].at].is_raised) and group.all(numeral => numeral.value != 0)
 }
 
 // Finds the number with which a list goes on in new brackets, as the 2 of "[1], [2]" does.

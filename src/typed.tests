@@ -634,7 +634,8 @@ test "just \"see\", \"also\", \"e.g.\" and \"cf.\" may come before a citation in
 }
 
 test "those words count only in square brackets, and leave a caption its own number" {
-  expect reported(each("(see 2)", "see 2]", "[@r1:1@] see 2, 1", "[see @r1:1@]")).is_empty()
+  expect reported(each("(see 2)", "see 2]", "[@r1:1@] see 2, 1", "[see @r1:1@]", "x[, 2]"))
+    .is_empty()
   expect reported("[see Fig. 2]") == [`"Fig. 2": figure 2 is now figure 1`]
   expect reported("[see @r1:1@, 2]") == [`"[see 1, 2]": reference 2 is now reference 1`]
   expect reported("[see 1], (3) ties") == [`"[see 1]": reference 1 is now reference 2`]
