@@ -29,6 +29,7 @@ Typed numbers are never changed unless they end a linked range, so go through th
 ## What it doesn't see
 - "Between Figs. 2 and 5", "[2:5]" and most other languages' words, as in "Figuras 2 a 5", make two items, with no report. If a range was meant, its middle is lost.
 - A number that begins an entry's own text, as in "3 Lee", isn't reported, and may go stale.
+- Only "Part" with a number keeps two entries apart, since "Part B" is often in a journal's name. With one DOI and alike words, "Part A" and "Part B", "Pt. 1" and "Pt. 2", or a bare "I" and "II" are merged, and the report says so.
 
 [NOTES.md](NOTES.md) has the rules for unusual cases, and the open questions.
 

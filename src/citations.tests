@@ -117,7 +117,7 @@ test "a typed end makes a range, even with spaces, if a caption says that it's n
 }
 
 test "a gap where a figure stands is a problem, even if its label is missing or can't be read" {
-  label: Text = each("", "<label>Fig. 2 Test rig</label>")
+  label: Text = each("", "<label>Fig. 2 Test rig</label>", "<label>Scheme 1</label>")
   figures = samples.figures("1 2 3").replace("<label>Figure 2</label>", label)
   expect problem("Figs. @f1:1@–@f3:3@", figures).contains("has a gap")
 }

@@ -192,6 +192,12 @@ test "Part I and Part II stay apart, though one DOI was pasted into both" {
   expect merged([second, second.replace("II", "2")]) == "1 1"
 }
 
+test "only \"Part\" with a number keeps entries apart" {
+  (one, other): (Text, Text) = each(("Part A", "Part B"), ("Pt. 1", "Pt. 2"), ("I", "II"))
+  entry = "Lee J. Shear of deep beams. #. Eng Struct 2019. doi:10.1016/j.es.2019.01.002"
+  expect merged([entry.replace("#", one), entry.replace("#", other)]) == "1 1"
+}
+
 table Part | arabic: Str | roman: Str {
   first    | "1"         | "I"
   second   | "2"         | "II"
