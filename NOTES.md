@@ -1,7 +1,8 @@
 # Notes
 
 ## Open questions
-None.
+1. Should a dash join a link to a typed number in the other kind of brackets? With their first numbers linked, "Eq. (1) – [2]" and "struts [1] – (2) rigs" are read as ranges, so the typed number becomes a link and is renumbered. Rules 10 and 11 would have it left alone, but that changes how the article is written. The first is listed under "Changed" unless it says "Eqs.", and the second isn't listed.
+2. Is the "[2]" of "the design equation [2]" a reference? It's reported as an equation, since it's like "Eq. [2]".
 
 ## Rules that must always hold
 1. Every citation refers to the same works afterward, including those in the middle of a range. If those can't be known for sure, nothing is written.
@@ -13,6 +14,8 @@ None.
 7. If my equations are displayed as (1), (2), (3) and so on, and no link points ahead past another equation, none changes its number.
 8. No item is given a number that a label left alone in the same series still shows, unless it had that number before.
 9. Whenever a link's number disagreed with its target's, I'm told.
+10. A typed citation in square brackets is reported, as a reference, whatever stands before or after its brackets. "Eqs. [1] and [2]" and their like are the exception.
+11. A list's marker, such as "(2)", is never called a reference after a citation in square brackets.
 
 ## Other rules
 ### Numbering
@@ -43,6 +46,11 @@ None.
 - A number that a tag or a comment cuts in two is never changed. A range that ends in one is refused or reported, and so is a link that prints its target's number that way.
 - A link to a missing id is left as it is, and reported.
 - The typed numbers that are reported are those after a word such as "Fig.", "Eq." or "Ref.", in square brackets, in a list with links, or in a superscript after a word, a year or punctuation, but not after a unit or a variable. A second such number inside a link, as in "Fig. 2 vs. Fig. 5", counts as typed. In the bibliography, only numbers such as "Ref. 2" and "[2]" are reported.
+- Typed numbers that make a list, as "[1], [2]" and "Eqs. (1) and (2)" do, share a line. A list that has no link and no word such as "Ref." ends before brackets that hold no citation, as "[5 mm]" and "[0, 1]" do.
+- A number in parentheses never goes on from a citation in square brackets, nor from brackets that held a figure's or an equation's word, as in "(Fig. 2), and (3)". There it's a bare number, unless it has a word of its own.
+- A number that opens square brackets after a figure or an equation is a reference, on its own line. It's more of the list only if the number before has square brackets to itself, which that of "Eqs. [1, 2] and [3]" hasn't, or if its own word or link says so.
+- Square brackets are a reference too if a sentence ends in a word such as "figure" just before them, or if they're a superscript on that word.
+- Any of "see", "also", "e.g." and "cf." may come before the first number in square brackets, in either case and with any commas, and the quotation begins at the bracket. "And" after the last number is no unit, so "[1 and references therein]" is reported as "[1", but "[1 and 2.5 mm]" isn't reported.
 - Raised characters, as in "tests²", are reported wherever a superscript would be, and are quoted as typed. They're never changed, even in a link.
 - A bare number in parentheses, as in "substituting (1) into (2)", is reported if an equation had it, and that equation's number changes. With a letter, as in "(2b)", the equation has to have had that too. It isn't reported in the bibliography or in mathematics, or straight after a letter or a digit, as in "f(2)", or with more in its parentheses, as in "(1, 2)".
 - A number that an equation prints by itself, as `\tag{2}` does, is left alone, and is reported if the equation's number changes.

@@ -29,6 +29,8 @@ Typed numbers are never changed unless they end a linked range, so go through th
 ## What it doesn't see
 - "Between Figs. 2 and 5", "[2:5]" and most other languages' words, as in "Figuras 2 a 5", make two items, with no report. If a range was meant, its middle is lost.
 - A number that begins an entry's own text, as in "3 Lee", isn't reported, and may go stale.
+- Words in the brackets hide a typed citation, as in "[reviewed in 2]" or "[2 among others]". Only "see", "also", "e.g." and "cf." may come before its first number, and only a comma, a semicolon, a colon, a page or "and" after its last.
+- "Eq. (4), (2) models" can't be told from a list of equations, so its "(2)" is reported as an equation. So is the "[2]" of "the design equation [2]", which can't be told from "Eq. [2]".
 - Only "Part" with a number keeps two entries apart, since "Part B" is often in a journal's name. With one DOI and alike words, "Part A" and "Part B", "Pt. 1" and "Pt. 2", or a bare "I" and "II" are merged, and the report says so.
 
 [NOTES.md](NOTES.md) has the rules for unusual cases, and the open questions.
@@ -55,4 +57,4 @@ The proofs start from the article as it's been read: its items and their labels,
 - No two merged entries have `<pub-id>` tags of one type that end differently, or for PubMed, PMC and arXiv, that have different numbers. This has its own reading of those tags, but none of identifiers that are only typed.
 - Nothing is left that plainly looks like a range. This has its own, looser idea of what joins two numbers, and it looks at the original too. What only may be a range is reported, and loses its middle if it was one.
 
-**Only tested:** the Python, finding typed numbers, listing look-alike entries and the ranges that may be prose, the works that are cited inside the bibliography, that an "Ibid." keeps its meaning, the markup around the prose, and that a failed write leaves no half article. Generated articles are compared with plain models: references and figures in many styles of range, and equations in one. On generated odd markup, no link may lose a work or print a wrong number, the other tags have to stay, and a paragraph with no range or lettered link has to be accepted. A script checks a 2 MB article with 3,300 entries, which takes about a second. One of 22 MB took 27 seconds and 1.7 GB.
+**Only tested:** the Python, finding typed numbers and telling which kind they are, listing look-alike entries and the ranges that may be prose, the works that are cited inside the bibliography, that an "Ibid." keeps its meaning, the markup around the prose, and that a failed write leaves no half article. Generated articles are compared with plain models: references and figures in many styles of range, and equations in one. On generated odd markup, no link may lose a work or print a wrong number, the other tags have to stay, and a paragraph with no range or lettered link has to be accepted. A script checks a 2 MB article with 3,300 entries, which takes about a second. One of 22 MB took 27 seconds and 1.7 GB.
