@@ -46,7 +46,7 @@
 - A number that a tag or a comment cuts in two is never changed. A range that ends in one is refused or reported, and so is a link that prints its target's number that way.
 - A link to a missing id is left as it is, and reported.
 - The typed numbers that are reported are those after a word such as "Fig.", "Eq." or "Ref.", in square brackets, in a list with links, or in a superscript after a word, a year or punctuation, but not after a unit or a variable. A second such number inside a link, as in "Fig. 2 vs. Fig. 5", counts as typed. In the bibliography, only numbers such as "Ref. 2" and "[2]" are reported.
-- Typed numbers that make a list, as "[1], [2]" and "Eqs. (1) and (2)" do, share a line. A list that has no link and no word such as "Ref." ends before brackets that hold no citation, as "[5 mm]" and "[0, 1]" do.
+- Typed numbers that make a list, as "[1], [2]" and "Eqs. (1) and (2)" do, share a line. A list whose first number has no link and no word such as "Ref." ends before brackets that hold no citation, as "[5 mm]" and "[0, 1]" do.
 - A number in parentheses never goes on from a citation in square brackets, nor from brackets that held a figure's or an equation's word, as in "(Fig. 2), and (3)". There it's a bare number, unless it has a word of its own.
 - A number that opens square brackets after a figure or an equation is a reference, on its own line. It's more of the list only if the number before has square brackets to itself, which that of "Eqs. [1, 2] and [3]" hasn't, or if its own word or link says so.
 - Square brackets are a reference too if a sentence ends in a word such as "figure" just before them, or if they're a superscript on that word.
