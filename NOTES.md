@@ -1,8 +1,10 @@
 # Notes
 
 ## Open questions
-1. Should a dash join a link to a typed number in the other kind of brackets? With their first numbers linked, "Eq. (1) – [2]" and "struts [1] – (2) rigs" are read as ranges, so the typed number becomes a link and is renumbered. Rules 10 and 11 would have it left alone, but that changes how the article is written. The first is listed under "Changed" unless it says "Eqs.", and the second isn't listed.
-2. Is the "[2]" of "the design equation [2]" a reference? It's reported as an equation, since it's like "Eq. [2]".
+1. Should a phrase be linked if that would change what's beside it? Linked by hand, the "[1]" of "[1]–[3 mm]" makes a range of the prose. Rules 1, 4 and 12 forbid that, so it stays typed, though the ticket's eight reasons don't cover it. "Linking" has the other such cases.
+2. Should "[3], [5 mm]" be reported once its 3 is linked? It is when the link is made by hand, so `--link` lists "[3]" as linked, and "[3], [5" as linking to nothing, for the 5 alone.
+3. Does a phrase count as listed under "check by hand" if only a link that it already had is, as when the linked 3 of "[3, 4]" points to reference 2? It does here, and stays typed, since the 4 may be just as stale.
+4. Should rule 12 cover "through", and a dash between two links? "[3] through (5)" with the 3 linked, and "[3] – (5)" with both linked to references, still come out as "[1], (2], (3)".
 
 ## Rules that must always hold
 1. Every citation refers to the same works afterward, including those in the middle of a range. If those can't be known for sure, nothing is written.
@@ -16,6 +18,10 @@
 9. Whenever a link's number disagreed with its target's, I'm told.
 10. A typed citation in square brackets is reported, as a reference, whatever stands before or after its brackets. "Eqs. [1] and [2]" and their like are the exception.
 11. A list's marker, such as "(2)", is never called a reference after a citation in square brackets.
+12. A dash never joins a link to a typed number in the other kind of brackets.
+13. With `--link`, my article is, byte for byte, the one I'd get by linking the phrases under "Linked:" by hand and running without it.
+14. A newly linked number refers to the item that had it in the original, and so does the middle of its range.
+15. Every typed phrase is listed once, as linked or as linking to nothing.
 
 ## Other rules
 ### Numbering
@@ -39,6 +45,7 @@
 - A range's middle goes by the old labels, unless its link lists a target for every number. A number in it that no item has is dropped and reported.
 - A dash or "through" makes a range. "To" and a long dash do only after a plural such as "Figs.", or inside one link, superscript or pair of square brackets. Otherwise they're reported.
 - One end of a range may be typed with no link, and is given one. If it could be prose, as in "Fig. 2 – 4 beams failed", it's left alone and reported. An item that needs an id for its new link is given that too.
+- A dash between round and square brackets is read as a comma, and left as it is, if either number is typed, as in "struts [3] – (5) rigs" and "Eq. (1) – [3]".
 - A range of figures or equations is also listed under "Changed" if it has no plural such as "Figs." before it or its list, and has a minus sign or an end outside any link. "Eq. (2) − Eq. (4)" may be a subtraction, and "Fig. 1-3 specimens" prose.
 - The run is refused if a range runs backward, includes a label that two works share, or has a gap that may be an item whose label is missing or isn't plain. An equation that's displayed with no label, or an item of a series such as A1, is never that, but a "Scheme 1" or a "(2.3)" that stands between the range's ends may be. The run is refused too if an end is a broken link, a panel of a figure, or a link that doesn't print its target's label, or if a link names an id that's used twice.
 - It's also refused if something else looks like a range, as "Eqs. (2)–5", "[2÷5]", "[2, …, 5]" and "Figs. 2 (a)–5 (a)" do, even if it's prose, as "Eurocode 2-[4]" is. The message says how to repair either. Two numbers with less to join them, as in "(Fig. 2) – Fig. 4" or "Figs. 2 up to 5", or with any sign that doesn't make a list, are read as two items and reported.
@@ -54,6 +61,22 @@
 - Raised characters, as in "tests²", are reported wherever a superscript would be, and are quoted as typed. They're never changed, even in a link.
 - A bare number in parentheses, as in "substituting (1) into (2)", is reported if an equation had it, and that equation's number changes. With a letter, as in "(2b)", the equation has to have had that too. It isn't reported in the bibliography or in mathematics, or straight after a letter or a digit, as in "f(2)", or with more in its parentheses, as in "(1, 2)".
 - A number that an equation prints by itself, as `\tag{2}` does, is left alone, and is reported if the equation's number changes.
+
+### Linking
+- A phrase is the typed numbers, and any links among them, that one line under "Numbers that link to nothing" quotes in a run without `--link`. Its typed numbers are linked all together, or not at all.
+- A new link has a `ref-type` and a `rid`, and holds the digits and any attached letter, as in "3b". The letter stays outside in "3(b)", or if markup parts it from the digits. An item with no id that a link could name is given one, such as "figure-2".
+- The report and the exit code are those of the article with the links made, even if the original would have been refused. "Linked:" comes just before "Numbers that link to nothing", in the same form, with the final numbers.
+- A phrase stays typed if:
+  1. One of its typed numbers belonged to no item, or to two that stay apart. A label such as "Fig. 2 Test rig" counts as a second, unless it's on a part of the first.
+  2. Once linked, it would be refused, or listed under either "check by hand" heading. Two phrases that would be so together, as in "Fig. 2 up to Fig. 5", both stay. A new order that strands an "Ibid." refuses the run.
+  3. Its figure or equation may be another work's. Either the next word is "of", "in" or "from", in any case, with no punctuation between but a panel's, or it's inside a citation's brackets. Those are the nearest round or square ones around a reference, linked or typed, so "[5, Fig. 3]" and "(Ref. 5, Fig. 3)" count, and "[Fig. 3]" and "(Fig. 3 and [5])" don't.
+  4. It gives a singular "Fig." or "Eq.", however spelled, a second number with no word of its own, even a linked one.
+  5. Its square bracket directly follows a letter or a digit, and isn't a superscript.
+  6. It's a bare "(2)", or raised characters, or a figure's or an equation's number in square brackets that don't hold its word too.
+  7. It's in a `<sup>`, and none of the original's links to references is a superscript.
+  8. It's in a reference list, a sub-article or response, or an `<alt-text>`, or a typed number of it is in any kind of link.
+- It also stays typed if it's in a CDATA section, which can't hold a link, or if its links would make a range with a number outside it, make one across unlike brackets, or change what an existing citation refers to.
+- `--keep PHRASE` leaves typed every phrase whose quotation is exactly PHRASE. If it matches no phrase, or comes without `--link`, the exit code is 2 and nothing is written. It may name a phrase that would stay typed anyway.
 
 ### Duplicates
 - Entries are one work if they share a DOI, a PubMed or PMC id or an arXiv id, and half the words of their titles, or of their text if one has no title. An ISBN isn't enough.
