@@ -164,7 +164,9 @@ fn Reader.refuse_unread_ranges(self, citations: [Citation], edit notes: List<Not
 data End { start: Size, end: Size, xref: Size?, citation: Size? }
 
 fn Reader.are_no_range(self, first: End, second: End) -> Bool {
-  (some(one), some(other)) = (first.xref, second.xref) else return false
+  (some(one), some(other)) = (first.xref, second.xref)
+    else return notation.changes_brackets(@article.words[first.end..second.start])
+
   @article.elements[one].attribute("ref-type") != @article.elements[other].attribute("ref-type")
     or @is_last_panel(one, other)
 }

@@ -60,6 +60,15 @@ fn caption_of(word: Word) -> Kind? { caption_named(word.text.lower_ascii()) }
 pub fn is_opener(word: Word) -> Bool { word.text == "[" or word.text == "(" }
 pub fn is_closer(word: Word) -> Bool { word.text == "]" or word.text == ")" }
 
+pub fn is_dash(word: Word) -> Bool { connector_named(word.text) is some(:dash | :long_dash) }
+
+// Whether the words between two numbers leave square brackets for round ones, or the reverse.
+pub fn changes_brackets(between: [Word]) -> Bool {
+  closer = between.first_where(is_closer) else return false
+  opener = between.last_where(is_opener) else return false
+  (closer.text == "]") != (opener.text == "[")
+}
+
 pub fn is_panel(word: Word) -> Bool {
   (word.kind == :letters and word.text.size == 1) or word.text == "′"
 }
@@ -201,6 +210,13 @@ pub fn joint_after(words: [Word], numeral: Numeral, kind: Kind) -> Joint? {
 
   if is_opener(words[at]) != has_brackets { return none }
   if has_brackets { at = skip_spaces(words, at + 1) }
+
+  // The typed (5) of "struts [3] – (5) rigs" ends no range.
+  is_typed = words[numeral.at].xref is none or words[at].xref is none
+  if is_typed and is_dash(words[sign]) and changes_brackets(words[numeral.end..at]) {
+    connector = :comma
+  }
+
   Joint { connector, start, sign, end, has_brackets, next: try numeral_at(words, at) }
 }
 

@@ -18,6 +18,10 @@ data End {
   is_accounted_for: Bool = false,  // whether the reader has seen that it may end a range
 }
 
+fn End.is_typed(self, article: Document) -> Bool {
+  @start < @end and article.words[@start].xref is none
+}
+
 // What a word may be in a range.
 type Part =
   | gap
@@ -118,6 +122,15 @@ fn judge(article: Document, catalog: Catalog, first: End, last: End) -> Verdict 
 
   past_panels = parts[end_of_panels(parts)..]
   bridge = bridge_of(past_panels) else return :no_range
+
+  // The dash of "struts [3] – (5) rigs" stands for a comma.
+  between = article.words[last.start - past_panels.size..last.start]
+  if (first.is_typed(article) or last.is_typed(article))
+      and between.any(notation.is_dash)
+      and notation.changes_brackets(between) {
+    return :no_range
+  }
+
   if (first.item, last.item) is (some(_), some(second)) {
     other = catalog.items[second]
     is_within_one = other.unit == item.unit and first.value == last.value

@@ -2,15 +2,24 @@
 // taken for a number. These tests know which is which.
 import ./plain
 import ./renumber
+import ./report
 import ./samples
 
 const five = "1 2 3 4 5"
 
-// Returns the corrected paragraph of an article that has five of everything.
-fn corrected(paragraph: Str) -> Text {
+fn with_five_of_each(paragraph: Str) -> Text {
   rest = samples.references(five) + samples.figures(five) + samples.equations(five)
-  output = renumber.correct(samples.source(paragraph, rest)).file
+  samples.source(paragraph, rest)
+}
+
+// Returns the corrected paragraph.
+fn corrected(paragraph: Str) -> Text {
+  output = renumber.correct(with_five_of_each(paragraph)).file
   plain.inside(output.utf8() else panic("it's UTF-8"), "<p>", "</p>")
+}
+
+fn report_on(paragraph: Str) -> Text {
+  report.format(renumber.correct(with_five_of_each(paragraph)).notes)
 }
 
 test "a name in a link isn't its number" {
@@ -109,4 +118,42 @@ test "the number of something else stays as it is beside a link, or the run is r
   }
 
   expect after == samples.with_links("{prose} 1@")
+}
+
+test "a dash doesn't join a link to a typed number in the other kind of brackets" {
+  paragraph = "We compare (4) struts @r3:[3]@ – (5) rigs, by @e1:Eq. (1)@ – [2] gives its proof."
+  expect corrected(paragraph) == samples.with_links(paragraph.replace("[3]", "[1]"))
+  expect report_on(paragraph)
+    .ends_with("link to nothing:\n  line 1: \"[2]\": reference 2 is now reference 3\n")
+}
+
+// `#` stands between a link and a typed number.
+table Unlike   | text: Str {
+  marker       | "struts @r3:[3]@#(5) rigs"
+  inner_link   | "struts [@r3:3@]#(5) rigs"
+  backward     | "struts [@r3:3@]#(1) rigs"
+  marker_first | "(1)#[@r3:3@]"
+  equation     | "@e2:Eq. (2)@#[4]"
+  equations    | "Eqs. (@e2:2@)#[4]"
+  nested       | "(Eq. (@e2:2@))#[4]"
+  captioned    | "@e2:Eq. (2)@#Eq. [4]"
+  typed_first  | "[2]#(@e4:4@)"
+  figure       | "(@f2:Fig. 2@)#[4]"
+  typed_figure | "[@r2:2@]#(Fig. 4)"
+  before_range | "[@r2:2@]#(3)~(@e5:5@)"
+  after_range  | "[@r2:2@~4]#(@e5:5@)"
+}
+
+test "such a dash is read as a comma, and is left as it is" {
+  text = each(Unlike.all).text
+  dash: Text = each("–", " – ", "-", "--", " − ", "—")
+  comma: Text = if dash.starts_with(" ") { " ; " } else { ";" }
+  (dashed, listed) = (text.replace("#", dash), text.replace("#", comma))
+  expect corrected(dashed) == corrected(listed).replace(comma, dash)
+  expect report_on(dashed).replace(dash, comma) == report_on(listed)
+}
+
+test "a dash between brackets of one kind still makes a range" {
+  expect corrected("[@r3:3@] – [5]") == samples.with_links("[@r3:1@], [@r4:2@], [@r5:3@]")
+  expect corrected("(3)–(@e5:5@)") == samples.with_links("(@e3:1@), (@e4:2@), (@e5:3@)")
 }
