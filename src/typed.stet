@@ -1,11 +1,11 @@
-// Finds numbers that look like references, but were typed with no link. They're only reported,
-// since "Fig. 3" may be another paper's, and "[1, 2]" may be an interval.
+// Finds numbers that look like references, but were typed with no link. That's a guess, since
+// "Fig. 3" may be another paper's, and "[1, 2]" may be an interval.
 import unicode
 import ./citations { Citation }
 import ./document { Document, Word }
 import ./items { Catalog, Item }
 import ./notation { Joint, Kind, Lead, Numeral }
-import ./report { Note }
+import ./report { Note, Topic }
 
 // Numbers in these are seldom citations.
 const not_prose: List<Text> = [
@@ -18,7 +18,42 @@ const formulas_and_entries: List<Text> = ["inline-formula", "disp-formula", "ref
 // Numbers that are joined into a list, as in "Figs. 2 and 3".
 data Series { kind: Kind, start: Size, numerals: List<Numeral> }
 
+// What one line of the report quotes. Positions count words.
+pub data Phrase {
+  kind: Kind,
+  start: Size,
+  end: Size,
+  numerals: List<Numeral>,
+  unlinked: List<Numeral>,  // those of its numerals that were only typed
+}
+
+pub fn Phrase.quotation(self, article: Document) -> Text { article.text_between(@start, @end) }
+
+pub fn Phrase.note(
+  self,
+  article: Document,
+  catalog: Catalog,
+  numbers: [Int],
+  topic: Topic,
+) -> Note {
+  hints = @unlinked.map(numeral => hint(article, catalog, numbers, @kind, numeral))
+  text = "\"{@quotation(article)}\": {hints.join("; ")}"
+  report.note(article, topic, article.words[@unlinked[0].at].span, text)
+}
+
 pub fn find(article: Document, catalog: Catalog, cited: [Citation], numbers: [Int]) -> List<Note> {
+  found = phrases(article, catalog, cited, numbers)
+  find_in_equations(article, catalog, numbers)
+    + found.map(phrase => phrase.note(article, catalog, numbers, :unlinked))
+}
+
+// Returns the phrases in the article's order.
+pub fn phrases(
+  article: Document,
+  catalog: Catalog,
+  cited: [Citation],
+  numbers: [Int],
+) -> List<Phrase> {
   var known = Map<Size, Kind>(), renumbered_links = Set<Size>()
   for citation in cited {
     for mention in citation.mentions {
@@ -32,7 +67,7 @@ pub fn find(article: Document, catalog: Catalog, cited: [Citation], numbers: [In
   }
 
   words = article.words.map(as_if_marked_up)
-  var notes = find_in_equations(article, catalog, numbers), read_to: Size = 0
+  var found = List<Phrase>(), read_to: Size = 0
   for at in 0..words.size {
     if at < read_to or is_date_of_entry(article, at) { continue }
     series = series_at(words, at, known)
@@ -49,19 +84,18 @@ pub fn find(article: Document, catalog: Catalog, cited: [Citation], numbers: [In
         and (not article.is_within(word.element, ["ref"]) or could_be_in_entry(words, series))
     })
 
-    first = unlinked.first() else continue
+    if unlinked.is_empty() { continue }
     end = if notation.is_closer(words[read_to]) and is_bracketed(words, series) {
       read_to + 1
     } else {
       read_to
     }
 
-    hints = unlinked.map(numeral => hint(words, catalog, numbers, series.kind, numeral))
-    text = "\"{article.text_between(series.start, end)}\": {hints.join("; ")}"
-    notes.push(report.note(article, :unlinked, words[first.at].span, text))
+    Series { kind, start, numerals } = series
+    found.push(Phrase { kind, start, end, numerals, unlinked })
   }
 
-  notes
+  found
 }
 
 // Makes a raised character, such as the ² of "tests²", what it would be inside a <sup>.
@@ -341,9 +375,9 @@ fn is_raised_like_citation(words: [Word], at: Size, lead: Lead) -> Bool {
 }
 
 // Says what the number would be now, if it was right before.
-fn hint(words: [Word], catalog: Catalog, numbers: [Int], kind: Kind, numeral: Numeral) -> Text {
+fn hint(article: Document, catalog: Catalog, numbers: [Int], kind: Kind, numeral: Numeral) -> Text {
   index = catalog.item_labeled(kind, numeral) catch _ {
-    return "no one {kind.name} was numbered {words[numeral.at].text}"
+    return "no one {kind.name} was numbered {as_if_marked_up(article.words[numeral.at]).text}"
   }
 
   item = catalog.items[index]
