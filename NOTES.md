@@ -69,7 +69,7 @@
 - A phrase stays typed if:
   1. One of its typed numbers belonged to no item, or to two that stay apart. A label such as "Fig. 2 Test rig" counts as a second, unless it's on a part of the first.
   2. Once linked, it would be refused, or listed under either "check by hand" heading. Two phrases that would be so together, as in "Fig. 2 up to Fig. 5", both stay. A new order that strands an "Ibid." refuses the run.
-  3. Its figure or equation may be another work's. Either the next word is "of", "in" or "from", in any case, with no punctuation between but a panel's, or it's inside a citation's brackets. Those are the nearest round or square ones around a reference, linked or typed, so "[5, Fig. 3]" and "(Ref. 5, Fig. 3)" count, and "[Fig. 3]" and "(Fig. 3 and [5])" don't.
+  3. Its figure or equation may be another work's. Either the next word is "of", "in" or "from", in any case, with no punctuation between but a panel's, or it's inside a citation's brackets. Those are the nearest ones around a reference, linked or typed, and round ones count only from the reference on. So the figure stays in "[5, Fig. 3]" and "(Ref. 5, Fig. 3)", and is linked in "[Fig. 3]", "(Fig. 3; Ref. 5)" and "([5] and Fig. 3)".
   4. It gives a singular "Fig." or "Eq.", however spelled, a second number with no word of its own, even a linked one.
   5. Its square bracket directly follows a letter or a digit, and isn't a superscript.
   6. It's a bare "(2)", or raised characters, or a figure's or an equation's number in square brackets that don't hold its word too.

@@ -26,6 +26,7 @@ pub data Word {
   element: Size,  // the innermost one around it
   xref: Size?,
   is_raised: Bool,
+  is_in_cdata: Bool,
 }
 
 pub type Document {
@@ -45,7 +46,7 @@ const inline_names: List<Text> = [
 ]
 
 // An element that has been opened and not yet closed.
-data Context { element: Size, xref: Size?, is_raised: Bool }
+data Context { element: Size, xref: Size?, is_raised: Bool, is_in_cdata: Bool = false }
 
 pub fn read(file: [u8]) -> Document {
   parsed = Etree.parse(file)
@@ -59,7 +60,9 @@ pub fn read(file: [u8]) -> Document {
       :entity(text) => if contexts.last() is some(around) {
         document.add_word(kind_of_text(text), text, span, around)
       }
-      :hidden => {}
+      :hidden => if not contexts.is_empty() {
+        contexts[contexts.size - 1].is_in_cdata = piece.source == "<![CDATA["
+      }
     }
   }
 
@@ -154,8 +157,8 @@ fn Document.add_word(edit self, kind: WordKind, text: Str, span: Span, context: 
     }
   }
 
-  Context { element, xref, is_raised } = context
-  @words.push(Word { kind, text, span, element, xref, is_raised })
+  Context { element, xref, is_raised, is_in_cdata } = context
+  @words.push(Word { kind, text, span, element, xref, is_raised, is_in_cdata })
 }
 
 pub fn Element.span(self) -> Span { @open_tag.through(@close_tag) }

@@ -16,7 +16,7 @@ const not_prose: List<Text> = [
 const formulas_and_entries: List<Text> = ["inline-formula", "disp-formula", "ref-list", "ref"]
 
 // Numbers that are joined into a list, as in "Figs. 2 and 3".
-data Series { kind: Kind, start: Size, numerals: List<Numeral> }
+data Series { kind: Kind, start: Size, numerals: List<Numeral>, is_bare: Bool = false }
 
 // What one line of the report quotes. Positions count words.
 pub data Phrase {
@@ -25,6 +25,7 @@ pub data Phrase {
   end: Size,
   numerals: List<Numeral>,
   unlinked: List<Numeral>,  // those of its numerals that were only typed
+  is_bare: Bool,            // whether it's a "(2)" with no word or link to say what it is
 }
 
 pub fn Phrase.quotation(self, article: Document) -> Text { article.text_between(@start, @end) }
@@ -91,8 +92,8 @@ pub fn phrases(
       read_to
     }
 
-    Series { kind, start, numerals } = series
-    found.push(Phrase { kind, start, end, numerals, unlinked })
+    Series { kind, start, numerals, is_bare } = series
+    found.push(Phrase { kind, start, end, numerals, unlinked, is_bare })
   }
 
   found
@@ -327,6 +328,7 @@ fn stale_bare_number(article: Document, catalog: Catalog, numbers: [Int], at: Si
         kind: :equation,
         start: opener,
         numerals: [Numeral { ..numeral, end: closer }],
+        is_bare: true,
       }
     }
   }
@@ -334,8 +336,8 @@ fn stale_bare_number(article: Document, catalog: Catalog, numbers: [Int], at: Si
   none
 }
 
-// Whether a parenthesis comes straight after a letter or a digit, even one that's set as a formula.
-fn is_argument(article: Document, opener: Size) -> Bool {
+// Whether a bracket comes straight after a letter or a digit, even one that's set as a formula.
+pub fn is_argument(article: Document, opener: Size) -> Bool {
   before = article.words[..opener].last_where(word => {
     word.kind != :boundary or not article.is_within(word.element, ["inline-formula"])
   })
@@ -344,7 +346,7 @@ fn is_argument(article: Document, opener: Size) -> Bool {
 }
 
 // Takes in the "(a)" of "2 (a)", so that a list can go on after it.
-fn with_spaced_panel(words: [Word], numeral: Numeral) -> Numeral {
+pub fn with_spaced_panel(words: [Word], numeral: Numeral) -> Numeral {
   at = notation.skip_spaces(words, numeral.end)
   has_panel =
     words[at].text == "(" and notation.is_panel(words[at + 1]) and words[at + 2].text == ")"
