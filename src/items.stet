@@ -413,6 +413,19 @@ pub fn Catalog.kept(self, index: Size) -> Size {
   if @items[index].kind == :reference { @items[index].unit } else { index }
 }
 
+// An id for an item, which nothing in the article has or names.
+pub fn Catalog.fresh_id(self, article: Document, index: Size) -> Text {
+  var fresh = "{@items[index].kind.name}-{index + 1}"
+  while article.source.contains(fresh) { fresh.add("x") }
+  fresh
+}
+
+// An id that's empty or has a space counts as none, since a link can't name it.
+pub fn Item.id(self, article: Document) -> Text? {
+  id = try article.elements[@element].attribute("id")
+  if ids_in(id) == [id] { id } else { none }
+}
+
 // Names an item as the original article does.
 pub fn Item.name(self) -> Text {
   number = @old_number else return "unnumbered {@kind.name}"

@@ -65,9 +65,9 @@ pub fn correct(file: [u8]) -> Corrected {
   }
 }
 
-data Understood { original: Reading, notes: List<Note> }
+pub data Understood { original: Reading, notes: List<Note> }
 
-fn understand(take article: Document) -> Understood {
+pub fn understand(take article: Document) -> Understood {
   claim identical(result.original.article, article)
   claim duplicates.are_kept_apart(article, result.original.catalog)
   claim reading.has_no_gaps(result.original.catalog, result.original.numbers)

@@ -8,6 +8,7 @@ pub table Topic | heading: Str {
   renumbered    | "Renumbered"
   merged        | "Merged"
   uncited       | "Uncited"
+  linked        | "Linked"
   unlinked      | "Numbers that link to nothing"
   doubtful      | "Left as it was, so check by hand"
   changed       | "Changed, so check by hand"

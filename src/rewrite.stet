@@ -148,8 +148,11 @@ fn Writer.source_of_words(self, start: Size, end: Size) -> Text {
 }
 
 fn Writer.new_link(edit self, item: Size, number: Str) -> Text {
-  ref_type = @catalog.items[item].kind.ref_type
-  "<xref ref-type=\"{ref_type}\" rid=\"{draft.escape(@id_of(item))}\">{number}</xref>"
+  link_markup(@catalog.items[item].kind, @id_of(item), number)
+}
+
+pub fn link_markup(kind: Kind, id: Str, number: Str) -> Text {
+  "<xref ref-type=\"{kind.ref_type}\" rid=\"{draft.escape(id)}\">{number}</xref>"
 }
 
 // Points a link at the items that it now prints. A target that's a panel of one stays as it is.
@@ -195,15 +198,9 @@ fn Writer.follow_merges(edit self, element: Size) {
 fn Writer.id_of(edit self, cited: Size) -> Text {
   index = @catalog.kept(cited)
   item = @catalog.items[index]
-  if @article.elements[item.element].attribute("id") is some(id)
-      and @catalog.elements_by_id[id].size == 1
-      and items.ids_in(id) == [id] {
-    return id
-  }
-
+  if item.id(@article) is some(id) and @catalog.elements_by_id[id].size == 1 { return id }
   if @new_ids.get(index) is some(id) { return id }
-  var fresh = "{item.kind.name}-{index + 1}"
-  while @article.source.contains(fresh) { fresh.add("x") }
+  fresh = @catalog.fresh_id(@article, index)
   @changes.set_attribute(item.element, "id", fresh)
   @new_ids[index] = fresh
   fresh

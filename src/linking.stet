@@ -1,0 +1,90 @@
+// Links the numbers that were only typed, as an author would by hand. The result is an article like
+// any other, which has yet to be corrected.
+import ./document { Document }
+import ./draft { Draft }
+import ./etree { Etree }
+import ./linkable
+import ./notation { Kind, Numeral }
+import ./reading { Reading }
+import ./renumber
+import ./report { Note }
+import ./rewrite
+import ./splice { Span }
+import ./typed { Phrase }
+
+// There's a note for each phrase that was linked, with the numbers that its items are to get.
+pub data Linked { file: List<u8>, notes: List<Note> }
+
+// `items` has the target of each of the phrase's unlinked numbers.
+data Proposal { phrase: Phrase, items: List<Size> }
+
+pub fn link(file: [u8]) -> Linked {
+  original = renumber.understand(document.read(file)).original
+  Reading { article, catalog, .. } = original
+  phrases = typed.phrases(article, catalog, original.citations, original.numbers)
+  proposals = linkable.among(original, phrases).filter_map(phrase => propose(original, phrase))
+  linked = with_links(original, proposals, ids_of_targets(original, proposals))
+  numbers = renumber.understand(document.read(linked)).original.numbers
+  notes = proposals.map(proposal => proposal.phrase.note(article, catalog, numbers, :linked))
+  Linked { file: linked, notes }
+}
+
+fn propose(original: Reading, phrase: Phrase) -> Proposal? {
+  var targets = List<Size>()
+  for numeral in phrase.unlinked { targets.push(try sole_item(original, phrase.kind, numeral)) }
+  Proposal { phrase, items: targets }
+}
+
+// The one item that had a number. A label such as "Fig. 2 Test rig" may show it on another.
+fn sole_item(original: Reading, kind: Kind, numeral: Numeral) -> Size? {
+  index = original.catalog.item_labeled(kind, numeral) catch _ { return none }
+  (element, number) = (original.catalog.items[index].element, try numeral.value)
+  is_shared = original.catalog.odd_labels.any(label => {
+    label.kind == kind
+      and label.numbers.has(number)
+      and not element <= label.element < original.article.elements[element].end
+  })
+
+  if is_shared { none } else { index }
+}
+
+// Returns them by item. An id that's used twice is kept, since a new one would quietly settle what
+// the article's other links to it mean.
+fn ids_of_targets(original: Reading, proposals: [Proposal]) -> Map<Size, Text> {
+  Reading { article, catalog, .. } = original
+  targets = Set.of(proposals.flat_map(proposal => proposal.items)).keys()
+  Map.of(
+    targets,
+    index => (index, catalog.items[index].id(article) else catalog.fresh_id(article, index)),
+  )
+}
+
+// A link holds whole words and no line break, so every word keeps its index and its line.
+fn with_links(original: Reading, proposals: [Proposal], ids: Map<Size, Text>) -> List<u8> {
+  Reading { article, catalog, .. } = original
+  var changes = Draft(article), targets = Set<Size>()
+  for proposal in proposals {
+    for at, numeral in proposal.phrase.unlinked {
+      (span, item) = (span_to_link(article, numeral), proposal.items[at])
+      changes.replace(
+        span,
+        rewrite.link_markup(proposal.phrase.kind, ids[item], span.of(article.source)),
+      )
+      targets.add(item)
+    }
+  }
+
+  for item in targets {
+    changes.set_attribute(catalog.items[item].element, "id", ids[item])
+  }
+
+  whole = Span { start: 0, end: article.source.size }
+  Etree.encode(splice.apply(article.source, whole, changes.edits()), article.encoding)
+}
+
+// The digits, and the letter of "3b" if there's no markup before it.
+fn span_to_link(article: Document, numeral: Numeral) -> Span {
+  (digits, next) = (article.words[numeral.at].span, article.words[numeral.at + 1])
+  has_letter = numeral.panels > 0 and next.kind == :letters and next.span.start == digits.end
+  if has_letter { digits.through(next.span) } else { digits }
+}

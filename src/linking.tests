@@ -1,0 +1,59 @@
+import ./samples
+
+fn five_of_each() -> Text {
+  five = "1 2 3 4 5"
+  samples.references(five) + samples.figures(five) + samples.equations(five)
+}
+
+fn linked_source(source: Str) -> Text { link(source).file.into_text() else panic("it's UTF-8") }
+
+// Checks that linking changes the paragraph so, and nothing else.
+fn becomes(before: Str, after: Str, rest: Str = "") {
+  all = if rest.is_empty() { five_of_each() } else { copy rest }
+  expect linked_source(samples.source(before, all)) == samples.source(after, all)
+}
+
+fn stays(paragraph: Str, rest: Str = "") { becomes(paragraph, paragraph, rest) }
+
+test "a link goes around just the digits and any attached letter" {
+  becomes("[4], [1–3] and [@r3:3@, 5]", "[@r4:4@], [@r1:1@–@r3:3@] and [@r3:3@, @r5:5@]")
+  becomes("Fig.&#160;&#50;b and Eq. (2)", "Fig.&#160;@f2:&#50;b@ and Eq. (@e2:2@)")
+  becomes("Figs. 1(a), 2a–c and 3", "Figs. @f1:1@(a), @f2:2a@–c and @f3:3@")
+  becomes("Fig. <bold>3</bold>b", "Fig. <bold>@f3:3@</bold>b")
+}
+
+test "a number means the item that had it, wherever that stands" {
+  becomes("[1, 2b]", "[@r3:1@, @r1:2b@]", samples.references("2b 2a 1"))
+  becomes("Eqs. (1b), (1)", "Eqs. (@e3:1b@), (@e2:1@)", samples.equations("2 1a 1b"))
+}
+
+test "a whole phrase stays if one of its numbers belonged to no item, or to two" {
+  stays(each("[1, 9]", "[1], [?]", "Figs. 1 and 9"))
+  becomes("[1, 2] vs. [1]", "[1, 2] vs. [@r1:1@]", samples.references("1 2 2"))
+  stays("Fig. 2", samples.figures("1 2") + "<fig><label>Fig. 2 Test rig</label></fig>")
+}
+
+test "an item is given an id only if it has none, and is linked" {
+  figures = "<fig><label>1</label></fig><fig><label>2</label></fig>"
+  expect linked_source(samples.source("Fig. 2, Fig. 2. Fig. 1 of Lee", figures)) == samples.source(
+    "Fig. @figure-2:2@, Fig. @figure-2:2@. Fig. 1 of Lee",
+    `<fig><label>1</label></fig><fig id="figure-2"><label>2</label></fig>`,
+  )
+}
+
+test "the article keeps its encoding" {
+  start = `<?xml version="1.0" encoding="ISO-8859-1"?><article><p>`
+  end = "</p>{samples.references("1")}</article>"
+  expect link(concat([start, [0xe9], " [1]", end])).file
+    == concat([start, [0xe9], samples.with_links(" [@r1:1@]"), end])
+}
+
+test "a linked phrase is noted with the final numbers" {
+  expect report.format(link(samples.source("[3] and\n@r1:Lee@ [see 2]", five_of_each())).notes)
+    == """
+      Linked:
+        line 1: "[3]": reference 3 is now reference 1
+        line 2: "[see 2]": reference 2 is now reference 3
+
+      """
+}
