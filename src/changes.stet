@@ -115,7 +115,8 @@ fn may_be_no_range(words: [Word], kind: Kind, first: Mention, last: Mention) -> 
 fn range_note(subject: Reading, kind: Kind, first: Mention, last: Mention) -> Note {
   (low, high) = (old_label(subject.catalog, first), old_label(subject.catalog, last))
   text = "{kind.name}s {low} to {high} were read as a range"
-  report.note(subject.article, :changed, subject.article.words[first.numeral.at].span, text)
+  place = subject.article.span_of_words(first.numeral.at, last.numeral.at)
+  report.note(subject.article, :changed, place, text)
 }
 
 fn old_label(catalog: Catalog, end: Mention) -> Text {

@@ -116,8 +116,7 @@ fn Reader.citation_from(
   done.extend(fillers)
   cited = mentions.flat_map(mention => (mention.middle else []) + [mention.item])
   @check_targets(xrefs + fillers, cited)
-  span =
-    words[mentions[0].numeral.at].span.through(words[mentions[mentions.size - 1].numeral.at].span)
+  span = @article.span_of_words(mentions[0].numeral.at, mentions[mentions.size - 1].numeral.at)
   Citation { kind, span, xref, mentions, items: cited, fillers }
 }
 
@@ -155,7 +154,9 @@ fn Reader.refuse_unread_ranges(self, citations: [Citation], edit notes: List<Not
         and notation.is_lone_dash(@article.words[first.end..second.start])
         and not @are_no_range(first, second) {
       text = "two links make a range, but they don't both print a plain number"
-      notes.push(report.note(@article, :problem, @article.words[first.end].span, text))
+      line = @article.line_of(@article.words[first.end].span)
+      place = @article.span_of_words(first.start, second.start)
+      notes.push(Note { topic: :problem, line, place, text })
     }
   }
 }
@@ -331,6 +332,6 @@ fn Reader.printed(self, first: Mention, last: Mention) -> Text {
 }
 
 fn Reader.note(self, topic: report.Topic, first: Mention, last: Mention, text: Str) -> Note {
-  place = @article.words[first.numeral.at].span
+  place = @article.span_of_words(first.numeral.at, last.numeral.at)
   report.note(@article, topic, place, "{@printed(first, last)} {text}")
 }

@@ -173,6 +173,10 @@ pub fn Document.line_of(self, span: Span) -> Int {
   @line_starts.partition_point(start => start <= span.start)
 }
 
+pub fn Document.span_of_words(self, first: Size, last: Size) -> Span {
+  @words[first].span.through(@words[last].span)
+}
+
 // Returns what these words say, on one line and with single spaces.
 pub fn Document.text_between(self, first_word: Size, end_word: Size) -> Text {
   var text = ""

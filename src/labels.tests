@@ -15,6 +15,7 @@ test "a figure isn't given the number that a label which isn't plain still shows
         topic: :problem,
         line: 4,
         text: `the label "Fig. 2 Test rig" isn't a plain figure number, and figure 3 would get its 2`,
+        ..,
       },
     ],
   }

@@ -10,23 +10,33 @@ import ./renumber
 import ./report { Note }
 import ./rewrite
 import ./splice { Span }
+import ./trial { Proposal }
 import ./typed { Phrase }
 
 // There's a note for each phrase that was linked, with the numbers that its items are to get.
 pub data Linked { file: List<u8>, notes: List<Note> }
 
-// `items` has the target of each of the phrase's unlinked numbers.
-data Proposal { phrase: Phrase, items: List<Size> }
-
 pub fn link(file: [u8]) -> Linked {
   original = renumber.understand(document.read(file)).original
   Reading { article, catalog, .. } = original
   phrases = typed.phrases(article, catalog, original.citations, original.numbers)
-  proposals = linkable.among(original, phrases).filter_map(phrase => propose(original, phrase))
-  linked = with_links(original, proposals, ids_of_targets(original, proposals))
-  numbers = renumber.understand(document.read(linked)).original.numbers
-  notes = proposals.map(proposal => proposal.phrase.note(article, catalog, numbers, :linked))
-  Linked { file: linked, notes }
+  var proposals = linkable.among(original, phrases).filter_map(phrase => propose(original, phrase))
+  ids = ids_of_targets(original, proposals)
+
+  // All are tried at once. One refusal can hide another, and taking out a link can change how its
+  // neighbor reads, so the rest are tried again.
+  loop {
+    linked = with_links(original, proposals, ids)
+    understood = renumber.understand(document.read(linked))
+    sound = trial.sound(proposals, original, understood)
+    if sound.size == proposals.size {
+      numbers = understood.original.numbers
+      notes = proposals.map(proposal => proposal.phrase.note(article, catalog, numbers, :linked))
+      return Linked { file: linked, notes }
+    }
+
+    proposals = sound
+  }
 }
 
 fn propose(original: Reading, phrase: Phrase) -> Proposal? {

@@ -57,3 +57,50 @@ test "a linked phrase is noted with the final numbers" {
 
       """
 }
+
+test "a phrase stays if its links would be refused" {
+  stays(each("[4–2]", "[1], [4]–[2]", "Figs. 2b–4", "Eurocode 2-[4]", "Eqs. (2)–5", "[2, …, 5]"))
+  stays(each("Ref. 3–@r1:Lee@", "[@r1:Lee@]–[3]", "[1@r5:@–3]", "Ref. @r1:1@,<sup>[4–2]</sup>"))
+  stays("[1–3]", samples.references(each("1 2 2 3", "1 ? 3")))
+  stays("[2]", samples.references("1 2").replace("r2", "r1"))
+}
+
+test "or if they would have to be checked by hand" {
+  text: Text = each(
+    "Eq. (1) − Eq. (3)",
+    "compare Fig. 2 to Fig. 4",
+    "[1] to [3]",
+    "Figs. 2 up to 5",
+    "Fig. 2 up to Fig. 5",
+    "(@f2:Fig. 2@) – Fig. 4 shows",
+    "@r2:[3]@, [4]",
+  )
+
+  stays(text)
+}
+
+test "that doesn't hold back the phrases beside it" {
+  doubts = "[4–2] # Eurocode 2-[4] # Eq. (1) − Eq. (3) # @r2:[3]@ # @f1:Fig. S3@ #"
+  becomes(doubts.replace("#", "[5]"), doubts.replace("#", "[@r5:5@]"))
+}
+
+test "a range with a gap is linked, since a gap is no cause for either" {
+  becomes("[1–4]", "[@r1:1@–@r3:4@]", samples.references("1 2 4"))
+}
+
+test "a phrase stays if its link would make a range with a number outside it" {
+  stays(each("[1]–[3 mm]", "[0, 1]–[3]", "(Figs. 1) – (3) rigs"))
+}
+
+test "or would change what an existing citation refers to" {
+  stays("Eq. (1) and Eqs. (@e2:2@) to (4)")
+  stays("Figs. 1 and @f2:Fig. 2@ to @f4:Fig. 4@")
+  becomes("[1, @r3:3@–5]", "[@r1:1@, @r3:3@–5]")
+  becomes("Figs. 1, 2 – @f4:4@", "Figs. @f1:1@, @f2:2@ – @f4:4@")
+}
+
+test "linking makes no range across unlike brackets" {
+  stays(each("(@r1:1@) – [3]", "Refs. (1)–[@r3:3@]", "Refs. (1)–[3]"))
+  becomes("struts [3] – (5) rigs", "struts [@r3:3@] – (5) rigs")
+  becomes("Eq. (1)–[3]", "Eq. (@e1:1@)–[@r3:3@]")
+}

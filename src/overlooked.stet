@@ -55,7 +55,8 @@ pub fn find(article: Document, catalog: Catalog, found: Links, cited: [Citation]
     }
 
     printed = article.text_between(first.start, last.end)
-    notes.push(report.note(article, topic, article.words[first.start].span, "\"{printed}\" {text}"))
+    place = article.span_of_words(first.start, last.start)
+    notes.push(report.note(article, topic, place, "\"{printed}\" {text}"))
   }
 
   notes

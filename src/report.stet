@@ -14,13 +14,14 @@ pub table Topic | heading: Str {
   changed       | "Changed, so check by hand"
 }
 
-pub data Note { topic: Topic, line: Int, text: Text }
+// `place` is the stretch of the source that a note is about.
+pub data Note { topic: Topic, line: Int, place: Span, text: Text }
 
 // A reason why the article can't be renumbered without guessing which works it cites.
 pub data Unclear { reason: Text }
 
 pub fn note(article: Document, topic: Topic, place: Span, text: Str) -> Note {
-  Note { topic, line: article.line_of(place), text }
+  Note { topic, line: article.line_of(place), place, text }
 }
 
 pub fn format(notes: [Note]) -> Text {
@@ -37,10 +38,11 @@ pub fn format(notes: [Note]) -> Text {
 }
 
 test "notes are grouped by topic, in the article's order, and are safe to print" {
+  place = Span { start: 0, end: 0 }
   notes = [
-    Note { topic: :uncited, line: 9, text: "b\u{9b}" },
-    Note { topic: :uncited, line: 2, text: "a" },
-    Note { topic: :merged, line: 5, text: "c" },
+    Note { topic: :uncited, line: 9, place, text: "b\u{9b}" },
+    Note { topic: :uncited, line: 2, place, text: "a" },
+    Note { topic: :merged, line: 5, place, text: "c" },
   ]
 
   expect format(notes) == "Merged:\n  line 5: c\nUncited:\n  line 2: a\n  line 9: b\u{fffd}\n"
