@@ -16,11 +16,23 @@ import ./typed { Phrase }
 // There's a note for each phrase that was linked, with the numbers that its items are to get.
 pub data Linked { file: List<u8>, notes: List<Note> }
 
-pub fn link(file: [u8]) -> Linked {
+// A quotation that was to be kept is no phrase's.
+pub data NoSuchPhrase { quotation: Text }
+
+// `keep` has the quotations of phrases that are to stay typed.
+pub fn link(file: [u8], keep: [Text]) -> Linked {
   original = renumber.understand(document.read(file)).original
   Reading { article, catalog, .. } = original
   phrases = typed.phrases(article, catalog, original.citations, original.numbers)
-  var proposals = linkable.among(original, phrases).filter_map(phrase => propose(original, phrase))
+  for quotation in keep {
+    if not phrases.any(phrase => phrase.quotation(article) == quotation) {
+      fail NoSuchPhrase { quotation }
+    }
+  }
+
+  var proposals = linkable.among(original, phrases)
+    .filter(phrase => not keep.has(phrase.quotation(article)))
+    .filter_map(phrase => propose(original, phrase))
   ids = ids_of_targets(original, proposals)
 
   // All are tried at once. One refusal can hide another, and taking out a link can change how its

@@ -5,7 +5,7 @@ fn five_of_each() -> Text {
   samples.references(five) + samples.figures(five) + samples.equations(five)
 }
 
-fn linked_source(source: Str) -> Text { link(source).file.into_text() else panic("it's UTF-8") }
+fn linked_source(source: Str) -> Text { link(source, []).file.into_text() else panic("it's UTF-8") }
 
 // Checks that linking changes the paragraph so, and nothing else.
 fn becomes(before: Str, after: Str, rest: Str = "") {
@@ -44,12 +44,12 @@ test "an item is given an id only if it has none, and is linked" {
 test "the article keeps its encoding" {
   start = `<?xml version="1.0" encoding="ISO-8859-1"?><article><p>`
   end = "</p>{samples.references("1")}</article>"
-  expect link(concat([start, [0xe9], " [1]", end])).file
+  expect link(concat([start, [0xe9], " [1]", end]), []).file
     == concat([start, [0xe9], samples.with_links(" [@r1:1@]"), end])
 }
 
 test "a linked phrase is noted with the final numbers" {
-  expect report.format(link(samples.source("[3] and\n@r1:Lee@ [see 2]", five_of_each())).notes)
+  expect report.format(link(samples.source("[3] and\n@r1:Lee@ [see 2]", five_of_each()), []).notes)
     == """
       Linked:
         line 1: "[3]": reference 3 is now reference 1

@@ -85,3 +85,189 @@ test "a run that fails says why, and changes no file" with scenarios {
 test "whatever fails, the output is the old file or the whole article" with scenarios {
   with_tool(() => check_all_or_nothing("in out"))
 }
+
+const papers: List<Text> = [
+  "Okafor C. Struts and ties. 2004.",
+  "Novak P. Size effect in shear. 2011.",
+  "Haddad R. Deep beam tests. 2015.",
+  "Lee J. Corroded stirrups. 2019.",
+  "Lee J. Corroded stirrups. 2019.",
+]
+
+// Writes an article that has a line for each paragraph and each item.
+fn write_article(paragraphs: List<Text>, entries: [Text], figures: Size = 0, equations: Size = 0) {
+  var lines = paragraphs.map(paragraph => "<p>{paragraph}</p>")
+  for n in 1..=figures { lines.push("<fig id=\"f{n}\"><label>Fig. {n}</label></fig>") }
+  for n in 1..=equations {
+    lines.push(
+      "<disp-formula id=\"e{n}\"><label>({n})</label><tex-math>x</tex-math></disp-formula>"
+    )
+  }
+
+  write_file("in", samples.article_of(lines + samples.entry_lines(entries)))
+}
+
+fn report_of(command: Str) -> Text {
+  outcome = run_command(command)
+  expect outcome.exit_code == 0 and outcome.stderr == ""
+  outcome.stdout
+}
+
+test "new links count as first mentions, follow merges, and have their ranges written out"
+    with scenarios {
+  with_tool(() => {
+    write_article(
+      [
+        "Lee [4] tested the rig shown in Fig. 2b, and fitted Eq. (2).",
+        "Older models [1–3] use @e1:Eq. (1)@ and the truss of @f1:Fig. 1@, as others do [@r3:3@, 5].",
+      ],
+      papers,
+      figures: 2,
+      equations: 2,
+    )
+    expect report_of("--link in out") == """
+      Renumbered:
+        line 4: figure 1 is now figure 2
+        line 5: figure 2 is now figure 1
+        line 6: equation 1 is now equation 2
+        line 7: equation 2 is now equation 1
+        line 9: reference 1 is now reference 2
+        line 10: reference 2 is now reference 3
+        line 11: reference 3 is now reference 4
+        line 12: reference 4 is now reference 1
+      Merged:
+        line 13: reference 5 was the same work as reference 4, and is now reference 1: Lee J. Corroded stirrups. 2019.
+      Linked:
+        line 2: "[4]": reference 4 is now reference 1
+        line 2: "Fig. 2b": figure 2 is now figure 1
+        line 2: "Eq. (2)": equation 2 is now equation 1
+        line 3: "[1–3]": reference 1 is now reference 2; reference 3 is now reference 4
+        line 3: "[3, 5]": reference 5 is now reference 1
+
+      """
+
+    sorted = samples.with_links("as others do [@r4:1@, @r3:4@]")
+    expect read_file("out") is some(written) and written.contains(sorted)
+    expect report_of("out again") == "" and read_file("again") == read_file("out")
+  })
+}
+
+test "a phrase that stays typed is reported with the final numbers" with scenarios {
+  with_tool(() => {
+    write_article(
+      [
+        "Tests [1, 9] and models [3–1] give x[2] for the design equation [2] that we use.",
+        "Fig. 2 of Haddad [3, Fig. 1] is like Fig. 1 and 2 beams failed.",
+        "Take Eq. (1) − Eq. (3) for the tests<sup>2</sup> and the beams² here.",
+      ],
+      papers[..3],
+      figures: 2,
+      equations: 3,
+    )
+    expect report_of("--link in out") == """
+      Renumbered:
+        line 11: reference 1 is now reference 2
+        line 12: reference 2 is now reference 3
+        line 13: reference 3 is now reference 1
+      Uncited:
+        line 5: figure 1
+        line 6: figure 2
+        line 7: equation 1
+        line 8: equation 2
+        line 9: equation 3
+        line 11: reference 2: Okafor C. Struts and ties. 2004.
+        line 12: reference 3: Novak P. Size effect in shear. 2011.
+      Linked:
+        line 3: "[3": reference 3 is now reference 1
+      Numbers that link to nothing:
+        line 2: "[1, 9]": reference 1 is now reference 2; no one reference was numbered 9
+        line 2: "[3–1]": reference 3 is now reference 1; reference 1 is now reference 2
+        line 2: "[2]": reference 2 is now reference 3
+        line 2: "equation [2]": equation 2 keeps its number
+        line 3: "Fig. 2": figure 2 keeps its number
+        line 3: "Fig. 1": figure 1 keeps its number
+        line 3: "Fig. 1 and 2": figure 1 keeps its number; figure 2 keeps its number
+        line 4: "Eq. (1) − Eq. (3)": equation 1 keeps its number; equation 3 keeps its number
+        line 4: "2": reference 2 is now reference 3
+        line 4: "²": reference 2 is now reference 3
+
+      """
+  })
+}
+
+test "superscripts, ranges in words and panels are linked" with scenarios {
+  with_tool(() => {
+    write_article(
+      [
+        "Older tests<sup>2–4</sup> and struts<sup>@r1:1@</sup> used 50 mm<sup>2</sup> bars, as Figs. 2 to 4 show, unlike Figure 1(a).",
+      ],
+      papers[..4],
+      figures: 4,
+    )
+    expect report_of("--link in out") == """
+      Renumbered:
+        line 3: figure 1 is now figure 4
+        line 4: figure 2 is now figure 1
+        line 5: figure 3 is now figure 2
+        line 6: figure 4 is now figure 3
+        line 8: reference 1 is now reference 4
+        line 9: reference 2 is now reference 1
+        line 10: reference 3 is now reference 2
+        line 11: reference 4 is now reference 3
+      Linked:
+        line 2: "2–4": reference 2 is now reference 1; reference 4 is now reference 3
+        line 2: "Figs. 2 to 4": figure 2 is now figure 1; figure 4 is now figure 3
+        line 2: "Figure 1(a)": figure 1 is now figure 4
+
+      """
+  })
+}
+
+const intervals: List<Text> = [
+  "On the interval [1, 2] and the interval [2, 3] we follow Haddad [3] and Novak [see 2].",
+]
+
+test "--keep leaves the phrases that it quotes" with scenarios {
+  with_tool(() => {
+    write_article(intervals, papers[..3])
+    expect report_of("--link --keep '[1, 2]' --keep '[2, 3]' in out") == """
+      Renumbered:
+        line 4: reference 1 is now reference 3
+        line 6: reference 3 is now reference 1
+      Uncited:
+        line 4: reference 3: Okafor C. Struts and ties. 2004.
+      Linked:
+        line 2: "[3]": reference 3 is now reference 1
+        line 2: "[see 2]": reference 2 keeps its number
+      Numbers that link to nothing:
+        line 2: "[1, 2]": reference 1 is now reference 3; reference 2 keeps its number
+        line 2: "[2, 3]": reference 2 keeps its number; reference 3 is now reference 1
+
+      """
+  })
+}
+
+test "--keep needs --link, and a phrase that it matches exactly" with scenarios {
+  with_tool(() => {
+    write_article(intervals, papers[..3])
+    for options in ["--link --keep [1,2]", "--link --keep [3] --keep 3", "--keep '[1, 2]'"] {
+      outcome = run_command("{options} in out")
+      expect outcome.exit_code == 2 and outcome.stdout == "" and outcome.stderr.contains("--keep")
+    }
+
+    expect read_file("out") == "earlier"
+  })
+}
+
+test "new links that would strand an \"Ibid.\" are refused" with scenarios {
+  with_tool(() => {
+    write_article(
+      ["Haddad [3] is cited first, then a page [2] of Okafor [1]."],
+      [papers[0], "Ibid., p. 12.", papers[2]],
+    )
+    outcome = run_command("--link in out")
+    expect outcome.exit_code == 1 and outcome.stdout == ""
+    expect outcome.stderr.contains("reference 2 would no longer follow reference 1")
+    expect read_file("out") == "earlier"
+  })
+}
