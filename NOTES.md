@@ -45,7 +45,7 @@
 - A range's middle goes by the old labels, unless its link lists a target for every number. A number in it that no item has is dropped and reported.
 - A dash or "through" makes a range. "To" and a long dash do only after a plural such as "Figs.", or inside one link, superscript or pair of square brackets. Otherwise they're reported.
 - One end of a range may be typed with no link, and is given one. If it could be prose, as in "Fig. 2 – 4 beams failed", it's left alone and reported. An item that needs an id for its new link is given that too.
-- A dash between round and square brackets is read as a comma, and left as it is, if either number is typed, as in "struts [3] – (5) rigs" and "Eq. (1) – [3]".
+- A dash between round and square brackets is read as a comma, and left as it is, if either number is typed, as in "struts [3] – (5) rigs" and "Eq. (1) – [3]". If that number ends another range, and so becomes a link of the same kind, the two links would read as a range, and the run may be refused.
 - A range of figures or equations is also listed under "Changed" if it has no plural such as "Figs." before it or its list, and has a minus sign or an end outside any link. "Eq. (2) − Eq. (4)" may be a subtraction, and "Fig. 1-3 specimens" prose.
 - The run is refused if a range runs backward, includes a label that two works share, or has a gap that may be an item whose label is missing or isn't plain. An equation that's displayed with no label, or an item of a series such as A1, is never that, but a "Scheme 1" or a "(2.3)" that stands between the range's ends may be. The run is refused too if an end is a broken link, a panel of a figure, or a link that doesn't print its target's label, or if a link names an id that's used twice.
 - It's also refused if something else looks like a range, as "Eqs. (2)–5", "[2÷5]", "[2, …, 5]" and "Figs. 2 (a)–5 (a)" do, even if it's prose, as "Eurocode 2-[4]" is. The message says how to repair either. Two numbers with less to join them, as in "(Fig. 2) – Fig. 4" or "Figs. 2 up to 5", or with any sign that doesn't make a list, are read as two items and reported.
@@ -75,7 +75,7 @@
   6. It's a bare "(2)", or raised characters, or a figure's or an equation's number in square brackets that don't hold its word too.
   7. It's in a `<sup>`, and none of the original's links to references is a superscript.
   8. It's in a reference list, a sub-article or response, or an `<alt-text>`, or a typed number of it is in any kind of link.
-- It also stays typed if it's in a CDATA section, which can't hold a link, or if its links would make a range with a number outside it, make one across unlike brackets, or change what an existing citation refers to.
+- It also stays typed if it's in a CDATA section, which can't hold a link, if its item's id is used twice, or if its links would make a range with a number outside it, make one across unlike brackets, or change what an existing citation refers to.
 - `--keep PHRASE` leaves typed every phrase whose quotation is exactly PHRASE. If it matches no phrase, or comes without `--link`, the exit code is 2 and nothing is written. It may name a phrase that would stay typed anyway.
 
 ### Duplicates

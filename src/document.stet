@@ -2,7 +2,7 @@
 // where it is in the source.
 import unicode
 import ./etree { Etree, Tag }
-import ./splice { Span }
+import ./splice { Edit, Span }
 
 pub data Element {
   name: Text,
@@ -159,6 +159,11 @@ fn Document.add_word(edit self, kind: WordKind, text: Str, span: Span, context: 
 
   Context { element, xref, is_raised, is_in_cdata } = context
   @words.push(Word { kind, text, span, element, xref, is_raised, is_in_cdata })
+}
+
+// Returns the file with these edits made, in its own encoding.
+pub fn Document.edited(self, edits: [Edit]) -> List<u8> {
+  Etree.encode(splice.apply(@source, Span { start: 0, end: @source.size }, edits), @encoding)
 }
 
 pub fn Element.span(self) -> Span { @open_tag.through(@close_tag) }

@@ -2,7 +2,6 @@
 // any other, which has yet to be corrected.
 import ./document { Document }
 import ./draft { Draft }
-import ./etree { Etree }
 import ./linkable
 import ./notation { Kind, Numeral }
 import ./reading { Reading }
@@ -21,7 +20,8 @@ pub data NoSuchPhrase { quotation: Text }
 
 // `keep` has the quotations of phrases that are to stay typed.
 pub fn link(file: [u8], keep: [Text]) -> Linked {
-  original = renumber.understand(document.read(file)).original
+  unlinked = renumber.understand(document.read(file))
+  original = unlinked.original
   Reading { article, catalog, .. } = original
   phrases = typed.phrases(article, catalog, original.citations, original.numbers)
   for quotation in keep {
@@ -41,19 +41,39 @@ pub fn link(file: [u8], keep: [Text]) -> Linked {
     linked = with_links(original, proposals, ids)
     understood = renumber.understand(document.read(linked))
     sound = trial.sound(proposals, original, understood)
-    if sound.size == proposals.size {
+    if sound.size < proposals.size {
+      proposals = sound
+    } else if not understood.can_be_rewritten() and unlinked.can_be_rewritten() {
+      _ = proposals.remove(first_refused(original, proposals, ids))
+    } else {
       numbers = understood.original.numbers
       notes = proposals.map(proposal => proposal.phrase.note(article, catalog, numbers, :linked))
       return Linked { file: linked, notes }
     }
-
-    proposals = sound
   }
+}
+
+// A few refusals, such as the audit's, name no phrase. Given that the article can be rewritten with
+// none of these links, and not with all, this finds by halving the one that makes the difference.
+fn first_refused(original: Reading, proposals: [Proposal], ids: Map<Size, Text>) -> Size {
+  var accepted: Size = 0, refused = proposals.size
+  while refused - accepted > 1 {
+    half = (accepted + refused) / 2
+    linked = document.read(with_links(original, proposals[..half], ids))
+    if renumber.understand(linked).can_be_rewritten() { accepted = half } else { refused = half }
+  }
+
+  accepted
 }
 
 fn propose(original: Reading, phrase: Phrase) -> Proposal? {
   var targets = List<Size>()
   for numeral in phrase.unlinked { targets.push(try sole_item(original, phrase.kind, numeral)) }
+
+  // A link to an id that's used twice is refused, and a new id would quietly settle what the
+  // article's other links to it mean.
+  ids = targets.filter_map(index => original.catalog.items[index].id(original.article))
+  if ids.any(id => original.catalog.elements_by_id[id].size > 1) { return none }
   Proposal { phrase, items: targets }
 }
 
@@ -70,8 +90,7 @@ fn sole_item(original: Reading, kind: Kind, numeral: Numeral) -> Size? {
   if is_shared { none } else { index }
 }
 
-// Returns them by item. An id that's used twice is kept, since a new one would quietly settle what
-// the article's other links to it mean.
+// Returns them by item.
 fn ids_of_targets(original: Reading, proposals: [Proposal]) -> Map<Size, Text> {
   Reading { article, catalog, .. } = original
   targets = Set.of(proposals.flat_map(proposal => proposal.items)).keys()
@@ -100,8 +119,7 @@ fn with_links(original: Reading, proposals: [Proposal], ids: Map<Size, Text>) ->
     changes.set_attribute(catalog.items[item].element, "id", ids[item])
   }
 
-  whole = Span { start: 0, end: article.source.size }
-  Etree.encode(splice.apply(article.source, whole, changes.edits()), article.encoding)
+  article.edited(changes.edits())
 }
 
 // The digits, and the letter of "3b" if there's no markup before it.

@@ -100,7 +100,28 @@ test "or would change what an existing citation refers to" {
 }
 
 test "linking makes no range across unlike brackets" {
-  stays(each("(@r1:1@) – [3]", "Refs. (1)–[@r3:3@]", "Refs. (1)–[3]"))
+  stays(each("(@r1:1@) – [3]", "Refs. (1)–[@r3:3@]", "Refs. (1)–[3]", "[1] – (2)–(@r3:3@)"))
   becomes("struts [3] – (5) rigs", "struts [@r3:3@] – (5) rigs")
   becomes("Eq. (1)–[3]", "Eq. (@e1:1@)–[@r3:3@]")
+}
+
+test "a phrase stays if its links would bring on a refusal that doesn't name it" {
+  text: Text = each(
+    "Fig. 1 and Figs. 2 to @f4:4@",
+    "(Figs. @f3:3@@f5:5@, 7b–Figs. 4]",
+    "<sup>@r3:3@</sup> tests<sup>Refs. 2 (a) through 2; 3-5</sup>",
+    "<sup>@r3:3@</sup> tests<sup>(1)–Ref. 1; Refs. 3</sup>",
+  )
+
+  around = "Eq. (#): {text}. Eq. (#), then Eq. (#): {text}. Eq. (#)"
+  becomes(around.replace("#", "1"), around.replace("#", "@e1:1@"))
+}
+
+test "an id that's used twice holds back no other phrase" {
+  rest = samples.figures("1") + `<fig id="f1"/>` + samples.equations("1")
+  becomes("Fig. 1 has Eq. (1)", "Fig. 1 has Eq. (@e1:1@)", rest)
+}
+
+test "linking may mend a range that would have been refused" {
+  becomes("tests (@r2:2@ – 5) show", "tests (@r2:2@ – @r5:5@) show")
 }

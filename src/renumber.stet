@@ -4,14 +4,12 @@ import ./bibliography
 import ./changes
 import ./document { Document }
 import ./duplicates
-import ./etree { Etree }
 import ./items
 import ./labels
 import ./numbering
 import ./reading { Reading }
 import ./report { Note }
 import ./rewrite
-import ./splice { Span }
 import ./typed
 
 pub data Corrected { file: List<u8>, notes: List<Note> }
@@ -53,11 +51,11 @@ pub fn correct(file: [u8]) -> Corrected {
     any audit.check(original, _) returned _ { result.notes.ends_with(uncited_notes(original)) }
   }
 
-  Understood { original, notes } = understand(document.read(file))
+  Understood { original, notes, .. } = understand(document.read(file))
   problems = notes.filter(note => note.topic == :problem)
   if not problems.is_empty() { fail Refused { problems } }
 
-  corrected = Etree.encode(corrected_source(original), original.article.encoding)
+  corrected = corrected_file(original)
   audit.check(original, corrected)
   Corrected {
     file: corrected,
@@ -65,7 +63,15 @@ pub fn correct(file: [u8]) -> Corrected {
   }
 }
 
-pub data Understood { original: Reading, notes: List<Note> }
+// `is_clear` is false if a link or a citation was refused.
+pub data Understood { original: Reading, notes: List<Note>, is_clear: Bool }
+
+// Whether the correction would pass its audit. Its order may still be refused, as for an "Ibid.".
+pub fn Understood.can_be_rewritten(self) -> Bool {
+  if not @is_clear { return false }
+  audit.check(@original, corrected_file(@original)) catch _ { return false }
+  true
+}
 
 pub fn understand(take article: Document) -> Understood {
   claim identical(result.original.article, article)
@@ -83,17 +89,18 @@ pub fn understand(take article: Document) -> Understood {
   original = reading.of(article, catalog, edit notes)
 
   // The order isn't known if a citation has been refused.
-  if not notes.any(note => note.topic == :problem) {
+  is_clear = not notes.any(note => note.topic == :problem)
+  if is_clear {
     notes.append(bibliography.find_stranded(original.article, original.catalog, original.numbers))
     clashes = labels.find_clashes(original.article, original.catalog, original.numbers)
     notes.extend(clashes)
     prove clashes.is_empty() or notes[notes.size - 1].topic == :problem
   }
 
-  Understood { original, notes }
+  Understood { original, notes, is_clear }
 }
 
-fn corrected_source(original: Reading) -> Text {
+fn corrected_file(original: Reading) -> List<u8> {
   Reading { article, catalog, numbers, .. } = original
   var cited = copy original.citations
   for edit citation in cited {
@@ -104,7 +111,7 @@ fn corrected_source(original: Reading) -> Text {
 
   in_place = rewrite.edits(article, catalog, original.links, cited, numbers)
   edits = bibliography.reorder(article, catalog, numbers, in_place)
-  splice.apply(article.source, Span { start: 0, end: article.source.size }, edits)
+  article.edited(edits)
 }
 
 fn describe(original: Reading) -> List<Note> {

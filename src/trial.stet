@@ -92,5 +92,6 @@ fn additions(
 
 // The dash of "(1) – [3]" stood for a comma while one of its numbers was typed.
 fn is_range_across_brackets(words: [Word], first: Mention, last: Mention) -> Bool {
-  last.middle is not none and notation.changes_brackets(words[first.numeral.end..last.numeral.at])
+  between = words[first.numeral.end..last.numeral.at]
+  (last.middle is not none or between.any(notation.is_dash)) and notation.changes_brackets(between)
 }
