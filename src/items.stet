@@ -362,11 +362,36 @@ pub fn Catalog.item_for(self, article: Document, element: Size, ref_type: Str?) 
   none
 }
 
+// Whether an item had a number, and none that stays apart from it had that very label.
+pub spec fn had_number(catalog: Catalog, index: Int, kind: Kind, numeral: Numeral) -> Bool {
+  item = catalog.items.get(index) else return false
+  item.kind == kind
+    and numeral.value is not none
+    and item.old_number == numeral.value
+    and every other in catalog.items {
+      if other.kind == kind
+          and other.old_number == numeral.value
+          and other.letter == numeral.letter {
+        other.unit == item.unit
+      }
+    }
+}
+
 // The item that a reader of the original article would take a printed number to mean.
 pub fn Catalog.item_labeled(self, kind: Kind, numeral: Numeral) -> Size {
+  claim if succeeds { had_number(self, result, kind, numeral) }
+
   number = numeral.value else fail Unclear { reason: "has a placeholder that links to nothing" }
   var found = List<Size>()
   for index, item in @items {
+    invariant every seen in found {
+      seen < index and @items[seen].kind == kind and @items[seen].old_number == number
+    }
+
+    invariant every seen in 0..index {
+      if @items[seen].kind == kind and @items[seen].old_number == number { found.has(seen) }
+    }
+
     if item.kind == kind and item.old_number == number { found.push(index) }
   }
 

@@ -13,7 +13,7 @@ fn verdicts(paragraph: Str) -> List<Text> {
   original = reading.of(article, catalog, edit notes)
   phrases = typed.phrases(article, catalog, original.citations, original.numbers)
   chosen = among(original, phrases)
-  phrases.map(phrase => "{if chosen.has(phrase) { "+" } else { "-" }}{phrase.quotation(article)}")
+  phrases.map(phrase => "{if chosen.has(phrase) { "+" } else { "-" }}{phrase.quotation}")
 }
 
 fn signs(paragraph: Str) -> Text {

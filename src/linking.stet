@@ -2,6 +2,7 @@
 // any other, which has yet to be corrected.
 import ./document { Document }
 import ./draft { Draft }
+import ./items { Catalog }
 import ./linkable
 import ./notation { Kind, Numeral }
 import ./reading { Reading }
@@ -20,24 +21,35 @@ pub data NoSuchPhrase { quotation: Text }
 
 // `keep` has the quotations of phrases that are to stay typed.
 pub fn link(file: [u8], keep: [Text]) -> Linked {
+  // Each linked phrase has one note, wasn't to be kept, and points at what its numbers meant.
+  claim if succeeds {
+    any with_links(subject, chosen, _) returned written {
+      written == result.file and result.notes.size == chosen.size and every proposal in chosen {
+        has_right_targets(subject.catalog, proposal) and not keep.has(proposal.phrase.quotation)
+      }
+    }
+  }
+
   unlinked = renumber.understand(document.read(file))
   original = unlinked.original
   Reading { article, catalog, .. } = original
   phrases = typed.phrases(article, catalog, original.citations, original.numbers)
   for quotation in keep {
-    if not phrases.any(phrase => phrase.quotation(article) == quotation) {
-      fail NoSuchPhrase { quotation }
-    }
+    if not phrases.any(phrase => phrase.quotation == quotation) { fail NoSuchPhrase { quotation } }
   }
 
   var proposals = linkable.among(original, phrases)
-    .filter(phrase => not keep.has(phrase.quotation(article)))
+    .filter(phrase => not keep.has(phrase.quotation))
     .filter_map(phrase => propose(original, phrase))
   ids = ids_of_targets(original, proposals)
 
   // All are tried at once. One refusal can hide another, and taking out a link can change how its
   // neighbor reads, so the rest are tried again.
   loop {
+    invariant every proposal in proposals {
+      has_right_targets(catalog, proposal) and not keep.has(proposal.phrase.quotation)
+    }
+
     linked = with_links(original, proposals, ids)
     understood = renumber.understand(document.read(linked))
     sound = trial.sound(proposals, original, understood)
@@ -66,7 +78,19 @@ fn first_refused(original: Reading, proposals: [Proposal], ids: Map<Size, Text>)
   accepted
 }
 
+// Every typed number of the phrase has a target, which had that number.
+spec fn has_right_targets(catalog: Catalog, proposal: Proposal) -> Bool {
+  proposal.items.size == proposal.phrase.unlinked.size
+    and every at, numeral in proposal.phrase.unlinked {
+      items.had_number(catalog, proposal.items[at], proposal.phrase.kind, numeral)
+    }
+}
+
 fn propose(original: Reading, phrase: Phrase) -> Proposal? {
+  claim if result is some(proposal) {
+    proposal.phrase == phrase and has_right_targets(original.catalog, proposal)
+  }
+
   var targets = List<Size>()
   for numeral in phrase.unlinked { targets.push(try sole_item(original, phrase.kind, numeral)) }
 
@@ -79,6 +103,8 @@ fn propose(original: Reading, phrase: Phrase) -> Proposal? {
 
 // The one item that had a number. A label such as "Fig. 2 Test rig" may show it on another.
 fn sole_item(original: Reading, kind: Kind, numeral: Numeral) -> Size? {
+  claim if result is some(item) { items.had_number(original.catalog, item, kind, numeral) }
+
   index = original.catalog.item_labeled(kind, numeral) catch _ { return none }
   (element, number) = (original.catalog.items[index].element, try numeral.value)
   is_shared = original.catalog.odd_labels.any(label => {

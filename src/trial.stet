@@ -14,6 +14,8 @@ pub data Proposal { phrase: Phrase, items: List<Size> }
 
 // Returns those whose links are read as they were meant, with no refusal or doubt.
 pub fn sound(proposals: [Proposal], original: Reading, linked: Understood) -> List<Proposal> {
+  claim every proposal in result { proposals.has(proposal) }
+
   doubted = doubted_words(linked)
   added = added_mentions(original, linked.original)
   proposals.filter(proposal => {

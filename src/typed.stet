@@ -23,12 +23,11 @@ pub data Phrase {
   kind: Kind,
   start: Size,
   end: Size,
+  quotation: Text,
   numerals: List<Numeral>,
   unlinked: List<Numeral>,  // those of its numerals that were only typed
   is_bare: Bool,            // whether it's a "(2)" with no word or link to say what it is
 }
-
-pub fn Phrase.quotation(self, article: Document) -> Text { article.text_between(@start, @end) }
 
 pub fn Phrase.note(
   self,
@@ -38,7 +37,7 @@ pub fn Phrase.note(
   topic: Topic,
 ) -> Note {
   hints = @unlinked.map(numeral => hint(article, catalog, numbers, @kind, numeral))
-  text = "\"{@quotation(article)}\": {hints.join("; ")}"
+  text = "\"{@quotation}\": {hints.join("; ")}"
   report.note(article, topic, article.words[@unlinked[0].at].span, text)
 }
 
@@ -93,7 +92,8 @@ pub fn phrases(
     }
 
     Series { kind, start, numerals, is_bare } = series
-    found.push(Phrase { kind, start, end, numerals, unlinked, is_bare })
+    quotation = article.text_between(start, end)
+    found.push(Phrase { kind, start, end, quotation, numerals, unlinked, is_bare })
   }
 
   found
