@@ -63,6 +63,8 @@ pub fn of(take article: Document, take catalog: Catalog, edit notes: List<Note>)
 
   linked = linked_units(article, catalog, cited)
   numbers = new_numbers(article, catalog, linked)
+
+  // A unit that's only cited after an item is only mentioned after it.
   prove every item in catalog.items {
     every later in catalog.items {
       if every citation in cited {
