@@ -1,6 +1,7 @@
 // Judges new links by how the article reads once it has them. Words and items have the same indexes
 // in both readings.
 import ./changes
+import ./citations { Citation }
 import ./document { Document, Word }
 import ./links { Mention }
 import ./notation
@@ -58,12 +59,22 @@ fn added_mentions(original: Reading, linked: Reading) -> Map<Size, Size> {
   }
 
   for citation in linked.citations {
+    if runs_into_next(linked, citation, earlier) { continue }
     for mention in additions(linked.article.words, citation.mentions, earlier) else continue {
       added[mention.numeral.at] = mention.item
     }
   }
 
   added
+}
+
+// In "Fig. 1 and Figs. 2 to <xref>4</xref>", a link on the 1 is a citation by itself only until the
+// range is written out. The audit would refuse that too, but it's slow to trace.
+fn runs_into_next(linked: Reading, citation: Citation, earlier: Map<Size, List<Mention>>) -> Bool {
+  last = citation.mentions.last() else return false
+  joint = notation.joint_after(linked.article.words, last.numeral, citation.kind) else return false
+  next = earlier.get(joint.next.at) else return false
+  linked.catalog.items[next[0].item].kind == citation.kind
 }
 
 // Returns a citation's new links, if all the rest of it is whole citations of the original.
