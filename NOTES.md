@@ -65,6 +65,7 @@
 ### Linking
 - A phrase is the typed numbers, and any links among them, that one line under "Numbers that link to nothing" quotes in a run without `--link`. Its typed numbers are linked all together, or not at all.
 - A new link has a `ref-type` and a `rid`, and holds the digits and any attached letter, as in "3b". The letter stays outside in "3(b)", or if markup parts it from the digits. An item with no id that a link could name is given one, such as "figure-2".
+- A figure's or an equation's letter that no label has is taken for a panel, so with only (3a) and (3b), "Eq. (3)" and "Eq. (3c)" are both linked to (3a).
 - The report and the exit code are those of the article with the links made, even if the original would have been refused. "Linked:" comes just before "Numbers that link to nothing", in the same form, with the final numbers.
 - A phrase stays typed if:
   1. One of its typed numbers belonged to no item, or to two that stay apart. A label such as "Fig. 2 Test rig" counts as a second, unless it's on a part of the first.

@@ -1,7 +1,7 @@
 # Paper Citation Renumberer
 Repairs the numbered citations, figures and equations in a journal article's JATS XML after revision.
 
-It expands citation ranges, merges duplicate bibliography entries, and renumbers references, figures and equations by first mention. It writes the corrected article, and lists uncited items and typed numbers that link to nothing. Python's `xml.etree.ElementTree` reads the XML, in a sandbox. The doctype, entities, comments, encoding and layout all stay as they were typed, so a diff shows only the corrections.
+It expands citation ranges, merges duplicate bibliography entries, and renumbers references, figures and equations by first mention. It writes the corrected article, and lists uncited items and typed numbers that link to nothing, or links those first if you ask. Python's `xml.etree.ElementTree` reads the XML, in a sandbox. The doctype, entities, comments, encoding and layout all stay as they were typed, so a diff shows only the corrections.
 
 Displaying an equation mentions it, so equations are usually numbered down the page. But a link that points far ahead comes first, and can put the displayed numbers out of rising order: if the text links to the third equation before the second is displayed, they read (1), (3), (2). Figures float, so only links order them.
 
@@ -18,13 +18,32 @@ That writes [this article](example/corrected.xml), and prints [this report](exam
     Numbers that link to nothing:
       line 14: "[3]": reference 3 keeps its number
 
-Typed numbers are never changed unless they end a linked range, so go through that list by hand, and any under "Left as it was" too. The last section, "Changed, so check by hand", has the corrections that rest on a guess, such as a link whose number wasn't its target's, or "Eq. (2) − Eq. (4)" written out as a range.
+Without `--link`, typed numbers are never changed unless they end a linked range, so go through that list by hand, and any under "Left as it was" too. The last section, "Changed, so check by hand", has the corrections that rest on a guess, such as a link whose number wasn't its target's, or "Eq. (2) − Eq. (4)" written out as a range.
 
 | Exit code | Meaning |
 |-|-|
 | 0 | The article was written. |
 | 1 | Nothing was written. The file isn't a well-formed article, an item would get the number in a label such as "Fig. 2 Test rig", or the works in some citation can't be known for sure, as when a range runs backward. The message says what to repair. |
-| 2 | The command line is wrong, or reading or writing failed. |
+| 2 | The command line is wrong, a `--keep` matches no phrase, or reading or writing failed. |
+
+## Linking typed numbers
+`--link` links phrases such as "[12]" and "Fig. 3" before renumbering. Each number means the item that had it in the original, and you get what you would by making those links by hand.
+
+    tmp/main --link example/paper.xml tmp/corrected.xml
+
+The report then ends:
+
+    Linked:
+      line 14: "[3]": reference 3 keeps its number
+
+`--keep PHRASE` is for prose such as "the interval [1, 2]". It leaves typed every phrase that the report quotes exactly so. It needs `--link`, and may be repeated.
+
+    tmp/main --link --keep "[1, 2]" --keep "Fig. 4" paper.xml corrected.xml
+
+A doubtful phrase stays typed, and is listed under "Numbers that link to nothing". Examples are "Fig. 2 of Lee", "Fig. 3 and 4 beams", "x[2]", "[4–2]" and a bare "(2)". [NOTES.md](NOTES.md#linking) has the whole list.
+
+- **These rules guess, so read "Linked:".** "The interval [1, 2]", "Lee's Fig. 3" and "Supplementary Fig. 2" are all linked and renumbered unless you keep them.
+- **Use `--link` on the original.** The typed numbers in a corrected article are stale, and would be linked to the wrong items.
 
 ## What it doesn't see
 - "Between Figs. 2 and 5", "[2:5]" and most other languages' words, as in "Figuras 2 a 5", make two items, with no report. If a range was meant, its middle is lost.
@@ -49,12 +68,15 @@ The proofs start from the article as it's been read: its items and their labels,
 - Making the edits copies every byte that no edit names, and adds only the edits' own texts. Choosing the edits, and moving the entries, are checked below.
 - If a number in a citation is linked to an item that had another, and no other target of that link had it, the "Changed" section has a note on that link's line. What the note says is only tested. So is telling of a wrong number that's hidden in a range, is paired with the wrong one of several targets, differs only in its letter, or can't be read.
 - There are as many notes of uncited items as there are items that nothing cites, counting (3a) and (3b) as one, and a run that succeeds prints its notes. What a note says, and the layout, are only tested.
-- Nothing is saved but a corrected article that has passed the check below, against the reading of the file that was given. It's never saved unless the system has said that the output isn't that file.
+- With `--link`, every typed number of a linked phrase is given a target of the phrase's kind that had that number, and no separate item had that very label. No phrase that `--keep` quotes is chosen, and there are as many notes of linking as linked phrases. The linked article is then corrected by the same code as one that was linked by hand. Which phrases are linked, writing their links, and what the notes say are only tested.
+- Nothing is saved but a corrected article that has passed the check below, against the reading of the file that was given, or with `--link`, of that file with its new links. It's never saved unless the system has said that the output isn't that file.
 
-**Checked on every run,** by reading the corrected article afresh before it's saved:
+**Checked on every run,** by reading the corrected article afresh before it's saved. With `--link`, it's compared with the article that has the new links.
 - Each citation outside the bibliography refers to the same works, each linked number is its item's label, and the words of the prose and of the entries that are kept are unchanged. This reads citations with the same code as the correction does, so it can't see prose that both take for a citation's number.
 - Down the page, no item is mentioned before its turn. This goes by the labels, and not by the code that gives out numbers.
 - No two merged entries have `<pub-id>` tags of one type that end differently, or for PubMed, PMC and arXiv, that have different numbers. This has its own reading of those tags, but none of identifiers that are only typed.
 - Nothing is left that plainly looks like a range. This has its own, looser idea of what joins two numbers, and it looks at the original too. What only may be a range is reported, and loses its middle if it was one.
 
 **Only tested:** the Python, finding typed numbers and telling which kind they are, listing look-alike entries and the ranges that may be prose, the works that are cited inside the bibliography, that an "Ibid." keeps its meaning, the markup around the prose, and that a failed write leaves no half article. Generated articles are compared with plain models: references and figures in many styles of range, and equations in one. On generated odd markup, no link may lose a work or print a wrong number, the other tags have to stay, and a paragraph with no range or lettered link has to be accepted. A script checks a 2 MB article with 3,300 entries, which takes about a second. One of 22 MB took 27 seconds and 1.7 GB.
+
+For `--link`, generated articles are compared with ones linked by hand, down to the middles of their ranges and each phrase being listed once. On generated odd rows of numbers, linking may only add links, and may bring no refusal, doubt or lost work. A script checks a 2 MB article with 9,000 typed phrases, which takes about 3 seconds. A rare phrase whose links fail only the check above, such as a superscript "Refs. 2 (a) through 2; 3-5", has to be searched for, and each adds about 8 seconds at that size.

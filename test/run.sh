@@ -21,3 +21,9 @@ diff "$example/corrected.xml" once.xml
 diff "$example/report.txt" report
 "$PROGRAM" once.xml twice.xml > report
 cmp once.xml twice.xml
+
+# Its typed [3] is linked, unless it's kept.
+"$PROGRAM" --link "$example/paper.xml" linked.xml > report
+sed 's/^Numbers that link to nothing:/Linked:/' "$example/report.txt" | diff - report
+"$PROGRAM" --link --keep '[3]' "$example/paper.xml" kept.xml > report
+cmp once.xml kept.xml
