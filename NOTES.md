@@ -1,10 +1,8 @@
 # Notes
 
 ## Open questions
-1. Should a phrase be linked if that would change what's beside it? Linked by hand, the "[1]" of "[1]–[3 mm]" makes a range of the prose. Rules 1, 4 and 12 forbid that, so it stays typed, though the ticket's eight reasons don't cover it. "Linking" has the other such cases.
-2. Should "[3], [5 mm]" be reported once its 3 is linked? It is when the link is made by hand, so `--link` lists "[3]" as linked, and "[3], [5" as linking to nothing, for the 5 alone.
-3. Does a phrase count as listed under "check by hand" if only a link that it already had is, as when the linked 3 of "[3, 4]" points to reference 2? It does here, and stays typed, since the 4 may be just as stale.
-4. Should rule 12 cover "through", and a dash between two links? "[3] through (5)" with the 3 linked, and "[3] – (5)" with both linked to references, still come out as "[1], (2], (3)".
+1. Should "[1–3] – (5)" be refused if its 3 is typed, and its 1 and 5 are linked to references? Its dash is read as a comma, but the 3 becomes a link. So it can come out as "[1, 2, 3] – (4)", which a second run refuses as a range across unlike brackets.
+2. Should `--ranges` close up "[1; 2; 3]" and "[1, 2, and 3]"? The ticket says commas, so they stay written out.
 
 ## Rules that must always hold
 1. Every citation refers to the same works afterward, including those in the middle of a range. If those can't be known for sure, nothing is written.
@@ -22,6 +20,8 @@
 13. With `--link`, my article is, byte for byte, the one I'd get by linking the phrases under "Linked:" by hand and running without it.
 14. A newly linked number refers to the item that had it in the original, and so does the middle of its range.
 15. Every typed phrase is listed once, as linked or as linking to nothing.
+16. `--ranges` changes no item's number, nothing in the report, and no exit code.
+17. Every range that `--ranges` writes stands for three or more numbers.
 
 ## Other rules
 ### Numbering
@@ -41,11 +41,12 @@
 - If a link's number disagrees with its target, the target is believed, and the link is listed under "Changed, so check by hand", once for each such number. A reference's letter counts as part of its number, and a figure's or an equation's doesn't. A placeholder isn't listed, nor is a link whose target had no number.
 - A link whose number can't be read, as in "Fig. S3", "[3.1]" or "Lee³", is left alone, and is reported if its target had a plain one. So is a link to a label such as "2*" that prints another number.
 - Names and years in a link are left alone, even those that begin like a number, as "X. Li" and "4-point rig" do. One that holds its target's old number is reported.
-- A range is written out in full, so `[1–3]` becomes `[1, 2, 3]` even if its numbers are still consecutive.
+- A range is written out in full, so without `--ranges`, `[1–3]` becomes `[1, 2, 3]` even if its numbers are still consecutive.
 - A range's middle goes by the old labels, unless its link lists a target for every number. A number in it that no item has is dropped and reported.
 - A dash or "through" makes a range. "To" and a long dash do only after a plural such as "Figs.", or inside one link, superscript or pair of square brackets. Otherwise they're reported.
 - One end of a range may be typed with no link, and is given one. If it could be prose, as in "Fig. 2 – 4 beams failed", it's left alone and reported. An item that needs an id for its new link is given that too.
 - A dash between round and square brackets is read as a comma, and left as it is, if either number is typed, as in "struts [3] – (5) rigs" and "Eq. (1) – [3]". If that number ends another range, and so becomes a link of the same kind, the two links would read as a range, and the run may be refused.
+- Any other range with one end in square brackets and the other in round ones is refused, at the line of its first number. That covers "[3] through (5)", "[3] – (5)" with both linked to references, and figures and equations too, even "Eqs. (3a)–[3c]". Links to two kinds of item make no range, and nor do two typed numbers.
 - A range of figures or equations is also listed under "Changed" if it has no plural such as "Figs." before it or its list, and has a minus sign or an end outside any link. "Eq. (2) − Eq. (4)" may be a subtraction, and "Fig. 1-3 specimens" prose.
 - The run is refused if a range runs backward, includes a label that two works share, or has a gap that may be an item whose label is missing or isn't plain. An equation that's displayed with no label, or an item of a series such as A1, is never that, but a "Scheme 1" or a "(2.3)" that stands between the range's ends may be. The run is refused too if an end is a broken link, a panel of a figure, or a link that doesn't print its target's label, or if a link names an id that's used twice.
 - It's also refused if something else looks like a range, as "Eqs. (2)–5", "[2÷5]", "[2, …, 5]" and "Figs. 2 (a)–5 (a)" do, even if it's prose, as "Eurocode 2-[4]" is. The message says how to repair either. Two numbers with less to join them, as in "(Fig. 2) – Fig. 4" or "Figs. 2 up to 5", or with any sign that doesn't make a list, are read as two items and reported.
@@ -78,6 +79,14 @@
   8. It's in a reference list, a sub-article or response, or an `<alt-text>`, or a typed number of it is in any kind of link.
 - It also stays typed if it's in a CDATA section, which can't hold a link, if its item's id is used twice, or if its links would make a range with a number outside it, make one across unlike brackets, or change what an existing citation refers to.
 - `--keep PHRASE` leaves typed every phrase whose quotation is exactly PHRASE. If it matches no phrase, or comes without `--link`, the exit code is 2 and nothing is written. It may name a phrase that would stay typed anyway.
+
+### Closing up
+- `--ranges` works on the corrected article, the bibliography's citations included. It takes each longest run of three or more linked reference numbers that rise by one, in one pair of brackets or one superscript, and puts one en dash between its ends. It sorts nothing itself.
+- The brackets may be square or round, and may hold other words, as in "(see Refs. 1, 2, 3)". Both have to be in the numbers' own paragraph, cell or note. Superscripts that touch count as one, but not those with a comma on the line between them.
+- Only a comma, and any spaces, may stand between two numbers of a run. So a run ends at a semicolon, a word, a bracket, or another link, even an empty one. A typed number, a broken link or a number with a letter, such as "2b", is never part of one.
+- The ends keep their links. A link that holds a whole run keeps all its targets. Any other loses those of the middle, and goes if it has no more.
+- Markup that held only the middle, such as a `<bold>`, goes with it, unless it has an id. Comments, processing instructions and elements that were already empty stay.
+- A citation stays written out if it would read differently once closed up, as when the last link of "[1, 2, 3 Lee]" holds "2, 3 Lee", and would be left looking like a name.
 
 ### Duplicates
 - Entries are one work if they share a DOI, a PubMed or PMC id or an arXiv id, and half the words of their titles, or of their text if one has no title. An ISBN isn't enough.
