@@ -37,6 +37,29 @@ pub fn Citation.can_be_sorted(self, article: Document, catalog: Catalog) -> Bool
   @kind == :reference and is_plain_list and is_closed
 }
 
+// Refuses each range such as "[3] through (5)", whose middle has no one kind of brackets to go in.
+// This isn't part of `read`, which the audit uses too: a dash that stood for a comma may be between
+// two links in the corrected article, as that of "[1–3] – (5)" is if the 3 was typed.
+pub fn find_unlike_brackets(article: Document, citations: [Citation]) -> List<Note> {
+  var notes = List<Note>()
+  for citation in citations {
+    for at in 1..citation.mentions.size {
+      (first, last) = (citation.mentions[at - 1], citation.mentions[at])
+      is_range = last.middle is not none or last.joint?.connector is some(:dash | :through)
+      if is_range and notation.changes_brackets(article.words[first.numeral.end..last.numeral.at]) {
+        printed = article.text_between(first.numeral.at, last.numeral.end)
+        place = article.span_of_words(first.numeral.at, last.numeral.at)
+        notes.push(report.note(article, :problem, place, "\"{printed}\" {unlike_brackets}"))
+      }
+    }
+  }
+
+  notes
+}
+
+const unlike_brackets: Text = "is a range with one end in square brackets and the other in round "
+  + "ones, so bracket them alike, or, if it's no range, put a comma between them"
+
 data Reader { article: read Document, catalog: read Catalog, links: read Links }
 
 // Returns the citations in the article's order.

@@ -101,6 +101,7 @@ test "or would change what an existing citation refers to" {
 
 test "linking makes no range across unlike brackets" {
   stays(each("(@r1:1@) – [3]", "Refs. (1)–[@r3:3@]", "Refs. (1)–[3]", "[1] – (2)–(@r3:3@)"))
+  stays("struts [3] through (5) rigs")
   becomes("struts [3] – (5) rigs", "struts [@r3:3@] – (5) rigs")
   becomes("Eq. (1)–[3]", "Eq. (@e1:1@)–[@r3:3@]")
 }

@@ -271,3 +271,27 @@ test "new links that would strand an \"Ibid.\" are refused" with scenarios {
     expect read_file("out") == "earlier"
   })
 }
+
+const six_works: List<Text> =
+  papers[..4] + ["Berg A. Timber joints. 1998.", "Rossi M. Bond of lapped bars. 2007."]
+
+test "a range across unlike brackets is refused at its own line" with scenarios {
+  with_tool(() => {
+    write_article(["Struts [@r3:3@] through (5) rigs."], six_works[..5])
+    expect run_command("in out") == CommandResult {
+      exit_code: 1,
+      stderr: """
+        Nothing was written, because:
+          line 2: "3] through (5" is a range with one end in square brackets and the other in round ones, so bracket them alike, or, if it's no range, put a comma between them
+
+        """,
+    }
+
+    expect run_command("--link in out") == run_command("in out")
+
+    write_article(["Struts [@r1:1@],\n[@r3:3@] – (@r5:5@) were tested."], six_works)
+    outcome = run_command("in out")
+    expect outcome.exit_code == 1 and outcome.stderr.contains(`line 3: "3] – (5" is a range`)
+    expect read_file("out") == "earlier"
+  })
+}

@@ -157,3 +157,39 @@ test "a dash between brackets of one kind still makes a range" {
   expect corrected("[@r3:3@] – [5]") == samples.with_links("[@r3:1@], [@r4:2@], [@r5:3@]")
   expect corrected("(3)–(@e5:5@)") == samples.with_links("(@e3:1@), (@e4:2@), (@e5:3@)")
 }
+
+test "a range with one end in square brackets and the other in round ones is refused" {
+  range: Text = each(
+    "[@r3:3@] through (5)",
+    "(3) through [@r5:5@]",
+    "[@r3:3@] – (@r5:5@)",
+    "@r3:(3)@-@r4:[4]@",
+    "[@r1:1@, @r3:3@]–(@r4:4@, @r5:5@)",
+    "@r3 r4 r5:[3]–(5)@",
+    "Refs. [@r3:3@] to (5)",
+    "<sup>[@r3:3@]—(@r5:5@)</sup>",
+    "Eqs. (@e1:1@)–[@e3:3@]",
+    "Eqs. (@e3:3a@)–[@e3:3c@]",
+    "Figs. [@f1:1@] through (@f3:3@)",
+  )
+
+  outcome = corrected(range) catch renumber.Refused(refused) { report.format(refused.problems) }
+  expect outcome.contains("one end in square brackets and the other in round ones")
+}
+
+test "unlike brackets that make no range aren't refused" {
+  paragraph: Text = each(
+    "[@r1:1@], (@r2:2@)",
+    "[@r1:1@] to (@r2:2@)",
+    "[@r1:1@] – (@e1:1@)",
+    "[@r1:1@] through (@e1:1@)",
+    "[3] through (5)",
+  )
+
+  expect corrected(paragraph) == samples.with_links(paragraph)
+}
+
+test "a dash is still a comma if its typed number ends another range" {
+  expect corrected("[@r1:1@–3] – (@r5:5@)")
+    == samples.with_links("[@r1:1@, @r2:2@, @r3:3@] – (@r5:4@)")
+}

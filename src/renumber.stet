@@ -2,6 +2,7 @@
 import ./audit
 import ./bibliography
 import ./changes
+import ./citations
 import ./document { Document }
 import ./duplicates
 import ./items
@@ -87,6 +88,7 @@ pub fn understand(take article: Document) -> Understood {
   var catalog = items.find(article, edit notes)
   duplicates.merge(article, edit catalog, edit notes)
   original = reading.of(article, catalog, edit notes)
+  notes.append(citations.find_unlike_brackets(original.article, original.citations))
 
   // The order isn't known if a citation has been refused.
   is_clear = not notes.any(note => note.topic == :problem)
