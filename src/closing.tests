@@ -1,0 +1,126 @@
+import ./plain
+import ./renumber
+import ./samples
+
+const ten = "1 2 3 4 5 6 7 8 9 10"
+
+// Its title cites every item in order, so that none changes its number.
+fn in_order(paragraph: Str) -> Text {
+  title = "<title>@r{ten.replace(" ", " r")}:Works@ on @f1 f2 f3:rigs@</title>"
+  rest = samples.references(ten) + samples.figures("1 2 3") + samples.equations("1 2 3")
+  samples.with_links("<article>{title}<p>{paragraph}</p>{rest}</article>")
+}
+
+// Writes out each `#2` as a link to reference 2.
+fn linked(paragraph: Str) -> Text {
+  var text = copy paragraph
+  for n in reverse 1..11 { text = text.replace("#{n}", "@r{n}:{n}@") }
+  text
+}
+
+fn closed(article: Str) -> Text {
+  close_up(renumber.correct(article).file).into_text() else panic("it's UTF-8")
+}
+
+fn becomes(before: Str, after: Str) {
+  expect closed(in_order(linked(before))) == in_order(linked(after))
+}
+
+fn stays(paragraph: Str) { becomes(paragraph, paragraph) }
+
+test "the longest runs are closed up, however they were written" {
+  becomes("[#1, #2, #3, #5, #6, #8, #9, #10]", "[#1–#3, #5, #6, #8–#10]")
+  becomes(each("[#4, #1-#3]", "[#1–#2,#3 to 4]", "[#1 ,\n#2,&#xa0;#3, #4, #2]"), "[#1–#4]")
+  becomes("[#1–#2]", "[#1, #2]")
+}
+
+test "the brackets may be round, and may hold other words" {
+  around: Text = each(
+    "(*)",
+    "[see *, p. 4]",
+    "(as (a) and Refs. * show [in part])",
+    "[* for <inline-formula>(x</inline-formula>]",
+    "[*], [#4], [*]",
+    "[*] – (5) rigs",
+  )
+
+  becomes(around.replace("*", "#1, #2, #3"), around.replace("*", "#1–#3"))
+}
+
+test "a superscript is closed up, in however many pieces it's marked up" {
+  becomes("<sup>#1,#2,#3</sup>", "<sup>#1–#3</sup>")
+  becomes("<sup>#1</sup>–<sup>#3</sup>", "<sup>#1</sup><sup>–</sup><sup>#3</sup>")
+  pieces: Text = each(
+    "@r1:<sup>1</sup>@<sup>,</sup>@r2:<sup>2</sup>@<sup>,</sup>@r3:<sup>3</sup>@",
+    "@r1:<sup>1,</sup>@@r2:<sup>2,</sup>@@r3:<sup>3</sup>@",
+  )
+
+  becomes(pieces, "@r1:<sup>1</sup>@<sup>–</sup>@r3:<sup>3</sup>@")
+}
+
+test "numbers stay written out unless they're references in one pair of brackets or superscript" {
+  paragraph: Text = each(
+    "(Figs. @f1:1@, @f2:2@, @f3:3@)",
+    "Eqs. [@e1:1@, @e2:2@, @e3:3@]",
+    "(a) Refs. #1, #2, #3 (b)",
+    "([#1], [#2], [#3])",
+    "<sup>[#1],[#2],[#3]</sup>",
+    "<sup>#1</sup>,<sup>#2</sup>,<sup>#3</sup>",
+    "(Refs. #1, #2, #3</p><p>b)",
+    "(</p><p>Refs. #1, #2, #3 b)",
+    "(beams<fn>Refs. #1, #2, #3</fn>)",
+  )
+
+  stays(paragraph)
+}
+
+test "only a comma joins a run" {
+  between: Text = each("; ", " and ", ", and ", ", Ref. ", " ", ", @r9:@", "@r9:,@")
+  becomes("[#1, #2, #3{between}#4, #5]", "[#1–#3{between}#4, #5]")
+}
+
+test "a typed number, a broken link and a number with a letter are in no run" {
+  stays(each("[1, 2, 3]", "[#1, 2, #3]", "[#1, #2b, #3]", "[#1a, #2, #3]"))
+  odd: Text = each("4", "@r99:4@", "#4b", "@r4:4(b)@")
+  becomes("[#1, #2, #3, {odd}]", "[#1–#3, {odd}]")
+}
+
+test "a link that holds a whole run keeps all its targets" {
+  becomes("@r3 r1 r2 r5:[1, 2, 3, 5]@", "@r3 r1 r2 r5:[1–3, 5]@")
+  becomes("@r1:Lee [1-3]@", "@r1 r2 r3:Lee [1–3]@")
+}
+
+test "any other link loses the targets of the middle" {
+  becomes("@r1 r2:[1, 2@, @r3 r4:3, 4]@", "@r1:[1@–@r4:4]@")
+  becomes("[#1, @r2 r3 r4:2–4@, #5]", "[#1–#5]")
+  becomes("[@r1 r2:1, 2, @#3]", "[@r1:1–@#3]")
+  becomes("[@r1 r2 r3 r5 r6:1–3, 5, 6@, #7]", "[@r1 r2 r3 r5:1–3, 5@–#7]")
+  becomes("[@r1 r2:2, 1, 2@, #3, p. 4]", "[@r1 r2:2, 1@–#3, p. 4]")
+}
+
+test "markup that held only the middle goes, and the rest stays" {
+  becomes(
+    "[<bold>#1</bold>, <bold><italic>#2</italic></bold>, <bold>#3</bold>]",
+    "[<bold>#1</bold>–<bold>#3</bold>]",
+  )
+  becomes("[#1<x>, </x>#2<x>, </x>#3]", "[#1<x>–</x>#3]")
+  becomes("[#1, <bold>#2, #3</bold>]", "[#1–<bold>#3</bold>]")
+  becomes(
+    `[#1, <?new?><sc id="a">#2</sc><!-- b -->, <target/>#3]`,
+    `[#1–<?new?><sc id="a"></sc><!-- b --><target/>#3]`,
+  )
+}
+
+test "a citation in the bibliography is closed up too" {
+  (before, after) =
+    (samples.with_links(linked("[#1, #2, #3]")), samples.with_links(linked("[#1–#3]")))
+  expect closed(in_order("").replace("Work 5", before)) == in_order("").replace("Work 5", after)
+}
+
+test "the dash is an entity if the encoding lacks it, even in CDATA" {
+  declaration = `<?xml version="1.0" encoding="ISO-8859-1"?>`
+  written = closed(declaration + in_order(linked("[#1, #2, #3] @r1 r2 r3:<![CDATA[(1,2,3)]]>@")))
+  expect plain.inside(plain.without_links(written), "<p>", "</p>")
+    == "[1&#8211;3] <![CDATA[(1]]>&#8211;<![CDATA[3)]]>"
+  becomes("[#1<![CDATA[, ]]>#2, #3]", "[#1<![CDATA[–]]>#3]")
+}
