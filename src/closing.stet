@@ -1,4 +1,5 @@
 // Closes up the consecutive references of a corrected article, so that [1, 2, 3] becomes [1–3].
+import ./audit
 import ./citations { Citation }
 import ./document { Document, Word }
 import ./draft { Draft }
@@ -20,8 +21,34 @@ pub fn close_up(file: [u8]) -> List<u8> {
   corrected = reading.of(article, catalog, edit notes)
 
   bracketed = bracketed_numbers(corrected.article)
-  closings = corrected.citations.filter_map(each => closing_of(corrected.article, bracketed, each))
-  with_ranges(corrected, closings)
+  var closings =
+    corrected.citations.filter_map(citation => closing_of(corrected.article, bracketed, citation))
+
+  // This mustn't change the exit code, so a citation that fails the audit stays written out.
+  while not closings.is_empty() {
+    if audited(corrected, closings) is some(closed) { return closed }
+    _ = closings.remove(first_refused(corrected, closings))
+  }
+
+  file
+}
+
+// Returns the file with these citations closed up, if it still reads as it did.
+fn audited(corrected: Reading, closings: [Closing]) -> List<u8>? {
+  closed = with_ranges(corrected, closings)
+  audit.check(corrected, closed) catch _ { return none }
+  closed
+}
+
+// Given that the audit refuses all of these together, finds by halving the one that's the cause.
+fn first_refused(corrected: Reading, closings: [Closing]) -> Size {
+  var accepted: Size = 0, refused = closings.size
+  while refused - accepted > 1 {
+    half = (accepted + refused) / 2
+    if audited(corrected, closings[..half]) is none { refused = half } else { accepted = half }
+  }
+
+  accepted
 }
 
 fn closing_of(article: Document, bracketed: Set<Size>, citation: Citation) -> Closing? {

@@ -124,3 +124,54 @@ test "the dash is an entity if the encoding lacks it, even in CDATA" {
     == "[1&#8211;3] <![CDATA[(1]]>&#8211;<![CDATA[3)]]>"
   becomes("[#1<![CDATA[, ]]>#2, #3]", "[#1<![CDATA[–]]>#3]")
 }
+
+test "a citation that would read differently stays, and holds back no other" {
+  row = "[*]. [#1, @r2 r3:2, 3 Lee@]. [*]. ".repeat(each(1, 2))
+  becomes(row.replace("*", "#4, #5, #6"), row.replace("*", "#4–#6"))
+  stays("[#1, @r2 r3:2, 3 Lee@]")
+}
+
+// What a citation does with one of the ten references.
+type Choice = left_out | own_link | shared_link | bold_link
+
+table Around | before: Str   | after: Str {
+  square     | "["           | "]"
+  round      | "(see Refs. " | ")"
+  raised     | "tests<sup>"  | "</sup>"
+}
+
+// A number is hidden just if both of its neighbors are cited.
+fn plain_ranges(numbers: [Int]) -> Text {
+  var text = ""
+  for n in numbers {
+    if numbers.has(n - 1) and numbers.has(n + 1) { continue }
+    text.add(if numbers.has(n - 1) and numbers.has(n - 2) { "–{n}" } else { ", {n}" })
+  }
+
+  text.trim_prefix(", ")
+}
+
+test "any citation matches a plain model, and can be written out again" (
+  choices: [Choice; 10],
+  around: Around,
+) {
+  var groups = List<List<Int>>()
+  for at, choice in choices {
+    if choice == :left_out { continue }
+    if choice != :shared_link or groups.is_empty() { groups.push([]) }
+    groups[groups.size - 1].push(at + 1)
+  }
+
+  written = groups.map(group => {
+    link = "@{group.map(n => "r{n}").join(" ")}:{group.map(n => "{n}").join(", ")}@"
+    if choices[group[0] - 1] == :bold_link { "<bold>{link}</bold>" } else { link }
+  })
+
+  numbers = groups.flat_map(group => group)
+  after = closed(in_order("{around.before}{written.join(", ")}{around.after}"))
+  expect plain.without_links(after).replace("<bold>", "").replace("</bold>", "")
+    == plain.without_links(in_order("{around.before}{plain_ranges(numbers)}{around.after}"))
+
+  again = plain.inside(renumber.correct(after).file.utf8_lossy(), "<p>", "</p>")
+  expect plain.links_in(again).flat_map(link => link.ids) == numbers.map(n => "r{n}")
+}

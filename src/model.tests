@@ -1,4 +1,5 @@
 // Compares whole articles with a plain model of the spec, and tries the program on odd markup.
+import ./closing
 import ./plain
 import ./renumber
 import ./samples
@@ -201,7 +202,16 @@ fn corrects_soundly(before: Str) -> Text {
 
   // A second run has nothing to change.
   expect renumber.correct(after).file.utf8() == after[..]
+
+  // Closing it up loses no work, and changes no label.
+  reopened = renumber.correct(closing.close_up(after)).file.utf8_lossy()
+  expect works_in(reopened) == works_in(after)
+  expect labels_in(reopened) == labels_in(after)
   after
+}
+
+fn labels_in(article: Str) -> List<Text> {
+  article.split_text(" id=").list()[1..].map(rest => copy rest.cut_text("</label>").0)
 }
 
 fn digits_of(label: Str) -> List<u8> { label.bytes.filter(b => b.is_digit()) }
