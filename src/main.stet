@@ -1,10 +1,11 @@
-// renumber [--link [--keep PHRASE]...] ARTICLE OUTPUT
+// renumber [--link [--keep PHRASE]...] [--ranges] ARTICLE OUTPUT
 //
 // Writes the corrected article to OUTPUT, and prints what its authors should look at.
 import cli
 import io
 import system
 import ./audit
+import ./closing
 import ./etree
 import ./linking { Linked }
 import ./renumber
@@ -16,6 +17,7 @@ data Options {
   output: cli.File,   // where to write the corrected article
   link: Bool,         // first link the numbers that were only typed
   keep: List<Text>,   // with --link, leave typed each phrase that the report quotes so
+  ranges: Bool,       // close up three or more consecutive references, as in [1–3]
 } where link or keep.is_empty(), "--keep needs --link"
 
 Options is cli.Cli {
@@ -24,14 +26,17 @@ Options is cli.Cli {
 
 type SameFile {}
 
-// The only thing that's ever written is a whole article, just as `correct` returned it.
+// The only thing that's ever written is a whole article, just as `correct` or `close_up` returned
+// it.
 claim never uses files except [io.is_same_file, io.read, io.save]
 
 // It's corrected in the same way whether its links were made by hand or by `link`.
 claim before io.save(_, saved) {
   any io.read(_) returned file {
     any renumber.correct(given) returned corrected {
-      saved == corrected.file
+      (saved == corrected.file or any closing.close_up(open) returned closed {
+        open == corrected.file and saved == closed
+      })
         and (given == file
           or any linking.link(typed, _) returned linked { typed == file and given == linked.file })
     }
@@ -45,6 +50,7 @@ claim before io.save(output, _) {
 
 fn run(options: Options) {
   claim if not options.link { linking.link never called }
+  claim if not options.ranges { closing.close_up never called }
 
   // A run that succeeds has saved the article, and printed all of its notes.
   claim if succeeds {
@@ -66,7 +72,8 @@ fn run(options: Options) {
   file = io.read(options.article.path())
   linked = if options.link { linking.link(file, options.keep) } else { Linked { file, notes: [] } }
   corrected = renumber.correct(linked.file)
-  io.save(options.output.path(), corrected.file)
+  finished = if options.ranges { closing.close_up(corrected.file) } else { corrected.file }
+  io.save(options.output.path(), finished)
   io.write_stdout(report.format(corrected.notes + linked.notes))
 }
 

@@ -292,6 +292,89 @@ test "a range across unlike brackets is refused at its own line" with scenarios 
     write_article(["Struts [@r1:1@],\n[@r3:3@] – (@r5:5@) were tested."], six_works)
     outcome = run_command("in out")
     expect outcome.exit_code == 1 and outcome.stderr.contains(`line 3: "3] – (5" is a range`)
+
+    write_article(["Struts [@r3:3@] – (@r5:5@) were tested."], six_works[..5])
+    closed = run_command("--ranges in out")
+    expect closed.exit_code == 1 and closed.stdout == "" and closed.stderr.contains("line 2")
     expect read_file("out") == "earlier"
+  })
+}
+
+fn has_written(text: Str) -> Bool {
+  read_file("out") is some(written) and written.contains(samples.with_links(text))
+}
+
+test "--ranges goes by the merged and sorted references, and leaves figures" with scenarios {
+  with_tool(() => {
+    write_article(
+      ["Corrosion [@r5:5@] matters, as tests [@r1:1@–@r4:4@] and Figs. @f1:1@–@f3:3@ show."],
+      papers,
+      figures: 3,
+    )
+    expect report_of("--ranges in out") == """
+      Renumbered:
+        line 7: reference 1 is now reference 2
+        line 8: reference 2 is now reference 3
+        line 9: reference 3 is now reference 4
+        line 10: reference 4 is now reference 1
+      Merged:
+        line 11: reference 5 was the same work as reference 4, and is now reference 1: Lee J. Corroded stirrups. 2019.
+
+      """
+
+    expect has_written("as tests [@r4:1@–@r3:4@] and Figs. @f1:1@, @f2:2@, @f3:3@ show.")
+    expect report_of("--ranges out again") == "" and read_file("again") == read_file("out")
+  })
+}
+
+test "--ranges leaves pairs and typed numbers, and the report quotes the original" with scenarios {
+  with_tool(() => {
+    write_article(
+      [
+        "Struts [@r1:1@, @r2:2@], beams [@r3:3@] and stirrups [@r4:4@] were tested.",
+        "All agree [@r6:6@, @r3:3@, @r1:1@, @r5:5@, @r2:2@].",
+        "So do the reviews [@r1:1@, @r2:2@, @r3:3@, @r6:6@, @r5:5@, 40].",
+      ],
+      six_works,
+    )
+    expect report_of("--ranges in out") == """
+      Renumbered:
+        line 10: reference 5 is now reference 6
+        line 11: reference 6 is now reference 5
+      Numbers that link to nothing:
+        line 4: "[1, 2, 3, 6, 5, 40]": no one reference was numbered 40
+
+      """
+
+    expect has_written("All agree [@r1:1@–@r3:3@, @r6:5@, @r5:6@].")
+    expect report_of("out again") == """
+      Numbers that link to nothing:
+        line 4: "[1–3, 5, 6, 40]": no one reference was numbered 40
+
+      """
+  })
+}
+
+test "--ranges closes up what --link has linked" with scenarios {
+  with_tool(() => {
+    write_article(
+      [
+        "Stirrups<sup>@r4:4@</sup> corrode, as earlier tests<sup>1,2,4</sup> and models<sup>@r1 r2 r3:1–3@</sup> show.",
+      ],
+      papers[..4],
+    )
+    expect report_of("--link --ranges in out") == """
+      Renumbered:
+        line 4: reference 1 is now reference 2
+        line 5: reference 2 is now reference 3
+        line 6: reference 3 is now reference 4
+        line 7: reference 4 is now reference 1
+      Linked:
+        line 2: "1,2,4": reference 1 is now reference 2; reference 2 is now reference 3; reference 4 is now reference 1
+
+      """
+
+    expect has_written("tests<sup>@r4:1@–@r2:3@</sup> and models<sup>@r1 r2 r3:2–4@</sup> show.")
+    expect report_of("out again") == ""
   })
 }

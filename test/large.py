@@ -45,7 +45,7 @@ with open("in.xml", "w", encoding="utf-8") as file:
         file.write(f'<ref id="B{label}"><label>{label}</label>Beams, part {work}. {doi}</ref>\n')
     file.write("</ref-list></article>")
 
-subprocess.run([os.environ["PROGRAM"], "in.xml", "out.xml"], check=True, stdout=subprocess.DEVNULL)
+report = subprocess.check_output([os.environ["PROGRAM"], "in.xml", "out.xml"])
 
 article = ElementTree.parse("out.xml").getroot()
 by_id = {element.get("id"): element for element in article.iter()}
@@ -66,3 +66,17 @@ for paragraph, (works, figure) in zip(article.iterfind("body/p"), cited, strict=
         assert number == int(by_id[xref.get("rid")].findtext("label").split()[-1])
         assert number <= highest[kind] + 1
         highest[kind] = max(highest[kind], number)
+
+# With --ranges, a number is hidden just if both of its neighbors are cited with it.
+command = [os.environ["PROGRAM"], "--ranges", "in.xml", "closed.xml"]
+assert subprocess.check_output(command) == report
+closed = ElementTree.parse("closed.xml").getroot()
+for paragraph in article.iterfind("body/p"):
+    numbers = {int(xref.text) for xref in paragraph[:-1]}
+    for xref in paragraph[:-1]:
+        number = int(xref.text)
+        if {number - 1, number + 1} <= numbers:
+            paragraph.remove(xref)
+        elif {number + 1, number + 2} <= numbers:
+            xref.tail = "–"
+assert ElementTree.tostring(closed) == ElementTree.tostring(article)
