@@ -48,7 +48,7 @@ pub fn find_unlike_brackets(article: Document, citations: [Citation]) -> List<No
       is_range = last.middle is not none or last.joint?.connector is some(:dash | :through)
       if is_range and notation.changes_brackets(article.words[first.numeral.end..last.numeral.at]) {
         printed = article.text_between(first.numeral.at, last.numeral.end)
-        place = article.span_of_words(first.numeral.at, last.numeral.at)
+        place = article.span_of_words(first.numeral.end, last.numeral.at - 1)
         notes.push(report.note(article, :problem, place, "\"{printed}\" {unlike_brackets}"))
       }
     }

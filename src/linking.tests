@@ -106,6 +106,10 @@ test "linking makes no range across unlike brackets" {
   becomes("Eq. (1)–[3]", "Eq. (@e1:1@)–[@r3:3@]")
 }
 
+test "such a range holds back no phrase of another citation" {
+  becomes("Eqs. (1) – (@r2:2@)—[4], [@r5:5@]", "Eqs. (@e1:1@) – (@r2:2@)—[4], [@r5:5@]")
+}
+
 test "a phrase stays if its links would bring on a refusal that doesn't name it" {
   text: Text = each(
     "Fig. 1 and Figs. 2 to @f4:4@",
