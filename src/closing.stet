@@ -15,6 +15,16 @@ data Closing { mentions: List<Mention>, runs: List<Run> }
 
 // Takes an article that `renumber.correct` has returned.
 pub fn close_up(file: [u8]) -> List<u8> {
+  // It has no failure that could become an exit code.
+  claim succeeds
+
+  // What's changed has passed the audit, against the reading of this very file.
+  claim result == file or any audit.check(subject, closed) returned _ {
+    closed == result and any document.read(source) returned parsed {
+      source == file and identical(subject.article, parsed)
+    }
+  }
+
   var notes = List<Note>()
   article = document.read(file) catch _ { panic("the audit has read this file") }
   catalog = items.find(article, edit notes)
@@ -52,6 +62,15 @@ fn first_refused(corrected: Reading, closings: [Closing]) -> Size {
 }
 
 fn closing_of(article: Document, bracketed: Set<Size>, citation: Citation) -> Closing? {
+  // Only references are closed up, and a range's ends print numbers that are at least two apart.
+  claim if result is some(closing) {
+    citation.kind == :reference and every run in closing.runs {
+      closing.mentions.get(run.first)?.numeral.value is some(low)
+        and closing.mentions.get(run.last)?.numeral.value is some(high)
+        and high - low >= 2
+    }
+  }
+
   if citation.kind != :reference { return none }
   mentions = citation.mentions
   found = runs.find(List.filled_by(mentions.size, at => {
