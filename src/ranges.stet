@@ -125,6 +125,7 @@ pub fn middle(catalog: Catalog, first: Mention, last: Mention) -> Middle {
     }
   }
 
+  // A part that was dropped is in a group that was kept, however deeply the groups nest.
   prove every index, item in catalog.items {
     if is_inside(catalog, item, first, last) {
       any kept in hidden { catalog.items[kept].unit == item.unit }

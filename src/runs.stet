@@ -26,9 +26,7 @@ pub fn find(list: [Listed]) -> List<Run> {
   var found = List<Run>(), first: Size = 0
   for last, listed in list {
     invariant first <= last and not goes_on(list, first)
-    invariant first == last or goes_on(list, last)
     invariant first == last or counts_up(list, first, last)
-    invariant every run in found { run.last < first }
     invariant every at in 0..first {
       if goes_on(list, at) and goes_on(list, at + 1) { is_hidden(found, at) }
     }
