@@ -1,7 +1,7 @@
 # Paper Citation Renumberer
 Repairs the numbered citations, figures and equations in a journal article's JATS XML after revision.
 
-It expands citation ranges, merges duplicate bibliography entries, and renumbers references, figures and equations by first mention. It writes the corrected article, and lists uncited items and typed numbers that link to nothing, or links those first if you ask. Python's `xml.etree.ElementTree` reads the XML, in a sandbox. The doctype, entities, comments, encoding and layout all stay as they were typed, so a diff shows only the corrections.
+It expands citation ranges, merges duplicate bibliography entries, and renumbers references, figures and equations by first mention. It writes the corrected article, and lists uncited items and typed numbers that link to nothing, or links those first if you ask. It can also close up consecutive references, as in "[1–12]". Python's `xml.etree.ElementTree` reads the XML, in a sandbox. The doctype, entities, comments, encoding and layout all stay as they were typed, so a diff shows only the corrections.
 
 Displaying an equation mentions it, so equations are usually numbered down the page. But a link that points far ahead comes first, and can put the displayed numbers out of rising order: if the text links to the third equation before the second is displayed, they read (1), (3), (2). Figures float, so only links order them.
 
@@ -23,7 +23,7 @@ Without `--link`, typed numbers are never changed unless they end a linked range
 | Exit code | Meaning |
 |-|-|
 | 0 | The article was written. |
-| 1 | Nothing was written. The file isn't a well-formed article, an item would get the number in a label such as "Fig. 2 Test rig", or the works in some citation can't be known for sure, as when a range runs backward. The message says what to repair. |
+| 1 | Nothing was written. The file isn't a well-formed article, an item would get the number in a label such as "Fig. 2 Test rig", a range has unlike brackets, as "[3] through (5)" does, or the works in some citation can't be known for sure, as when a range runs backward. The message says what to repair. |
 | 2 | The command line is wrong, a `--keep` matches no phrase, or reading or writing failed. |
 
 ## Linking typed numbers
@@ -44,6 +44,17 @@ A doubtful phrase stays typed, and is listed under "Numbers that link to nothing
 
 - **These rules guess, so read "Linked:".** "The interval [1, 2]", "Lee's Fig. 3" and "Supplementary Fig. 2" are all linked and renumbered unless you keep them.
 - **Use `--link` on the original.** The typed numbers in a corrected article are stale, and would be linked to the wrong items.
+
+## Closing up references
+Every range is written out in full, unless you give `--ranges`. Then three or more consecutive references with commas between them, in one pair of brackets or one superscript, are closed up with an en dash. So "[1, 2, 3, 5, 6, 8, 9, 10]" becomes "[1–3, 5, 6, 8–10]". This goes by the new numbers, after merging and sorting, and works with `--link` too.
+
+    tmp/main --ranges example/paper.xml tmp/corrected.xml
+
+The two ends keep their links, and the middle's links go. One link that holds a whole run keeps all its targets. The example's "[1, 2, 3, 4]" becomes:
+
+    [<xref ref-type="bibr" rid="B2">1</xref>–<xref ref-type="bibr" rid="B4">4</xref>]
+
+The numbers, the report and the exit code are the same as without it. Figures, equations, "Refs. 1, 2, 3" outside brackets, "[1], [2], [3]", "[1; 2; 3]" and numbers that are only typed stay written out. [NOTES.md](NOTES.md#closing-up) has the rarer cases.
 
 ## What it doesn't see
 - "Between Figs. 2 and 5", "[2:5]" and most other languages' words, as in "Figuras 2 a 5", make two items, with no report. If a range was meant, its middle is lost.
@@ -69,9 +80,10 @@ The proofs start from the article as it's been read: its items and their labels,
 - If a number in a citation is linked to an item that had another, and no other target of that link had it, the "Changed" section has a note on that link's line. What the note says is only tested. So is telling of a wrong number that's hidden in a range, is paired with the wrong one of several targets, differs only in its letter, or can't be read.
 - There are as many notes of uncited items as there are items that nothing cites, counting (3a) and (3b) as one, and a run that succeeds prints its notes. What a note says, and the layout, are only tested.
 - With `--link`, every typed number of a linked phrase is given a target of the phrase's kind that had that number, and no separate item had that very label. No phrase that `--keep` quotes is chosen, and there are as many notes of linking as linked phrases. The linked article is then corrected by the same code as one that was linked by hand. Which phrases are linked, writing their links, and what the notes say are only tested.
-- Nothing is saved but a corrected article that has passed the check below, against the reading of the file that was given, or with `--link`, of that file with its new links. It's never saved unless the system has said that the output isn't that file.
+- With `--ranges`, each run that's chosen is of references, has three or more numbers that each rise by one, and couldn't be longer. No run is missed among numbers that may be joined. Closing up returns no error, and the report is made from the same notes as without it. Deciding which numbers may be joined, writing the dash and the links, and that closing up never crashes are only tested.
+- Nothing is saved but a corrected article that has passed the check below, against the reading of the file that was given, or with `--link`, of that file with its new links. If `--ranges` changes that article, the result has passed the check too, against it. It's never saved unless the system has said that the output isn't that file.
 
-**Checked on every run,** by reading the corrected article afresh before it's saved. With `--link`, it's compared with the article that has the new links.
+**Checked on every run,** by reading the corrected article afresh before it's saved. With `--link`, it's compared with the article that has the new links. With `--ranges`, it's checked again once it's closed up, and a citation that would fail stays written out.
 - Each citation outside the bibliography refers to the same works, each linked number is its item's label, and the words of the prose and of the entries that are kept are unchanged. This reads citations with the same code as the correction does, so it can't see prose that both take for a citation's number.
 - Down the page, no item is mentioned before its turn. This goes by the labels, and not by the code that gives out numbers.
 - No two merged entries have `<pub-id>` tags of one type that end differently, or for PubMed, PMC and arXiv, that have different numbers. This has its own reading of those tags, but none of identifiers that are only typed.
@@ -80,3 +92,5 @@ The proofs start from the article as it's been read: its items and their labels,
 **Only tested:** the Python, finding typed numbers and telling which kind they are, listing look-alike entries and the ranges that may be prose, the works that are cited inside the bibliography, that an "Ibid." keeps its meaning, the markup around the prose, and that a failed write leaves no half article. Generated articles are compared with plain models: references and figures in many styles of range, and equations in one. On generated odd markup, no link may lose a work or print a wrong number, the other tags have to stay, and a paragraph with no range or lettered link has to be accepted. A script checks a 2 MB article with 3,300 entries, which takes about a second. One of 22 MB took 27 seconds and 1.7 GB.
 
 For `--link`, generated articles are compared with ones linked by hand, down to the middles of their ranges and each phrase being listed once. On generated odd rows of numbers, linking may only add links, and may bring no refusal, doubt or lost work. A script checks a 2 MB article with 9,000 typed phrases, which takes about 3 seconds. A rare phrase whose links fail only the check above, such as a superscript "Refs. 2 (a) through 2; 3-5", has to be searched for, and each adds about 8 seconds at that size.
+
+For `--ranges`, generated citations are compared with a plain model, and then written out again. On generated odd markup, closing up may lose no work and change no label. The script checks the 2 MB article with it too. That takes up to twice as long as without, and the one of 22 MB took a third longer, and 1.8 GB. A rare citation that fails the check once it's closed up has to be searched for, and each adds about 13 seconds at 2 MB.

@@ -27,3 +27,10 @@ cmp once.xml twice.xml
 sed 's/^Numbers that link to nothing:/Linked:/' "$example/report.txt" | diff - report
 "$PROGRAM" --link --keep '[3]' "$example/paper.xml" kept.xml > report
 cmp once.xml kept.xml
+
+# Its four references are closed up, and a run without --ranges writes them out again.
+"$PROGRAM" --ranges "$example/paper.xml" closed.xml > report
+diff "$example/report.txt" report
+grep -qF '[<xref ref-type="bibr" rid="B2">1</xref>–<xref ref-type="bibr" rid="B4">4</xref>]' closed.xml
+"$PROGRAM" closed.xml reopened.xml > report
+cmp once.xml reopened.xml
