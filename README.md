@@ -66,28 +66,28 @@ The numbers, the report and the exit code are the same as without it. Figures, e
 [NOTES.md](NOTES.md) has the rules for unusual cases, and the open questions.
 
 ## How sure it is
-The proofs start from the article as it's been read: its items and their labels, its links, and which numbers make a range. That reading is only tested. A proof doesn't say that any article is accepted, so that's only tested too.
+The proofs start from the article as it's been read: its items and their labels, its links, its typed phrases, and which numbers make a range. That reading is only tested, so no proof covers what it misses or misreads. [REVIEWS.md](REVIEWS.md) has known cases. Also only tested are the report's wording and layout, and that a sound article is accepted.
 
 **Proved, for every input:**
 - Entries with different identifiers, or that name different parts, are never merged, even by way of a third entry. Reading an entry's identifiers and parts, and deciding that two entries are one work, are only tested.
-- References, figures and equations are each numbered from one without gaps. Two items share a number just if they were merged, or grouped as (3a) and (3b) are, and none are grouped whose old numbers differ. Deciding what to group is only tested.
-- No item gets a number that a label which is left alone still shows, unless its own label or its duplicate's had it. Finding those labels, and which numbers of the same series they show, is only tested.
-- A reference or a figure gets a lower number than any that's first cited later, or never. All that a citation refers to counts, except in the bibliography or inside the item itself, or another part of the same figure. The order among uncited items is only tested.
-- An equation gets a lower number than any that is neither displayed nor cited until after its display, or after a citation of it. The order of equations that one citation is first to mention is only tested.
-- When a range's middle goes by the labels, it has every item whose old number is between the printed ends, and none from outside them. Only a part or a continuation of a figure or an equation is left out, and then the whole stands for it. For references, that covers 2a and 2b beside an end too, but for figures and equations those are only tested. So is a middle that comes from a link's own targets, and putting the middle into its citation.
-- Sorting a citation puts its numbers in rising order, with none lost, added or repeated.
+- References, figures and equations are each numbered from one without gaps. Two items share a number only if they were merged, or are parts of one old number, as (3a) and (3b) are. Deciding which are parts is only tested.
+- If a label such as "Fig. 2 Test rig" is left alone, its number goes to no item that didn't already have it. Finding those labels and their numbers is only tested. A number outside a label, as in `\tag{2}`, isn't covered.
+- References and figures are numbered in the order that they're first cited, and the uncited ones come last. A link doesn't count if it's in the bibliography, or inside the figure that it names. The order among uncited items is only tested.
+- Equations are numbered in the order that they're first displayed or cited. The order among those that one citation is first to mention is only tested.
+- A range's middle has every item whose old number is between the printed ends, and none from outside them. A whole figure or equation may stand for its parts. Writing the middle into its citation is only tested. So are a middle that comes from a link's own targets, and the lettered parts of a figure or an equation at a range's end.
+- Sorting a citation puts its numbers in rising order, with none lost, added or repeated. Deciding which citations may be sorted is only tested.
 - Making the edits copies every byte that no edit names, and adds only the edits' own texts. Choosing the edits, and moving the entries, are checked below.
-- If a number in a citation is linked to an item that had another, and no other target of that link had it, the "Changed" section has a note on that link's line. What the note says is only tested. So is telling of a wrong number that's hidden in a range, is paired with the wrong one of several targets, differs only in its letter, or can't be read.
-- There are as many notes of uncited items as there are items that nothing cites, counting (3a) and (3b) as one, and a run that succeeds prints its notes. What a note says, and the layout, are only tested.
-- With `--link`, every typed number of a linked phrase is given a target of the phrase's kind that had that number, and no separate item had that very label. No phrase that `--keep` quotes is chosen, and there are as many notes of linking as linked phrases. The linked article is then corrected by the same code as one that was linked by hand. Which phrases are linked, writing their links, and what the notes say are only tested.
-- With `--ranges`, each run that's chosen is of references, has three or more numbers that each rise by one, and couldn't be longer. No run is missed among numbers that may be joined. Closing up returns no error, and the report is made from the same notes as without it. Deciding which numbers may be joined, writing the dash and the links, and that closing up never crashes are only tested.
-- Nothing is saved but a corrected article that has passed the check below, against the reading of the file that was given, or with `--link`, of that file with its new links. If `--ranges` changes that article, the result has passed the check too, against it. It's never saved unless the system has said that the output isn't that file.
+- If a link's number is taken to mean an item that had another, and none of the link's targets had it, the "Changed" section has a note on that link's line. An extra number gets none: in a link "Fig. 1, 5" to figure 1 alone, the 5 is taken to mean figure 5. The note is only tested for a wrong number that's hidden in a range, is paired with the wrong one of several targets, differs only in its letter, or can't be read.
+- The report has as many notes of uncited items as there are uncited items, counting (3a) and (3b) as one. A run that succeeds prints its report.
+- With `--link`, each number that's linked is given an item of the right kind that had that number, and that shared its label with no separate item. No phrase that `--keep` quotes is linked, and there are as many notes of linking as linked phrases. The article is then corrected by the same code as one that was linked by hand. Choosing the phrases and writing their links are only tested.
+- With `--ranges`, only references are chosen for closing up, and each range stands for three or more consecutive numbers. The report is made from the same notes as without it, and closing up returns no error, though that it never crashes is only tested. Given which numbers may be joined, the search finds every run at its full length. Deciding which may be joined, and that the runs are then closed up in the article, are only tested.
+- Nothing is saved but a corrected article that has passed the checks below. It's saved only once the system has said that the output isn't the original file.
 
-**Checked on every run,** by reading the corrected article afresh before it's saved. With `--link`, it's compared with the article that has the new links. With `--ranges`, it's checked again once it's closed up, and a citation that would fail stays written out.
-- Each citation outside the bibliography refers to the same works, each linked number is its item's label, and the words of the prose and of the entries that are kept are unchanged. This reads citations with the same code as the correction does, so it can't see prose that both take for a citation's number.
+**Checked on every run,** by reading the corrected article afresh before it's saved, and comparing it with the original. With `--link`, it's compared with the article that has the new links. With `--ranges`, it's checked again once it's closed up, and a citation that would fail stays written out.
+- Each citation outside the bibliography refers to the same works, in any order. Each linked number is its item's label, and the words of the prose and of the entries that are kept are unchanged. This reads citations with the same code as the correction does, so it can't see prose that both take for a citation's number.
 - Down the page, no item is mentioned before its turn. This goes by the labels, and not by the code that gives out numbers.
-- No two merged entries have `<pub-id>` tags of one type that end differently, or for PubMed, PMC and arXiv, that have different numbers. This has its own reading of those tags, but none of identifiers that are only typed.
-- Nothing is left that plainly looks like a range. This has its own, looser idea of what joins two numbers, and it looks at the original too. What only may be a range is reported, and loses its middle if it was one.
+- No two merged entries have `<pub-id>` tags of one type that end differently, or for PubMed, PMC and arXiv, that have different numbers. This reads those tags with its own code, and doesn't look at identifiers that are only typed.
+- Nothing that plainly looks like a linked range has been overlooked. This has its own, looser idea of what joins two numbers, and it looks at the original too. A doubtful case is reported, and loses its middle if it was a range. A range with other words between its ends, as in "Figs. 1 (left)–3 (left)", isn't seen at all.
 
 **Only tested:** the Python, finding typed numbers and telling which kind they are, listing look-alike entries and the ranges that may be prose, the works that are cited inside the bibliography, that an "Ibid." keeps its meaning, the markup around the prose, and that a failed write leaves no half article. Generated articles are compared with plain models: references and figures in many styles of range, and equations in one. On generated odd markup, no link may lose a work or print a wrong number, the other tags have to stay, and a paragraph with no range or lettered link has to be accepted. A script checks a 2 MB article with 3,300 entries, which takes about a second. One of 22 MB took 27 seconds and 1.7 GB.
 
