@@ -1,8 +1,7 @@
 # Notes
 
 ## Open questions
-1. Should "[1–3] – (5)" be refused if its 3 is typed, and its 1 and 5 are linked to references? Its dash is read as a comma, but the 3 becomes a link. So it can come out as "[1, 2, 3] – (4)", which a second run refuses as a range across unlike brackets.
-2. Should `--ranges` close up "[1; 2; 3]" and "[1, 2, and 3]"? The ticket says commas, so they stay written out.
+None.
 
 ## Rules that must always hold
 1. Every citation refers to the same works afterward, including those in the middle of a range. If those can't be known for sure, nothing is written.
@@ -45,7 +44,7 @@
 - A range's middle goes by the old labels, unless its link lists a target for every number. A number in it that no item has is dropped and reported.
 - A dash or "through" makes a range. "To" and a long dash do only after a plural such as "Figs.", or inside one link, superscript or pair of square brackets. Otherwise they're reported.
 - One end of a range may be typed with no link, and is given one. If it could be prose, as in "Fig. 2 – 4 beams failed", it's left alone and reported. An item that needs an id for its new link is given that too.
-- A dash between round and square brackets is read as a comma, and left as it is, if either number is typed, as in "struts [3] – (5) rigs" and "Eq. (1) – [3]". If that number ends another range, and so becomes a link of the same kind, the two links would read as a range, and the run may be refused.
+- A dash between round and square brackets is read as a comma, and left as it is, if either number is typed, as in "struts [3] – (5) rigs" and "Eq. (1) – [3]". If that number ends another range, and so becomes a link of the same kind, the two links would read as a range, and the run may be refused. "[1–3] – (5)", with its 3 typed, comes out as "[1, 2, 3] – (4)", which a second run refuses.
 - Any other range with one end in square brackets and the other in round ones is refused, at the line of its first number. That covers "[3] through (5)", "[3] – (5)" with both linked to references, and figures and equations too, even "Eqs. (3a)–[3c]". Links to two kinds of item make no range, and nor do two typed numbers.
 - A range of figures or equations is also listed under "Changed" if it has no plural such as "Figs." before it or its list, and has a minus sign or an end outside any link. "Eq. (2) − Eq. (4)" may be a subtraction, and "Fig. 1-3 specimens" prose.
 - The run is refused if a range runs backward, includes a label that two works share, or has a gap that may be an item whose label is missing or isn't plain. An equation that's displayed with no label, or an item of a series such as A1, is never that, but a "Scheme 1" or a "(2.3)" that stands between the range's ends may be. The run is refused too if an end is a broken link, a panel of a figure, or a link that doesn't print its target's label, or if a link names an id that's used twice.
