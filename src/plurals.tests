@@ -1,0 +1,83 @@
+// Whether "to" or a long dash makes a range depends on the words of its list. These tests know what
+// a reader would make of each list, which the audit doesn't.
+import ./plain
+import ./renumber
+import ./samples
+
+table Family | id: Str | word: Str | open: Str | close: Str {
+  reference  | "r"     | "Ref"     | ""        | ""
+  figure     | "f"     | "Fig"     | ""        | ""
+  equation   | "e"     | "Eq"      | "("       | ")"
+}
+
+table Sign  | text: Str | may_span: Bool {
+  comma     | ", "      | false
+  both      | " and "   | false
+  to        | " to "    | true
+  long_dash | "—"       | true
+}
+
+type Wording = bare | singular | plural
+data Step { sign: Sign, wording: Wording }
+
+fn Family.mention(self, wording: Wording, number: Int, is_typed: Bool = false) -> Text {
+  word: Text = match wording {
+    :bare => ""
+    :singular => "{@word}. "
+    :plural => "{@word}s. "
+  }
+
+  printed = if is_typed { "{number}" } else { "@{@id}{number}:{number}@" }
+  "{word}{@open}{printed}{@close}"
+}
+
+// Its title cites every item in order, so that none changes its number.
+fn Family.article(self, paragraph: Str) -> Text {
+  seven = "1 2 3 4 5 6 7"
+  title = "<title>@{@id}{seven.replace(" ", " {@id}")}:All@</title>"
+  rest = samples.references(seven) + samples.figures(seven) + samples.equations(seven)
+  samples.with_links("<article>{title}<p>{paragraph}</p>{rest}</article>")
+}
+
+test "just what a reader takes for a range is written out, and each doubt is reported" (
+  family: Family,
+  is_first_plural: Bool,
+  steps: [Step; 3],
+  ends_typed: Bool,
+) {
+  var before = family.mention(if is_first_plural { :plural } else { :singular }, 1)
+  var after = copy before, doubts = 0, guesses = 0
+
+  // How many numbers the latest plural has so far.
+  var count = if is_first_plural { 1 } else { 0 }
+  for at, Step { sign, wording } in steps {
+    (number, is_typed) = (2 * at + 3, ends_typed and at == 2)
+    written = sign.text + family.mention(wording, number, is_typed)
+    before.add(written)
+
+    is_prose = count >= 2 and wording != :bare
+    is_guess = count >= 2 and is_typed
+    is_range = sign.may_span
+      and count > 0
+      and not is_prose
+      and not (is_guess and family == :reference and sign == :long_dash)
+    if is_range {
+      after.add(", {family.mention(wording, number - 1)}, {family.mention(wording, number)}")
+      if is_guess and family != :reference { guesses += 1 }
+    } else {
+      after.add(written)
+
+      // A typed number that may be prose is reported as typed.
+      is_two_items = not is_typed or is_prose or (wording == :bare and family != :equation)
+      if sign.may_span and is_two_items { doubts += 1 }
+    }
+
+    if wording == :plural { count = 1 } else if count > 0 { count += 1 }
+  }
+
+  corrected = renumber.correct(family.article("{before} agree"))
+  expect plain.inside(corrected.file.utf8_lossy(), "<p>", "</p>")
+    == samples.with_links("{after} agree")
+  expect corrected.notes.count(note => note.topic == :doubtful) == doubts
+  expect corrected.notes.count(note => note.topic == :changed) == guesses
+}
