@@ -42,7 +42,9 @@ None.
 - Names and years in a link are left alone, even those that begin like a number, as "X. Li" and "4-point rig" do. One that holds its target's old number is reported.
 - A range is written out in full, so without `--ranges`, `[1–3]` becomes `[1, 2, 3]` even if its numbers are still consecutive.
 - A range's middle goes by the old labels, unless its link lists a target for every number. A number in it that no item has is dropped and reported.
-- A dash or "through" makes a range. "To" and a long dash do only after a plural such as "Figs.", or inside one link, superscript or pair of square brackets. Otherwise they're reported.
+- A dash or "through" makes a range. "To" and a long dash do only after a plural such as "Figs.", or inside one link, superscript or pair of square brackets. Otherwise they're reported. The plural may come anywhere earlier in the list, as in "Fig. 5 and Figs. 1 to 3".
+- Once a plural has two numbers, "to" or a long dash makes no range with a number that has its own word, as in "Eqs. (1) and (2) to Eq. (5)". They're reported as two items, if either is linked. The exception is one link that lists a target for each number of the middle.
+- If such a list of figures or equations ends in a bare typed number, as "Figs. 1 and 2 to 4" does, that's a range, and is listed under "Changed". After a long dash, a number that no item had is prose.
 - One end of a range may be typed with no link, and is given one. If it could be prose, as in "Fig. 2 – 4 beams failed", it's left alone and reported. An item that needs an id for its new link is given that too.
 - A dash between round and square brackets is read as a comma, and left as it is, if either number is typed, as in "struts [3] – (5) rigs" and "Eq. (1) – [3]". If that number ends another range, and so becomes a link of the same kind, the two links would read as a range, and the run may be refused. "[1–3] – (5)", with its 3 typed, comes out as "[1, 2, 3] – (4)", which a second run refuses.
 - Any other range with one end in square brackets and the other in round ones is refused, at the line of its first number. That covers "[3] through (5)", "[3] – (5)" with both linked to references, and figures and equations too, even "Eqs. (3a)–[3c]". Links to two kinds of item make no range, and nor do two typed numbers.

@@ -102,14 +102,17 @@ fn link_note(subject: Reading, xref: Size, shown: Str, target: Size) -> Note {
   report.note(subject.article, :changed, subject.article.elements[xref].open_tag, text)
 }
 
-// "Eq. (2) − Eq. (4)" may be a subtraction, and "Fig. 1-3 specimens" may be prose.
+// "Eq. (2) − Eq. (4)" may be a subtraction. "Fig. 1-3 specimens" may be prose, and so may
+// "Figs. 1 and 2 to 4 decimal places".
 fn may_be_no_range(words: [Word], kind: Kind, first: Mention, last: Mention) -> Bool {
   joint = last.joint else panic("a range's end is joined to its start")
   has_minus = words[joint.start..joint.end].any(word => word.text == "−")
-  has_typed_end = words[first.numeral.at].xref is none or words[last.numeral.at].xref is none
-  kind != :reference
-    and (has_minus or has_typed_end)
-    and not notation.lead_of_list(words, first.numeral, kind).is_plural
+  ends_typed = words[last.numeral.at].xref is none
+  has_typed_end = words[first.numeral.at].xref is none or ends_typed
+  if kind == :reference or not (has_minus or has_typed_end) { return false }
+  lead = notation.lead_of_list(words, first.numeral, kind)
+  not lead.is_plural
+    or (ends_typed and notation.follows_full_list(words, first.numeral, joint, lead))
 }
 
 fn range_note(subject: Reading, kind: Kind, first: Mention, last: Mention) -> Note {

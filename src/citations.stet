@@ -102,6 +102,8 @@ pub fn read(
   citations
 }
 
+const two_items = "was read as two items, and not as a range"
+
 // Reads the citation whose first linked number is `first`, and adds its links to `done`.
 fn Reader.citation_from(
   self,
@@ -117,10 +119,23 @@ fn Reader.citation_from(
     mentions[0] = Mention { numeral: start, item: @typed_item(start, kind) }
   }
 
-  lead = notation.lead_of_list(words, mentions[0].numeral, kind)
+  if notation.joint_before(words, mentions[0].numeral, kind) is some((before, joint))
+      and @is_prose(before, joint, notation.lead_of_list(words, before, kind)) {
+    notes.push(@note(:doubtful, before, joint.next, two_items))
+  }
+
+  var lead = notation.lead_of_list(words, mentions[0].numeral, kind)
   while notation.joint_after(words, mentions[mentions.size - 1].numeral, kind) is some(joint) {
     previous = mentions[mentions.size - 1]
-    var next = @next_mention(previous, joint, lead) else break
+    lead = lead.carried_to(words, previous.numeral)
+    var next = @next_mention(previous, joint, lead) else {
+      if @is_prose(previous.numeral, joint, lead) {
+        notes.push(@note(:doubtful, previous.numeral, joint.next, two_items))
+      }
+
+      break
+    }
+
     if words[next.numeral.at].xref is some(link) {
       xrefs.push_unique(link)
       done.add(link)
@@ -130,7 +145,8 @@ fn Reader.citation_from(
       fillers.extend(@fillers_between(previous.numeral, next.numeral))
       if next.middle is none { next.middle = @expand(previous, next, edit notes) }
     } else if joint.may_be_range() and not @is_within_one(previous, next) {
-      notes.push(@note(:doubtful, previous, next, "was read as two items, and not as a range"))
+      next.middle = none
+      notes.push(@note(:doubtful, previous.numeral, next.numeral, two_items))
     }
 
     mentions.push(next)
@@ -232,16 +248,33 @@ fn Reader.next_mention(self, previous: Mention, joint: Joint, lead: Lead) -> Men
 
   // A typed number belongs if it ends a range, or begins one that ends in a link.
   begins_range = @leads_to_link(joint.next, kind, lead)
-  if not begins_range and not @joins_typed_end(previous.numeral, joint, lead) { return none }
+  if not begins_range and not @joins_typed_end(previous.numeral, joint, lead) {
+    return @end_after_long_dash(previous, joint, lead)
+  }
+
   Mention { numeral: joint.next, item: @typed_item(joint.next, kind), joint }
 }
 
-fn Reader.leads_to_link(self, typed: Numeral, kind: Kind, lead: Lead) -> Bool {
-  var numeral = typed
+// The 4 of "Figs. 1 and 2—4" ends a range. The marker of "(Figs. 1 and 2)—(4) rigs" doesn't, and
+// nor does a number that no figure had.
+fn Reader.end_after_long_dash(self, previous: Mention, joint: Joint, lead: Lead) -> Mention? {
+  (words, start, kind) = (@article.words, previous.numeral, @catalog.items[previous.item].kind)
+  is_end = kind != :reference
+    and notation.follows_full_list(words, start, joint, lead)
+    and not @is_prose(start, joint, lead)
+    and (not joint.has_brackets or notation.lead_of(words, start.at).bracket != "")
+  if not is_end { return none }
+  item = @typed_item(joint.next, kind) catch _ { return none }
+  Mention { numeral: joint.next, item, joint }
+}
+
+fn Reader.leads_to_link(self, typed: Numeral, kind: Kind, earlier: Lead) -> Bool {
+  var numeral = typed, lead = earlier.carried_to(@article.words, typed)
   while notation.joint_after(@article.words, numeral, kind) is some(joint)
       and @joins_typed_end(numeral, joint, lead) {
     if @linked_mention(joint.next, kind) is not none { return true }
     numeral = joint.next
+    lead = lead.carried_to(@article.words, numeral)
   }
 
   false
@@ -280,6 +313,7 @@ fn Reader.typed_item(self, numeral: Numeral, kind: Kind) -> Size {
 fn Reader.joins_typed_end(self, start: Numeral, joint: Joint, lead: Lead) -> Bool {
   (first, last) = (@article.words[start.at], @article.words[joint.next.at])
   if not joint.may_be_range() or first.is_raised != last.is_raised { return false }
+  if @is_prose(start, joint, lead) { return false }
   if @is_enclosed(start, joint, lead) { return true }
 
   // "Figs. 2" has to have a second number, and the 5 of "Fig. 2 – Fig. 5" has its own caption.
@@ -299,6 +333,12 @@ fn Reader.joins_typed_end(self, start: Numeral, joint: Joint, lead: Lead) -> Boo
   }
 }
 
+// Whether this is the "to" of "applying Eqs. (1) and (2) to Eq. (5)".
+fn Reader.is_prose(self, start: Numeral, joint: Joint, lead: Lead) -> Bool {
+  notation.follows_full_list(@article.words, start, joint, lead)
+    and notation.lead_of(@article.words, joint.next.at).caption is not none
+}
+
 // Whether two numbers share a pair of square brackets, or a superscript.
 fn Reader.is_enclosed(self, start: Numeral, joint: Joint, lead: Lead) -> Bool {
   (lead.bracket == "[" and not joint.has_brackets)
@@ -309,6 +349,9 @@ fn Reader.is_enclosed(self, start: Numeral, joint: Joint, lead: Lead) -> Bool {
 fn Reader.is_range(self, first: Mention, last: Mention, lead: Lead) -> Bool {
   joint = last.joint else return false
   if @is_within_one(first, last) { return false }
+
+  // A link's own targets may still say that there's a middle.
+  if @is_prose(first.numeral, joint, lead) { return not (last.middle else []).is_empty() }
   match joint.connector {
     :dash | :through => true
     :to | :long_dash => lead.is_plural
@@ -327,12 +370,14 @@ fn Reader.is_within_one(self, first: Mention, last: Mention) -> Bool {
 
 fn Reader.expand(self, first: Mention, last: Mention, edit notes: List<Note>) -> List<Size> {
   middle = ranges.middle(@catalog, first, last) catch unclear {
-    fail Unclear { reason: "has the range {@printed(first, last)}, which {unclear.reason}" }
+    printed = @printed(first.numeral, last.numeral)
+    fail Unclear { reason: "has the range {printed}, which {unclear.reason}" }
   }
 
   if middle.gaps > 0 {
     gaps = middle.gaps.with_noun("number", "numbers")
-    notes.push(@note(:unlinked, first, last, "hid {gaps} that no label has, now left out"))
+    text = "hid {gaps} that no label has, now left out"
+    notes.push(@note(:unlinked, first.numeral, last.numeral, text))
   }
 
   middle.items
@@ -350,11 +395,11 @@ fn Reader.fillers_between(self, first: Numeral, last: Numeral) -> List<Size> {
   fillers
 }
 
-fn Reader.printed(self, first: Mention, last: Mention) -> Text {
-  "\"{@article.text_between(first.numeral.at, last.numeral.end)}\""
+fn Reader.printed(self, first: Numeral, last: Numeral) -> Text {
+  "\"{@article.text_between(first.at, last.end)}\""
 }
 
-fn Reader.note(self, topic: report.Topic, first: Mention, last: Mention, text: Str) -> Note {
-  place = @article.span_of_words(first.numeral.at, last.numeral.at)
+fn Reader.note(self, topic: report.Topic, first: Numeral, last: Numeral, text: Str) -> Note {
+  place = @article.span_of_words(first.at, last.at)
   report.note(@article, topic, place, "{@printed(first, last)} {text}")
 }

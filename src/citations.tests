@@ -121,3 +121,24 @@ test "a gap where a figure stands is a problem, even if its label is missing or 
   figures = samples.figures("1 2 3").replace("<label>Figure 2</label>", label)
   expect problem("Figs. @f1:1@–@f3:3@", figures).contains("has a gap")
 }
+
+test "a \"to\" after a plural's two numbers is prose, whichever numbers are linked" {
+  doubt: Text = `doubtful: "2 to Fig. 5" was read as two items, and not as a range`
+  expect cited("Figs. 1 and 2 to Fig. @f5:5@") == ["f5", doubt]
+  expect cited("Figs. 1 and @f2:2@ to Fig. 5") == ["f2", doubt]
+  expect cited("@f1 f2 f5:Figs. 1 and 2 to Fig. 5@") == ["f1 f2 f5", doubt]
+  expect cited("@f1 f2 f3:Figs. 1 and 2 to Fig. 3@") == ["f1 f2 f3", doubt.replace("5", "3")]
+}
+
+test "it's a range if one link has a target for each number of the middle" {
+  expect cited("@f1 f2 f3 f4:Figs. 1 and 2 to Fig. 4@") == ["f1 f2 f3 f4"]
+}
+
+test "a long dash after a plural's two numbers makes a range just if an item had its typed end" {
+  expect cited("Figs. @f1:1@ and @f2:2@—4") == ["f1 f2 f3 f4"]
+  expect cited("Figs. @f1:1@ and @f2:2@—40 beams") == ["f1 f2"]
+}
+
+test "a later plural makes a range with a typed start too" {
+  expect cited("Fig. @f5:5@ and Figs. 1 to @f3:3@") == ["f5 f1 f2 f3"]
+}

@@ -69,6 +69,7 @@ test "or if they would have to be checked by hand" {
   text: Text = each(
     "Eq. (1) − Eq. (3)",
     "compare Fig. 2 to Fig. 4",
+    "applying Eqs. (1) and (2) to Eq. (5)",
     "[1] to [3]",
     "Figs. 2 up to 5",
     "Fig. 2 up to Fig. 5",
@@ -93,7 +94,9 @@ test "a phrase stays if its link would make a range with a number outside it" {
 }
 
 test "or would change what an existing citation refers to" {
-  stays("Eq. (1) and Eqs. (@e2:2@) to (4)")
+  stays("Refs. (1), [@r2:2@ – 4]")
+  becomes("Eq. (1) and Eqs. (@e2:2@) to (4)", "Eq. (@e1:1@) and Eqs. (@e2:2@) to (4)")
+  becomes("Fig. 1 and Figs. 2 to @f4:4@", "Fig. @f1:1@ and Figs. 2 to @f4:4@")
   stays("Figs. 1 and @f2:Fig. 2@ to @f4:Fig. 4@")
   becomes("[1, @r3:3@–5]", "[@r1:1@, @r3:3@–5]")
   becomes("Figs. 1, 2 – @f4:4@", "Figs. @f1:1@, @f2:2@ – @f4:4@")
@@ -112,7 +115,7 @@ test "such a range holds back no phrase of another citation" {
 
 test "a phrase stays if its links would bring on a refusal that doesn't name it" {
   text: Text = each(
-    "Fig. 1 and Figs. 2 to @f4:4@",
+    "Ref. (1), [2 to @r4:4@]",
     "(Figs. @f3:3@@f5:5@, 7b–Figs. 4]",
     "<sup>@r3:3@</sup> tests<sup>Refs. 2 (a) through 2; 3-5</sup>",
     "<sup>@r3:3@</sup> tests<sup>(1)–Ref. 1; Refs. 3</sup>",

@@ -68,7 +68,7 @@ fn added_mentions(original: Reading, linked: Reading) -> Map<Size, Size> {
   added
 }
 
-// In "Fig. 1 and Figs. 2 to <xref>4</xref>", a link on the 1 is a citation by itself only until the
+// In "Ref. (1), [2 to <xref>4</xref>]", a link on the 1 is a citation by itself only until the
 // range is written out. The audit would refuse that too, but it's slow to trace.
 fn runs_into_next(linked: Reading, citation: Citation, earlier: Map<Size, List<Mention>>) -> Bool {
   last = citation.mentions.last() else return false
