@@ -77,3 +77,110 @@ test "it's reported past them too, even if it begins with a link" {
 
     """
 }
+
+// What may follow a figure's number. `#` is the number.
+table Panels | text: Str {
+  alone      | "#"
+  lettered   | "#a"
+  two        | "#a, b"
+  three      | "#a, b and c"
+  serial     | "#a, b, and c"
+  spanned    | "#a – c"
+  round      | "#(a), (b)"
+  spaced     | "# (a) and (b)"
+  shared     | "# (a, b)"
+  roman      | "#(i), (ii)"
+  side       | "# (left)"
+  tight      | "#(top)"
+  styled     | "# (<italic>top-left</italic>)"
+  specimen   | "# (B4)"
+  both       | "#a, b (left)"
+}
+
+table Display | text: Str {
+  alone       | "(#)"
+  inside      | "(#a, b)"
+  outside     | "(#a), (b)"
+  described   | "(#) (shear)"
+}
+
+// What may follow a reference's number, up to the next one.
+table Page | text: Str              | sign: Str {
+  alone    | "#"                    | ", "
+  parts    | "#a, b"                | ", "
+  one      | "#, p. 3"              | "; "
+  tight    | "# p.1"                | ";"
+  span     | "#, pp. 1–3"           | "; "
+  several  | "#, pp. 2, 4 and 5ff." | "; "
+  roman    | "#, p. xii"            | "; "
+  worded   | "#, page 2"            | "; "
+  colon    | "#: 4"                 | "; "
+}
+
+type Form =
+  | figures([Panels; 3])
+  | singular([Panels; 3])
+  | later_plural([Panels; 3])
+  | equations([Display; 3])
+  | citation([Page; 3])
+
+// The letter of its items' ids, and its text, with a # for each of its three numbers.
+fn Form.template(self) -> (Text, Text) {
+  match self {
+    :figures([a, b, c]) => ("f", "Figs. {a.text}, {b.text} and {c.text}")
+    :singular([a, b, c]) => ("f", "Fig. {a.text}, {b.text}, and {c.text}")
+    :later_plural([a, b, c]) => ("f", "Fig. {a.text} and Figs. {b.text}, {c.text}")
+    :equations([a, b, c]) => ("e", "Eqs. {a.text}, {b.text} and {c.text}")
+    :citation([a, b, c]) => ("r", "[{a.text}{a.sign}{b.text}{b.sign}{c.text}]")
+  }
+}
+
+fn filled(template: Str, numbers: [Text]) -> Text {
+  var text = ""
+  for at, piece in template.split('#').list() { text.add("{piece}{numbers.get(at) else ""}") }
+  text
+}
+
+// Whatever was numbered 1 to 4 is now 2 to 5.
+fn shifted(paragraph: Str) -> Text {
+  five = "1 2 3 4 5"
+  first = ["r", "f", "e"].map(id => "@{id}5 {id}1 {id}2 {id}3 {id}4:All@").join(" of ")
+  rest = samples.references(five) + samples.figures(five) + samples.equations(five)
+  samples.with_links("<article><title>{first}</title><p>{paragraph}</p>{rest}</article>")
+}
+
+fn paragraph_of(corrected: renumber.Corrected) -> Text {
+  plain.without_links(plain.inside(corrected.file.utf8_lossy(), "<p>", "</p>"))
+}
+
+// For each line under this heading, the old numbers that it speaks of.
+fn listed(corrected: renumber.Corrected, topic: report.Topic) -> List<List<Int>> {
+  corrected.notes.filter(note => note.topic == topic).map(note => {
+    pieces = note.text.split_text(" is now ")
+    pieces[..pieces.size - 1].filter_map(before => before.words().last()?.to_int())
+  })
+}
+
+test "a list's typed numbers are all linked or all reported, and nothing else in it changes" (
+  form: Form,
+  has_link: [Bool; 3],
+) {
+  (id, template) = form.template()
+  typed = [1, 2, 3].filter(n => not has_link[n - 1])
+  marked = [1, 2, 3].map(n => if typed.has(n) { "{n}" } else { "@{id}{n}:{n}@" })
+  article = shifted("See {filled(template, marked)} too")
+  lines: List<List<Int>> = if typed.is_empty() { [] } else { [typed] }
+  stale = [1, 2, 3].map(n => "{if typed.has(n) { n } else { n + 1 }}")
+
+  plain_run = renumber.correct(article)
+  expect paragraph_of(plain_run) == "See {filled(template, stale)} too"
+  expect listed(plain_run, :unlinked) == lines
+
+  linked_run = with_linking(article)
+  if form is :singular(_) {
+    expect linked_run == plain_run
+  } else {
+    expect paragraph_of(linked_run) == "See {filled(template, ["2", "3", "4"])} too"
+    expect listed(linked_run, :linked) == lines and listed(linked_run, :unlinked).is_empty()
+  }
+}
