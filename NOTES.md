@@ -21,6 +21,7 @@ None.
 15. Every typed phrase is listed once, as linked or as linking to nothing.
 16. `--ranges` changes no item's number, nothing in the report, and no exit code.
 17. Every range that `--ranges` writes stands for three or more numbers.
+18. A list's typed numbers are all linked, or all reported. The typed end of a linked range isn't one of them, since it always becomes a link.
 
 ## Other rules
 ### Numbering
@@ -56,6 +57,9 @@ None.
 - A link to a missing id is left as it is, and reported.
 - The typed numbers that are reported are those after a word such as "Fig.", "Eq." or "Ref.", in square brackets, in a list with links, or in a superscript after a word, a year or punctuation, but not after a unit or a variable. A second such number inside a link, as in "Fig. 2 vs. Fig. 5", counts as typed. In the bibliography, only numbers such as "Ref. 2" and "[2]" are reported.
 - Typed numbers that make a list, as "[1], [2]" and "Eqs. (1) and (2)" do, share a line. A list whose first number has no link and no word such as "Ref." ends before brackets that hold no citation, as "[5 mm]" and "[0, 1]" do.
+- A list goes on past further panels, as in "1a, b" and "1(a), (b)", and past one word in parentheses, which may have hyphens or digits, as "(top-left)" and "(B2)" do. In square brackets, a word in parentheses after the last number is taken for a unit, as in "[5 (mm)]", unless the first number has one too.
+- It also goes on past a page and a semicolon, unless a word follows the next number, as in "[1, p. 14; 2 vols.]". A page comes after "p", "pp", "page", "pages" or a colon, and is never changed.
+- After a singular "Fig." or "Eq.", commas make a list only if "and", "or" or "&" comes later in it. A semicolon doesn't.
 - A number in parentheses never goes on from a citation in square brackets, nor from brackets that held a figure's or an equation's word, as in "(Fig. 2), and (3)". There it's a bare number, unless it has a word of its own.
 - A number that opens square brackets after a figure or an equation is a reference, on its own line. It's more of the list only if the number before has square brackets to itself, which that of "Eqs. [1, 2] and [3]" hasn't, or if its own word or link says so.
 - Square brackets are a reference too if a sentence ends in a word such as "figure" just before them, or if they're a superscript on that word.
@@ -72,13 +76,13 @@ None.
 - A phrase stays typed if:
   1. One of its typed numbers belonged to no item, or to two that stay apart. A label such as "Fig. 2 Test rig" counts as a second, unless it's on a part of the first.
   2. Once linked, it would be refused, or listed under either "check by hand" heading. Two phrases that would be so together, as in "Fig. 2 up to Fig. 5", both stay. A new order that strands an "Ibid." refuses the run.
-  3. Its figure or equation may be another work's. Either the next word is "of", "in" or "from", in any case, with no punctuation between but a panel's, or it's inside a citation's brackets. Those are the nearest ones around a reference, linked or typed, and round ones count only from the reference on. So the figure stays in "[5, Fig. 3]" and "(Ref. 5, Fig. 3)", and is linked in "[Fig. 3]", "(Fig. 3; Ref. 5)" and "([5] and Fig. 3)".
+  3. Its figure or equation may be another work's. Either the next word is "of", "in" or "from", in any case, with nothing between but its panels or one word in parentheses, or it's inside a citation's brackets. Those are the nearest ones around a reference, linked or typed, and round ones count only from the reference on. So the figure stays in "[5, Fig. 3]" and "(Ref. 5, Fig. 3)", and is linked in "[Fig. 3]", "(Fig. 3; Ref. 5)" and "([5] and Fig. 3)".
   4. It gives a singular "Fig." or "Eq.", however spelled, a second number with no word of its own, even a linked one.
   5. Its square bracket directly follows a letter or a digit, and isn't a superscript.
   6. It's a bare "(2)", or raised characters, or a figure's or an equation's number in square brackets that don't hold its word too.
   7. It's in a `<sup>`, and none of the original's links to references is a superscript.
   8. It's in a reference list, a sub-article or response, or an `<alt-text>`, or a typed number of it is in any kind of link.
-- It also stays typed if it's in a CDATA section, which can't hold a link, if its item's id is used twice, or if its links would make a range with a number outside it, make one across unlike brackets, or change what an existing citation refers to.
+- It also stays typed if it's in a CDATA section, which can't hold a link, if its item's id is used twice, if it has a range that wouldn't be read as one, as "Figs. 1 (left)–3 (left)" does, or if its links would make a range with a number outside it, make one across unlike brackets, or change what an existing citation refers to.
 - `--keep PHRASE` leaves typed every phrase whose quotation is exactly PHRASE. If it matches no phrase, or comes without `--link`, the exit code is 2 and nothing is written. It may name a phrase that would stay typed anyway.
 
 ### Closing up

@@ -1,5 +1,6 @@
 // Decides, by its wording and by where it stands, whether a typed phrase may be linked. A wrong
 // link changes a number in the prose, while a phrase that's passed over is still reported.
+import ./asides
 import ./document { Document, Word }
 import ./notation { Kind }
 import ./reading { Reading }
@@ -23,6 +24,7 @@ pub fn among(original: Reading, phrases: [Phrase]) -> List<Phrase> {
       or not (in_citations.has(phrase.start) or names_its_source(article.words, phrase))
     can_hold_links(article, phrase)
       and not may_be_other_number(article, phrase)
+      and not has_unread_range(article.words, phrase)
       and is_own_item
       and (cites_by_superscript or not is_raised)
   })
@@ -63,10 +65,20 @@ fn has_extra_number(words: [Word], phrase: Phrase) -> Bool {
   false
 }
 
+// Once linked, "Figs. 1 (left)–3 (left)" would be read as two items, and lose its middle.
+fn has_unread_range(words: [Word], phrase: Phrase) -> Bool {
+  phrase.numerals.any(numeral => {
+    longer = asides.included(words, numeral)
+    longer != numeral
+      and notation.joint_after(words, longer, phrase.kind) is some(joint)
+      and joint.may_be_range()
+  })
+}
+
 // As in "Fig. 2 (a) of Lee" and "Eq. (2) in [5]", but not in "the rig (Fig. 2) in the lab".
 fn names_its_source(words: [Word], phrase: Phrase) -> Bool {
   last = phrase.numerals[phrase.numerals.size - 1]
-  var next = notation.skip_spaces(words, typed.with_spaced_panel(words, last).end)
+  var next = notation.skip_spaces(words, asides.included(words, last).end)
   if notation.is_closer(words[next]) and words[phrase.start..last.at].any(notation.is_opener) {
     next = notation.skip_spaces(words, next + 1)
   }

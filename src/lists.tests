@@ -184,3 +184,35 @@ test "a list's typed numbers are all linked or all reported, and nothing else in
     expect listed(linked_run, :linked) == lines and listed(linked_run, :unlinked).is_empty()
   }
 }
+
+fn relinked(paragraph: Str) -> Text { paragraph_of(with_linking(shifted(paragraph))) }
+
+test "a list doesn't go on into prose" {
+  text: Text = each(
+    "In Fig. #, 2, 3 beams failed",
+    "as in Fig. #; 2 and 3 beams failed",
+    "Fig. # (left), 2 beams",
+    "Figs. #a and a 3 m beam",
+    "[#, p. 4; 2 vols.]",
+    "[#, p. 4; 0]",
+    "[#a, b, 3 mm]",
+    "[#] (Lee), (5 rigs)",
+  )
+
+  expect relinked(text.replace("#", "1")) == text.replace("#", "2")
+  expect relinked("[1 (mm)]") == "[1 (mm)]"
+}
+
+test "a citation goes on past a word in parentheses" {
+  expect relinked("[1 (Lee), 2 (Kim)]") == "[2 (Lee), 3 (Kim)]"
+}
+
+test "a plural before the panels still makes a range" {
+  expect relinked("Figs. 1a, b and 2 to 4") == "Figs. 2a, b and 3, 4, 5"
+}
+
+test "a list stays typed if it would lose a range's middle, or may be another work's" {
+  text: Text = each("Figs. 1 (left)–3 (left)", "Figs. 1 (left) and 2 (right) of Lee")
+  expect relinked(text) == text
+  expect listed(with_linking(shifted(text)), :unlinked).map(line => line.size) == [2]
+}

@@ -1,6 +1,7 @@
 // How numbers are printed in running text, as in "Figs. 2a and 3" or "[4]–[7]". Nothing here knows
 // what a number refers to.
 import unicode
+import ./asides
 import ./document { Document, Word }
 
 pub table Kind | ref_type: Str  | before_number: Str | after_number: Str {
@@ -60,6 +61,7 @@ fn caption_of(word: Word) -> Kind? { caption_named(word.text.lower_ascii()) }
 pub fn is_opener(word: Word) -> Bool { word.text == "[" or word.text == "(" }
 pub fn is_closer(word: Word) -> Bool { word.text == "]" or word.text == ")" }
 
+pub fn is_connector(word: Word) -> Bool { connector_named(word.text) is not none }
 pub fn is_dash(word: Word) -> Bool { connector_named(word.text) is some(:dash | :long_dash) }
 
 // Whether the words between two numbers leave square brackets for round ones, or the reverse.
@@ -179,11 +181,15 @@ pub fn follows_full_list(words: [Word], start: Numeral, joint: Joint, lead: Lead
 
 // Finds the number before this one in a list, and what joins them.
 pub fn joint_before(words: [Word], numeral: Numeral, kind: Kind) -> (Numeral, Joint)? {
-  var at: Size = numeral.at - 1
-  while words[at].kind is not :digits | :boundary { at -= 1 }
-  before = try numeral_at(words, at)
+  before = try numeral_before(words, numeral)
   joint = try joint_after(words, before, kind)
   if joint.next == numeral { (before, joint) } else { none }
+}
+
+fn numeral_before(words: [Word], numeral: Numeral) -> Numeral? {
+  var at: Size = numeral.at - 1
+  while words[at].kind is not :digits | :boundary { at -= 1 }
+  numeral_at(words, at)
 }
 
 // The lead that a number shares with those before it, as the 3 of "Figs. 1, 3" does.
@@ -192,7 +198,9 @@ pub fn lead_of_list(words: [Word], numeral: Numeral, kind: Kind) -> Lead {
   loop {
     lead = lead_of(words, first.at)
     if lead.caption is not none or lead.bracket == "[" { return lead }
-    first = (joint_before(words, first, kind) else return lead).0
+    before = numeral_before(words, first) else return lead
+    if joint_after(words, asides.included(words, before), kind)?.next != first { return lead }
+    first = before
   }
 }
 

@@ -1,6 +1,7 @@
 // Finds numbers that look like references, but were typed with no link. That's a guess, since
 // "Fig. 3" may be another paper's, and "[1, 2]" may be an interval.
 import unicode
+import ./asides
 import ./citations { Citation }
 import ./document { Document, Word }
 import ./items { Catalog, Item }
@@ -169,8 +170,9 @@ fn series_at(words: [Word], at: Size, known: Map<Size, Kind>) -> Series? {
   kind = linked else lead.caption else :reference
   var numerals = List<Numeral>()
   loop {
-    group = group_from(words, first, kind, lead.is_plural, is_guess)
-    if is_guess and not could_be_citation(words, group) { break }
+    var group = group_from(words, first, kind, lead, is_guess)
+    if is_guess { group.truncate(count_cited(words, group)) }
+    if group.is_empty() { break }
     numerals.extend(group)
     first = start_of_next_group(words, group, kind, known) else break
   }
@@ -229,42 +231,70 @@ fn group_from(
   words: [Word],
   first: Numeral,
   kind: Kind,
-  is_plural: Bool,
+  opening: Lead,
   is_guess: Bool,
 ) -> List<Numeral> {
-  var group: List<Numeral> = [first]
+  var group: List<Numeral> = [first], lead = opening
+
+  // The 3 of "in Fig. 2, 3 beams" is prose, unless an "and" is still to come.
+  var prose_from: Size? = none
   loop {
-    last = with_spaced_panel(words, group[group.size - 1])
+    last = asides.with_page(words, group[group.size - 1])
+    lead = lead.carried_to(words, last)
     joint = notation.joint_after(words, last, kind) else {
       if is_guess { break }
       group.push(next_in_link(words, last) else break)
       continue
     }
 
-    // The 3 of "in Fig. 2, 3 beams" is prose.
-    is_prose = joint.connector == :comma
+    may_be_prose = joint.connector == :comma
       and kind != :reference
-      and not is_plural
+      and not lead.is_plural
       and notation.lead_of(words, joint.next.at).caption is none
     is_level = words[joint.next.at].is_raised == words[first.at].is_raised
-    if joint.has_brackets or is_prose or not is_level { break }
+    if joint.has_brackets or not is_level or (may_be_prose and words[joint.sign].text != ",") {
+      break
+    }
+
+    if may_be_prose and prose_from is none { prose_from = group.size }
+    if joint.connector == :conjunction { prose_from = none }
     group.push(joint.next)
   }
 
+  group.truncate(prose_from else group.size)
   group
 }
 
+// How many of a group's numbers could be a citation. What comes after a page or a panel can't hide
+// those before it, as the 0 of "[1, p. 4; 0]" would.
+fn count_cited(words: [Word], group: [Numeral]) -> Size {
+  for count in reverse 1..=group.size {
+    is_end =
+      count == group.size or notation.joint_after(words, group[count - 1], :reference) is none
+    if is_end and could_be_citation(words, group[..count]) { return count }
+  }
+
+  0
+}
+
 // Nothing is numbered 0, so that's an interval such as [0, 1]. A word after the last number may be
-// a unit, as in [5 mm]. "And" isn't one, but it may lead to an amount, as in [1 and 2.5 mm].
+// a unit, as in [5 mm], but not if the first has one too, as in [1 (Lee), 2 (Kim)].
 fn could_be_citation(words: [Word], group: [Numeral]) -> Bool {
-  after = notation.skip_spaces(words, with_spaced_panel(words, group[group.size - 1]).end)
-  is_closed = if words[after].text.equals_no_case_ascii("and") {
+  (first, last) = (group[0], group[group.size - 1])
+  has_asides = group.size > 1 and asides.included(words, first) != first
+  is_closed = closes_citation(words, with_spaced_panel(words, last))
+    or (has_asides and closes_citation(words, asides.included(words, last)))
+  (is_closed or words[first.at].is_raised) and group.all(numeral => numeral.value != 0)
+}
+
+// "And" is no unit, but it may lead to an amount, as in [1 and 2.5 mm].
+fn closes_citation(words: [Word], last: Numeral) -> Bool {
+  after = notation.skip_spaces(words, last.end)
+  if words[after].text.equals_no_case_ascii("and") {
     words[notation.skip_spaces(words, after + 1)].kind != :digits
   } else {
     words[after].text is "]" | "," | ";" | ":" | "p" | "pp"
   }
-
-  (is_closed or words[group[0].at].is_raised) and group.all(numeral => numeral.value != 0)
 }
 
 // Finds the number with which a list goes on in new brackets, as the 2 of "[1], [2]" does.
@@ -274,7 +304,7 @@ fn start_of_next_group(
   kind: Kind,
   known: Map<Size, Kind>,
 ) -> Numeral? {
-  joint = try notation.joint_after(words, with_spaced_panel(words, group[group.size - 1]), kind)
+  joint = try notation.joint_after(words, asides.included(words, group[group.size - 1]), kind)
   is_level = words[joint.next.at].is_raised == words[group[0].at].is_raised
   if not joint.has_brackets or not is_level { return none }
   next_lead = notation.lead_of(words, joint.next.at)
@@ -345,8 +375,8 @@ pub fn is_argument(article: Document, opener: Size) -> Bool {
   before?.kind is some(:letters | :digits | :raised_digits)
 }
 
-// Takes in the "(a)" of "2 (a)", so that a list can go on after it.
-pub fn with_spaced_panel(words: [Word], numeral: Numeral) -> Numeral {
+// Takes in the "(a)" of "2 (a)", which is no unit.
+fn with_spaced_panel(words: [Word], numeral: Numeral) -> Numeral {
   at = notation.skip_spaces(words, numeral.end)
   has_panel =
     words[at].text == "(" and notation.is_panel(words[at + 1]) and words[at + 2].text == ")"
