@@ -35,3 +35,47 @@ test "--link leaves formulas and exponents alone" {
 
     """
 }
+
+// Each has one phrase, and the 1 in it would become a 2.
+table Snippet | text: Str                              | is_raised: Bool             | is_linkable: Bool {
+  square      | "K = [1]"                              | false                       | true
+  matrix      | "K = [1; 1]"                           | false                       | true
+  worded      | "by Ref. 1"                            | false                       | true
+  figure      | "see Fig. 1"                           | false                       | true
+  equation    | "from Eq. (1)"                         | false                       | true
+  raised      | "tests<sup>1</sup>"                    | true                        | true
+  bracketed   | "tests<sup>[1]</sup>"                  | true                        | true
+  apart       | "CO<sub>2</sub> tests<sup>1</sup> a/b" | true                        | true
+  characters  | "tests¹"                               | true                        | false
+  stacked     | "σ<sub>max</sub><sup>1</sup>"          | true                        | false
+  styled      | "σ<sub><italic>max</italic></sub><sup><bold>(1)</bold></sup>" | true | false
+  divided     | "Pl<sup>1</sup>/48EI"                  | true                        | false
+  spaced      | "Pl<sup>(1)</sup> \u{2215} 48EI"       | true                        | false
+  fraction    | "Pl<sup>1/2</sup>"                     | true                        | false
+}
+
+table Place | text: Str {
+  prose     | "#"
+  beside    | "<inline-formula>x</inline-formula> so # so <disp-formula>y</disp-formula>"
+  inline    | "<inline-formula>#</inline-formula>"
+  displayed | "<disp-formula>#</disp-formula>"
+  nested    | "<disp-formula><alternatives><textual-form><bold>#</bold></textual-form></alternatives></disp-formula>"
+}
+
+test "nothing in a formula is linked, nor is an exponent, and just a formula's superscripts go unreported" (
+  snippet: Snippet,
+  place: Place,
+) {
+  rest = samples.references("1 2") + samples.figures("1 2") + samples.equations("1 2")
+  text = place.text.replace("#", snippet.text)
+  article = samples.source("Tests<sup>@r2:2@</sup> on @f2:Fig. 2@ by @e2:(2)@ give {text}", rest)
+  linked = linking.link(article, [])
+  corrected = renumber.correct(linked.file)
+
+  is_in_formula = place is not :prose | :beside
+  is_linked = snippet.is_linkable and not is_in_formula
+  is_reported = not is_linked and not (is_in_formula and snippet.is_raised)
+  expect corrected.file.utf8_lossy().contains(text) != is_linked
+  expect linked.notes.size == if is_linked { 1 } else { 0 }
+  expect corrected.notes.count(note => note.topic == :unlinked) == if is_reported { 1 } else { 0 }
+}

@@ -14,6 +14,8 @@ const closed_elements: List<Text> = [
 
 // Takes all of the article's phrases.
 pub fn among(original: Reading, phrases: [Phrase]) -> List<Phrase> {
+  claim every phrase in result { is_outside_formulas(original.article, phrase) }
+
   article = original.article
   xrefs = reference_links(original)
   cites_by_superscript = xrefs.any(xref => is_superscript(article, xref))
@@ -28,6 +30,14 @@ pub fn among(original: Reading, phrases: [Phrase]) -> List<Phrase> {
       and is_own_item
       and (cites_by_superscript or not is_raised)
   })
+}
+
+// None of the numbers that would be linked is in a formula, however deeply.
+pub spec fn is_outside_formulas(article: Document, phrase: Phrase) -> Bool {
+  every numeral in phrase.unlinked {
+    article.words.get(numeral.at) is some(word)
+      and not document.lies_within(article, word.element, ["inline-formula", "disp-formula"])
+  }
 }
 
 fn can_hold_links(article: Document, phrase: Phrase) -> Bool {
