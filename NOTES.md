@@ -22,6 +22,7 @@ None.
 16. `--ranges` changes no item's number, nothing in the report, and no exit code.
 17. Every range that `--ranges` writes stands for three or more numbers.
 18. A list's typed numbers are all linked, or all reported. The typed end of a linked range isn't one of them, since it always becomes a link.
+19. `--link` changes nothing in a formula.
 
 ## Other rules
 ### Numbering
@@ -55,7 +56,7 @@ None.
 - References that fill one bracket or superscript are sorted, and a repeat is dropped. Other lists keep their order, since "respectively" may depend on it.
 - A number that a tag or a comment cuts in two is never changed. A range that ends in one is refused or reported, and so is a link that prints its target's number that way.
 - A link to a missing id is left as it is, and reported.
-- The typed numbers that are reported are those after a word such as "Fig.", "Eq." or "Ref.", in square brackets, in a list with links, or in a superscript after a word, a year or punctuation, but not after a unit or a variable. A second such number inside a link, as in "Fig. 2 vs. Fig. 5", counts as typed. In the bibliography, only numbers such as "Ref. 2" and "[2]" are reported.
+- The typed numbers that are reported are those after a word such as "Fig.", "Eq." or "Ref.", in square brackets, in a list with links, or in a superscript after a word, a year or punctuation, but not after a unit or a variable. No superscript in a formula is reported, even "[2]", unless it has a link to an item in its list. A second such number inside a link, as in "Fig. 2 vs. Fig. 5", counts as typed. In the bibliography, only numbers such as "Ref. 2" and "[2]" are reported.
 - Typed numbers that make a list, as "[1], [2]" and "Eqs. (1) and (2)" do, share a line. A list whose first number has no link and no word such as "Ref." ends before brackets that hold no citation, as "[5 mm]" and "[0, 1]" do.
 - A list goes on past further panels, as in "1a, b" and "1(a), (b)", and past one word in parentheses, which may have hyphens or digits, as "(top-left)" and "(B2)" do. In square brackets, a word in parentheses after the last number is taken for a unit, as in "[5 (mm)]", unless the first number has one too.
 - It also goes on past a page and a semicolon, unless a word follows the next number, as in "[1, p. 14; 2 vols.]". A page comes after "p", "pp", "page", "pages" or a colon, and is never changed.
@@ -80,8 +81,8 @@ None.
   4. It gives a singular "Fig." or "Eq.", however spelled, a second number with no word of its own, even a linked one.
   5. Its square bracket directly follows a letter or a digit, and isn't a superscript.
   6. It's a bare "(2)", or raised characters, or a figure's or an equation's number in square brackets that don't hold its word too.
-  7. It's in a `<sup>`, and none of the original's links to references is a superscript.
-  8. It's in a reference list, a sub-article or response, or an `<alt-text>`, or a typed number of it is in any kind of link.
+  7. It's in a `<sup>`, and none of the original's links to references is a superscript, or it comes straight after a `<sub>`, or a slash follows it, in or after the `<sup>` and with any spaces between.
+  8. It's in a formula, a reference list, a sub-article or response, or an `<alt-text>`, or a typed number of it is in any kind of link.
 - It also stays typed if it's in a CDATA section, which can't hold a link, if its item's id is used twice, if it has a range that wouldn't be read as one, as "Figs. 1 (left)–3 (left)" does, or if its links would make a range with a number outside it, make one across unlike brackets, or change what an existing citation refers to.
 - `--keep PHRASE` leaves typed every phrase whose quotation is exactly PHRASE. If it matches no phrase, or comes without `--link`, the exit code is 2 and nothing is written. It may name a phrase that would stay typed anyway.
 

@@ -79,3 +79,10 @@ test "nothing in a formula is linked, nor is an exponent, and just a formula's s
   expect linked.notes.size == if is_linked { 1 } else { 0 }
   expect corrected.notes.count(note => note.topic == :unlinked) == if is_reported { 1 } else { 0 }
 }
+
+test "a typed number beside a link in a formula's superscript is still reported" {
+  formula = "<disp-formula>a = b<sup>@r2:2@,1</sup></disp-formula>"
+  article = samples.source(formula, samples.references("1 2"))
+  expect linking.link(article, []).notes.is_empty()
+  expect renumber.correct(article).notes.count(note => note.topic == :unlinked) == 1
+}

@@ -26,6 +26,7 @@ pub fn among(original: Reading, phrases: [Phrase]) -> List<Phrase> {
       or not (in_citations.has(phrase.start) or names_its_source(article.words, phrase))
     can_hold_links(article, phrase)
       and not may_be_other_number(article, phrase)
+      and not may_be_exponent(article, phrase)
       and not has_unread_range(article.words, phrase)
       and is_own_item
       and (cites_by_superscript or not is_raised)
@@ -44,9 +45,26 @@ fn can_hold_links(article: Document, phrase: Phrase) -> Bool {
   not article.words[phrase.start..phrase.end].any(word => word.is_in_cdata)
     and phrase.unlinked.all(numeral => {
       word = article.words[numeral.at]
-      word.kind == :digits and not article.is_within(word.element, closed_elements)
+      word.kind == :digits
+        and not article.is_within(word.element, closed_elements)
+        and not article.is_within(word.element, typed.formulas)
     })
 }
+
+// A superscript may be an exponent straight after a subscript, or before a slash, as in Pl³/48EI.
+fn may_be_exponent(article: Document, phrase: Phrase) -> Bool {
+  words = article.words
+  var before = phrase.numerals[0].at, after = phrase.numerals[phrase.numerals.size - 1].at
+  if not words[before].is_raised { return false }
+  while words[before].is_raised { before -= 1 }
+  while (words[after].is_raised or words[after].kind == :space) and not is_slash(words[after]) {
+    after += 1
+  }
+
+  article.is_within(words[before].element, ["sub"]) or is_slash(words[after])
+}
+
+fn is_slash(word: Word) -> Bool { word.text is "/" | "\u{2215}" | "\u{2044}" }
 
 // It may be a list's marker, an index as in "x[2]", or a citation as in "the design equation [2]".
 fn may_be_other_number(article: Document, phrase: Phrase) -> Bool {

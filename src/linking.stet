@@ -32,7 +32,9 @@ pub fn link(file: [u8], keep: [Text]) -> Linked {
 
   // No link is made in a formula.
   claim before with_links(subject, chosen, _) {
-    every proposal in chosen { linkable.is_outside_formulas(subject.article, proposal.phrase) }
+    every proposal in chosen {
+      linkable.is_outside_formulas(subject.article, proposal.phrase)
+    }
   }
 
   unlinked = renumber.understand(document.read(file))

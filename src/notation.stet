@@ -300,7 +300,8 @@ fn begins_name(words: [Word], numeral: Numeral, kind: Kind) -> Bool {
 
 // Other short words may be names, as in "Li<sup>2</sup>".
 const exponent_bases: List<Text> = [
-  "Pa", "kPa", "MPa", "GPa", "Nm", "kNm", "Hz", "sec", "min", "rad", "sin", "cos", "tan", "log",
+  "Pa", "kPa", "MPa", "GPa", "Nm", "kNm", "Nmm", "kNmm", "Hz", "sec", "min", "rad", "sin", "cos",
+  "tan", "log",
 ]
 
 // Whether a raised number follows a unit or a variable, as in mm² or wL².

@@ -13,8 +13,10 @@ const not_prose: List<Text> = [
   "label", "math", "tex-math", "code", "preformat", "monospace", "contrib-group", "aff",
 ]
 
+pub const formulas: List<Text> = ["inline-formula", "disp-formula"]
+
 // A number in parentheses in these is an argument, or a journal's issue.
-const formulas_and_entries: List<Text> = ["inline-formula", "disp-formula", "ref-list", "ref"]
+const formulas_and_entries: List<Text> = formulas + ["ref-list", "ref"]
 
 // Numbers that are joined into a list, as in "Figs. 2 and 3".
 data Series { kind: Kind, start: Size, numerals: List<Numeral>, is_bare: Bool = false }
@@ -75,6 +77,7 @@ pub fn phrases(
       else stale_bare_number(article, catalog, numbers, at)
       else continue
     read_to = series.numerals[series.numerals.size - 1].end
+    if is_exponent_in_formula(article, words, series, known) { continue }
     unlinked = series.numerals.filter(numeral => {
       word = words[numeral.at]
 
@@ -122,6 +125,19 @@ fn is_date_of_entry(article: Document, at: Size) -> Bool {
   notation.numeral_at(article.words, at) is some(numeral)
     and notation.is_year(numeral)
     and article.is_within(article.words[at].element, ["ref"])
+}
+
+// A formula's superscript is only a citation if a link in it says so.
+fn is_exponent_in_formula(
+  article: Document,
+  words: [Word],
+  series: Series,
+  known: Map<Size, Kind>,
+) -> Bool {
+  first = words[series.numerals[0].at]
+  first.is_raised
+    and article.is_within(first.element, formulas)
+    and not series.numerals.any(numeral => known.has(numeral.at))
 }
 
 // An entry's figures and superscripts are those of its own work.

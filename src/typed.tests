@@ -112,7 +112,8 @@ test "a citation that has lost its link is reported, wherever it stands" (
 }
 
 test "an exponent never is" {
-  base: Text = each("mm", "25 m", "MPa", "wL", "bd", "sin", "10", "(a + b)", "(1 − 2)", "σ")
+  base: Text =
+    each("mm", "25 m", "MPa", "Nmm", "kNmm", "wL", "bd", "sin", "10", "(a + b)", "(1 − 2)", "σ")
   expect reported("{base}<sup>2</sup>").is_empty()
 }
 
