@@ -384,3 +384,31 @@ test "a duplicate that an address's version keeps apart is reported" {
   expect merged([first, "J. Lee, Shear in beams, arXiv:2101.01234"])
     == "1 2 reference 2 looks like reference 1, but their identifiers differ"
 }
+
+test "papers with one DOI stay apart if their first authors or first pages differ" {
+  texts: List<Text> = [
+    "Zhang J. Shear in deep beams. Proc IABSE Congress, 2019. doi:10.2749/ny.2019",
+    "Wang K, Zhang J. Fatigue of welds. Proc IABSE Congress, 2019. doi:10.2749/ny.2019",
+    "<surname>Li</surname> <article-title>Creep in beams</article-title> 2017. doi:10.2749/van.2017",
+    "<surname>Wu</surname> <article-title>Creep in slabs</article-title> 2017. doi:10.2749/van.2017",
+    "Berg A. Timber joints. Proc World Timber Congress, 2016, p. 45. doi:10.2749/wt.2016",
+    "Berg A. Glued rods. Proc World Timber Congress, 2016, p. 212. doi:10.2749/wt.2016",
+    "张伟.深梁抗剪[C].北京,2018:45-50.DOI:10.2749/bj.2018",
+    "王凯.焊缝疲劳[C].北京,2018:212-220.DOI:10.2749/bj.2018",
+    "Lee J. Corroded stirrups. Eng Struct 2019;5(1):45-50. doi:10.1000/a1",
+    "J. Lee, Corroded stirrups, Eng. Struct. 5 (1) 45–50. doi:10.1000/a1",
+  ]
+
+  links = List.filled_by(10, at => "[@r{at + 1}:{at + 1}@]").join(", then ")
+  article = samples.article_of(["<p>See {links}.</p>"] + samples.entry_lines(texts))
+  expect report.format(renumber.correct(article).notes) == """
+    Merged:
+      line 13: reference 10 was the same work as reference 9, and is now reference 9: J. Lee, Corroded stirrups, Eng. Struct. 5 (1) 45–50. doi:10.1000/a1
+    Left as it was, so check by hand:
+      line 5: reference 2 looks like reference 1, but their details differ
+      line 7: reference 4 looks like reference 3, but their details differ
+      line 9: reference 6 looks like reference 5, but their details differ
+      line 11: reference 8 looks like reference 7, but their details differ
+
+    """
+}
