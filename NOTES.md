@@ -98,6 +98,8 @@ None.
 - Entries are one work if they share a DOI, a PubMed or PMC id or an arXiv id, and half the words of their titles, or of their text if one has no title. An ISBN isn't enough.
 - So are entries with the same wording and a year or a title, and those with the same title, first author, year, volume and first page. "Ibid." never is.
 - Neither rule merges entries whose first authors, issues or first pages clash, as with two papers that give the DOI of their proceedings. Only a shared identifier with the same tagged title outweighs that.
+- The first author is the first tagged name that's no editor's, unless typed words come before it. Otherwise it's the name that the entry begins with. Two clash unless they share a surname, and the rest of one is in the other, where an initial matches a word. So "Lee J.", "J. H. Lee" and "Lee, John" agree, and "Lee K." doesn't. Names in a script with no capitals have to be the same. An entry that begins with its title is in doubt, and stays.
+- A first page is an `<fpage>` or an `<elocation-id>`, the start of a span, or a number after "p.", "pp.", "page" or a volume or issue, as in "5:45", "5(1), 45" and "5, 45". S12 isn't 12. Two entries clash if each has such a number that the other lacks. A typed issue is the 1 of "5(1)".
 - The address of a PubMed, PMC or arXiv page, typed or linked, counts as that identifier. That of a search doesn't, and nor does one through a library's proxy. "PMC12" is "12", and an arXiv id's version is part of it, so two versions stay apart, and are reported.
 - A stand-in such as "N/A", the year in "arXiv 2019" or the issue in "10.5/6" merges nothing. A link that shows one DOI and leads to another counts as having both.
 - A word with a digit just after a DOI is read as more of it, unless it's another identifier, an address, or a year in parentheses or after a full stop, or it follows a comma or a semicolon. So a DOI that a line break or the end of a link has split is read whole.

@@ -1,4 +1,5 @@
 // Decides which bibliography entries are the same work.
+import ./authors
 import ./document { Document }
 import ./entries { Entry }
 import ./items { Catalog, Item }
@@ -163,11 +164,13 @@ fn are_alike(a: Entry, b: Entry) -> Bool {
 fn details_clash(a: Entry, b: Entry) -> Bool {
   (not a.issue.is_empty() and not b.issue.is_empty() and a.issue != b.issue)
     or not (a.page_starts.has_all(b.page_starts) or b.page_starts.has_all(a.page_starts))
-    or not (names_author_of(a, b) or names_author_of(b, a))
+    or not (a.wording == b.wording or authors.could_be_one(a.first_author, b.first_author))
+    or not (has_opening_of(a, b) or has_opening_of(b, a))
 }
 
-// An entry begins with its first author's name. A shorter word may be initials.
-fn names_author_of(entry: Entry, other: Entry) -> Bool {
+// An entry's first word of three letters is its first author's name, or else, after a name such as
+// "Li J", a co-author's or the start of its title.
+fn has_opening_of(entry: Entry, other: Entry) -> Bool {
   name = other.wording.words().first_where(word => word.char_count() >= 3) else return true
   entry.wording.words().has(name)
 }

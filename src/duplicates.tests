@@ -412,3 +412,14 @@ test "papers with one DOI stay apart if their first authors or first pages diffe
 
     """
 }
+
+test "typed issues clash as tagged ones do" {
+  entry = "Lee J. Notes. Eng Struct 2019;5(#):45. doi:10.1000/a1"
+  expect merged([entry.replace("#", "1"), entry.replace("#", "2")])
+    == "1 2 reference 2 looks like reference 1, but their details differ"
+}
+
+test "a shared identifier and one tagged title outweigh a clash of authors" {
+  entry = "<surname>#</surname><article-title>Creep</article-title> doi:10.1000/a1"
+  expect merged([entry.replace("#", "Li"), entry.replace("#", "Wu")]) == "1 1"
+}

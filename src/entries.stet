@@ -1,10 +1,13 @@
 // Reads what a bibliography entry says about its work.
 import unicode
+import ./authors { Name }
 import ./document { Document, Element }
 import ./items { Label }
 import ./notation
 import ./pages
+import ./paging
 import ./parts
+import ./tokens { is_year }
 import ./works { Identifiers, Identity }
 
 // The texts are simplified, so that case and punctuation don't matter. A missing one is empty.
@@ -16,13 +19,14 @@ pub data Entry {
   addresses: Text,
   title: Text,
   chapter: Text,
-  author: Text,  // the first one's surname
+  author: Text,  // the first surname that's tagged
+  first_author: Name,
   year: Text,
   volume: Text,
   issue: Text,
   first_page: Text,
-  page_starts: Set<Int>,  // the first page, and whatever else begins a span such as 10–17
-  is_compound: Bool,      // whether it lists several works
+  page_starts: Set<Text>,  // the first page, and whatever else is written like one
+  is_compound: Bool,       // whether it lists several works
 }
 
 pub fn Entry.identity(self) -> Identity { Identity { identifiers: @identifiers, parts: @parts } }
@@ -69,8 +73,10 @@ pub fn read(article: Document, ref: Size, label: Label) -> Entry {
 
   wording.add(article.text_between(read_to, entry.end_word))
   wording = without_typed_identifiers(wording, edit found, edit shorter_dois)
-  var page_starts = Set.of(wording.words().filter_map(start_of_span))
-  if fields.get("fpage")?.to_int() is some(page) { page_starts.add(page) }
+  details = tokens.of(wording)
+  first_page = fields.get("fpage") else fields.get("elocation-id") else ""
+  var page_starts = paging.first_pages(details)
+  if paging.page_in(first_page.cut(' ').0) is some(page) { page_starts.add(page) }
   chapter = fields.get("chapter-title") else fields.get("part-title") else ""
   children = article.children(ref).map(child => article.elements[child].name)
   Entry {
@@ -82,10 +88,11 @@ pub fn read(article: Document, ref: Size, label: Label) -> Entry {
     title: fields.get("article-title") else chapter,
     chapter,
     author: fields.get("surname") else "",
+    first_author: authors.tagged(article, ref) else authors.typed(details),
     year: fields.get("year") else "",
     volume: fields.get("volume") else "",
-    issue: fields.get("issue") else "",
-    first_page: fields.get("fpage") else fields.get("elocation-id") else "",
+    issue: fields.get("issue") else paging.issue(details),
+    first_page,
     page_starts,
     is_compound: children.count(name => citation_names.has(name) or name == "note") > 1,
   }
@@ -140,18 +147,6 @@ fn end_of_doi(article: Document, link: Element, text: Str) -> Size {
   }
 }
 
-// The 345 of "12(3):345-56". A year is more likely to begin a date.
-fn start_of_span(word: Str) -> Int? {
-  dashed = word.replace("–", "-")
-  (before, some(after)) = dashed.cut('-') else return none
-  start = try unicode.split_suffix_where(before, c => c.is_digit()).1.to_int()
-  if after.get(0) is some('0'..='9') and not is_year("{start}") { start } else { none }
-}
-
-fn is_year(text: Str) -> Bool {
-  text.size == 4 and text.to_int() is some(year) and 1500 <= year <= 2100
-}
-
 // Finds a DOI at the end of a text, as in "doi:10.1061/A1." or "https://doi.org/10.1061%2Fa1".
 fn doi_in(text: Str) -> Text? {
   decoded = (text.percent_decode() else text).lower_ascii()
@@ -197,6 +192,7 @@ fn without_typed_identifiers(
   words = text.words().list()
   var kept = List<Text>(), pending = ""
   for at, next in words {
+    if pending.is_empty() and text_before_identifier(next) is some(start) { kept.push(start) }
     word = pending + next
     pending = ""
     if is_page(word) { continue }
@@ -223,6 +219,20 @@ fn without_typed_identifiers(
 
   if doi_in(pending) is some(doi) { found.push(("doi", doi)) }
   kept.join(" ")
+}
+
+const address_starts: List<Text> = ["http", "www.", "dx.doi", "doi"]
+
+// An entry may run into its DOI or its page's address with no space, as one in Chinese does.
+fn text_before_identifier(word: Str) -> Text? {
+  doi = doi_in(word)
+  if doi is none and not is_page(word) { return none }
+  lower = word.lower_ascii()
+  marks = address_starts + if doi is some(found) { [copy found.cut('/').0] } else { [] }
+  start = word[..try marks.filter_map(mark => lower.find_bytes(mark)).min()]
+
+  // Anything less may be the start of the address.
+  if start.is_ascii() and not start.bytes.any(b => b.is_digit()) { none } else { start }
 }
 
 // A word with a digit is taken for more of the DOI before it, unless it's clearly something else.

@@ -78,7 +78,10 @@ test "a paper in any two styles is merged, and stays apart from another author's
   first = paper.entry(styles.0, other.author)
   for second in [paper, Paper { ..paper, page: other.page }, Paper { ..other, page: paper.page }] {
     coauthor = if second.author == paper.author { other.author } else { paper.author }
-    expect verdict(first, second.entry(styles.1, coauthor))
+
+    // One paper has one list of authors.
+    has_coauthor = if second == paper { styles.0.has_coauthor } else { styles.1.has_coauthor }
+    expect verdict(first, second.entry(Style { ..styles.1, has_coauthor }, coauthor))
       == if second == paper { "merged" } else { "doubtful" }
   }
 }
