@@ -220,3 +220,32 @@ test "a \"to\" after a plural's two numbers is prose, and one after a later plur
 
     """
 }
+
+test "an entry with no label keeps an author such as \"X. Li\" or \"3M.\"" {
+  texts: List<Text> = [
+    "C. Okafor, Struts, 2004.",
+    "X. Li, Stirrups, 2019.",
+    "P. Novak, Size effect, 2011.",
+    "3M. (2019). Epoxy data sheet.",
+    "X. Wu, Slabs, 2020.",
+  ]
+
+  tests: Text = "<p>Tests [@r1:1@–@r3:3@] used the epoxy of @r4:3M (2019)@.</p>"
+  outcome = renumber.correct(samples.article_of([tests] + unlabeled(texts)))
+  expect outcome.file.utf8_lossy()
+    == samples.article_of([tests.replace("–", ", @r2:2@, ")] + samples.entry_lines(texts))
+  expect report.format(outcome.notes) == "Uncited:\n  line 8: reference 5: X. Wu, Slabs, 2020.\n"
+
+  names: Text = "<p>@r2:Li (2019)@ followed @r1:Okafor (2004)@.</p>"
+  article = samples.article_of([names] + unlabeled(texts[..2]))
+  by_name = renumber.correct(article)
+  expect by_name.file.utf8() == article[..]
+  expect report.format(by_name.notes)
+    == "Left as it was, so check by hand:\n  line 4: the references have no numbers\n"
+}
+
+fn unlabeled(texts: [Text]) -> List<Text> {
+  var lines = samples.entry_lines(texts)
+  for n in 1..=texts.size { lines[n] = lines[n].replace("<label>{n}</label>", "") }
+  lines
+}
