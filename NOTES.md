@@ -23,6 +23,7 @@ None.
 17. Every range that `--ranges` writes stands for three or more numbers.
 18. A list's typed numbers are all linked, or all reported. The typed end of a linked range isn't one of them, since it always becomes a link.
 19. `--link` changes nothing in a formula.
+20. A kept entry's words never change, apart from its own number and its citations.
 
 ## Other rules
 ### Numbering
@@ -37,6 +38,7 @@ None.
 - An item with no label gets one if a link prints a number for it, or if it's in a numbered reference list, but not just for being displayed. If no item of its kind has a label, the old numbers are the positions. A list that has no labels and is cited only by name is left alone, duplicates and all.
 - A caption that begins "Figure 4. Setup" holds its figure's label, unless that's a link or runs on, as in "Figure 4 after the test".
 - `?`, `X` and `XX` in a label or a link stand for a number that's yet to be given.
+- At the start of an entry's own text, "X." and a number with a capital, such as "3M.", are words. "[X]", "[3A]", "XX." and "3a." are still its number, and so is anything in a `<label>`. A link such as "3M (2019)" to that entry is a name, even if the entry is number 3.
 
 ### Citations
 - If a link's number disagrees with its target, the target is believed, and the link is listed under "Changed, so check by hand", once for each such number. A reference's letter counts as part of its number, and a figure's or an equation's doesn't. A placeholder isn't listed, nor is a link whose target had no number.

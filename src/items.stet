@@ -141,11 +141,22 @@ fn typed_label(article: Document, element: Size, kind: Kind) -> Numeral? {
       and article.words[numeral.at].xref is none
       and not (after.text.char_count() > 1 and after.text.chars.all(unicode.is_lower))
   } else {
-    next.text is "." | "]" | ")" or article.elements[next.element].name == "label"
+    (next.text is "." | "]" | ")" or article.elements[next.element].name == "label")
+      and not is_author(article, numeral)
   }
 
   if is_label and not notation.is_year(numeral) { numeral } else { none }
 }
+
+// "X. Li" and "3M." are names, unless a label or a bracket sets them apart from the entry's text.
+fn is_author(article: Document, numeral: Numeral) -> Bool {
+  (word, next) = (article.words[numeral.at], article.words[numeral.at + 1])
+  ((word.text == "X" and next.text == ".") or (word.kind == :digits and is_capital(next.text)))
+    and notation.lead_of(article.words, numeral.at).start == numeral.at
+    and not article.is_within(word.element, ["label"])
+}
+
+fn is_capital(text: Str) -> Bool { text.char_list().first() is some(c) and unicode.is_upper(c) }
 
 pub fn ids_in(list: Str) -> List<Text> { list.words().map(id => copy id) }
 
@@ -466,6 +477,15 @@ pub fn Item.wording(self, article: Document) -> Text {
   element = article.elements[@element]
   start = if @label is :printed(numeral) { numeral.end } else { element.first_word }
   article.text_between(start, element.end_word).trim_start_chars(label_punctuation)
+}
+
+// Whether an entry's text begins with its own number as part of a name, as a third by "3M" does.
+pub fn Item.is_named_like_number(self, article: Document) -> Bool {
+  @kind == :reference
+    and @letter.is_empty()
+    and @old_number is some(number)
+    and @wording(article).strip_prefix("{number}") is some(rest)
+    and is_capital(rest)
 }
 
 // The start of an item's text, after a colon, for a person to know it by.

@@ -56,3 +56,9 @@ test "a panel stands for its figure, but a note in the figure doesn't" {
   expect catalog.item_for(article, 3, "fig") == 0
   expect catalog.item_for(article, 4, "fn") is none
 }
+
+test "an entry's text may begin with its number, but not with one that's a name" {
+  expect found("<ref>{each("X. Li", "3M. Epoxy", "3M) Epoxy")}</ref>") == unnumbered
+  expect found("<ref>{each("[X]", "X)", "XX.", "?.")} Li</ref>") == ["unnumbered reference in 0"]
+  expect found("<ref>[3A] Li</ref><ref>3b. Li</ref>") == ["reference 3A in 0", "reference 3b in 1"]
+}

@@ -140,7 +140,9 @@ fn read_link(article: Document, catalog: Catalog, xref: Size, ids: [Text]) -> Li
   }
 
   kind = catalog.items[first_target.item].kind
-  known = targets.filter_map(target => catalog.items[target.item].old_number)
+  known = targets
+    .filter(target => not catalog.items[target.item].is_named_like_number(article))
+    .filter_map(target => catalog.items[target.item].old_number)
   first = notation.first_in_link(article, xref, kind, known) else return silent
   if targets.size < Set.of(ids).size or targets.any(each => catalog.items[each.item].kind != kind) {
     fail Unclear { reason: "has a target that isn't a numbered {kind.name}" }
