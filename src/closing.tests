@@ -175,3 +175,17 @@ test "any citation matches a plain model, and can be written out again" (
   again = plain.inside(renumber.correct(after).file.utf8_lossy(), "<p>", "</p>")
   expect plain.links_in(again).flat_map(link => link.ids) == numbers.map(n => "r{n}")
 }
+
+// Entry 5 lists two works, r5a and r5b, and entry 8 has one, r8a.
+fn with_works(paragraph: Str) -> Text {
+  in_order(linked(paragraph))
+    .replace("Work 5", `<citation id="r5a">Berg</citation><citation id="r5b">Kim</citation>`)
+    .replace("Work 8", `<citation id="r8a">Patel</citation>`)
+}
+
+test "a link that's named, or that points to one of its entry's works, isn't dropped" {
+  kept = `[#1, <xref id="x2" ref-type="bibr" rid="r2">2</xref>, #3] [#4, @r5b:5@, #6]`
+  piers = `[#7, <xref id="x8" ref-type="bibr" rid="r8">8</xref>, #9]`
+  above = `<xref ref-type="other" rid="x2">above</xref>`
+  expect closed(with_works("{kept} {piers} {above}")) == with_works("{kept} [#7–#9] {above}")
+}
