@@ -189,3 +189,43 @@ test "a link that's named, or that points to one of its entry's works, isn't dro
   above = `<xref ref-type="other" rid="x2">above</xref>`
   expect closed(with_works("{kept} {piers} {above}")) == with_works("{kept} [#7–#9] {above}")
 }
+
+// How a citation links to entry 5, and what else the article has.
+table Fifth  | link: Str                                        | other: Str               | is_needed: Bool {
+  whole      | "@r5:5@"                                         | ""                       | false
+  both_works | "@r5a r5b:5@"                                    | ""                       | false
+  first_work | "@r5a:5@"                                        | ""                       | true
+  last_work  | "@r5b:5@"                                        | ""                       | true
+  with_id    | `<xref id="x" ref-type="bibr" rid="r5">5</xref>` | `<sc id="xx" rid="xx"/>` | false
+  named      | `<xref id="x" ref-type="bibr" rid="r5">5</xref>` | `<sc rid="r1 x"/>`       | true
+  addressed  | `<xref id="x" ref-type="bibr" rid="r5">5</xref>` | `<uri href="#x"/>`       | true
+}
+
+test "a link that a range couldn't stand for is in no run, and the others are closed up around it" (
+  fifth: Fifth,
+  is_cited: [Bool; 10],
+) {
+  numbers = List.filled_by(10, at => at + 1).filter(n => n == 5 or is_cited[n - 1])
+  links = numbers.map(n => match n {
+    5 => copy fifth.link
+    8 => "@r8a:8@"
+    else => "#{n}"
+  })
+
+  after = closed(with_works("[{links.join(", ")}]{fifth.other}"))
+  pieces = if fifth.is_needed {
+    numbers.chunks_by(n => (n - 5).sign()).map(run => copy run)
+  } else {
+    [numbers]
+  }
+
+  printed = pieces.map(piece => plain_ranges(piece)).join(", ")
+  expect plain.without_links(after) == plain.without_links(with_works("[{printed}]{fifth.other}"))
+  expect not fifth.is_needed or after.contains(samples.with_links(fifth.link))
+}
+
+test "a link to one work of an entry keeps it, wherever sorting puts its number" (order: [u8; 4]) {
+  links: List<Text> = ["#3", "#4", "@r5b:5@", "#6"]
+  shuffled = [0, 1, 2, 3].sorted_by(at => order[at]).map(at => links[at])
+  expect closed(with_works("[{shuffled.join(", ")}]")) == with_works("[{links.join(", ")}]")
+}
