@@ -55,7 +55,7 @@ None.
 - A range of figures or equations is also listed under "Changed" if it has no plural such as "Figs." before it or its list, and has a minus sign or an end outside any link. "Eq. (2) − Eq. (4)" may be a subtraction, and "Fig. 1-3 specimens" prose.
 - The run is refused if a range runs backward, includes a label that two works share, or has a gap that may be an item whose label is missing or isn't plain. An equation that's displayed with no label, or an item of a series such as A1, is never that, but a "Scheme 1" or a "(2.3)" that stands between the range's ends may be. The run is refused too if an end is a broken link, a panel of a figure, or a link that doesn't print its target's label, or if a link names an id that's used twice.
 - It's also refused if something else looks like a range, as "Eqs. (2)–5", "[2÷5]", "[2, …, 5]" and "Figs. 2 (a)–5 (a)" do, even if it's prose, as "Eurocode 2-[4]" is. The message says how to repair either. Two numbers with less to join them, as in "(Fig. 2) – Fig. 4" or "Figs. 2 up to 5", or with any sign that doesn't make a list, are read as two items and reported.
-- References that fill one bracket or superscript are sorted, and a repeat is dropped. Other lists keep their order, since "respectively" may depend on it.
+- References that fill one bracket or superscript are sorted, and a repeat is dropped. A number that was linked to one of its entry's works still is. Other lists keep their order, since "respectively" may depend on it.
 - A number that a tag or a comment cuts in two is never changed. A range that ends in one is refused or reported, and so is a link that prints its target's number that way.
 - A link to a missing id is left as it is, and reported.
 - The typed numbers that are reported are those after a word such as "Fig.", "Eq." or "Ref.", in square brackets, in a list with links, or in a superscript after a word, a year or punctuation, but not after a unit or a variable. No superscript in a formula is reported, even "[2]", unless it has a link to an item in its list. A second such number inside a link, as in "Fig. 2 vs. Fig. 5", counts as typed. In the bibliography, only numbers such as "Ref. 2" and "[2]" are reported.
@@ -92,6 +92,7 @@ None.
 - `--ranges` works on the corrected article, the bibliography's citations included. It takes each longest run of three or more linked reference numbers that rise by one, in one pair of brackets or one superscript, and puts one en dash between its ends. It sorts nothing itself.
 - The brackets may be square or round, and may hold other words, as in "(see Refs. 1, 2, 3)". Both have to be in the numbers' own paragraph, cell or note. Superscripts that touch count as one, but not those with a comma on the line between them.
 - Only a comma, and any spaces, may stand between two numbers of a run. So a run ends at a semicolon, a word, a bracket, or another link, even an empty one. A typed number, a broken link or a number with a letter, such as "2b", is never part of one.
+- Nor is a link whose id any other attribute names, as a `rid` or an `href="#id"` does, or one that points to only some of its entry's works. Those are the entry's citation elements and notes, and a `<citation-alternatives>` is one work.
 - The ends keep their links. A link that holds a whole run keeps all its targets. Any other loses those of the middle, and goes if it has no more.
 - Markup that held only the middle, such as a `<bold>`, goes with it, unless it has an id. Comments, processing instructions and elements that were already empty stay.
 - A citation stays written out if it would read differently once closed up, as when the last link of "[1, 2, 3 Lee]" holds "2, 3 Lee", and would be left looking like a name.

@@ -31,8 +31,10 @@ pub fn close_up(file: [u8]) -> List<u8> {
   corrected = reading.of(article, catalog, edit notes)
 
   bracketed = bracketed_numbers(corrected.article)
-  var closings =
-    corrected.citations.filter_map(citation => closing_of(corrected.article, bracketed, citation))
+  needed = needed_links(corrected)
+  var closings = corrected.citations.filter_map(
+    citation => closing_of(corrected.article, bracketed, needed, citation)
+  )
 
   // This mustn't change the exit code, so a citation that fails the audit stays written out.
   while not closings.is_empty() {
@@ -61,7 +63,30 @@ fn first_refused(corrected: Reading, closings: [Closing]) -> Size {
   accepted
 }
 
-fn closing_of(article: Document, bracketed: Set<Size>, citation: Citation) -> Closing? {
+// The links that a range couldn't stand for: something names them, or they point to only some of an
+// entry's works.
+fn needed_links(corrected: Reading) -> Set<Size> {
+  var names = Set<Text>(), needed = Set<Size>()
+  for element in corrected.article.elements {
+    for attribute, value in element.attributes {
+      if attribute != "id" { names.extend(items.ids_in(value.trim_prefix("#"))) }
+    }
+  }
+
+  for xref, link in corrected.links.to_items {
+    is_named = corrected.article.elements[xref].attribute("id") is some(id) and names.has(id)
+    if is_named or not link.picked.is_empty() { needed.add(xref) }
+  }
+
+  needed
+}
+
+fn closing_of(
+  article: Document,
+  bracketed: Set<Size>,
+  needed: Set<Size>,
+  citation: Citation,
+) -> Closing? {
   // Only references are closed up, and a range's ends print numbers that are at least two apart.
   claim if result is some(closing) {
     citation.kind == :reference and every run in closing.runs {
@@ -77,7 +102,7 @@ fn closing_of(article: Document, bracketed: Set<Size>, citation: Citation) -> Cl
     numeral = mentions[at].numeral
     Listed {
       number: numeral.value else panic("a corrected citation has no placeholder"),
-      is_joined: at > 0 and can_join(article, bracketed, mentions[at - 1].numeral, numeral),
+      is_joined: at > 0 and can_join(article, bracketed, needed, mentions[at - 1].numeral, numeral),
     }
   }))
 
@@ -86,9 +111,17 @@ fn closing_of(article: Document, bracketed: Set<Size>, citation: Citation) -> Cl
 
 // Whether two neighbors are plain linked numbers in one pair of brackets or one superscript, with
 // just a comma between them.
-fn can_join(article: Document, bracketed: Set<Size>, first: Numeral, next: Numeral) -> Bool {
+fn can_join(
+  article: Document,
+  bracketed: Set<Size>,
+  needed: Set<Size>,
+  first: Numeral,
+  next: Numeral,
+) -> Bool {
   (start, end) = (article.words[first.at], article.words[next.at])
-  [first, next].all(each => each.panels == 0 and article.words[each.at].xref is not none)
+  [first, next].all(
+    each => each.panels == 0 and article.words[each.at].xref is some(xref) and not needed.has(xref)
+  )
     and article.text_between(first.end, next.at) == ","
     and article.words[first.at..next.at].all(word => word.is_raised == end.is_raised)
     and (end.is_raised or bracketed.has(next.at))

@@ -229,3 +229,11 @@ test "a link to one work of an entry keeps it, wherever sorting puts its number"
   shuffled = [0, 1, 2, 3].sorted_by(at => order[at]).map(at => links[at])
   expect closed(with_works("[{shuffled.join(", ")}]")) == with_works("[{links.join(", ")}]")
 }
+
+test "so it does in a range's place, and beside a link to the entry's other work" {
+  expect closed(with_works("[#1–#2, #6–#7, @r5b:5@]")) == with_works("[#1, #2, @r5b:5@, #6, #7]")
+  expect closed(with_works("[#7–#10, @r5b:5@, #1]")) == with_works("[#1, @r5b:5@, #7–#10]")
+  expect closed(with_works("[@r5b:5@, #1, @r5a:5@]")) == with_works("[#1, @r5b r5a:5@]")
+  apart = with_works("[@r5b:5@], [@r5a:5@]")
+  expect closed(apart) == apart
+}

@@ -98,6 +98,22 @@ pub fn read(article: Document, ref: Size, label: Label) -> Entry {
   }
 }
 
+// The elements that each hold one of an entry's works. A note is one, unless it holds others.
+pub fn works_in(article: Document, ref: Size) -> List<Size> {
+  var found = List<Size>(), index: Size = ref + 1
+  while index < article.elements[ref].end {
+    element = article.elements[index]
+    is_work = citation_names.has(element.name)
+      or element.name == "citation-alternatives"
+      or (element.name == "note"
+        and not article.elements[index..element.end].any(inner => citation_names.has(inner.name)))
+    if is_work { found.push(index) }
+    index = if is_work { element.end } else { index + 1 }
+  }
+
+  found
+}
+
 // Returns a scheme and a value.
 fn identifier_in(element: Element, text: Str) -> (Text, Text)? {
   address = element.attribute("href") else text

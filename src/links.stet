@@ -2,6 +2,7 @@
 // number disagree, the target is believed.
 import unicode
 import ./document { Document }
+import ./entries
 import ./items { Catalog }
 import ./notation { Joint, Kind, Numeral }
 import ./report { Note, Unclear }
@@ -17,7 +18,11 @@ pub data Mention {
 pub data Target { id: Text, item: Size }
 
 // A link such as "Lee (2019)" has targets, but no mentions.
-pub data Link { targets: List<Target>, mentions: List<Mention> }
+pub data Link {
+  targets: List<Target>,
+  mentions: List<Mention>,
+  picked: List<Target> = [],  // the targets that stand for only some of an entry's works
+}
 
 // Both are by the <xref> element. A link to anything else, such as a table, is in neither.
 pub data Links { to_items: Map<Size, Link> = Map(), broken: Set<Size> = Set() }
@@ -165,7 +170,22 @@ fn read_link(article: Document, catalog: Catalog, xref: Size, ids: [Text]) -> Li
   Link {
     targets,
     mentions: pair_in_order(catalog, printed, own) else pair_by_label(catalog, printed, own),
+    picked: targets.filter(target => picks_works(article, catalog, targets, target)),
   }
+}
+
+// Whether a link's targets take in some of the works of this target's entry, and leave others out.
+fn picks_works(article: Document, catalog: Catalog, targets: [Target], target: Target) -> Bool {
+  entry = catalog.items[target.item]
+  if entry.kind != :reference or entry.id(article) == target.id { return false }
+  elements = article.elements
+  named = targets.map(each => catalog.elements_by_id[each.id][0])
+  works = entries.works_in(article, entry.element)
+  taken = works.count(work => {
+    named.any(index => work <= index < elements[work].end or index <= work < elements[index].end)
+  })
+
+  0 < taken < works.size
 }
 
 // If a link has a target for each number that it prints or hides, then its targets say it all.

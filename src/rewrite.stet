@@ -14,7 +14,8 @@ type Writer {
   numbers: [Int],  // by item
   changes: Draft,
   new_ids: Map<Size, Text> = Map(),
-  is_tight: Bool,  // whether the article writes [1,2] and not [1, 2]
+  picked: Map<Size, List<Text>> = Map(),  // for the citation that's being written
+  is_tight: Bool,                         // whether the article writes [1,2] and not [1, 2]
 }
 
 pub fn edits(
@@ -80,6 +81,7 @@ fn Writer.write_number(edit self, numeral: Numeral, old_item: Size, new_item: Si
 // named a work twice, there are more places than items, and the last ones go.
 fn Writer.write_citation(edit self, citation: Citation) {
   for filler in citation.fillers { @changes.unwrap(filler) }
+  @picked = @picked_works(citation)
   var shown = Map<Size, List<Size>>(), next = 0
   for at, mention in citation.mentions {
     word = @article.words[mention.numeral.at]
@@ -106,6 +108,32 @@ fn Writer.write_citation(edit self, citation: Citation) {
   }
 
   for xref, shown_items in shown { @retarget(xref, shown_items) }
+}
+
+// By entry, the ids of its works, if a citation links to only some of them. Sorting may deal that
+// entry to another link, and these have to go with it.
+fn Writer.picked_works(self, citation: Citation) -> Map<Size, List<Text>> {
+  var picked = Map<Size, List<Text>>(), whole = Set<Size>()
+  for mention in citation.mentions {
+    whole.extend(mention.middle else [])
+    ids: List<Text> = match @article.words[mention.numeral.at].xref {
+      some(xref) =>
+        @links.to_items[xref].picked.filter(each => each.item == mention.item).map(each => each.id)
+      none => []
+    }
+
+    if ids.is_empty() { whole.add(mention.item) }
+    for id in ids { picked.get_or_insert(mention.item, []).push_unique(id) }
+  }
+
+  // An entry that's still printed twice wasn't sorted, so each of its links keeps its own works.
+  picked.retain((item, _) => {
+    not whole.has(item)
+      and @catalog.kept(item) == item
+      and citation.items.count(each => each == item) == 1
+  })
+
+  picked
 }
 
 // Replaces a range's dash with the numbers that it hid, in brackets if its ends have them.
@@ -148,7 +176,7 @@ fn Writer.source_of_words(self, start: Size, end: Size) -> Text {
 }
 
 fn Writer.new_link(edit self, item: Size, number: Str) -> Text {
-  link_markup(@catalog.items[item].kind, @id_of(item), number)
+  link_markup(@catalog.items[item].kind, @picked.get(item)?.join(" ") else @id_of(item), number)
 }
 
 pub fn link_markup(kind: Kind, id: Str, number: Str) -> Text {
@@ -160,6 +188,11 @@ fn Writer.retarget(edit self, xref: Size, shown: [Size]) {
   targets = @links.to_items.get(xref)?.targets else []
   var ids = List<Text>()
   for printed in shown {
+    if @picked.get(printed) is some(works) {
+      ids.extend(works)
+      continue
+    }
+
     item = @catalog.kept(printed)
     same = targets.filter(target => target.item == item)
     if same.is_empty() { ids.push_unique(@id_of(item)) }
