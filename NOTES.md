@@ -1,7 +1,8 @@
 # Notes
 
 ## Open questions
-None.
+1. Should `--link` leave "Figs. 1 and 2 to 4 decimal places" typed? Once its numbers are all linked, its far end isn't a typed one, so it's written out as a range and listed only under "Linked:", as it would be if it were linked by hand.
+2. Is "Figs. 1 and 2—4 beams failed", with a typed 4, meant to be a range? The ticket's words cover a long dash as well as "to", so it's written out and listed under "Changed", and refused if it runs backward.
 
 ## Rules that must always hold
 1. Every citation refers to the same works afterward, including those in the middle of a range. If those can't be known for sure, nothing is written.

@@ -1,4 +1,5 @@
 # Reviews
+Bugs 2, 3, 7, 8 and 9 have since been fixed, and so have the gaps about a matrix under `--link` and a Chinese entry with no spaces. The rest are open.
 
 ## 2027-01-07, at 7bcc7c5
 I read the code, and ran the built program on about 120 articles made by hand: lists, ranges, duplicates, the gaps that README.md names, and `--link` and `--ranges`. I found six bugs. These turned up none:
