@@ -59,7 +59,7 @@ The numbers, the report and the exit code are the same as without it. Figures, e
 
 ## What it doesn't see
 - "Between Figs. 2 and 5", "[2:5]" and most other languages' words, as in "Figuras 2 a 5", make two items, with no report. If a range was meant, its middle is lost.
-- Once a plural has two numbers, "to" or a long dash before a number with its own word is prose. So if "Figs. 1 and 2 to Fig. 5" was a range, it loses its middle, and is reported as two items. Straight after a plural's first number it's always a range, even in "applying Eqs. (1) to Eq. (5)". So is a bare end, and "Refs. 1 and 2 to 4 places" isn't listed under "Changed", as figures and equations are.
+- Once a plural has two numbers, "to" or a long dash before a number with its own word is prose. So if "Figs. 1 and 2 to Fig. 5" was a range, it loses its middle, and is reported as two items. Straight after a plural's first number it's always a range, even in "applying Eqs. (1) to Eq. (5)". So is "to" with a bare end, and "Refs. 1 and 2 to 4 places" isn't listed under "Changed", as figures and equations are.
 - A list goes on past further panels, one word in parentheses, and a page with a semicolon. It ends at anything else, so the 2 of "Figs. 1 (far left) and 2", "[1, ch. 4; 2]", "[1, p. 4, 2]" or "[1, p. 4; see 2]" isn't seen, and may go stale. Nor is that of "Fig. 1, 2", with no "and". After a plural, a comma always goes on, even in "Figs. 1 and 2 (right), 3 beams failed".
 - A number that begins an entry's own text, as in "3 Lee" or "3A. Lee", isn't reported, and may go stale. "X." there is an initial, so write "[X]" or "?." for a number that's yet to be given.
 - Words in the brackets hide a typed citation, as in "[reviewed in 2]" or "[2 among others]". Only "see", "also", "e.g." and "cf." may come before its first number, and only a comma, a semicolon, a colon, a page or "and" after its last.

@@ -54,3 +54,22 @@ test "a tagged name is the first author's unless it's an editor's, or follows ty
   expect tagged_words("<collab>ACI</collab><surname>Lee</surname>") == ["aci"]
   expect tagged_words("Wang K, <surname>Lee</surname>") is none
 }
+
+table Piece | text: Str {
+  surname   | "Lee"
+  initial   | "A"
+  initials  | "JH"
+  particle  | "van"
+  chinese   | "张"
+  joiner    | "and"
+  year      | "2019"
+  space     | " "
+  stop      | ". "
+  comma     | ", "
+  hyphen    | "-"
+}
+
+test "however odd its start, an entry agrees with itself" (pieces: List<Piece>, rest: Text) {
+  name = typed(tokens.of(pieces.map(piece => copy piece.text).join("") + rest))
+  expect could_be_one(name, name)
+}
