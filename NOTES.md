@@ -1,30 +1,20 @@
 # Notes
 
-## Open questions
-1. Should `--link` leave "Figs. 1 and 2 to 4 decimal places" typed? Once its numbers are all linked, its far end isn't a typed one, so it's written out as a range and listed only under "Linked:", as it would be if it were linked by hand.
-2. Is "Figs. 1 and 2—4 beams failed", with a typed 4, meant to be a range? The ticket's words cover a long dash as well as "to", so it's written out and listed under "Changed", and refused if it runs backward.
-
 ## Rules that must always hold
 1. Every citation refers to the same works afterward, including those in the middle of a range. If those can't be known for sure, nothing is written.
-2. My references, figures and equations are each numbered from one without gaps, in the order that I first mention them. Displaying an equation mentions it.
+2. My references, figures and equations are each numbered from one without gaps, in the order that I first mention them. Displaying an equation mentions it, so equations that are displayed as (1), (2), (3) keep their numbers, unless a link points ahead past another equation.
 3. Entries with different publication identifiers, or that name different parts, are never merged, even by way of a third entry.
-4. My prose stays unchanged, and so does the markup around it.
-5. I'm told of every item that I don't cite, and of typed numbers that look like references but link to nothing.
+4. My prose stays unchanged, and so does the markup around it. So do a kept entry's words, apart from its own number and its citations, and `--link` changes nothing in a formula.
+5. I'm told of every item that I don't cite, and of every typed phrase that looks like a reference. Each phrase is listed once, as linked or as linking to nothing.
+   - A list's typed numbers are all linked, or all reported. The typed end of a linked range isn't one of them, since it always becomes a link.
+   - A typed citation in square brackets is listed, as a reference, whatever stands before or after its brackets. "Eqs. [1] and [2]" and their like are the exception.
 6. My original file is never changed, and I never get half an article.
-7. If my equations are displayed as (1), (2), (3) and so on, and no link points ahead past another equation, none changes its number.
-8. No item is given a number that a label left alone in the same series still shows, unless it had that number before.
-9. Whenever a link's number disagreed with its target's, I'm told.
-10. A typed citation in square brackets is reported, as a reference, whatever stands before or after its brackets. "Eqs. [1] and [2]" and their like are the exception.
-11. A list's marker, such as "(2)", is never called a reference after a citation in square brackets.
-12. A dash never joins a link to a typed number in the other kind of brackets.
-13. With `--link`, my article is, byte for byte, the one I'd get by linking the phrases under "Linked:" by hand and running without it.
-14. A newly linked number refers to the item that had it in the original, and so does the middle of its range.
-15. Every typed phrase is listed once, as linked or as linking to nothing.
-16. `--ranges` changes no item's number, nothing in the report, and no exit code.
-17. Every range that `--ranges` writes stands for three or more numbers.
-18. A list's typed numbers are all linked, or all reported. The typed end of a linked range isn't one of them, since it always becomes a link.
-19. `--link` changes nothing in a formula.
-20. A kept entry's words never change, apart from its own number and its citations.
+7. No item is given a number that a label left alone in the same series still shows, unless it had that number before.
+8. Whenever a link's number disagreed with its target's, I'm told.
+9. A list's marker, such as "(2)", is never called a reference after a citation in square brackets.
+10. A dash never joins a link to a typed number in the other kind of brackets.
+11. With `--link`, my article is, byte for byte, the one I'd get by linking the phrases under "Linked:" by hand and running without it. A newly linked number refers to the item that had it in the original, and so does the middle of its range.
+12. `--ranges` changes no item's number, nothing in the report, and no exit code. Every range that it writes stands for three or more numbers.
 
 ## Other rules
 ### Numbering
@@ -49,7 +39,7 @@
 - A range's middle goes by the old labels, unless its link lists a target for every number. A number in it that no item has is dropped and reported.
 - A dash or "through" makes a range. "To" and a long dash do only after a plural such as "Figs.", or inside one link, superscript or pair of square brackets. Otherwise they're reported. The plural may come anywhere earlier in the list, as in "Fig. 5 and Figs. 1 to 3".
 - Once a plural has two numbers, "to" or a long dash makes no range with a number that has its own word, as in "Eqs. (1) and (2) to Eq. (5)". They're reported as two items, if either is linked. The exception is one link that lists a target for each number of the middle.
-- If such a list of figures or equations ends in a bare typed number, as "Figs. 1 and 2 to 4" does, that's a range, and is listed under "Changed". After a long dash, a number that no item had is prose.
+- If such a list of figures or equations ends in a bare typed number, as "Figs. 1 and 2 to 4" and "Figs. 1 and 2—4" do, that's a range. It's listed under "Changed", and refused if it runs backward. After a long dash, a number that no item had is prose. If `--link` links the whole list, its end is no longer typed, so it's listed only under "Linked".
 - One end of a range may be typed with no link, and is given one. If it could be prose, as in "Fig. 2 – 4 beams failed", it's left alone and reported. An item that needs an id for its new link is given that too.
 - A dash between round and square brackets is read as a comma, and left as it is, if either number is typed, as in "struts [3] – (5) rigs" and "Eq. (1) – [3]". If that number ends another range, and so becomes a link of the same kind, the two links would read as a range, and the run may be refused. "[1–3] – (5)", with its 3 typed, comes out as "[1, 2, 3] – (4)", which a second run refuses.
 - Any other range with one end in square brackets and the other in round ones is refused, at the line of its first number. That covers "[3] through (5)", "[3] – (5)" with both linked to references, and figures and equations too, even "Eqs. (3a)–[3c]". Links to two kinds of item make no range, and nor do two typed numbers.
