@@ -77,6 +77,7 @@ test "a run that fails says why, and changes no file" with scenarios {
       stderr: "renumber: the output would replace the article, so give it another name\n",
     }
 
+    expect run_command("in in") == run_command("in ./in")
     expect run_command("in").exit_code == 2
     expect read_file("in") == article and read_file("out") == "earlier"
   })
@@ -111,6 +112,146 @@ fn report_of(command: Str) -> Text {
   outcome = run_command(command)
   expect outcome.exit_code == 0 and outcome.stderr == ""
   outcome.stdout
+}
+
+// Runs on an article of one paragraph and these items, and returns the report.
+fn report_on(paragraph: Str, items: List<Text>) -> Text {
+  write_file("in", samples.article_of(["<p>{paragraph}</p>"] + items))
+  report_of("in out")
+}
+
+fn has_written(text: Str) -> Bool {
+  read_file("out") is some(written) and written.contains(samples.with_links(text))
+}
+
+test "a deleted entry is left out of its range, and a link to it is reported" with scenarios {
+  with_tool(() => {
+    list = samples.entry_lines(papers[..4]).filter(line => not line.contains(`id="r3"`))
+    paragraphs = "Tests [@r1:1@–@r4:4@] agree.</p>\n<p>So does a deleted paper [@r3:3@]."
+    expect report_on(paragraphs, list) == """
+      Renumbered:
+        line 7: reference 4 is now reference 3
+      Numbers that link to nothing:
+        line 2: "1–4" hid 1 number that no label has, now left out
+        line 3: the link "3" names a missing id: r3
+
+      """
+
+    expect has_written("[@r1:1@, @r2:2@, @r4:3@] agree") and has_written("paper [@r3:3@]")
+  })
+}
+
+test "a new figure gets a number, a continued one shares its own, and an appendix's is left alone"
+    with scenarios {
+  with_tool(() => {
+    figures: List<Text> = [
+      `<fig id="f1"><label>Fig. 1</label><caption><p>Loads.</p></caption></fig>`,
+      `<fig id="f2"><label>Fig. 2</label><caption><p>Test rig.</p></caption></fig>`,
+      `<fig id="f3"><label>Fig. 2</label><caption><p>Test rig (continued).</p></caption></fig>`,
+      `<fig id="f4"><label>Fig. X</label><caption><p>Cracks.</p></caption></fig>`,
+      `<fig id="f5"><label>Fig. A1</label><caption><p>Gauges.</p></caption></fig>`,
+    ]
+
+    expect report_on("@f4:Fig. X@ formed in @f2:Fig. 2@ under @f1:Fig. 1@.", figures) == """
+      Renumbered:
+        line 3: figure 1 is now figure 3
+        line 6: unnumbered figure is now figure 1
+      Left as it was, so check by hand:
+        line 7: the label "Fig. A1" isn't a plain figure number
+
+      """
+
+    expect has_written("@f4:Fig. 1@ formed in @f2:Fig. 2@ under @f1:Fig. 3@.")
+  })
+}
+
+test "a lettered entry gets a number to itself, and an equation's own tag is reported"
+    with scenarios {
+  with_tool(() => {
+    equation: Text = `<disp-formula id="e2"><label>(2)</label><tex-math>V = k b d \tag{2}</tex-math></disp-formula>`
+    list = samples.entry_lines(papers[..3]).map(line => line.replace("<label>3", "<label>2a"))
+    paragraph = "Haddad [@r3:2a@] fitted @e2:Eq. (2)@ to the tests [@r1:1@, @r2:2@]."
+    expect report_on(paragraph, [equation] + list) == """
+      Renumbered:
+        line 3: equation 2 is now equation 1
+        line 5: reference 1 is now reference 2
+        line 6: reference 2 is now reference 3
+        line 7: reference 2a is now reference 1
+      Left as it was, so check by hand:
+        line 3: equation 2 is now equation 1, but may show its old number too
+
+      """
+
+    expect has_written("Haddad [@r3:1@] fitted @e2:Eq. (1)@ to the tests [@r1:2@, @r2:3@].")
+  })
+}
+
+test "an entry of two works stays, and tagged details merge a paper on a Roman page"
+    with scenarios {
+  with_tool(() => {
+    lee = "{papers[3]} doi:10.1000/a1"
+    preface = "<surname>Berg</surname> <article-title>Preface</article-title> <source>#</source> "
+      + "<year>1998</year> <volume>4</volume> <fpage>xii</fpage>"
+    list = samples.entry_lines([
+      lee,
+      "{lee}</mixed-citation><mixed-citation>{papers[1]}",
+      preface.replace("#", "Eng Struct"),
+      preface.replace("#", "Engineering Structures"),
+    ])
+
+    expect report_on("Tests [@r1:1@–@r4:4@] agree.", list) == """
+      Merged:
+        line 7: reference 4 was the same work as reference 3, and is now reference 3: Berg Preface Engineering Structures 1998 4 xii
+
+      """
+
+    expect has_written("Tests [@r1:1@, @r2:2@, @r3:3@] agree.")
+  })
+}
+
+test "a later copy with more identifiers takes the first one's place" with scenarios {
+  with_tool(() => {
+    list = samples.entry_lines([papers[3], papers[0], "{papers[3]} doi:10.1000/a1 PMID: 5"])
+    expect report_on("Tests [@r1:1@–@r3:3@] agree.", list) == """
+      Renumbered:
+        line 6: reference 3 is now reference 1
+      Merged:
+        line 4: reference 1 was the same work as reference 3, and is now reference 1: Lee J. Corroded stirrups. 2019.
+
+      """
+
+    expect has_written("Tests [@r3:1@, @r2:2@] agree.")
+  })
+}
+
+test "a range after a plural's two numbers is listed as changed only if its end stays typed"
+    with scenarios {
+  with_tool(() => {
+    write_article(
+      ["The cracks are in Figs. 1 and 2 to 4.", "The loads are in Figs. @f1:1@ and @f2:2@—4."],
+      [],
+      figures: 4,
+    )
+    expect report_of("--link in out") == """
+      Linked:
+        line 2: "Figs. 1 and 2 to 4": figure 1 keeps its number; figure 2 keeps its number; figure 4 keeps its number
+      Changed, so check by hand:
+        line 3: figures 2 to 4 were read as a range
+
+      """
+
+    all = "Figs. @f1:1@ and @f2:2@, @f3:3@, @f4:4@."
+    expect has_written("cracks are in {all}") and has_written("loads are in {all}")
+  })
+}
+
+test "a range of references that runs backward makes no output file" with scenarios {
+  with_tool(() => {
+    write_article(["Tests [@r3:3@–@r1:1@] agree."], papers[..3])
+    outcome = run_command("in new")
+    expect outcome.exit_code == 1 and outcome.stdout == "" and outcome.stderr.contains("backward")
+    expect read_file("new") is none
+  })
 }
 
 test "new links count as first mentions, follow merges, and have their ranges written out"
@@ -298,10 +439,6 @@ test "a range across unlike brackets is refused at its own line" with scenarios 
     expect closed.exit_code == 1 and closed.stdout == "" and closed.stderr.contains("line 2")
     expect read_file("out") == "earlier"
   })
-}
-
-fn has_written(text: Str) -> Bool {
-  read_file("out") is some(written) and written.contains(samples.with_links(text))
 }
 
 test "--ranges goes by the merged and sorted references, and leaves figures" with scenarios {
