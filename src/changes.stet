@@ -1,5 +1,5 @@
 // Lists the corrections that rest on a guess, so that the authors can check them.
-import ./document { Word }
+import ./connectors
 import ./items { Catalog, Item }
 import ./links { Mention }
 import ./notation { Kind, Numeral }
@@ -16,7 +16,10 @@ pub fn find(subject: Reading) -> List<Note> {
       if mention.middle is some(middle) {
         first = citation.mentions[at - 1]
         notes.append(misplaced_targets(subject, first, mention, middle))
-        if may_be_no_range(subject.article.words, citation.kind, first, mention) {
+        joint = mention.joint else panic("a range's end is joined to its start")
+        if connectors.is_doubtful_range(
+          subject.article.words, citation.kind, first.numeral, joint,
+        ) {
           notes.push(range_note(subject, citation.kind, first, mention))
         }
       }
@@ -100,19 +103,6 @@ fn link_note(subject: Reading, xref: Size, shown: Str, target: Size) -> Note {
   name = subject.catalog.items[target].name()
   text = "a link showed {shown}, but points to {name}, and now shows {subject.numbers[target]}"
   report.note(subject.article, :changed, subject.article.elements[xref].open_tag, text)
-}
-
-// "Eq. (2) − Eq. (4)" may be a subtraction. "Fig. 1-3 specimens" may be prose, and so may
-// "Figs. 1 and 2 to 4 decimal places".
-fn may_be_no_range(words: [Word], kind: Kind, first: Mention, last: Mention) -> Bool {
-  joint = last.joint else panic("a range's end is joined to its start")
-  has_minus = words[joint.start..joint.end].any(word => word.text == "−")
-  ends_typed = words[last.numeral.at].xref is none
-  has_typed_end = words[first.numeral.at].xref is none or ends_typed
-  if kind == :reference or not (has_minus or has_typed_end) { return false }
-  lead = notation.lead_of_list(words, first.numeral, kind)
-  not lead.is_plural
-    or (ends_typed and notation.follows_full_list(words, first.numeral, joint, lead))
 }
 
 fn range_note(subject: Reading, kind: Kind, first: Mention, last: Mention) -> Note {

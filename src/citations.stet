@@ -1,4 +1,5 @@
 // Gathers linked numbers into citations, such as [1, 3–5], and expands their ranges.
+import ./connectors { Meaning }
 import ./document { Document }
 import ./items { Catalog }
 import ./links { Links, Mention }
@@ -119,17 +120,20 @@ fn Reader.citation_from(
     mentions[0] = Mention { numeral: start, item: @typed_item(start, kind) }
   }
 
-  if notation.joint_before(words, mentions[0].numeral, kind) is some((before, joint))
-      and @is_prose(before, joint, notation.lead_of_list(words, before, kind)) {
-    notes.push(@note(:doubtful, before, joint.next, two_items))
+  if notation.joint_before(words, mentions[0].numeral, kind) is some((before, joint)) {
+    list = notation.lead_of_list(words, before, kind)
+    if connectors.meaning(words, kind, list, before, joint) == :end_of_list {
+      notes.push(@note(:doubtful, before, joint.next, two_items))
+    }
   }
 
   var lead = notation.lead_of_list(words, mentions[0].numeral, kind)
   while notation.joint_after(words, mentions[mentions.size - 1].numeral, kind) is some(joint) {
     previous = mentions[mentions.size - 1]
     lead = lead.carried_to(words, previous.numeral)
-    var next = @next_mention(previous, joint, lead) else {
-      if @is_prose(previous.numeral, joint, lead) {
+    meaning = connectors.meaning(words, kind, lead, previous.numeral, joint)
+    var next = @next_mention(joint, meaning, kind, lead) else {
+      if meaning == :end_of_list {
         notes.push(@note(:doubtful, previous.numeral, joint.next, two_items))
       }
 
@@ -141,10 +145,10 @@ fn Reader.citation_from(
       done.add(link)
     }
 
-    if @is_range(previous, next, lead) {
+    if ends_range(next, meaning) and not @is_within_one(previous, next) {
       fillers.extend(@fillers_between(previous.numeral, next.numeral))
       if next.middle is none { next.middle = @expand(previous, next, edit notes) }
-    } else if joint.may_be_range() and not @is_within_one(previous, next) {
+    } else if meaning != :list and not @is_within_one(previous, next) {
       next.middle = none
       notes.push(@note(:doubtful, previous.numeral, next.numeral, two_items))
     }
@@ -240,38 +244,28 @@ fn Reader.check_targets(self, xrefs: [Size], cited: [Size]) {
 }
 
 // Returns none if the number after the joint isn't part of the citation.
-fn Reader.next_mention(self, previous: Mention, joint: Joint, lead: Lead) -> Mention? {
-  kind = @catalog.items[previous.item].kind
-  if @article.words[joint.next.at].xref is some(xref) and not @links.broken.has(xref) {
-    return Mention { ..try @linked_mention(joint.next, kind), joint }
+fn Reader.next_mention(self, joint: Joint, meaning: Meaning, kind: Kind, lead: Lead) -> Mention? {
+  numeral = joint.next
+  if @article.words[numeral.at].xref is some(xref) and not @links.broken.has(xref) {
+    return Mention { ..try @linked_mention(numeral, kind), joint }
   }
 
   // A typed number belongs if it ends a range, or begins one that ends in a link.
-  begins_range = @leads_to_link(joint.next, kind, lead)
-  if not begins_range and not @joins_typed_end(previous.numeral, joint, lead) {
-    return @end_after_long_dash(previous, joint, lead)
+  item = if meaning == :range or @leads_to_link(numeral, kind, lead) {
+    @typed_item(numeral, kind)
+  } else if meaning == :range_if_numbered {
+    @typed_item(numeral, kind) catch _ { return none }
+  } else {
+    return none
   }
 
-  Mention { numeral: joint.next, item: @typed_item(joint.next, kind), joint }
-}
-
-// The 4 of "Figs. 1 and 2—4" ends a range. The marker of "(Figs. 1 and 2)—(4) rigs" doesn't, and
-// nor does a number that no figure had.
-fn Reader.end_after_long_dash(self, previous: Mention, joint: Joint, lead: Lead) -> Mention? {
-  (words, start, kind) = (@article.words, previous.numeral, @catalog.items[previous.item].kind)
-  is_end = kind != :reference
-    and notation.follows_full_list(words, start, joint, lead)
-    and not @is_prose(start, joint, lead)
-    and (not joint.has_brackets or notation.lead_of(words, start.at).bracket != "")
-  if not is_end { return none }
-  item = @typed_item(joint.next, kind) catch _ { return none }
-  Mention { numeral: joint.next, item, joint }
+  Mention { numeral, item, joint }
 }
 
 fn Reader.leads_to_link(self, typed: Numeral, kind: Kind, earlier: Lead) -> Bool {
   var numeral = typed, lead = earlier.carried_to(@article.words, typed)
   while notation.joint_after(@article.words, numeral, kind) is some(joint)
-      and @joins_typed_end(numeral, joint, lead) {
+      and connectors.meaning(@article.words, kind, lead, numeral, joint) == :range {
     if @linked_mention(joint.next, kind) is not none { return true }
     numeral = joint.next
     lead = lead.carried_to(@article.words, numeral)
@@ -297,7 +291,7 @@ fn Reader.typed_start(self, end: Numeral, kind: Kind) -> Numeral? {
   lead = notation.lead_of_list(words, start, kind)
   caption = lead.caption else notation.lead_of(words, end.at).caption
   if caption is not none and lead.caption != kind { return none }
-  if @joins_typed_end(start, joint, lead) { start } else { none }
+  if connectors.meaning(words, kind, lead, start, joint) == :range { start } else { none }
 }
 
 fn Reader.typed_item(self, numeral: Numeral, kind: Kind) -> Size {
@@ -308,56 +302,13 @@ fn Reader.typed_item(self, numeral: Numeral, kind: Kind) -> Size {
   @catalog.item_labeled(kind, numeral)
 }
 
-// A number with no link may be prose, as in "Fig. 2 – 3 beams failed", so it takes more to believe
-// that it ends a range.
-fn Reader.joins_typed_end(self, start: Numeral, joint: Joint, lead: Lead) -> Bool {
-  (first, last) = (@article.words[start.at], @article.words[joint.next.at])
-  if not joint.may_be_range() or first.is_raised != last.is_raised { return false }
-  if @is_prose(start, joint, lead) { return false }
-  if @is_enclosed(start, joint, lead) { return true }
-
-  // "Figs. 2" has to have a second number, and the 5 of "Fig. 2 – Fig. 5" has its own caption.
-  needs_more = notation.lead_of(@article.words, start.at).is_plural
-  is_captioned =
-    lead.caption is not none and notation.lead_of(@article.words, joint.next.at).caption is not none
-  match joint.connector {
-    :dash => joint.has_brackets
-      or needs_more
-      or is_captioned
-      or @article.words[joint.start..joint.end].all(word => word.kind != :space)
-      or first.xref is not none and last.xref is not none
-    :through => lead.is_plural or is_captioned or joint.has_brackets
-    :to => lead.is_plural
-    :long_dash => needs_more
-    :comma | :conjunction => false
-  }
-}
-
-// Whether this is the "to" of "applying Eqs. (1) and (2) to Eq. (5)".
-fn Reader.is_prose(self, start: Numeral, joint: Joint, lead: Lead) -> Bool {
-  notation.follows_full_list(@article.words, start, joint, lead)
-    and notation.lead_of(@article.words, joint.next.at).caption is not none
-}
-
-// Whether two numbers share a pair of square brackets, or a superscript.
-fn Reader.is_enclosed(self, start: Numeral, joint: Joint, lead: Lead) -> Bool {
-  (lead.bracket == "[" and not joint.has_brackets)
-    or @article.words[start.at..joint.next.at + 1].all(word => word.is_raised)
-}
-
-// "Figs. 2 to 4" is a range, but "compare Fig. 2 to Fig. 4" isn't.
-fn Reader.is_range(self, first: Mention, last: Mention, lead: Lead) -> Bool {
-  joint = last.joint else return false
-  if @is_within_one(first, last) { return false }
-
-  // A link's own targets may still say that there's a middle.
-  if @is_prose(first.numeral, joint, lead) { return not (last.middle else []).is_empty() }
-  match joint.connector {
-    :dash | :through => true
-    :to | :long_dash => lead.is_plural
-      or @is_enclosed(first.numeral, joint, lead)
-      or @article.words[first.numeral.at].xref == @article.words[last.numeral.at].xref
-    :comma | :conjunction => false
+// Whether a number that's in a citation ends a range. A link's own targets may say that there's a
+// middle, though its wording doesn't.
+fn ends_range(last: Mention, meaning: Meaning) -> Bool {
+  match meaning {
+    :list | :two_items => false
+    :end_of_list => not (last.middle else []).is_empty()
+    :range_if_linked | :range_if_numbered | :range => true
   }
 }
 

@@ -173,12 +173,6 @@ pub fn Lead.carried_to(self, words: [Word], numeral: Numeral) -> Lead {
   Lead { ..self, is_plural: @is_plural or lead_of(words, numeral.at).is_plural }
 }
 
-// Whether this is a "to" or a long dash after a plural that already has two numbers, and so needs
-// no range to make sense, as in "Figs. 1 and 2 to".
-pub fn follows_full_list(words: [Word], start: Numeral, joint: Joint, lead: Lead) -> Bool {
-  joint.connector is :to | :long_dash and lead.is_plural and not lead_of(words, start.at).is_plural
-}
-
 // Finds the number before this one in a list, and what joins them.
 pub fn joint_before(words: [Word], numeral: Numeral, kind: Kind) -> (Numeral, Joint)? {
   before = try numeral_before(words, numeral)
