@@ -48,9 +48,9 @@ pub fn find_unlike_brackets(article: Document, citations: [Citation]) -> List<No
       (first, last) = (citation.mentions[at - 1], citation.mentions[at])
       is_range = last.middle is not none or last.joint?.connector is some(:dash | :through)
       if is_range and notation.changes_brackets(article.words[first.numeral.end..last.numeral.at]) {
-        printed = article.text_between(first.numeral.at, last.numeral.end)
+        range = quoted(article, first.numeral, last.numeral)
         place = article.span_of_words(first.numeral.end, last.numeral.at - 1)
-        notes.push(report.note(article, :problem, place, "\"{printed}\" {unlike_brackets}"))
+        notes.push(report.note(article, :problem, place, "{range} {unlike_brackets}"))
       }
     }
   }
@@ -73,10 +73,10 @@ pub fn read(
   claim every at in 1..result.size { result[at - 1].span.start <= result[at].span.start }
 
   reader = Reader { article, catalog, links: found }
-  var citations = List<Citation>(), done = Set<Size>()
+  var citations = List<Citation>(), done = Set<Size>(), remarks = List<Remark>()
   for xref, link in found.to_items {
     if done.has(xref) or link.mentions.is_empty() { continue }
-    citation = reader.citation_from(xref, link.mentions[0], edit done, edit notes) catch unclear {
+    citation = reader.citation_from(xref, link.mentions[0], edit done, edit remarks) catch unclear {
       text = "the citation at \"{article.text_of(xref)}\" {unclear.reason}"
       notes.push(report.note(article, :problem, article.elements[xref].open_tag, text))
       continue
@@ -84,6 +84,8 @@ pub fn read(
 
     citations.push(citation)
   }
+
+  notes.append(remarks.map(remark => remark.note(article)))
 
   // A link that prints no number is a citation by itself, unless it only fills a range.
   for xref, link in found.to_items {
@@ -103,38 +105,30 @@ pub fn read(
   citations
 }
 
-const two_items = "was read as two items, and not as a range"
-
 // Reads the citation whose first linked number is `first`, and adds its links to `done`.
 fn Reader.citation_from(
   self,
   xref: Size,
   first: Mention,
   edit done: Set<Size>,
-  edit notes: List<Note>,
+  edit remarks: List<Remark>,
 ) -> Citation {
   words = @article.words
   kind = @catalog.items[first.item].kind
-  var mentions: List<Mention> = [first], xrefs: List<Size> = [xref], fillers = List<Size>()
-  while @typed_start(mentions[0].numeral, kind) is some(start) {
-    mentions[0] = Mention { numeral: start, item: @typed_item(start, kind) }
+  start = @first_mention(first, kind)
+  if @end_of_earlier_list(start.numeral, kind) is some(before) {
+    remarks.push(Remark { first: before, last: start.numeral, finding: :two_items })
   }
 
-  if notation.joint_before(words, mentions[0].numeral, kind) is some((before, joint)) {
-    list = notation.lead_of_list(words, before, kind)
-    if connectors.meaning(words, kind, list, before, joint) == :end_of_list {
-      notes.push(@note(:doubtful, before, joint.next, two_items))
-    }
-  }
-
-  var lead = notation.lead_of_list(words, mentions[0].numeral, kind)
+  var mentions: List<Mention> = [start], xrefs: List<Size> = [xref], fillers = List<Size>()
+  var lead = notation.lead_of_list(words, start.numeral, kind)
   while notation.joint_after(words, mentions[mentions.size - 1].numeral, kind) is some(joint) {
     previous = mentions[mentions.size - 1]
     lead = lead.carried_to(words, previous.numeral)
     meaning = connectors.meaning(words, kind, lead, previous.numeral, joint)
     var next = @next_mention(joint, meaning, kind, lead) else {
       if meaning == :end_of_list {
-        notes.push(@note(:doubtful, previous.numeral, joint.next, two_items))
+        remarks.push(Remark { first: previous.numeral, last: joint.next, finding: :two_items })
       }
 
       break
@@ -145,12 +139,9 @@ fn Reader.citation_from(
       done.add(link)
     }
 
-    if ends_range(next, meaning) and not @is_within_one(previous, next) {
+    next.middle = @middle_between(previous, next, meaning, edit remarks)
+    if next.middle is not none {
       fillers.extend(@fillers_between(previous.numeral, next.numeral))
-      if next.middle is none { next.middle = @expand(previous, next, edit notes) }
-    } else if meaning != :list and not @is_within_one(previous, next) {
-      next.middle = none
-      notes.push(@note(:doubtful, previous.numeral, next.numeral, two_items))
     }
 
     mentions.push(next)
@@ -159,75 +150,26 @@ fn Reader.citation_from(
   done.extend(fillers)
   cited = mentions.flat_map(mention => (mention.middle else []) + [mention.item])
   @check_targets(xrefs + fillers, cited)
-  span = @article.span_of_words(mentions[0].numeral.at, mentions[mentions.size - 1].numeral.at)
+  span = @article.span_of_words(start.numeral.at, mentions[mentions.size - 1].numeral.at)
   Citation { kind, span, xref, mentions, items: cited, fillers }
 }
 
-// A dash between two links is a range even if their numbers can't be read, as when the links are
-// empty. Renumbering its ends would change its middle.
-fn Reader.refuse_unread_ranges(self, citations: [Citation], edit notes: List<Note>) {
-  var citation_of = Map<Size, Size>(), ends = List<End>()
-  for index, citation in citations {
-    for xref in citation.fillers + [citation.xref] { citation_of[xref] = index }
-    for Mention { numeral, .. } in citation.mentions {
-      if @article.words[numeral.at].xref is some(xref) {
-        citation_of[xref] = index
-      } else {
-        ends.push(End { start: numeral.at, end: numeral.end, xref: none, citation: index })
-      }
-    }
+// A citation begins at its first link, unless that ends a range whose start is typed.
+fn Reader.first_mention(self, linked: Mention, kind: Kind) -> Mention {
+  var first = linked
+  while @typed_start(first.numeral, kind) is some(start) {
+    first = Mention { numeral: start, item: @typed_item(start, kind) }
   }
 
-  for xref, element in @article.elements {
-    if element.name != "xref" { continue }
-    citation = citation_of.get(xref)
-    ends.push(End { start: element.first_word, end: element.end_word, xref, citation })
-  }
-
-  ends.sort_by(each => (each.start, each.end))
-  for at in 1..ends.size {
-    (first, second) = (ends[at - 1], ends[at])
-    if first.xref is none and second.xref is none and first.start == second.start {
-      text = "one typed number is in two ranges"
-      notes.push(report.note(@article, :problem, @article.words[first.start].span, text))
-    }
-
-    if first.citation != second.citation
-        and first.end < second.start
-        and notation.is_lone_dash(@article.words[first.end..second.start])
-        and not @are_no_range(first, second) {
-      text = "two links make a range, but they don't both print a plain number"
-      line = @article.line_of(@article.words[first.end].span)
-      place = @article.span_of_words(first.start, second.start)
-      notes.push(Note { topic: :problem, line, place, text })
-    }
-  }
+  first
 }
 
-// A link, or a typed number that's to become one. Positions count words.
-data End { start: Size, end: Size, xref: Size?, citation: Size? }
-
-fn Reader.are_no_range(self, first: End, second: End) -> Bool {
-  (some(one), some(other)) = (first.xref, second.xref)
-    else return notation.changes_brackets(@article.words[first.end..second.start])
-
-  @article.elements[one].attribute("ref-type") != @article.elements[other].attribute("ref-type")
-    or @is_last_panel(one, other)
-}
-
-// Whether the second link is the "c" of "Fig. 3a–c".
-fn Reader.is_last_panel(self, first: Size, second: Size) -> Bool {
-  letter = @article.text_of(second).trim_chars(parentheses)
-  letter.size == 1
-    and letter[0].is_letter()
-    and @units_of(second).all(unit => @units_of(first).has(unit))
-}
-
-const parentheses = ascii_set("()")
-
-fn Reader.units_of(self, xref: Size) -> List<Size> {
-  link = @links.to_items.get(xref) else return []
-  link.targets.map(target => @catalog.items[target.item].unit)
+// Finds the 2 of "Figs. 1 and 2 to Fig. 5" from its 5.
+fn Reader.end_of_earlier_list(self, numeral: Numeral, kind: Kind) -> Numeral? {
+  (before, joint) = try notation.joint_before(@article.words, numeral, kind)
+  lead = notation.lead_of_list(@article.words, before, kind)
+  meaning = connectors.meaning(@article.words, kind, lead, before, joint)
+  if meaning == :end_of_list { before } else { none }
 }
 
 // No link may lose a target.
@@ -302,14 +244,27 @@ fn Reader.typed_item(self, numeral: Numeral, kind: Kind) -> Size {
   @catalog.item_labeled(kind, numeral)
 }
 
-// Whether a number that's in a citation ends a range. A link's own targets may say that there's a
-// middle, though its wording doesn't.
-fn ends_range(last: Mention, meaning: Meaning) -> Bool {
+// Returns the items that two numbers of a citation hide, or none if they make no range.
+fn Reader.middle_between(
+  self,
+  first: Mention,
+  last: Mention,
+  meaning: Meaning,
+  edit remarks: List<Remark>,
+) -> List<Size>? {
+  if @is_within_one(first, last) { return none }
+
+  // So far, `last.middle` has what a link's own targets say, and that outweighs its wording.
   match meaning {
-    :list | :two_items => false
-    :end_of_list => not (last.middle else []).is_empty()
-    :range_if_linked | :range_if_numbered | :range => true
+    :list => return none
+    :range | :range_if_linked | :range_if_numbered =>
+      return last.middle else @expand(first, last, edit remarks)
+    :end_of_list if not (last.middle else []).is_empty() => return last.middle
+    :end_of_list | :two_items =>
+      remarks.push(Remark { first: first.numeral, last: last.numeral, finding: :two_items })
   }
+
+  none
 }
 
 // "Eqs. (3a)–(3c)" stays as it is, since those keep their letters and share one new number.
@@ -319,16 +274,14 @@ fn Reader.is_within_one(self, first: Mention, last: Mention) -> Bool {
     and (first.item == last.item or (start.kind != :reference and start.unit == end.unit))
 }
 
-fn Reader.expand(self, first: Mention, last: Mention, edit notes: List<Note>) -> List<Size> {
+fn Reader.expand(self, first: Mention, last: Mention, edit remarks: List<Remark>) -> List<Size> {
   middle = ranges.middle(@catalog, first, last) catch unclear {
-    printed = @printed(first.numeral, last.numeral)
-    fail Unclear { reason: "has the range {printed}, which {unclear.reason}" }
+    range = quoted(@article, first.numeral, last.numeral)
+    fail Unclear { reason: "has the range {range}, which {unclear.reason}" }
   }
 
   if middle.gaps > 0 {
-    gaps = middle.gaps.with_noun("number", "numbers")
-    text = "hid {gaps} that no label has, now left out"
-    notes.push(@note(:unlinked, first.numeral, last.numeral, text))
+    remarks.push(Remark { first: first.numeral, last: last.numeral, finding: :gaps(middle.gaps) })
   }
 
   middle.items
@@ -346,11 +299,88 @@ fn Reader.fillers_between(self, first: Numeral, last: Numeral) -> List<Size> {
   fillers
 }
 
-fn Reader.printed(self, first: Numeral, last: Numeral) -> Text {
-  "\"{@article.text_between(first.at, last.end)}\""
+// What the authors should be told about two neighboring numbers.
+data Remark { first: Numeral, last: Numeral, finding: Finding }
+type Finding = two_items | gaps(Int)
+
+fn Remark.note(self, article: Document) -> Note {
+  (topic, text): (report.Topic, Text) = match @finding {
+    :two_items => (:doubtful, "was read as two items, and not as a range")
+    :gaps(count) =>
+      (:unlinked, "hid {count.with_noun("number", "numbers")} that no label has, now left out")
+  }
+
+  place = article.span_of_words(@first.at, @last.at)
+  report.note(article, topic, place, "{quoted(article, @first, @last)} {text}")
 }
 
-fn Reader.note(self, topic: report.Topic, first: Numeral, last: Numeral, text: Str) -> Note {
-  place = @article.span_of_words(first.at, last.at)
-  report.note(@article, topic, place, "{@printed(first, last)} {text}")
+fn quoted(article: Document, first: Numeral, last: Numeral) -> Text {
+  "\"{article.text_between(first.at, last.end)}\""
+}
+
+// A dash between two links is a range even if their numbers can't be read, as when the links are
+// empty. Renumbering its ends would change its middle.
+fn Reader.refuse_unread_ranges(self, citations: [Citation], edit notes: List<Note>) {
+  var citation_of = Map<Size, Size>(), ends = List<End>()
+  for index, citation in citations {
+    for xref in citation.fillers + [citation.xref] { citation_of[xref] = index }
+    for Mention { numeral, .. } in citation.mentions {
+      if @article.words[numeral.at].xref is some(xref) {
+        citation_of[xref] = index
+      } else {
+        ends.push(End { start: numeral.at, end: numeral.end, xref: none, citation: index })
+      }
+    }
+  }
+
+  for xref, element in @article.elements {
+    if element.name != "xref" { continue }
+    citation = citation_of.get(xref)
+    ends.push(End { start: element.first_word, end: element.end_word, xref, citation })
+  }
+
+  ends.sort_by(each => (each.start, each.end))
+  for at in 1..ends.size {
+    (first, second) = (ends[at - 1], ends[at])
+    if first.xref is none and second.xref is none and first.start == second.start {
+      text = "one typed number is in two ranges"
+      notes.push(report.note(@article, :problem, @article.words[first.start].span, text))
+    }
+
+    if first.citation != second.citation
+        and first.end < second.start
+        and notation.is_lone_dash(@article.words[first.end..second.start])
+        and not @are_no_range(first, second) {
+      text = "two links make a range, but they don't both print a plain number"
+      line = @article.line_of(@article.words[first.end].span)
+      place = @article.span_of_words(first.start, second.start)
+      notes.push(Note { topic: :problem, line, place, text })
+    }
+  }
+}
+
+// A link, or a typed number that's to become one. Positions count words.
+data End { start: Size, end: Size, xref: Size?, citation: Size? }
+
+fn Reader.are_no_range(self, first: End, second: End) -> Bool {
+  (some(one), some(other)) = (first.xref, second.xref)
+    else return notation.changes_brackets(@article.words[first.end..second.start])
+
+  @article.elements[one].attribute("ref-type") != @article.elements[other].attribute("ref-type")
+    or @is_last_panel(one, other)
+}
+
+// Whether the second link is the "c" of "Fig. 3a–c".
+fn Reader.is_last_panel(self, first: Size, second: Size) -> Bool {
+  letter = @article.text_of(second).trim_chars(parentheses)
+  letter.size == 1
+    and letter[0].is_letter()
+    and @units_of(second).all(unit => @units_of(first).has(unit))
+}
+
+const parentheses = ascii_set("()")
+
+fn Reader.units_of(self, xref: Size) -> List<Size> {
+  link = @links.to_items.get(xref) else return []
+  link.targets.map(target => @catalog.items[target.item].unit)
 }
