@@ -121,10 +121,10 @@ fn Reader.citation_from(
   }
 
   var mentions: List<Mention> = [start], xrefs: List<Size> = [xref], fillers = List<Size>()
-  var lead = notation.lead_of_list(words, start.numeral, kind)
+  var lead = notation.nearest_lead(words, start.numeral, kind)
   while notation.joint_after(words, mentions[mentions.size - 1].numeral, kind) is some(joint) {
     previous = mentions[mentions.size - 1]
-    lead = lead.carried_to(words, previous.numeral)
+    lead = lead.with_plural_of(words, previous.numeral)
     meaning = connectors.meaning(words, kind, lead, previous.numeral, joint)
     var next = @next_mention(joint, meaning, kind, lead) else {
       if meaning == :end_of_list {
@@ -167,7 +167,7 @@ fn Reader.first_mention(self, linked: Mention, kind: Kind) -> Mention {
 // Finds the 2 of "Figs. 1 and 2 to Fig. 5" from its 5.
 fn Reader.end_of_earlier_list(self, numeral: Numeral, kind: Kind) -> Numeral? {
   (before, joint) = try notation.joint_before(@article.words, numeral, kind)
-  lead = notation.lead_of_list(@article.words, before, kind)
+  lead = notation.nearest_lead(@article.words, before, kind)
   meaning = connectors.meaning(@article.words, kind, lead, before, joint)
   if meaning == :end_of_list { before } else { none }
 }
@@ -205,12 +205,12 @@ fn Reader.next_mention(self, joint: Joint, meaning: Meaning, kind: Kind, lead: L
 }
 
 fn Reader.leads_to_link(self, typed: Numeral, kind: Kind, earlier: Lead) -> Bool {
-  var numeral = typed, lead = earlier.carried_to(@article.words, typed)
+  var numeral = typed, lead = earlier.with_plural_of(@article.words, typed)
   while notation.joint_after(@article.words, numeral, kind) is some(joint)
       and connectors.meaning(@article.words, kind, lead, numeral, joint) == :range {
     if @linked_mention(joint.next, kind) is not none { return true }
     numeral = joint.next
-    lead = lead.carried_to(@article.words, numeral)
+    lead = lead.with_plural_of(@article.words, numeral)
   }
 
   false
@@ -230,7 +230,7 @@ fn Reader.typed_start(self, end: Numeral, kind: Kind) -> Numeral? {
   if words[start.at].xref is some(xref) and not @links.broken.has(xref) { return none }
 
   // The 2 of "Table 2–Fig. 4" or of "Eq. (2)–[4]" is the number of something else.
-  lead = notation.lead_of_list(words, start, kind)
+  lead = notation.nearest_lead(words, start, kind)
   caption = lead.caption else notation.lead_of(words, end.at).caption
   if caption is not none and lead.caption != kind { return none }
   if connectors.meaning(words, kind, lead, start, joint) == :range { start } else { none }

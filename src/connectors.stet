@@ -64,7 +64,7 @@ pub fn is_doubtful_range(words: [Word], kind: Kind, start: Numeral, joint: Joint
   ends_typed = words[joint.next.at].xref is none
   has_typed_end = words[start.at].xref is none or ends_typed
   if kind == :reference or not (has_minus or has_typed_end) { return false }
-  list = notation.lead_of_list(words, start, kind)
+  list = notation.nearest_lead(words, start, kind)
   pair = Pair { words, list, start, joint }
   not list.is_plural
     or (ends_typed and joint.connector is :to | :long_dash and pair.follows_full_list())

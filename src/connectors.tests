@@ -6,7 +6,7 @@ fn last_in(text: Str, kind: Kind = :figure) -> Meaning? {
   first = try words.find_where(word => word.kind == :digits)
   var start = try notation.numeral_at(words, first), last: Meaning? = none
   while notation.joint_after(words, start, kind) is some(joint) {
-    last = meaning(words, kind, notation.lead_of_list(words, start, kind), start, joint)
+    last = meaning(words, kind, notation.nearest_lead(words, start, kind), start, joint)
     start = joint.next
   }
 

@@ -168,11 +168,6 @@ pub fn lead_of(words: [Word], number: Size) -> Lead {
   lead
 }
 
-// A list is plural from its first plural on, as "Fig. 5 and Figs. 1 to 3" is from its 1.
-pub fn Lead.carried_to(self, words: [Word], numeral: Numeral) -> Lead {
-  Lead { ..self, is_plural: @is_plural or lead_of(words, numeral.at).is_plural }
-}
-
 // Finds the number before this one in a list, and what joins them.
 pub fn joint_before(words: [Word], numeral: Numeral, kind: Kind) -> (Numeral, Joint)? {
   before = try numeral_before(words, numeral)
@@ -186,8 +181,9 @@ fn numeral_before(words: [Word], numeral: Numeral) -> Numeral? {
   numeral_at(words, at)
 }
 
-// The lead that a number shares with those before it, as the 3 of "Figs. 1, 3" does.
-pub fn lead_of_list(words: [Word], numeral: Numeral, kind: Kind) -> Lead {
+// Looks back along a list for the lead that a number shares, as the 3 of "Figs. 1, 3" does. It
+// stops at the nearest caption or square bracket, so a singular hides any plural before it.
+pub fn nearest_lead(words: [Word], numeral: Numeral, kind: Kind) -> Lead {
   var first = numeral
   loop {
     lead = lead_of(words, first.at)
@@ -196,6 +192,16 @@ pub fn lead_of_list(words: [Word], numeral: Numeral, kind: Kind) -> Lead {
     if joint_after(words, asides.included(words, before), kind)?.next != first { return lead }
     first = before
   }
+}
+
+// Carries a list's lead forward to its next number. The list is plural from its first plural on, as
+// "Fig. 5 and Figs. 1 to 3" is from its 1.
+//
+// This differs from `nearest_lead` if a singular or a new square bracket comes after the plural. At
+// the 2 of "Figs. 1 and Fig. 2 to 4", this is still plural, so the "to" makes a range. That one is
+// singular, so the range is listed as a guess.
+pub fn Lead.with_plural_of(self, words: [Word], numeral: Numeral) -> Lead {
+  Lead { ..self, is_plural: @is_plural or lead_of(words, numeral.at).is_plural }
 }
 
 // Finds the next number of a list. It may repeat the caption or the brackets, but if a bracket

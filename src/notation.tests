@@ -42,6 +42,15 @@ test "a lead has the caption and the bracket" {
   expect lead_of(words, 7) == Lead { start: 3, caption: :equation, is_plural: true, bracket: "(" }
 }
 
+test "a plural is carried past a singular or a square bracket, but isn't then the nearest lead" {
+  (text, is_nearest): (Text, Bool) =
+    each(("Figs. 1 and 2", true), ("Figs. 1 and Fig. 2", false), ("Figs. [1] and [2]", false))
+  words = paragraph(text).words
+  numerals = List.filled_by(words.size, at => at).filter_map(at => numeral_at(words, at))
+  expect lead_of(words, numerals[0].at).with_plural_of(words, numerals[1]).is_plural
+  expect nearest_lead(words, numerals[1], :figure).is_plural == is_nearest
+}
+
 test "a number stays one with words after it, if a caption, a bracket or a comma sets it apart" {
   link: Text = each("Ref. 3 above", "[3 pp. 4–9]", "3, Table 2", "3 (left)", "3 and others")
   expect printed_by(link, :reference) == "3"

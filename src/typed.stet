@@ -256,7 +256,7 @@ fn group_from(
   var prose_from: Size? = none
   loop {
     last = asides.with_page(words, group[group.size - 1])
-    lead = lead.carried_to(words, last)
+    lead = lead.with_plural_of(words, last)
     joint = notation.joint_after(words, last, kind) else {
       if is_guess { break }
       group.push(next_in_link(words, last) else break)
@@ -348,7 +348,7 @@ fn goes_on_in_parentheses(words: [Word], group: [Numeral], joint: Joint, kind: K
 
   // The first link may be in the middle of its brackets, as in "(1, <xref>2</xref>)".
   notation.lead_of(words, group[0].at).bracket != ""
-    or notation.lead_of_list(words, group[0], kind).bracket != ""
+    or notation.nearest_lead(words, group[0], kind).bracket != ""
 }
 
 // The (1) of "substituting (1) into (2)" may as well be a step of a list, so it only counts if it
