@@ -8,9 +8,7 @@ import ./samples
 type Number = Int where 1 <= it <= 6  // Nothing is numbered 6.
 
 fn article(paragraphs: [Text]) -> Text {
-  five = "1 2 3 4 5"
-  rest = samples.references(five) + samples.figures(five) + samples.equations(five)
-  samples.source(paragraphs.join("</p>\n<p>"), rest)
+  samples.source(paragraphs.join("</p>\n<p>"), samples.five_of_each())
 }
 
 // When a phrase is linked, if items had its numbers.

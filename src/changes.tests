@@ -1,5 +1,5 @@
 import ./renumber
-import ./samples { article_of }
+import ./samples { Family, article_of }
 
 test "a link whose number isn't its target's is listed, unless it's a placeholder" {
   lines: List<Text> = [
@@ -30,18 +30,6 @@ fn listed(heading: Str, paragraph: Str, rest: Str) -> List<Text> {
   lines = section.lines()
   end = lines.find_where(line => not line.starts_with(" ")) else lines.size
   lines[..end].map(line => copy line.trim_prefix("  line 1: "))
-}
-
-const five = "1 2 3 4 5"
-
-fn five_of_each() -> Text {
-  samples.references(five) + samples.figures(five) + samples.equations(five)
-}
-
-table Family | id: Str | caption: Str {
-  reference  | "r"     | "Ref."
-  figure     | "f"     | "Fig."
-  equation   | "e"     | "Eq."
 }
 
 // `#` is the number that's shown, `%` the target and `&` the caption.
@@ -75,7 +63,7 @@ test "just the links whose numbers aren't their targets' are listed, with the ne
     }
   }
 
-  expect listed("Changed", paragraph, five_of_each()) == expected
+  expect listed("Changed", paragraph, samples.five_of_each()) == expected
 }
 
 // A number may be cut by markup, be of another series, or be hidden in a range.
@@ -93,8 +81,8 @@ test "the author is told of a wrong number, even one that can't be read" (family
   )
 
   paragraph = link.replace("%", family.id).replace("&", family.caption)
-  told = listed("Changed", paragraph, five_of_each())
-    + listed("Left as it was", paragraph, five_of_each())
+  told = listed("Changed", paragraph, samples.five_of_each())
+    + listed("Left as it was", paragraph, samples.five_of_each())
   expect told.any(line => line.contains("link"))
 }
 
@@ -109,9 +97,9 @@ test "a number is right if any copy of its work had it, and a reference's letter
 }
 
 test "a link to a range is listed for a target that its numbers don't include" {
-  expect listed("Changed", "@r1 r5 r3:[1–3]@", five_of_each())
+  expect listed("Changed", "@r1 r5 r3:[1–3]@", samples.five_of_each())
     == ["a link showed 1–3, but points to reference 5, and now shows 2"]
-  expect listed("Changed", "@r3 r1 r2:[1–3]@", five_of_each()).is_empty()
+  expect listed("Changed", "@r3 r1 r2:[1–3]@", samples.five_of_each()).is_empty()
 }
 
 test "a subtraction or prose that's written out as a range is listed" {
@@ -175,7 +163,8 @@ test "a range is listed just if it has no plural, and has a minus sign or a type
   }
 
   // The first link gives the range's items other numbers than their old ones.
-  expect listed("Changed", "@{id}5:5@ first. See {lead}{range} too.", five_of_each()) == expected
+  expect listed("Changed", "@{id}5:5@ first. See {lead}{range} too.", samples.five_of_each())
+    == expected
 }
 
 test "a link is reported if its number isn't that of a label which is left alone" {

@@ -2,9 +2,7 @@ import ./samples
 
 // Lists the ids that each citation refers to, and then the notes.
 fn cited(paragraph: Str, rest: Str = "") -> List<Text> {
-  five = "1 2 3 4 5"
-  plain = samples.references(five) + samples.figures(five) + samples.equations(five)
-  article = samples.article(paragraph, if rest.is_empty() { plain } else { rest })
+  article = samples.article(paragraph, if rest.is_empty() { samples.five_of_each() } else { rest })
   var notes = List<Note>()
   catalog = items.find(article, edit notes)
   ids = catalog.items.map(item => article.elements[item.element].attributes["id"])

@@ -66,7 +66,7 @@ test "nothing in a formula is linked, nor is an exponent, and just a formula's s
   snippet: Snippet,
   place: Place,
 ) {
-  rest = samples.references("1 2") + samples.figures("1 2") + samples.equations("1 2")
+  rest = samples.all_kinds("1 2")
   text = place.text.replace("#", snippet.text)
   article = samples.source("Tests<sup>@r2:2@</sup> on @f2:Fig. 2@ by @e2:(2)@ give {text}", rest)
   linked = linking.link(article, [])

@@ -1,5 +1,5 @@
 import ./renumber
-import ./samples { article_of }
+import ./samples { Family, article_of }
 
 test "a figure isn't given the number that a label which isn't plain still shows" {
   lines: List<Text> = [
@@ -37,12 +37,6 @@ test "such a label is only reported if its number stays where it was" {
       line 4: the label "(2*)" isn't a plain equation number
 
     """
-}
-
-table Family | id: Str | element: Str   | caption: Str {
-  reference  | "r"     | "ref"          | "Ref."
-  figure     | "f"     | "fig"          | "Fig."
-  equation   | "e"     | "disp-formula" | "Eq."
 }
 
 // `#` is the number, and `&` the caption.

@@ -5,8 +5,8 @@ import ./samples
 // Quotes each phrase of an article that has five of everything, after a + if it may be linked, or
 // else a -.
 fn verdicts(paragraph: Str) -> List<Text> {
-  five = "1 2 3 4 5"
-  rest = samples.references(five) + samples.figures(five) + samples.equations("2 1 3 4 5")
+  // A bare "(2)" is only a phrase if that equation's number changes.
+  rest = samples.five_of_each().replace(samples.equations("1 2"), samples.equations("2 1"))
   article = samples.article(paragraph, rest)
   var notes = List<Note>()
   catalog = items.find(article, edit notes)

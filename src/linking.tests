@@ -1,15 +1,10 @@
 import ./samples
 
-fn five_of_each() -> Text {
-  five = "1 2 3 4 5"
-  samples.references(five) + samples.figures(five) + samples.equations(five)
-}
-
 fn linked_source(source: Str) -> Text { link(source, []).file.into_text() else panic("it's UTF-8") }
 
 // Checks that linking changes the paragraph so, and nothing else.
 fn becomes(before: Str, after: Str, rest: Str = "") {
-  all = if rest.is_empty() { five_of_each() } else { copy rest }
+  all = if rest.is_empty() { samples.five_of_each() } else { copy rest }
   expect linked_source(samples.source(before, all)) == samples.source(after, all)
 }
 
@@ -49,13 +44,14 @@ test "the article keeps its encoding" {
 }
 
 test "a linked phrase is noted with the final numbers" {
-  expect report.format(link(samples.source("[3] and\n@r1:Lee@ [see 2]", five_of_each()), []).notes)
-    == """
-      Linked:
-        line 1: "[3]": reference 3 is now reference 1
-        line 2: "[see 2]": reference 2 is now reference 3
+  expect report.format(
+    link(samples.source("[3] and\n@r1:Lee@ [see 2]", samples.five_of_each()), []).notes
+  ) == """
+    Linked:
+      line 1: "[3]": reference 3 is now reference 1
+      line 2: "[see 2]": reference 2 is now reference 3
 
-      """
+    """
 }
 
 test "a phrase stays if its links would be refused" {

@@ -143,9 +143,8 @@ fn filled(template: Str, numbers: [Text]) -> Text {
 
 // Whatever was numbered 1 to 4 is now 2 to 5.
 fn shifted(paragraph: Str) -> Text {
-  five = "1 2 3 4 5"
   first = ["r", "f", "e"].map(id => "@{id}5 {id}1 {id}2 {id}3 {id}4:All@").join(" of ")
-  rest = samples.references(five) + samples.figures(five) + samples.equations(five)
+  rest = samples.five_of_each()
   samples.with_links("<article><title>{first}</title><p>{paragraph}</p>{rest}</article>")
 }
 

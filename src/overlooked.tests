@@ -4,11 +4,8 @@ import ./renumber
 import ./samples
 
 fn outcome(paragraph: Str) -> Text {
-  five = "1 2 3 4 5"
-  rest = samples.references(five) + samples.figures(five) + samples.equations(five)
-  corrected = renumber.correct(
-    samples.source(paragraph, rest + `<table-wrap id="t"/>`)
-  ) catch renumber.Refused(refused) {
+  rest = samples.five_of_each() + `<table-wrap id="t"/>`
+  corrected = renumber.correct(samples.source(paragraph, rest)) catch renumber.Refused(refused) {
     return "refused: {refused.problems[0].text}"
   }
 

@@ -2,13 +2,7 @@
 // a reader would make of each list, which the audit doesn't.
 import ./plain
 import ./renumber
-import ./samples
-
-table Family | id: Str | word: Str | open: Str | close: Str {
-  reference  | "r"     | "Ref"     | ""        | ""
-  figure     | "f"     | "Fig"     | ""        | ""
-  equation   | "e"     | "Eq"      | "("       | ")"
-}
+import ./samples { Family }
 
 table Sign  | text: Str | may_span: Bool {
   comma     | ", "      | false
@@ -23,19 +17,19 @@ data Step { sign: Sign, wording: Wording }
 fn Family.mention(self, wording: Wording, number: Int, is_typed: Bool = false) -> Text {
   word: Text = match wording {
     :bare => ""
-    :singular => "{@word}. "
-    :plural => "{@word}s. "
+    :singular => "{@caption} "
+    :plural => "{@plural} "
   }
 
   printed = if is_typed { "{number}" } else { "@{@id}{number}:{number}@" }
-  "{word}{@open}{printed}{@close}"
+  if self == :equation { "{word}({printed})" } else { "{word}{printed}" }
 }
 
 // Its title cites every item in order, so that none changes its number.
 fn Family.article(self, paragraph: Str) -> Text {
   seven = "1 2 3 4 5 6 7"
   title = "<title>@{@id}{seven.replace(" ", " {@id}")}:All@</title>"
-  rest = samples.references(seven) + samples.figures(seven) + samples.equations(seven)
+  rest = samples.all_kinds(seven)
   samples.with_links("<article>{title}<p>{paragraph}</p>{rest}</article>")
 }
 

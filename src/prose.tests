@@ -3,23 +3,16 @@
 import ./plain
 import ./renumber
 import ./report
-import ./samples
-
-const five = "1 2 3 4 5"
-
-fn with_five_of_each(paragraph: Str) -> Text {
-  rest = samples.references(five) + samples.figures(five) + samples.equations(five)
-  samples.source(paragraph, rest)
-}
+import ./samples { Family }
 
 // Returns the corrected paragraph.
 fn corrected(paragraph: Str) -> Text {
-  output = renumber.correct(with_five_of_each(paragraph)).file
+  output = renumber.correct(samples.source(paragraph, samples.five_of_each())).file
   plain.inside(output.utf8() else panic("it's UTF-8"), "<p>", "</p>")
 }
 
 fn report_on(paragraph: Str) -> Text {
-  report.format(renumber.correct(with_five_of_each(paragraph)).notes)
+  report.format(renumber.correct(samples.source(paragraph, samples.five_of_each())).notes)
 }
 
 test "a name in a link isn't its number" {
@@ -52,12 +45,6 @@ test "a caption that begins by speaking of another figure has no label" {
 
 type Target = Int where 1 <= it <= 5
 
-table Kind  | id: Str | caption: Str {
-  reference | "r"     | "Ref."
-  figure    | "f"     | "Fig."
-  equation  | "e"     | "Eq."
-}
-
 // How a name may begin. `#` stands for a digit or an X.
 table Opening | text: Str {
   initial     | "#. "
@@ -77,16 +64,16 @@ table Around | before: Str | after: Str {
 }
 
 test "a link that's a name keeps its words, and one that's a number gets the new one" (
-  kind: Kind,
+  family: Family,
   target: Target,
   opening: Opening,
   digit: Target?,
   around: Around,
 ) {
-  (id, number) = ("{kind.id}{target}", if digit is some(n) { "{n}" } else { "X" })
+  (id, number) = ("{family.id}{target}", if digit is some(n) { "{n}" } else { "X" })
   name = "{around.before}@{id}:{opening.text.replace("#", number)}beam@{around.after}"
-  expect corrected("{name}. So @{id}:{kind.caption} {number} left@.")
-    == samples.with_links("{name}. So @{id}:{kind.caption} 1 left@.")
+  expect corrected("{name}. So @{id}:{family.caption} {number} left@.")
+    == samples.with_links("{name}. So @{id}:{family.caption} 1 left@.")
 }
 
 table Noun | text: Str {
@@ -108,10 +95,10 @@ test "the number of something else stays as it is beside a link, or the run is r
   noun: Noun,
   number: Target,
   sign: Sign,
-  kind: Kind,
+  family: Family,
   target: Target,
 ) {
-  prose = "{noun.text}{number}{sign.text}@{kind.id}{target}:{kind.caption}"
+  prose = "{noun.text}{number}{sign.text}@{family.id}{target}:{family.caption}"
   after = corrected("{prose} {target}@") catch renumber.Refused(_) {
     expect sign == :dash
     return

@@ -1,4 +1,4 @@
-import ./samples
+import ./samples { Family }
 
 fn output(paragraph: Str, rest: Str) -> Text {
   correct(samples.source(paragraph, rest)).file.into_text() else panic("it's UTF-8")
@@ -6,8 +6,7 @@ fn output(paragraph: Str, rest: Str) -> Text {
 
 // Checks the paragraph of an article that has five of everything.
 fn becomes(before: Str, after: Str) {
-  five = "1 2 3 4 5"
-  text = output(before, samples.references(five) + samples.figures(five) + samples.equations(five))
+  text = output(before, samples.five_of_each())
   expect text.cut_text("</p>").0 == "<article><p>{samples.with_links(after)}"
 }
 
@@ -139,12 +138,6 @@ test "a link that can't be put where it's needed stops the run" {
 test "a typed start that becomes a link doesn't change the order of mention" {
   becomes("(3)@r5:@–(@r3:3@) @r5:5@", "(@r3:1@)@r5:@–(@r3:1@) @r5:2@")
   becomes("[@r1:1@, 2 to 3–@r4:4@]", "[@r1:1@, @r2:2@, @r3:3@, @r4:4@]")
-}
-
-table Family | id: Str | element: Str {
-  reference  | "r"     | "ref"
-  figure     | "f"     | "fig"
-  equation   | "e"     | "disp-formula"
 }
 
 // What an author may have made of the label 2.

@@ -50,6 +50,18 @@ pub fn equations(labels: Str) -> Text {
   output
 }
 
+// References, figures and equations, each with these labels.
+pub fn all_kinds(labels: Str) -> Text { references(labels) + figures(labels) + equations(labels) }
+
+pub fn five_of_each() -> Text { all_kinds("1 2 3 4 5") }
+
+// How the tests write each kind of item. `id` is the letter that its ids begin with.
+pub table Family | id: Str | element: Str   | caption: Str | plural: Str {
+  reference      | "r"     | "ref"          | "Ref."       | "Refs."
+  figure         | "f"     | "fig"          | "Fig."       | "Figs."
+  equation       | "e"     | "disp-formula" | "Eq."        | "Eqs."
+}
+
 pub fn source(paragraph: Str, rest: Str) -> Text {
   with_links("<article><p>{paragraph}</p>{rest}</article>")
 }

@@ -3,7 +3,7 @@ import ./samples
 
 // In each article here, what was first is now second, and the reverse.
 fn reported(paragraph: Str) -> List<Text> {
-  rest = samples.references("1 2") + samples.figures("1 2") + samples.equations("1 2")
+  rest = samples.all_kinds("1 2")
   source = samples.source("@r2:[2]@ @f2:Fig. 2@ @e2:(2)@. {paragraph}", rest)
   renumber.correct(source).notes.filter(note => note.topic == :unlinked).map(note => note.text)
 }
