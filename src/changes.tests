@@ -8,10 +8,7 @@ test "a link whose number isn't its target's is listed, unless it's a placeholde
     "<p>Size matters @r2:[1]@.</p>",
   ]
 
-  list = samples.entry_lines([
-    "Okafor C. Struts and ties. 2004.",
-    "Novak P. Size effect in shear. 2011.",
-  ])
+  list = samples.paper_lines(2)
   expect report.format(renumber.correct(article_of(lines + list)).notes) == """
     Renumbered:
       line 6: reference 1 is now reference 2
@@ -103,7 +100,7 @@ test "a link to a range is listed for a target that its numbers don't include" {
 }
 
 test "a subtraction or prose that's written out as a range is listed" {
-  var lines = List.filled_by(4, at => samples.equations("{at + 1}").replace("e1", "e{at + 1}"))
+  var lines = samples.equation_lines(4)
   lines.push("<p>Then @e2:Eq. (2)@ − @e4:Eq. (4)@ gives the shear.</p>")
   lines.push("<p>Solve Eqs. @e1:(1)@−@e3:(3)@ together.</p>")
   lines.push("<p>In @f1:Fig. 1@-3 specimens are shown.</p>")

@@ -1,11 +1,7 @@
 // Displaying an equation mentions it. These tests put displays and links in all sorts of orders.
 import ./renumber
 import ./report
-import ./samples { article_of }
-
-fn display(id: Str, label: Str) -> Text {
-  "<disp-formula id=\"{id}\"><label>({label})</label><tex-math>x</tex-math></disp-formula>"
-}
+import ./samples { article_of, display }
 
 // Checks the article that's written, and returns the report.
 fn corrects(before: [Text], after: [Text]) -> Text {

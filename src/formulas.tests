@@ -13,11 +13,7 @@ test "--link leaves formulas and exponents alone" {
   ]
 
   opening: Text = "<p>Tests<sup>@r3:3@</sup> and models<sup>1</sup> agree with the theory<sup>@r2:2@</sup> below.</p>"
-  list = samples.entry_lines([
-    "Okafor C. Struts and ties. 2004.",
-    "Novak P. Size effect in shear. 2011.",
-    "Haddad R. Deep beam tests. 2015.",
-  ])
+  list = samples.paper_lines(3)
   linked = linking.link(samples.article_of([opening] + mathematics + list), [])
   corrected = renumber.correct(linked.file)
   expect corrected.file.utf8_lossy().contains(mathematics.join("\n"))

@@ -23,10 +23,10 @@ test "a figure isn't given the number that a label which isn't plain still shows
 
 test "such a label is only reported if its number stays where it was" {
   lines: List<Text> = [
-    samples.equations("1"),
-    samples.equations("2").replace("e1", "e2"),
-    samples.equations("2*").replace("e1", "e9"),
-    samples.equations("4").replace("e1", "e4"),
+    samples.display("e1", "1"),
+    samples.display("e2", "2"),
+    samples.display("e9", "2*"),
+    samples.display("e4", "4"),
     "<p>Use @e1:Eq. (1)@, then @e2:Eq. (2)@, then @e4:Eq. (4)@.</p>",
   ]
 

@@ -23,13 +23,7 @@ fn cracks_article(cracks: Str) -> Text {
     "<p>In Fig. 1, 2 beams failed.</p>",
   ]
 
-  figures = List.filled_by(3, at => "<fig id=\"f{at + 1}\"><label>Fig. {at + 1}</label></fig>")
-  list = samples.entry_lines([
-    "Okafor C. Struts and ties. 2004.",
-    "Novak P. Size effect in shear. 2011.",
-    "Haddad R. Deep beam tests. 2015.",
-  ])
-  samples.article_of(lines + figures + list)
+  samples.article_of(lines + samples.figure_lines(3) + samples.paper_lines(3))
 }
 
 const renumbered: Text = """

@@ -1,6 +1,6 @@
 // These tests run the real main on a simulated machine.
 import server/scenarios { CommandResult, check_all_or_nothing, read_file, run_command, write_file }
-import ./samples
+import ./samples { papers }
 
 const article = "<article><p>Steel &amp; timber</p></article>\n"
 
@@ -87,25 +87,15 @@ test "whatever fails, the output is the old file or the whole article" with scen
   with_tool(() => check_all_or_nothing("in out"))
 }
 
-const papers: List<Text> = [
-  "Okafor C. Struts and ties. 2004.",
-  "Novak P. Size effect in shear. 2011.",
-  "Haddad R. Deep beam tests. 2015.",
-  "Lee J. Corroded stirrups. 2019.",
-  "Lee J. Corroded stirrups. 2019.",
-]
+const lee_twice: List<Text> = papers[..4] + [papers[3]]
 
 // Writes an article that has a line for each paragraph and each item.
 fn write_article(paragraphs: List<Text>, entries: [Text], figures: Size = 0, equations: Size = 0) {
-  var lines = paragraphs.map(paragraph => "<p>{paragraph}</p>")
-  for n in 1..=figures { lines.push("<fig id=\"f{n}\"><label>Fig. {n}</label></fig>") }
-  for n in 1..=equations {
-    lines.push(
-      "<disp-formula id=\"e{n}\"><label>({n})</label><tex-math>x</tex-math></disp-formula>"
-    )
-  }
-
-  write_file("in", samples.article_of(lines + samples.entry_lines(entries)))
+  lines = paragraphs.map(paragraph => "<p>{paragraph}</p>")
+    + samples.figure_lines(figures)
+    + samples.equation_lines(equations)
+    + samples.entry_lines(entries)
+  write_file("in", samples.article_of(lines))
 }
 
 fn report_of(command: Str) -> Text {
@@ -262,7 +252,7 @@ test "new links count as first mentions, follow merges, and have their ranges wr
         "Lee [4] tested the rig shown in Fig. 2b, and fitted Eq. (2).",
         "Older models [1–3] use @e1:Eq. (1)@ and the truss of @f1:Fig. 1@, as others do [@r3:3@, 5].",
       ],
-      papers,
+      lee_twice,
       figures: 2,
       equations: 2,
     )
@@ -413,12 +403,9 @@ test "new links that would strand an \"Ibid.\" are refused" with scenarios {
   })
 }
 
-const six_works: List<Text> =
-  papers[..4] + ["Berg A. Timber joints. 1998.", "Rossi M. Bond of lapped bars. 2007."]
-
 test "a range across unlike brackets is refused at its own line" with scenarios {
   with_tool(() => {
-    write_article(["Struts [@r3:3@] through (5) rigs."], six_works[..5])
+    write_article(["Struts [@r3:3@] through (5) rigs."], papers[..5])
     expect run_command("in out") == CommandResult {
       exit_code: 1,
       stderr: """
@@ -430,11 +417,11 @@ test "a range across unlike brackets is refused at its own line" with scenarios 
 
     expect run_command("--link in out") == run_command("in out")
 
-    write_article(["Struts [@r1:1@],\n[@r3:3@] – (@r5:5@) were tested."], six_works)
+    write_article(["Struts [@r1:1@],\n[@r3:3@] – (@r5:5@) were tested."], papers)
     outcome = run_command("in out")
     expect outcome.exit_code == 1 and outcome.stderr.contains(`line 3: "3] – (5" is a range`)
 
-    write_article(["Struts [@r3:3@] – (@r5:5@) were tested."], six_works[..5])
+    write_article(["Struts [@r3:3@] – (@r5:5@) were tested."], papers[..5])
     closed = run_command("--ranges in out")
     expect closed.exit_code == 1 and closed.stdout == "" and closed.stderr.contains("line 2")
     expect read_file("out") == "earlier"
@@ -445,7 +432,7 @@ test "--ranges goes by the merged and sorted references, and leaves figures" wit
   with_tool(() => {
     write_article(
       ["Corrosion [@r5:5@] matters, as tests [@r1:1@–@r4:4@] and Figs. @f1:1@–@f3:3@ show."],
-      papers,
+      lee_twice,
       figures: 3,
     )
     expect report_of("--ranges in out") == """
@@ -472,7 +459,7 @@ test "--ranges leaves pairs and typed numbers, and the report quotes the origina
         "All agree [@r6:6@, @r3:3@, @r1:1@, @r5:5@, @r2:2@].",
         "So do the reviews [@r1:1@, @r2:2@, @r3:3@, @r6:6@, @r5:5@, 40].",
       ],
-      six_works,
+      papers,
     )
     expect report_of("--ranges in out") == """
       Renumbered:

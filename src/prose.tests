@@ -182,12 +182,12 @@ test "a dash is still a comma if its typed number ends another range" {
 }
 
 test "a \"to\" after a plural's two numbers is prose, and one after a later plural is a range" {
-  var lines = List.filled_by(5, at => samples.equations("{at + 1}").replace("e1", "e{at + 1}"))
+  var lines = samples.equation_lines(5)
   applying = "<p>Applying Eqs. (@e1:1@) and (@e2:2@) to Eq. (@e5:5@) gives the shear.</p>"
   lines.push(applying)
   lines.push("<p>The rig is in Fig. @f5:5@ and Figs. @f1:1@ to @f3:3@.</p>")
   lines.push("<p>The cracks are in Figs. @f1:1@ and @f2:2@ to 4.</p>")
-  for n in 1..=5 { lines.push("<fig id=\"f{n}\"><label>Fig. {n}</label></fig>") }
+  lines.append(samples.figure_lines(5))
   outcome = renumber.correct(samples.article_of(lines))
   expect outcome.file.utf8_lossy().contains(samples.with_links(applying))
   expect report.format(outcome.notes) == """

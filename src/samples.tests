@@ -81,3 +81,29 @@ pub fn entry_lines(texts: [Text]) -> List<Text> {
 
   ["<ref-list>"] + entries + ["</ref-list>"]
 }
+
+pub const papers: List<Text> = [
+  "Okafor C. Struts and ties. 2004.",
+  "Novak P. Size effect in shear. 2011.",
+  "Haddad R. Deep beam tests. 2015.",
+  "Lee J. Corroded stirrups. 2019.",
+  "Berg A. Timber joints. 1998.",
+  "Rossi M. Bond of lapped bars. 2007.",
+]
+
+// A reference list of the first few papers.
+pub fn paper_lines(count: Size) -> List<Text> { entry_lines(papers[..count]) }
+
+// Figures f1, f2 and so on, labeled in order.
+pub fn figure_lines(count: Size) -> List<Text> {
+  List.filled_by(count, at => "<fig id=\"f{at + 1}\"><label>Fig. {at + 1}</label></fig>")
+}
+
+// Equations e1, e2 and so on, labeled in order.
+pub fn equation_lines(count: Size) -> List<Text> {
+  List.filled_by(count, at => display("e{at + 1}", "{at + 1}"))
+}
+
+pub fn display(id: Str, label: Str) -> Text {
+  "<disp-formula id=\"{id}\"><label>({label})</label><tex-math>x</tex-math></disp-formula>"
+}

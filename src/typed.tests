@@ -1,5 +1,5 @@
 import ./renumber
-import ./samples
+import ./samples { display }
 
 // In each article here, what was first is now second, and the reverse.
 fn reported(paragraph: Str) -> List<Text> {
@@ -177,17 +177,14 @@ test "a bare number is listed once, whatever list it's in" {
 }
 
 test "a raised character is reported as a superscript is" {
-  displays = [2, 1, 3].map(n => samples.equations("{n}").replace("e1", "e{n}"))
+  displays = [2, 1, 3].map(n => display("e{n}", "{n}"))
   paragraphs: List<Text> = [
     "<p>We use @e2:Eq. (2)@, then @e1:Eq. (1)@, then @e3:Eq. (3)@, as in @r2:[2]@ and later @r1:[1]@.</p>",
     "<p>Substituting (1) into (3) gives f(2).</p>",
     "<p>Earlier tests² used 50 mm² bars.</p>",
   ]
 
-  list = samples.entry_lines([
-    "Okafor C. Struts and ties. 2004.",
-    "Novak P. Size effect in shear. 2011.",
-  ])
+  list = samples.paper_lines(2)
   expect report.format(renumber.correct(samples.article_of(displays + paragraphs + list)).notes)
     == """
       Renumbered:
@@ -260,16 +257,9 @@ test "a link that prints its number in raised characters is reported" {
   ]
 }
 
-const papers: List<Text> = [
-  "Okafor C. Struts and ties. 2004.",
-  "Novak P. Size effect in shear. 2011.",
-  "Haddad R. Deep beam tests. 2015.",
-  "Lee J. Corroded stirrups. 2019.",
-]
-
 // The whole report on an article of these lines, which lists the first few papers.
 fn report_on(lines: List<Text>, entries: Size) -> Text {
-  article = samples.article_of(lines + samples.entry_lines(papers[..entries]))
+  article = samples.article_of(lines + samples.paper_lines(entries))
   report.format(renumber.correct(article).notes)
 }
 
@@ -371,14 +361,10 @@ test "a list's markers aren't reported as references or figures" {
     """
 }
 
-fn display(number: Int) -> Text {
-  "<disp-formula id=\"e{number}\"><label>({number})</label><tex-math>x</tex-math></disp-formula>"
-}
-
 test "they're bare numbers, which are reported if they would now mean another equation" {
   lines: List<Text> = [
-    display(2),
-    display(1),
+    display("e2", "2"),
+    display("e1", "1"),
     "<p>We use @e2:Eq. (2)@, then @e1:Eq. (1)@.</p>",
     "<p>They cover (1) struts @r1:[1]@ and (2) ties @r2:[2]@; (3) nodes are left out.</p>",
   ]
@@ -473,8 +459,8 @@ const novak_first = "<p>Novak @r2:[2]@ followed Okafor @r1:[1]@.</p>"
 test "a typed citation after an equation or a figure is a reference" {
   lines: List<Text> = [
     novak_first,
-    display(1),
-    display(2),
+    display("e1", "1"),
+    display("e2", "2"),
     "<p>The capacity follows from @e1:Eq. (1)@ and [2], and the stress from @e2:Eq. (2)@.</p>",
     "<p>The rig is the usual one (@f1:Fig. 1@), [1].</p>",
     "<p>Compare [2, Fig. 1] and [1].</p>",
@@ -498,8 +484,8 @@ test "a typed citation after an equation or a figure is a reference" {
 test "but true lists stay whole" {
   lines: List<Text> = [
     novak_first,
-    display(1),
-    display(2),
+    display("e1", "1"),
+    display("e2", "2"),
     "<p>Take @e1:Eq. (1)@, then @e2:Eq. (2)@.</p>",
     "<p>Both Eqs. (1) and (2) hold.</p>",
     "<p>Both papers [1], [2] agree.</p>",
