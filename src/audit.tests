@@ -76,7 +76,7 @@ test "a wrong merge is caught, whatever the merging says" {
   expect merge_verdict(["", "10.1/a1", "10.1/a2"]).ends_with("whose identifiers differ")
 }
 
-test "so is one of two pages, whose addresses may end alike" {
+test "a wrong merge is caught, though two works' web addresses end alike" {
   site = "https://pmc.ncbi.nlm.nih.gov/articles"
   expect merge_verdict(["PMC12", "12", "{site}/PMC12/pdf/"], "pmcid") == "passed"
   expect merge_verdict(["", "{site}/PMC12/", "{site}/PMC13/"], "pmcid").ends_with("differ")

@@ -258,7 +258,7 @@ fn report_on_unchanged(paragraph: Str, texts: [Text]) -> Text {
   report.format(corrected.notes)
 }
 
-test "two PubMed pages keep their entries apart, as two parts do" {
+test "two PubMed addresses keep their entries apart, as two parts do" {
   beams = "Eng Struct 2019. doi:10.1016/j.es.2019.01.002"
   screws = "Kim S. Fatigue of bone screws. J Biomech 2015. doi:10.1016/j.jb.2015.03.004"
   texts: List<Text> = [
@@ -278,7 +278,7 @@ test "two PubMed pages keep their entries apart, as two parts do" {
 }
 
 // Two works differ at the `#`.
-table Page   | scheme: Str | id: Str            | address: Str {
+table Site   | scheme: Str | id: Str            | address: Str {
   pubmed     | "pmid"      | "123456#"          | "pubmed.ncbi.nlm.nih.gov/123456#/"
   old_pubmed | "pmid"      | "123456#"          | "www.ncbi.nlm.nih.gov/pubmed/123456#?dopt=A"
   pmc        | "pmcid"     | "PMC345#"          | "pmc.ncbi.nlm.nih.gov/articles/PMC345#"
@@ -301,20 +301,20 @@ table Giving | text: Str {
   in_tag     | `<pub-id pub-id-type="SCHEME">https://ADDRESS</pub-id>`
 }
 
-fn Page.given(self, giving: Giving, digit: Few) -> Text {
+fn Site.given(self, giving: Giving, digit: Few) -> Text {
   text = giving.text.replace("SCHEME", @scheme).replace("ID", @id).replace("ADDRESS", @address)
   text.replace("#", "{digit}")
 }
 
-test "entries are one work just if their pages are, however each gives its page" (
-  page: Page,
+test "entries are one work just if a site gives them one id, however each writes it" (
+  site: Site,
   one: Giving,
   other: Giving,
   digit: Few,
   has_doi: Bool,
 ) {
   start = lee + if has_doi { "doi:10.1016/es19 " } else { "" }
-  texts = [start + page.given(one, 0), start + page.given(other, digit)]
+  texts = [start + site.given(one, 0), start + site.given(other, digit)]
   if digit == 0 {
     notes = renumber.correct(samples.article_of(samples.entry_lines(texts))).notes
     expect notes.any(note => note.topic == :merged)

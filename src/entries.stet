@@ -4,11 +4,12 @@ import ./authors { Name }
 import ./document { Document, Element }
 import ./items { Label }
 import ./notation
-import ./pages
+import ./sites
 import ./paging
 import ./parts
-import ./tokens { is_year }
+import ./tokens
 import ./works { Identifiers, Identity }
+import ./years { spells_year }
 
 // The texts are simplified, so that case and punctuation don't matter. A missing one is empty.
 pub data Entry {
@@ -38,13 +39,13 @@ const citation_names: List<Text> = [
 pub fn read(article: Document, ref: Size, label: Label) -> Entry {
   entry = article.elements[ref]
   whole = article.text_of(ref)
-  var found = pages.named_in(whole), addresses = List<Text>(), fields = Map<Text, Text>()
+  var found = sites.identifiers_in(whole), addresses = List<Text>(), fields = Map<Text, Text>()
   var wording = "", shorter_dois = Set<Text>()
   var read_to = if label is :printed(numeral) { numeral.end } else { entry.first_word }
   for index in ref + 1..entry.end {
     element = article.elements[index]
     text = article.text_of(index)
-    found.append(pages.named_in(element.attribute("href") else ""))
+    found.append(sites.identifiers_in(element.attribute("href") else ""))
     if identifier_in(element, text) is some(identifier) {
       found.push(identifier)
 
@@ -64,7 +65,7 @@ pub fn read(article: Document, ref: Size, label: Label) -> Entry {
         wording.add(article.text_between(read_to, element.first_word) + " ")
         read_to = end
       }
-    } else if element.attribute("href") is some(address) and not is_page(address) {
+    } else if element.attribute("href") is some(address) and not is_site_address(address) {
       addresses.push(address)
     }
 
@@ -129,10 +130,10 @@ fn identifier_in(element: Element, text: Str) -> (Text, Text)? {
   }
 
   value = if is_link or text.is_empty() { address } else { text }
-  if is_page(value) {
+  if is_site_address(value) {
     // A link that says more than its address does may be the title, which the wording needs.
     is_bare = value.lower_ascii().contains(text.lower_ascii())
-    return if is_bare { pages.named_in(value)[0] } else { none }
+    return if is_bare { sites.identifiers_in(value)[0] } else { none }
   }
 
   if (is_link or scheme is "doi" | "other") and doi_in(value) is some(doi) { return ("doi", doi) }
@@ -147,8 +148,8 @@ fn identifier_in(element: Element, text: Str) -> (Text, Text)? {
 }
 
 // The end of an arXiv address may look like a DOI, and a real DOI may run into an address.
-fn is_page(text: Str) -> Bool {
-  pages.is_named_in(text) and not pages.is_named_in(doi_in(text) else "")
+fn is_site_address(text: Str) -> Bool {
+  sites.has_address(text) and not sites.has_address(doi_in(text) else "")
 }
 
 // A link that a word processor made may end before its DOI does. Positions count words.
@@ -211,7 +212,7 @@ fn without_typed_identifiers(
     if pending.is_empty() and text_before_identifier(next) is some(start) { kept.push(start) }
     word = pending + next
     pending = ""
-    if is_page(word) { continue }
+    if is_site_address(word) { continue }
     scheme = simplify(word.cut(':').0)
     value = (word.cut_last(':').1 else "").trim_end_chars(sentence_punctuation)
     if doi_in(word) is some(doi) {
@@ -239,10 +240,10 @@ fn without_typed_identifiers(
 
 const address_starts: List<Text> = ["http", "www.", "dx.doi", "doi"]
 
-// An entry may run into its DOI or its page's address with no space, as one in Chinese does.
+// An entry may run into its DOI or its web address with no space, as one in Chinese does.
 fn text_before_identifier(word: Str) -> Text? {
   doi = doi_in(word)
-  if doi is none and not is_page(word) { return none }
+  if doi is none and not is_site_address(word) { return none }
   lower = word.lower_ascii()
   marks = address_starts + if doi is some(found) { [copy found.cut('/').0] } else { [] }
   start = word[..try marks.filter_map(mark => lower.find_bytes(mark)).min()]
@@ -257,12 +258,12 @@ fn text_before_identifier(word: Str) -> Text? {
 fn may_continue_doi(doi: Str, next: Str) -> Bool {
   // As in "130:11 (1691)", which is a volume, an issue and a page.
   awaits_page = doi.cut_last(':').1?.to_int() is not none
-  is_date =
-    is_year(simplify(next)) and (doi.ends_with(".") or (next.starts_with("(") and not awaits_page))
+  is_date = spells_year(simplify(next))
+    and (doi.ends_with(".") or (next.starts_with("(") and not awaits_page))
   is_another = doi_in(next) is not none
     or typed_schemes.has(simplify(next.cut(':').0))
     or next.contains("//")
-    or is_page(next)
+    or is_site_address(next)
   is_parted = [",", ";"].any(sign => doi.ends_with(sign) or next.starts_with(sign))
   next.bytes.any(b => b.is_digit()) and not is_date and not is_another and not is_parted
 }
@@ -283,7 +284,7 @@ fn by_scheme(found: [(Text, Text)]) -> Identifiers {
   Map.of_pairs(values.map((scheme, all) => (scheme, all.join(" "))))
 }
 
-// An identifier has to match its page's address, whether it's tagged or typed.
+// An identifier has to match its web address, whether it's tagged or typed.
 fn in_one_spelling(scheme: Str, value: Str) -> (Text, Text) {
   match scheme {
     "pmc" | "pmcid" => ("pmcid", value.trim_prefix("pmc"))

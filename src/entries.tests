@@ -52,7 +52,7 @@ test "what follows a stand-in for a DOI is still part of the wording" {
   expect entry(`<pub-id pub-id-type="doi">N/A</pub-id> TR-12`).wording == "tr 12"
 }
 
-test "a link that shows one page and leads to another has both, and keeps its words" {
+test "a link that shows one address and leads to another has both, and keeps its words" {
   link = `<ext-link xlink:href="https://pubmed.gov/12">Beams, pubmed.gov/13</ext-link>`
   expect identifiers(link) == "pmid=12 13" and entry(link).wording == "beams"
   expect identifiers("doi:10.1/a1;pubmed.gov/12") == "doi=10.1/a1;pubmed.gov/12, pmid=12"

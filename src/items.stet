@@ -3,6 +3,7 @@ import unicode
 import ./document { Document }
 import ./notation { Kind, Numeral }
 import ./report { Note, Unclear }
+import ./years { is_year }
 
 pub type Label =
   | printed(Numeral)
@@ -145,7 +146,7 @@ fn typed_label(article: Document, element: Size, kind: Kind) -> Numeral? {
       and not is_author(article, numeral)
   }
 
-  if is_label and not notation.is_year(numeral) { numeral } else { none }
+  if is_label and not is_year(numeral.value) { numeral } else { none }
 }
 
 // "X. Li" and "3M." are names, unless a label or a bracket sets them apart from the entry's text.

@@ -6,6 +6,7 @@ import ./entries
 import ./items { Catalog }
 import ./notation { Joint, Kind, Numeral }
 import ./report { Note, Unclear }
+import ./years { is_year }
 
 // A printed number, and the item that it stands for.
 pub data Mention {
@@ -110,7 +111,7 @@ fn shows_unread_number(article: Document, catalog: Catalog, xref: Size, targets:
   }
 
   numeral = notation.numeral_at(article.words, link.first_word + at) else return true
-  notation.is_year(numeral)
+  is_year(numeral.value)
     and catalog.items.any(item => item.kind == target.kind and item.old_number == numeral.value)
 }
 

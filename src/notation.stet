@@ -3,6 +3,7 @@
 import unicode
 import ./asides
 import ./document { Document, Word }
+import ./years { is_year }
 
 pub table Kind | ref_type: Str  | before_number: Str | after_number: Str {
   reference    | "bibr"         | ""                 | ""
@@ -120,8 +121,6 @@ pub fn end_of_digits(words: [Word], start: Size) -> Size {
   while is_more_of(words[start], words[end]) { end += 1 }
   end
 }
-
-pub fn is_year(numeral: Numeral) -> Bool { numeral.value is some(n) and 1500 <= n <= 2100 }
 
 // Steps over the "a–c" of "3a–c", or the "(a, b)" of "3(a, b)".
 fn end_of_panels(words: [Word], number: Size) -> Size {
@@ -269,7 +268,7 @@ pub fn first_in_link(article: Document, xref: Size, kind: Kind, known: [Int]) ->
       is_brand = kind == :reference and not is_known and numeral.letter.chars.any(unicode.is_upper)
       is_name =
         is_brand or begins_name(article.words, numeral, kind) or (follows_name and not is_marked)
-      if not is_name and (is_known or not is_year(numeral)) { return numeral }
+      if not is_name and (is_known or not is_year(numeral.value)) { return numeral }
     }
 
     if word.kind is :letters | :digits { follows_name = true }

@@ -22,9 +22,5 @@ pub fn of(text: Str) -> List<Token> {
 
 pub fn Token.has_dash(self) -> Bool { @sign is "-" | "‐" | "–" }
 
-pub fn is_year(text: Str) -> Bool {
-  text.size == 4 and text.to_int() is some(year) and 1500 <= year <= 2100
-}
-
 expect of("(O’Neil, J.-P. ５ (1)").map(token => "{token.text}|{token.sign}")
   == ["ONeil|,", "J|.-", "P|.", "5|(", "1|)"]

@@ -7,6 +7,7 @@ import ./document { Document, Word }
 import ./items { Catalog, Item }
 import ./notation { Joint, Kind, Lead, Numeral }
 import ./report { Note, Topic }
+import ./years { is_year }
 
 // Numbers in these are seldom citations.
 const not_prose: List<Text> = [
@@ -123,7 +124,7 @@ table raised_sign(character: Str) -> Text? {
 // An entry's [2019] is a date, and begins no list.
 fn is_date_of_entry(article: Document, at: Size) -> Bool {
   notation.numeral_at(article.words, at) is some(numeral)
-    and notation.is_year(numeral)
+    and is_year(numeral.value)
     and article.is_within(article.words[at].element, ["ref"])
 }
 
@@ -415,7 +416,7 @@ fn is_raised_like_citation(words: [Word], at: Size, lead: Lead) -> Bool {
   before = notation.previous_word(words, start)
   follows_prose = match words[before].kind {
     :letters => not notation.is_exponent(words, start)
-    :digits => notation.numeral_at(words, before) is some(numeral) and notation.is_year(numeral)
+    :digits => notation.numeral_at(words, before) is some(numeral) and is_year(numeral.value)
     else => words[before].text is "." | "," | ";" | ":" | "?" | "!" | "”" | "\""
   }
 

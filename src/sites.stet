@@ -1,4 +1,4 @@
-// Reads the identifier in the address of a PubMed, PMC or arXiv page.
+// Reads the identifier in a work's web address at PubMed, PMC or arXiv.
 import unicode
 
 table Site      | address: Str                     | scheme: Str {
@@ -13,8 +13,8 @@ table Site      | address: Str                     | scheme: Str {
   arxiv_html    | "arxiv.org/html/"                | "arxiv"
 }
 
-// Returns a scheme and a value for each page.
-pub fn named_in(text: Str) -> List<(Text, Text)> {
+// Returns a scheme and a value for each address.
+pub fn identifiers_in(text: Str) -> List<(Text, Text)> {
   // An address that was pasted from a PDF may have a space where its line was broken.
   joined = (text.percent_decode() else text).lower_ascii().replace("/ ", "/").replace(". ", ".")
   var found = List<(Text, Text)>()
@@ -28,7 +28,7 @@ pub fn named_in(text: Str) -> List<(Text, Text)> {
   found
 }
 
-pub fn is_named_in(text: Str) -> Bool { not named_in(text).is_empty() }
+pub fn has_address(text: Str) -> Bool { not identifiers_in(text).is_empty() }
 
 fn digits(text: Str) -> Text { unicode.split_prefix_where(text, c => c.is_digit()).0 }
 
@@ -42,8 +42,9 @@ fn arxiv_id(path: Str) -> Text {
   path[..series.size + 1 + number.size] + if version.is_empty() { "" } else { "v{version}" }
 }
 
-expect named_in("https://pubmed.ncbi.nlm. nih.gov/ 123/ 2019. arxiv.org/abs/2101. 01234. 2021")
-  == [("pmid", "123"), ("arxiv", "2101.01234")]
+expect identifiers_in(
+  "https://pubmed.ncbi.nlm. nih.gov/ 123/ 2019. arxiv.org/abs/2101. 01234. 2021"
+) == [("pmid", "123"), ("arxiv", "2101.01234")]
 
-expect named_in("arxiv.org/abs/math.GT%2F0309136v1") == [("arxiv", "math.gt/0309136v1")]
-expect not is_named_in("pubmed.ncbi.nlm.nih.gov/?term=beams arxiv.org/list/2101 arxiv.org/abs/")
+expect identifiers_in("arxiv.org/abs/math.GT%2F0309136v1") == [("arxiv", "math.gt/0309136v1")]
+expect not has_address("pubmed.ncbi.nlm.nih.gov/?term=beams arxiv.org/list/2101 arxiv.org/abs/")
