@@ -2,6 +2,7 @@
 import ./authors
 import ./document { Document }
 import ./entries { Entry }
+import ./identifiers
 import ./items { Catalog, Item }
 import ./report { Note }
 import ./works { Works }
@@ -122,7 +123,11 @@ fn identifier_keys(entry: Entry) -> List<Text> {
   if entry.is_compound { return [] }
   work_schemes.filter_map(scheme => {
     value = try entry.identifiers.get(scheme)
-    if entries.is_well_formed(scheme, value) { "{scheme}|{value}|{entry.chapter}" } else { none }
+    if identifiers.is_well_formed(scheme, value) {
+      "{scheme}|{value}|{entry.chapter}"
+    } else {
+      none
+    }
   })
 }
 
@@ -217,13 +222,13 @@ fn preprint_keys(entry: Entry) -> List<Text> {
     if version?.to_int() is none { copy id } else { copy unversioned }
   })
 
-  Set.of(ids.filter(id => entries.is_well_formed("arxiv", id))).map(id => "preprint|{id}")
+  Set.of(ids.filter(id => identifiers.is_well_formed("arxiv", id))).map(id => "preprint|{id}")
 }
 
 fn possible_dois(entry: Entry) -> List<Text> {
   var dois = copy entry.shorter_dois
   for doi in (entry.identifiers.get("doi") else "").words() { dois.add(doi) }
-  dois.keys().filter(doi => entries.is_well_formed("doi", doi))
+  dois.keys().filter(doi => identifiers.is_well_formed("doi", doi))
 }
 
 // Whether two entries would both have this DOI, if it hadn't been read past a space. Many DOIs

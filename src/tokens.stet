@@ -22,5 +22,12 @@ pub fn of(text: Str) -> List<Token> {
 
 pub fn Token.has_dash(self) -> Bool { @sign is "-" | "‐" | "–" }
 
+// Returns the words in lower case with single spaces, so that case and punctuation don't matter.
+pub fn simplify(text: Str) -> Text {
+  folded = unicode.lower(unicode.nfkc(text))
+  words = unicode.split_where(folded, c => not unicode.is_letter(c) and not c.is_digit())
+  words.filter(word => not word.is_empty()).join(" ")
+}
+
 expect of("(O’Neil, J.-P. ５ (1)").map(token => "{token.text}|{token.sign}")
   == ["ONeil|,", "J|.-", "P|.", "5|(", "1|)"]
