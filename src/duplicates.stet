@@ -120,7 +120,7 @@ fn holders_by_key(all: [Entry], keys: fn(Entry) -> List<Text>) -> Map<Text, List
 }
 
 fn identifier_keys(entry: Entry) -> List<Text> {
-  if entry.is_compound { return [] }
+  if entry.has_several_citations { return [] }
   work_schemes.filter_map(scheme => {
     value = try entry.identifiers.get(scheme)
     if identifiers.is_well_formed(scheme, value) {
@@ -142,8 +142,8 @@ fn description_keys(entry: Entry) -> List<Text> {
     keys.push("wording|{entry.wording}|{entry.addresses}")
   }
 
-  fields = [entry.title, entry.author, entry.year, entry.volume, entry.first_page]
-  if not entry.is_compound and fields.all(field => not field.is_empty()) {
+  fields = [entry.title, entry.tagged_surname, entry.year, entry.volume, entry.tagged_first_page]
+  if not entry.has_several_citations and fields.all(field => not field.is_empty()) {
     keys.push("fields|{fields.join("|")}|{entry.addresses}")
   }
 
@@ -168,8 +168,10 @@ fn are_alike(a: Entry, b: Entry) -> Bool {
 
 fn details_clash(a: Entry, b: Entry) -> Bool {
   (not a.issue.is_empty() and not b.issue.is_empty() and a.issue != b.issue)
-    or not (a.page_starts.has_all(b.page_starts) or b.page_starts.has_all(a.page_starts))
-    or not (a.wording == b.wording or authors.could_be_one(a.first_author, b.first_author))
+    or not (a.likely_first_pages.has_all(b.likely_first_pages)
+      or b.likely_first_pages.has_all(a.likely_first_pages))
+    or not (a.wording == b.wording
+      or authors.could_be_one(a.likely_first_author, b.likely_first_author))
     or not (has_opening_of(a, b) or has_opening_of(b, a))
 }
 
