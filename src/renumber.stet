@@ -6,7 +6,7 @@ import ./citations
 import ./document { Document }
 import ./duplicates
 import ./items
-import ./labels
+import ./clashes as labels
 import ./numbering
 import ./reading { Reading }
 import ./report { Note }
