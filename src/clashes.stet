@@ -1,6 +1,7 @@
 // A label that isn't plain, such as "Fig. 2 Test rig", is left alone, and still shows its number.
 import ./document { Document }
-import ./items { Catalog, OddLabel }
+import ./items { Catalog }
+import ./labels { OddLabel }
 import ./report { Note }
 
 // Lists the labels whose numbers would go to other items.
@@ -12,8 +13,7 @@ pub fn find_clashes(article: Document, catalog: Catalog, numbers: [Int]) -> List
   var notes = List<Note>()
   for label in catalog.odd_labels {
     index = newly_given(catalog, numbers, label) else continue
-    text =
-      "{label.complaint(article)}, and {catalog.items[index].name()} would get its {numbers[index]}"
+    text = "{label.complaint()}, and {catalog.items[index].name()} would get its {numbers[index]}"
     notes.push(report.note(article, :problem, article.elements[label.element].open_tag, text))
   }
 

@@ -2,7 +2,7 @@
 import ./authors { Name }
 import ./document { Document }
 import ./identifiers
-import ./items { Label }
+import ./labels { Label }
 import ./paging
 import ./parts
 import ./tokens { simplify }

@@ -1,4 +1,5 @@
 import ./report
+import ./items
 
 fn entry(body: Str) -> Entry {
   article = document.read("<article xmlns:xlink=\"x\"><ref><label>1.</label>{body}</ref></article>")

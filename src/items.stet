@@ -1,14 +1,9 @@
 // Finds the references, figures and equations that have numbers, or need them.
 import unicode
 import ./document { Document }
+import ./labels { Label, OddLabel }
 import ./notation { Kind, Numeral }
 import ./report { Note, Unclear }
-import ./years { is_year }
-
-pub type Label =
-  | printed(Numeral)
-  | blank(Size)  // a label element with nothing in it
-  | missing
 
 pub data Item {
   kind: Kind,
@@ -24,14 +19,6 @@ pub data Item {
 
 // What would be an item if it had a plain label. `number` is the one that its label begins with.
 data Stray { kind: Kind, element: Size, number: Int? }
-
-// An element whose label isn't plain, and the numbers of its kind's own series that the label
-// shows.
-pub data OddLabel { kind: Kind, element: Size, numbers: List<Int> }
-
-pub fn OddLabel.complaint(self, article: Document) -> Text {
-  "the label \"{label_text(article, @element)}\" isn't a plain {@kind.name} number"
-}
 
 pub type Catalog {
   pub readonly items: List<Item> = [],
@@ -69,7 +56,7 @@ table kind_named(element: Str) -> Kind? {
 // What's inside these is numbered separately, if at all.
 const other_works: List<Text> = ["sub-article", "response", "ref"]
 
-// The label is none if it's of another series, such as "Figure A1" or "Scheme 2".
+// The label is none if it's odd, as "Figure A1" and "Scheme 2" are.
 data Candidate { kind: Kind, element: Size, label: Label? }
 
 pub fn find(article: Document, edit notes: List<Note>) -> Catalog {
@@ -82,7 +69,7 @@ pub fn find(article: Document, edit notes: List<Note>) -> Catalog {
     if kind_named(element.name) is some(kind)
         and element.parent is some(parent)
         and not article.is_within(parent, other_works) {
-      candidates.push(Candidate { kind, element: index, label: label_of(article, index, kind) })
+      candidates.push(Candidate { kind, element: index, label: labels.read(article, index, kind) })
     }
   }
 
@@ -92,72 +79,6 @@ pub fn find(article: Document, edit notes: List<Note>) -> Catalog {
 
   catalog
 }
-
-fn label_element(article: Document, element: Size) -> Size? {
-  article.children(element).first_where(child => article.elements[child].name == "label")
-}
-
-fn label_of(article: Document, element: Size, kind: Kind) -> Label? {
-  label = label_element(article, element) else {
-    return if typed_label(article, element, kind) is some(typed) {
-      :printed(typed)
-    } else {
-      :missing
-    }
-  }
-
-  if article.text_of(label).is_empty() { return :blank(label) }
-  numeral = try opening_numeral(article, label, kind)
-  rest = article.text_between(numeral.end, article.elements[label].end_word)
-  is_title = rest.starts_with(". ") or rest.starts_with(": ") or says_continued(rest)
-  if is_title or rest.chars.all(c => c is ' ' | '.' | ':' | ')' | ']' | '|' | '-' | '–' | '—') {
-    :printed(numeral)
-  } else {
-    none
-  }
-}
-
-// The number that an element begins with, perhaps after a caption and a bracket.
-fn opening_numeral(article: Document, element: Size, kind: Kind) -> Numeral? {
-  start = article.elements[element].first_word
-  for at in start..article.elements[element].end_word {
-    numeral = notation.numeral_at(article.words, at) else continue
-    lead = notation.lead_of(article.words, at)
-    is_first = article.text_between(start, lead.start).is_empty()
-    return if is_first and (lead.caption else kind) == kind { numeral } else { none }
-  }
-
-  none
-}
-
-// With no label, the number may be at the start of the text, as in "[4] Lee" or "Figure 4. Setup".
-fn typed_label(article: Document, element: Size, kind: Kind) -> Numeral? {
-  if kind == :equation or article.elements[element].name == "fig-group" { return none }
-  numeral = try opening_numeral(article, element, kind)
-  next = article.words[numeral.end]
-  is_label = if kind == :figure {
-    // A caption may begin by speaking of another figure, as in "Figure 4 after the test".
-    after = article.words[notation.skip_spaces(article.words, numeral.end)]
-    notation.lead_of(article.words, numeral.at).caption == kind
-      and article.words[numeral.at].xref is none
-      and not (after.text.char_count() > 1 and after.text.chars.all(unicode.is_lower))
-  } else {
-    (next.text is "." | "]" | ")" or article.elements[next.element].name == "label")
-      and not is_author(article, numeral)
-  }
-
-  if is_label and not is_year(numeral.value) { numeral } else { none }
-}
-
-// "X. Li" and "3M." are names, unless a label or a bracket sets them apart from the entry's text.
-fn is_author(article: Document, numeral: Numeral) -> Bool {
-  (word, next) = (article.words[numeral.at], article.words[numeral.at + 1])
-  ((word.text == "X" and next.text == ".") or (word.kind == :digits and is_capital(next.text)))
-    and notation.lead_of(article.words, numeral.at).start == numeral.at
-    and not article.is_within(word.element, ["label"])
-}
-
-fn is_capital(text: Str) -> Bool { text.char_list().first() is some(c) and unicode.is_upper(c) }
 
 pub fn ids_in(list: Str) -> List<Text> { list.words().map(id => copy id) }
 
@@ -207,21 +128,17 @@ fn Catalog.add_kind(edit self, article: Document, candidates: [Candidate], edit 
     is_in_group = kind_named(article.elements[holder].name) == kind
     parent = if is_in_group { @item_at.get(holder) } else { none }
     label = found else {
-      odd = OddLabel { kind, element, numbers: numbers_shown(article, element, kind) }
+      odd = labels.read_odd(article, element, kind)
 
       // A group's part may be labeled by a letter alone.
       if parent is none or not odd.numbers.is_empty() {
         place = article.elements[element].open_tag
-        notes.push(report.note(article, :doubtful, place, odd.complaint(article)))
+        notes.push(report.note(article, :doubtful, place, odd.complaint()))
         @odd_labels.push(odd)
       }
 
-      if parent is none and not has_series_letter(label_text(article, element)) {
-        @strays.push(Stray {
-          kind,
-          element,
-          number: opening_numeral(article, element, kind)?.value,
-        })
+      if parent is none and not odd.has_series_letter() {
+        @strays.push(Stray { kind, element, number: odd.opening_number })
       }
 
       continue
@@ -294,60 +211,7 @@ fn is_shown_again(article: Document, first: Item, item: Item) -> Bool {
 
   :printed(numeral) = item.label else return false
   (is_version and (earlier.parent == holder or first.element == holder))
-    or says_continued(article.text_between(numeral.end, element.end_word))
-}
-
-// Takes what follows a label's number.
-fn says_continued(text: Str) -> Bool {
-  lower = text.lower_ascii()
-  opening = unicode
-    .split_where(lower, c => not unicode.is_letter(c))
-    .first_where(word => not word.is_empty())
-  opening is some("continued" | "cont" | "contd")
-    or lower.contains("(continued)")
-    or lower.contains("(cont.)")
-}
-
-fn odd_label_element(article: Document, element: Size) -> Size {
-  label_element(article, element) else panic("only a label can be of another series")
-}
-
-fn label_text(article: Document, element: Size) -> Text {
-  article.text_of(odd_label_element(article, element))
-}
-
-// The 2 of "Fig. 2 Test rig", or both of "(2, 3)". "A1", "(2.3)" and "Scheme 1" have none.
-fn numbers_shown(article: Document, element: Size, kind: Kind) -> List<Int> {
-  (words, label) = (article.words, article.elements[odd_label_element(article, element)])
-  at = words[label.first_word..label.end_word].find_where(word => word.kind == :digits)
-    else return []
-  start = label.first_word + at
-  lead = article.text_between(label.first_word, start).lower_ascii()
-  is_own_series = unicode
-    .split_where(lead, c => not unicode.is_letter(c))
-    .all(word => word is "" | "no" or notation.caption_named(word) == kind)
-
-  end = notation.end_of_digits(words, start)
-  is_dash = words[end].text is "-" | "‐" | "‑" | "–"
-  is_by_section = (words[end].text == "."
-      or (is_dash and not notation.lead_of(words, start).is_plural))
-    and words[end + 1].kind == :digits
-  if not is_own_series or is_by_section { return [] }
-
-  var numbers: List<Int> = [article.text_between(start, end).to_int() else return []]
-  var numeral = notation.numeral_at(words, start) else return numbers
-  while notation.joint_after(words, numeral, kind) is some(joint) {
-    numeral = joint.next
-    numbers.push(numeral.value else break)
-  }
-
-  numbers
-}
-
-// As in "Figure S2" and "(A.2)".
-fn has_series_letter(label: Str) -> Bool {
-  before = unicode.split_prefix_where(label, c => not c.is_digit()).0
-  unicode.split_where(before, c => not unicode.is_letter(c)).any(word => word.size == 1)
+    or labels.says_continued(article.text_between(numeral.end, element.end_word))
 }
 
 // The item that an element stands for: itself, the one that it's in, as a panel is, or the first of
@@ -486,7 +350,7 @@ pub fn Item.is_named_like_number(self, article: Document) -> Bool {
     and @letter.is_empty()
     and @old_number is some(number)
     and @wording(article).strip_prefix("{number}") is some(rest)
-    and is_capital(rest)
+    and labels.is_capital(rest)
 }
 
 // The start of an item's text, after a colon, for a person to know it by.

@@ -3,10 +3,10 @@ import ./audit
 import ./bibliography
 import ./changes
 import ./citations
+import ./clashes
 import ./document { Document }
 import ./duplicates
 import ./items
-import ./clashes as labels
 import ./numbering
 import ./reading { Reading }
 import ./report { Note }
@@ -38,7 +38,7 @@ pub fn correct(file: [u8]) -> Corrected {
   // No item newly shares its number with a label that's left alone.
   claim if succeeds {
     any audit.check(original, _) returned _ {
-      labels.have_no_clash(original.catalog, original.numbers)
+      clashes.have_no_clash(original.catalog, original.numbers)
     }
   }
 
@@ -81,7 +81,7 @@ pub fn understand(take article: Document) -> Understood {
   claim reading.follows_first_mention(
     result.original.catalog, result.original.linked, result.original.numbers,
   )
-  claim labels.have_no_clash(result.original.catalog, result.original.numbers)
+  claim clashes.have_no_clash(result.original.catalog, result.original.numbers)
     or any note in result.notes { note.topic == :problem }
 
   var notes = List<Note>()
@@ -94,9 +94,9 @@ pub fn understand(take article: Document) -> Understood {
   is_clear = not notes.any(note => note.topic == :problem)
   if is_clear {
     notes.append(bibliography.find_stranded(original.article, original.catalog, original.numbers))
-    clashes = labels.find_clashes(original.article, original.catalog, original.numbers)
-    notes.extend(clashes)
-    prove clashes.is_empty() or notes[notes.size - 1].topic == :problem
+    clashing = clashes.find_clashes(original.article, original.catalog, original.numbers)
+    notes.extend(clashing)
+    prove clashing.is_empty() or notes[notes.size - 1].topic == :problem
   }
 
   Understood { original, notes, is_clear }
