@@ -2,6 +2,7 @@
 import unicode
 import ./document { Document }
 import ./labels { Label, OddLabel }
+import ./name_or_number
 import ./notation { Kind, Numeral }
 import ./report { Note, Unclear }
 
@@ -86,7 +87,7 @@ pub fn ids_in(list: Str) -> List<Text> { list.words().map(id => copy id) }
 fn Catalog.linked_by_number(self, article: Document, kind: Kind) -> Set<Size> {
   var linked = Set<Size>()
   for index, element in article.elements {
-    if element.name != "xref" or notation.first_in_link(article, index, kind, []) is none {
+    if element.name != "xref" or name_or_number.first_in_link(article, index, kind, []) is none {
       continue
     }
 
@@ -342,15 +343,6 @@ pub fn Item.wording(self, article: Document) -> Text {
   element = article.elements[@element]
   start = if @label is :printed(numeral) { numeral.end } else { element.first_word }
   article.text_between(start, element.end_word).trim_start_chars(label_punctuation)
-}
-
-// Whether an entry's text begins with its own number as part of a name, as a third by "3M" does.
-pub fn Item.is_named_like_number(self, article: Document) -> Bool {
-  @kind == :reference
-    and @letter.is_empty()
-    and @old_number is some(number)
-    and @wording(article).strip_prefix("{number}") is some(rest)
-    and labels.is_capital(rest)
 }
 
 // The start of an item's text, after a colon, for a person to know it by.

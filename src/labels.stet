@@ -2,6 +2,7 @@
 // renumbered. An odd one, such as "Fig. 2 Test rig" or "Figure A1", is left alone.
 import unicode
 import ./document { Document, Element }
+import ./name_or_number
 import ./notation { Kind, Numeral }
 import ./years { is_year }
 
@@ -61,21 +62,11 @@ fn typed_label(article: Document, element: Size, kind: Kind) -> Numeral? {
       and not (after.text.char_count() > 1 and after.text.chars.all(unicode.is_lower))
   } else {
     (next.text is "." | "]" | ")" or article.elements[next.element].name == "label")
-      and not is_author(article, numeral)
+      and not name_or_number.is_author(article, numeral)
   }
 
   if is_label and not is_year(numeral.value) { numeral } else { none }
 }
-
-// "X. Li" and "3M." are names, unless a label or a bracket sets them apart from the entry's text.
-fn is_author(article: Document, numeral: Numeral) -> Bool {
-  (word, next) = (article.words[numeral.at], article.words[numeral.at + 1])
-  ((word.text == "X" and next.text == ".") or (word.kind == :digits and is_capital(next.text)))
-    and notation.lead_of(article.words, numeral.at).start == numeral.at
-    and not article.is_within(word.element, ["label"])
-}
-
-pub fn is_capital(text: Str) -> Bool { text.char_list().first() is some(c) and unicode.is_upper(c) }
 
 // Takes what follows a label's number.
 pub fn says_continued(text: Str) -> Bool {

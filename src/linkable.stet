@@ -2,6 +2,7 @@
 // link changes a number in the prose, while a phrase that's passed over is still reported.
 import ./asides
 import ./document { Document, Word }
+import ./name_or_number
 import ./notation { Kind }
 import ./reading { Reading }
 import ./typed { Phrase }
@@ -129,7 +130,7 @@ fn reference_links(original: Reading) -> List<Size> {
 
 fn is_superscript(article: Document, xref: Size) -> Bool {
   article.is_within(xref, ["sup"])
-    or (notation.first_in_link(article, xref, :reference, []) is some(numeral)
+    or (name_or_number.first_in_link(article, xref, :reference, []) is some(numeral)
       and article.words[numeral.at].is_raised)
 }
 

@@ -4,6 +4,7 @@ import unicode
 import ./document { Document }
 import ./entries
 import ./items { Catalog }
+import ./name_or_number
 import ./notation { Joint, Kind, Numeral }
 import ./report { Note, Unclear }
 import ./years { is_year }
@@ -121,7 +122,7 @@ fn disagrees_with_odd_label(article: Document, catalog: Catalog, xref: Size, ids
   labels = catalog.odd_labels.filter(label => elements.has(label.element))
   numbers = labels.flat_map(label => label.numbers)
   if numbers.is_empty() { return false }
-  notation.first_in_link(article, xref, labels[0].kind, numbers)?.value is some(shown)
+  name_or_number.first_in_link(article, xref, labels[0].kind, numbers)?.value is some(shown)
     and not numbers.has(shown)
 }
 
@@ -146,10 +147,9 @@ fn read_link(article: Document, catalog: Catalog, xref: Size, ids: [Text]) -> Li
   }
 
   kind = catalog.items[first_target.item].kind
-  known = targets
-    .filter(target => not catalog.items[target.item].is_named_like_number(article))
-    .filter_map(target => catalog.items[target.item].old_number)
-  first = notation.first_in_link(article, xref, kind, known) else return silent
+  known =
+    targets.filter_map(target => name_or_number.known_number(article, catalog.items[target.item]))
+  first = name_or_number.first_in_link(article, xref, kind, known) else return silent
   if targets.size < Set.of(ids).size or targets.any(each => catalog.items[each.item].kind != kind) {
     fail Unclear { reason: "has a target that isn't a numbered {kind.name}" }
   }

@@ -3,7 +3,6 @@
 import unicode
 import ./asides
 import ./document { Document, Word }
-import ./years { is_year }
 
 pub table Kind | ref_type: Str  | before_number: Str | after_number: Str {
   reference    | "bibr"         | ""                 | ""
@@ -46,7 +45,7 @@ pub table caption_named(word: Str) -> Kind? {
   else                 => none
 }
 
-table connector_named(word: Str) -> Connector? {
+pub table connector_named(word: Str) -> Connector? {
   "," or ";"           => :comma
   "and" or "or" or "&" => :conjunction
   "-" or "‐" or "‑" or "‒" or "–" or "−" or "~" or "∼" => :dash
@@ -246,55 +245,6 @@ pub fn is_lone_dash(words: [Word]) -> Bool {
       is_closer(closer) and connector_named(sign.text) == :dash and is_opener(opener)
     else => false
   }
-}
-
-// Finds the first number that a link prints for its target. The 2 of "Eurocode 2" isn't one. Nor
-// are the year in "Lee (2019)" and the 3 of "3M", unless the targets are known to have those
-// numbers.
-pub fn first_in_link(article: Document, xref: Size, kind: Kind, known: [Int]) -> Numeral? {
-  link = article.elements[xref]
-  var follows_name = false
-  for at in link.first_word..link.end_word {
-    word = article.words[at]
-    if word.xref == xref and numeral_at(article.words, at) is some(numeral) {
-      lead = lead_of(article.words, at)
-      is_marked = lead.caption == kind or match kind {
-        :reference => lead.bracket == "[" or (word.is_raised and not is_exponent(article.words, at))
-        :figure => false
-        :equation => lead.bracket == "("
-      }
-
-      is_known = numeral.value is some(n) and known.has(n)
-      is_brand = kind == :reference and not is_known and numeral.letter.chars.any(unicode.is_upper)
-      is_name =
-        is_brand or begins_name(article.words, numeral, kind) or (follows_name and not is_marked)
-      if not is_name and (is_known or not is_year(numeral.value)) { return numeral }
-    }
-
-    if word.kind is :letters | :digits { follows_name = true }
-  }
-
-  none
-}
-
-// Whether a number runs on into the words of its link, as in "4-point test" or "X. Li".
-fn begins_name(words: [Word], numeral: Numeral, kind: Kind) -> Bool {
-  (number, lead) = (words[numeral.at], lead_of(words, numeral.at))
-  if lead.caption == kind or joint_after(words, numeral, kind) is not none { return false }
-
-  // As in "[2 pp. 4–9]".
-  if lead.bracket == "[" and number.kind == :digits and words[numeral.at + 1].kind == :space {
-    return false
-  }
-
-  for word in words[numeral.end..] {
-    is_apart = word.xref != number.xref or word.is_raised != number.is_raised
-    if is_apart or is_opener(word) or is_closer(word) { break }
-    if connector_named(word.text.lower_ascii()) is some(connector) and connector != :dash { break }
-    if word.kind == :letters and not is_panel(word) { return true }
-  }
-
-  false
 }
 
 // Other short words may be names, as in "Li<sup>2</sup>".
