@@ -3,6 +3,7 @@
 import unicode
 import ./document { Document }
 import ./items
+import ./naming
 import ./notation { Kind }
 import ./reading { Reading }
 import ./report { Note }
@@ -45,7 +46,7 @@ pub fn check(original: Reading, file: [u8]) {
 fn check_numbers(corrected: Reading) {
   for index, item in corrected.catalog.items {
     if item.old_number != corrected.numbers[index] {
-      fail Flaw { effect: "leave {item.name()} out of order" }
+      fail Flaw { effect: "leave {naming.old_name(item)} out of order" }
     }
   }
 
@@ -53,7 +54,7 @@ fn check_numbers(corrected: Reading) {
     for mention in citation.mentions {
       if mention.numeral.value != corrected.numbers[mention.item] {
         fail Flaw {
-          effect: "print a wrong number for {corrected.catalog.items[mention.item].name()}",
+          effect: "print a wrong number for {naming.old_name(corrected.catalog.items[mention.item])}",
         }
       }
     }
@@ -97,7 +98,10 @@ fn check_order(corrected: Reading) {
   for item in mentioned + catalog.items.sorted_by(item => item.old_number else 0) {
     edit so_far = highest.get_or_insert(item.kind, 0)
     number = item.old_number else 0
-    if not 1 <= number <= so_far + 1 { fail Flaw { effect: "put {item.name()} before its turn" } }
+    if not 1 <= number <= so_far + 1 {
+      fail Flaw { effect: "put {naming.old_name(item)} before its turn" }
+    }
+
     so_far = max(so_far, number)
   }
 }
@@ -114,7 +118,7 @@ fn check_merges(original: Reading) {
         if later.any(
           (scheme, ends) => earlier.get(scheme) is some(others) and not ends.has_any(others)
         ) {
-          names = "{merged[earlier_at].name()} and {merged[at].name()}"
+          names = "{naming.old_name(merged[earlier_at])} and {naming.old_name(merged[at])}"
           fail Flaw { effect: "merge {names}, whose identifiers differ" }
         }
       }

@@ -2,6 +2,7 @@
 import unicode
 import ./document { Document }
 import ./items { Catalog }
+import ./naming
 import ./report { Note }
 import ./splice { Edit, Span }
 
@@ -64,9 +65,11 @@ pub fn find_stranded(article: Document, catalog: Catalog, numbers: [Int]) -> Lis
       if not points_back(item.wording(article)) { continue }
       place = sorted.find(entries[at]) else continue
       if sorted.get(place - 1) != catalog.kept(before) {
-        source = catalog.items[before].name()
-        text = "{item.name()} would no longer follow {source}, so write it out in full"
-        notes.push(item.note(article, :problem, text + item.summary(article)))
+        source = naming.old_name(catalog.items[before])
+        text = "{naming.old_name(item)} would no longer follow {source}, so write it out in full"
+        notes.push(
+          report.note(article, :problem, item.place(article), text + naming.summary(article, item))
+        )
       }
     }
   }

@@ -2,6 +2,7 @@
 import ./connectors
 import ./items { Catalog, Item }
 import ./links { Mention }
+import ./naming
 import ./notation { Kind, Numeral }
 import ./reading { Reading }
 import ./report { Note }
@@ -100,7 +101,7 @@ fn misplaced_targets(
 }
 
 fn link_note(subject: Reading, xref: Size, shown: Str, target: Size) -> Note {
-  name = subject.catalog.items[target].name()
+  name = naming.old_name(subject.catalog.items[target])
   text = "a link showed {shown}, but points to {name}, and now shows {subject.numbers[target]}"
   report.note(subject.article, :changed, subject.article.elements[xref].open_tag, text)
 }

@@ -3,6 +3,7 @@ import ./connectors { Meaning }
 import ./document { Document }
 import ./items { Catalog }
 import ./links { Links, Mention }
+import ./naming
 import ./notation { Joint, Kind, Lead, Numeral }
 import ./ranges
 import ./report { Note, Unclear }
@@ -179,7 +180,7 @@ fn Reader.check_targets(self, xrefs: [Size], cited: [Size]) {
     for target in @links.to_items[xref].targets {
       item = @catalog.items[target.item]
       if not units.has(item.unit) {
-        fail Unclear { reason: "links to {item.name()}, which its numbers don't include" }
+        fail Unclear { reason: "links to {naming.old_name(item)}, which its numbers don't include" }
       }
     }
   }

@@ -2,6 +2,7 @@
 import ./document { Document }
 import ./items { Catalog }
 import ./labels { OddLabel }
+import ./naming
 import ./report { Note }
 
 // Lists the labels whose numbers would go to other items.
@@ -13,7 +14,7 @@ pub fn find_clashes(article: Document, catalog: Catalog, numbers: [Int]) -> List
   var notes = List<Note>()
   for label in catalog.odd_labels {
     index = newly_given(catalog, numbers, label) else continue
-    text = "{label.complaint()}, and {catalog.items[index].name()} would get its {numbers[index]}"
+    text = "{label.complaint()}, and {naming.old_name(catalog.items[index])} would get its {numbers[index]}"
     notes.push(report.note(article, :problem, article.elements[label.element].open_tag, text))
   }
 

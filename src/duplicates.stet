@@ -4,6 +4,7 @@ import ./document { Document }
 import ./entries { Entry }
 import ./identifiers
 import ./items { Catalog, Item }
+import ./naming
 import ./report { Note }
 import ./works { Works }
 
@@ -36,9 +37,8 @@ pub fn merge(article: Document, edit catalog: Catalog, edit notes: List<Note>) {
       "details"
     }
 
-    text =
-      "{references[other].name()} looks like {references[first].name()}, but their {why} differ"
-    notes.push(references[other].note(article, :doubtful, text))
+    text = "{naming.old_name(references[other])} looks like {naming.old_name(references[first])}, but their {why} differ"
+    notes.push(report.note(article, :doubtful, references[other].place(article), text))
   }
 }
 

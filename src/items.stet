@@ -1,10 +1,10 @@
 // Finds the references, figures and equations that have numbers, or need them.
-import unicode
 import ./document { Document }
 import ./labels { Label, OddLabel }
 import ./name_or_number
 import ./notation { Kind, Numeral }
 import ./report { Note, Unclear }
+import ./splice { Span }
 
 pub data Item {
   kind: Kind,
@@ -328,15 +328,8 @@ pub fn Item.id(self, article: Document) -> Text? {
   if ids_in(id) == [id] { id } else { none }
 }
 
-// Names an item as the original article does.
-pub fn Item.name(self) -> Text {
-  number = @old_number else return "unnumbered {@kind.name}"
-  "{@kind.name} {number}{@letter}"
-}
-
-pub fn Item.new_name(self, number: Int) -> Text {
-  "{@kind.name} {number}{if @kind == :reference { "" } else { @letter }}"
-}
+// Where a note about this item points.
+pub fn Item.place(self, article: Document) -> Span { article.elements[@element].open_tag }
 
 // What an item says after its number.
 pub fn Item.wording(self, article: Document) -> Text {
@@ -345,14 +338,4 @@ pub fn Item.wording(self, article: Document) -> Text {
   article.text_between(start, element.end_word).trim_start_chars(label_punctuation)
 }
 
-// The start of an item's text, after a colon, for a person to know it by.
-pub fn Item.summary(self, article: Document) -> Text {
-  text = @wording(article)
-  if text.is_empty() or @kind == :equation { "" } else { ": {unicode.truncate(text, 70)}" }
-}
-
 const label_punctuation = ascii_set(" .:)]|")
-
-pub fn Item.note(self, article: Document, topic: report.Topic, text: Str) -> Note {
-  report.note(article, topic, article.elements[@element].open_tag, text)
-}

@@ -1,8 +1,10 @@
+import ./naming
+
 // Lists each item with its unit, and then the notes.
 fn found(body: Str) -> List<Text> {
   var notes = List<Note>()
   catalog = find(document.read("<article>{body}</article>"), edit notes)
-  catalog.items.map(item => "{item.name()} in {item.unit}") + notes.map(note => note.text)
+  catalog.items.map(item => "{naming.old_name(item)} in {item.unit}") + notes.map(note => note.text)
 }
 
 const unnumbered: List<Text> = ["the references have no numbers"]

@@ -5,6 +5,7 @@ import ./document { Document }
 import ./entries
 import ./items { Catalog }
 import ./name_or_number
+import ./naming
 import ./notation { Joint, Kind, Numeral }
 import ./report { Note, Unclear }
 import ./years { is_year }
@@ -239,7 +240,7 @@ fn pair_by_label(catalog: Catalog, printed: [Mention], own: [Size]) -> List<Ment
   }
 
   if not agrees {
-    fail Unclear { reason: "points to {first.name()}, which it doesn't print" }
+    fail Unclear { reason: "points to {naming.old_name(first)}, which it doesn't print" }
   }
 
   mentions

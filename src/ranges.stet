@@ -3,6 +3,7 @@ part proofs/ranges
 
 import ./items { Catalog, Item }
 import ./links { Mention }
+import ./naming
 import ./notation { Kind }
 import ./report { Unclear }
 
@@ -105,7 +106,7 @@ pub fn middle(catalog: Catalog, first: Mention, last: Mention) -> Middle {
   for at in 1..hidden.size {
     (before, item) = (catalog.items[hidden[at - 1]], catalog.items[hidden[at]])
     if old_place(before) == old_place(item) and before.unit != item.unit {
-      fail Unclear { reason: "includes {item.name()}, and more than one has that label" }
+      fail Unclear { reason: "includes {naming.old_name(item)}, and more than one has that label" }
     }
   }
 
@@ -157,13 +158,15 @@ spec fn is_labeled_before(one: Item, other: Item) -> Bool {
 
 // The middle of a range is only known from its printed ends, so they have to be up to date.
 fn checked_place(item: Item, mention: Mention) -> Place {
-  place = old_place(item) else fail Unclear { reason: "has an {item.name()} at one end" }
+  place = old_place(item) else fail Unclear { reason: "has an {naming.old_name(item)} at one end" }
   if mention.numeral.value != place.number {
-    fail Unclear { reason: "has an end that links to {item.name()}, but prints another number" }
+    fail Unclear {
+      reason: "has an end that links to {naming.old_name(item)}, but prints another number",
+    }
   }
 
   if item.letter.is_empty() and not mention.numeral.letter.is_empty() {
-    fail Unclear { reason: "ends at a part of {item.name()}" }
+    fail Unclear { reason: "ends at a part of {naming.old_name(item)}" }
   }
 
   place

@@ -7,6 +7,7 @@ import ./clashes
 import ./document { Document }
 import ./duplicates
 import ./items
+import ./naming
 import ./numbering
 import ./reading { Reading }
 import ./report { Note }
@@ -120,14 +121,15 @@ fn describe(original: Reading) -> List<Note> {
   Reading { article, catalog, numbers, .. } = original
   var notes = typed.find(article, catalog, original.citations, numbers)
   for index, item in catalog.items {
-    name = item.name()
-    new_name = item.new_name(numbers[index])
+    name = naming.old_name(item)
+    new_name = naming.new_name(item, numbers[index])
     if catalog.kept(index) != index {
-      kept = catalog.items[item.unit].name()
-      text = "{name} was the same work as {kept}, and is now {new_name}{item.summary(article)}"
-      notes.push(item.note(article, :merged, text))
+      kept = naming.old_name(catalog.items[item.unit])
+      text =
+        "{name} was the same work as {kept}, and is now {new_name}{naming.summary(article, item)}"
+      notes.push(report.note(article, :merged, item.place(article), text))
     } else if name != new_name {
-      notes.push(item.note(article, :renumbered, "{name} is now {new_name}"))
+      notes.push(report.note(article, :renumbered, item.place(article), "{name} is now {new_name}"))
     }
   }
 
@@ -139,7 +141,7 @@ fn uncited_notes(original: Reading) -> List<Note> {
 
   original.uncited().map(index => {
     item = original.catalog.items[index]
-    text = "{item.kind.name} {original.numbers[index]}{item.summary(original.article)}"
-    item.note(original.article, :uncited, text)
+    text = "{item.kind.name} {original.numbers[index]}{naming.summary(original.article, item)}"
+    report.note(original.article, :uncited, item.place(original.article), text)
   })
 }

@@ -5,6 +5,7 @@ import ./asides
 import ./citations { Citation }
 import ./document { Document, Word }
 import ./items { Catalog, Item }
+import ./naming
 import ./notation { Joint, Kind, Lead, Numeral }
 import ./report { Note, Topic }
 import ./years { is_year }
@@ -150,10 +151,12 @@ fn could_be_in_entry(words: [Word], series: Series) -> Bool {
 fn find_in_equations(article: Document, catalog: Catalog, numbers: [Int]) -> List<Note> {
   var notes = List<Note>()
   for index, item in catalog.items {
-    new_name = item.new_name(numbers[index])
-    if item.kind == :equation and item.name() != new_name and shows_own_number(article, item) {
-      text = "{item.name()} is now {new_name}, but may show its old number too"
-      notes.push(item.note(article, :doubtful, text))
+    new_name = naming.new_name(item, numbers[index])
+    if item.kind == :equation
+        and naming.old_name(item) != new_name
+        and shows_own_number(article, item) {
+      text = "{naming.old_name(item)} is now {new_name}, but may show its old number too"
+      notes.push(report.note(article, :doubtful, item.place(article), text))
     }
   }
 
@@ -430,6 +433,6 @@ fn hint(article: Document, catalog: Catalog, numbers: [Int], kind: Kind, numeral
   }
 
   item = catalog.items[index]
-  (name, new_name) = (item.name(), item.new_name(numbers[index]))
+  (name, new_name) = (naming.old_name(item), naming.new_name(item, numbers[index]))
   if name == new_name { "{name} keeps its number" } else { "{name} is now {new_name}" }
 }
