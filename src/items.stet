@@ -57,8 +57,9 @@ table kind_named(element: Str) -> Kind? {
 // What's inside these is numbered separately, if at all.
 const other_works: List<Text> = ["sub-article", "response", "ref"]
 
-// The label is none if it's odd, as "Figure A1" and "Scheme 2" are.
-data Candidate { kind: Kind, element: Size, label: Label? }
+// `holder` is the element's parent. The label is none if it's odd, as "Figure A1" and "Scheme 2"
+// are.
+data Candidate { kind: Kind, element: Size, holder: Size, label: Label? }
 
 pub fn find(article: Document, edit notes: List<Note>) -> Catalog {
   var catalog = Catalog {}, candidates = List<Candidate>()
@@ -70,7 +71,8 @@ pub fn find(article: Document, edit notes: List<Note>) -> Catalog {
     if kind_named(element.name) is some(kind)
         and element.parent is some(parent)
         and not article.is_within(parent, other_works) {
-      candidates.push(Candidate { kind, element: index, label: labels.read(article, index, kind) })
+      label = labels.read(article, index, kind)
+      candidates.push(Candidate { kind, element: index, holder: parent, label })
     }
   }
 
@@ -99,49 +101,56 @@ fn Catalog.linked_by_number(self, article: Document, kind: Kind) -> Set<Size> {
   linked
 }
 
+// What the labels and the links of one kind say about its elements that have no number.
+data Survey {
+  linked: Set<Size>,           // the elements that some link prints a number for
+  labeled_parents: Set<Size>,  // those that hold a candidate with a number
+  cited_parents: Set<Size>,    // those that hold a linked candidate
+}
+
+fn Survey.new(candidates: [Candidate], take linked: Set<Size>) -> Survey {
+  labeled = candidates.filter(each => each.label is some(:printed(_)))
+  cited = candidates.filter(each => linked.has(each.element))
+  Survey {
+    linked,
+    labeled_parents: Set.of(labeled.map(each => each.holder)),
+    cited_parents: Set.of(cited.map(each => each.holder)),
+  }
+}
+
+fn Survey.has_no_numbers(self) -> Bool { @labeled_parents.is_empty() and @cited_parents.is_empty() }
+
+// If the numbers are left to a style sheet, they're the items' positions.
+fn Survey.is_by_position(self) -> Bool {
+  @labeled_parents.is_empty() and not @cited_parents.is_empty()
+}
+
+// Whether a candidate that prints no number should get one.
+fn Survey.expects_number(self, article: Document, candidate: Candidate) -> Bool {
+  Candidate { kind, element, holder, .. } = candidate
+  is_group = article.elements[element].name.ends_with("-group")
+  @linked.has(element)
+    or (@is_by_position() and not is_group)
+    or (kind == :reference and (@labeled_parents.has(holder) or @cited_parents.has(holder)))
+}
+
 fn Catalog.add_kind(edit self, article: Document, candidates: [Candidate], edit notes: List<Note>) {
   kind = (candidates.first() else return).kind
-  linked = @linked_by_number(article, kind)
-  labeled = candidates.filter(each => each.label is some(:printed(_)))
-  labeled_parents = Set.of(labeled.filter_map(each => article.elements[each.element].parent))
-  cited = candidates.filter(each => linked.has(each.element))
-  cited_parents = Set.of(cited.filter_map(each => article.elements[each.element].parent))
-
-  // If the numbers are left to a style sheet, they're the items' positions.
-  is_by_position = labeled.is_empty() and not cited.is_empty()
-  if kind == :reference and labeled.is_empty() and cited.is_empty() {
+  survey = Survey(candidates, @linked_by_number(article, kind))
+  if kind == :reference and survey.has_no_numbers() {
     place = article.elements[candidates[0].element].open_tag
     notes.push(report.note(article, :doubtful, place, "the references have no numbers"))
   }
 
-  var position = 0, families = Map<Int?, List<Size>>()
-  for Candidate { element, label: found, .. } in candidates {
-    invariant every number, family in families {
-      if family.first() is some(first) {
-        first < @items.size
-          and @items[first].unit == first
-          and @items[first].kind == kind
-          and @items[first].old_number == number
-      }
-    }
+  var position = 0, families = Families()
+  for candidate in candidates {
+    invariant are_led_by_units(families, @items, kind)
 
-    holder = article.elements[element].parent else panic("only <article> has no parent")
+    Candidate { element, holder, .. } = candidate
     is_in_group = kind_named(article.elements[holder].name) == kind
     parent = if is_in_group { @item_at.get(holder) } else { none }
-    label = found else {
-      odd = labels.read_odd(article, element, kind)
-
-      // A group's part may be labeled by a letter alone.
-      if parent is none or not odd.numbers.is_empty() {
-        place = article.elements[element].open_tag
-        notes.push(report.note(article, :doubtful, place, odd.complaint()))
-        @odd_labels.push(odd)
-      }
-
-      if parent is none and not odd.has_series_letter() {
-        @strays.push(Stray { kind, element, number: odd.opening_number })
-      }
-
+    label = candidate.label else {
+      @add_odd_label(article, labels.read_odd(article, element, kind), parent, edit notes)
       continue
     }
 
@@ -158,38 +167,77 @@ fn Catalog.add_kind(edit self, article: Document, candidates: [Candidate], edit 
     if label is :printed(numeral) {
       item.old_number = numeral.value
       item.letter = numeral.letter
-    } else {
-      is_group = article.elements[element].name.ends_with("-group")
-      is_expected = linked.has(element)
-        or (is_by_position and not is_group)
-        or (kind == :reference and (labeled_parents.has(holder) or cited_parents.has(holder)))
-      if parent is not none or labeled_parents.has(element) { continue }
-      if not is_expected {
-        // Many equations are displayed with no number, and never had one.
-        if kind != :equation or label != :missing {
-          @strays.push(Stray { kind, element, number: none })
-        }
-
-        continue
-      }
-
+    } else if parent is not none or survey.labeled_parents.has(element) {
+      continue  // Its number is on its group, or on its parts.
+    } else if survey.expects_number(article, candidate) {
       position += 1
-      if is_by_position { item.old_number = position }
-    }
-
-    if kind != :reference and (item.old_number is not none or not item.letter.is_empty()) {
-      edit family = families.get_or_insert(item.old_number, [])
-      if family.first() is some(first) and is_shown_again(article, @items[first], item) {
-        item.parent = first
-        item.unit = first
-      } else {
-        item.unit = @join_family(edit family, item.letter)
+      if survey.is_by_position() { item.old_number = position }
+    } else {
+      // Many equations are displayed with no number, and never had one.
+      if kind != :equation or label != :missing {
+        @strays.push(Stray { kind, element, number: none })
       }
+
+      continue
     }
 
-    @item_at[element] = @items.size
-    @items.push(item)
+    @add_item(article, item, edit families)
   }
+}
+
+// `group` is the numbered group that its element is in.
+fn Catalog.add_odd_label(
+  edit self,
+  article: Document,
+  odd: OddLabel,
+  group: Size?,
+  edit notes: List<Note>,
+) {
+  // A group's part may be labeled by a letter alone.
+  if group is none or not odd.numbers.is_empty() {
+    place = article.elements[odd.element].open_tag
+    notes.push(report.note(article, :doubtful, place, odd.complaint()))
+    @odd_labels.push(odd)
+  }
+
+  if group is none and not odd.has_series_letter() {
+    @strays.push(Stray { kind: odd.kind, element: odd.element, number: odd.opening_number })
+  }
+}
+
+// By old number, the latest figures or equations to share it, as (3a) and (3b) do.
+type Families = Map<Int?, List<Size>>
+
+spec fn are_led_by_units(families: Families, all: [Item], kind: Kind) -> Bool {
+  every number, family in families {
+    if family.first() is some(first) {
+      first < all.size
+        and all[first].unit == first
+        and all[first].kind == kind
+        and all[first].old_number == number
+    }
+  }
+}
+
+// Takes an item that's its own unit, and adds it to any family that it belongs in.
+fn Catalog.add_item(edit self, article: Document, take alone: Item, edit families: Families) {
+  proved require alone.unit == @items.size and are_led_by_units(families, @items, alone.kind)
+  proved require if alone.parent is some(group) { group < @items.size }
+  claim are_led_by_units(families, @items, alone.kind)
+
+  var item = alone
+  if item.kind != :reference and (item.old_number is not none or not item.letter.is_empty()) {
+    edit family = families.get_or_insert(item.old_number, [])
+    if family.first() is some(first) and is_shown_again(article, @items[first], item) {
+      item.parent = first
+      item.unit = first
+    } else {
+      item.unit = @join_family(edit family, item.letter)
+    }
+  }
+
+  @item_at[item.element] = @items.size
+  @items.push(item)
 }
 
 // Adds the next item to those that had its number, and returns its unit. If its letter is taken,
