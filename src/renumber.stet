@@ -9,6 +9,7 @@ import ./duplicates
 import ./items
 import ./naming
 import ./numbering
+import ./own_numbers
 import ./reading { Reading }
 import ./report { Note }
 import ./rewrite
@@ -119,7 +120,8 @@ fn corrected_file(original: Reading) -> List<u8> {
 
 fn describe(original: Reading) -> List<Note> {
   Reading { article, catalog, numbers, .. } = original
-  var notes = typed.find(article, catalog, original.citations, numbers)
+  var notes = own_numbers.find_stale(article, catalog, numbers)
+    + typed.find(article, catalog, original.citations, numbers)
   for index, item in catalog.items {
     name = naming.old_name(item)
     new_name = naming.new_name(item, numbers[index])

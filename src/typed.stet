@@ -4,7 +4,7 @@ import unicode
 import ./asides
 import ./citations { Citation }
 import ./document { Document, Word }
-import ./items { Catalog, Item }
+import ./items { Catalog }
 import ./naming
 import ./notation { Joint, Kind, Lead, Numeral }
 import ./report { Note, Topic }
@@ -48,8 +48,7 @@ pub fn Phrase.note(
 
 pub fn find(article: Document, catalog: Catalog, cited: [Citation], numbers: [Int]) -> List<Note> {
   found = phrases(article, catalog, cited, numbers)
-  find_in_equations(article, catalog, numbers)
-    + found.map(phrase => phrase.note(article, catalog, numbers, :unlinked))
+  found.map(phrase => phrase.note(article, catalog, numbers, :unlinked))
 }
 
 // Returns the phrases in the article's order.
@@ -145,29 +144,6 @@ fn is_exponent_in_formula(
 // An entry's figures and superscripts are those of its own work.
 fn could_be_in_entry(words: [Word], series: Series) -> Bool {
   series.kind == :reference and not words[series.numerals[0].at].is_raised
-}
-
-// An equation may print its own number, as well as or in place of a label.
-fn find_in_equations(article: Document, catalog: Catalog, numbers: [Int]) -> List<Note> {
-  var notes = List<Note>()
-  for index, item in catalog.items {
-    new_name = naming.new_name(item, numbers[index])
-    if item.kind == :equation
-        and naming.old_name(item) != new_name
-        and shows_own_number(article, item) {
-      text = "{naming.old_name(item)} is now {new_name}, but may show its old number too"
-      notes.push(report.note(article, :doubtful, item.place(article), text))
-    }
-  }
-
-  notes
-}
-
-fn shows_own_number(article: Document, equation: Item) -> Bool {
-  text = " {equation.wording(article)}"
-  text.contains(`\tag`)
-    or text.contains(`\eqno`)
-    or (equation.old_number is some(number) and text.contains(" ({number}{equation.letter})"))
 }
 
 fn is_bracketed(words: [Word], series: Series) -> Bool {

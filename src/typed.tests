@@ -72,13 +72,6 @@ test "so is a reference that's typed in an entry, but not the figure of that ent
   expect notes_on("@r2:[2]@", list) == [`"Ref. 2": reference 2 is now reference 1`]
 }
 
-test "so is an equation's number that's typed in the equation" {
-  own: Text = each(`<tex-math>x \tag{2}</tex-math>`, "x = y (2)")
-  equation = "<disp-formula id=\"e1\"><label>(2)</label>{own}</disp-formula>"
-  expect notes_on("", equation) == ["equation 2 is now equation 1, but may show its old number too"]
-  expect notes_on("", equation.replace("2", "1")).is_empty()
-}
-
 // What a superscript citation may follow.
 table Before | text: Str {
   word       | "beams"
