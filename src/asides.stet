@@ -1,11 +1,11 @@
 // Steps over what may stand between a list's number and its next sign, so that the list can go on.
-// Each function returns the number with a later end.
+// Positions count words.
 import ./document { Word }
-import ./notation { Numeral }
+import ./notation { Joint, Kind, Numeral }
 
-// Takes in further panels, as in "1a, b" and "1(a), (b)", and a word such as the "(left)" of
-// "1 (left)".
-pub fn included(words: [Word], numeral: Numeral) -> Numeral {
+// Returns where a number's asides end, or none if it has none. They're further panels, as in "1a,
+// b" and "1(a), (b)", and a word such as the "(left)" of "1 (left)".
+pub fn find_end(words: [Word], numeral: Numeral) -> Size? {
   var end = numeral.end
   loop {
     // In "(1a), (b)", the number's own bracket closes first, so the last one is left in its place.
@@ -29,7 +29,22 @@ pub fn included(words: [Word], numeral: Numeral) -> Numeral {
     }
   }
 
-  Numeral { ..numeral, end }
+  if end > numeral.end { end } else { none }
+}
+
+// Finds the next number of a list, past any asides of this one.
+pub fn joint_past(words: [Word], numeral: Numeral, kind: Kind) -> Joint? {
+  end = find_end(words, numeral) else numeral.end
+  notation.joint_after(words, Numeral { ..numeral, end }, kind)
+}
+
+// Returns the end of the "(a)" in "2 (a)". This is narrower than `find_end`, for where a word in
+// parentheses may be a unit, as in "[5 (mm)]".
+pub fn find_end_of_lone_panel(words: [Word], numeral: Numeral) -> Size? {
+  at = notation.skip_spaces(words, numeral.end)
+  has_panel =
+    words[at].text == "(" and notation.is_panel(words[at + 1]) and words[at + 2].text == ")"
+  if has_panel { at + 3 } else { none }
 }
 
 fn is_further_panel(words: [Word], at: Size) -> Bool {
@@ -59,10 +74,11 @@ fn closer_of_aside(words: [Word], opener: Size) -> Size? {
   }
 }
 
-// Takes in the ", p. 14" of "[1, p. 14; 2]" too, but not that of "[1, p. 14; 2 vols.]".
-pub fn with_page(words: [Word], numeral: Numeral) -> Numeral {
-  before = included(words, numeral)
-  var at = notation.skip_spaces(words, before.end)
+// Returns where a number ends with its asides and its page. That takes in the ", p. 14" of
+// "[1, p. 14; 2]", but not that of "[1, p. 14; 2 vols.]".
+pub fn end_with_page(words: [Word], numeral: Numeral) -> Size {
+  before = find_end(words, numeral) else numeral.end
+  var at = notation.skip_spaces(words, before)
   if words[at].text == "," { at = notation.skip_spaces(words, at + 1) }
   if not names_page(words[at]) and words[at].text != ":" { return before }
 
@@ -74,7 +90,7 @@ pub fn with_page(words: [Word], numeral: Numeral) -> Numeral {
   next = notation.numeral_at(words, notation.skip_spaces(words, at + 1)) else return before
   after = words[notation.skip_spaces(words, next.end)]
   is_amount = after.kind == :letters and not names_page(after) and not notation.is_connector(after)
-  if is_amount { before } else { Numeral { ..numeral, end: at } }
+  if is_amount { before } else { at }
 }
 
 fn names_page(word: Word) -> Bool { word.text is "p" | "pp" | "page" | "pages" }

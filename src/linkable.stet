@@ -97,9 +97,8 @@ fn has_extra_number(words: [Word], phrase: Phrase) -> Bool {
 // Once linked, "Figs. 1 (left)–3 (left)" would be read as two items, and lose its middle.
 fn has_unread_range(words: [Word], phrase: Phrase) -> Bool {
   phrase.numerals.any(numeral => {
-    longer = asides.included(words, numeral)
-    longer != numeral
-      and notation.joint_after(words, longer, phrase.kind) is some(joint)
+    asides.find_end(words, numeral) is not none
+      and asides.joint_past(words, numeral, phrase.kind) is some(joint)
       and joint.may_be_range()
   })
 }
@@ -107,7 +106,7 @@ fn has_unread_range(words: [Word], phrase: Phrase) -> Bool {
 // As in "Fig. 2 (a) of Lee" and "Eq. (2) in [5]", but not in "the rig (Fig. 2) in the lab".
 fn names_its_source(words: [Word], phrase: Phrase) -> Bool {
   last = phrase.numerals[phrase.numerals.size - 1]
-  var next = notation.skip_spaces(words, asides.included(words, last).end)
+  var next = notation.skip_spaces(words, asides.find_end(words, last) else last.end)
   if notation.is_closer(words[next]) and words[phrase.start..last.at].any(notation.is_opener) {
     next = notation.skip_spaces(words, next + 1)
   }

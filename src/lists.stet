@@ -96,7 +96,8 @@ fn group_from(
   // The 3 of "in Fig. 2, 3 beams" is prose, unless an "and" is still to come.
   var prose_from: Size? = none
   loop {
-    last = asides.with_page(words, group[group.size - 1])
+    number = group[group.size - 1]
+    last = Numeral { ..number, end: asides.end_with_page(words, number) }
     lead = lead.with_plural_of(words, last)
     joint = notation.joint_after(words, last, kind) else {
       if is_guess { break }
@@ -138,15 +139,15 @@ fn count_cited(words: [Word], group: [Numeral]) -> Size {
 // a unit, as in [5 mm], but not if the first has one too, as in [1 (Lee), 2 (Kim)].
 fn could_be_citation(words: [Word], group: [Numeral]) -> Bool {
   (first, last) = (group[0], group[group.size - 1])
-  has_asides = group.size > 1 and asides.included(words, first) != first
-  is_closed = closes_citation(words, with_spaced_panel(words, last))
-    or (has_asides and closes_citation(words, asides.included(words, last)))
+  has_asides = group.size > 1 and asides.find_end(words, first) is not none
+  is_closed = closes_citation(words, asides.find_end_of_lone_panel(words, last) else last.end)
+    or (has_asides and closes_citation(words, asides.find_end(words, last) else last.end))
   (is_closed or words[first.at].is_raised) and group.all(numeral => numeral.value != 0)
 }
 
 // "And" is no unit, but it may lead to an amount, as in [1 and 2.5 mm].
-fn closes_citation(words: [Word], last: Numeral) -> Bool {
-  after = notation.skip_spaces(words, last.end)
+fn closes_citation(words: [Word], end: Size) -> Bool {
+  after = notation.skip_spaces(words, end)
   if words[after].text.equals_no_case_ascii("and") {
     words[notation.skip_spaces(words, after + 1)].kind != :digits
   } else {
@@ -161,7 +162,7 @@ fn start_of_next_group(
   kind: Kind,
   known: Map<Size, Kind>,
 ) -> Numeral? {
-  joint = try notation.joint_after(words, asides.included(words, group[group.size - 1]), kind)
+  joint = try asides.joint_past(words, group[group.size - 1], kind)
   is_level = words[joint.next.at].is_raised == words[group[0].at].is_raised
   if not joint.has_brackets or not is_level { return none }
   next_lead = notation.lead_of(words, joint.next.at)
@@ -190,14 +191,6 @@ fn goes_on_in_parentheses(words: [Word], group: [Numeral], joint: Joint, kind: K
   // The first link may be in the middle of its brackets, as in "(1, <xref>2</xref>)".
   notation.lead_of(words, group[0].at).bracket != ""
     or notation.nearest_lead(words, group[0], kind).bracket != ""
-}
-
-// Takes in the "(a)" of "2 (a)", which is no unit.
-fn with_spaced_panel(words: [Word], numeral: Numeral) -> Numeral {
-  at = notation.skip_spaces(words, numeral.end)
-  has_panel =
-    words[at].text == "(" and notation.is_panel(words[at + 1]) and words[at + 2].text == ")"
-  if has_panel { Numeral { ..numeral, end: at + 3 } } else { numeral }
 }
 
 // Inside one link, a space or a slash is enough to make a list.

@@ -187,7 +187,7 @@ pub fn nearest_lead(words: [Word], numeral: Numeral, kind: Kind) -> Lead {
     lead = lead_of(words, first.at)
     if lead.caption is not none or lead.bracket == "[" { return lead }
     before = numeral_before(words, first) else return lead
-    if joint_after(words, asides.included(words, before), kind)?.next != first { return lead }
+    if asides.joint_past(words, before, kind)?.next != first { return lead }
     first = before
   }
 }
