@@ -3,6 +3,7 @@ import ./audit
 import ./citations { Citation }
 import ./document { Document, Word }
 import ./draft { Draft }
+import ./halving
 import ./items
 import ./links { Mention }
 import ./notation { Numeral }
@@ -39,7 +40,11 @@ pub fn close_up(file: [u8]) -> List<u8> {
   // This mustn't change the exit code, so a citation that fails the audit stays written out.
   while not closings.is_empty() {
     if audited(corrected, closings) is some(closed) { return closed }
-    _ = closings.remove(first_refused(corrected, closings))
+    cause = halving.first_refused(
+      closings.size,
+      count => audited(corrected, closings[..count]) is not none,
+    )
+    _ = closings.remove(cause)
   }
 
   file
@@ -50,17 +55,6 @@ fn audited(corrected: Reading, closings: [Closing]) -> List<u8>? {
   closed = with_ranges(corrected, closings)
   audit.check(corrected, closed) catch _ { return none }
   closed
-}
-
-// Given that the audit refuses all of these together, finds by halving the one that's the cause.
-fn first_refused(corrected: Reading, closings: [Closing]) -> Size {
-  var accepted: Size = 0, refused = closings.size
-  while refused - accepted > 1 {
-    half = (accepted + refused) / 2
-    if audited(corrected, closings[..half]) is none { refused = half } else { accepted = half }
-  }
-
-  accepted
 }
 
 // The links that a range couldn't stand for: something names them, or they point to only some of an

@@ -2,6 +2,7 @@
 // any other, which has yet to be corrected.
 import ./document { Document }
 import ./draft { Draft }
+import ./halving
 import ./items { Catalog }
 import ./linkable
 import ./notation { Kind, Numeral }
@@ -63,26 +64,19 @@ pub fn link(file: [u8], keep: [Text]) -> Linked {
     if sound.size < proposals.size {
       proposals = sound
     } else if not understood.can_be_rewritten() and unlinked.can_be_rewritten() {
-      _ = proposals.remove(first_refused(original, proposals, ids))
+      // A few refusals, such as the audit's, name no phrase.
+      cause = halving.first_refused(proposals.size, count => {
+        fewer = with_links(original, proposals[..count], ids)
+        renumber.understand(document.read(fewer)).can_be_rewritten()
+      })
+
+      _ = proposals.remove(cause)
     } else {
       numbers = understood.original.numbers
       notes = proposals.map(proposal => proposal.phrase.note(article, catalog, numbers, :linked))
       return Linked { file: linked, notes }
     }
   }
-}
-
-// A few refusals, such as the audit's, name no phrase. Given that the article can be rewritten with
-// none of these links, and not with all, this finds by halving the one that makes the difference.
-fn first_refused(original: Reading, proposals: [Proposal], ids: Map<Size, Text>) -> Size {
-  var accepted: Size = 0, refused = proposals.size
-  while refused - accepted > 1 {
-    half = (accepted + refused) / 2
-    linked = document.read(with_links(original, proposals[..half], ids))
-    if renumber.understand(linked).can_be_rewritten() { accepted = half } else { refused = half }
-  }
-
-  accepted
 }
 
 // Every typed number of the phrase has a target, which had that number.
