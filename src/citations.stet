@@ -289,15 +289,7 @@ fn Reader.expand(self, first: Mention, last: Mention, edit remarks: List<Remark>
 }
 
 fn Reader.fillers_between(self, first: Numeral, last: Numeral) -> List<Size> {
-  (start, end) = (@article.words[first.at].span.end, @article.words[last.at].span.start)
-  var fillers = List<Size>()
-  var index = @article.elements.partition_point(element => element.open_tag.start < start)
-  while @article.elements.get(index) is some(element) and element.open_tag.start < end {
-    if @links.to_items.has(index) and element.close_tag.end <= end { fillers.push(index) }
-    index += 1
-  }
-
-  fillers
+  @article.elements_between(first.at, last.at).filter(index => @links.to_items.has(index))
 }
 
 // What the authors should be told about two neighboring numbers.

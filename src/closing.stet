@@ -1,7 +1,7 @@
 // Closes up the consecutive references of a corrected article, so that [1, 2, 3] becomes [1–3].
 import ./audit
 import ./citations { Citation }
-import ./document { Document, Word }
+import ./document { Document }
 import ./draft { Draft }
 import ./halving
 import ./items
@@ -112,23 +112,20 @@ fn can_join(
   first: Numeral,
   next: Numeral,
 ) -> Bool {
-  (start, end) = (article.words[first.at], article.words[next.at])
+  is_raised = article.words[next.at].is_raised
   [first, next].all(
     each => each.panels == 0 and article.words[each.at].xref is some(xref) and not needed.has(xref)
   )
     and article.text_between(first.end, next.at) == ","
-    and article.words[first.at..next.at].all(word => word.is_raised == end.is_raised)
-    and (end.is_raised or bracketed.has(next.at))
-    and not has_link_between(article, start, end)
+    and article.words[first.at..next.at].all(word => word.is_raised == is_raised)
+    and (is_raised or bracketed.has(next.at))
+    and not has_link_between(article, first, next)
 }
 
-// In a range, an empty link or a linked comma would be taken for one of the works that it hides.
-fn has_link_between(article: Document, start: Word, end: Word) -> Bool {
-  first = article.elements.partition_point(element => element.open_tag.start < start.span.end)
-  after = article.elements.partition_point(element => element.open_tag.start < end.span.start)
-  article.elements[first..after].any(element => {
-    element.name == "xref" and element.close_tag.end <= end.span.start
-  })
+// In a range, an empty link or a linked comma would be taken for one of the works that it hides. A
+// link to anything else, such as a footnote, is no filler, but it ends a run too.
+fn has_link_between(article: Document, first: Numeral, next: Numeral) -> Bool {
+  article.elements_between(first.at, next.at).any(index => article.elements[index].name == "xref")
 }
 
 // A bracket or a block that has yet to close, and the numbers directly in it. All count words.

@@ -210,6 +210,24 @@ pub fn Document.children(self, element: Size) -> List<Size> {
   children
 }
 
+// Whether an element is another one, or is inside it.
+pub fn Document.is_inside(self, inner: Size, outer: Size) -> Bool {
+  outer <= inner < @elements[outer].end
+}
+
+// The elements that both open and close between two words.
+pub fn Document.elements_between(self, first_word: Size, last_word: Size) -> List<Size> {
+  (start, end) = (@words[first_word].span.end, @words[last_word].span.start)
+  var found = List<Size>()
+  var index = @elements.partition_point(element => element.open_tag.start < start)
+  while @elements.get(index) is some(element) and element.open_tag.start < end {
+    if element.close_tag.end <= end { found.push(index) }
+    index += 1
+  }
+
+  found
+}
+
 // Whether an element has one of these names, or is inside one that has.
 pub fn Document.is_within(self, element: Size, names: [Text]) -> Bool {
   claim result == lies_within(self, element, names)

@@ -20,6 +20,16 @@ test "elements know their children, text and line" {
   expect article.is_within(2, ["ref"]) and not article.is_within(3, ["ref"])
 }
 
+test "an element is inside itself and those around it" {
+  article = read("<article><ref><label/></ref><p/></article>")
+  expect [0, 1, 2, 3].filter(inner => article.is_inside(inner, 1)) == [1, 2]
+}
+
+test "an element is between two words only if it holds neither" {
+  article = read("<article><sc>a</sc><xref/><bold><x>,</x>b</bold><xref/></article>")
+  expect article.elements_between(1, 3) == [2, 4]
+}
+
 test "other XML is refused" {
   expect read("<html/>") fails etree.Unreadable {
     reason: "it isn't a JATS article, since it begins with <html>",

@@ -111,7 +111,7 @@ fn sole_item(original: Reading, kind: Kind, numeral: Numeral) -> Size? {
   is_shared = original.catalog.odd_labels.any(label => {
     label.kind == kind
       and label.numbers.has(number)
-      and not element <= label.element < original.article.elements[element].end
+      and not original.article.is_inside(label.element, element)
   })
 
   if is_shared { none } else { index }

@@ -180,11 +180,10 @@ fn read_link(article: Document, catalog: Catalog, xref: Size, ids: [Text]) -> Li
 fn picks_works(article: Document, catalog: Catalog, targets: [Target], target: Target) -> Bool {
   entry = catalog.items[target.item]
   if entry.kind != :reference or entry.id(article) == target.id { return false }
-  elements = article.elements
   named = targets.map(each => catalog.elements_by_id[each.id][0])
   works = entries.works_in(article, entry.element)
   taken = works.count(work => {
-    named.any(index => work <= index < elements[work].end or index <= work < elements[index].end)
+    named.any(index => article.is_inside(index, work) or article.is_inside(work, index))
   })
 
   0 < taken < works.size

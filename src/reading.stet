@@ -240,10 +240,9 @@ fn linked_units(article: Document, catalog: Catalog, cited: [Citation]) -> List<
           + citation.items[..at].flat_map(each => mention_of(article, catalog, citation, each))
 
       item = catalog.items[index]
-      is_own = item.element <= citation.xref < article.elements[item.element].end
+      is_own = article.is_inside(citation.xref, item.element)
         or (is_in_figure and catalog.items.any(part => {
-          part.unit == item.unit
-            and part.element <= citation.xref < article.elements[part.element].end
+          part.unit == item.unit and article.is_inside(citation.xref, part.element)
         }))
 
       if not is_own {
