@@ -2,6 +2,7 @@
 // a reader would make of each list, which the audit doesn't.
 import ./plain
 import ./renumber
+import ./report
 import ./samples { Family }
 
 table Sign  | text: Str | may_span: Bool {
@@ -74,4 +75,31 @@ test "just what a reader takes for a range is written out, and each doubt is rep
     == samples.with_links("{after} agree")
   expect corrected.notes.count(note => note.topic == :doubtful) == doubts
   expect corrected.notes.count(note => note.topic == :changed) == guesses
+}
+
+test "a \"to\" after a plural's two numbers is prose, and one after a later plural is a range" {
+  var lines = samples.equation_lines(5)
+  applying = "<p>Applying Eqs. (@e1:1@) and (@e2:2@) to Eq. (@e5:5@) gives the shear.</p>"
+  lines.push(applying)
+  lines.push("<p>The rig is in Fig. @f5:5@ and Figs. @f1:1@ to @f3:3@.</p>")
+  lines.push("<p>The cracks are in Figs. @f1:1@ and @f2:2@ to 4.</p>")
+  lines.append(samples.figure_lines(5))
+  outcome = renumber.correct(samples.article_of(lines))
+  expect outcome.file.utf8_lossy().contains(samples.with_links(applying))
+  expect report.format(outcome.notes) == """
+    Renumbered:
+      line 10: figure 1 is now figure 2
+      line 11: figure 2 is now figure 3
+      line 12: figure 3 is now figure 4
+      line 13: figure 4 is now figure 5
+      line 14: figure 5 is now figure 1
+    Uncited:
+      line 4: equation 3
+      line 5: equation 4
+    Left as it was, so check by hand:
+      line 7: "2) to Eq. (5" was read as two items, and not as a range
+    Changed, so check by hand:
+      line 9: figures 2 to 4 were read as a range
+
+    """
 }
