@@ -1,4 +1,4 @@
-// A list's typed numbers are all linked, or all reported.
+// A list's typed numbers are all linked, or all reported, whatever asides stand between them.
 import ./linking
 import ./plain
 import ./renumber
