@@ -1,3 +1,4 @@
+import ./outcomes { notes_on }
 import ./samples
 
 // Lists the label of the item that each number stands for, and then the notes.
@@ -50,4 +51,12 @@ test "broken and unreadable links are reported" {
   expect meaning("@r2:Eurocode 2@")
     == [`doubtful: the link "Eurocode 2" may hold its target's old number`]
   expect meaning("@r2:Lee (2019)@ @t:Table 1@").is_empty()
+}
+
+test "a link that prints its number in raised characters is reported" {
+  list = samples.references("1 2 3")
+  expect notes_on("tests@r2:²@, and @r1:Lee³@ on @r1:50 mm² bars@", list) == [
+    `the link "²" may hold its target's old number`,
+    `the link "Lee³" may hold a number that isn't its target's`,
+  ]
 }

@@ -21,3 +21,17 @@ pub fn items_in(body: Str) -> List<Text> {
 }
 
 pub const unnumbered: List<Text> = ["the references have no numbers"]
+
+// The numbers that link to nothing, in an article where what was first is now second, and the
+// reverse.
+pub fn reported(paragraph: Str) -> List<Text> {
+  rest = samples.all_kinds("1 2")
+  source = samples.source("@r2:[2]@ @f2:Fig. 2@ @e2:(2)@. {paragraph}", rest)
+  renumber.correct(source).notes.filter(note => note.topic == :unlinked).map(note => note.text)
+}
+
+// The notes on what links to nothing, or was left as it was.
+pub fn notes_on(paragraph: Str, rest: Str) -> List<Text> {
+  notes = renumber.correct(samples.source(paragraph, rest)).notes
+  notes.filter(note => note.topic is :unlinked | :doubtful).map(note => note.text)
+}

@@ -107,3 +107,18 @@ pub fn equation_lines(count: Size) -> List<Text> {
 pub fn display(id: Str, label: Str) -> Text {
   "<disp-formula id=\"{id}\"><label>({label})</label><tex-math>x</tex-math></disp-formula>"
 }
+
+// What a citation may follow, even a superscript one.
+pub table Before | text: Str {
+  word           | "beams"
+  short_word     | "the law"
+  name           | "Lee"
+  short_name     | "Xu"
+  acronym        | "FRP"
+  others         | "Ng et al"
+  year           | "in 2019"
+  dated          | "Kim (2019)"
+  aside          | "(see the tests)"
+  quoted         | "“ductile”"
+  stop           | "it failed."
+}
