@@ -54,7 +54,7 @@ test "a list is linked past its panels, a word in parentheses and a page" {
     """
 }
 
-test "it's reported past them too, even if it begins with a link" {
+test "a list is reported past its asides and pages, even if it begins with a link" {
   corrected = renumber.correct(cracks_article("Figs. @f1:1a@, b and 2c"))
   expect report.format(corrected.notes) == renumbered + """
     Uncited:

@@ -37,7 +37,7 @@ test "a range of references is expanded, however it's marked up" {
   expect cited(range).join(" ") == "r2 r3 r4 r5"
 }
 
-test "so is one of figures or equations" {
+test "a range of figures or equations is expanded" {
   expect cited(
     each("Figs. @f1:1@–@f3:3@", "@f1:Figures 1@ to 3", "@f1:Fig. 1@ through @f3:Fig. 3@")
   ) == ["f1 f2 f3"]
@@ -60,7 +60,7 @@ test "a long dash makes a range only after a plural, or inside one link or brack
     == ["f2 f4", `doubtful: "2—Figure 4" was read as two items, and not as a range`]
 }
 
-test "the middle goes by the labels, and not by the list's order" {
+test "a range's middle goes by the labels, and not by the list's order" {
   expect cited("@r3:1@–@r1:3@", samples.references("3 9 1 2a 2")) == ["r3 r5 r4 r1"]
   expect cited("@r1:1@–@r3:900000000000@", samples.references("1 3 900000000000")) == [
     "r1 r2 r3",
@@ -89,7 +89,7 @@ test "a range whose works can't be known is a problem" {
   expect problem("@r1:1@–@r3:3@", samples.references("1 ? 3")).ends_with("an unnumbered reference")
 }
 
-test "so is a range whose ends can't be read" {
+test "a range whose ends can't be read is a problem" {
   other_series = samples.figures("1 2 A1")
   range: Text =
     each("@f1:@–@f2:@", "[@f1:1@] - [@f2:@]", "@f1:1@–@f3:A1@", "@f1:@–@f1:1–2@", "@f1:@–1–@f2:2@")
@@ -128,7 +128,7 @@ test "a \"to\" after a plural's two numbers is prose, whichever numbers are link
   expect cited("@f1 f2 f3:Figs. 1 and 2 to Fig. 3@") == ["f1 f2 f3", doubt.replace("5", "3")]
 }
 
-test "it's a range if one link has a target for each number of the middle" {
+test "a \"to\" after a plural's two numbers is a range if one link has each target of the middle" {
   expect cited("@f1 f2 f3 f4:Figs. 1 and 2 to Fig. 4@") == ["f1 f2 f3 f4"]
 }
 
@@ -137,6 +137,6 @@ test "a long dash after a plural's two numbers makes a range just if an item had
   expect cited("Figs. @f1:1@ and @f2:2@—40 beams") == ["f1 f2"]
 }
 
-test "a later plural makes a range with a typed start too" {
+test "a plural later in a list makes a range whose start is typed" {
   expect cited("Fig. @f5:5@ and Figs. 1 to @f3:3@") == ["f5 f1 f2 f3"]
 }

@@ -21,7 +21,7 @@ test "a figure isn't given the number that a label which isn't plain still shows
   }
 }
 
-test "such a label is only reported if its number stays where it was" {
+test "a label that isn't plain is reported, and not refused, if its number stays where it was" {
   lines: List<Text> = [
     samples.display("e1", "1"),
     samples.display("e2", "2"),

@@ -34,7 +34,7 @@ test "the longest runs are closed up, however they were written" {
   becomes("[#1–#2]", "[#1, #2]")
 }
 
-test "the brackets may be round, and may hold other words" {
+test "a run's brackets may be round, and may hold other words" {
   around: Text = each(
     "(*)",
     "[see *, p. 4]",
@@ -90,7 +90,7 @@ test "a link that holds a whole run keeps all its targets" {
   becomes("@r1:Lee [1-3]@", "@r1 r2 r3:Lee [1–3]@")
 }
 
-test "any other link loses the targets of the middle" {
+test "a link that holds only part of a run loses the targets of the middle" {
   becomes("@r1 r2:[1, 2@, @r3 r4:3, 4]@", "@r1:[1@–@r4:4]@")
   becomes("[#1, @r2 r3 r4:2–4@, #5]", "[#1–#5]")
   becomes("[@r1 r2:1, 2, @#3]", "[@r1:1–@#3]")
@@ -230,7 +230,7 @@ test "a link to one work of an entry keeps it, wherever sorting puts its number"
   expect closed(with_works("[{shuffled.join(", ")}]")) == with_works("[{links.join(", ")}]")
 }
 
-test "so it does in a range's place, and beside a link to the entry's other work" {
+test "a link to one work keeps it when it's sorted into a range's place, or beside the other work" {
   expect closed(with_works("[#1–#2, #6–#7, @r5b:5@]")) == with_works("[#1, #2, @r5b:5@, #6, #7]")
   expect closed(with_works("[#7–#10, @r5b:5@, #1]")) == with_works("[#1, @r5b:5@, #7–#10]")
   expect closed(with_works("[@r5b:5@, #1, @r5a:5@]")) == with_works("[#1, @r5b r5a:5@]")

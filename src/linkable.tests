@@ -44,7 +44,7 @@ test "a figure or an equation stays if the next word may bring in another work" 
     == "+"
 }
 
-test "so does one in a citation's brackets" {
+test "a figure or an equation in a citation's brackets stays typed" {
   expect verdicts("[5, Fig. 3]") == ["+[5", "-Fig. 3"]
   expect signs(each("[see 5, p. 9, Eq. (3)]", "(Ref. 5, Fig. 3)", "[1], [5, Fig. 3]")) == "+-"
   expect signs("[5, Eq. (3) and Fig. 2(a)] and Fig. 3") == "+--+"
@@ -61,7 +61,7 @@ test "so does one in a citation's brackets" {
   expect signs(text) == "-"
 }
 
-test "other brackets are no citation's" {
+test "a figure or an equation may be linked in brackets that are no citation's" {
   text: Text = each(
     "[Fig. 3]",
     "[see Eq. (3)]",

@@ -61,7 +61,7 @@ test "a phrase stays if its links would be refused" {
   stays("[2]", samples.references("1 2").replace("r2", "r1"))
 }
 
-test "or if they would have to be checked by hand" {
+test "a phrase stays if its links would have to be checked by hand" {
   text: Text = each(
     "Eq. (1) − Eq. (3)",
     "compare Fig. 2 to Fig. 4",
@@ -76,12 +76,12 @@ test "or if they would have to be checked by hand" {
   stays(text)
 }
 
-test "that doesn't hold back the phrases beside it" {
+test "a refused or doubtful phrase doesn't hold back those beside it" {
   doubts = "[4–2] # Eurocode 2-[4] # Eq. (1) − Eq. (3) # @r2:[3]@ # @f1:Fig. S3@ #"
   becomes(doubts.replace("#", "[5]"), doubts.replace("#", "[@r5:5@]"))
 }
 
-test "a range with a gap is linked, since a gap is no cause for either" {
+test "a range with a gap is linked, since a gap brings no refusal or doubt" {
   becomes("[1–4]", "[@r1:1@–@r3:4@]", samples.references("1 2 4"))
 }
 
@@ -89,7 +89,7 @@ test "a phrase stays if its link would make a range with a number outside it" {
   stays(each("[1]–[3 mm]", "[0, 1]–[3]", "(Figs. 1) – (3) rigs"))
 }
 
-test "or would change what an existing citation refers to" {
+test "a phrase stays if its links would change what an existing citation refers to" {
   stays("Refs. (1), [@r2:2@ – 4]")
   becomes("Eq. (1) and Eqs. (@e2:2@) to (4)", "Eq. (@e1:1@) and Eqs. (@e2:2@) to (4)")
   becomes("Fig. 1 and Figs. 2 to @f4:4@", "Fig. @f1:1@ and Figs. 2 to @f4:4@")
@@ -105,7 +105,7 @@ test "linking makes no range across unlike brackets" {
   becomes("Eq. (1)–[3]", "Eq. (@e1:1@)–[@r3:3@]")
 }
 
-test "such a range holds back no phrase of another citation" {
+test "a range across unlike brackets holds back no phrase of another citation" {
   becomes("Eqs. (1) – (@r2:2@)—[4], [@r5:5@]", "Eqs. (@e1:1@) – (@r2:2@)—[4], [@r5:5@]")
 }
 

@@ -85,7 +85,7 @@ test "each typed citation in square brackets is reported, whatever brackets are 
   expect hints_in(reported(text)) == expected
 }
 
-test "so is one in an entry, beside its date" (joiner: Joiner) {
+test "a typed citation in an entry is reported, even beside the entry's date" (joiner: Joiner) {
   list = samples.references("1 2").replace("Work 1", "Lee [2019]{joiner.text}[2]")
   expect notes_on("@r2:[2]@", list) == [`"[2]": reference 2 is now reference 1`]
 }
@@ -107,7 +107,7 @@ test "a list's markers aren't reported as references or figures" {
     """
 }
 
-test "they're bare numbers, which are reported if they would now mean another equation" {
+test "a list's markers are reported as bare numbers if they would now mean another equation" {
   lines: List<Text> = [
     display("e2", "2"),
     display("e1", "1"),
@@ -227,7 +227,7 @@ test "a typed citation after an equation or a figure is a reference" {
     """
 }
 
-test "but true lists stay whole" {
+test "a list of equations or of references in separate brackets is reported whole" {
   lines: List<Text> = [
     novak_first,
     display("e1", "1"),
@@ -282,7 +282,7 @@ test "square brackets after a figure or an equation hold references, on their ow
     == reported(mentioned.text) + reported(text)
 }
 
-test "so do those after a linked reference, or that are set apart from a word such as \"figure\"" {
+test "square brackets hold references after a linked one, or apart from a word such as \"figure\"" {
   text: Text = each(
     "@e1:Eq. [1]@ and @r1:[1]@, [2]",
     "@e1:Eq. [1]@ and @r1:[1]@, (3) ties [2]",
@@ -366,7 +366,7 @@ test "just \"see\", \"also\", \"e.g.\" and \"cf.\" may come before a citation in
   expect notes == ["\"{quoted}\": {hints.join("; ")}"]
 }
 
-test "those words count only in square brackets, and leave a caption its own number" {
+test "words such as \"see\" count only in square brackets, and leave a caption its own number" {
   expect reported(each("(see 2)", "see 2]", "[@r1:1@] see 2, 1", "[see @r1:1@]", "x[, 2]"))
     .is_empty()
   expect reported("[see Fig. 2]") == [`"Fig. 2": figure 2 is now figure 1`]

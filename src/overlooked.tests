@@ -40,7 +40,7 @@ test "a range that can't be read is refused, so that its middle isn't lost" {
   expect outcome(range).contains("looks like a range")
 }
 
-test "the refusal says what to repair" {
+test "the refusal of a range that can't be read says what to repair" {
   expect outcome("Eqs. (@e2:2@)–5")
     == `refused: "2)–5" looks like a range, so join its ends with one dash, and bracket them alike, `
       + other_advice

@@ -92,7 +92,7 @@ table Script | text: Str {
   spaced     | "$A, 李明. 深梁抗剪[C]. 北京, 2018: $P. DOI: 10.2749/bj.2018"
 }
 
-test "so is one in Chinese script, with or without spaces" {
+test "a paper in Chinese script is merged just if its author and page agree, with or without spaces" {
   first = each(Script.all).text.replace("$A", "张伟").replace("$P", "45")
   (author, page): (Text, Text) = (each("张伟", "张凯", "王凯"), each("45", "212"))
   second = each(Script.all).text.replace("$A", author).replace("$P", page)

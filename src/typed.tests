@@ -11,18 +11,18 @@ test "a typed number is reported with what it may have meant" {
   expect reported("[?]") == [`"[?]": no one reference was numbered ?`]
 }
 
-test "so is one in a list with links" {
+test "a typed number in a list with links is reported" {
   expect reported("[@r1:1@, 2]") == [`"[1, 2]": reference 2 is now reference 1`]
   expect reported("[1, @r2:2@]") == [`"[1, 2]": reference 1 is now reference 2`]
   expect reported("@f1:Figs. 1@, 2") == [`"Figs. 1, 2": figure 2 is now figure 1`]
 }
 
-test "so is one that's inside a link to something else" {
+test "a typed number inside a link to another item is reported" {
   expect reported("@f1:Fig. 1 vs. Fig. 2@") == [`"Fig. 2": figure 2 is now figure 1`]
   expect reported("@r1:[1][2]@") == [`"[2]": reference 2 is now reference 1`]
 }
 
-test "other numbers aren't" {
+test "intervals, amounts and other numbers that cite nothing aren't reported" {
   prose: Text = each(
     "in [0, 1]",
     "[5 mm]",
@@ -41,7 +41,7 @@ test "other numbers aren't" {
   expect reported(prose).is_empty()
 }
 
-test "so is a superscript after a short name or a bracket, and a number after a panel" {
+test "a superscript after a short name or a bracket is reported, as is a number after a panel" {
   typed: Text = each(
     "Lee<sup>2</sup>",
     "Kim (2019)<sup>2</sup>",
@@ -56,7 +56,7 @@ test "so is a superscript after a short name or a bracket, and a number after a 
     .ends_with("figure 2 is now figure 1")
 }
 
-test "so is a reference that's typed in an entry, but not the figure of that entry's work" {
+test "a reference that's typed in an entry is reported, but not the figure of that entry's work" {
   list = samples.references("1 2").replace("Work 1", "Lee [2019], Fig. 1, as cited in Ref. 2")
   expect notes_on("@r2:[2]@", list) == [`"Ref. 2": reference 2 is now reference 1`]
 }
@@ -78,7 +78,7 @@ test "a citation that has lost its link is reported, wherever it stands" (
   expect notes.size == 1 and notes[0].contains("reference 1 is now reference 2")
 }
 
-test "an exponent never is" {
+test "an exponent isn't reported" {
   base: Text =
     each("mm", "25 m", "MPa", "Nmm", "kNmm", "wL", "bd", "sin", "10", "(a + b)", "(1 − 2)", "σ")
   expect reported("{base}<sup>2</sup>").is_empty()

@@ -32,7 +32,7 @@ table Unlike   | text: Str {
   after_range  | "[@r2:2@~4]#(@e5:5@)"
 }
 
-test "such a dash is read as a comma, and is left as it is" {
+test "a dash between a link and a typed number in unlike brackets is read as a comma, and stays" {
   text = each(Unlike.all).text
   dash: Text = each("–", " – ", "-", "--", " − ", "—")
   comma: Text = if dash.starts_with(" ") { " ; " } else { ";" }
@@ -41,7 +41,7 @@ test "such a dash is read as a comma, and is left as it is" {
   expect report_on(dashed).replace(dash, comma) == report_on(listed)
 }
 
-test "a dash between brackets of one kind still makes a range" {
+test "a dash between brackets of one kind makes a range" {
   expect corrected("[@r3:3@] – [5]") == samples.with_links("[@r3:1@], [@r4:2@], [@r5:3@]")
   expect corrected("(3)–(@e5:5@)") == samples.with_links("(@e3:1@), (@e4:2@), (@e5:3@)")
 }
@@ -77,7 +77,7 @@ test "unlike brackets that make no range aren't refused" {
   expect corrected(paragraph) == samples.with_links(paragraph)
 }
 
-test "a dash is still a comma if its typed number ends another range" {
+test "a dash between unlike brackets is a comma, even if its typed number ends another range" {
   expect corrected("[@r1:1@–3] – (@r5:5@)")
     == samples.with_links("[@r1:1@, @r2:2@, @r3:3@] – (@r5:4@)")
 }

@@ -18,7 +18,7 @@ test "an entry with no identifier can't join two that differ" {
   expect works.work_of == [0, 0, 2]
 }
 
-test "nor can one that names no part" {
+test "an entry that names no part can't join two that name different ones" {
   all: List<List<Text>> = [["1"], [], ["2"]]
   var works = Works(all.map(parts => Identity { identifiers: ids("a", ""), parts }))
   expect works.merge([0, 1])
