@@ -1,33 +1,50 @@
 # Paper Citation Renumberer
-Repairs the numbered citations, figures and equations in a journal article's JATS XML after revision.
+After several authors have revised a paper, its numbering seldom follows the text. This command repairs that. It reads the article in JATS, the XML format that journals use, and renumbers its references, figures and equations in the order that they're first mentioned. It also merges duplicate bibliography entries, and writes out ranges such as "[1–4]", so that every citation refers to the same works as before.
 
-It expands citation ranges, merges duplicate bibliography entries, and renumbers references, figures and equations by first mention. It writes the corrected article, and lists uncited items and typed numbers that link to nothing, or links those first if you ask. It can also close up consecutive references, as in "[1–12]". Python's `xml.etree.ElementTree` reads the XML, in a sandbox. The doctype, entities, comments, encoding and layout all stay as they were typed, so a diff shows only the corrections.
+You get a corrected copy of the article, and a report of what to check by hand. Your original is never changed. The doctype, entities, comments, encoding and layout all stay as they were typed, so a diff shows only the corrections.
 
-Displaying an equation mentions it, so equations are usually numbered down the page. But a link that points far ahead comes first, and can put the displayed numbers out of rising order: if the text links to the third equation before the second is displayed, they read (1), (3), (2). Figures float, so only links order them.
-
-## Running it
-Building needs Python 3.11 or later, and a C compiler. Keep the folder `main.foreign` beside the program.
+## Correcting an article
+To build the program, you need Stet, Python 3.11 or later, and a C compiler. Run these commands in the project's folder:
 
     stet build
     tmp/main example/paper.xml tmp/corrected.xml
 
-That writes [this article](example/corrected.xml), and prints [this report](example/report.txt), whose lines are those of the original. Here is its end:
+The second command reads [the example paper](example/paper.xml), writes [the corrected article](example/corrected.xml) to tmp/corrected.xml, and prints [a report](example/report.txt). The output can't be the original file, and any other file of that name is replaced. If you move the program, keep the folder `main.foreign` beside it. That holds the Python code which reads the XML, with `xml.etree.ElementTree`, in a sandbox.
+
+The program corrects the numbers that are *linked*, which means that they're in an `<xref>` element. A number with no link is *typed*. The program reports a typed number and leaves it alone, unless it ends a linked range or you give [`--link`](#linking-typed-numbers). An *item* is a reference, a figure or an equation.
+
+Only links put references and figures in order. An equation is also mentioned where it's displayed, so equations are usually numbered down the page.
+
+| Exit code | What it means |
+|-|-|
+| 0 | The article was written. |
+| 1 | Nothing was written, and the message says what to repair. The file isn't a well-formed article, or it can't be corrected without guessing. For example, a range runs backward, a range has unlike brackets as "[3] through (5)" does, or an item would get the number in a label such as "Fig. 2 Test rig". |
+| 2 | The command line is wrong, a `--keep` matches no phrase, or reading or writing failed. |
+
+## Reading the report
+The report's line numbers are those of the original article. The example's report ends like this:
 
     Uncited:
       line 30: reference 5: Berg A. Timber joints. 1998.
     Numbers that link to nothing:
       line 14: "[3]": reference 3 keeps its number
 
-Without `--link`, typed numbers are never changed unless they end a linked range, so go through that list by hand, and any under "Left as it was" too. The last section, "Changed, so check by hand", has the corrections that rest on a guess, such as a link whose number wasn't its target's, or "Eq. (2) − Eq. (4)" or "Figs. 1 and 2 to 4 decimal places" written out as a range.
+A section is printed only if there's something in it.
 
-| Exit code | Meaning |
-|-|-|
-| 0 | The article was written. |
-| 1 | Nothing was written. The file isn't a well-formed article, an item would get the number in a label such as "Fig. 2 Test rig", a range has unlike brackets, as "[3] through (5)" does, or the works in some citation can't be known for sure, as when a range runs backward. The message says what to repair. |
-| 2 | The command line is wrong, a `--keep` matches no phrase, or reading or writing failed. |
+| Section | What it lists | What to do |
+|-|-|-|
+| Renumbered | These items have new numbers. | The article needs nothing more. Update anything outside it that uses the old numbers, such as a reply to the referees. |
+| Merged | These entries were deleted as duplicates. The copy with the most identifiers was kept, or else the first. | Check that each was the same work as the one that was kept. If it wasn't, give the two their own identifiers in the original, and run the command again. |
+| Uncited | Nothing in the text links to these items. They were kept, and are listed under their new numbers. | Cite or delete each one in the original, and run the command again. An equation may be fine as it is. |
+| Linked | `--link` linked these phrases, and renumbered them. | Check that each refers to one of your own items. If one doesn't, run the command again with `--keep`. |
+| Numbers that link to nothing | These are typed numbers and links to missing ids, which weren't changed, and numbers in a range that no item has, which were left out. | Link or correct each one that's a real reference. For a typed number, the line says what it should now be. |
+| Left as it was, so check by hand | The program wasn't sure enough to change these. They include labels such as "Fig. A1", entries that look alike, two numbers that may be a range, and an equation that prints its own number, as with `\tag{2}`. | Decide what was meant. If it was a range or a duplicate, make that plain in the original, and run the command again. Correct any other number by hand. |
+| Changed, so check by hand | These corrections rest on a guess. A link's number wasn't its target's, so the target was believed, or something like "Eq. (2) − Eq. (4)" was written out as a range. | Read each place in the corrected article. If the guess was wrong, mend the link or reword the phrase in the original, and run the command again. |
+
+The report can't list what the program doesn't see, so also read [What else to check](#what-else-to-check).
 
 ## Linking typed numbers
-`--link` links phrases such as "[12]" and "Fig. 3" before renumbering. Each number means the item that had it in the original, and you get what you would by making those links by hand.
+With `--link`, the program links phrases such as "[12]" and "Fig. 3" before it renumbers them. Each number means the item that had it in the original, and you get what you would by making those links by hand.
 
     tmp/main --link example/paper.xml tmp/corrected.xml
 
@@ -36,18 +53,16 @@ The report then ends:
     Linked:
       line 14: "[3]": reference 3 keeps its number
 
-`--keep PHRASE` is for prose such as "the interval [1, 2]". It leaves typed every phrase that the report quotes exactly so. It needs `--link`, and may be repeated.
+Use `--link` only on the original. The typed numbers in a corrected article are out of date, and would be linked to the wrong items.
 
-    tmp/main --link --keep "[1, 2]" --keep "Fig. 4" paper.xml corrected.xml
+Some phrases only look like citations, as "the interval [1, 2]" does. `--keep PHRASE` leaves typed every phrase that the report quotes exactly so. It needs `--link`, and you may repeat it. This command leaves the example's "[3]" typed:
 
-A doubtful phrase stays typed, and is listed under "Numbers that link to nothing". Examples are "Fig. 2 of Lee", "Fig. 3 and 4 beams", "Fig. 1, 2 and 3", "x[2]", "[4–2]", a bare "(2)", and a superscript straight after a subscript or before a slash. Nothing in a formula is linked. [NOTES.md](NOTES.md#linking) has the whole list.
+    tmp/main --link --keep "[3]" example/paper.xml tmp/corrected.xml
 
-- **These rules guess, so read "Linked:".** "The interval [1, 2]", "Lee's Fig. 3" and "Supplementary Fig. 2" are all linked and renumbered unless you keep them. So is the 4 of "Figs. 1 and 2 to 4 decimal places" if all three are typed, and that range isn't listed under "Changed".
-- **A formula is an `<inline-formula>` or a `<disp-formula>`.** Mathematics that's typed in the prose, such as "K = [2, 1]" or "δ = Pl³" with a `<sup>`, may still be linked. A formula's superscripts aren't reported, so a typed citation there goes stale.
-- **Use `--link` on the original.** The typed numbers in a corrected article are stale, and would be linked to the wrong items.
+A doubtful phrase stays typed anyway, and is listed under "Numbers that link to nothing". Examples are "Fig. 2 of Lee", "Fig. 3 and 4 beams", "Fig. 1, 2 and 3", "x[2]", "[4–2]", a bare "(2)", and a superscript straight after a subscript or before a slash. Nothing in an `<inline-formula>` or a `<disp-formula>` is linked. [NOTES.md](NOTES.md#linking) has the whole list.
 
 ## Closing up references
-Every range is written out in full, unless you give `--ranges`. Then three or more consecutive references with commas between them, in one pair of brackets or one superscript, are closed up with an en dash. So "[1, 2, 3, 5, 6, 8, 9, 10]" becomes "[1–3, 5, 6, 8–10]". This goes by the new numbers, after merging and sorting, and works with `--link` too.
+Every range is written out in full, even if its numbers are still consecutive, unless you give `--ranges`. Then three or more consecutive references with commas between them, in one pair of brackets or one superscript, are closed up with an en dash. So "[1, 2, 3, 5, 6, 8, 9, 10]" becomes "[1–3, 5, 6, 8–10]". This goes by the new numbers, after merging and sorting, and works with `--link` too.
 
     tmp/main --ranges example/paper.xml tmp/corrected.xml
 
@@ -57,22 +72,58 @@ The two ends keep their links, and the middle's links go. One link that holds a 
 
 The numbers, the report and the exit code are the same as without it. Figures, equations, "Refs. 1, 2, 3" outside brackets, "[1], [2], [3]", "[1; 2; 3]" and numbers that are only typed stay written out. So does a link whose own id something names, or that points to just one of its entry's works. [NOTES.md](NOTES.md#closing-up) has the rarer cases.
 
-## What it doesn't see
-- "Between Figs. 2 and 5", "[2:5]" and most other languages' words, as in "Figuras 2 a 5", make two items, with no report. If a range was meant, its middle is lost.
-- Once a plural has two numbers, "to" or a long dash before a number with its own word is prose. So if "Figs. 1 and 2 to Fig. 5" was a range, it loses its middle, and is reported as two items. Straight after a plural's first number it's always a range, even in "applying Eqs. (1) to Eq. (5)". So is "to" with a bare end, and "Refs. 1 and 2 to 4 places" isn't listed under "Changed", as figures and equations are.
-- A list goes on past further panels, one word in parentheses, and a page with a semicolon. It ends at anything else, so the 2 of "Figs. 1 (far left) and 2", "[1, ch. 4; 2]", "[1, p. 4, 2]" or "[1, p. 4; see 2]" isn't seen, and may go stale. Nor is that of "Fig. 1, 2", with no "and". After a plural, a comma always goes on, even in "Figs. 1 and 2 (right), 3 beams failed".
-- A number that begins an entry's own text, as in "3 Lee" or "3A. Lee", isn't reported, and may go stale. "X." there is an initial, so write "[X]" or "?." for a number that's yet to be given.
-- Words in the brackets hide a typed citation, as in "[reviewed in 2]" or "[2 among others]". Only "see", "also", "e.g." and "cf." may come before its first number, and only a comma, a semicolon, a colon, a page or "and" after its last.
-- "Eq. (4), (2) models" can't be told from a list of equations, so its "(2)" is reported as an equation. So is the "[2]" of "the design equation [2]", which can't be told from "Eq. [2]".
-- Only "Part" with a number keeps two entries apart, since "Part B" is often in a journal's name. With one DOI and alike words, "Part A" and "Part B", "Pt. 1" and "Pt. 2", or a bare "I" and "II" are merged, and the report says so.
-- Two papers with one DOI and alike words are still merged if they have the same tagged title, or if nothing that's read clashes. That's so if their first authors have one surname and initial, and one has no first page, or gives it in Roman numerals or another language, as in "S. 45". A true duplicate stays, and is reported, if one copy begins with its title, or spells its first author another way.
+## What else to check
+These are the program's limits. A number *goes stale* if it's left as it was while its item gets a new one. [NOTES.md](NOTES.md) has the rules for unusual cases.
 
-[NOTES.md](NOTES.md) has the rules for unusual cases, and any open questions.
+### Check that each range was seen
+A range that's read as two items loses its middle, so write it with a dash before you run the command.
+- "Between Figs. 2 and 5", "[2:5]" and most other languages' words, as in "Figuras 2 a 5", make two items, with no report.
+- Once a plural has two numbers, "to" or a long dash before a number with its own word is prose. So "Figs. 1 and 2 to Fig. 5" is reported as two items.
+
+### Check that no prose became a range
+- Straight after a plural's first number, "to" always makes a range, even in "applying Eqs. (1) to Eq. (5)".
+- "To" before a bare number makes one too, as in "Figs. 1 and 2 to 4 decimal places". That's listed under "Changed" for figures and equations, but "Refs. 1 and 2 to 4 places" isn't.
+- "Ref. 1-4 specimens", "Eq. (1) is tied to Eq. (2) through Eq. (5)" and a subtraction with a hyphen, as in "Eq. (1) - Eq. (3)", are written out as ranges with no report.
+
+### Look for numbers that aren't reported
+These aren't seen, and may go stale.
+- A list goes on past further panels, one word in parentheses, and a page with a semicolon, but it ends at anything else. So the 2 of "Figs. 1 (far left) and 2", "[1, ch. 4; 2]", "[1, p. 4, 2]" and "[1, p. 4; see 2]" is missed. So is that of "Fig. 1, 2", which has no "and", and a number after a `<break/>`.
+- Words in the brackets hide a typed citation, as in "[reviewed in 2]" or "[2 among others]". Only "see", "also", "e.g." and "cf." may come before its first number, and only a comma, a semicolon, a colon, a page or "and" after its last.
+- Unusual spellings are missed, such as "[2 3]", "Fig. No. 2", "Fig-2" and "［2］". So is a typed superscript in a formula, or one after "ACI 318", "RC" or "Lee’s".
+- So are the numbers in an `<ext-link>`, in a table's "Ref." column, and in an attribute such as `alt="reference 3"`.
+- So is a number that begins an entry's own text, as in "3 Lee" or "3A. Lee". "X." there is an initial, so write "[X]" or "?." for a number that's yet to be given.
+
+### Check what `--link` linked
+- "The interval [1, 2]", "Lee's Fig. 3" and "Supplementary Fig. 2" are all linked and renumbered unless you keep them.
+- So is the 4 of "Figs. 1 and 2 to 4 decimal places" if all three numbers are typed, and that range isn't listed under "Changed".
+- After a plural, a comma always continues the list, even in "Figs. 1 and 2 (right), 3 beams failed".
+- Mathematics that's typed in the prose, such as "K = [2, 1]" or "δ = Pl³" with a `<sup>`, may be linked.
+
+### Check the merged entries
+- Only "Part" with a number keeps two entries apart, since "Part B" is often in a journal's name. With one DOI and similar words, "Part A" and "Part B", "Pt. 1" and "Pt. 2", or a bare "I" and "II" are merged.
+- Two papers with one DOI and similar words are merged if they have the same tagged title, or if nothing that's read clashes. That's so if their first authors have one surname and initial, and one has no first page, or gives it in Roman numerals or another language, as in "S. 45".
+- Entries may be merged if they differ only in their journal, in a sign as "−20 °C" and "+20 °C" do, or in a typed "[PubMed: 123]" or "ISBN-13:", which aren't read as identifiers.
+- If a deleted entry named a second work in the same citation element or note, that work is lost.
+- The poorer copy may be the one that's kept, such as an entry that's only a DOI.
+- A true duplicate stays, and is reported, if one copy begins with its title, or spells its first author another way.
+
+### Check the new order
+- A link that points far ahead can put the displayed equations out of rising order. If the text links to the third equation before the second is displayed, they read (1), (3), (2).
+- "Id. at 45.", "—. Slabs.", "Lee, op. cit." and "(1999) Ibid." may be moved away from the entry that they lean on, with no report.
+- Several reference lists are numbered as one. So a duplicate under "Further reading" may replace the main list's entry, and a translated copy of a list gets new numbers.
+- A group's panels that are labeled (1) and (2) are numbered as figures.
+- A link in a `<sub-article>`, such as a referee's report, counts as a mention, so its entry isn't listed as uncited.
+
+### If a message seems wrong
+- Some sound text is refused, such as "design equations [2–4]" with only the 4 linked, and the linked panels of "Fig. 2(i)–(iii)".
+- If the file's lines end in bare carriage returns, every note of the report is at line 1.
 
 ## How sure it is
-The proofs start from the article as it's been read: its items and their labels, its links, its typed phrases, and which numbers make a range. That reading is only tested, so no proof covers what it misses or misreads. [REVIEWS.md](REVIEWS.md) has known cases. Also only tested are the report's wording and layout, and that a sound article is accepted.
+Some rules are proved for every input, some are checked on every run, and the rest are only tested. `stet prove` checks the proofs, and `stet test --scripts` runs the tests.
 
-**Proved, for every input:**
+### What is proved
+The proofs start from the article as it's been read: its items and their labels, its links, its typed phrases, and which numbers make a range. That reading is only tested, so no proof covers what it misses or misreads, as in the limits above. [REVIEWS.md](REVIEWS.md) has more cases.
+
 - Entries with different identifiers, or that name different parts, are never merged, even by way of a third entry. Reading an entry's identifiers and parts, and deciding that two entries are one work, are only tested.
 - References, figures and equations are each numbered from one without gaps. Two items share a number only if they were merged, or are parts of one old number, as (3a) and (3b) are. Deciding which are parts is only tested.
 - If a label such as "Fig. 2 Test rig" is left alone, its number goes to no item that didn't already have it. Finding those labels and their numbers is only tested. A number outside a label, as in `\tag{2}`, isn't covered.
@@ -87,13 +138,23 @@ The proofs start from the article as it's been read: its items and their labels,
 - With `--ranges`, only references are chosen for closing up, and each range stands for three or more consecutive numbers. The report is made from the same notes as without it, and closing up returns no error, though that it never crashes is only tested. Given which numbers may be joined, the search finds every run at its full length. Deciding which may be joined, and that the runs are then closed up in the article, are only tested.
 - Nothing is saved but a corrected article that has passed the checks below. It's saved only once the system has said that the output isn't the original file.
 
-**Checked on every run,** by reading the corrected article afresh before it's saved, and comparing it with the original. With `--link`, it's compared with the article that has the new links. With `--ranges`, it's checked again once it's closed up, and a citation that would fail stays written out.
+### What is checked on every run
+Before the corrected article is saved, the program reads it afresh, and compares it with the original. With `--link`, it's compared with the article that has the new links. With `--ranges`, it's checked again once it's closed up, and a citation that would fail stays written out.
+
 - Each citation outside the bibliography refers to the same works, in any order. Each linked number is its item's label, and the words of the prose and of the entries that are kept are unchanged. This reads citations and labels with the same code as the correction does, so it can't see words that both take for a citation's or an entry's number.
 - Down the page, no item is mentioned before its turn. This goes by the labels, and not by the code that gives out numbers.
 - No two merged entries have `<pub-id>` tags of one type that end differently, or for PubMed, PMC and arXiv, that have different numbers. This reads those tags with its own code, and doesn't look at identifiers that are only typed.
 - Nothing that plainly looks like a linked range has been overlooked. This has its own, looser idea of what joins two numbers, and it looks at the original too. A doubtful case is reported, and loses its middle if it was a range. A range with other words between its ends, as in "Figs. 1 (left)–3 (left)", isn't seen at all.
 
-**Only tested:** the Python, finding typed numbers, where their lists end and which kind they are, reading first authors and pages, listing look-alike entries and the ranges that may be prose, the works that are cited inside the bibliography, that an "Ibid." keeps its meaning, the markup around the prose, and that a failed write leaves no half article. Generated articles are compared with plain models: references and figures in many styles of range, equations in one, lists with "to" in any place, papers of one volume in many styles, and entries that begin like a number. On generated odd markup, no link may lose a work or print a wrong number, the other tags have to stay, and a paragraph with no range or lettered link has to be accepted. A script checks a 2 MB article with 3,300 entries, which takes about a second. One of 22 MB took 27 seconds and 1.7 GB.
+### What is only tested
+These jobs are only tested:
+- The Python reads and writes the XML, the markup around the prose is kept, and a failed write leaves no half article.
+- The program finds typed numbers, where their lists end and which kind they are, and reads each entry's first author and page.
+- Citations inside the bibliography keep their works, and an "Ibid." keeps its meaning.
+- The report is worded and laid out as shown, and lists the entries that look alike and the ranges that may be prose.
+- A sound article is accepted.
+
+Generated articles are compared with plain models: references and figures in many styles of range, equations in one, lists with "to" in any place, papers of one volume in many styles, and entries that begin like a number. On generated odd markup, no link may lose a work or print a wrong number, the other tags have to stay, and a paragraph with no range or lettered link has to be accepted. A script checks a 2 MB article with 3,300 entries, which takes about a second. One of 22 MB took 27 seconds and 1.7 GB.
 
 For `--link`, generated articles are compared with ones linked by hand, down to the middles of their ranges and each phrase being listed once. Generated lists with panels and pages have to be linked or reported whole. On generated odd rows of numbers, linking may only add links, and may bring no refusal, doubt or lost work. A script checks a 2 MB article with 9,000 typed phrases, which takes about 3 seconds. A rare phrase whose links fail only the check above, such as a superscript "Refs. 2 (a) through 2; 3-5", has to be searched for, and each adds about 8 seconds at that size.
 
