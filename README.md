@@ -41,7 +41,7 @@ A section is printed only if there's something in it.
 | Left as it was, so check by hand | The program wasn't sure enough to change these. They include labels such as "Fig. A1", entries that look alike, two numbers that may be a range, and an equation that prints its own number, as with `\tag{2}`. | Decide what was meant. If it was a range or a duplicate, make that plain in the original, and run the command again. Correct any other number by hand. |
 | Changed, so check by hand | These corrections rest on a guess. A link's number wasn't its target's, so the target was believed, or something like "Eq. (2) − Eq. (4)" was written out as a range. | Read each place in the corrected article. If the guess was wrong, mend the link or reword the phrase in the original, and run the command again. |
 
-The report can't list what the program doesn't see, so also read [What else to check](#what-else-to-check).
+The report can't list what the program doesn't see, so also read [What else to check](#what-else-to-check) and [Known faults](#known-faults).
 
 ## Linking typed numbers
 With `--link`, the program links phrases such as "[12]" and "Fig. 3" before it renumbers them. Each number means the item that had it in the original, and you get what you would by making those links by hand.
@@ -118,11 +118,24 @@ These aren't seen, and may go stale.
 - Some sound text is refused, such as "design equations [2–4]" with only the 4 linked, and the linked panels of "Fig. 2(i)–(iii)".
 - If the file's lines end in bare carriage returns, every note of the report is at line 1.
 
+## Known faults
+Each of these breaks one of the program's rules, and hasn't been fixed. The run succeeds, and the report gives no warning.
+- Sorting can move words onto another work, so "(data from Table 4 of Ref. 2; Ref. 1)" becomes "(data from Table 4 of Ref. 1; Ref. 2)".
+- An equation with no `<label>` that prints its own number isn't counted, so (1), `\tag{2}` and (3) come out as (1), (2) and (2).
+- A linked range loses its middle if a word in parentheses follows its first end, as in "Figs. 1 (left)–3 (left)".
+- Prose inside a link can be renumbered, so the link "Fig. 1, 3D view" may become "Fig. 1, 2D view", and cite another figure too.
+- A number goes stale in a link to anything but an item, such as `<xref rid="G1">Fig. 1</xref>` where G1 is the figure's `<graphic>`.
+- A range keeps only the first letter of a label such as "(2a,b)", so "Eqs. (1)–(3)" becomes "Eqs. (1), (2a), (3)".
+- With entries labeled 2a and 2b, "[2a, b]" becomes "[2, b]", whose "b" names no entry.
+- Two authors' works are merged if both begin with a rule and read alike, as "———. 2014. Annual report." may, and one is deleted and listed under "Merged".
+- An equation that prints its own number isn't always reported when its label changes, as with `a=b\qquad(2)`.
+- A continued figure gets its own number if its caption is "Test rig, continued.", while a separate figure with a repeated number keeps sharing it if its caption is "Continued loading of beam B."
+
 ## How sure it is
 Some rules are proved for every input, some are checked on every run, and the rest are only tested. `stet prove` checks the proofs, and `stet test --scripts` runs the tests.
 
 ### What is proved
-The proofs start from the article as it's been read: its items and their labels, its links, its typed phrases, and which numbers make a range. That reading is only tested, so no proof covers what it misses or misreads, as in the limits above. [REVIEWS.md](REVIEWS.md) has more cases.
+The proofs start from the article as it's been read: its items and their labels, its links, its typed phrases, and which numbers make a range. That reading is only tested, so no proof covers what it misses or misreads, as in the limits and faults above.
 
 - Entries with different identifiers, or that name different parts, are never merged, even by way of a third entry. Reading an entry's identifiers and parts, and deciding that two entries are one work, are only tested.
 - References, figures and equations are each numbered from one without gaps. Two items share a number only if they were merged, or are parts of one old number, as (3a) and (3b) are. Deciding which are parts is only tested.
