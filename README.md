@@ -29,7 +29,7 @@ The report's line numbers are those of the original article. The example's repor
     Numbers that link to nothing:
       line 14: "[3]": reference 3 keeps its number
 
-A section is printed only if there's something in it.
+The sections come in this order, and an empty one is left out.
 
 | Section | What it lists | What to do |
 |-|-|-|
