@@ -167,11 +167,11 @@ fn are_alike(a: Entry, b: Entry) -> Bool {
 }
 
 fn details_clash(a: Entry, b: Entry) -> Bool {
+  (pages, other_pages) = (a.likely_first_pages, b.likely_first_pages)
+  (author, other_author) = (a.likely_first_author, b.likely_first_author)
   (not a.issue.is_empty() and not b.issue.is_empty() and a.issue != b.issue)
-    or not (a.likely_first_pages.has_all(b.likely_first_pages)
-      or b.likely_first_pages.has_all(a.likely_first_pages))
-    or not (a.wording == b.wording
-      or authors.could_be_one(a.likely_first_author, b.likely_first_author))
+    or not (pages.has_all(other_pages) or other_pages.has_all(pages))
+    or not (a.wording == b.wording or authors.could_be_one(author, other_author))
     or not (has_opening_of(a, b) or has_opening_of(b, a))
 }
 
