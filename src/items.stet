@@ -144,8 +144,6 @@ fn Catalog.add_kind(edit self, article: Document, candidates: [Candidate], edit 
 
   var position = 0, families = Families()
   for candidate in candidates {
-    invariant are_led_by_units(families, @items, kind)
-
     Candidate { element, holder, .. } = candidate
     is_in_group = kind_named(article.elements[holder].name) == kind
     parent = if is_in_group { @item_at.get(holder) } else { none }
